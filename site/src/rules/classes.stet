@@ -1,13 +1,14 @@
 // The classes that have come back, and who is in each.
 import json { Json }
+import ./campus { Place }
 
-pub table Class | years: Int {
-  fifth         | 5
-  tenth         | 10
-  twenty_fifth  | 25
-  fortieth      | 40
-  fiftieth      | 50
-  sixtieth      | 60
+pub table Class | years: Int | home: Place {
+  fifth         | 5          | :dorms
+  tenth         | 10         | :dorms
+  twenty_fifth  | 25         | :lodge
+  fortieth      | 40         | :lodge
+  fiftieth      | 50         | :inn
+  sixtieth      | 60         | :inn
 }
 
 pub Class is Json
