@@ -45,14 +45,17 @@ pub fn Itinerary.place(self) -> Place { @trips.last()?.crossing.to else @class.h
 
 pub fn Itinerary.crossing_to(self, place: Place) -> Crossing { Crossing(@party, @place(), place) }
 
+// Returns `time`, or when the last trip ends if that's later.
+pub fn Itinerary.ready_at(self, time: Int) -> Int { max(time, @trips.last()?.arrives else time) }
+
 // Sends the class to a place at `time`, or as soon after as it has finished its last trip. If it's
 // there already, the trip that's returned takes no time, and isn't recorded.
 pub fn Itinerary.go(edit self, place: Place, time: Int) -> Trip {
   claim result.crossing == old @crossing_to(place)
-  claim result.departs == max(time, old @trips.last()?.arrives else time)
+  claim result.departs == old @ready_at(time)
   claim @place() == place and @party == old @party and @class == old @class
 
-  trip = Trip(@crossing_to(place), max(time, @trips.last()?.arrives else time))
+  trip = Trip(@crossing_to(place), @ready_at(time))
   if place != @place() { @trips.push(trip) }
   trip
 }

@@ -1,0 +1,54 @@
+// A class's use of one place for a gathering, and all that can be wrong with it.
+import ./campus { Place }
+import ./itinerary { Trip }
+import ./plan { Gathering }
+
+// `trip` brings the class, which ought to be there by `due`.
+pub data Stay { gathering: Gathering, trip: Trip, due: Int, until: Int }
+
+pub fn Stay.place(self) -> Place { @trip.crossing.to }
+
+pub fn Stay.headcount(self) -> Int { @trip.crossing.party.headcount }
+
+// A class that comes early needs the place early, and it's kept for one that's late.
+pub fn Stay.from(self) -> Int { min(@trip.arrives, @due) }
+
+pub type Trouble =
+  | taken(by: Gathering, from: Int, until: Int)
+  | too_small(seats_short: Int)
+  | stairs(steps: Int)
+  | late(minutes: Int)
+
+// `stays` are all of the day's. A stay that has no troubles is workable.
+pub fn Stay.troubles(self, stays: [Stay]) -> List<Trouble> {
+  spec is_free = every other in stays {
+    other.gathering.id == @gathering.id
+      or other.place() != @place()
+      or min(@until, other.until) <= max(@from(), other.from())
+  }
+
+  spec is_big_enough = @trip.crossing.party.headcount <= @trip.crossing.to.seats
+  spec is_reachable =
+    @trip.arrives <= @due and (@trip.crossing.steps == 0 or @trip.crossing.party.riders == 0)
+  claim result.is_empty() == (is_free and is_big_enough and is_reachable)
+
+  crossing = @trip.crossing
+  var found = stays.filter_map(other => @clash_with(other))
+  if @headcount() > @place().seats { found.push(:too_small(@headcount() - @place().seats)) }
+  if crossing.steps > 0 and crossing.party.avoids_stairs() { found.push(:stairs(crossing.steps)) }
+  if @trip.arrives > @due { found.push(:late(@trip.arrives - @due)) }
+  found
+}
+
+fn Stay.clash_with(self, other: Stay) -> Trouble? {
+  if other.gathering.id == @gathering.id or other.place() != @place() { return none }
+  (from, until) = (max(@from(), other.from()), min(@until, other.until))
+  if from < until { :taken(other.gathering, from, until) } else { none }
+}
+
+// A class that's been told its room will work never finds another gathering in it.
+pub proof fn has_the_room_to_itself(ours: Stay, theirs: Stay, stays: [Stay], time: Int) {
+  require ours.troubles(stays).is_empty() and stays.has(theirs)
+  require ours.trip.arrives <= time < ours.until and theirs.trip.arrives <= time < theirs.until
+  claim ours.gathering.id == theirs.gathering.id or ours.trip.crossing.to != theirs.trip.crossing.to
+}
