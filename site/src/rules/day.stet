@@ -1,59 +1,53 @@
-// Plays a plan out, from each class's first trip of the day to its last.
-import ./campus { Place }
+// Plays a plan out in some weather, from each class's first trip of the day to its last. The plan
+// is only read, so no weather can alter it.
 import ./classes { Class }
 import ./itinerary { Itinerary }
-import ./plan { Gathering, Id, Plan }
+import ./moves
+import ./plan { Id, Plan }
+import ./rain { Rain }
 import ./stay { Stay, Trouble }
-import ./travel { Crossing }
 
-// A class goes home between gatherings if it would have this many minutes there.
-const shortest_rest = 15
-
-// `itineraries` are in the order of `Class.all`.
 pub data Day { itineraries: List<Itinerary> = [], stays: List<Stay> = [] }
 
-pub fn Day.new(plan: Plan) -> Day {
+pub fn Day.new(plan: Plan, rain: Rain? = none) -> Day {
+  // Each class has exactly one itinerary, which carries all of its people.
+  claim result.itineraries.size == Class.all.size
+  claim every i, itinerary in result.itineraries {
+    itinerary.class == Class.all[i] and itinerary.party == plan.party(Class.all[i])
+  }
+
   var day = Day {}
   for class in Class.all {
-    var itinerary = Itinerary(class, plan.party(class)), free_at = 0
-    for gathering in plan.program(class) {
-      venue = gathering.venue else continue
-      rest_if_there_is_time(edit itinerary, free_at, venue, gathering.start)
-      day.stays.push(go_as_planned(edit itinerary, free_at, gathering, venue))
-      free_at = gathering.end
-    }
-
-    _ = itinerary.go(class.home, free_at)
-    day.itineraries.push(itinerary)
+    day.itineraries.push(follow_program(plan, class, rain, edit day.stays))
   }
 
   day
+}
+
+fn follow_program(plan: Plan, class: Class, rain: Rain?, edit stays: List<Stay>) -> Itinerary {
+  claim result.class == class and result.party == plan.party(class)
+  claim result.place() == class.home
+
+  var itinerary = Itinerary(class, plan.party(class)), free_at = 0
+  for gathering in plan.program(class) {
+    if gathering.venue is none { continue }
+    stays.append(moves.attend(edit itinerary, free_at, gathering, rain))
+    free_at = gathering.end
+  }
+
+  _ = itinerary.go(class.home, free_at)
+  itinerary
 }
 
 pub fn Day.troubles(self, id: Id) -> List<Trouble> {
   @stays.filter(it => it.gathering.id == id).flat_map(it => it.troubles(@stays))
 }
 
-fn rest_if_there_is_time(edit itinerary: Itinerary, free_at: Int, next: Place, due: Int) {
-  home = itinerary.class.home
-  gets_home = itinerary.ready_at(free_at) + itinerary.crossing_to(home).minutes()
-  leaves_home = due - Crossing(itinerary.party, home, next).minutes()
-  if leaves_home - gets_home >= shortest_rest { _ = itinerary.go(home, free_at) }
+// A class is stranded if the rain falls on one of its gatherings, and that has no workable shelter.
+pub fn Day.strands(self, stay: Stay) -> Bool {
+  stay.role != :planned and not stay.troubles(@stays).is_empty()
 }
 
-// A class leaves home just in time. It leaves anywhere else at once, so as not to tie the place up.
-fn time_to_leave(itinerary: Itinerary, free_at: Int, next: Place, due: Int) -> Int {
-  ready = itinerary.ready_at(free_at)
-  if itinerary.place() != itinerary.class.home { return ready }
-  max(ready, due - itinerary.crossing_to(next).minutes())
-}
-
-fn go_as_planned(
-  edit itinerary: Itinerary,
-  free_at: Int,
-  gathering: Gathering,
-  venue: Place,
-) -> Stay {
-  leaves = time_to_leave(itinerary, free_at, venue, gathering.start)
-  Stay { gathering, trip: itinerary.go(venue, leaves), due: gathering.start, until: gathering.end }
+pub fn Day.stranded(self) -> List<Class> {
+  Class.all.filter(class => @stays.any(it => it.gathering.class == class and @strands(it)))
 }

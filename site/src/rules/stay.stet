@@ -3,8 +3,14 @@ import ./campus { Place }
 import ./itinerary { Trip }
 import ./plan { Gathering }
 
+pub type Role =
+  | planned  // It's at its venue, and dry.
+  | exposed  // It's on a lawn in the rain, with nowhere to go.
+  // `call_by` is the latest call that gets the class here in time, or none if no call could.
+  | shelter(call_by: Int?)
+
 // `trip` brings the class, which ought to be there by `due`.
-pub data Stay { gathering: Gathering, trip: Trip, due: Int, until: Int }
+pub data Stay { gathering: Gathering, trip: Trip, due: Int, until: Int, role: Role = :planned }
 
 pub fn Stay.place(self) -> Place { @trip.crossing.to }
 
@@ -14,6 +20,7 @@ pub fn Stay.headcount(self) -> Int { @trip.crossing.party.headcount }
 pub fn Stay.from(self) -> Int { min(@trip.arrives, @due) }
 
 pub type Trouble =
+  | no_shelter
   | taken(by: Gathering, from: Int, until: Int)
   | too_small(seats_short: Int)
   | stairs(steps: Int)
@@ -30,10 +37,11 @@ pub fn Stay.troubles(self, stays: [Stay]) -> List<Trouble> {
   spec is_big_enough = @trip.crossing.party.headcount <= @trip.crossing.to.seats
   spec is_reachable =
     @trip.arrives <= @due and (@trip.crossing.steps == 0 or @trip.crossing.party.riders == 0)
-  claim result.is_empty() == (is_free and is_big_enough and is_reachable)
+  claim result.is_empty() == (@role != :exposed and is_free and is_big_enough and is_reachable)
 
   crossing = @trip.crossing
   var found = stays.filter_map(other => @clash_with(other))
+  if @role == :exposed { found.push(:no_shelter) }
   if @headcount() > @place().seats { found.push(:too_small(@headcount() - @place().seats)) }
   if crossing.steps > 0 and crossing.party.avoids_stairs() { found.push(:stairs(crossing.steps)) }
   if @trip.arrives > @due { found.push(:late(@trip.arrives - @due)) }

@@ -1,0 +1,102 @@
+// How a class gets to one gathering, and from there or from before it into its shelter.
+import ./campus { Place }
+import ./itinerary { Itinerary, Trip }
+import ./plan { Gathering }
+import ./rain { Rain }
+import ./stay { Stay }
+import ./travel { Crossing }
+
+// A class goes home between gatherings if it would have this many minutes there.
+const shortest_rest = 15
+
+// Takes a class that's busy until `free_at` to its next gathering, and returns its stays there.
+pub fn attend(
+  edit itinerary: Itinerary,
+  free_at: Int,
+  gathering: Gathering,
+  rain: Rain?,
+) -> List<Stay> {
+  venue = gathering.venue else return []
+  rest_if_there_is_time(edit itinerary, free_at, venue, gathering.start)
+  ready = itinerary.ready_at(free_at)
+  trip = fair_weather_trip(itinerary, ready, venue, gathering.start)
+  var planned = Stay { gathering, trip, due: gathering.start, until: gathering.end }
+
+  if rain is some(coming) and coming.falls_on(gathering) {
+    if gathering.shelter is some(shelter) {
+      return take_shelter(edit itinerary, ready, planned, shelter, coming)
+    }
+
+    planned.role = :exposed
+  }
+
+  _ = itinerary.go(venue, trip.departs)
+  [planned]
+}
+
+fn rest_if_there_is_time(edit itinerary: Itinerary, free_at: Int, next: Place, due: Int) {
+  home = itinerary.class.home
+  gets_home = itinerary.ready_at(free_at) + itinerary.crossing_to(home).minutes()
+  leaves_home = due - Crossing(itinerary.party, home, next).minutes()
+  if leaves_home - gets_home >= shortest_rest { _ = itinerary.go(home, free_at) }
+}
+
+// A class leaves home just in time. It leaves anywhere else at once, so as not to tie the place up.
+fn fair_weather_trip(itinerary: Itinerary, ready: Int, venue: Place, due: Int) -> Trip {
+  crossing = itinerary.crossing_to(venue)
+  is_home = itinerary.place() == itinerary.class.home
+  Trip(crossing, if is_home { max(ready, due - crossing.minutes()) } else { ready })
+}
+
+// The class keeps to the fair-weather plan until the call, which comes at the last moment that
+// works. If the radar shows nothing by then, the call comes when it does, and the class is late.
+fn take_shelter(
+  edit itinerary: Itinerary,
+  ready: Int,
+  planned: Stay,
+  shelter: Place,
+  rain: Rain,
+) -> List<Stay> {
+  require planned.trip.crossing == itinerary.crossing_to(planned.place())
+  require itinerary.ready_at(ready) == ready <= planned.trip.departs
+
+  // The class ends up in its shelter. It only counts as being on time if it's there when both the
+  // rain and the gathering have begun, having left at a call that the radar allowed.
+  claim result.last() is some(last) and last.place() == shelter and itinerary.place() == shelter
+  claim if result.last() is some(last) and last.trip.arrives <= last.due {
+    last.trip.arrives <= max(rain.start, planned.due)
+      and last.role == :shelter(call_by: last.trip.departs)
+      and last.trip.departs >= rain.start - rain.warning
+  }
+
+  clear_tent_at = rain.start - Crossing(itinerary.party, planned.place(), shelter).minutes()
+  if planned.trip.arrives <= clear_tent_at {
+    return clear_tent(edit itinerary, planned, shelter, rain, clear_tent_at)
+  }
+
+  // There's no time to go to the tent first, so the call has to come before the class sets off.
+  due = max(rain.start, planned.due)
+  divert_at = min(planned.trip.departs, due - itinerary.crossing_to(shelter).minutes())
+  call_by: Int? = if divert_at >= ready { divert_at } else { none }
+  if rain.seen_at() > planned.trip.departs {
+    return clear_tent(edit itinerary, planned, shelter, rain, call_by)
+  }
+
+  trip = itinerary.go(shelter, max(call_by else ready, rain.seen_at()))
+  [Stay { ..planned, trip, due, role: :shelter(call_by) }]
+}
+
+fn clear_tent(
+  edit itinerary: Itinerary,
+  planned: Stay,
+  shelter: Place,
+  rain: Rain,
+  call_by: Int?,
+) -> List<Stay> {
+  _ = itinerary.go(planned.place(), planned.trip.departs)
+  trip = itinerary.go(shelter, max(call_by else rain.seen_at(), rain.seen_at()))
+  [
+    Stay { ..planned, until: trip.departs },
+    Stay { ..planned, trip, due: rain.start, role: :shelter(call_by) },
+  ]
+}

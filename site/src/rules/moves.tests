@@ -1,0 +1,129 @@
+import ./campus { Hall, Venue }
+import ./classes { Class, Party }
+import ./clock { at }
+import ./day { Day }
+import ./examples { gathering, plan_of }
+import ./plan { Plan }
+
+// For these walkers, the dorms are 13 minutes from the Green, and 24 from the Commons by way of the
+// library's steps. It's 19 from the Green to the Commons.
+const picnic = gathering(:tenth, 15, 17, :green, :commons)
+
+fn rain_at(hour: Int, minute: Int, warning: Int = 30) -> Rain {
+  Rain { start: at(hour, minute), warning }
+}
+
+test "a tent is cleared at the last moment that beats the rain" {
+  day = Day(plan_of([picnic]), rain_at(16, 0))
+  expect day.stays.map(it => (it.place(), it.from(), it.until))
+    == [(Place.green, at(15, 0), at(15, 41)), (Place.commons, at(16, 0), at(17, 0))]
+  expect day.stays[1].role == :shelter(at(15, 41))
+  expect day.stranded().is_empty()
+}
+
+test "a move may take all of the warning, but no more" {
+  expect Day(plan_of([picnic]), rain_at(16, 0, warning: 19)).stranded().is_empty()
+  day = Day(plan_of([picnic]), rain_at(16, 0, warning: 18))
+  expect day.troubles(picnic.id) == [:late(1)] and day.stranded() == [:tenth]
+}
+
+test "earlier rain sends a class straight to its shelter" {
+  day = Day(plan_of([picnic]), rain_at(12, 0))
+  expect day.stays.map(it => (it.trip.crossing.from, it.place())) == [(Place.dorms, Place.commons)]
+  expect day.stays[0].role == :shelter(at(14, 36))
+}
+
+test "a nearer shelter still has to be called before the class sets off for the tent" {
+  day = Day(plan_of([picnic.given(:shelter(:gym))]), rain_at(12, 0))
+  expect day.stays[0].role == :shelter(at(14, 47))
+}
+
+test "a class that has already set off reaches the tent before it can be turned round" {
+  day = Day(plan_of([picnic]), rain_at(15, 0, warning: 10))
+  expect day.troubles(picnic.id) == [:late(19)]
+}
+
+test "no call helps a class that's busy until it's too late" {
+  talk = Gathering { ..gathering(:tenth, 14, 15, :gym), end: at(14, 50) }
+  day = Day(plan_of([talk, picnic]), rain_at(12, 0))
+  expect day.stays[1].role == :shelter(none) and day.stranded() == [:tenth]
+}
+
+test "a tent with no shelter strands its class, unless it's over when the rain starts" {
+  plan = plan_of([picnic.given(:shelter(none))])
+  expect Day(plan, rain_at(16, 59)).troubles(picnic.id) == [:no_shelter]
+  expect Day(plan, rain_at(17, 0)) == Day(plan)
+}
+
+test "a shelter isn't free if another class has it before the gathering ends" {
+  dinner = gathering(:fifth, 16, 18, :commons)
+  expect Day(plan_of([picnic, dinner]), rain_at(15, 30)).stranded() == [:tenth]
+}
+
+type Hour = Int where 9 <= it <= 20
+type Length = Int where 20 <= it <= 180
+data Wish { class: Class, hour: Hour, minutes: Length, venue: Venue, shelter: Hall? }
+
+// Each plan has the picnic, so that there's always a tent for the rain to fall on.
+fn plan_from(wishes: [Wish], party: Party) -> Plan {
+  var plan = plan_of([picnic], party)
+  for wish in wishes {
+    wanted = gathering(wish.class, wish.hour, wish.hour + 1, wish.venue, wish.shelter)
+    plan.put(Gathering { ..wanted, end: wanted.start + wish.minutes }) catch _ { continue }
+  }
+
+  plan
+}
+
+test "until the radar shows rain, the day is the fair one" (
+  wishes: List<Wish>,
+  party: Party,
+  rain: Rain,
+) {
+  plan = plan_from(wishes, party)
+  (fair, wet) = (Day(plan), Day(plan, rain))
+  for i in 0..Class.all.size {
+    expect fair.itineraries[i].trips.filter(it => it.departs < rain.seen_at())
+      == wet.itineraries[i].trips.filter(it => it.departs < rain.seen_at())
+  }
+}
+
+test "a class with no troubles is dry, seated and alone" (
+  wishes: List<Wish>,
+  party: Party,
+  rain: Rain,
+) {
+  plan = plan_from(wishes, party)
+  day = Day(plan, rain)
+  for one in plan.gatherings.filter(it => day.troubles(it.id).is_empty()) {
+    for time in max(one.start, rain.start)..one.end {
+      :at(place) = day.itineraries[Int(one.class)].whereabouts(time) else panic("it's on a path")
+      expect place.kind == :hall and place.seats >= party.headcount
+      expect day.itineraries.count(it => it.whereabouts(time) == :at(place)) == 1
+    }
+  }
+}
+
+// Follows a class that hears the call at this minute, with nothing else on its program.
+fn call_works(call: Int, party: Party, shelter: Hall, rain_start: Int) -> Bool {
+  if call <= picnic.start - Crossing(party, :dorms, :green).minutes() {
+    return call + Crossing(party, :dorms, shelter).minutes() <= max(picnic.start, rain_start)
+  }
+
+  max(call, picnic.start) + Crossing(party, :green, shelter).minutes() <= rain_start
+}
+
+test "the call is the last minute of the day that works" (
+  party: Party,
+  shelter: Hall,
+  after_two: Length,
+) {
+  rain = Rain { start: at(14, 0) + after_two - 1, warning: 30 }
+  day = Day(plan_of([picnic.given(:shelter(shelter))], party), rain)
+  var latest: Int? = none
+  for call in 0..24 * 60 {
+    if call_works(call, party, shelter, rain.start) { latest = call }
+  }
+
+  expect day.stays.last()?.role == :shelter(latest)
+}
