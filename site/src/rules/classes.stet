@@ -6,9 +6,9 @@ pub table Class | years: Int | home: Place {
   fifth         | 5          | :dorms
   tenth         | 10         | :dorms
   twenty_fifth  | 25         | :lodge
-  fortieth      | 40         | :lodge
+  fortieth      | 40         | :inn
   fiftieth      | 50         | :inn
-  sixtieth      | 60         | :inn
+  sixtieth      | 60         | :lodge
 }
 
 pub Class is Json

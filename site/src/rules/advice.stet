@@ -1,0 +1,62 @@
+// Answers "what if?" by playing the day out again, so advice can't disagree with the map.
+import ./campus { Hall }
+import ./classes { Class }
+import ./clock { Minute }
+import ./day { Day }
+import ./plan { Choice, Id, Plan }
+import ./rain { Rain, Warning }
+import ./stay { Stay, Trouble }
+
+// The rain's start moves in steps of this many minutes.
+pub const rain_step = 5
+
+pub data Risk { key start: Minute, stranded: List<Class> }
+
+// Who would be stranded by rain that began at each time of the day.
+pub fn risks(plan: Plan, warning: Warning) -> List<Risk> {
+  var found = List<Risk>()
+  for start in clock.opening..=clock.closing by rain_step {
+    found.push(Risk { start, stranded: Day(plan, Rain { start, warning }).stranded() })
+  }
+
+  found
+}
+
+pub data Verdict { stay: Stay, troubles: List<Trouble> }
+
+// How a choice would turn out. A venue is judged in fair weather, and a shelter in the rain.
+// There's no verdict on a shelter that this rain wouldn't send anyone to.
+pub fn verdict(plan: Plan, id: Id, choice: Choice, rain: Rain) -> Verdict? {
+  is_shelter = choice is :shelter(_)
+  day = Day(changed(plan, id, choice), if is_shelter { rain } else { none })
+  stay = try day.stays.last_where(it => it.gathering.id == id)
+  if is_shelter and stay.role == :planned { return none }
+  Verdict { stay, troubles: stay.troubles(day.stays) }
+}
+
+// Finds a workable shelter that puts no other gathering in trouble. Of several, it takes the one
+// that strands the fewest classes over all the times when the rain might start.
+pub fn better_shelter(plan: Plan, id: Id, rain: Rain) -> Hall? {
+  campus.halls
+    .filter(hall => is_workable(plan, id, hall, rain) and is_harmless(plan, id, hall, rain))
+    .min_by(hall => (total_risk(changed(plan, id, :shelter(hall)), rain.warning), hall.seats))
+}
+
+fn is_workable(plan: Plan, id: Id, hall: Hall, rain: Rain) -> Bool {
+  verdict(plan, id, :shelter(hall), rain) is some(found) and found.troubles.is_empty()
+}
+
+fn is_harmless(plan: Plan, id: Id, hall: Hall, rain: Rain) -> Bool {
+  (before, after) = (Day(plan, rain), Day(changed(plan, id, :shelter(hall)), rain))
+  plan.gatherings.all(it => after.troubles(it.id).size <= before.troubles(it.id).size)
+}
+
+fn total_risk(plan: Plan, warning: Warning) -> Int {
+  risks(plan, warning).sum(it => it.stranded.size)
+}
+
+fn changed(plan: Plan, id: Id, choice: Choice) -> Plan {
+  var trial = plan
+  trial.choose(id, choice)
+  trial
+}

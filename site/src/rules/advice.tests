@@ -1,0 +1,46 @@
+import ./clock { at }
+import ./examples { gathering, plan_of }
+import ./plan { Gathering }
+import ./sample
+
+const four_oclock = Rain { start: at(16, 0), warning: 30 }
+
+test "the sample works in fair weather, and strands three classes at four o'clock" {
+  fair = Day(sample.saturday())
+  expect fair.stays.all(it => it.troubles(fair.stays).is_empty())
+  expect Day(sample.saturday(), four_oclock).stranded() == [:tenth, :twenty_fifth, :sixtieth]
+}
+
+test "following the advice makes the sample safe at every hour" {
+  var plan = sample.saturday()
+  for rain in [four_oclock, Rain { start: at(9, 0), warning: 30 }] {
+    for one in sample.saturday().gatherings {
+      if Day(plan, rain).troubles(one.id).is_empty() { continue }
+      plan.choose(one.id, :shelter(better_shelter(plan, one.id, rain) else continue))
+    }
+  }
+
+  expect risks(plan, 30).filter(it => not it.stranded.is_empty()) == []
+}
+
+test "a tent with no shelter is a risk from the morning until it's over" {
+  risky =
+    risks(plan_of([gathering(:tenth, 15, 17, :green)]), 30).filter(it => it.stranded == [:tenth])
+  expect (risky.size, risky.last()?.start) == (8 * 12, some(at(16, 55)))
+}
+
+test "a shelter that makes the class late for its next gathering isn't suggested" {
+  // The Boathouse is the smallest hall, but only the Gym leaves time for the talk.
+  (picnic, talk) = (gathering(:tenth, 15, 17, :green), gathering(:tenth, 17, 18, :gym))
+  few = classes.Party { headcount: 50, pace: 120 }
+  expect better_shelter(plan_of([picnic], few), picnic.id, four_oclock) == :boathouse
+  busy = plan_of([picnic, Gathering { ..talk, start: at(17, 6) }], few)
+  expect better_shelter(busy, picnic.id, four_oclock) == :gym
+}
+
+test "there's no advice when no hall is big enough, or no shelter is needed" {
+  (lunch, picnic) = (gathering(:tenth, 11, 12, :field), gathering(:tenth, 15, 17, :field))
+  crowded = plan_of([lunch, picnic], classes.Party { headcount: 401, pace: 80 })
+  expect better_shelter(crowded, picnic.id, four_oclock) is none
+  expect verdict(crowded, lunch.id, :shelter(:gym), four_oclock) is none
+}
