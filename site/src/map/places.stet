@@ -1,0 +1,47 @@
+// Each lawn, hall and house.
+import ../rules/campus { Place }
+import ./layout { Footprint }
+
+pub view Site(place: Place) {
+  box = layout.footprint(place)
+
+  <g
+    id="place-{place.name}"
+    class="site"
+    data-kind={place.kind}
+    transform="translate({box.x} {box.y})"
+  >
+    <path class="roof" d={roof(place, box)}/>
+    <rect
+      class="floor"
+      width={box.width}
+      height={box.height}
+      rx={if place.kind == :lawn { 16 } else { 3 }}
+    />
+    if place.kind == :house {
+      <text class="house-name" x={box.width / 2} y="21">{place.label}</text>
+    } else {
+      <text class="name" x="13" y="23">{place.label}</text>
+    }
+  </g>
+}
+
+// The outline of what stands above a place's floor.
+fn roof(place: Place, box: Footprint) -> Text {
+  (right, middle) = (box.width, box.width / 2)
+  gable = "M-5 0 L{middle} -17 L{right + 5} 0Z"
+  match place {
+    :gym => "M0 0 Q{middle} -38 {right} 0Z"
+    :library => "M-4 0 v-7 H{middle - 26} a26 22 0 0 1 52 0 H{right + 4} v7Z"
+    :chapel => "M-5 0 L{middle - 9} -15 v-9 l9 -20 l9 20 v9 L{right + 5} 0Z"
+    :playhouse => "M0 0 v-7 h24 v-7 h24 v-7 H{right - 48} v7 h24 v7 h24 v7Z"
+    else => if place.kind == :lawn { tent(right) } else { gable }
+  }
+}
+
+// A marquee on two poles, each with a pennant.
+fn tent(width: Int) -> Text {
+  (left, right) = (width / 3, width - width / 3)
+  pennant = "v-11 l10 3 l-10 3 v5"
+  "M14 0 Q{left - 14} -4 {left} -20 {pennant} Q{width / 2} -6 {right} -20 {pennant} Q{right + 14} -4 {width - 14} 0Z"
+}
