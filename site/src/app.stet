@@ -1,12 +1,15 @@
-import icons { Icon }
+import widgets/tooltips
 import ./map/campus_map { CampusMap }
+import ./timeline/timeline { Timeline }
+import ./toolbar { Toolbar }
 
 view Page() {
-  <main class="planner dark">
-    <header>
-      <h1><Icon name={icons.umbrella}/>"Reunion Rain Plan"</h1>
-      <p class="wide-only">"Alder College, reunion Saturday"</p>
-    </header>
-    <CampusMap/>
-  </main>
+  <div class="dark">
+    <main class="planner">
+      <Toolbar/>
+      <CampusMap/>
+      <Timeline/>
+    </main>
+    <tooltips.Tooltips/>
+  </div>
 }

@@ -1,0 +1,55 @@
+// The weather that's being tried, and the moment that the map shows. Nothing here can reach the
+// plan, and none of it is saved.
+import ../rules/clock { Minute }
+import ../rules/rain { Rain, Warning }
+
+// The map's clock runs this many minutes in a second.
+const playing_speed = 10.0
+
+pub var is_wet = true
+pub var rain = Rain { start: 16 * 60, warning: 30 }
+
+// The map's time has fractions of a minute, so that people move smoothly.
+pub var exact_time = 16.0 * 60.0
+
+pub live time = @exact_time.floor().to_int_clamped(clock.opening, clock.closing)
+pub live forecast: Rain? = if @is_wet { @rain } else { none }
+pub live is_raining = @is_wet and @rain.start <= @time
+pub live is_playing = play.running
+
+pub fn set_wet(is_wet: Bool) { @is_wet = is_wet }
+
+pub fn set_warning(warning: Warning) { @rain.warning = warning }
+
+// The map follows the rain, to show where everyone is when the first drops fall.
+pub fn slide_rain(start: Minute) {
+  @is_wet = true
+  @rain.start = start
+  show(start)
+}
+
+pub fn show(minute: Int) {
+  play.stop()
+  @exact_time = F64(minute.clamp(clock.opening, clock.closing))
+}
+
+pub fn play_or_pause() {
+  if play.running { return play.stop() }
+  play(if @time == clock.closing { clock.opening } else { @time }, clock.closing)
+}
+
+pub action play(from: Int, to: Int) {
+  restart if running
+
+  end = F64(to.clamp(clock.opening, clock.closing))
+  @exact_time = F64(from.clamp(clock.opening, clock.closing))
+  var last_frame = await Window.next_frame()
+  while @exact_time < end {
+    frame = await Window.next_frame()
+
+    // A hidden tab gets no frames, and shouldn't leap ahead when it's shown again.
+    seconds = min(frame - last_frame, 250.0) / 1000.0
+    last_frame = frame
+    @exact_time = min(@exact_time + seconds * playing_speed, end)
+  }
+}

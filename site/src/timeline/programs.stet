@@ -1,0 +1,32 @@
+// A row of the timeline for each class, with a bar for each of its gatherings.
+import icons { Icon }
+import ../rules/classes { Class }
+import ../rules/plan { Gathering }
+import ../state/planner
+import ./scale
+
+pub view Programs() {
+  for class in Class.all {
+    <p class="class" data-class={class}>
+      <small>"{planner.plan.party(class).headcount.with_noun("person", "people")} "</small>
+      <b>{class.label()}</b>
+    </p>
+    <div class="program" data-class={class}>
+      for gathering in planner.plan.program(class) { <Bar gathering={gathering}/> }
+    </div>
+  }
+}
+
+view Bar(gathering: Gathering) {
+  <button
+    class="plain bar"
+    class.unplaced={gathering.venue is none}
+    class.troubled={not planner.day.troubles(gathering.id).is_empty()}
+    aria-label={gathering.name()}
+    style.left="{scale.position(gathering.start)}%"
+    style.width="{scale.length(gathering.end - gathering.start)}%"
+  >
+    if gathering.is_outdoors() { <Icon name={icons.tent}/> }
+    <span>{gathering.title}</span>
+  </button>
+}

@@ -1,0 +1,16 @@
+header {
+  grid-column: 1 / -1;
+  display: flex;
+  flex-wrap: wrap;
+  align-items: center;
+  gap: .4rem 1rem;
+  min-height: 3.1rem;
+  padding: .4rem 1rem;
+  border-bottom: 1px solid var(--rule);
+  background: var(--panel);
+}
+
+h1 { display: flex; align-items: center; gap: .5rem; margin: 0; font-size: 1.35rem; white-space: nowrap }
+h1 :global(svg) { color: var(--rain) }
+label { display: flex; align-items: center; gap: .5rem; color: var(--mist); font-weight: 400; white-space: nowrap }
+select { width: auto }
