@@ -8,3 +8,9 @@
 
 .name { fill: var(--chalk); font: 600 18px var(--font-heading) }
 .house-name { fill: var(--mist); font: 16px var(--font-heading); text-anchor: middle }
+
+.site.lit { --wall: #8aa3cc; --floor: #1e2e4a }
+.site.lit[data-kind="lawn"] { --wall: #5bb08c; --floor: #163a30 }
+.site.lit[data-kind="house"] { --wall: #4a5d7e; --floor: #172338 }
+.troubled .floor { stroke: var(--amber); stroke-width: 2.5; filter: drop-shadow(0 0 6px #ffb43acc) drop-shadow(0 0 22px #ffb43a88) }
+.site.troubled .roof { stroke: var(--amber) }

@@ -1,13 +1,23 @@
 // Each lawn, hall and house.
 import ../rules/campus { Place }
+import ../state/planner
+import ../state/weather
+import ./crowds { Residents, Seats }
 import ./layout { Footprint }
 
 pub view Site(place: Place) {
+  live present = planner.day.itineraries.filter(it => it.whereabouts(weather.time) == :at(place))
+  live is_troubled = planner.day.stays.any(
+    it => it.place() == place and not it.troubles(planner.day.stays).is_empty()
+  )
+
   box = layout.footprint(place)
 
   <g
     id="place-{place.name}"
     class="site"
+    class.lit={not @present.is_empty()}
+    class.troubled={@is_troubled}
     data-kind={place.kind}
     transform="translate({box.x} {box.y})"
   >
@@ -20,8 +30,10 @@ pub view Site(place: Place) {
     />
     if place.kind == :house {
       <text class="house-name" x={box.width / 2} y="21">{place.label}</text>
+      <Residents place={place} present={@present}/>
     } else {
-      <text class="name" x="13" y="23">{place.label}</text>
+      <text class="name" x="11" y="23">{place.label}</text>
+      <Seats place={place} present={@present}/>
     }
   </g>
 }

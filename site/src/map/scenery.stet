@@ -17,7 +17,7 @@ pub view Scenery() {
       class="lake"
       d="M-600 470 C-200 430 10 470 50 530 S210 560 262 596 S440 610 480 660 S300 1100 -600 1100Z"
     />
-    <text class="caption" x="130" y="612">"Lake Alder"</text>
+    <text class="caption" x="130" y="593">"Lake Alder"</text>
     for path in campus.paths key (path.from, path.to) { <Walk path={path}/> }
     for grove in groves key grove { <Grove at={grove}/> }
   </g>

@@ -4,13 +4,17 @@ import ../rules/clock { Minute }
 import ../rules/rain { Rain, Warning }
 
 // The map's clock runs this many minutes in a second.
-const playing_speed = 10.0
+const day_speed = 10.0
+const move_speed = 4.0
+
+// While the rain slides, the map stays this many minutes ahead of it, when the paths are busiest.
+const lead = 5
 
 pub var is_wet = true
 pub var rain = Rain { start: 16 * 60, warning: 30 }
 
 // The map's time has fractions of a minute, so that people move smoothly.
-pub var exact_time = 16.0 * 60.0
+pub var exact_time = F64(16 * 60 - lead)
 
 pub live time = @exact_time.floor().to_int_clamped(clock.opening, clock.closing)
 pub live forecast: Rain? = if @is_wet { @rain } else { none }
@@ -21,12 +25,14 @@ pub fn set_wet(is_wet: Bool) { @is_wet = is_wet }
 
 pub fn set_warning(warning: Warning) { @rain.warning = warning }
 
-// The map follows the rain, to show where everyone is when the first drops fall.
 pub fn slide_rain(start: Minute) {
   @is_wet = true
   @rain.start = start
-  show(start)
+  show(start - lead)
 }
+
+// Runs on to the first drops, so that the rooms fill.
+pub fn let_rain_fall() { play(@time, @rain.start, move_speed) }
 
 pub fn show(minute: Int) {
   play.stop()
@@ -35,10 +41,10 @@ pub fn show(minute: Int) {
 
 pub fn play_or_pause() {
   if play.running { return play.stop() }
-  play(if @time == clock.closing { clock.opening } else { @time }, clock.closing)
+  play(if @time == clock.closing { clock.opening } else { @time }, clock.closing, day_speed)
 }
 
-pub action play(from: Int, to: Int) {
+action play(from: Int, to: Int, speed: F64) {
   restart if running
 
   end = F64(to.clamp(clock.opening, clock.closing))
@@ -50,6 +56,6 @@ pub action play(from: Int, to: Int) {
     // A hidden tab gets no frames, and shouldn't leap ahead when it's shown again.
     seconds = min(frame - last_frame, 250.0) / 1000.0
     last_frame = frame
-    @exact_time = min(@exact_time + seconds * playing_speed, end)
+    @exact_time = min(@exact_time + seconds * speed, end)
   }
 }

@@ -8,6 +8,7 @@
   inset-block: 0;
   display: flex;
   align-items: center;
+  justify-content: start;
   gap: .25rem;
   min-height: 0;
   padding: 0 .35rem;

@@ -47,7 +47,7 @@
 .hours small { position: absolute; bottom: 0; translate: -50%; color: var(--mist); font-size: .68rem; white-space: nowrap }
 
 .risks { position: relative; height: 1.4rem; margin-bottom: .25rem; border-bottom: 1px solid #7fe0b055 }
-.risks i { position: absolute; bottom: 0; width: .45%; translate: -50%; border-radius: 1px; background: var(--amber); opacity: .85 }
+.risks i { position: absolute; bottom: 0; width: calc(.6% + 1px); translate: -50%; border-top: 2px solid var(--amber); background: #5c4523 }
 .risks p { margin: 0; color: var(--fine); font-size: .78rem }
 
 .overlay { position: absolute; grid-column: 2 / 3; inset: 1.6rem 0 1.9rem; pointer-events: none }

@@ -38,6 +38,7 @@ view RainSlider() {
       step={advice.rain_step}
       value={start}
       on.input={weather.slide_rain(value)}
+      on.change={weather.let_rain_fall()}
     />
     <span class="thumb" style.left="{scale.position(start)}%">
       <Icon name={icons.chevron_left}/>

@@ -5,6 +5,8 @@ with test_tabs
 test "the map's time follows the rain, but the rain doesn't follow the map" {
   tab = open_tab("/")
   tab.type("Rain starts", "{clock.at(11, 35)}")
+  expect tab.texts(css(".timeline .caption b")) == ["11:35 AM", "11:30 AM"]
+  wait(2s)
   expect tab.texts(css(".timeline .caption b")) == ["11:35 AM", "11:35 AM"]
   tab.type("Map time", "{clock.at(19, 1)}")
   expect tab.texts(css(".timeline .caption b")) == ["11:35 AM", "7:01 PM"]
@@ -45,6 +47,6 @@ test "playing stops at the end of the day, starts over, and gives way to a slide
   wait(550ms)
   expect tab.texts(css("#map-time")) == ["9:05 AM"] and tab.is_visible("Pause")
   tab.type("Rain starts", "{clock.at(12, 0)}")
-  wait(1s)
+  wait(3s)
   expect tab.texts(css("#map-time")) == ["12:00 PM"] and not tab.is_visible("Pause")
 }
