@@ -5,7 +5,7 @@
   background: radial-gradient(ellipse at 50% 45%, #101e2b, var(--night) 85%);
 }
 
-#map { overflow: visible; user-select: none }
+#map { overflow: visible; user-select: none; touch-action: none }
 
 .roll-call {
   position: absolute;

@@ -10,7 +10,7 @@ import ./places { Site }
 import ./scenery { Scenery }
 
 pub view CampusMap() {
-  <section class="campus" aria-label="Campus">
+  <section id="campus" class="campus" aria-label="Campus">
     <Zoomable label="Campus map" fills={true} most={4.0}>
       <svg
         id="map"

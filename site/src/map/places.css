@@ -14,3 +14,4 @@
 .site.lit[data-kind="house"] { --wall: #4a5d7e; --floor: #172338 }
 .troubled .floor { stroke: var(--amber); stroke-width: 2.5; filter: drop-shadow(0 0 6px #ffb43acc) drop-shadow(0 0 22px #ffb43a88) }
 .site.troubled .roof { stroke: var(--amber) }
+.site.target .floor { stroke: white; stroke-width: 3 }

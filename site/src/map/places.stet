@@ -1,15 +1,16 @@
 // Each lawn, hall and house.
 import ../rules/campus { Place }
+import ../state/dragging
 import ../state/planner
 import ../state/weather
 import ./crowds { Residents, Seats }
 import ./layout { Footprint }
+import ./pins { Pins, Prospect }
 
 pub view Site(place: Place) {
   live present = planner.day.itineraries.filter(it => it.whereabouts(weather.time) == :at(place))
-  live is_troubled = planner.day.stays.any(
-    it => it.place() == place and not it.troubles(planner.day.stays).is_empty()
-  )
+  live is_troubled =
+    planner.day.stays.any(it => it.place() == place and planner.day.is_troubled(it))
 
   box = layout.footprint(place)
 
@@ -18,6 +19,7 @@ pub view Site(place: Place) {
     class="site"
     class.lit={not @present.is_empty()}
     class.troubled={@is_troubled}
+    class.target={dragging.target == place}
     data-kind={place.kind}
     transform="translate({box.x} {box.y})"
   >
@@ -34,6 +36,8 @@ pub view Site(place: Place) {
     } else {
       <text class="name" x="11" y="23">{place.label}</text>
       <Seats place={place} present={@present}/>
+      <Pins place={place}/>
+      <Prospect place={place}/>
     }
   </g>
 }

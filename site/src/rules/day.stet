@@ -43,10 +43,10 @@ pub fn Day.troubles(self, id: Id) -> List<Trouble> {
   @stays.filter(it => it.gathering.id == id).flat_map(it => it.troubles(@stays))
 }
 
+pub fn Day.is_troubled(self, stay: Stay) -> Bool { not stay.troubles(@stays).is_empty() }
+
 // A class is stranded if the rain falls on one of its gatherings, and that has no workable shelter.
-pub fn Day.strands(self, stay: Stay) -> Bool {
-  stay.role != :planned and not stay.troubles(@stays).is_empty()
-}
+pub fn Day.strands(self, stay: Stay) -> Bool { stay.role != :planned and @is_troubled(stay) }
 
 pub fn Day.stranded(self) -> List<Class> {
   Class.all.filter(class => @stays.any(it => it.gathering.class == class and @strands(it)))

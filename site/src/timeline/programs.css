@@ -19,6 +19,8 @@
   color: var(--class);
   font-size: .75rem;
   white-space: nowrap;
+  cursor: grab;
+  touch-action: none;
 }
 
 .bar span { overflow: hidden; text-overflow: ellipsis }

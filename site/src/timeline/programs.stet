@@ -2,6 +2,7 @@
 import icons { Icon }
 import ../rules/classes { Class }
 import ../rules/plan { Gathering }
+import ../state/dragging { Pin }
 import ../state/planner
 import ./scale
 
@@ -25,6 +26,8 @@ view Bar(gathering: Gathering) {
     aria-label={gathering.name()}
     style.left="{scale.position(gathering.start)}%"
     style.width="{scale.length(gathering.end - gathering.start)}%"
+    on.pointerdown={dragging.press(Pin { id: gathering.id, part: :venue }, event)}
+    on.pointermove={dragging.move(event)}
   >
     if gathering.is_outdoors() { <Icon name={icons.tent}/> }
     <span>{gathering.title}</span>

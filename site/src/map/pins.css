@@ -1,0 +1,35 @@
+.pin { cursor: grab; touch-action: none; outline: none }
+.pin rect { fill: var(--class); stroke: var(--night); stroke-width: 1.5 }
+.pin text { fill: var(--night); font-size: 14px; font-weight: 700; text-anchor: middle }
+.pin path { fill: none; stroke: var(--class); stroke-width: 1.5; stroke-linecap: round; stroke-linejoin: round }
+.pin[data-part="shelter"] rect { fill: var(--night); stroke: var(--class) }
+.pin[data-part="shelter"] text { fill: var(--class) }
+.pin.missing { --class: var(--amber) }
+.pin.missing rect { stroke-dasharray: 4 3 }
+.pin.troubled rect { stroke: var(--amber); stroke-width: 3 }
+.pin.lifted { opacity: .3; cursor: grabbing }
+.pin:hover { filter: drop-shadow(0 0 6px var(--class)) }
+.pin:focus-visible rect { stroke: white; stroke-width: 3.5 }
+
+.prospect { --verdict: var(--amber); pointer-events: none }
+.prospect.works { --verdict: var(--fine) }
+.prospect rect { fill: color-mix(in srgb, var(--verdict) 14%, var(--night)) }
+.prospect text { fill: var(--verdict); font-size: 15px; font-weight: 600; text-anchor: middle }
+
+.carried {
+  position: fixed;
+  z-index: 10;
+  display: grid;
+  padding: .35rem .7rem;
+  border-radius: .2rem .8rem .8rem;
+  background: var(--class);
+  color: var(--night);
+  box-shadow: 0 6px 20px #000a;
+  line-height: 1.3;
+  white-space: nowrap;
+  translate: 10px 14px;
+  pointer-events: none;
+}
+
+.carried b { display: flex; align-items: center; gap: .3rem }
+.carried small { color: inherit }

@@ -1,0 +1,86 @@
+import test_tabs { BrowserTab, css, open_blank_tab, open_tab }
+
+with test_tabs
+
+fn carry(tab: BrowserTab, pin: Str, place: Place) {
+  tab.hover(pin)
+  tab.pointer_down()
+  tab.point_at(css("#place-{place.name}"), 60.0, 40.0)
+}
+
+fn drop(tab: BrowserTab, pin: Str, place: Place) {
+  carry(tab, pin, place)
+  tab.pointer_up()
+}
+
+fn is_at(tab: BrowserTab, pin: Str, place: Place) -> Bool {
+  tab.count(css("#place-{place.name} [aria-label='{pin}']")) == 1
+}
+
+test "each hall says how it would do as a shelter, and a drop mends the trouble" {
+  tab = open_tab("/")
+  carry(tab, "Shelter for 60th Tea", :boathouse)
+  expect tab.texts(css(".prospect text")) == [
+    "Taken by the 25th",
+    "Taken by the 5th",
+    "64 steps", "8 min late",
+    "Taken by the 50th",
+    "Taken by the 40th", "4 min late",
+    "Works, 18 min away",
+  ]
+  expect tab.is_visible("Shelter in the Boathouse")
+  tab.pointer_up()
+  expect is_at(tab, "Shelter for 60th Tea", :boathouse)
+    and is_at(tab, "Venue of 60th Tea", :lakeside)
+  expect tab.texts(css(".site.troubled .name")) == ["Gym"]
+  expect tab.texts(css(".pin.troubled")) == ["10", "25"]
+  expect tab.count(css(".prospect, .carried")) == 0
+}
+
+test "a gathering that's dragged onto a lawn asks for a shelter, and one in a hall doesn't" {
+  tab = open_tab("/")
+  drop(tab, "50th Supper", :garden)
+  expect tab.texts("Shelter for 50th Supper") == ["?"]
+  drop(tab, "Shelter for 50th Supper", :playhouse)
+  expect is_at(tab, "Shelter for 50th Supper", :playhouse)
+  drop(tab, "Venue of 50th Supper", :commons)
+  expect is_at(tab, "Venue of 50th Supper", :commons)
+    and not tab.is_visible("Shelter for 50th Supper")
+}
+
+test "a drop on the wrong kind of place is explained, and changes nothing" {
+  tab = open_tab("/")
+  drop(tab, "Shelter for 60th Tea", :green)
+  drop(tab, "Venue of 60th Tea", :inn)
+  expect tab.is_visible("A shelter has to be a hall.")
+  expect tab.is_visible("A gathering goes on a lawn or in a hall.")
+  expect is_at(tab, "Shelter for 60th Tea", :chapel) and is_at(tab, "Venue of 60th Tea", :lakeside)
+}
+
+test "Escape, or letting go off the map, gives a drag up" {
+  tab = open_tab("/")
+  carry(tab, "Shelter for 60th Tea", :boathouse)
+  if each(true, false) { tab.press("escape") } else { tab.hover(css("h1")) }
+  tab.pointer_up()
+  expect is_at(tab, "Shelter for 60th Tea", :chapel) and tab.count(css(".carried")) == 0
+}
+
+test "a finger can drag, unless the browser takes the touch away" {
+  is_interrupted = each(true, false)
+  tab = open_blank_tab()
+  tab.add_touch_screen()
+  tab.visit("/")
+  tab.finger_down("Shelter for 60th Tea", 8.0, 8.0)
+  tab.finger_move(css("#place-boathouse"), 60.0, 40.0)
+  if is_interrupted { tab.cancel_touch() } else { tab.finger_up() }
+  expect is_at(tab, "Shelter for 60th Tea", if is_interrupted { :chapel } else { :boathouse })
+  expect tab.count(css(".carried")) == 0
+}
+
+test "a pin can be dragged on a map that's zoomed in" {
+  tab = open_tab("/")
+  tab.click("Zoom in")
+  test_tabs.wait(1s)
+  drop(tab, "Venue of 25th Dinner", :commons)
+  expect is_at(tab, "Venue of 25th Dinner", :commons)
+}
