@@ -1,17 +1,39 @@
+import widgets/shortcuts
 import widgets/toasts
 import widgets/tooltips
 import ./map/campus_map { CampusMap }
 import ./map/pins { Carried }
 import ./state/dragging
+import ./state/planner
 import ./timeline/timeline { Timeline }
 import ./toolbar { Toolbar }
 
+type Command = undo | redo | give_up
+
+const commands = [
+  shortcuts.Command { id: Command.undo, label: "Undo", keys: "mod+z" },
+  shortcuts.Command { id: Command.redo, label: "Redo", keys: "mod+shift+z" },
+  shortcuts.Command { id: Command.give_up, label: "Give up a drag", keys: "escape" },
+]
+
+fn run(command: Command) {
+  // Undo may take away the pin that's being carried, so every command ends a drag.
+  dragging.cancel()
+  match command {
+    :undo => planner.undo()
+    :redo => planner.redo()
+    :give_up => {}
+  }
+}
+
 view Page() {
+  var keys = shortcuts.Listener()
+
   <div
     class="dark"
     on.pointerup={dragging.release(event)}
     on.pointercancel={dragging.cancel()}
-    on.keydown.escape={dragging.cancel()}
+    on.keydown={if @keys.press(event, commands) is some(command) { run(command) }}
   >
     <main class="planner">
       <Toolbar/>

@@ -14,3 +14,4 @@ h1 { display: flex; align-items: center; gap: .5rem; margin: 0; font-size: 1.35r
 h1 :global(svg) { color: var(--rain) }
 label { display: flex; align-items: center; gap: .5rem; color: var(--mist); font-weight: 400; white-space: nowrap }
 select { width: auto }
+.tools { display: flex; align-items: center; gap: .3rem; margin-left: auto }

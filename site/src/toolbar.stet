@@ -1,5 +1,7 @@
 import icons { Icon }
+import widgets/menus
 import ./rules/rain { Warning }
+import ./state/planner
 import ./state/weather
 
 const warnings: List<Warning> = [10, 15, 20, 30, 45, 60, 90]
@@ -21,5 +23,32 @@ pub view Toolbar() {
         for minutes in warnings { <option value="{minutes}">"{minutes} min"</option> }
       </select>
     </label>
+    <div class="tools">
+      <button
+        class="ghost icon"
+        aria-label="Undo"
+        data-tip="Undo"
+        disabled={not planner.can_undo}
+        on.click={planner.undo()}
+      >
+        <Icon name={icons.undo_2}/>
+      </button>
+      <button
+        class="ghost icon"
+        aria-label="Redo"
+        data-tip="Redo"
+        disabled={not planner.can_redo}
+        on.click={planner.redo()}
+      >
+        <Icon name={icons.redo_2}/>
+      </button>
+      <menus.Menu class="ghost">
+        view label() { "Start over" }
+        <menus.MenuItem on.click={planner.clear_gatherings()}>"With no gatherings"</menus.MenuItem>
+        <menus.MenuItem on.click={planner.restore_sample()}>
+          "With the sample Saturday"
+        </menus.MenuItem>
+      </menus.Menu>
+    </div>
   </header>
 }

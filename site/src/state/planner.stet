@@ -1,20 +1,64 @@
-// The plan, and how it plays out in the weather that's being tried.
+// The plan, which is saved in the browser, and how it plays out in the weather that's being tried.
+import storage
+import extra/undo { History }
 import ../rules/advice { Verdict }
+import ../rules/classes { Class }
 import ../rules/day { Day }
-import ../rules/plan { Choice, Gathering, Id }
+import ../rules/plan { Choice, Gathering, Id, Plan }
 import ../rules/rain { Rain }
 import ../rules/sample
 import ./weather
 
-pub var plan = sample.saturday()
+var history = History<Plan>.new(max_steps: 200)
 
+// Undo here mustn't erase what another tab has done.
+live saved = storage.slot("plan", sample.saturday(), on.outside_change: @history.clear())
+
+pub live plan = @saved.value
+pub live is_unreadable = @saved.is_unreadable
+pub live can_undo = @history.can_undo()
+pub live can_redo = @history.can_redo()
 pub live day = Day(@plan, weather.forecast)
 
 // The risks don't depend on the rain's start, so they aren't worked out again as it slides.
 live warning = weather.rain.warning
 pub live risks = advice.risks(@plan, @warning)
 
-pub fn choose(id: Id, choice: Choice) { @plan.choose(id, choice) }
+pub fn choose(id: Id, choice: Choice) {
+  var next = latest()
+  next.choose(id, choice)
+  save(next)
+}
+
+pub fn restore_sample() { save(sample.saturday()) }
+
+// The classes keep their numbers.
+pub fn clear_gatherings() {
+  current = latest()
+  save(Plan(Class.all.map(class => current.party(class))))
+}
+
+pub fn undo() {
+  var next = latest()
+  if @history.undo(edit next) { @saved.set(next) }
+}
+
+pub fn redo() {
+  var next = latest()
+  if @history.redo(edit next) { @saved.set(next) }
+}
+
+// Another tab may have saved a change that this one hasn't heard of yet.
+fn latest() -> Plan {
+  @saved.read_again()
+  @plan
+}
+
+fn save(next: Plan) {
+  if next == @plan and not @is_unreadable { return }
+  @history.record(@plan)
+  @saved.set(next)
+}
 
 // The rain that a shelter is judged by. If the slider's would miss the gathering, it's one that
 // starts halfway through.

@@ -1,0 +1,45 @@
+import test_tabs { BrowserTab, css, open_tab }
+
+with test_tabs
+
+fn start_over(tab: BrowserTab, how: Str) {
+  tab.click("Start over")
+  tab.click(how)
+}
+
+test "a change outlasts a reload" {
+  tab = open_tab("/")
+  start_over(tab, "With no gatherings")
+  tab.reload()
+  expect tab.count(css(".bar")) == 0
+  expect tab.is_visible("Nobody is stranded, whenever the rain starts.")
+}
+
+test "a change that's made twice is one step, which can be undone and redone" {
+  tab = open_tab("/")
+  for _ in 0..2 { start_over(tab, "With no gatherings") }
+  tab.press("ctrl+z")
+  expect tab.count(css(".bar")) == 17 and tab.is_disabled("Undo")
+  tab.click("Redo")
+  expect tab.count(css(".bar")) == 0 and tab.is_disabled("Redo")
+}
+
+test "two tabs share the plan, and neither can undo the other's work" {
+  (first, second) = (open_tab("/"), open_tab("/"))
+  start_over(first, "With no gatherings")
+  expect second.count(css(".bar")) == 0
+  start_over(second, "With the sample Saturday")
+  expect first.count(css(".bar")) == 17 and first.is_disabled("Undo")
+}
+
+test "sliding the rain never alters the fair-weather plan" {
+  tab = open_tab("/")
+  tab.click("Fair")
+  before = tab.texts(css("#map, .program"))
+  for hour in 9..=23 { tab.type("Rain starts", "{hour * 60}") }
+  tab.type("Radar warning", "10")
+  tab.click("Fair")
+  tab.type("Map time", "{15 * 60 + 55}")
+  expect tab.texts(css("#map, .program")) == before
+  expect tab.stored_keys(:local).is_empty() and tab.is_disabled("Undo")
+}
