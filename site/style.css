@@ -27,3 +27,5 @@
 @media screen {
   body { background: var(--night); color: var(--chalk) }
 }
+
+.tag { padding: .05rem .5rem; border-radius: 1rem; background: var(--class); color: var(--night); font: 700 .82rem/1.45 var(--font-sans) }

@@ -3,6 +3,7 @@ import widgets/toasts
 import widgets/tooltips
 import ./map/campus_map { CampusMap }
 import ./map/pins { Carried }
+import ./panel/panel { Panel }
 import ./state/dragging
 import ./state/planner
 import ./timeline/timeline { Timeline }
@@ -39,6 +40,7 @@ view Page() {
       <Toolbar/>
       <CampusMap/>
       <Timeline/>
+      <Panel/>
     </main>
     <Carried/>
     <toasts.ToastList/>

@@ -1,7 +1,8 @@
 // How troubles and places are put into words.
 import ./rules/advice { Verdict }
 import ./rules/campus { Place }
-import ./rules/stay { Trouble }
+import ./rules/clock
+import ./rules/stay { Stay, Trouble }
 
 // A place's name as it's written inside a sentence.
 pub fn place(named: Place) -> Text {
@@ -33,4 +34,18 @@ pub fn verdict(found: Verdict) -> List<Text> {
   }
 
   phrases
+}
+
+pub fn sentence(trouble: Trouble, stay: Stay) -> Text {
+  (crossing, here) = (stay.trip.crossing, place(stay.place()))
+  match trouble {
+    :no_shelter => "It has no shelter, so {stay.headcount().with_noun("person is", "people are")} left out at {here}."
+    :taken(other, from, until) =>
+      "The {other.name()} also needs {here}, {clock.span_text(from, until)}."
+    :too_small(_) => "There are {stay.headcount()} people, and {here} seats {stay.place().seats}."
+    :stairs(steps) => "The way to {here} has {steps} steps, and {crossing.party.riders.with_noun("person needs", "people need")} a cart."
+    :late(minutes) if crossing.from == crossing.to =>
+      "An earlier delay makes them {minutes} min late."
+    :late(minutes) => "The {crossing.meters} m from {place(crossing.from)} take {crossing.minutes()} min, so they reach {here} {minutes} min late."
+  }
 }

@@ -3,7 +3,7 @@ import ./campus { Hall }
 import ./classes { Class }
 import ./clock { Minute }
 import ./day { Day }
-import ./plan { Choice, Id, Plan }
+import ./plan { Choice, Gathering, Id, Plan }
 import ./rain { Rain, Warning }
 import ./stay { Stay, Trouble }
 
@@ -34,12 +34,15 @@ pub fn verdict(plan: Plan, id: Id, choice: Choice, rain: Rain) -> Verdict? {
   Verdict { stay, troubles: stay.troubles(day.stays) }
 }
 
-// Finds a workable shelter that puts no other gathering in trouble. Of several, it takes the one
-// that strands the fewest classes over all the times when the rain might start.
+// Finds a workable shelter that adds to no other gathering's troubles. Of several, it takes the one
+// that holds up best if the rain comes at another time, and then the smallest.
 pub fn better_shelter(plan: Plan, id: Id, rain: Rain) -> Hall? {
+  gathering = try plan.find(id)
   campus.halls
     .filter(hall => is_workable(plan, id, hall, rain) and is_harmless(plan, id, hall, rain))
-    .min_by(hall => (total_risk(changed(plan, id, :shelter(hall)), rain.warning), hall.seats))
+    .min_by(
+      hall => (rough_risk(changed(plan, id, :shelter(hall)), gathering, rain.warning), hall.seats)
+    )
 }
 
 fn is_workable(plan: Plan, id: Id, hall: Hall, rain: Rain) -> Bool {
@@ -51,8 +54,10 @@ fn is_harmless(plan: Plan, id: Id, hall: Hall, rain: Rain) -> Bool {
   plan.gatherings.all(it => after.troubles(it.id).size <= before.troubles(it.id).size)
 }
 
-fn total_risk(plan: Plan, warning: Warning) -> Int {
-  risks(plan, warning).sum(it => it.stranded.size)
+// This runs as the rain slides, so it tries only the times that matter most to the gathering.
+fn rough_risk(plan: Plan, gathering: Gathering, warning: Warning) -> Int {
+  starts: List<Minute> = [clock.opening, gathering.start, gathering.end - 1]
+  starts.sum(start => Day(plan, Rain { start, warning }).stranded().size)
 }
 
 fn changed(plan: Plan, id: Id, choice: Choice) -> Plan {

@@ -34,6 +34,8 @@ pub fn slide_rain(start: Minute) {
 // Runs on to the first drops, so that the rooms fill.
 pub fn let_rain_fall() { play(@time, @rain.start, move_speed) }
 
+pub fn watch(from: Int, to: Int) { play(from, to, move_speed) }
+
 pub fn show(minute: Int) {
   play.stop()
   @exact_time = F64(minute.clamp(clock.opening, clock.closing))

@@ -1,0 +1,78 @@
+// The column beside the map.
+import icons { Icon }
+import ../rules/clock
+import ../state/planner
+import ../state/weather
+import ./troubles { Troubles }
+
+pub view Panel() {
+  <aside>
+    if planner.is_unreadable {
+      <p class="alert warning" role="alert">
+        "The saved plan couldn't be read, so this is the sample."
+      </p>
+    }
+    if weather.is_wet { <WetOutlook/> } else { <FairOutlook/> }
+    <div class="details"><Troubles/></div>
+  </aside>
+}
+
+view WetOutlook() {
+  live stranded = planner.day.stranded()
+  live people = @stranded.sum(class => Int(planner.plan.party(class).headcount))
+
+  // These are the moves that have to be made as the rain arrives, and not later in the day.
+  live rush = planner.day.stays
+    .filter(it => it.role is :shelter(_) and it.trip.departs <= weather.rain.start)
+    .map(it => it.trip)
+
+  <header class.troubled={not @stranded.is_empty()}>
+    <p>
+      "If it rains at {clock.text(weather.rain.start)}"
+      if @rush.map(it => it.departs).min() is some(first)
+          and @rush.map(it => it.arrives).max() is some(last) {
+        <button class="small" on.click={weather.watch(first - 3, last)}>
+          <Icon name={icons.play}/>"Watch the move"
+        </button>
+      }
+    </p>
+    <h2 aria-live="polite">
+      if @stranded.is_empty() {
+        "Nobody is stranded"
+      } else {
+        "{@stranded.size.with_noun("class is", "classes are")} stranded"
+      }
+    </h2>
+    <p id="stranded">
+      for class in @stranded {
+        <span class="tag" data-class={class}>{class.label()}</span>
+      }
+      <span>
+        if @stranded.is_empty() {
+          "Slide the rain to try another hour."
+        } else {
+          {@people.with_noun("person", "people")}
+        }
+      </span>
+    </p>
+  </header>
+}
+
+view FairOutlook() {
+  troubled = planner.plan.gatherings.count(it => not planner.day.troubles(it.id).is_empty())
+  outdoors = planner.plan.gatherings.count(it => it.is_outdoors())
+
+  <header class.troubled={troubled > 0}>
+    <p>"If it stays fair"</p>
+    <h2 aria-live="polite">
+      if troubled == 0 {
+        "No trouble in sight"
+      } else {
+        "{troubled.with_noun("gathering", "gatherings")} in trouble"
+      }
+    </h2>
+    <p>
+      "{planner.plan.gatherings.size.with_noun("gathering", "gatherings")}, {outdoors} outdoors"
+    </p>
+  </header>
+}

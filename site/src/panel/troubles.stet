@@ -1,0 +1,85 @@
+// What's wrong in the weather that's being tried, and what's left to do.
+import icons { Icon }
+import ../rules/advice
+import ../rules/clock
+import ../rules/plan { Gathering }
+import ../state/dragging { Part, Pin }
+import ../state/planner
+import ../state/weather
+import ../wording
+
+pub view Troubles() {
+  live gatherings = planner.plan.gatherings.sorted_by(it => it.start)
+  live troubled = @gatherings.filter(it => not planner.day.troubles(it.id).is_empty())
+
+  <div class="troubles" tabindex="-1">
+    for gathering in @troubled { <TroubleCard gathering={gathering}/> }
+    <Tray
+      title="Still to place"
+      part={:venue}
+      gatherings={@gatherings.filter(it => it.venue is none)}
+    />
+    <Tray
+      title="Still without a shelter"
+      part={:shelter}
+      gatherings={@gatherings.filter(it => it.is_outdoors() and it.shelter is none)}
+    />
+    if @gatherings.is_empty() {
+      <p>"The day is empty. Add a gathering, and then drag it onto the map."</p>
+    } else {
+      <p>"Drag a solid pin to move a gathering, or an umbrella to change its shelter."</p>
+    }
+  </div>
+}
+
+view TroubleCard(gathering: Gathering) {
+  live stays = planner.day.stays.filter(it => it.gathering.id == gathering.id)
+
+  <article>
+    <h3>
+      <span class="tag" data-class={gathering.class}>{gathering.class.label()}</span>
+      <span>" {gathering.title} "</span>
+      <small>{clock.span_text(gathering.start, gathering.end)}</small>
+    </h3>
+    <ul>
+      for i, stay in @stays key i {
+        for j, trouble in stay.troubles(planner.day.stays) key j {
+          <li>{wording.sentence(trouble, stay)}</li>
+        }
+      }
+    </ul>
+    if @stays.any(it => planner.day.strands(it)) { <Remedy gathering={gathering}/> }
+  </article>
+}
+
+view Remedy(gathering: Gathering) {
+  if advice.better_shelter(planner.plan, gathering.id, weather.rain) is some(hall) {
+    // The next card slides under the pointer, so the second half of a double click is ignored.
+    <button
+      class="small"
+      on.click={if event.click_count <= 1 { planner.choose(gathering.id, :shelter(hall)) }}
+    >
+      <Icon name={icons.umbrella}/>"Shelter the {gathering.class.label()} in {wording.place(hall)}"
+    </button>
+  } else {
+    <p>"No other hall will do as things stand."</p>
+  }
+}
+
+view Tray(title: Str, part: Part, gatherings: List<Gathering>) {
+  if gatherings.is_empty() { return }
+  <section class="tray">
+    <h4>{title}</h4>
+    for gathering in gatherings {
+      <button
+        class="small"
+        data-class={gathering.class}
+        aria-label="{title}: {gathering.name()}"
+        on.pointerdown={dragging.press(Pin { id: gathering.id, part }, event)}
+        on.pointermove={dragging.move(event)}
+      >
+        <Icon name={icons.grip_vertical}/><span>{gathering.name()}</span>
+      </button>
+    }
+  </section>
+}

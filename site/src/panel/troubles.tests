@@ -1,0 +1,56 @@
+import test_tabs { css, open_blank_tab, open_tab }
+
+with test_tabs
+
+test "four o'clock rain finds two dinners in one gym, and the sixtieth facing stairs" {
+  tab = open_tab("/")
+  expect tab.texts(css("aside h2")) == ["3 classes are stranded"]
+  expect tab.texts(css("#stranded span")) == ["10th", "25th", "60th", "465 people"]
+  expect tab.texts(css(".troubles li")) == [
+    "The way to the Old Chapel has 64 steps, and 22 people need a cart.",
+    "The 980 m from Lakeside take 38 min, so they reach the Old Chapel 8 min late.",
+    "The 25th Dinner also needs the Gym, 6:30–9:00 PM.",
+    "The 10th Dinner also needs the Gym, 6:30–9:00 PM.",
+  ]
+  expect tab.texts(css(".tray button")) == ["50th Supper", "40th Lunch"]
+}
+
+test "more warning cures the long walk, but not the stairs" {
+  tab = open_tab("/")
+  tab.type("Radar warning", "45")
+  expect tab.texts(css(".troubles article:first-child li"))
+    == ["The way to the Old Chapel has 64 steps, and 22 people need a cart."]
+}
+
+test "the suggested shelters clear the afternoon, and then the morning" {
+  tab = open_tab("/")
+  tab.click("Shelter the 60th in the Boathouse")
+  tab.click("Shelter the 10th in the Playhouse")
+  expect tab.texts(css("aside h2")) == ["Nobody is stranded"]
+
+  tab.type("Rain starts", "{clock.at(12, 30)}")
+  expect tab.texts(css("aside h2")) == ["1 class is stranded"]
+  expect tab.texts(css(".troubles li"))
+    == ["It has no shelter, so 115 people are left out at the Rose Garden."]
+  tab.click(css(".troubles article button"))
+  expect tab.is_visible("Nobody is stranded, whenever the rain starts.")
+
+  tab.click("Fair")
+  expect tab.is_visible("No trouble in sight") and tab.is_visible("17 gatherings, 9 outdoors")
+}
+
+test "watching the move runs from just before the first call until the last class is in" {
+  tab = open_tab("/")
+  tab.set_frame_rate(5)
+  tab.click("Watch the move")
+  expect tab.texts(css("#map-time")) == ["3:27 PM"]
+  test_tabs.wait(15s)
+  expect tab.texts(css("#map-time")) == ["4:08 PM"] and tab.is_visible("890 indoors")
+}
+
+test "a saved plan that can't be read gives the sample, and says so" {
+  tab = open_blank_tab()
+  tab.store(:local, "plan", `{"parties": []}`)
+  tab.visit("/")
+  expect tab.is_visible("The saved plan couldn't be read, so this is the sample.")
+}
