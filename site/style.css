@@ -25,7 +25,19 @@
 [data-class="sixtieth"] { --class: #f4f1ea }
 
 @media screen {
-  body { background: var(--night); color: var(--chalk) }
+  body { background: var(--night) }
+
+  .dark {
+    --background: var(--panel);
+    --foreground: var(--chalk);
+    --card: var(--raised);
+    --popover: var(--raised);
+    --muted: var(--raised);
+    --muted-foreground: var(--mist);
+    --secondary: var(--rule);
+    --accent: var(--rule);
+    --border: var(--rule);
+  }
 }
 
 .tag { padding: .05rem .5rem; border-radius: 1rem; background: var(--class); color: var(--night); font: 700 .82rem/1.45 var(--font-sans) }

@@ -15,3 +15,7 @@
 .troubled .floor { stroke: var(--amber); stroke-width: 2.5; filter: drop-shadow(0 0 6px #ffb43acc) drop-shadow(0 0 22px #ffb43a88) }
 .site.troubled .roof { stroke: var(--amber) }
 .site.target .floor { stroke: white; stroke-width: 3 }
+
+.call rect { fill: var(--night); stroke: var(--class) }
+.call text { fill: var(--class); font-size: 13.5px; font-weight: 600; text-anchor: middle }
+.call.hopeless { --class: var(--amber) }

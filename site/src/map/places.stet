@@ -1,5 +1,6 @@
 // Each lawn, hall and house.
 import ../rules/campus { Place }
+import ../rules/clock
 import ../state/dragging
 import ../state/planner
 import ../state/weather
@@ -38,7 +39,30 @@ pub view Site(place: Place) {
       <Seats place={place} present={@present}/>
       <Pins place={place}/>
       <Prospect place={place}/>
+      <NextCall lawn={place}/>
     }
+  </g>
+}
+
+// Each tent flies the time of its next call, until that gathering is over.
+view NextCall(lawn: Place) {
+  live next = planner.day.calls().first_where(
+    it => it.gathering.venue is some(venue) and venue == lawn and weather.time < it.until
+  )
+
+  stay = @next else return
+
+  <g
+    class="call"
+    class.hopeless={planner.day.strands(stay)}
+    data-class={stay.gathering.class}
+    transform="translate({layout.footprint(lawn).width / 2} -4)"
+  >
+    <rect x="-64" y="-11" width="128" height="21" rx="5"/>
+    <text y="4.5">
+      "{stay.gathering.class.label()}: "
+      if stay.call_by() is some(time) { "call by {clock.short_text(time)}" } else { "stranded" }
+    </text>
   </g>
 }
 
@@ -59,5 +83,5 @@ fn roof(place: Place, box: Footprint) -> Text {
 fn tent(width: Int) -> Text {
   (left, right) = (width / 3, width - width / 3)
   pennant = "v-11 l10 3 l-10 3 v5"
-  "M14 0 Q{left - 14} -4 {left} -20 {pennant} Q{width / 2} -6 {right} -20 {pennant} Q{right + 14} -4 {width - 14} 0Z"
+  "M14 0 Q{left - 14} -4 {left} -26 {pennant} Q{width / 2} -12 {right} -26 {pennant} Q{right + 14} -4 {width - 14} 0Z"
 }

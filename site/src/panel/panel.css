@@ -13,4 +13,5 @@ header p { display: flex; flex-wrap: wrap; align-items: center; gap: .35rem; min
 header button { margin-left: auto }
 h2 { margin: 0; color: var(--tone); font: 600 1.8rem/1.25 var(--font-heading) }
 
-.details { flex: 1; min-height: 0; padding: .8rem 1rem 1rem; overflow-y: auto }
+.topics { flex: none; padding-inline: 1rem }
+.details { flex: 1; margin: 0; min-height: 0; padding: .8rem 1rem 1rem; overflow-y: auto }

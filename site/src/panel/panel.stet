@@ -1,11 +1,20 @@
 // The column beside the map.
 import icons { Icon }
+import widgets/tabs
 import ../rules/clock
 import ../state/planner
 import ../state/weather
+import ./calls { Calls }
 import ./troubles { Troubles }
 
+table Topic | label: Str {
+  trouble   | "Trouble"
+  calls     | "When to call"
+}
+
 pub view Panel() {
+  var topic = Topic.trouble
+
   <aside>
     if planner.is_unreadable {
       <p class="alert warning" role="alert">
@@ -13,7 +22,22 @@ pub view Panel() {
       </p>
     }
     if weather.is_wet { <WetOutlook/> } else { <FairOutlook/> }
-    <div class="details"><Troubles/></div>
+    <tabs.Tabs
+      id="topics"
+      class="topics"
+      aria-label="Details"
+      items={Topic.all}
+      selected={@topic}
+      on.select={@topic = value}
+    >
+      view label(topic) { {topic.label} }
+    </tabs.Tabs>
+    <tabs.Panel id="topics" class="details">
+      match @topic {
+        :trouble => <Troubles/>
+        :calls => <Calls/>
+      }
+    </tabs.Panel>
   </aside>
 }
 

@@ -51,3 +51,8 @@ pub fn Day.strands(self, stay: Stay) -> Bool { stay.role != :planned and @is_tro
 pub fn Day.stranded(self) -> List<Class> {
   Class.all.filter(class => @stays.any(it => it.gathering.class == class and @strands(it)))
 }
+
+// A stay for each tent that the rain falls on, with the most urgent call first.
+pub fn Day.calls(self) -> List<Stay> {
+  @stays.filter(it => it.role != :planned).sorted_by(it => it.call_by() else it.trip.departs)
+}

@@ -19,6 +19,10 @@ pub fn Stay.headcount(self) -> Int { @trip.crossing.party.headcount }
 // A class that comes early needs the place early, and it's kept for one that's late.
 pub fn Stay.from(self) -> Int { min(@trip.arrives, @due) }
 
+pub fn Stay.call_by(self) -> Int? {
+  if @role is :shelter(call_by) { call_by } else { none }
+}
+
 pub type Trouble =
   | no_shelter
   | taken(by: Gathering, from: Int, until: Int)
