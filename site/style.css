@@ -26,8 +26,9 @@
 
 @media screen {
   body { background: var(--night) }
+  tr { --row-background: transparent }
 
-  .dark {
+  :root, .dark {
     --background: var(--panel);
     --foreground: var(--chalk);
     --card: var(--raised);

@@ -5,11 +5,13 @@ import ../rules/clock
 import ../state/planner
 import ../state/weather
 import ./calls { Calls }
+import ./parties { Parties }
 import ./troubles { Troubles }
 
 table Topic | label: Str {
   trouble   | "Trouble"
   calls     | "When to call"
+  classes   | "Classes"
 }
 
 pub view Panel() {
@@ -36,6 +38,7 @@ pub view Panel() {
       match @topic {
         :trouble => <Troubles/>
         :calls => <Calls/>
+        :classes => <Parties/>
       }
     </tabs.Panel>
   </aside>

@@ -2,7 +2,7 @@
 import storage
 import extra/undo { History }
 import ../rules/advice { Verdict }
-import ../rules/classes { Class }
+import ../rules/classes { Class, Party }
 import ../rules/day { Day }
 import ../rules/plan { Choice, Gathering, Id, Plan }
 import ../rules/rain { Rain }
@@ -27,6 +27,12 @@ pub live risks = advice.risks(@plan, @warning)
 pub fn choose(id: Id, choice: Choice) {
   var next = latest()
   next.choose(id, choice)
+  save(next)
+}
+
+pub fn set_party(class: Class, party: Party) {
+  var next = latest()
+  next.set_party(class, party)
   save(next)
 }
 

@@ -1,0 +1,75 @@
+// Each class's numbers, which decide how fast it can move.
+import fields
+import extra/data_table
+import widgets/toasts
+import ../rules/classes { Class, Headcount, Party, Riders }
+import ../rules/travel
+import ../state/planner
+
+pub data PartyRow { class: Class }
+pub PartyRow is fields.Fields
+
+const columns = [
+  data_table.column("class", "Class", sortable: false, width: 52),
+  data_table.column("headcount", "People", has_data: false),
+  data_table.column("pace", "Pace", has_data: false),
+  data_table.column("riders", "Riders", has_data: false),
+  data_table.column("carts", "Carts", has_data: false),
+]
+
+pub view Parties() {
+  live table =
+    data_table.table(Class.all.map(class => PartyRow { class }), row => row.class.name, columns)
+
+  <data_table.Table table={@table} label="Classes" class="parties" cards={false}>
+    view cell(row, field) { <PartyField class={row.class} field={field}/> }
+  </data_table.Table>
+  <p><b>"Pace"</b> " is meters a minute on foot. A brisk walk is about 85."</p>
+  <p><b>"Riders"</b> " need a cart. If a class has any, all of it keeps off the stairs."</p>
+  <p>
+    <b>"Carts"</b> " seat {travel.cart_seats}, and go back and forth until every rider is across."
+  </p>
+}
+
+view PartyField(class: Class, field: Str) {
+  live party = planner.plan.party(class)
+
+  fn set_people(headcount: Headcount, riders: Riders) {
+    if riders > headcount {
+      return toasts.show("The {class.label()} can't have more riders than people.", kind: :warning)
+    }
+
+    planner.set_party(class, Party { ..@party, headcount, riders })
+  }
+
+  name = class.label()
+
+  match field {
+    "headcount" => <input
+      inputmode="numeric"
+      aria-label="People in the {name}"
+      value={@party.headcount}
+      on.change={set_people(value, @party.riders)}
+    />
+    "pace" => <input
+      inputmode="numeric"
+      aria-label="Pace of the {name}"
+      value={@party.pace}
+      on.change={planner.set_party(class, Party { ..@party, pace: value })}
+    />
+    "riders" => <input
+      inputmode="numeric"
+      aria-label="Riders in the {name}"
+      value={@party.riders}
+      on.change={set_people(@party.headcount, value)}
+    />
+    "carts" => <input
+      inputmode="numeric"
+      aria-label="Carts for the {name}"
+      disabled={@party.riders == 0}
+      value={@party.carts}
+      on.change={planner.set_party(class, Party { ..@party, carts: value })}
+    />
+    else => <span class="tag" data-class={class}>{name}</span>
+  }
+}

@@ -1,0 +1,44 @@
+import test_tabs { BrowserTab, css, open_tab }
+
+with test_tabs
+
+fn enter(tab: BrowserTab, field: Str, text: Str) {
+  tab.click(css("[role=tab]", text: "Classes"))
+  tab.type(field, text)
+  tab.press("enter")
+}
+
+test "a class's carts, riders and pace each move its call" {
+  // The 50th has 280 m to go, which is 2 minutes by cart, and a run takes 6 there and back.
+  tab = open_tab("/")
+  enter(tab, "Carts for the 50th", "1")
+  expect tab.texts(css("#place-garden .call")) == ["50th: call by 3:35"]
+  enter(tab, "Riders in the 50th", "5")
+  expect tab.texts(css("#place-garden .call")) == ["50th: call by 3:51"]
+  enter(tab, "Pace of the 50th", "20")
+  expect tab.texts(css("#place-garden .call")) == ["50th: call by 3:43"]
+}
+
+test "a class that outgrows its shelter is stranded, and spills out of the seats" {
+  tab = open_tab("/")
+  enter(tab, "People in the 40th", "130")
+  tab.type("Map time", "{16 * 60}")
+  expect tab.texts(css(".count.over")) == ["130/120"] and tab.count(css(".seat.over")) == 2
+  tab.click("Trouble")
+  expect tab.is_visible("There are 130 people, and the Library seats 120.")
+  expect tab.is_visible("4 classes are stranded")
+}
+
+test "numbers that make no sense are turned down" {
+  tab = open_tab("/")
+  enter(tab, "People in the 60th", each("21", "0", "501", "many", ""))
+  tab.focus("Pace of the 60th")
+  expect tab.value("People in the 60th") == "45" and tab.is_disabled("Undo")
+}
+
+test "too many riders are turned down with a reason" {
+  tab = open_tab("/")
+  enter(tab, "Riders in the 60th", "46")
+  expect tab.is_visible("The 60th can't have more riders than people.")
+  expect tab.value("Riders in the 60th") == "22"
+}
