@@ -1,10 +1,12 @@
 import widgets/shortcuts
 import widgets/toasts
 import widgets/tooltips
+import ./editor/editor { Editor }
 import ./map/campus_map { CampusMap }
 import ./map/pins { Carried }
 import ./panel/panel { Panel }
 import ./state/dragging
+import ./state/editing
 import ./state/planner
 import ./timeline/timeline { Timeline }
 import ./toolbar { Toolbar }
@@ -42,6 +44,7 @@ view Page() {
       <Timeline/>
       <Panel/>
     </main>
+    if editing.subject is some(subject) { <Editor subject={subject}/> }
     <Carried/>
     <toasts.ToastList/>
     <tooltips.Tooltips/>

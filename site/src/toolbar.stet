@@ -1,6 +1,7 @@
 import icons { Icon }
 import widgets/menus
 import ./rules/rain { Warning }
+import ./state/editing
 import ./state/planner
 import ./state/weather
 
@@ -49,6 +50,7 @@ pub view Toolbar() {
           "With the sample Saturday"
         </menus.MenuItem>
       </menus.Menu>
+      <button on.click={editing.add()}><Icon name={icons.plus}/>"Add a gathering"</button>
     </div>
   </header>
 }

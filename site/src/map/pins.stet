@@ -4,6 +4,7 @@ import ../rules/campus { Place }
 import ../rules/clock
 import ../rules/plan { Gathering }
 import ../state/dragging { Part, Pin }
+import ../state/editing
 import ../state/planner
 import ../wording
 import ./layout
@@ -62,6 +63,9 @@ view Marker(gathering: Gathering, part: Part) {
     aria-label={name}
     on.pointerdown={dragging.press(pin, event)}
     on.pointermove={dragging.move(event)}
+    on.click={editing.click(gathering.id, event)}
+    on.keydown.enter.prevent={editing.open(gathering.id)}
+    on.keydown.space.prevent={editing.open(gathering.id)}
   >
     <rect width={pin_width} height="25" rx="12.5"/>
     if part == :venue {

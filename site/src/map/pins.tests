@@ -34,7 +34,7 @@ test "each hall says how it would do as a shelter, and a drop mends the trouble"
     and is_at(tab, "Venue of 60th Tea", :lakeside)
   expect tab.texts(css(".site.troubled .name")) == ["Gym"]
   expect tab.texts(css(".pin.troubled")) == ["10", "25"]
-  expect tab.count(css(".prospect, .carried")) == 0
+  expect tab.count(css(".prospect, .carried, dialog")) == 0
 }
 
 test "a gathering that's dragged onto a lawn asks for a shelter, and one in a hall doesn't" {
@@ -62,7 +62,7 @@ test "Escape, or letting go off the map, gives a drag up" {
   carry(tab, "Shelter for 60th Tea", :boathouse)
   if each(true, false) { tab.press("escape") } else { tab.hover(css("h1")) }
   tab.pointer_up()
-  expect is_at(tab, "Shelter for 60th Tea", :chapel) and tab.count(css(".carried")) == 0
+  expect is_at(tab, "Shelter for 60th Tea", :chapel) and tab.count(css(".carried, dialog")) == 0
 }
 
 test "a finger can drag, unless the browser takes the touch away" {
@@ -83,4 +83,11 @@ test "a pin can be dragged on a map that's zoomed in" {
   test_tabs.wait(1s)
   drop(tab, "Venue of 25th Dinner", :commons)
   expect is_at(tab, "Venue of 25th Dinner", :commons)
+}
+
+test "a click on a pin opens it, even just after a drag" {
+  tab = open_tab("/")
+  drop(tab, "Shelter for 60th Tea", :boathouse)
+  tab.click("Venue of 60th Tea")
+  expect tab.value("Name") == "Tea"
 }

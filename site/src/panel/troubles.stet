@@ -4,6 +4,7 @@ import ../rules/advice
 import ../rules/clock
 import ../rules/plan { Gathering }
 import ../state/dragging { Part, Pin }
+import ../state/editing
 import ../state/planner
 import ../state/weather
 import ../wording
@@ -77,6 +78,7 @@ view Tray(title: Str, part: Part, gatherings: List<Gathering>) {
         aria-label="{title}: {gathering.name()}"
         on.pointerdown={dragging.press(Pin { id: gathering.id, part }, event)}
         on.pointermove={dragging.move(event)}
+        on.click={editing.click(gathering.id, event)}
       >
         <Icon name={icons.grip_vertical}/><span>{gathering.name()}</span>
       </button>

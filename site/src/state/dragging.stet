@@ -19,18 +19,14 @@ pub fn Pin.choice(self, place: Place) -> Choice? {
   }
 }
 
-pub data Hold {
-  pin: Pin,
-  pointer: Int,
-  x: F64,
-  y: F64,
-  has_moved: Bool = false,
-  over: Place? = none,
-}
+pub data Hold { pin: Pin, pointer: Int, x: F64, y: F64, over: Place? = none }
 
 var hold: Hold? = none
 
-pub live carried: Hold? = if @hold is some(hold) and hold.has_moved { hold } else { none }
+// Whether the latest press turned into a drag, even one that was given up.
+pub var was_dragged = false
+
+pub live carried: Hold? = if @hold is some(hold) and @was_dragged { hold } else { none }
 pub live pin = @carried?.pin
 pub live target: Place? = if @carried is some(carried) { carried.over } else { none }
 
@@ -39,14 +35,16 @@ pub fn press(pressed: Pin, event: PointerEvent) {
 
   // The map would otherwise take this as the start of a pan.
   event.stop_propagation()
+  @was_dragged = false
   @hold = Hold { pin: pressed, pointer: event.id, x: event.client_x, y: event.client_y }
 }
 
 pub fn move(event: PointerEvent) {
   held = held_by(event) else return
   (x, y) = (event.client_x, event.client_y)
-  if not held.has_moved and (x - held.x).hypot(y - held.y) < slack { return }
-  @hold = Hold { ..held, x, y, has_moved: true, over: place_at(x, y) }
+  if not @was_dragged and (x - held.x).hypot(y - held.y) < slack { return }
+  @was_dragged = true
+  @hold = Hold { ..held, x, y, over: place_at(x, y) }
 }
 
 pub fn release(event: PointerEvent) {

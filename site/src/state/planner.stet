@@ -30,6 +30,22 @@ pub fn choose(id: Id, choice: Choice) {
   save(next)
 }
 
+pub data Outdated {}
+
+// `replacing` is the gathering as it was when its editing began, or none for a new one.
+pub fn put(gathering: Gathering, replacing: Gathering? = none) {
+  var next = latest()
+  if next.find(gathering.id) != replacing { fail Outdated {} }
+  next.put(gathering)
+  save(next)
+}
+
+pub fn remove(id: Id) {
+  var next = latest()
+  next.remove(id)
+  save(next)
+}
+
 pub fn set_party(class: Class, party: Party) {
   var next = latest()
   next.set_party(class, party)

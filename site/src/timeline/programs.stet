@@ -3,6 +3,7 @@ import icons { Icon }
 import ../rules/classes { Class }
 import ../rules/plan { Gathering }
 import ../state/dragging { Pin }
+import ../state/editing
 import ../state/planner
 import ./scale
 
@@ -28,6 +29,7 @@ view Bar(gathering: Gathering) {
     style.width="{scale.length(gathering.end - gathering.start)}%"
     on.pointerdown={dragging.press(Pin { id: gathering.id, part: :venue }, event)}
     on.pointermove={dragging.move(event)}
+    on.click={editing.click(gathering.id, event)}
   >
     if gathering.is_outdoors() { <Icon name={icons.tent}/> }
     <span>{gathering.title}</span>

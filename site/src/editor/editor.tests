@@ -1,0 +1,89 @@
+import test_tabs { css, open_tab }
+
+with test_tabs
+
+test "a gathering is added, placed and sheltered without dragging" {
+  tab = open_tab("/")
+  tab.click("Add a gathering")
+  tab.type("Name", "  Tacos ")
+  expect not tab.is_visible("Old Chapel (shelter)")
+  tab.click("Lakeside (venue)")
+
+  // The 5th's 210 people are sheltering in the Commons, 640 m and 64 steps from the chapel.
+  expect tab.texts(css("fieldset + fieldset small")) == [
+    "Taken by the 10th, Taken by the 25th",
+    "Works, 0 min away",
+    "Works, 13 min away",
+    "30 seats short",
+    "Taken by the 40th, 90 seats short",
+    "Taken by the 60th, 130 seats short",
+    "No shelter",
+  ]
+  tab.click("Old Chapel (shelter)")
+  tab.click("Save")
+  expect tab.is_visible(css("#place-lakeside [aria-label='Venue of 5th Tacos']"))
+  expect tab.is_visible(css("#place-chapel [aria-label='Shelter for 5th Tacos']"))
+}
+
+test "each mistake is explained, and the form stays open until it's mended" {
+  tab = open_tab("/")
+  tab.click("Add a gathering")
+  tab.click("Save")
+  expect tab.is_visible("Give the gathering a name.")
+  tab.type("Name", "Tacos")
+  tab.type("Ends", "{18 * 60}")
+  tab.click("Save")
+  expect tab.is_visible("It has to end after it starts.")
+  tab.type("Ends", "{21 * 60}")
+  tab.click("Save")
+  expect tab.is_visible("The 5th Dance is already on, 8:30–11:00 PM.")
+  tab.type("Ends", "{19 * 60}")
+  tab.click("Save")
+  expect tab.is_visible("Still to place: 5th Tacos")
+}
+
+test "a half-filled form is dropped, and doesn't leak into the next" {
+  tab = open_tab("/")
+  tab.press_in("Venue of 60th Tea", "enter")
+  tab.type("Name", "Coffee")
+  tab.click("Gym (venue)")
+  tab.press("escape")
+  expect tab.is_visible("60th Tea") and tab.is_disabled("Undo")
+  tab.click("40th Jazz")
+  expect tab.value("Name") == "Jazz" and tab.is_checked("Orchard (venue)")
+}
+
+test "a double booking shows in fair weather too" {
+  tab = open_tab("/")
+  tab.click("Fair")
+  tab.click("50th Supper")
+  tab.click("Library (venue)")
+  tab.click("Save")
+  expect tab.is_visible("2 gatherings in trouble")
+  expect tab.is_visible("The 40th Dinner also needs the Library, 6:30–8:00 PM.")
+}
+
+test "a deleted gathering frees its room, and Undo brings it back" {
+  tab = open_tab("/")
+  tab.click("10th Dinner")
+  tab.click("Delete")
+  expect tab.is_visible("1 class is stranded")
+  tab.click("Undo")
+  expect tab.is_visible("3 classes are stranded")
+}
+
+test "a form doesn't overwrite what another tab changed meanwhile" {
+  (first, second) = (open_tab("/"), open_tab("/"))
+  first.click("60th Tea")
+  second.click("Shelter the 60th in the Boathouse")
+  first.click("Save")
+  expect first.has_text(css("dialog"), "changed in another tab")
+  expect second.is_visible("2 classes are stranded")
+}
+
+test "a double click on a bar or a pin just opens its form" {
+  test_tabs.browser_only()
+  tab = open_tab("/")
+  tab.double_click(each("5th Dance", "Venue of 5th Dance"))
+  expect tab.value("Name") == "Dance" and tab.is_checked("Commons (venue)")
+}
