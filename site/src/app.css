@@ -5,3 +5,10 @@
   background: var(--night);
 }
 
+@media (max-width: 60rem) {
+  .planner { grid-template: auto max(55vw, 17rem) auto auto / minmax(0, 1fr); height: auto }
+}
+
+@media print {
+  .planner.covered { display: none }
+}

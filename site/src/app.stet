@@ -5,32 +5,36 @@ import ./editor/editor { Editor }
 import ./map/campus_map { CampusMap }
 import ./map/pins { Carried }
 import ./panel/panel { Panel }
+import ./sheets/sheets { Sheets }
 import ./state/dragging
 import ./state/editing
 import ./state/planner
 import ./timeline/timeline { Timeline }
 import ./toolbar { Toolbar }
 
-type Command = undo | redo | give_up
+type Command = undo | redo | print | give_up
 
 const commands = [
   shortcuts.Command { id: Command.undo, label: "Undo", keys: "mod+z" },
   shortcuts.Command { id: Command.redo, label: "Redo", keys: "mod+shift+z" },
+  shortcuts.Command { id: Command.print, label: "Print the moves", keys: "mod+p" },
   shortcuts.Command { id: Command.give_up, label: "Give up a drag", keys: "escape" },
 ]
 
-fn run(command: Command) {
-  // Undo may take away the pin that's being carried, so every command ends a drag.
-  dragging.cancel()
-  match command {
-    :undo => planner.undo()
-    :redo => planner.redo()
-    :give_up => {}
-  }
-}
-
 view Page() {
   var keys = shortcuts.Listener()
+  var shows_sheets = false
+
+  fn run(command: Command) {
+    // Undo may take away the pin that's being carried, so every command ends a drag.
+    dragging.cancel()
+    match command {
+      :undo => planner.undo()
+      :redo => planner.redo()
+      :print => @shows_sheets = true
+      :give_up => {}
+    }
+  }
 
   <div
     class="dark"
@@ -38,13 +42,14 @@ view Page() {
     on.pointercancel={dragging.cancel()}
     on.keydown={if @keys.press(event, commands) is some(command) { run(command) }}
   >
-    <main class="planner">
-      <Toolbar/>
+    <main class="planner" class.covered={@shows_sheets}>
+      <Toolbar on.print={@shows_sheets = true}/>
       <CampusMap/>
       <Timeline/>
       <Panel/>
     </main>
     if editing.subject is some(subject) { <Editor subject={subject}/> }
+    if @shows_sheets { <Sheets on.close={@shows_sheets = false}/> }
     <Carried/>
     <toasts.ToastList/>
     <tooltips.Tooltips/>

@@ -7,7 +7,7 @@ import ./state/weather
 
 const warnings: List<Warning> = [10, 15, 20, 30, 45, 60, 90]
 
-pub view Toolbar() {
+pub view Toolbar(on.print) {
   <header>
     <h1><Icon name={icons.umbrella}/>"Reunion Rain Plan"</h1>
     <div class="segmented" role="group" aria-label="Weather">
@@ -51,6 +51,9 @@ pub view Toolbar() {
         </menus.MenuItem>
       </menus.Menu>
       <button on.click={editing.add()}><Icon name={icons.plus}/>"Add a gathering"</button>
+      <button class="primary" on.click={on.print()}>
+        <Icon name={icons.printer}/>"Print the moves"
+      </button>
     </div>
   </header>
 }

@@ -43,12 +43,7 @@ pub view Editor(subject: Subject) {
   }
 
   <dialog.Dialog class="editor" aria-label="Gathering" on.close={editing.close()}>
-    // The second half of a double click on a pin lands on this form, and mustn't choose anything.
-    <form
-      on.submit={submit()}
-      on.input={@problem = none}
-      on.click={if event.click_count > 1 { event.prevent_default() }}
-    >
+    <form on.submit={submit()} on.input={@problem = none}>
       <h2>{@original?.name() else "A new gathering"}</h2>
       <div class="basics">
         <label>"Name" <input maxlength="40" autofocus value={edit @draft.title}/></label>
@@ -79,13 +74,7 @@ pub view Editor(subject: Subject) {
       if @problem is some(problem) { <p class="alert warning" role="alert">{problem}</p> }
       <footer>
         if @original is some(original) {
-          <button
-            type="button"
-            class="ghost danger"
-            on.click={if event.click_count <= 1 { delete(original) }}
-          >
-            "Delete"
-          </button>
+          <button type="button" class="ghost danger" on.click={delete(original)}>"Delete"</button>
         }
         <button type="button" on.click={editing.close()}>"Cancel"</button>
         <button class="primary">"Save"</button>

@@ -82,8 +82,10 @@ test "a form doesn't overwrite what another tab changed meanwhile" {
 }
 
 test "a double click on a bar or a pin just opens its form" {
-  test_tabs.browser_only()
   tab = open_tab("/")
+
+  // Measuring moves the test to Chromium, where the second click lands on whatever has opened.
+  _ = tab.bounding_box(css("#map"))
   tab.double_click(each("5th Dance", "Venue of 5th Dance"))
   expect tab.value("Name") == "Dance" and tab.is_checked("Commons (venue)")
 }

@@ -1,21 +1,22 @@
 .campus {
   position: relative;
   min-height: 0;
+  padding-bottom: .6rem;
   overflow: hidden;
   background: radial-gradient(ellipse at 50% 45%, #101e2b, var(--night) 85%);
 }
 
-#map { overflow: visible; user-select: none; touch-action: none }
+#map { margin-inline: auto; overflow: visible; user-select: none; touch-action: none }
 
 .roll-call {
   position: absolute;
-  inset: auto auto .5rem .6rem;
+  inset: auto auto 0 0;
   display: flex;
   align-items: baseline;
   gap: .9rem;
   margin: 0;
-  padding: .2rem .8rem;
-  border-radius: 1rem;
+  padding: .05rem 1rem;
+  border-radius: 0 .6rem 0 0;
   background: #0a111ccc;
   color: var(--mist);
   font-size: .8rem;
@@ -43,3 +44,7 @@
 }
 
 @keyframes fall { to { translate: 0 240px } }
+
+@media (max-width: 40rem) {
+  .roll-call { inset: 0 auto auto 0 }
+}

@@ -62,9 +62,7 @@ view Procession(class: Class, trip: Trip) {
 
   // Carts stop below the chapel's steps.
   live drive = @points.filter(point => point != Place.chapel.door)
-  live is_stranded = planner.day.stays.any(
-    it => it.gathering.class == class and it.trip == trip and planner.day.strands(it)
-  )
+  live is_stranded = planner.day.stay_after(class, trip) is some(stay) and planner.day.strands(stay)
 
   crossing = trip.crossing
   elapsed = weather.exact_time - F64(trip.departs)

@@ -15,3 +15,7 @@ h2 { margin: 0; color: var(--tone); font: 600 1.8rem/1.25 var(--font-heading) }
 
 .topics { flex: none; padding-inline: 1rem }
 .details { flex: 1; margin: 0; min-height: 0; padding: .8rem 1rem 1rem; overflow-y: auto }
+
+@media (max-width: 60rem) {
+  aside { grid-area: auto; border: 0; border-top: 1px solid var(--rule) }
+}

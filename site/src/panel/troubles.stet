@@ -28,7 +28,9 @@ pub view Troubles() {
     if @gatherings.is_empty() {
       <p>"The day is empty. Add a gathering, and then drag it onto the map."</p>
     } else {
-      <p>"Drag a solid pin to move a gathering, or an umbrella to change its shelter."</p>
+      <p>
+        "Drag a solid pin to move a gathering, or an umbrella to change its shelter. Click one to edit it."
+      </p>
     }
   </div>
 }
@@ -55,11 +57,7 @@ view TroubleCard(gathering: Gathering) {
 
 view Remedy(gathering: Gathering) {
   if advice.better_shelter(planner.plan, gathering.id, weather.rain) is some(hall) {
-    // The next card slides under the pointer, so the second half of a double click is ignored.
-    <button
-      class="small"
-      on.click={if event.click_count <= 1 { planner.choose(gathering.id, :shelter(hall)) }}
-    >
+    <button class="small" on.click={planner.choose(gathering.id, :shelter(hall))}>
       <Icon name={icons.umbrella}/>"Shelter the {gathering.class.label()} in {wording.place(hall)}"
     </button>
   } else {

@@ -17,7 +17,7 @@ pub table Place | label: Str      | kind: Kind | seats: Int | door: Point {
   library       | "Library"       | :hall      | 120        | (605, 160)
   boathouse     | "Boathouse"     | :hall      | 80         | (232, 520)
   dorms         | "North Dorms"   | :house     | 0          | (115, 140)
-  lodge         | "Alumni Lodge"  | :house     | 0          | (612, 520)
+  lodge         | "Alumni Lodge"  | :house     | 0          | (612, 534)
   inn           | "College Inn"   | :house     | 0          | (1030, 545)
 }
 

@@ -1,7 +1,7 @@
 // Plays a plan out in some weather, from each class's first trip of the day to its last. The plan
 // is only read, so no weather can alter it.
 import ./classes { Class }
-import ./itinerary { Itinerary }
+import ./itinerary { Itinerary, Trip }
 import ./moves
 import ./plan { Id, Plan }
 import ./rain { Rain }
@@ -55,4 +55,9 @@ pub fn Day.stranded(self) -> List<Class> {
 // A stay for each tent that the rain falls on, with the most urgent call first.
 pub fn Day.calls(self) -> List<Stay> {
   @stays.filter(it => it.role != :planned).sorted_by(it => it.call_by() else it.trip.departs)
+}
+
+// The stay that a class's trip leads to. A trip home leads to none.
+pub fn Day.stay_after(self, class: Class, trip: Trip) -> Stay? {
+  @stays.first_where(it => it.gathering.class == class and it.trip == trip)
 }

@@ -27,3 +27,15 @@
 .bar :global(svg) { flex: none; width: .8rem; height: .8rem }
 .bar.unplaced { border: 1px dashed var(--class); background: none }
 .bar.troubled { border-color: var(--amber); box-shadow: 0 0 9px #ffb43aaa, inset 0 0 0 1px var(--amber) }
+
+@media (max-width: 40rem) {
+  .class small { display: none }
+  .program { height: 1.7rem }
+  .bar { padding: 0 .2rem; font-size: .68rem }
+  .bar :global(svg) { display: none }
+}
+
+@media (max-height: 47rem) and (min-width: 60rem) {
+  .class, .bar { line-height: 1 }
+  .program { height: 1rem }
+}

@@ -53,3 +53,17 @@
 .overlay { position: absolute; grid-column: 2 / 3; inset: 1.6rem 0 1.9rem; pointer-events: none }
 .shower { position: absolute; inset: 0; border-left: 2px solid var(--rain); background: repeating-linear-gradient(108deg, #8cc4ff1c 0 1px, #8cc4ff09 1px 9px) }
 .now { position: absolute; inset-block: 2.3rem 0; border-left: 1px solid var(--chalk) }
+
+@media (max-width: 75rem) {
+  .hours small:nth-of-type(odd) { display: none }
+}
+
+/* On a phone, each caption goes above its track. */
+@media (max-width: 40rem) {
+  .timeline { grid-template-columns: 2rem minmax(0, 1fr); column-gap: .5rem; padding-right: 1.7rem }
+  .caption { grid-column: 1 / -1; text-align: left }
+  .caption:has(button) { justify-content: start; gap: .6rem; margin-top: .4rem }
+  .slider, .risks { grid-column: 2 }
+  .overlay { grid-row: 5 / 11; inset: 0 }
+  .now { top: 0 }
+}
