@@ -89,3 +89,13 @@ test "a double click on a bar or a pin just opens its form" {
   tab.double_click(each("5th Dance", "Venue of 5th Dance"))
   expect tab.value("Name") == "Dance" and tab.is_checked("Commons (venue)")
 }
+
+test "a shelter that the rain would miss is judged for rain halfway through" {
+  tab = open_tab("/")
+  tab.click("40th Lunch")
+  expect tab.is_visible("Its shelter, judged for rain at 12:45 PM")
+
+  // The Playhouse is 280 m from the Rose Garden.
+  expect tab.texts(css("label:has([aria-label='Playhouse (shelter)']) small"))
+    == ["Works, 8 min away"]
+}

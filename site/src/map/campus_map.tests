@@ -59,3 +59,9 @@ test "each class is drawn in exactly one place, all day" {
     }
   }
 }
+
+test "only those on foot are dots on the path, and only a class with riders has a cart" {
+  tab = open_tab("/")
+  expect tab.count(css("[data-class=sixtieth] .walker")) == 5
+  expect tab.texts(css(".procession:not(:has(.cart)) .banner")) == ["5th · 210"]
+}

@@ -50,3 +50,17 @@ test "playing stops at the end of the day, starts over, and gives way to a slide
   wait(3s)
   expect tab.texts(css("#map-time")) == ["12:00 PM"] and not tab.is_visible("Pause")
 }
+
+test "the shading starts with the rain, and the white line is the map's time" {
+  tab = open_tab("/")
+  tab.type("Map time", "{clock.at(12, 30)}")
+  expect (tab.attribute(css(".shower"), "style") else "").contains("left: 50%")
+  expect (tab.attribute(css(".now"), "style") else "").contains("left: 25%")
+}
+
+test "less warning strands every class whose move takes longer" {
+  tab = open_tab("/")
+  tab.type("Radar warning", "10")
+  tip = "Rain at 4:00 PM strands 5th, 10th, 25th, 40th, 50th, 60th"
+  expect tab.count(css(".risks [data-tip='{tip}']")) == 1
+}
