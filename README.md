@@ -34,7 +34,7 @@ The rules are in site/src/rules/, which has no vars or views.
 
 **Sliding the rain never alters the fair-weather plan.** The plan holds no weather, and the compiler lets the code that plays out a day only read it. It's proved that choosing a shelter changes nothing else about any gathering. That the slider saves nothing, and that a wet day is the fair one until the radar shows rain, are only tested.
 
-**A shelter is workable only when it's free, big enough and reachable in time.** It's proved that a class's stay in a shelter has no troubles exactly when no other gathering's stay overlaps it there, the hall seats the class, no rider meets stairs, and the class arrives when it's due. It's proved that a class which counts as on time is in by the time both the rain and its gathering have begun, and left at the call that's listed, which is no earlier than the radar's warning. That the day's list of stays is complete, and matches the itineraries, is only tested: on generated plans, each untroubled gathering's class is dry, seated and alone at every minute of rain.
+**A shelter is workable only when it's free, big enough and reachable in time.** It's proved that a class's stay in a shelter has no troubles exactly when no other gathering's stay overlaps it there, the hall seats the class, no rider meets stairs, and the class arrives when it's due. It's proved that no outdoor gathering in the rain is treated as dry, and that a class which counts as on time is in a hall by the time both the rain and its gathering have begun, and left at the call that's listed, which is no earlier than the radar's warning. That the day's list of stays is complete, and matches the itineraries, is only tested: on generated plans, each untroubled gathering's class is dry, seated and alone at every minute of rain.
 
 It's also proved that no plan expects a class at two gatherings at once, and that no move asks walkers to beat their pace.
 

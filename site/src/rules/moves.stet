@@ -16,6 +16,19 @@ pub fn attend(
   gathering: Gathering,
   rain: Rain?,
 ) -> List<Stay> {
+  // A class that would be on a lawn in the rain is never passed over. It's marked as exposed, or
+  // it's late, or else it's in a hall by the time that both the rain and its gathering have begun.
+  claim if rain is some(wet)
+      and gathering.venue is some(lawn)
+      and lawn.kind == :lawn
+      and wet.start < gathering.end {
+    result.last() is some(last)
+      and last.role != :planned
+      and (last.role == :exposed
+        or last.trip.arrives > last.due
+        or (last.place().kind == :hall and last.trip.arrives <= max(wet.start, gathering.start)))
+  }
+
   venue = gathering.venue else return []
   rest_if_there_is_time(edit itinerary, free_at, venue, gathering.start)
   ready = itinerary.ready_at(free_at)
