@@ -19,7 +19,7 @@ The plan is saved in the browser, and changes can be undone. The weather isn't s
 
 The brief leaves these open, so they were decided here.
 
-- The plan is for one day, from 9 AM to 11 PM. Once the rain starts, it doesn't stop.
+- The plan is for one day, from 9 AM to 11 PM. Once the rain starts, it doesn't stop. Its start is tried in steps of five minutes.
 - The radar shows the rain 30 minutes ahead, unless you choose otherwise, and no call can come before that. Until its call, a class keeps to the fair-weather plan, and it can't be turned round on a path.
 - A move takes 3 minutes to gather, and then lasts until the walkers and the last cart are in. A class that has riders goes round stairs, and so can't use the Old Chapel. Each class has its own carts.
 - A class leaves a gathering when it ends. It goes home if it would have 15 minutes there, and otherwise straight on. Those ordinary walks go ahead in the rain, and don't count as being stranded.

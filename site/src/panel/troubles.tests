@@ -33,7 +33,7 @@ test "the suggested shelters clear the afternoon, and then the morning" {
   expect tab.texts(css(".troubles li"))
     == ["It has no shelter, so 115 people are left out at the Rose Garden."]
   tab.click(css(".troubles article button"))
-  expect tab.is_visible("Nobody is stranded, whenever the rain starts.")
+  expect tab.is_visible("Nobody is stranded, wherever you slide the rain.")
 
   tab.click("Fair")
   expect tab.is_visible("No trouble in sight") and tab.is_visible("17 gatherings, 9 outdoors")

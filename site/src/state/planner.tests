@@ -12,7 +12,7 @@ test "a change outlasts a reload" {
   start_over(tab, "With no gatherings")
   tab.reload()
   expect tab.count(css(".bar")) == 0
-  expect tab.is_visible("Nobody is stranded, whenever the rain starts.")
+  expect tab.is_visible("Nobody is stranded, wherever you slide the rain.")
 }
 
 test "a change that's made twice is one step, which can be undone and redone" {

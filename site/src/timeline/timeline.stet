@@ -62,7 +62,7 @@ view RiskStrip() {
         data-tip="Rain at {clock.text(risk.start)} strands {risk.stranded.map(it => it.label()).join(", ")}"
       ></i>
     }
-    if worst == 0 { <p>"Nobody is stranded, whenever the rain starts."</p> }
+    if worst == 0 { <p>"Nobody is stranded, wherever you slide the rain."</p> }
   </div>
 }
 
