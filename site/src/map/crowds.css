@@ -17,7 +17,7 @@
 .trail.lit { opacity: .9 }
 
 @media (prefers-reduced-motion: no-preference) {
-  .trail.lit { animation: march .8s linear infinite }
+  .trail.lit { animation: march .8s linear 15 }
 }
 
 @keyframes march { to { stroke-dashoffset: -14 } }
