@@ -1,12 +1,6 @@
 import ./classes { Party }
 import ./clock { at }
-import ./examples { gathering, plan_of }
-
-fn trips_of(day: Day, class: Class) -> List<Text> {
-  day.itineraries[Int(class)].trips.map(
-    trip => "{clock.span_text(trip.departs, trip.arrives)} {trip.crossing.to.name}"
-  )
-}
+import ./examples { gathering, plan_of, trips_of }
 
 test "a class leaves home just in time, and goes back when there's time to rest" {
   day = Day(plan_of([gathering(:tenth, 12, 13, :gym), gathering(:tenth, 14, 15, :field)]))

@@ -2,7 +2,9 @@
 import ./campus { Hall, Venue }
 import ./classes { Class, Party }
 import ./clock { at }
+import ./day { Day }
 import ./plan { Gathering, Plan }
+import ./sample
 
 pub const hundred_walkers = Party { headcount: 100, pace: 50 }
 
@@ -25,4 +27,30 @@ pub fn plan_of(gatherings: [Gathering], party: Party = hundred_walkers) -> Plan 
   }
 
   made
+}
+
+// A gathering whose hours are given to the minute.
+pub fn timed(
+  class: Class,
+  title: Str,
+  start: Int,
+  end: Int,
+  venue: Venue,
+  shelter: Hall? = none,
+) -> Gathering {
+  Gathering { id: class.years * 10000 + start, class, title, start, end, venue, shelter }
+}
+
+// A plan whose classes have the sample's numbers.
+pub fn reunion_of(gatherings: [Gathering]) -> Plan {
+  var made = plan_of(gatherings)
+  saturday = sample.saturday()
+  for class in Class.all { made.set_party(class, saturday.party(class)) }
+  made
+}
+
+pub fn trips_of(day: Day, class: Class) -> List<Text> {
+  day.itineraries[Int(class)].trips.map(
+    trip => "{clock.span_text(trip.departs, trip.arrives)} {trip.crossing.to.name}"
+  )
 }

@@ -2,7 +2,7 @@ import ./campus { Hall, Venue }
 import ./classes { Class, Party }
 import ./clock { at }
 import ./day { Day }
-import ./examples { gathering, plan_of }
+import ./examples { gathering, plan_of, reunion_of, timed, trips_of }
 import ./plan { Plan }
 
 // For these walkers, the dorms are 13 minutes from the Green, and 24 from the Commons by way of the
@@ -58,6 +58,50 @@ test "a tent with no shelter strands its class, unless it's over when the rain s
 test "a shelter isn't free if another class has it before the gathering ends" {
   dinner = gathering(:fifth, 16, 18, :commons)
   expect Day(plan_of([picnic, dinner]), rain_at(15, 30)).stranded() == [:tenth]
+}
+
+fn calls_of(day: Day) -> List<Text> {
+  day.calls().map(it => it.call_by().map(clock.short_text) else "none")
+}
+
+// The 50th takes 13 minutes from the Gym to the Green, and 23 from there to the Playhouse.
+const lawn_party = timed(:fiftieth, "Party", at(15, 0), at(17, 0), :green, :playhouse)
+
+fn lecture_until(end: Int) -> Plan {
+  reunion_of([timed(:fiftieth, "Lecture", at(13, 0), end, :gym), lawn_party])
+}
+
+test "a class that's early at its tent isn't due in its shelter until the gathering begins" {
+  day = Day(lecture_until(at(14, 15)), rain_at(14, 50))
+  expect day.troubles(lawn_party.id) == [] and day.stranded().is_empty()
+  expect calls_of(day) == ["2:37"]
+  expect trips_of(day, :fiftieth)[1..3] == ["2:15–2:28 PM green", "2:37–3:00 PM playhouse"]
+}
+
+test "a class that's early at its tent doesn't wait there in the rain" {
+  day = Day(lecture_until(at(14, 0)), rain_at(14, 35))
+  expect calls_of(day) == ["2:35"] and day.stranded().is_empty()
+  expect trips_of(day, :fiftieth)[2] == "2:35–2:58 PM playhouse"
+
+  caught = Day(lecture_until(at(14, 0)), rain_at(14, 10, warning: 5))
+  expect calls_of(caught) == ["2:13"] and caught.stranded().is_empty()
+  expect trips_of(caught, :fiftieth)[1..3] == ["2:00–2:13 PM green", "2:13–2:36 PM playhouse"]
+}
+
+test "a class that's early at its tent beats the rain if the radar lets it" {
+  plan = lecture_until(at(14, 0))
+  expect calls_of(Day(plan, rain_at(14, 50, warning: 23))) == ["2:27"]
+  day = Day(plan, rain_at(14, 50, warning: each(22, 13)))
+  expect calls_of(day) == ["2:37"] and day.stranded().is_empty()
+  late = Day(plan, rain_at(14, 50, warning: 12))
+  expect calls_of(late) == ["2:27"] and late.troubles(lawn_party.id) == [:late(1)]
+}
+
+test "lateness counts from when a class is due" {
+  day = Day(lecture_until(at(14, 30)), rain_at(14, 55, warning: 20))
+  expect day.troubles(lawn_party.id) == [:late(6)] and day.stranded() == [:fiftieth]
+  expect calls_of(day) == ["2:30"]
+  expect trips_of(day, :fiftieth)[1..3] == ["2:30–2:43 PM green", "2:43–3:06 PM playhouse"]
 }
 
 type Hour = Int where 9 <= it <= 20
