@@ -29,6 +29,21 @@ pub fn attend(
         or (last.place().kind == :hall and last.trip.arrives <= max(wet.start, gathering.start)))
   }
 
+  // However it gets there, a class is due in its shelter once the rain and its gathering have
+  // begun.
+  claim if rain is some(wet) and result.last() is some(last) and last.role is :shelter(_) {
+    last.due == max(wet.start, gathering.start)
+  }
+
+  // One that goes by way of its tent doesn't wait there in the rain. It's on time whenever it would
+  // be by leaving as soon as it's there and the radar shows the rain.
+  claim if rain is some(wet) and result is [tent, hall] {
+    hall.trip.departs <= max(tent.trip.arrives, wet.start)
+      and (hall.trip.arrives <= hall.due)
+        == (max(tent.trip.arrives, wet.start - wet.warning) + hall.trip.crossing.minutes()
+          <= hall.due)
+  }
+
   venue = gathering.venue else return []
   rest_if_there_is_time(edit itinerary, free_at, venue, gathering.start)
   ready = itinerary.ready_at(free_at)
