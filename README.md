@@ -24,7 +24,9 @@ The brief leaves these open, so they were decided here.
 - A move takes 3 minutes to gather, and then lasts until the walkers and the last cart are in. A class that has riders goes round stairs, and so can't use the Old Chapel. Each class has its own carts.
 - A class leaves a gathering when it ends. It goes home if it would have 15 minutes there, and otherwise straight on. Those ordinary walks go ahead in the rain, and don't count as being stranded.
 - A place holds one gathering at a time, from when its class arrives or is due, whichever is first.
-- A class is due in its shelter once both the rain and its gathering have begun. It's *stranded* if the rain falls on one of its gatherings, and that has no workable shelter.
+- A class is due in its shelter once both the rain and its gathering have begun, and any lateness counts from then. It's *stranded* if the rain falls on one of its gatherings, and that has no workable shelter.
+- A tent's call is the last minute that gets the class from the tent to its shelter before the rain. If it can't be at the tent by then, it's the last minute that sends it straight to the shelter in time, before it sets off for the tent.
+- If the radar is too late for that call, a class that can still get from its tent to its shelter when it's due is on time. Its call is then the last minute at which it can leave the tent and be on time, without waiting there in the rain. Otherwise the call that it missed is listed.
 
 ## The rules, and how they're checked
 

@@ -92,7 +92,7 @@ fn take_shelter(
   // rain and the gathering have begun, having left at a call that the radar allowed.
   claim result.last() is some(last) and last.place() == shelter and itinerary.place() == shelter
   claim if result.last() is some(last) and last.trip.arrives <= last.due {
-    last.trip.arrives <= max(rain.start, planned.due)
+    last.trip.arrives <= max(rain.start, planned.gathering.start)
       and last.role == :shelter(call_by: last.trip.departs)
       and last.trip.departs >= rain.start - rain.warning
   }
@@ -103,7 +103,7 @@ fn take_shelter(
   }
 
   // There's no time to go to the tent first, so the call has to come before the class sets off.
-  due = max(rain.start, planned.due)
+  due = rain.shelter_due(planned.gathering)
   divert_at = min(planned.trip.departs, due - itinerary.crossing_to(shelter).minutes())
   call_by: Int? = if divert_at >= ready { divert_at } else { none }
   if rain.seen_at() > planned.trip.departs {
@@ -114,17 +114,22 @@ fn take_shelter(
   [Stay { ..planned, trip, due, role: :shelter(call_by) }]
 }
 
+// The class goes to its tent, and on from there. If the radar is too late for `first_call`, there
+// may be a second chance, since nobody is due in a shelter before the gathering begins.
 fn clear_tent(
   edit itinerary: Itinerary,
   planned: Stay,
   shelter: Place,
   rain: Rain,
-  call_by: Int?,
+  first_call: Int?,
 ) -> List<Stay> {
-  _ = itinerary.go(planned.place(), planned.trip.departs)
+  reaches_tent = itinerary.go(planned.place(), planned.trip.departs).arrives
+  due = rain.shelter_due(planned.gathering)
+  second_call = min(due - itinerary.crossing_to(shelter).minutes(), max(reaches_tent, rain.start))
+  is_seen_in_time = first_call is some(call) and rain.seen_at() <= call
+  can_make_second = max(reaches_tent, rain.seen_at()) <= second_call
+  call_by: Int? = if not is_seen_in_time and can_make_second { second_call } else { first_call }
+
   trip = itinerary.go(shelter, max(call_by else rain.seen_at(), rain.seen_at()))
-  [
-    Stay { ..planned, until: trip.departs },
-    Stay { ..planned, trip, due: rain.start, role: :shelter(call_by) },
-  ]
+  [Stay { ..planned, until: trip.departs }, Stay { ..planned, trip, due, role: :shelter(call_by) }]
 }

@@ -12,3 +12,6 @@ pub fn Rain.seen_at(self) -> Int { @start - @warning }
 pub fn Rain.falls_on(self, gathering: Gathering) -> Bool {
   gathering.is_outdoors() and @start < gathering.end
 }
+
+// A class is due in its shelter once both the rain and its gathering have begun.
+pub fn Rain.shelter_due(self, gathering: Gathering) -> Int { max(@start, gathering.start) }
