@@ -104,6 +104,70 @@ test "lateness counts from when a class is due" {
   expect trips_of(day, :fiftieth)[1..3] == ["2:30–2:43 PM green", "2:43–3:06 PM playhouse"]
 }
 
+// The 60th takes 36 minutes between its home and the Library, and 30 from the Commons.
+fn tea_at(start: Int) -> Gathering {
+  timed(:sixtieth, "Tea", start, at(17, 0), :lakeside, :library)
+}
+
+fn luncheon_and_tea() -> Plan {
+  reunion_of([timed(:sixtieth, "Luncheon", at(12, 0), at(14, 15), :commons), tea_at(at(15, 0))])
+}
+
+fn talk_and_tea_at(start: Int) -> Plan {
+  reunion_of([timed(:sixtieth, "Talk", at(13, 0), at(14, 0), :library), tea_at(start)])
+}
+
+test "a class doesn't go home only to turn straight round for its shelter" {
+  day = Day(luncheon_and_tea(), each(rain_at(9, 0), rain_at(14, 45)))
+  expect day.stranded() == [] and calls_of(day) == ["2:15"]
+  expect trips_of(day, :sixtieth)[1] == "2:15–2:45 PM library"
+}
+
+test "a class goes home if the radar hasn't shown the rain by then" {
+  plan = luncheon_and_tea()
+  for day in [Day(plan), Day(plan, rain_at(14, 46))] {
+    expect trips_of(day, :sixtieth)[1] == "2:15–2:28 PM lodge"
+  }
+}
+
+test "a class that skips home holds its shelter from when it arrives" {
+  var plan = luncheon_and_tea()
+  reading = timed(:fortieth, "Reading", at(14, 0), at(15, 0), :library)
+  plan.put(reading)
+  day = Day(plan, rain_at(9, 0))
+  expect day.calls()[0].troubles(day.stays) == [:taken(reading, at(14, 45), at(15, 0))]
+}
+
+test "a class that's in its shelter already stays there" {
+  day = Day(talk_and_tea_at(at(15, 15)), rain_at(9, 0))
+  expect calls_of(day) == ["2:00"] and day.stranded().is_empty()
+  expect trips_of(day, :sixtieth) == ["12:24–1:00 PM library", "5:00–5:36 PM lodge"]
+
+  unwarned = Day(talk_and_tea_at(at(15, 15)), rain_at(14, 45))
+  expect calls_of(unwarned) == ["2:39"] and trips_of(unwarned, :sixtieth)[1] == "2:00–2:36 PM lodge"
+}
+
+test "a class still goes home in the rain for 15 minutes or more" {
+  day = Day(talk_and_tea_at(at(15, 30)), rain_at(9, 0))
+  expect calls_of(day) == ["2:54"] and trips_of(day, :sixtieth)[1] == "2:00–2:36 PM lodge"
+  expect calls_of(Day(talk_and_tea_at(at(15, 27)), rain_at(9, 0))) == ["2:51"]
+  expect calls_of(Day(talk_and_tea_at(at(15, 26)), rain_at(9, 0))) == ["2:00"]
+}
+
+test "a class that skips home doesn't go to its tent, even if it has time to" {
+  day = Day(talk_and_tea_at(at(15, 15)), rain_at(15, 25, warning: 90))
+  expect calls_of(day) == ["2:00"] and trips_of(day, :sixtieth).size == 2
+}
+
+test "there's no call if skipping home is still too late" {
+  // At this pace, the Playhouse is 15 minutes from home and 54 from the Gym. The tent is 18 from
+  // home.
+  play = gathering(:fortieth, 13, 14, :playhouse)
+  tea = timed(:fortieth, "Tea", at(14, 50), at(17, 0), :garden, :gym)
+  day = Day(plan_of([play, tea], Party { headcount: 100, pace: 20 }), rain_at(9, 0))
+  expect calls_of(day) == ["none"] and day.troubles(tea.id) == [:late(4)]
+}
+
 type Hour = Int where 9 <= it <= 20
 type Length = Int where 20 <= it <= 180
 data Wish { class: Class, hour: Hour, minutes: Length, venue: Venue, shelter: Hall? }
