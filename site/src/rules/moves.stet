@@ -44,6 +44,27 @@ pub fn attend(
           <= hall.due)
   }
 
+  // One that knows of the rain by the time it's free is on time whenever it could be. If it goes to
+  // its shelter by way of home, it has a quarter of an hour there.
+  spec before = old itinerary
+  spec sets_off = before.ready_at(free_at)
+  spec home = before.class.home
+  claim if rain is some(wet)
+      and wet.start - wet.warning <= sets_off
+      and result.last() is some(last)
+      and last.role is :shelter(_)
+      and sets_off + before.crossing_to(last.place()).minutes() <= last.due {
+    last.trip.arrives <= last.due
+  }
+
+  claim if rain is some(wet)
+      and wet.start - wet.warning <= sets_off
+      and before.place() != home
+      and result.first() is some(first)
+      and first.trip.crossing.from == home {
+    first.trip.departs >= sets_off + before.crossing_to(home).minutes() + 15
+  }
+
   venue = gathering.venue else return []
   rest_if_there_is_time(edit itinerary, free_at, venue, gathering.start)
   ready = itinerary.ready_at(free_at)
