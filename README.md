@@ -27,6 +27,7 @@ The brief leaves these open, so they were decided here.
 - A class is due in its shelter once both the rain and its gathering have begun, and any lateness counts from then. It's *stranded* if the rain falls on one of its gatherings, and that has no workable shelter.
 - A tent's call is the last minute that gets the class from the tent to its shelter before the rain. If it can't be at the tent by then, it's the last minute that sends it straight to the shelter in time, before it sets off for the tent.
 - If the radar is too late for that call, a class that can still get from its tent to its shelter when it's due is on time. Its call is then the last minute at which it can leave the tent and be on time, without waiting there in the rain. Otherwise the call that it missed is listed.
+- If the radar has shown the rain by the minute a class would set off for home, and it would have under 15 minutes there before leaving straight for a shelter, it skips home. It goes on to the shelter at once, or stays if it's there already. That minute is the tent's call, unless even that is too late, when there's none.
 
 ## The rules, and how they're checked
 

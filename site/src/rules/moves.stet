@@ -66,14 +66,17 @@ pub fn attend(
   }
 
   venue = gathering.venue else return []
-  rest_if_there_is_time(edit itinerary, free_at, venue, gathering.start)
+  would_go_home = has_time_to_rest(itinerary, free_at, venue, gathering.start)
+  skips_home = would_go_home and rain_spoils_rest(itinerary, free_at, gathering, rain)
+  if would_go_home and not skips_home { _ = itinerary.go(itinerary.class.home, free_at) }
+
   ready = itinerary.ready_at(free_at)
   trip = fair_weather_trip(itinerary, ready, venue, gathering.start)
   var planned = Stay { gathering, trip, due: gathering.start, until: gathering.end }
 
   if rain is some(coming) and coming.falls_on(gathering) {
     if gathering.shelter is some(shelter) {
-      return take_shelter(edit itinerary, ready, planned, shelter, coming)
+      return take_shelter(edit itinerary, ready, planned, shelter, coming, skips_home)
     }
 
     planned.role = :exposed
@@ -83,11 +86,20 @@ pub fn attend(
   [planned]
 }
 
-fn rest_if_there_is_time(edit itinerary: Itinerary, free_at: Int, next: Place, due: Int) {
+fn has_time_to_rest(itinerary: Itinerary, free_at: Int, next: Place, due: Int) -> Bool {
   home = itinerary.class.home
   gets_home = itinerary.ready_at(free_at) + itinerary.crossing_to(home).minutes()
   leaves_home = due - Crossing(itinerary.party, home, next).minutes()
-  if leaves_home - gets_home >= shortest_rest { _ = itinerary.go(home, free_at) }
+  leaves_home - gets_home >= shortest_rest
+}
+
+// Whether a class knows, as it sets off for home, that it would soon have to leave for a shelter.
+fn rain_spoils_rest(itinerary: Itinerary, free_at: Int, gathering: Gathering, rain: Rain?) -> Bool {
+  rain is some(coming)
+    and coming.falls_on(gathering)
+    and coming.seen_at() <= itinerary.ready_at(free_at)
+    and gathering.shelter is some(shelter)
+    and not has_time_to_rest(itinerary, free_at, shelter, coming.shelter_due(gathering))
 }
 
 // A class leaves home just in time. It leaves anywhere else at once, so as not to tie the place up.
@@ -105,6 +117,7 @@ fn take_shelter(
   planned: Stay,
   shelter: Place,
   rain: Rain,
+  skips_home: Bool,
 ) -> List<Stay> {
   require planned.trip.crossing == itinerary.crossing_to(planned.place())
   require itinerary.ready_at(ready) == ready <= planned.trip.departs
@@ -119,11 +132,11 @@ fn take_shelter(
   }
 
   clear_tent_at = rain.start - Crossing(itinerary.party, planned.place(), shelter).minutes()
-  if planned.trip.arrives <= clear_tent_at {
+  if planned.trip.arrives <= clear_tent_at and not skips_home {
     return clear_tent(edit itinerary, planned, shelter, rain, clear_tent_at)
   }
 
-  // There's no time to go to the tent first, so the call has to come before the class sets off.
+  // The class isn't to go to the tent first, so the call has to come before it sets off.
   due = rain.shelter_due(planned.gathering)
   divert_at = min(planned.trip.departs, due - itinerary.crossing_to(shelter).minutes())
   call_by: Int? = if divert_at >= ready { divert_at } else { none }
