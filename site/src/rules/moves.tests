@@ -168,6 +168,63 @@ test "there's no call if skipping home is still too late" {
   expect calls_of(day) == ["none"] and day.troubles(tea.id) == [:late(4)]
 }
 
+// The 25th takes 7 minutes from the Green to the Gym.
+const reception = timed(:twenty_fifth, "Reception", at(17, 0), at(18, 0), :green, :gym)
+const banquet = timed(:twenty_fifth, "Dinner", at(18, 0), at(21, 0), :green, :gym)
+
+test "a call cuts short an earlier gathering in the same tent" {
+  plan = reunion_of([reception.given(:shelter(each<Hall>(:gym, :commons))), banquet])
+  day = Day(plan, rain_at(18, 0))
+  expect day.stranded() == [] and calls_of(day) == ["5:53"]
+  expect trips_of(day, :twenty_fifth)[1] == "5:53–6:00 PM gym"
+  expect day.stays.map(it => (it.place(), it.from(), it.until))
+    == [(Place.green, at(17, 0), at(17, 53)), (Place.gym, at(18, 0), at(21, 0))]
+  expect calls_of(Day(plan, rain_at(18, 5))) == ["5:58"]
+  expect calls_of(Day(plan, rain_at(18, 10))) == ["6:03"]
+}
+
+test "a class whose gathering is cut short still needs a free hall" {
+  games = timed(:fifth, "Games", at(16, 0), at(18, 15), :gym)
+  day = Day(reunion_of([reception, banquet, games]), rain_at(18, 0))
+  expect calls_of(day) == ["5:53"] and day.stranded() == [:twenty_fifth]
+  expect day.troubles(banquet.id) == [:taken(games, at(18, 0), at(18, 15))]
+}
+
+test "a gathering isn't cut short until the radar shows the rain" {
+  songs = gathering(:sixtieth, 16, 18, :lakeside, :boathouse)
+  plan = reunion_of([gathering(:sixtieth, 15, 16, :lakeside, :boathouse), songs])
+  day = Day(plan, rain_at(16, 0))
+  expect calls_of(day) == ["3:42"] and day.stranded().is_empty()
+
+  late = Day(plan, rain_at(16, 0, warning: 10))
+  expect calls_of(late) == ["3:42"] and trips_of(late, :sixtieth)[1] == "3:50–4:08 PM boathouse"
+  expect late.troubles(songs.id) == [:late(8)] and late.stranded() == [:sixtieth]
+}
+
+test "a call can come as early as the class reached the tent, whichever gathering that was for" {
+  toast = timed(:twenty_fifth, "Toast", at(17, 57), at(18, 0), :green, :gym)
+  just_in_time = Gathering { ..reception, start: at(17, 53), end: toast.start }
+  day = Day(reunion_of([just_in_time, toast, banquet]), rain_at(18, 0))
+  expect calls_of(day) == ["5:53"] and day.stranded().is_empty()
+  expect day.stays.map(it => it.until) == [at(17, 53), at(17, 53), at(21, 0)]
+
+  too_late = Gathering { ..just_in_time, start: at(17, 54) }
+  late = Day(reunion_of([too_late, toast, banquet]), rain_at(18, 0))
+  expect calls_of(late) == ["none"] and late.troubles(banquet.id) == [:late(7)]
+}
+
+test "a gathering with no shelter of its own is still rained on if it's cut short" {
+  day = Day(reunion_of([reception.given(:shelter(none)), banquet]), rain_at(17, 30))
+  expect day.troubles(reception.id) == [:no_shelter] and day.troubles(banquet.id) == []
+}
+
+test "a gathering anywhere else isn't cut short" {
+  elsewhere = reception.given(:venue(each<Venue>(:field, :commons)))
+  day = Day(reunion_of([elsewhere, banquet]), rain_at(18, 0))
+  expect calls_of(day) == ["none"] and day.stranded() == [:twenty_fifth]
+  expect day.stays[0].until == at(18, 0) and day.stays[1].trip.departs == at(18, 0)
+}
+
 type Hour = Int where 9 <= it <= 20
 type Length = Int where 20 <= it <= 180
 data Wish { class: Class, hour: Hour, minutes: Length, venue: Venue, shelter: Hall? }
