@@ -44,25 +44,36 @@ pub fn attend(
           <= hall.due)
   }
 
-  // One that knows of the rain by the time it's free is on time whenever it could be. If it goes to
-  // its shelter by way of home, it has a quarter of an hour there.
   spec before = old itinerary
   spec sets_off = before.ready_at(free_at)
-  spec home = before.class.home
+  spec is_in_tent = gathering.venue is some(lawn) and lawn.kind == :lawn and before.place() == lawn
+  spec could_leave = if is_in_tent { before.trips.last()?.arrives else sets_off } else { sets_off }
+
+  // One that knows of the rain by the time it's free is on time whenever it could be.
   claim if rain is some(wet)
       and wet.start - wet.warning <= sets_off
       and result.last() is some(last)
       and last.role is :shelter(_)
-      and sets_off + before.crossing_to(last.place()).minutes() <= last.due {
+      and max(could_leave, wet.start - wet.warning) + before.crossing_to(last.place()).minutes()
+        <= last.due {
     last.trip.arrives <= last.due
   }
 
+  // If it goes home first, it has a quarter of an hour there.
   claim if rain is some(wet)
       and wet.start - wet.warning <= sets_off
-      and before.place() != home
+      and before.place() != before.class.home
       and result.first() is some(first)
-      and first.trip.crossing.from == home {
-    first.trip.departs >= sets_off + before.crossing_to(home).minutes() + 15
+      and first.trip.crossing.from == before.class.home {
+    first.trip.departs >= sets_off + before.crossing_to(before.class.home).minutes() + 15
+  }
+
+  // An earlier gathering is only cut short in the same tent, and by no more than the rain demands.
+  claim every i in before.trips.size..itinerary.trips.size {
+    itinerary.trips[i].departs >= free_at
+      or (is_in_tent
+        and rain is some(wet)
+        and itinerary.trips[i].arrives >= max(wet.start, gathering.start))
   }
 
   venue = gathering.venue else return []
