@@ -31,12 +31,24 @@ fn follow_program(plan: Plan, class: Class, rain: Rain?, edit stays: List<Stay>)
   var itinerary = Itinerary(class, plan.party(class)), free_at = 0
   for gathering in plan.program(class) {
     if gathering.venue is none { continue }
-    stays.append(moves.attend(edit itinerary, free_at, gathering, rain))
+    next = moves.attend(edit itinerary, free_at, gathering, rain)
+    if next.first() is some(first) and first.trip.departs < free_at {
+      cut_short(edit stays, class, first.trip.departs)
+    }
+
+    stays.append(next)
     free_at = gathering.end
   }
 
   _ = itinerary.go(class.home, free_at)
   itinerary
+}
+
+// A class that's called out of its tent early no longer holds it.
+fn cut_short(edit stays: List<Stay>, class: Class, leaves: Int) {
+  for edit stay in stays {
+    if stay.gathering.class == class { stay.until = min(stay.until, leaves) }
+  }
 }
 
 pub fn Day.troubles(self, id: Id) -> List<Trouble> {

@@ -150,13 +150,23 @@ fn take_shelter(
   // The class isn't to go to the tent first, so the call has to come before it sets off.
   due = rain.shelter_due(planned.gathering)
   divert_at = min(planned.trip.departs, due - itinerary.crossing_to(shelter).minutes())
-  call_by: Int? = if divert_at >= ready { divert_at } else { none }
+  earliest = earliest_call(itinerary, ready, planned.place())
+  call_by: Int? = if divert_at >= earliest { divert_at } else { none }
   if rain.seen_at() > planned.trip.departs {
     return clear_tent(edit itinerary, planned, shelter, rain, call_by)
   }
 
   trip = itinerary.go(shelter, max(call_by else ready, rain.seen_at()))
   [Stay { ..planned, trip, due, role: :shelter(call_by) }]
+}
+
+// A call can cut short the gatherings that a class is having in the same tent, but no others.
+fn earliest_call(itinerary: Itinerary, ready: Int, tent: Place) -> Int {
+  if itinerary.trips.last() is some(last) and last.crossing.to == tent {
+    last.arrives
+  } else {
+    ready
+  }
 }
 
 // The class goes to its tent, and on from there. If the radar is too late for `first_call`, there
