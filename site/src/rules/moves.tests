@@ -4,6 +4,7 @@ import ./clock { at }
 import ./day { Day }
 import ./examples { gathering, plan_of, reunion_of, timed, trips_of }
 import ./plan { Plan }
+import ./rain { Warning }
 
 // For these walkers, the dorms are 13 minutes from the Green, and 24 from the Commons by way of the
 // library's steps. It's 19 from the Green to the Commons.
@@ -240,17 +241,20 @@ fn plan_from(wishes: [Wish], party: Party) -> Plan {
   plan
 }
 
+fn expect_fair_until_seen(fair: Day, wet: Day, rain: Rain) {
+  for i in 0..Class.all.size {
+    expect fair.itineraries[i].trips.filter(it => it.departs < rain.seen_at())
+      == wet.itineraries[i].trips.filter(it => it.departs < rain.seen_at())
+  }
+}
+
 test "until the radar shows rain, the day is the fair one" (
   wishes: List<Wish>,
   party: Party,
   rain: Rain,
 ) {
   plan = plan_from(wishes, party)
-  (fair, wet) = (Day(plan), Day(plan, rain))
-  for i in 0..Class.all.size {
-    expect fair.itineraries[i].trips.filter(it => it.departs < rain.seen_at())
-      == wet.itineraries[i].trips.filter(it => it.departs < rain.seen_at())
-  }
+  expect_fair_until_seen(Day(plan), Day(plan, rain), rain)
 }
 
 test "a class with no troubles is dry, seated and alone" (
@@ -265,6 +269,63 @@ test "a class with no troubles is dry, seated and alone" (
       :at(place) = day.itineraries[Int(one.class)].whereabouts(time) else panic("it's on a path")
       expect place.kind == :hall and place.seats >= party.headcount
       expect day.itineraries.count(it => it.whereabouts(time) == :at(place)) == 1
+    }
+  }
+}
+
+type Quarters = Int where 0 <= it <= 5
+
+// A gathering that closely follows its class's last one. With no venue, it's in the same place.
+data Sequel { is_fiftieth: Bool, gap: Quarters, length: Quarters, venue: Venue?, shelter: Hall? }
+type Sequels = List<Sequel> where it.size <= 8
+
+// The two slowest classes each begin in a tent, and go on for as long as the day lasts.
+fn packed_plan(sequels: Sequels) -> Plan {
+  var plan = reunion_of([
+    gathering(:fiftieth, 9, 10, :green, :playhouse),
+    gathering(:sixtieth, 9, 10, :lakeside, :boathouse),
+  ])
+
+  for next in sequels {
+    class: Class = if next.is_fiftieth { :fiftieth } else { :sixtieth }
+    last = plan.program(class).last() else panic("the class has no gathering")
+    start = last.end + 15 * next.gap
+    end = clock.Minute.of(start + 15 + 15 * next.length) else continue
+    venue = if next.venue is none { last.venue } else { next.venue }
+    plan.put(Gathering { ..last, id: plan.unused_id(), start, end, venue, shelter: next.shelter })
+  }
+
+  plan
+}
+
+test "until the radar shows rain, a packed day is the fair one" (
+  sequels: Sequels,
+  warning: Warning,
+) {
+  plan = packed_plan(sequels)
+  fair = Day(plan)
+  for start in clock.opening..=clock.closing by 5 {
+    rain = Rain { start, warning }
+    expect_fair_until_seen(fair, Day(plan, rain), rain)
+  }
+}
+
+test "on a packed day, a sheltered class left at its call, and has the hall from when it's due" (
+  sequels: Sequels,
+  warning: Warning,
+) {
+  plan = packed_plan(sequels)
+  for start in clock.opening..=clock.closing by 5 {
+    day = Day(plan, Rain { start, warning })
+    for stay in day.calls().filter(it => not day.strands(it)) {
+      (ours, hall) = (day.itineraries[Int(stay.gathering.class)], stay.place())
+      expect stay.call_by() == stay.trip.departs and stay.trip.departs >= start - warning
+      expect ours.trips.has(stay.trip) or ours.whereabouts(stay.trip.departs) == :at(hall)
+      expect hall.kind == :hall and hall.seats >= ours.party.headcount
+      for time in max(start, stay.gathering.start)..stay.gathering.end {
+        expect ours.whereabouts(time) == :at(hall)
+        expect day.itineraries.count(it => it.whereabouts(time) == :at(hall)) == 1
+      }
     }
   }
 }
