@@ -1,4 +1,8 @@
-import test_tabs { css, open_tab }
+import json
+import test_tabs { BrowserTab, css, open_blank_tab, open_tab }
+import ./rules/clock { at }
+import ./rules/examples { reunion_of, timed }
+import ./rules/plan { Gathering }
 
 with test_tabs
 
@@ -18,4 +22,59 @@ test "nothing that someone clicks or types breaks the page" {
   tab = open_tab("/")
   tab.set_frame_rate(4)
   tab.run_random_steps(80)
+}
+
+fn open_day(gatherings: [Gathering], rain_starts: Int) -> BrowserTab {
+  tab = open_blank_tab()
+  tab.store(:local, "plan", json.encode(reunion_of(gatherings)))
+  tab.visit("/")
+  tab.type("Rain starts", "{rain_starts}")
+  tab
+}
+
+test "a call that cuts a reception short shows on the map, in the panel and on the sheets" {
+  reception = timed(:twenty_fifth, "Reception", at(17, 0), at(18, 0), :green, :gym)
+  dinner = timed(:twenty_fifth, "Dinner", at(18, 0), at(21, 0), :green, :gym)
+  tab = open_day([reception, dinner], at(18, 0))
+  expect tab.is_visible("Nobody is stranded, wherever you slide the rain.")
+  expect tab.texts(css("#place-green .call")) == ["25th: call by 5:53"]
+  expect tab.texts(css(".procession .banner")) == ["25th · 250"]
+  tab.click("When to call")
+  expect tab.texts(css(".calls .time")) == ["5:53 PM"] and tab.is_visible("To the Gym, 7 min")
+  tab.click("Print the moves")
+  expect tab.texts(css(".for-rain b")) == ["The Green → Gym"]
+  expect tab.texts(css("tr:has(.for-rain) .cell-start")) == ["5:53 PM"]
+  expect tab.texts(css("tr:has(.for-rain) .cell-end")) == ["6:00 PM"]
+}
+
+test "the drivers of a class that skips home go straight to its shelter" {
+  luncheon = timed(:sixtieth, "Luncheon", at(12, 0), at(14, 15), :commons)
+  tea = timed(:sixtieth, "Tea", at(15, 0), at(17, 0), :lakeside, :library)
+  tab = open_day([luncheon, tea], at(9, 0))
+  expect tab.texts(css("aside h2")) == ["Nobody is stranded"]
+  tab.click("Print the moves")
+  expect tab.texts(css(".calls .time")) == ["2:15 PM"]
+  expect tab.texts(css("#crew-sixtieth td b"))
+    == ["Alumni Lodge → Commons", "Commons → Library", "Library → Alumni Lodge"]
+  expect tab.texts(css("tr:has(.for-rain) .cell-end")) == ["2:45 PM"]
+}
+
+test "a shelter is suggested if the class can be there by the time its gathering begins" {
+  lecture = timed(:fiftieth, "Lecture", at(13, 0), at(14, 15), :gym)
+  party = timed(:fiftieth, "Party", at(15, 0), at(17, 0), :green)
+  others = [
+    timed(:fifth, "Games", at(14, 15), at(17, 0), :gym),
+    timed(:tenth, "Tasting", at(14, 15), at(17, 0), :commons),
+    timed(:fortieth, "Reading", at(14, 15), at(17, 0), :library),
+  ]
+
+  tab = open_day(others + [lecture, party], at(14, 50))
+  tab.click("Shelter the 50th in the Playhouse")
+  expect tab.texts(css("aside h2")) == ["Nobody is stranded"]
+  expect tab.texts(css("#place-green .call")) == ["50th: call by 2:37"]
+
+  // The class now leaves at 2:40, and is in at 3:03.
+  tab.type("Radar warning", "10")
+  expect tab.texts(css(".troubles li"))
+    == ["The 1000 m from the Green take 23 min, so they reach the Playhouse 3 min late."]
 }
