@@ -78,3 +78,13 @@ test "a shelter is suggested if the class can be there by the time its gathering
   expect tab.texts(css(".troubles li"))
     == ["The 1000 m from the Green take 23 min, so they reach the Playhouse 3 min late."]
 }
+
+test "the trail from a tent is bright from the warning until the class is in, even if that's early" {
+  lecture = timed(:fiftieth, "Lecture", at(13, 0), at(14, 0), :gym)
+  party = timed(:fiftieth, "Party", at(15, 0), at(17, 0), :green, :playhouse)
+  tab = open_day([lecture, party], at(14, 35))
+  for (minute, lit) in [(4, 0), (5, 1), (58, 1), (59, 0)] {
+    tab.type("Map time", "{at(14, minute)}")
+    expect tab.count(css(".trail.lit")) == lit
+  }
+}

@@ -105,12 +105,16 @@ pub view Trails() {
   for stay in planner.day.stays.filter(it => it.role is :shelter(_)) key stay.gathering.id {
     // Each class has its own lane, so that two trails on one path both show.
     lane = Int(stay.gathering.class) * 2 - 5
+
+    // A class that goes to its tent first is racing the rain, even if it isn't due until later.
+    is_via_tent = planner.day.stays.any(it => it.gathering.id == stay.gathering.id and it.role == :planned)
+    deadline = if is_via_tent { weather.rain.start } else { stay.due }
     <polyline
       class="trail"
       class.lit={
-        min(stay.trip.departs, stay.due - weather.rain.warning)
+        min(stay.trip.departs, deadline - weather.rain.warning)
           <= weather.time
-          <= max(stay.trip.arrives, stay.due)
+          <= max(stay.trip.arrives, deadline)
       }
       class.stranded={planner.day.strands(stay)}
       data-class={stay.gathering.class}
