@@ -59,6 +59,14 @@ test "the drivers of a class that skips home go straight to its shelter" {
   expect tab.texts(css("tr:has(.for-rain) .cell-end")) == ["2:45 PM"]
 }
 
+test "the call for a class that's in its shelter already is to stay there" {
+  talk = timed(:sixtieth, "Talk", at(13, 0), at(14, 0), :library)
+  tea = timed(:sixtieth, "Tea", at(15, 15), at(17, 0), :lakeside, :library)
+  tab = open_day([talk, tea], at(9, 0))
+  tab.click("When to call")
+  expect tab.texts(css(".calls .time, .calls small")) == ["2:00 PM", "Stay in the Library"]
+}
+
 test "a shelter is suggested if the class can be there by the time its gathering begins" {
   lecture = timed(:fiftieth, "Lecture", at(13, 0), at(14, 15), :gym)
   party = timed(:fiftieth, "Party", at(15, 0), at(17, 0), :green)

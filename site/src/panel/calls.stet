@@ -28,6 +28,8 @@ fn row_for(stay: Stay, day: Day) -> CallRow {
     name: "{tent.label}: {gathering.name()}",
     move: if stay.role == :exposed {
       ""
+    } else if crossing.from == crossing.to {
+      "Stay in {wording.place(crossing.to)}"
     } else {
       "{way} {wording.place(crossing.to)}, {crossing.minutes()} min"
     },
