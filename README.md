@@ -28,7 +28,7 @@ The brief leaves these open, so they were decided here.
 - A tent's call is the last minute that gets the class from the tent to its shelter before the rain. If it can't be at the tent by then, it's the last minute that sends it straight to the shelter in time, before it sets off for the tent.
 - If the radar is too late for that call, a class that can still get from its tent to its shelter when it's due is on time. Its call is then the last minute at which it can leave the tent and be on time, without waiting there in the rain. Otherwise the call that it missed is listed.
 - If the radar has shown the rain by the minute a class would set off for home, and it would have under 15 minutes there before leaving straight for a shelter, it skips home. It goes on to the shelter at once, or stays if it's there already. That minute is the tent's call, unless even that is too late, when there's none.
-- If a class is still in a tent from an earlier gathering, and leaving when that ends would make it late for the shelter of its next gathering in the same tent, the call cuts the earlier one short. It comes at the last minute that has the class in that shelter when it's due, and the tent is free once the class has left. If the radar shows the rain only after that call, the class leaves when it shows, and is late. If even leaving on first reaching the tent would be late, there's no call, and nothing is cut short. A gathering anywhere else is never cut short.
+- If a class is still in a tent from an earlier gathering, and leaving when that ends would make it late for the shelter of its next gathering in the same tent, the call cuts the earlier one short. It comes at the last minute that has the class in that shelter when it's due, and the class gives up the tent as it leaves and needs the hall from when it's due there. If the radar shows the rain only after that call, the class leaves when it shows, and is late. If even leaving on first reaching the tent would be late, there's no call, and nothing is cut short. A gathering anywhere else is never cut short.
 
 ## The rules, and how they're checked
 
@@ -39,6 +39,15 @@ The rules are in site/src/rules/, which has no vars or views.
 **Sliding the rain never alters the fair-weather plan.** The plan holds no weather, and the compiler lets the code that plays out a day only read it. It's proved that choosing a shelter changes nothing else about any gathering. That the slider saves nothing, and that a wet day is the fair one until the radar shows rain, are only tested.
 
 **A shelter is workable only when it's free, big enough and reachable in time.** It's proved that a class's stay in a shelter has no troubles exactly when no other gathering's stay overlaps it there, the hall seats the class, no rider meets stairs, and the class arrives when it's due. It's proved that no outdoor gathering in the rain is treated as dry, and that a class which counts as on time is in a hall by the time both the rain and its gathering have begun, and left at the call that's listed, which is no earlier than the radar's warning. That the day's list of stays is complete, and matches the itineraries, is only tested: on generated plans, each untroubled gathering's class is dry, seated and alone at every minute of rain.
+
+**A class isn't called late when it could be on time.** These are proved for each gathering, wherever the day has left its class:
+
+- It's due in its shelter exactly when both the rain and the gathering have begun.
+- If the radar has shown the rain by the time it's free, it's on time whenever going straight to the shelter would be. For a class that's already in the tent, that includes leaving before an earlier gathering ends. If it goes home first, it has 15 minutes there.
+- If it goes by way of its tent, it doesn't wait there in the rain, and it's on time exactly when leaving as soon as it's there and warned would be.
+- An earlier gathering is only cut short in the same tent, and never to reach the shelter early.
+
+Which minute is listed as the call, and that a gathering which is cut short gives up its tent, are only tested.
 
 It's also proved that no plan expects a class at two gatherings at once, and that no move asks walkers to beat their pace.
 

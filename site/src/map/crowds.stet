@@ -107,7 +107,8 @@ pub view Trails() {
     lane = Int(stay.gathering.class) * 2 - 5
 
     // A class that goes to its tent first is racing the rain, even if it isn't due until later.
-    is_via_tent = planner.day.stays.any(it => it.gathering.id == stay.gathering.id and it.role == :planned)
+    is_via_tent =
+      planner.day.stays.any(it => it.gathering.id == stay.gathering.id and it.role == :planned)
     deadline = if is_via_tent { weather.rain.start } else { stay.due }
     <polyline
       class="trail"

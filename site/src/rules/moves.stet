@@ -121,7 +121,8 @@ fn fair_weather_trip(itinerary: Itinerary, ready: Int, venue: Place, due: Int) -
 }
 
 // The class keeps to the fair-weather plan until the call, which comes at the last moment that
-// works. If the radar shows nothing by then, the call comes when it does, and the class is late.
+// works. If the radar is too late for any call, the class leaves when it shows, and is late. A
+// class that skips home gets its call as soon as it's ready.
 fn take_shelter(
   edit itinerary: Itinerary,
   ready: Int,
