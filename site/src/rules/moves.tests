@@ -3,6 +3,7 @@ import ./classes { Class, Party }
 import ./clock { at }
 import ./day { Day }
 import ./examples { gathering, plan_of, reunion_of, timed, trips_of }
+import ./generated { Packed, Scattered }
 import ./plan { Plan }
 import ./rain { Warning }
 
@@ -226,21 +227,6 @@ test "a gathering anywhere else isn't cut short" {
   expect day.stays[0].until == at(18, 0) and day.stays[1].trip.departs == at(18, 0)
 }
 
-type Hour = Int where 9 <= it <= 20
-type Length = Int where 20 <= it <= 180
-data Wish { class: Class, hour: Hour, minutes: Length, venue: Venue, shelter: Hall? }
-
-// Each plan has the picnic, so that there's always a tent for the rain to fall on.
-fn plan_from(wishes: [Wish], party: Party) -> Plan {
-  var plan = plan_of([picnic], party)
-  for wish in wishes {
-    wanted = gathering(wish.class, wish.hour, wish.hour + 1, wish.venue, wish.shelter)
-    plan.put(Gathering { ..wanted, end: wanted.start + wish.minutes }) catch _ { continue }
-  }
-
-  plan
-}
-
 fn expect_fair_until_seen(fair: Day, wet: Day, rain: Rain) {
   for i in 0..Class.all.size {
     expect fair.itineraries[i].trips.filter(it => it.departs < rain.seen_at())
@@ -248,61 +234,25 @@ fn expect_fair_until_seen(fair: Day, wet: Day, rain: Rain) {
   }
 }
 
-test "until the radar shows rain, the day is the fair one" (
-  wishes: List<Wish>,
-  party: Party,
-  rain: Rain,
-) {
-  plan = plan_from(wishes, party)
+test "until the radar shows rain, the day is the fair one" (scattered: Scattered, rain: Rain) {
+  plan = scattered.plan()
   expect_fair_until_seen(Day(plan), Day(plan, rain), rain)
 }
 
-test "a class with no troubles is dry, seated and alone" (
-  wishes: List<Wish>,
-  party: Party,
-  rain: Rain,
-) {
-  plan = plan_from(wishes, party)
+test "a class with no troubles is dry, seated and alone" (scattered: Scattered, rain: Rain) {
+  plan = scattered.plan()
   day = Day(plan, rain)
-  for one in plan.gatherings.filter(it => day.troubles(it.id).is_empty()) {
+  for one in plan.gatherings.filter(it => it.venue is not none and day.troubles(it.id).is_empty()) {
     for time in max(one.start, rain.start)..one.end {
       :at(place) = day.itineraries[Int(one.class)].whereabouts(time) else panic("it's on a path")
-      expect place.kind == :hall and place.seats >= party.headcount
+      expect place.kind == :hall and place.seats >= plan.party(one.class).headcount
       expect day.itineraries.count(it => it.whereabouts(time) == :at(place)) == 1
     }
   }
 }
 
-type Quarters = Int where 0 <= it <= 5
-
-// A gathering that closely follows its class's last one. With no venue, it's in the same place.
-data Sequel { is_fiftieth: Bool, gap: Quarters, length: Quarters, venue: Venue?, shelter: Hall? }
-type Sequels = List<Sequel> where it.size <= 8
-
-// The two slowest classes each begin in a tent, and go on for as long as the day lasts.
-fn packed_plan(sequels: Sequels) -> Plan {
-  var plan = reunion_of([
-    gathering(:fiftieth, 9, 10, :green, :playhouse),
-    gathering(:sixtieth, 9, 10, :lakeside, :boathouse),
-  ])
-
-  for next in sequels {
-    class: Class = if next.is_fiftieth { :fiftieth } else { :sixtieth }
-    last = plan.program(class).last() else panic("the class has no gathering")
-    start = last.end + 15 * next.gap
-    end = clock.Minute.of(start + 15 + 15 * next.length) else continue
-    venue = if next.venue is none { last.venue } else { next.venue }
-    plan.put(Gathering { ..last, id: plan.unused_id(), start, end, venue, shelter: next.shelter })
-  }
-
-  plan
-}
-
-test "until the radar shows rain, a packed day is the fair one" (
-  sequels: Sequels,
-  warning: Warning,
-) {
-  plan = packed_plan(sequels)
+test "until the radar shows rain, a packed day is the fair one" (packed: Packed, warning: Warning) {
+  plan = packed.plan()
   fair = Day(plan)
   for start in clock.opening..=clock.closing by 5 {
     rain = Rain { start, warning }
@@ -311,17 +261,17 @@ test "until the radar shows rain, a packed day is the fair one" (
 }
 
 test "on a packed day, a sheltered class left at its call, and has the hall from when it's due" (
-  sequels: Sequels,
+  packed: Packed,
   warning: Warning,
 ) {
-  plan = packed_plan(sequels)
+  plan = packed.plan()
   for start in clock.opening..=clock.closing by 5 {
     day = Day(plan, Rain { start, warning })
     for stay in day.calls().filter(it => not day.strands(it)) {
       (ours, hall) = (day.itineraries[Int(stay.gathering.class)], stay.place())
       expect stay.call_by() == stay.trip.departs and stay.trip.departs >= start - warning
       expect ours.trips.has(stay.trip) or ours.whereabouts(stay.trip.departs) == :at(hall)
-      expect hall.kind == :hall and hall.seats >= ours.party.headcount
+      expect hall.kind == :hall and hall.seats >= plan.party(stay.gathering.class).headcount
       for time in max(start, stay.gathering.start)..stay.gathering.end {
         expect ours.whereabouts(time) == :at(hall)
         expect day.itineraries.count(it => it.whereabouts(time) == :at(hall)) == 1
@@ -329,6 +279,8 @@ test "on a packed day, a sheltered class left at its call, and has the hall from
     }
   }
 }
+
+type Length = Int where 20 <= it <= 180
 
 // Follows a class that hears the call at this minute, with nothing else on its program.
 fn call_works(call: Int, party: Party, shelter: Hall, rain_start: Int) -> Bool {

@@ -1,0 +1,72 @@
+// Plans for the tests that draw their inputs. Each class has numbers of its own.
+import ./campus { Hall, Venue }
+import ./classes { Class, Party }
+import ./examples { gathering, reunion_of }
+import ./plan { Gathering, Plan }
+import ./clock
+
+// A party for each class. One that has none keeps the sample's, whose moves take realistic times.
+pub type Parties = [Party?; 6]
+
+fn plan_with(parties: Parties, gatherings: [Gathering]) -> Plan {
+  var plan = reunion_of(gatherings)
+  for i, drawn in parties {
+    if drawn is some(party) { plan.set_party(Class.all[i], party) }
+  }
+
+  plan
+}
+
+type Hour = Int where 9 <= it <= 20
+type Length = Int where 20 <= it <= 180
+data Wish { class: Class, hour: Hour, minutes: Length, venue: Venue?, shelter: Hall? }
+
+// Gatherings that are scattered over the day, and entered in any order.
+pub type Scattered { parties: Parties, wishes: List<Wish> }
+
+// Each plan has a picnic, so that there's always a tent for the rain to fall on.
+pub fn Scattered.plan(self) -> Plan {
+  var made = plan_with(@parties, [gathering(:tenth, 15, 17, :green, :commons)])
+  for wish in @wishes {
+    wanted = gathering(wish.class, wish.hour, wish.hour + 1, wish.venue, wish.shelter)
+    made.put(Gathering { ..wanted, end: wanted.start + wish.minutes }) catch _ { continue }
+  }
+
+  made
+}
+
+type Quarters = Int where 0 <= it <= 5
+type OddMinutes = Int where 0 <= it < 15
+
+// A gathering that closely follows its class's last one, and may end a few minutes short of a
+// quarter hour. With no venue, it's in the same place.
+data Sequel { gap: Quarters, length: Quarters, short_by: OddMinutes, venue: Venue?, shelter: Hall? }
+type Sequels = List<Sequel> where it.size <= 8
+
+// Each class begins in a tent, and goes from one gathering to the next with little time to spare.
+pub type Packed { parties: Parties, sequels: [Sequels; 6] }
+
+const openers = [
+  gathering(:fifth, 9, 10, :field, :gym),
+  gathering(:tenth, 11, 12, :orchard, :chapel),
+  gathering(:twenty_fifth, 15, 16, :green, :gym),
+  gathering(:fortieth, 17, 18, :garden, :commons),
+  gathering(:fiftieth, 9, 10, :green, :playhouse),
+  gathering(:sixtieth, 9, 10, :lakeside, :boathouse),
+]
+
+pub fn Packed.plan(self) -> Plan {
+  var made = plan_with(@parties, openers)
+  for i, opener in openers {
+    var last = opener
+    for next in @sequels[i] {
+      start = last.end + 15 * next.gap
+      end = clock.Minute.of(start + 15 + 15 * next.length - next.short_by) else continue
+      venue = if next.venue is none { last.venue } else { next.venue }
+      last = Gathering { ..last, id: made.unused_id(), start, end, venue, shelter: next.shelter }
+      made.put(last) catch _ { panic("a sequel overlaps") }
+    }
+  }
+
+  made
+}
