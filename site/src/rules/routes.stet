@@ -8,6 +8,8 @@ const gentlest = Place.all.map(place => routes_from(place, avoids_stairs: true))
 
 // A route that avoids stairs still has some if there's no way round them.
 pub fn between(from: Place, to: Place, avoids_stairs: Bool = false) -> Route {
+  claim if avoids_stairs { (result.steps > 0) == ((from == :chapel) != (to == :chapel)) }
+
   if avoids_stairs { gentlest[Int(from)][Int(to)] } else { shortest[Int(from)][Int(to)] }
 }
 
