@@ -215,13 +215,13 @@ test "a packed day plays out as the model says" (packed: Packed, offset: Offset,
 }
 
 // Drawn plans seldom hit a tie, so this tries the rain at every minute. It's 23 from the Green to
-// the Playhouse, which is just as long as the shorter talk.
+// the Playhouse, which is just as long as the shorter talk and one of the warnings.
 test "two gatherings play out as the model says, whichever minute the rain starts" {
   talk_ends = at(15, 0) - each(0, 5, 20, 45, 60, 75)
   venue = each<Venue>(:green, :field, :gym, :playhouse)
   talk = timed(:fiftieth, "Talk", talk_ends - each(23, 60), talk_ends, venue, :gym)
   (tent, hall) = each<(Venue, Hall)>((:green, :playhouse), (:garden, :gym))
   plan = reunion_of([talk, timed(:fiftieth, "Party", at(15, 0), at(17, 0), tent, hall)])
-  warning = each(10, 30, 90)
+  warning = each(10, 23, 30, 90)
   for start in at(13, 30)..at(15, 45) { expect_as_modeled(plan, Rain { start, warning }) }
 }

@@ -1,4 +1,5 @@
 // How a class gets to one gathering, and from there or from before it into its shelter.
+import ./approach { Approach }
 import ./campus { Place }
 import ./itinerary { Itinerary, Trip }
 import ./plan { Gathering }
@@ -76,8 +77,22 @@ pub fn attend(
         and itinerary.trips[i].arrives >= max(wet.start, gathering.start))
   }
 
+  // The call that's listed is the latest that works, and there's none only if none would.
+  claim if rain is some(wet)
+      and gathering.venue is some(tent)
+      and result.last() is some(last)
+      and last.role is :shelter(call_by) {
+    approach.of(before, free_at, gathering.start, tent, last.place(), wet).is_latest(call_by)
+  }
+
+  // An officer who can make that call has the class on time, and one who can't has it late.
+  claim if rain is some(wet) and result.last() is some(last) and last.role is :shelter(call_by) {
+    (last.trip.arrives <= last.due) == (call_by is some(call) and wet.start - wet.warning <= call)
+  }
+
   venue = gathering.venue else return []
-  would_go_home = has_time_to_rest(itinerary, free_at, venue, gathering.start)
+  is_out = itinerary.place() != itinerary.class.home
+  would_go_home = is_out and has_time_to_rest(itinerary, free_at, venue, gathering.start)
   skips_home = would_go_home and rain_spoils_rest(itinerary, free_at, gathering, rain)
   if would_go_home and not skips_home { _ = itinerary.go(itinerary.class.home, free_at) }
 
@@ -141,6 +156,24 @@ fn take_shelter(
     last.trip.arrives <= max(rain.start, planned.gathering.start)
       and last.role == :shelter(call_by: last.trip.departs)
       and last.trip.departs >= rain.start - rain.warning
+  }
+
+  // The call is the latest that works from where the class is now.
+  spec heading = Approach {
+    rain_starts: rain.start,
+    seen: rain.seen_at(),
+    due: rain.shelter_due(planned.gathering),
+    skips_home,
+    ready,
+    can_leave: earliest_call(old itinerary, ready, planned.place()),
+    sets_off: planned.trip.departs,
+    in_tent: planned.trip.arrives,
+    minutes_straight: (old itinerary).crossing_to(shelter).minutes(),
+    minutes_from_tent: Crossing((old itinerary).party, planned.place(), shelter).minutes(),
+  }
+
+  claim if not skips_home or rain.seen_at() <= ready == planned.trip.departs {
+    result.last() is some(last) and last.role is :shelter(call_by) and heading.is_latest(call_by)
   }
 
   clear_tent_at = rain.start - Crossing(itinerary.party, planned.place(), shelter).minutes()

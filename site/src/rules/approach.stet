@@ -1,0 +1,95 @@
+// Which calls would work for a tent, as README.md gives them. This is only for proofs: moves.stet
+// works a call out by subtracting, and is proved to find the last minute that works here.
+import ./campus { Place }
+import ./itinerary { Itinerary }
+import ./rain { Rain }
+import ./travel { Crossing }
+
+// How a class stands as it heads for a tent that the rain will fall on.
+pub spec data Approach {
+  rain_starts: Int,
+  seen: Int,  // The radar shows the rain.
+  due: Int,   // The class has to be in its shelter.
+  skips_home: Bool,
+  ready: Int,      // It's free, and home if it goes there first.
+  can_leave: Int,  // That's when it's ready, or when it got to the tent if it's there already.
+  sets_off: Int,   // With no call, it leaves for the tent.
+  in_tent: Int,    // With no call, it gets there.
+  minutes_straight: Int,
+  minutes_from_tent: Int,
+}
+
+// The class is busy until `free_at`, and its gathering in the tent begins at `start`.
+pub spec fn of(
+  so_far: Itinerary,
+  free_at: Int,
+  start: Int,
+  tent: Place,
+  hall: Place,
+  rain: Rain,
+) -> Approach {
+  (party, here, home) = (so_far.party, so_far.place(), so_far.class.home)
+  free = so_far.ready_at(free_at)
+  gets_home = free + Crossing(party, here, home).minutes()
+  would_go_home = here != home and gets_home + 15 + Crossing(party, home, tent).minutes() <= start
+  skips_home = would_go_home
+    and rain.start - rain.warning <= free
+    and gets_home + 15 + Crossing(party, home, hall).minutes() > max(rain.start, start)
+
+  goes_home = would_go_home and not skips_home
+  from = if goes_home { home } else { here }
+  ready = if goes_home { gets_home } else { free }
+  to_tent = Crossing(party, from, tent).minutes()
+  sets_off = if from == home { max(ready, start - to_tent) } else { ready }
+  Approach {
+    rain_starts: rain.start,
+    seen: rain.start - rain.warning,
+    due: max(rain.start, start),
+    skips_home,
+    ready,
+    can_leave: if from == tent { so_far.trips.last()?.arrives else ready } else { ready },
+    sets_off,
+    in_tent: sets_off + to_tent,
+    minutes_straight: Crossing(party, from, hall).minutes(),
+    minutes_from_tent: Crossing(party, tent, hall).minutes(),
+  }
+}
+
+// A call gets the class from its tent to its shelter before the rain, or else it comes before the
+// class sets off for the tent, and sends it straight there in time.
+spec fn Approach.is_first_chance(self, call: Int) -> Bool {
+  (@in_tent <= call and call + @minutes_from_tent <= @rain_starts)
+    or (@can_leave <= call <= @sets_off and call + @minutes_straight <= @due)
+}
+
+// A class that set off unwarned leaves its tent in time, without waiting there in the rain.
+spec fn Approach.is_second_chance(self, call: Int) -> Bool {
+  @sets_off < @seen <= call
+    and @in_tent <= call <= max(@in_tent, @rain_starts)
+    and call + @minutes_from_tent <= @due
+}
+
+spec fn Approach.needs_second_chance(self) -> Bool {
+  (every call: Int {
+    if @is_first_chance(call) { call < @seen }
+  }) and @is_second_chance(max(@seen, @in_tent))
+}
+
+// A class that skips home doesn't wait for a later call.
+pub spec fn Approach.works(self, call: Int) -> Bool {
+  if @skips_home {
+    @can_leave <= call <= @ready and call + @minutes_straight <= @due
+  } else if @needs_second_chance() {
+    @is_second_chance(call)
+  } else {
+    @is_first_chance(call)
+  }
+}
+
+// The call works and no later one would, or else there's no call because none would work.
+pub spec fn Approach.is_latest(self, listed: Int?) -> Bool {
+  opaque
+  (if listed is some(call) { @works(call) }) and every other: Int {
+    if @works(other) { listed is some(call) and other <= call }
+  }
+}
