@@ -1,13 +1,14 @@
 // Plays a plan out in some weather, from each class's first trip of the day to its last. The plan
 // is only read, so no weather can alter it.
+import ./bookings
 import ./classes { Class }
 import ./itinerary { Itinerary, Trip }
 import ./moves
-import ./plan { Id, Plan }
+import ./plan { Gathering, Id, Plan }
 import ./rain { Rain }
 import ./stay { Stay, Trouble }
 
-pub data Day { itineraries: List<Itinerary> = [], stays: List<Stay> = [] }
+pub type Day { pub readonly itineraries: List<Itinerary> = [], pub readonly stays: List<Stay> = [] }
 
 pub fn Day.new(plan: Plan, rain: Rain? = none) -> Day {
   // Each class has exactly one itinerary, which carries all of its people.
@@ -16,39 +17,102 @@ pub fn Day.new(plan: Plan, rain: Rain? = none) -> Day {
     itinerary.class == Class.all[i] and itinerary.party == plan.party(Class.all[i])
   }
 
+  // Each stay is for one of the plan's gatherings, and matches its class's itinerary.
+  claim every stay in result.stays {
+    plan.gatherings.has(stay.gathering)
+      and bookings.is_right(stay, result.itineraries[Int(stay.gathering.class)], rain)
+  }
+
+  // No gathering is left out, and no class is ever at a venue without a stay that holds it.
+  claim every gathering in plan.gatherings { bookings.provide_for(result.stays, gathering, rain) }
+  claim every itinerary in result.itineraries {
+    every time: Int {
+      if time >= 0 { bookings.accounts_for(result.stays, itinerary, time) }
+    }
+  }
+
   var day = Day {}
   for class in Class.all {
-    day.itineraries.push(follow_program(plan, class, rain, edit day.stays))
+    (itinerary, stays) = follow_program(plan, class, rain)
+    day.itineraries.push(itinerary)
+    day.stays.append(stays)
   }
 
   day
 }
 
-fn follow_program(plan: Plan, class: Class, rain: Rain?, edit stays: List<Stay>) -> Itinerary {
-  claim result.class == class and result.party == plan.party(class)
-  claim result.place() == class.home
+fn follow_program(plan: Plan, class: Class, rain: Rain?) -> (Itinerary, List<Stay>) {
+  claim result.0.class == class and result.0.party == plan.party(class)
+  claim result.0.place() == class.home
+  claim every stay in result.1 {
+    plan.gatherings.has(stay.gathering) and bookings.is_right(stay, result.0, rain)
+  }
 
-  var itinerary = Itinerary(class, plan.party(class)), free_at = 0
-  for gathering in plan.program(class) {
+  claim every gathering in plan.gatherings {
+    if gathering.class == class { bookings.provide_for(result.1, gathering, rain) }
+  }
+
+  claim every time: Int {
+    if time >= 0 { bookings.accounts_for(result.1, result.0, time) }
+  }
+
+  program = plan.program(class)
+  var itinerary = Itinerary(class, plan.party(class)), stays = List<Stay>(), free_at = 0
+  for done, gathering in program {
+    invariant itinerary.class == class and itinerary.party == plan.party(class)
+    invariant 0 <= free_at and every later in program[done..] { free_at <= later.start }
+    invariant bookings.are_right_since(0, stays, itinerary, free_at, rain)
+    invariant every stay in stays { plan.gatherings.has(stay.gathering) }
+    invariant every earlier in program[..done] { bookings.provide_for(stays, earlier, rain) }
+
     if gathering.venue is none { continue }
-    next = moves.attend(edit itinerary, free_at, gathering, rain)
-    if next.first() is some(first) and first.trip.departs < free_at {
-      cut_short(edit stays, class, first.trip.departs)
-    }
-
-    stays.append(next)
+    add_gathering(edit itinerary, edit stays, free_at, gathering, rain)
     free_at = gathering.end
   }
 
   _ = itinerary.go(class.home, free_at)
-  itinerary
+  (itinerary, stays)
+}
+
+fn add_gathering(
+  edit itinerary: Itinerary,
+  edit stays: List<Stay>,
+  free_at: Int,
+  gathering: Gathering,
+  rain: Rain?,
+) {
+  proved require gathering.class == itinerary.class and gathering.venue is not none
+  proved require 0 <= free_at <= gathering.start
+  proved require bookings.are_right_since(0, stays, itinerary, free_at, rain)
+
+  claim itinerary.class == old itinerary.class and itinerary.party == old itinerary.party
+  claim bookings.are_right_since(0, stays, itinerary, gathering.end, rain)
+  claim bookings.provide_for(stays, gathering, rain)
+  claim stays.size >= old stays.size
+  claim every i, stay in stays {
+    if i < old stays.size {
+      stay.gathering == (old stays)[i].gathering and stay.role == (old stays)[i].role
+    } else {
+      stay.gathering == gathering
+    }
+  }
+
+  next = moves.attend(edit itinerary, free_at, gathering, rain)
+  if next.first() is some(first) and first.trip.departs < free_at {
+    cut_short(edit stays, first.trip.departs)
+  }
+
+  stays.append(next)
 }
 
 // A class that's called out of its tent early no longer holds it.
-fn cut_short(edit stays: List<Stay>, class: Class, leaves: Int) {
-  for edit stay in stays {
-    if stay.gathering.class == class { stay.until = min(stay.until, leaves) }
+fn cut_short(edit stays: List<Stay>, leaves: Int) {
+  claim stays.size == old stays.size
+  claim every i, before in old stays {
+    stays[i] == Stay { ..before, until: min(before.until, leaves) }
   }
+
+  for edit stay in stays { stay.until = min(stay.until, leaves) }
 }
 
 pub fn Day.troubles(self, id: Id) -> List<Trouble> {

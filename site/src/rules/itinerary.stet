@@ -55,6 +55,12 @@ pub fn Itinerary.go(edit self, place: Place, time: Int) -> Trip {
   claim result.departs == old @ready_at(time)
   claim @place() == place and @party == old @party and @class == old @class
 
+  // Until it departs, the class is where it would have been anyway.
+  claim every minute: Int {
+    @spot(minute) == (old self).spot(minute)
+      .after_move(old @place(), place, result.departs, result.arrives, minute)
+  }
+
   trip = Trip(@crossing_to(place), @ready_at(time))
   if place != @place() { @trips.push(trip) }
   trip
@@ -74,6 +80,45 @@ pub fn Itinerary.whereabouts(self, time: Int) -> Whereabouts {
 
   next = @trips.first_where(trip => time < trip.arrives) else return :at(@place())
   if next.departs <= time { :traveling(next) } else { :at(next.crossing.from) }
+}
+
+// Whereabouts in a form that proofs can build. It's a place if `from` and `to` are the same.
+pub spec data Spot { from: Place, to: Place, departs: Int }
+
+pub spec fn Spot.at(place: Place) -> Spot { Spot { from: place, to: place, departs: 0 } }
+
+pub spec fn Spot.after_move(
+  self,
+  from: Place,
+  to: Place,
+  departs: Int,
+  arrives: Int,
+  minute: Int,
+) -> Spot {
+  if from == to or minute < departs {
+    self
+  } else if minute < arrives {
+    Spot { from, to, departs }
+  } else {
+    Spot.at(to)
+  }
+}
+
+pub spec fn Itinerary.spot(self, time: Int) -> Spot {
+  opaque
+
+  claim if @trips.is_empty() or @trips[@trips.size - 1].arrives <= time {
+    result == Spot.at(@place())
+  }
+
+  match @whereabouts(time) {
+    :at(place) => Spot.at(place)
+    :traveling(trip) => Spot {
+      from: trip.crossing.from,
+      to: trip.crossing.to,
+      departs: trip.departs,
+    }
+  }
 }
 
 pub data RollCall { indoors: Int = 0, outdoors: Int = 0, traveling: Int = 0 }

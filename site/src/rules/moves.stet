@@ -1,5 +1,6 @@
 // How a class gets to one gathering, and from there or from before it into its shelter.
 import ./approach { Approach }
+import ./bookings
 import ./campus { Place }
 import ./itinerary { Itinerary, Trip }
 import ./plan { Gathering }
@@ -88,6 +89,38 @@ pub fn attend(
   // An officer who can make that call has the class on time, and one who can't has it late.
   claim if rain is some(wet) and result.last() is some(last) and last.role is :shelter(call_by) {
     (last.trip.arrives <= last.due) == (call_by is some(call) and wet.start - wet.warning <= call)
+  }
+
+  // The stays are this gathering's, and match the itinerary from when the class leaves for it.
+  spec leaves = min(sets_off, result.first()?.trip.departs else sets_off)
+  claim every stay in result { stay.gathering == gathering }
+  claim bookings.carries_on(before, itinerary, leaves)
+  claim if gathering.venue is not none {
+    result.last() is some(last) and bookings.is_final(last, rain)
+  }
+
+  claim if gathering.venue is not none and gathering.class == before.class {
+    bookings.are_right_since(leaves, result, itinerary, gathering.end, rain)
+  } by {
+    // Each part is much quicker to prove alone.
+    prove every stay in result { bookings.is_called_for(stay, rain) }
+    prove every stay in result { bookings.keeps_its_call(stay, rain) }
+    prove every stay in result { bookings.is_kept(stay, itinerary) }
+    prove every stay in result { bookings.ends_rightly(stay, itinerary, rain) }
+    prove every stay in result { bookings.is_over(stay, itinerary, gathering.end) }
+    prove every time: Int {
+      if leaves <= time < itinerary.ready_at(gathering.end) {
+        bookings.accounts_for(result, itinerary, time)
+      }
+    }
+  }
+
+  // If it leaves early, that's to give up the tent that it's in.
+  claim if leaves < sets_off and result.first() is some(first) {
+    before.ready_at(leaves) == leaves
+      and leaves <= itinerary.ready_at(0)
+      and itinerary.trips.has(first.trip)
+      and bookings.gives_up(before.place(), first.trip, rain)
   }
 
   venue = gathering.venue else return []

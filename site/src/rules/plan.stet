@@ -62,6 +62,15 @@ pub fn Plan.unused_id(self) -> Id { (@gatherings.map(it => it.id).max() else 0) 
 
 // A class's gatherings, earliest first.
 pub fn Plan.program(self, class: Class) -> List<Gathering> {
+  claim every one in result { one.class == class and @gatherings.has(one) }
+  claim every one in @gatherings {
+    if one.class == class { result.has(one) }
+  }
+
+  claim every later, one in result {
+    every earlier in 0..later { result[earlier].end <= one.start }
+  }
+
   @gatherings.filter(it => it.class == class).sorted_by(it => it.start)
 }
 
