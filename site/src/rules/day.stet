@@ -2,11 +2,13 @@
 // is only read, so no weather can alter it.
 import ./bookings
 import ./classes { Class }
-import ./itinerary { Itinerary, Trip }
+import ./itinerary { Itinerary, Spot, Trip }
 import ./moves
 import ./plan { Gathering, Id, Plan }
 import ./rain { Rain }
 import ./stay { Stay, Trouble }
+
+part promises
 
 pub type Day { pub readonly itineraries: List<Itinerary> = [], pub readonly stays: List<Stay> = [] }
 
@@ -116,6 +118,10 @@ fn cut_short(edit stays: List<Stay>, leaves: Int) {
 }
 
 pub fn Day.troubles(self, id: Id) -> List<Trouble> {
+  claim result.is_empty() == every stay in @stays {
+    if stay.gathering.id == id { stay.is_workable(@stays) }
+  }
+
   @stays.filter(it => it.gathering.id == id).flat_map(it => it.troubles(@stays))
 }
 
@@ -125,11 +131,19 @@ pub fn Day.is_troubled(self, stay: Stay) -> Bool { not stay.troubles(@stays).is_
 pub fn Day.strands(self, stay: Stay) -> Bool { stay.role != :planned and @is_troubled(stay) }
 
 pub fn Day.stranded(self) -> List<Class> {
+  claim every class: Class {
+    result.has(class) == any stay in @stays {
+      stay.gathering.class == class and stay.role != :planned and not stay.is_workable(@stays)
+    }
+  }
+
   Class.all.filter(class => @stays.any(it => it.gathering.class == class and @strands(it)))
 }
 
 // A stay for each tent that the rain falls on, with the most urgent call first.
 pub fn Day.calls(self) -> List<Stay> {
+  claim is_permutation(result, @stays.filter(it => it.role != :planned))
+
   @stays.filter(it => it.role != :planned).sorted_by(it => it.call_by() else it.trip.departs)
 }
 

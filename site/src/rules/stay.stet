@@ -17,7 +17,11 @@ pub fn Stay.place(self) -> Place { @trip.crossing.to }
 pub fn Stay.headcount(self) -> Int { @trip.crossing.party.headcount }
 
 // A class that comes early needs the place early, and it's kept for one that's late.
-pub fn Stay.from(self) -> Int { min(@trip.arrives, @due) }
+pub fn Stay.from(self) -> Int {
+  claim result == if @trip.arrives < @due { @trip.arrives } else { @due }
+
+  min(@trip.arrives, @due)
+}
 
 pub fn Stay.call_by(self) -> Int? {
   if @role is :shelter(call_by) { call_by } else { none }
@@ -30,18 +34,22 @@ pub type Trouble =
   | stairs(steps: Int)
   | late(minutes: Int)
 
-// `stays` are all of the day's. A stay that has no troubles is workable.
-pub fn Stay.troubles(self, stays: [Stay]) -> List<Trouble> {
-  spec is_free = every other in stays {
+// `stays` are all of the day's.
+pub spec fn Stay.is_workable(self, stays: [Stay]) -> Bool {
+  is_free = every other in stays {
     other.gathering.id == @gathering.id
       or other.place() != @place()
       or min(@until, other.until) <= max(@from(), other.from())
   }
 
-  spec is_big_enough = @trip.crossing.party.headcount <= @trip.crossing.to.seats
-  spec is_reachable =
+  is_big_enough = @trip.crossing.party.headcount <= @trip.crossing.to.seats
+  is_reachable =
     @trip.arrives <= @due and (@trip.crossing.steps == 0 or @trip.crossing.party.riders == 0)
-  claim result.is_empty() == (@role != :exposed and is_free and is_big_enough and is_reachable)
+  @role != :exposed and is_free and is_big_enough and is_reachable
+}
+
+pub fn Stay.troubles(self, stays: [Stay]) -> List<Trouble> {
+  claim result.is_empty() == @is_workable(stays)
 
   crossing = @trip.crossing
   var found = stays.filter_map(other => @clash_with(other))
