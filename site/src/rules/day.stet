@@ -2,6 +2,7 @@
 // is only read, so no weather can alter it.
 import ./bookings
 import ./classes { Class }
+import ./fair_day { Progress }
 import ./itinerary { Itinerary, Spot, Trip }
 import ./moves
 import ./plan { Gathering, Id, Plan }
@@ -33,6 +34,15 @@ pub fn Day.new(plan: Plan, rain: Rain? = none) -> Day {
     }
   }
 
+  // Until the radar shows any rain, each class is where the fair-weather plan has it.
+  claim every itinerary in result.itineraries {
+    every time: Int {
+      if fair_day.lasts(rain, time) {
+        itinerary.spot(time) == fair_day.spot(plan, itinerary.class, time)
+      }
+    }
+  }
+
   var day = Day {}
   for class in Class.all {
     (itinerary, stays) = follow_program(plan, class, rain)
@@ -58,6 +68,10 @@ fn follow_program(plan: Plan, class: Class, rain: Rain?) -> (Itinerary, List<Sta
     if time >= 0 { bookings.accounts_for(result.1, result.0, time) }
   }
 
+  claim every time: Int {
+    if fair_day.lasts(rain, time) { result.0.spot(time) == fair_day.spot(plan, class, time) }
+  }
+
   program = plan.program(class)
   var itinerary = Itinerary(class, plan.party(class)), stays = List<Stay>(), free_at = 0
   for done, gathering in program {
@@ -66,6 +80,13 @@ fn follow_program(plan: Plan, class: Class, rain: Rain?) -> (Itinerary, List<Sta
     invariant bookings.are_right_since(0, stays, itinerary, free_at, rain)
     invariant every stay in stays { plan.gatherings.has(stay.gathering) }
     invariant every earlier in program[..done] { bookings.provide_for(stays, earlier, rain) }
+
+    invariant every time: Int {
+      if fair_day.lasts(rain, time) {
+        Progress.of(itinerary, free_at, time)
+          .agrees_with(fair_day.through(program[..done], plan.party(class), class.home, time))
+      }
+    }
 
     if gathering.venue is none { continue }
     add_gathering(edit itinerary, edit stays, free_at, gathering, rain)
@@ -96,6 +117,13 @@ fn add_gathering(
       stay.gathering == (old stays)[i].gathering and stay.role == (old stays)[i].role
     } else {
       stay.gathering == gathering
+    }
+  }
+
+  claim every time: Int {
+    if fair_day.lasts(rain, time) {
+      Progress.of(itinerary, gathering.end, time)
+        .agrees_with(Progress.of(old itinerary, free_at, time).after(gathering))
     }
   }
 

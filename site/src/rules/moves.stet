@@ -2,6 +2,7 @@
 import ./approach { Approach }
 import ./bookings
 import ./campus { Place }
+import ./fair_day { Progress }
 import ./itinerary { Itinerary, Trip }
 import ./plan { Gathering }
 import ./rain { Rain }
@@ -121,6 +122,14 @@ pub fn attend(
       and leaves <= itinerary.ready_at(0)
       and itinerary.trips.has(first.trip)
       and bookings.gives_up(before.place(), first.trip, rain)
+  }
+
+  // Until the radar shows the rain, the class does what it would in fair weather.
+  claim every time: Int {
+    if fair_day.lasts(rain, time) and gathering.venue is not none and free_at <= gathering.start {
+      Progress.of(itinerary, gathering.end, time)
+        .agrees_with(Progress.of(before, free_at, time).after(gathering))
+    }
   }
 
   venue = gathering.venue else return []

@@ -62,3 +62,15 @@ pub proof fn stranded_class_lacks_shelter(plan: Plan, rain: Rain?, class: Class)
       })
   }
 }
+
+// Wherever the rain is slid to, the day is the fair one until the radar shows it.
+pub proof fn day_is_fair_until_seen(plan: Plan, rain: Rain, class: Class, time: Int) {
+  require time < rain.start - rain.warning
+
+  spec wet = Day(plan, rain).itineraries[Int(class)]
+  spec fair = Day(plan).itineraries[Int(class)]
+
+  claim wet.whereabouts(time) == fair.whereabouts(time)
+
+  prove wet.spot(time) == fair.spot(time)
+}
