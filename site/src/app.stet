@@ -5,12 +5,26 @@ import ./editor/editor { Editor }
 import ./map/campus_map { CampusMap }
 import ./map/pins { Carried }
 import ./panel/panel { Panel }
+import ./panel/parties { Parties }
+import ./panel/troubles { Troubles }
 import ./sheets/sheets { Sheets }
 import ./state/dragging
 import ./state/editing
 import ./state/planner
 import ./timeline/timeline { Timeline }
 import ./toolbar { Toolbar }
+
+// The plan lives in storage, and only these can change it.
+claim never uses Storage.set except [
+  Editor,
+  Parties,
+  Troubles,
+  dragging.release,
+  planner.clear_gatherings,
+  planner.restore_sample,
+  planner.undo,
+  planner.redo,
+]
 
 type Command = undo | redo | print | give_up
 

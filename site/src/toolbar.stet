@@ -10,20 +10,7 @@ const warnings: List<Warning> = [10, 15, 20, 30, 45, 60, 90]
 pub view Toolbar(on.print) {
   <header>
     <h1><Icon name={icons.umbrella}/>"Reunion Rain Plan"</h1>
-    <div class="segmented" role="group" aria-label="Weather">
-      <button aria-pressed={not weather.is_wet} on.click={weather.set_wet(false)}>
-        <Icon name={icons.sun}/>"Fair"
-      </button>
-      <button aria-pressed={weather.is_wet} on.click={weather.set_wet(true)}>
-        <Icon name={icons.cloud_rain}/>"Rain"
-      </button>
-    </div>
-    <label>
-      "Radar warning"
-      <select value={weather.rain.warning} on.change={weather.set_warning(value)}>
-        for minutes in warnings { <option value="{minutes}">"{minutes} min"</option> }
-      </select>
-    </label>
+    <WeatherControls/>
     <div class="tools">
       <button
         class="ghost icon"
@@ -56,4 +43,24 @@ pub view Toolbar(on.print) {
       </button>
     </div>
   </header>
+}
+
+view WeatherControls() {
+  // Like the rain's slider, these can't alter the plan.
+  claim never uses Storage
+
+  <div class="segmented" role="group" aria-label="Weather">
+    <button aria-pressed={not weather.is_wet} on.click={weather.set_wet(false)}>
+      <Icon name={icons.sun}/>"Fair"
+    </button>
+    <button aria-pressed={weather.is_wet} on.click={weather.set_wet(true)}>
+      <Icon name={icons.cloud_rain}/>"Rain"
+    </button>
+  </div>
+  <label>
+    "Radar warning"
+    <select value={weather.rain.warning} on.change={weather.set_warning(value)}>
+      for minutes in warnings { <option value="{minutes}">"{minutes} min"</option> }
+    </select>
+  </label>
 }

@@ -1,4 +1,4 @@
-import test_tabs { BrowserTab, css, open_tab }
+import test_tabs { BrowserTab, css, open_tab, wait }
 
 with test_tabs
 
@@ -42,4 +42,20 @@ test "sliding the rain never alters the fair-weather plan" {
   tab.type("Map time", "{15 * 60 + 55}")
   expect tab.texts(css("#map, .program")) == before
   expect tab.stored_keys(:local).is_empty() and tab.is_disabled("Undo")
+}
+
+test "trying the weather leaves a saved plan as it was, and adds nothing to undo" {
+  tab = open_tab("/")
+  tab.click("Shelter the 60th in the Boathouse")
+  before = tab.stored(:local, "plan")
+  for hour in [9, 16, 23] {
+    tab.type("Rain starts", "{hour * 60}")
+    wait(2s)
+  }
+
+  tab.type("Radar warning", "10")
+  tab.click("Fair")
+  expect before is not none and tab.stored(:local, "plan") == before
+  tab.click("Undo")
+  expect tab.is_disabled("Undo") and tab.stored(:local, "plan") != before
 }

@@ -23,6 +23,9 @@ pub view Timeline() {
 }
 
 view RainSlider() {
+  // The plan lives in storage, so sliding the rain can't alter it.
+  claim never uses Storage
+
   start = weather.rain.start
 
   <p class="caption">
