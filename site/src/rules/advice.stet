@@ -37,6 +37,11 @@ pub fn verdict(plan: Plan, id: Id, choice: Choice, rain: Rain) -> Verdict? {
 // Finds a workable shelter that adds to no other gathering's troubles. Of several, it takes the one
 // that holds up best if the rain comes at another time, and then the smallest.
 pub fn better_shelter(plan: Plan, id: Id, rain: Rain) -> Hall? {
+  // Taking the advice gives the gathering a workable stay in that hall.
+  claim if result is some(hall) {
+    shelters(Day(changed(plan, id, :shelter(hall)), rain), id, hall)
+  }
+
   gathering = try plan.find(id)
   campus.halls
     .filter(hall => is_workable(plan, id, hall, rain) and is_harmless(plan, id, hall, rain))
@@ -45,7 +50,17 @@ pub fn better_shelter(plan: Plan, id: Id, rain: Rain) -> Hall? {
     )
 }
 
+spec fn shelters(day: Day, id: Id, hall: Hall) -> Bool {
+  any stay in day.stays {
+    stay.gathering.id == id and stay.place() == hall and stay.is_workable(day.stays)
+  }
+}
+
 fn is_workable(plan: Plan, id: Id, hall: Hall, rain: Rain) -> Bool {
+  claim if result {
+    shelters(Day(changed(plan, id, :shelter(hall)), rain), id, hall)
+  }
+
   verdict(plan, id, :shelter(hall), rain) is some(found) and found.troubles.is_empty()
 }
 

@@ -1,5 +1,6 @@
 import ./clock { at }
 import ./examples { gathering, plan_of }
+import ./generated { Packed }
 import ./plan { Gathering }
 import ./sample
 
@@ -43,4 +44,19 @@ test "there's no advice when no hall is big enough, or no shelter is needed" {
   crowded = plan_of([lunch, picnic], classes.Party { headcount: 401, pace: 80 })
   expect better_shelter(crowded, picnic.id, four_oclock) is none
   expect verdict(crowded, lunch.id, :shelter(:gym), four_oclock) is none
+}
+
+test "taking a suggestion strands no class that wasn't stranded already" (
+  packed: Packed,
+  rain: Rain,
+) {
+  plan = packed.plan()
+  before = Day(plan, rain)
+  for stay in before.stays.filter(it => before.strands(it)) {
+    id = stay.gathering.id
+    hall = better_shelter(plan, id, rain) else continue
+    var advised = copy plan
+    advised.choose(id, :shelter(hall))
+    expect Day(advised, rain).stranded().all(class => before.stranded().has(class))
+  }
 }

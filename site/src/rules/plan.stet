@@ -54,7 +54,15 @@ pub fn Plan.new(parties: [Party]) -> Plan { Plan { parties, gatherings: [] } }
 
 pub fn Plan.party(self, class: Class) -> Party { @parties[Int(class)] }
 
-pub fn Plan.set_party(edit self, class: Class, party: Party) { @parties[Int(class)] = party }
+pub fn Plan.set_party(edit self, class: Class, party: Party) {
+  claim every other: Class {
+    @party(other) == if other == class { party } else { (old self).party(other) }
+  }
+
+  claim @gatherings == old @gatherings
+
+  @parties[Int(class)] = party
+}
 
 pub fn Plan.find(self, id: Id) -> Gathering? { @gatherings.first_where(it => it.id == id) }
 
@@ -74,6 +82,13 @@ pub fn Plan.program(self, class: Class) -> List<Gathering> {
   @gatherings.filter(it => it.class == class).sorted_by(it => it.start)
 }
 
+// The two plans have the same numbers, and the same gatherings but for the one with this id.
+spec fn Plan.differs_only_at(self, id: Id, other: Plan) -> Bool {
+  @parties == other.parties
+    and (every one in @gatherings { one.id == id or other.gatherings.has(one) })
+    and every one in other.gatherings { one.id == id or @gatherings.has(one) }
+}
+
 // Adds a gathering, or replaces the one that has its id.
 pub fn Plan.put(edit self, gathering: Gathering) {
   claim fails == any other in old @gatherings {
@@ -83,6 +98,7 @@ pub fn Plan.put(edit self, gathering: Gathering) {
   }
 
   claim if fails { identical(self, old self) } else { @gatherings.has(gathering) }
+  claim @differs_only_at(gathering.id, old self)
 
   for other in @gatherings {
     if other.id == gathering.id or other.class != gathering.class { continue }
@@ -97,11 +113,15 @@ pub fn Plan.put(edit self, gathering: Gathering) {
 }
 
 pub fn Plan.remove(edit self, id: Id) {
+  claim every one in @gatherings { one.id != id }
+  claim @differs_only_at(id, old self)
+
   position = @gatherings.find_where(it => it.id == id) else return
   _ = @gatherings.remove(position)
 }
 
 pub fn Plan.choose(edit self, id: Id, choice: Choice) {
+  claim @parties == old @parties
   claim @gatherings.size == old @gatherings.size
   claim every i, before in old @gatherings {
     @gatherings[i] == if before.id == id { before.given(choice) } else { before }
