@@ -42,6 +42,13 @@ pub fn better_shelter(plan: Plan, id: Id, rain: Rain) -> Hall? {
     shelters(Day(changed(plan, id, :shelter(hall)), rain), id, hall)
   }
 
+  // It strands no class that wasn't stranded already.
+  claim if result is some(hall) {
+    every class in Day(changed(plan, id, :shelter(hall)), rain).stranded() {
+      Day(plan, rain).stranded().has(class)
+    }
+  }
+
   gathering = try plan.find(id)
   campus.halls
     .filter(hall => is_workable(plan, id, hall, rain) and is_harmless(plan, id, hall, rain))
@@ -67,6 +74,7 @@ fn is_workable(plan: Plan, id: Id, hall: Hall, rain: Rain) -> Bool {
 fn is_harmless(plan: Plan, id: Id, hall: Hall, rain: Rain) -> Bool {
   (before, after) = (Day(plan, rain), Day(changed(plan, id, :shelter(hall)), rain))
   plan.gatherings.all(it => after.troubles(it.id).size <= before.troubles(it.id).size)
+    and after.stranded().all(class => before.stranded().has(class))
 }
 
 // This runs as the rain slides, so it tries only the times that matter most to the gathering.

@@ -1,5 +1,5 @@
 import ./clock { at }
-import ./examples { gathering, plan_of }
+import ./examples { gathering, plan_of, timed }
 import ./generated { Packed }
 import ./plan { Gathering }
 import ./sample
@@ -59,4 +59,18 @@ test "taking a suggestion strands no class that wasn't stranded already" (
     advised.choose(id, :shelter(hall))
     expect Day(advised, rain).stranded().all(class => before.stranded().has(class))
   }
+}
+
+test "a shelter isn't suggested if it moves another class's clash from its tent to its shelter" {
+  // From the Library or the Playhouse, the 5th would reach its dinner while the 10th is still
+  // there.
+  picnic = timed(:tenth, "Picnic", at(15, 0), at(17, 15), :green, :commons)
+  games = timed(:fifth, "Games", at(16, 0), at(17, 0), :green)
+  dinner = timed(:fifth, "Dinner", at(17, 15), at(19, 0), :commons)
+  others = [gathering(:fortieth, 15, 18, :gym), gathering(:fiftieth, 15, 18, :chapel)]
+  plan = plan_of([picnic, games, dinner] + others)
+  rain = Rain { start: at(16, 20), warning: 45 }
+  expect Day(plan, rain).stranded() == [:fifth]
+  expect Day(changed(plan, games.id, :shelter(:playhouse)), rain).stranded() == [:tenth]
+  expect better_shelter(plan, games.id, rain) == none
 }
