@@ -69,7 +69,7 @@ spec fn Approach.is_second_chance(self, call: Int) -> Bool {
     and call + @minutes_from_tent <= @due
 }
 
-spec fn Approach.needs_second_chance(self) -> Bool {
+pub spec fn Approach.needs_second_chance(self) -> Bool {
   (every call: Int {
     if @is_first_chance(call) { call < @seen }
   }) and @is_second_chance(max(@seen, @in_tent))

@@ -32,7 +32,7 @@ pub spec fn is_called_for(stay: Stay, rain: Rain?) -> Bool {
 
 // A class reaches its shelter on time exactly when the radar allows its call, and then it left at
 // that call.
-pub spec fn keeps_its_call(stay: Stay, rain: Rain?) -> Bool {
+spec fn keeps_its_call(stay: Stay, rain: Rain?) -> Bool {
   if stay.role is :shelter(call_by) and rain is some(wet) {
     if call_by is some(call) and wet.start - wet.warning <= call {
       stay.trip.departs == call and stay.trip.arrives <= stay.due

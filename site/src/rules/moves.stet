@@ -105,7 +105,6 @@ pub fn attend(
   } by {
     // Each part is much quicker to prove alone.
     prove every stay in result { bookings.is_called_for(stay, rain) }
-    prove every stay in result { bookings.keeps_its_call(stay, rain) }
     prove every stay in result { bookings.is_kept(stay, itinerary) }
     prove every stay in result { bookings.ends_rightly(stay, itinerary, rain) }
     prove every stay in result { bookings.is_over(stay, itinerary, gathering.end) }
@@ -216,6 +215,10 @@ fn take_shelter(
 
   claim if not skips_home or rain.seen_at() <= ready == planned.trip.departs {
     result.last() is some(last) and last.role is :shelter(call_by) and heading.is_latest(call_by)
+  } by {
+    // The search is much shorter for each kind of call alone.
+    cases skips_home
+    cases heading.needs_second_chance()
   }
 
   clear_tent_at = rain.start - Crossing(itinerary.party, planned.place(), shelter).minutes()

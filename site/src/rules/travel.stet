@@ -103,7 +103,6 @@ pub fn Crossing.runs(self) -> List<Run> {
     invariant waiting == max(0, @party.riders - runs.size * (@party.carts * 5))
     invariant every run in runs { run.arrives <= 3 + @carting_minutes() }
 
-    prove runs.size < @run_count()
     riders = min(waiting, @party.carts * cart_seats)
     runs.push(Run { riders, boards, arrives: boards + minutes_to_board + @driving_minutes() })
     waiting -= riders
