@@ -21,24 +21,38 @@ The brief leaves these open, so they were decided here.
 
 - The plan is for one day, from 9 AM to 11 PM. Once the rain starts, it doesn't stop. Its start is tried in steps of five minutes.
 - The radar shows the rain 30 minutes ahead, unless you choose otherwise, and no call can come before that. Until its call, a class keeps to the fair-weather plan, and it can't be turned round on a path.
-- A move takes 3 minutes to gather, and then lasts until the walkers and the last cart are in. A class that has riders goes round stairs, and so can't use the Old Chapel. Each class has its own carts.
+- A move takes 3 minutes to gather, and then lasts until the walkers and the last cart are in. A class that has riders goes round stairs, and so can't get to or from the Old Chapel without trouble. Staying on there adds none. Each class has its own carts.
 - A class leaves a gathering when it ends, unless a call comes first. It goes home if it would have 15 minutes there, and otherwise straight on. Those ordinary walks go ahead in the rain, and don't count as being stranded.
 - A place holds one gathering at a time, from when its class arrives or is due, whichever is first.
 - A class is due in its shelter once both the rain and its gathering have begun, and any lateness counts from then. It's *stranded* if the rain falls on one of its gatherings, and that has no workable shelter.
 - A tent's call is the last minute that gets the class from the tent to its shelter before the rain. If it can't be at the tent by then, it's the last minute that sends it straight to the shelter in time, before it sets off for the tent.
 - If the radar is too late for that call, a class that can still get from its tent to its shelter when it's due is on time. Its call is then the last minute at which it can leave the tent and be on time, without waiting there in the rain. Otherwise the call that it missed is listed.
-- If the radar has shown the rain by the minute a class would set off for home, and it would have under 15 minutes there before leaving straight for a shelter, it skips home. It goes on to the shelter at once, or stays if it's there already. That minute is the tent's call, unless even that is too late, when there's none.
+- If the radar has shown the rain by the minute a class would set off for home, and it would have under 15 minutes there before leaving straight for a shelter, it skips home. It goes on to the shelter at once, or stays if it's there already. That minute is the tent's call, unless even that is too late, when there's none. If the radar shows the rain later, the class has gone home, and only calls from when it gets there count.
 - If a class is still in a tent from an earlier gathering, and leaving when that ends would make it late for the shelter of its next gathering in the same tent, the call cuts the earlier one short. It comes at the last minute that has the class in that shelter when it's due, and the class gives up the tent as it leaves and needs the hall from when it's due there. If the radar shows the rain only after that call, the class leaves when it shows, and is late. If even leaving on first reaching the tent would be late, there's no call, and nothing is cut short. A gathering anywhere else is never cut short.
+- A shelter is suggested only if it's workable, strands no class that wasn't stranded already, and leaves no gathering with more troubles than it had. It may make a class that's already late for its next gathering later still.
 
 ## The rules, and how they're checked
 
-The rules are in site/src/rules/, which has no vars or views.
+The rules are in site/src/rules/, which has no vars or views. The main promises are in promises.stet, and rest on the claims of `Day.new`. Three files are only for proofs, and say what's right: fair_day.stet for the fair day, bookings.stet for the stays, and approach.stet for the calls. A *stay* is a class's use of one place for a gathering. The proofs cover every plan and every rain for which the code gives an answer. That it never panics is only tested.
 
 **Every class is in one place or traveling between two, with its headcount intact.** It's proved that a day has one itinerary for each class, that the whole class makes every trip, and that a trip starts where the last one ended, and not before it has. It's proved that the whereabouts at any minute follow those trips, that the roll call adds up to everyone, and that the carts' runs seat every rider with no cart overloaded.
 
-**Sliding the rain never alters the fair-weather plan.** The plan holds no weather, and the compiler lets the code that plays out a day only read it. It's proved that choosing a shelter changes nothing else about any gathering. That the slider saves nothing, and that a wet day is the fair one until the radar shows rain, are only tested.
+**Sliding the rain never alters the fair-weather plan.** The compiler checks that the rain's slider, the Fair and Rain buttons and the radar's warning can't reach the storage that holds the plan, that only the edits listed in app.stet can write there, and that playing out a day only reads the plan. It's proved that:
 
-**A shelter is workable only when it's free, big enough and reachable in time.** It's proved that a class's stay in a shelter has no troubles exactly when no other gathering's stay overlaps it there, the hall seats the class, no rider meets stairs, and the class arrives when it's due. It's proved that no outdoor gathering in the rain is treated as dry, and that a class which counts as on time is in a hall by the time both the rain and its gathering have begun, and left at the call that's listed, which is no earlier than the radar's warning. That the day's list of stays is complete, and matches the itineraries, is only tested: on generated plans, each untroubled gathering's class is dry, seated and alone at every minute of rain.
+- In fair weather each class follows its program as described above, whatever its shelters are.
+- At every minute before the radar shows the rain, each class is in the same place or on the same trip as in fair weather.
+- Choosing a shelter changes nothing else in the plan, and editing one gathering or one class's numbers leaves the rest alone.
+
+**A shelter is workable only when it's free, big enough and reachable in time.** It's proved that a stay in a shelter has no troubles exactly when no other gathering's stay overlaps it there, the hall seats the class, no rider meets stairs, and the class arrives by when it's due. So is what those rest on:
+
+- *The stays are complete.* Each gathering that's been placed has a stay at its venue, or in its shelter if it has one and the rain falls on it. Whenever an itinerary has a class on a lawn or in a hall, one of its stays holds that place.
+- *They match the itineraries.* Each stay is for one of the plan's gatherings. The whole class makes its trip, and is there from when it arrives until the stay is over.
+- *They last as long as they should.* A stay holds its place from when its class arrives or is due, whichever is first, until its gathering ends. Only a tent's can end at another time, which is when the class leaves it for a hall, once the radar has shown the rain.
+- *The moves are timed rightly.* A move has its route's meters and steps, and after 3 minutes to gather, it lasts just until the walkers and the last cart are in. Each run boards as soon as the carts are back, and is in by the end of the move.
+
+**The right classes are listed as stranded.** It's proved that a class is listed exactly when the rain falls on one of its gatherings, and that has no workable shelter. A class that isn't listed spends every wet minute of its outdoor gatherings in the halls that were chosen, with a seat for everyone and no other class there. It's also proved that a suggested shelter is workable, and strands no class that wasn't stranded already.
+
+**The listed call is the latest that works.** It's proved for each gathering, wherever the day has left its class, that the listed minute works by the rules above, that no later one does, and that there's no call only if none does. That includes a call that cuts a gathering short, skips home or is a second chance. Those rules don't wait for a second chance if the radar allows the first, and don't keep a class that skips home waiting. Over the whole day, it's proved that a class reaches its shelter on time exactly when it has a call and the radar shows the rain by then, and that it then leaves at that call.
 
 **A class isn't called late when it could be on time.** These are proved for each gathering, wherever the day has left its class:
 
@@ -47,11 +61,16 @@ The rules are in site/src/rules/, which has no vars or views.
 - If it goes by way of its tent, it doesn't wait there in the rain, and it's on time exactly when leaving as soon as it's there and warned would be.
 - An earlier gathering is only cut short in the same tent, and never to reach the shelter early.
 
-Which minute is listed as the call, and that a gathering which is cut short gives up its tent, are only tested.
+It's also proved that no plan expects a class at two gatherings at once.
 
-It's also proved that no plan expects a class at two gatherings at once, and that no move asks walkers to beat their pace.
+**Only tested** are:
 
-**Only tested** are the routes and the rest of the travel times, that no later call would work (against a search of every minute, for a class with one gathering), which classes are listed as stranded, the suggested shelters, and all that the page draws, saves and prints.
+- The routes. For every pair of places, each follows the paths, adds up their meters and steps, and is the best of all the ways there.
+- Which kind of trouble is named, and its figures, such as the minutes late.
+- That a shelter is suggested whenever one would do, and which is picked.
+- The order of the calls, the strip under the slider, and all that the page draws, saves and prints.
+
+Whole days are also compared with a slow model in model.tests, which tries every minute for each call. It runs on the sample, on generated plans in which each class has its own numbers, and on pairs of gatherings with the rain starting at each minute around them.
 
 ## Stet's parts
 

@@ -132,6 +132,11 @@ test "a class goes home if the radar hasn't shown the rain by then" {
   }
 }
 
+test "there's no call for a class that went home unwarned, and gets there too late" {
+  day = Day(luncheon_and_tea(), rain_at(14, 46))
+  expect calls_of(day) == ["none"] and day.troubles(tea_at(at(15, 0)).id) == [:late(4)]
+}
+
 test "a class that skips home holds its shelter from when it arrives" {
   var plan = luncheon_and_tea()
   reading = timed(:fortieth, "Reading", at(14, 0), at(15, 0), :library)
