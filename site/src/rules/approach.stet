@@ -69,7 +69,7 @@ spec fn Approach.is_second_chance(self, call: Int) -> Bool {
     and call + @minutes_from_tent <= @due
 }
 
-pub spec fn Approach.needs_second_chance(self) -> Bool {
+spec fn Approach.needs_second_chance(self) -> Bool {
   (every call: Int {
     if @is_first_chance(call) { call < @seen }
   }) and @is_second_chance(max(@seen, @in_tent))
@@ -91,5 +91,33 @@ pub spec fn Approach.is_latest(self, listed: Int?) -> Bool {
   opaque
   (if listed is some(call) { @works(call) }) and every other: Int {
     if @works(other) { listed is some(call) and other <= call }
+  }
+}
+
+// The latest call can be found without trying every minute.
+pub proof fn subtracting_finds_latest(way: Approach, listed: Int?) {
+  spec clears_tent = way.rain_starts - way.minutes_from_tent
+  spec diverts = min(way.sets_off, way.due - way.minutes_straight)
+  spec first = if way.in_tent <= clears_tent and not way.skips_home { clears_tent } else { diverts }
+  spec second = min(way.due - way.minutes_from_tent, max(way.in_tent, way.rain_starts))
+  spec is_missed = first < max(way.can_leave, way.seen)
+  spec latest = if is_missed and way.sets_off < way.seen and max(way.in_tent, way.seen) <= second {
+    second
+  } else {
+    first
+  }
+
+  claim if way.can_leave <= way.sets_off <= way.in_tent
+      and (not way.skips_home or way.seen <= way.ready == way.sets_off)
+      and (if listed is some(call) {
+        way.can_leave <= call == latest
+      } else {
+        latest < way.can_leave
+      }) {
+    way.is_latest(listed)
+  }
+
+  prove if not way.skips_home and way.can_leave <= way.sets_off <= way.in_tent {
+    way.is_first_chance(first) == (way.can_leave <= first)
   }
 }

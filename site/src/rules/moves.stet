@@ -216,9 +216,7 @@ fn take_shelter(
   claim if not skips_home or rain.seen_at() <= ready == planned.trip.departs {
     result.last() is some(last) and last.role is :shelter(call_by) and heading.is_latest(call_by)
   } by {
-    // The search is much shorter for each kind of call alone.
-    cases skips_home
-    cases heading.needs_second_chance()
+    approach.subtracting_finds_latest(heading, result[result.size - 1].call_by())
   }
 
   clear_tent_at = rain.start - Crossing(itinerary.party, planned.place(), shelter).minutes()
