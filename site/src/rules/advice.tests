@@ -1,5 +1,5 @@
 import ./clock { at }
-import ./examples { gathering, plan_of, timed }
+import ./examples { gathering, plan_of, reunion_of, timed }
 import ./generated { Packed }
 import ./plan { Gathering }
 import ./sample
@@ -73,4 +73,13 @@ test "a shelter isn't suggested if it moves another class's clash from its tent 
   expect Day(plan, rain).stranded() == [:fifth]
   expect Day(changed(plan, games.id, :shelter(:playhouse)), rain).stranded() == [:tenth]
   expect better_shelter(plan, games.id, rain) == none
+}
+
+test "the chapel is no shelter for riders, even if their last gathering was put there" {
+  service = timed(:sixtieth, "Service", at(14, 0), at(15, 0), :chapel)
+  tea = timed(:sixtieth, "Tea", at(15, 30), at(17, 0), :orchard)
+  (plan, rain) = (reunion_of([service, tea]), Rain { start: at(12, 0), warning: 30 })
+  day = Day(changed(plan, tea.id, :shelter(:chapel)), rain)
+  expect day.troubles(tea.id) == [:stairs(64)] and day.stranded() == [:sixtieth]
+  expect better_shelter(plan, tea.id, rain) == none
 }

@@ -29,7 +29,10 @@ test "the sheets own up to what's unfinished" {
   expect tab.is_visible("Still in trouble: 10th Dinner, 25th Dinner, 60th Tea.")
   expect tab.is_visible("Not placed, and so left out: 50th Supper.")
   expect tab.is_visible("All on foot, with no drivers needed: 5th, 10th.")
-  expect tab.texts(css("#crew-sixtieth .warning")) == ["Trouble: 64 steps, 8 min late"]
+
+  // The 60th has to come down from the chapel too.
+  expect tab.texts(css("#crew-sixtieth .warning"))
+    == ["Trouble: 64 steps, 8 min late", "Trouble: 64 steps"]
 }
 
 test "fair weather's sheets have no rain moves" {
