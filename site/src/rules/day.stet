@@ -7,6 +7,7 @@ import ./itinerary { Itinerary, Spot, Trip }
 import ./moves
 import ./plan { Gathering, Id, Plan }
 import ./rain { Rain }
+import ./routes
 import ./stay { Stay, Trouble }
 
 part promises

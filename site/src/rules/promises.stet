@@ -24,6 +24,13 @@ pub proof fn workable_stay_is_private(plan: Plan, rain: Rain?, ours: Stay, time:
   }
 }
 
+// No place is said to work for riders unless they could get there from home without stairs.
+pub proof fn workable_stay_is_step_free(stay: Stay, stays: [Stay]) {
+  require stay.troubles(stays).is_empty() and stay.trip.crossing.party.riders > 0
+
+  claim routes.between(stay.gathering.class.home, stay.place(), avoids_stairs: true).steps == 0
+}
+
 // If a class isn't listed as stranded, the rain never falls on its gatherings. It spends each wet
 // minute in the hall that was chosen, which seats it, and no other class is there.
 pub proof fn unstranded_class_is_sheltered(
