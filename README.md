@@ -21,7 +21,7 @@ The brief leaves these open, so they were decided here.
 
 - The plan is for one day, from 9 AM to 11 PM. Once the rain starts, it doesn't stop. Its start is tried in steps of five minutes.
 - The radar shows the rain 30 minutes ahead, unless you choose otherwise, and no call can come before that. Until its call, a class keeps to the fair-weather plan, and it can't be turned round on a path.
-- A move takes 3 minutes to gather, and then lasts until the walkers and the last cart are in. A class that has riders goes round stairs, and so can't get to or from the Old Chapel without trouble. Staying on there adds none. Each class has its own carts.
+- A move takes 3 minutes to gather, and then lasts until the walkers and the last cart are in. A class that has riders goes round stairs, and so can't get to the Old Chapel, stay on there or leave it without trouble. Each class has its own carts.
 - A class leaves a gathering when it ends, unless a call comes first. It goes home if it would have 15 minutes there, and otherwise straight on. Those ordinary walks go ahead in the rain, and don't count as being stranded.
 - A place holds one gathering at a time, from when its class arrives or is due, whichever is first.
 - A class is due in its shelter once both the rain and its gathering have begun, and any lateness counts from then. It's *stranded* if the rain falls on one of its gatherings, and that has no workable shelter.
@@ -43,7 +43,7 @@ The rules are in site/src/rules/, which has no vars or views. The main promises 
 - At every minute before the radar shows the rain, each class is in the same place or on the same trip as in fair weather.
 - Choosing a shelter changes nothing else in the plan, and editing one gathering or one class's numbers leaves the rest alone.
 
-**A shelter is workable only when it's free, big enough and reachable in time.** It's proved that a stay in a shelter has no troubles exactly when no other gathering's stay overlaps it there, the hall seats the class, no rider meets stairs, and the class arrives by when it's due. So is what those rest on:
+**A shelter is workable only when it's free, big enough and reachable in time.** It's proved that a stay in a shelter has no troubles exactly when no other gathering's stay overlaps it there, the hall seats the class, no rider meets stairs, and the class arrives by when it's due. No place works for riders unless they could get there from home without stairs. That's proved too, and so is what those rest on:
 
 - *The stays are complete.* Each gathering that's been placed has a stay at its venue, or in its shelter if it has one and the rain falls on it. Whenever an itinerary has a class on a lawn or in a hall, one of its stays holds that place.
 - *They match the itineraries.* Each stay is for one of the plan's gatherings. The whole class makes its trip, and is there from when it arrives until the stay is over.

@@ -155,7 +155,7 @@ fn is_workable(ours: Booking, bookings: [Booking], party: Party) -> Bool {
     }
   }
 
-  has_stairs = (ours.walk.from == :chapel) != (ours.walk.to == :chapel)
+  has_stairs = ours.walk.from == :chapel or ours.walk.to == :chapel
   ours.role != :exposed
     and party.headcount <= ours.walk.to.seats
     and ours.walk.arrives <= ours.due

@@ -2,6 +2,7 @@
 import ./campus { Place }
 import ./itinerary { Trip }
 import ./plan { Gathering }
+import ./travel { Crossing }
 
 pub type Role =
   | planned  // It's at its venue, and dry.
@@ -43,21 +44,31 @@ pub spec fn Stay.is_workable(self, stays: [Stay]) -> Bool {
   }
 
   is_big_enough = @trip.crossing.party.headcount <= @trip.crossing.to.seats
-  is_reachable =
-    @trip.arrives <= @due and (@trip.crossing.steps == 0 or @trip.crossing.party.riders == 0)
+  is_level = @trip.crossing.steps == 0 and @place() != :chapel
+  is_reachable = @trip.arrives <= @due and (is_level or @trip.crossing.party.riders == 0)
   @role != :exposed and is_free and is_big_enough and is_reachable
 }
 
 pub fn Stay.troubles(self, stays: [Stay]) -> List<Trouble> {
   claim result.is_empty() == @is_workable(stays)
 
-  crossing = @trip.crossing
   var found = stays.filter_map(other => @clash_with(other))
   if @role == :exposed { found.push(:no_shelter) }
   if @headcount() > @place().seats { found.push(:too_small(@headcount() - @place().seats)) }
-  if crossing.steps > 0 and crossing.party.avoids_stairs() { found.push(:stairs(crossing.steps)) }
+  found.append(stairs_on(@way_in()))
   if @trip.arrives > @due { found.push(:late(@trip.arrives - @due)) }
   found
+}
+
+pub fn stairs_on(crossing: Crossing) -> List<Trouble> {
+  if crossing.steps > 0 and crossing.party.avoids_stairs() { [:stairs(crossing.steps)] } else { [] }
+}
+
+// A class that stays on in a place still had to get in.
+fn Stay.way_in(self) -> Crossing {
+  crossing = @trip.crossing
+  if crossing.from != crossing.to { return crossing }
+  Crossing(crossing.party, @gathering.class.home, crossing.to)
 }
 
 fn Stay.clash_with(self, other: Stay) -> Trouble? {

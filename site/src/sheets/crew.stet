@@ -4,7 +4,7 @@ import extra/data_table
 import ../rules/clock
 import ../rules/day { Day }
 import ../rules/itinerary { Itinerary, Trip }
-import ../rules/stay { Stay }
+import ../rules/stay { Stay, stairs_on }
 import ../rules/travel { Run }
 import ../wording
 import ./sketch { Sketch }
@@ -71,7 +71,8 @@ fn row_for(trip: Trip, stay: Stay?, day: Day) -> MoveRow {
     purpose: purpose_of(stay),
     runs: trip.crossing.runs().map(run => pickup(trip, run)).join(", "),
     end: clock.text(trip.arrives),
-    trouble: (stay?.troubles(day.stays) else []).map(wording.brief).join(", "),
+    trouble: (stay?.troubles(day.stays) else stairs_on(trip.crossing)).map(wording.brief)
+      .join(", "),
     is_for_rain: stay?.role is some(:shelter(_)),
   }
 }
