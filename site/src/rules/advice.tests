@@ -83,3 +83,12 @@ test "the chapel is no shelter for riders, even if their last gathering was put 
   expect day.troubles(tea.id) == [:stairs(64)] and day.stranded() == [:sixtieth]
   expect better_shelter(plan, tea.id, rain) == none
 }
+
+test "a shelter that makes a late class later still isn't suggested" {
+  // The Commons is 18 minutes from Lakeside, and 25 from the Boathouse, which is the smallest hall.
+  tea = timed(:sixtieth, "Tea", at(15, 0), at(17, 0), :lakeside)
+  supper = timed(:sixtieth, "Supper", at(17, 15), at(19, 0), :commons)
+  plan = reunion_of([tea, supper])
+  expect Day(plan, four_oclock).troubles(supper.id) == [:late(3)]
+  expect better_shelter(plan, tea.id, four_oclock) == :playhouse
+}
