@@ -61,6 +61,43 @@ test "taking a suggestion strands no class that wasn't stranded already" (
   }
 }
 
+// How much of each kind of trouble each gathering has, in minutes, seats or steps.
+fn harms(day: Day) -> Map<(Id, Text), Int> {
+  var found = Map<(Id, Text), Int>()
+  for stay in day.stays {
+    for trouble in stay.troubles(day.stays) {
+      (kind, amount): (Text, Int) = match trouble {
+        :no_shelter => ("no shelter", 1)
+        :taken(other, from, until) => ("taken by {other.id}", until - from)
+        :too_small(seats) => ("seats", seats)
+        :stairs(steps) => ("steps", steps)
+        :late(minutes) => ("late", minutes)
+      }
+
+      found.get_or_insert((stay.gathering.id, kind), 0) += amount
+    }
+
+    if day.strands(stay) { found[(stay.gathering.id, "stranded")] = 1 }
+  }
+
+  found
+}
+
+test "taking a suggestion brings no new trouble, and makes none worse" (
+  packed: Packed,
+  rain: Rain,
+) {
+  plan = packed.plan()
+  day = Day(plan, rain)
+  before = harms(day)
+  for stay in day.stays.filter(it => day.strands(it)) {
+    id = stay.gathering.id
+    hall = better_shelter(plan, id, rain) else continue
+    after = harms(Day(changed(plan, id, :shelter(hall)), rain))
+    expect after.keys().filter(harm => (after.get(harm) else 0) > (before.get(harm) else 0)) == []
+  }
+}
+
 test "a shelter isn't suggested if it moves another class's clash from its tent to its shelter" {
   // From the Library or the Playhouse, the 5th would reach its dinner while the 10th is still
   // there.
