@@ -29,7 +29,7 @@ The brief leaves these open, so they were decided here.
 - If the radar is too late for that call, a class that can still get from its tent to its shelter when it's due is on time. Its call is then the last minute at which it can leave the tent and be on time, without waiting there in the rain. Otherwise the call that it missed is listed.
 - If the radar has shown the rain by the minute a class would set off for home, and it would have under 15 minutes there before leaving straight for a shelter, it skips home. It goes on to the shelter at once, or stays if it's there already. That minute is the tent's call, unless even that is too late, when there's none. If the radar shows the rain later, the class has gone home, and only calls from when it gets there count.
 - If a class is still in a tent from an earlier gathering, and leaving when that ends would make it late for the shelter of its next gathering in the same tent, the call cuts the earlier one short. It comes at the last minute that has the class in that shelter when it's due, and the class gives up the tent as it leaves and needs the hall from when it's due there. If the radar shows the rain only after that call, the class leaves when it shows, and is late. If even leaving on first reaching the tent would be late, there's no call, and nothing is cut short. A gathering anywhere else is never cut short.
-- A shelter is suggested only if it's workable, strands no class that wasn't stranded already, and leaves no gathering with more troubles than it had. It may make a class that's already late for its next gathering later still.
+- A shelter is suggested only if it's workable, strands no class that wasn't stranded already, and gives no gathering a new trouble or a worse one.
 
 ## The rules, and how they're checked
 
@@ -67,7 +67,7 @@ It's also proved that no plan expects a class at two gatherings at once.
 
 - The routes. For every pair of places, each follows the paths, adds up their meters and steps, and is the best of all the ways there.
 - Which kind of trouble is named, and its figures, such as the minutes late.
-- That a shelter is suggested whenever one would do, and which is picked.
+- That a suggested shelter makes no trouble worse, that one is suggested whenever one would do, and which is picked.
 - The order of the calls, the strip under the slider, and all that the page draws, saves and prints.
 
 Whole days are also compared with a slow model in model.tests, which tries every minute for each call. It runs on the sample, on generated plans in which each class has its own numbers, and on pairs of gatherings with the rain starting at each minute around them.

@@ -73,8 +73,24 @@ fn is_workable(plan: Plan, id: Id, hall: Hall, rain: Rain) -> Bool {
 
 fn is_harmless(plan: Plan, id: Id, hall: Hall, rain: Rain) -> Bool {
   (before, after) = (Day(plan, rain), Day(changed(plan, id, :shelter(hall)), rain))
-  plan.gatherings.all(it => after.troubles(it.id).size <= before.troubles(it.id).size)
+  plan.gatherings.all(it => is_no_worse(after.troubles(it.id), before.troubles(it.id)))
     and after.stranded().all(class => before.stranded().has(class))
+}
+
+fn is_no_worse(after: [Trouble], before: [Trouble]) -> Bool {
+  after.all(kind => after.sum(it => amount(it, kind)) <= before.sum(it => amount(it, kind)))
+}
+
+// A trouble's minutes, seats or steps, or 0 if it's of another kind.
+fn amount(trouble: Trouble, kind: Trouble) -> Int {
+  match (trouble, kind) {
+    (:no_shelter, :no_shelter) => 1
+    (:taken(one, from, until), :taken(other, _, _)) if one.id == other.id => until - from
+    (:too_small(seats), :too_small(_)) => seats
+    (:stairs(steps), :stairs(_)) => steps
+    (:late(minutes), :late(_)) => minutes
+    else => 0
+  }
 }
 
 // This runs as the rain slides, so it tries only the times that matter most to the gathering.
