@@ -50,7 +50,7 @@ The rules are in site/src/rules/, which has no vars or views. The main promises 
 - *They last as long as they should.* A stay holds its place from when its class arrives or is due, whichever is first, until its gathering ends. Only a tent's can end at another time, which is when the class leaves it for a hall, once the radar has shown the rain.
 - *The moves are timed rightly.* A move has its route's meters and steps, and after 3 minutes to gather, it lasts just until the walkers and the last cart are in. Each run boards as soon as the carts are back, and is in by the end of the move.
 
-**The right classes are listed as stranded.** It's proved that a class is listed exactly when the rain falls on one of its gatherings, and that has no workable shelter. A class that isn't listed spends every wet minute of its outdoor gatherings in the halls that were chosen, with a seat for everyone and no other class there. It's also proved that a suggested shelter is workable, and strands no class that wasn't stranded already.
+**The right classes are listed as stranded.** It's proved that a class is listed exactly when the rain falls on one of its gatherings, and that has no workable shelter. A class that isn't listed spends every wet minute of its outdoor gatherings in the halls that were chosen, with a seat for everyone and no other class there. It's also proved that a suggested shelter is workable in the rain that's being tried, and that in that rain it strands no class that wasn't stranded already, and spoils no other gathering's shelter.
 
 **The listed call is the latest that works.** It's proved for each gathering, wherever the day has left its class, that the listed minute works by the rules above, that no later one does, and that there's no call only if none does. That includes a call that cuts a gathering short, skips home or is a second chance. Those rules don't wait for a second chance if the radar allows the first, and don't keep a class that skips home waiting. Over the whole day, it's proved that a class reaches its shelter on time exactly when it has a call and the radar shows the rain by then, and that it then leaves at that call.
 

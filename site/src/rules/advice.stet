@@ -49,6 +49,11 @@ pub fn better_shelter(plan: Plan, id: Id, rain: Rain) -> Hall? {
     }
   }
 
+  // Nor does a class that's stranded anyway lose a shelter that worked.
+  claim if result is some(hall) {
+    spoils_no_shelter(Day(plan, rain), Day(changed(plan, id, :shelter(hall)), rain))
+  }
+
   gathering = try plan.find(id)
   campus.halls
     .filter(hall => is_workable(plan, id, hall, rain) and is_harmless(plan, id, hall, rain))
@@ -63,6 +68,14 @@ spec fn shelters(day: Day, id: Id, hall: Hall) -> Bool {
   }
 }
 
+spec fn spoils_no_shelter(before: Day, after: Day) -> Bool {
+  every stay in after.stays {
+    stay.role == :planned or stay.is_workable(after.stays) or any was in before.stays {
+      was.gathering == stay.gathering and was.role != :planned and not was.is_workable(before.stays)
+    }
+  }
+}
+
 fn is_workable(plan: Plan, id: Id, hall: Hall, rain: Rain) -> Bool {
   claim if result {
     shelters(Day(changed(plan, id, :shelter(hall)), rain), id, hall)
@@ -73,11 +86,20 @@ fn is_workable(plan: Plan, id: Id, hall: Hall, rain: Rain) -> Bool {
 
 fn is_harmless(plan: Plan, id: Id, hall: Hall, rain: Rain) -> Bool {
   (before, after) = (Day(plan, rain), Day(changed(plan, id, :shelter(hall)), rain))
-  plan.gatherings.all(it => is_no_worse(after.troubles(it.id), before.troubles(it.id)))
-    and after.stranded().all(class => before.stranded().has(class))
+  after.stranded().all(class => before.stranded().has(class))
+    and keeps_shelters(before, after)
+    and plan.gatherings.all(it => is_no_worse(before.troubles(it.id), after.troubles(it.id)))
 }
 
-fn is_no_worse(after: [Trouble], before: [Trouble]) -> Bool {
+fn keeps_shelters(before: Day, after: Day) -> Bool {
+  claim result == spoils_no_shelter(before, after)
+
+  after.stays
+    .filter(stay => after.strands(stay))
+    .all(stay => before.stays.any(was => was.gathering == stay.gathering and before.strands(was)))
+}
+
+fn is_no_worse(before: [Trouble], after: [Trouble]) -> Bool {
   after.all(kind => after.sum(it => amount(it, kind)) <= before.sum(it => amount(it, kind)))
 }
 
