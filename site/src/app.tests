@@ -96,3 +96,13 @@ test "the trail from a tent is bright from the warning until the class is in, ev
     expect tab.count(css(".trail.lit")) == lit
   }
 }
+
+test "a hall that works is named, even if it would make the next gathering late" {
+  reception = timed(:twenty_fifth, "Reception", at(17, 0), at(18, 0), :green, :boathouse)
+  dinner = timed(:twenty_fifth, "Dinner", at(18, 0), at(21, 0), :green, :boathouse)
+  tab = open_day([reception, dinner], at(16, 0))
+  expect tab.texts(css(".troubles article p")) == [
+    "It could shelter in the Gym or the Commons, but that would add to other trouble.",
+    "No other hall will do as things stand.",
+  ]
+}
