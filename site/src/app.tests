@@ -106,3 +106,14 @@ test "a hall that works is named, even if it would make the next gathering late"
     "No other hall will do as things stand.",
   ]
 }
+
+test "the panel says that no hall will do exactly when the form finds none that works" {
+  set_time_limit(2m)
+  tea = timed(:sixtieth, "Tea", at(15, 0), at(17, 0), :lakeside)
+  supper = timed(:sixtieth, "Supper", at(17, each(0, 45)), at(19, 0), :lakeside)
+  tab = open_day([tea, supper], at(16, 0))
+  tab.type("Radar warning", each("10", "30"))
+  is_denied = tab.has_text(css(".troubles article:first-child"), "No other hall will do")
+  tab.click("60th Tea")
+  expect is_denied == (tab.count(css("fieldset + fieldset .works")) == 0)
+}
