@@ -29,7 +29,7 @@ The brief leaves these open, so they were decided here.
 - If the radar is too late for that call, a class that can still get from its tent to its shelter when it's due is on time. Its call is then the last minute at which it can leave the tent and be on time, without waiting there in the rain. Otherwise the call that it missed is listed.
 - If the radar has shown the rain by the minute a class would set off for home, and it would have under 15 minutes there before leaving straight for a shelter, it skips home. It goes on to the shelter at once, or stays if it's there already. That minute is the tent's call, unless even that is too late, when there's none. If the radar shows the rain later, the class has gone home, and only calls from when it gets there count.
 - If a class is still in a tent from an earlier gathering, and leaving when that ends would make it late for the shelter of its next gathering in the same tent, the call cuts the earlier one short. It comes at the last minute that has the class in that shelter when it's due, and the class gives up the tent as it leaves and needs the hall from when it's due there. If the radar shows the rain only after that call, the class leaves when it shows, and is late. If even leaving on first reaching the tent would be late, there's no call, and nothing is cut short. A gathering anywhere else is never cut short.
-- A shelter is suggested only if it's workable, strands no class that wasn't stranded already, and gives no gathering a new trouble or a worse one.
+- A shelter is suggested only if it's workable, strands no class that wasn't stranded already, and gives no gathering a new trouble or a worse one. If every workable hall fails that, they're named, and the choice is left to you.
 
 ## The rules, and how they're checked
 

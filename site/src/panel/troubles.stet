@@ -61,7 +61,12 @@ view Remedy(gathering: Gathering) {
       <Icon name={icons.umbrella}/>"Shelter the {gathering.class.label()} in {wording.place(hall)}"
     </button>
   } else {
-    <p>"No other hall will do as things stand."</p>
+    halls = advice.workable_shelters(planner.plan, gathering.id, weather.rain).map(it => wording.place(it))
+    if halls.is_empty() {
+      <p>"No other hall will do as things stand."</p>
+    } else {
+      <p>"It could shelter in {halls.join(" or ")}, but that would add to other trouble."</p>
+    }
   }
 }
 

@@ -55,11 +55,15 @@ pub fn better_shelter(plan: Plan, id: Id, rain: Rain) -> Hall? {
   }
 
   gathering = try plan.find(id)
-  campus.halls
-    .filter(hall => is_workable(plan, id, hall, rain) and is_harmless(plan, id, hall, rain))
+  workable_shelters(plan, id, rain)
+    .filter(hall => is_harmless(plan, id, hall, rain))
     .min_by(
       hall => (rough_risk(changed(plan, id, :shelter(hall)), gathering, rain.warning), hall.seats)
     )
+}
+
+pub fn workable_shelters(plan: Plan, id: Id, rain: Rain) -> List<Hall> {
+  campus.halls.filter(hall => is_workable(plan, id, hall, rain))
 }
 
 spec fn shelters(day: Day, id: Id, hall: Hall) -> Bool {
