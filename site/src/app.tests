@@ -117,3 +117,13 @@ test "the panel says that no hall will do exactly when the form finds none that 
   tab.click("60th Tea")
   expect is_denied == (tab.count(css("fieldset + fieldset .works")) == 0)
 }
+
+test "a tent flies its next gathering's call before the one that's on is over" {
+  games = timed(:fifth, "Games", at(15, 0), at(18, 0), :green, :commons)
+  dinner = timed(:twenty_fifth, "Dinner", at(18, 0), at(21, 0), :green, :gym)
+  tab = open_day([games, dinner], at(16, 0))
+  tab.type("Map time", "{at(17, 45)}")
+  expect tab.texts(css("#place-green .call")) == ["5th: call by 3:48", "25th: call by 5:46"]
+  tab.type("Map time", "{at(18, 0)}")
+  expect tab.texts(css("#place-green .call")) == ["25th: call by 5:46"]
+}
