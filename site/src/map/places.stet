@@ -1,6 +1,7 @@
 // Each lawn, hall and house.
 import ../rules/campus { Place }
 import ../rules/clock
+import ../rules/stay { Stay }
 import ../state/dragging
 import ../state/planner
 import ../state/weather
@@ -39,24 +40,20 @@ pub view Site(place: Place) {
       <Seats place={place} present={@present}/>
       <Pins place={place}/>
       <Prospect place={place}/>
-      <NextCall lawn={place}/>
+      for level, stay in planner.day.flags(place, weather.time) key level {
+        <CallFlag lawn={place} stay={stay} level={level}/>
+      }
     }
   </g>
 }
 
-// Each tent flies the time of its next call, until that gathering is over.
-view NextCall(lawn: Place) {
-  live next = planner.day.calls().first_where(
-    it => it.gathering.venue is some(venue) and venue == lawn and weather.time < it.until
-  )
-
-  stay = @next else return
-
+// `level` counts the flags that are below this one.
+view CallFlag(lawn: Place, stay: Stay, level: Int) {
   <g
     class="call"
     class.hopeless={planner.day.strands(stay)}
     data-class={stay.gathering.class}
-    transform="translate({layout.footprint(lawn).width / 2} -4)"
+    transform="translate({layout.footprint(lawn).width / 2} {-4 - level * 23})"
   >
     <rect x="-64" y="-11" width="128" height="21" rx="5"/>
     <text y="4.5">

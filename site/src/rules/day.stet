@@ -1,6 +1,7 @@
 // Plays a plan out in some weather, from each class's first trip of the day to its last. The plan
 // is only read, so no weather can alter it.
 import ./bookings
+import ./campus { Place }
 import ./classes { Class }
 import ./fair_day { Progress }
 import ./itinerary { Itinerary, Spot, Trip }
@@ -174,6 +175,27 @@ pub fn Day.calls(self) -> List<Stay> {
   claim is_permutation(result, @stays.filter(it => it.role != :planned))
 
   @stays.filter(it => it.role != :planned).sorted_by(it => it.call_by() else it.trip.departs)
+}
+
+// The calls that a lawn's tent flies on the map.
+pub fn Day.flags(self, lawn: Place, time: Int) -> List<Stay> {
+  // Each is for a gathering in that tent that isn't over.
+  claim every flag in result {
+    @stays.has(flag) and flag.gathering.venue is some(venue) and venue == lawn and time < flag.until
+  }
+
+  // No call's minute goes by unshown.
+  claim every stay in @stays {
+    if stay.gathering.venue is some(venue) and venue == lawn and stay.call_by() == time and time < stay.until {
+      any flag in result { flag.call_by() == time }
+    }
+  }
+
+  current = @calls().first_where(
+    it => it.gathering.venue is some(venue) and venue == lawn and time < it.until
+  ) else return []
+
+  [current]
 }
 
 // The stay that a class's trip leads to. A trip home leads to none.
