@@ -52,7 +52,7 @@ The rules are in site/src/rules/, which has no vars or views. The main promises 
 
 **The right classes are listed as stranded.** It's proved that a class is listed exactly when the rain falls on one of its gatherings, and that has no workable shelter. A class that isn't listed spends every wet minute of its outdoor gatherings in the halls that were chosen, with a seat for everyone and no other class there. It's also proved that a suggested shelter is workable in the rain that's being tried, and that in that rain it strands no class that wasn't stranded already, and spoils no other gathering's shelter.
 
-**The listed call is the latest that works.** It's proved for each gathering, wherever the day has left its class, that the listed minute works by the rules above, that no later one does, and that there's no call only if none does. That includes a call that cuts a gathering short, skips home or is a second chance. Those rules don't wait for a second chance if the radar allows the first, and don't keep a class that skips home waiting. Over the whole day, it's proved that a class reaches its shelter on time exactly when it has a call and the radar shows the rain by then, and that it then leaves at that call.
+**The listed call is the latest that works.** It's proved for each gathering, wherever the day has left its class, that the listed minute works by the rules above, that no later one does, and that there's no call only if none does. That includes a call that cuts a gathering short, skips home or is a second chance. Those rules don't wait for a second chance if the radar allows the first, and don't keep a class that skips home waiting. Over the whole day, it's proved that a class reaches its shelter on time exactly when it has a call and the radar shows the rain by then, and that it then leaves at that call. It's proved that the calls are in order, and that when one's minute comes, that time is picked for a flag on its tent, unless its gathering is over.
 
 **A class isn't called late when it could be on time.** These are proved for each gathering, wherever the day has left its class:
 
@@ -68,7 +68,7 @@ It's also proved that no plan expects a class at two gatherings at once.
 - The routes. For every pair of places, each follows the paths, adds up their meters and steps, and is the best of all the ways there.
 - Which kind of trouble is named, and its figures, such as the minutes late.
 - That a suggested shelter makes no trouble worse, that one is suggested whenever one would do, and which is picked.
-- The order of the calls, the strip under the slider, and all that the page draws, saves and prints.
+- The strip under the slider, and all that the page draws, saves and prints.
 
 Whole days are also compared with a slow model in model.tests, which tries every minute for each call. It runs on the sample, on generated plans in which each class has its own numbers, and on pairs of gatherings with the rain starting at each minute around them.
 

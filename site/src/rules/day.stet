@@ -173,11 +173,17 @@ pub fn Day.stranded(self) -> List<Class> {
 // A stay for each tent that the rain falls on, with the most urgent call first.
 pub fn Day.calls(self) -> List<Stay> {
   claim is_permutation(result, @stays.filter(it => it.role != :planned))
+  claim every later, stay in result {
+    every earlier in 0..later {
+      if result[earlier].call_by() is some(first) and stay.call_by() is some(second) { first <= second }
+    }
+  }
 
   @stays.filter(it => it.role != :planned).sorted_by(it => it.call_by() else it.trip.departs)
 }
 
-// The calls that a lawn's tent flies on the map.
+// On the map, a tent flies its first call until that gathering is over. If another is due by then,
+// it flies that too.
 pub fn Day.flags(self, lawn: Place, time: Int) -> List<Stay> {
   // Each is for a gathering in that tent that isn't over.
   claim every flag in result {
@@ -191,11 +197,13 @@ pub fn Day.flags(self, lawn: Place, time: Int) -> List<Stay> {
     }
   }
 
-  current = @calls().first_where(
+  open = @calls().filter(
     it => it.gathering.venue is some(venue) and venue == lawn and time < it.until
-  ) else return []
+  )
 
-  [current]
+  current = open.first() else return []
+  next = open.first_where(it => it.call_by() is some(call) and time <= call < current.until)
+  if next is some(coming) and coming != current { [current, coming] } else { [current] }
 }
 
 // The stay that a class's trip leads to. A trip home leads to none.
