@@ -81,6 +81,17 @@ test "a form doesn't overwrite what another tab changed meanwhile" {
   expect second.is_visible("2 classes are stranded")
 }
 
+test "a form doesn't delete a gathering that another tab added meanwhile" {
+  set_time_limit(2m)
+  (first, second) = (open_tab("/"), open_tab("/"))
+  first.click("60th Supper")
+  for button in ["60th Supper", "Delete", "Add a gathering"] { second.click(button) }
+  second.type("Name", "Tacos")
+  second.click("Save")
+  first.click("Delete")
+  expect second.is_visible("5th Tacos") and first.has_text(css("dialog"), "changed in another tab")
+}
+
 test "a double click on a bar or a pin just opens its form" {
   tab = open_tab("/")
 
