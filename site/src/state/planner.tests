@@ -1,4 +1,6 @@
+import json
 import test_tabs { BrowserTab, css, open_tab, wait }
+import ../rules/examples { reunion_of }
 
 with test_tabs
 
@@ -30,6 +32,42 @@ test "two tabs share the plan, and neither can undo the other's work" {
   expect second.count(css(".bar")) == 0
   start_over(second, "With the sample Saturday")
   expect first.count(css(".bar")) == 17 and first.is_disabled("Undo")
+}
+
+type Edit = save | delete | suggestion | pace | clear | restore | undo
+
+// Another tab has put a different gathering under each id, and changed a class's numbers.
+fn their_plan() -> Plan {
+  var theirs =
+    reunion_of(sample.saturday().gatherings.map(it => Gathering { ..it, title: "Theirs" }))
+  theirs.set_party(:sixtieth, Party { headcount: 77, pace: 40 })
+  theirs
+}
+
+// A tab that was frozen, or left and come back to, misses the other tabs' writes.
+test "no edit loses another tab's work, even if this tab hasn't heard of it" {
+  set_time_limit(3m)
+  (attempt, theirs) = (each(Edit.all), json.encode(their_plan()))
+  tab = open_tab("/")
+  tab.click("Shelter the 60th in the Boathouse")
+  if attempt is :save | :delete { tab.click("60th Tea") }
+  tab.store(:local, "plan", theirs, is_heard: false)
+  match attempt {
+    :save => tab.click("Save")
+    :delete => tab.click("Delete")
+    :suggestion => tab.click("Shelter the 10th in the Playhouse")
+    :pace => {
+      tab.click(css("[role=tab]", text: "Classes"))
+      tab.type("Pace of the 60th", "40")
+      tab.press("enter")
+    }
+    :clear => start_over(tab, "With no gatherings")
+    :restore => start_over(tab, "With the sample Saturday")
+    :undo => tab.click("Undo")
+  }
+
+  expect tab.stored(:local, "plan") == theirs and tab.count(css(".bar", text: "Theirs")) == 17
+  expect attempt == :undo or tab.has_text(css("body"), "changed in another tab")
 }
 
 test "sliding the rain never alters the fair-weather plan" {
