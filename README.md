@@ -13,7 +13,7 @@ A map of Alder College for planning reunion Saturday in fair weather and in wet.
 - **Trouble** says what's wrong and suggests shelters. **When to call** has each tent's deadline. **Classes** has the headcounts, paces, riders and carts.
 - **Print the moves** gives a page of calls for you, and a page for each class's drivers.
 
-The plan is saved in the browser, and changes can be undone. The weather isn't saved.
+The plan is saved in the browser, and changes can be undone. The weather isn't saved. An edit is turned down if it would overwrite a change from another tab.
 
 ## How the day plays out
 

@@ -8,6 +8,7 @@ import ../state/editing { Subject }
 import ../state/planner
 import ./choices { Choices, shelter_choices, venue_choices }
 
+const outdated = "The plan was changed in another tab. Cancel, and open this again."
 const blank = Gathering { id: 0, class: :fifth, title: "", start: 18 * 60, end: 20 * 60 }
 
 pub view Editor(subject: Subject) {
@@ -38,7 +39,11 @@ pub view Editor(subject: Subject) {
   }
 
   fn delete(gathering: Gathering) {
-    planner.remove(gathering.id)
+    planner.remove(gathering) catch _ {
+      @problem = outdated
+      return
+    }
+
     editing.close()
   }
 
@@ -90,7 +95,7 @@ fn try_to_save(entered: Gathering?, original: Gathering?) -> Text? {
   planner.put(gathering, replacing: original) catch refusal {
     return match refusal {
       Overlap(overlap) => "The {overlap.other.name()} is already on, {clock.span_text(overlap.other.start, overlap.other.end)}."
-      planner.Outdated(_) => "The plan was changed in another tab. Cancel, and open this again."
+      planner.Outdated(_) => outdated
     }
   }
 

@@ -1,6 +1,7 @@
 // The plan, which is saved in the browser, and how it plays out in the weather that's being tried.
 import storage
 import extra/undo { History }
+import widgets/toasts
 import ../rules/advice { Verdict }
 import ../rules/classes { Class, Party }
 import ../rules/day { Day }
@@ -24,12 +25,6 @@ pub live day = Day(@plan, weather.forecast)
 live warning = weather.rain.warning
 pub live risks = advice.risks(@plan, @warning)
 
-pub fn choose(id: Id, choice: Choice) {
-  var next = latest()
-  next.choose(id, choice)
-  save(next)
-}
-
 pub data Outdated {}
 
 // `replacing` is the gathering as it was when its editing began, or none for a new one.
@@ -40,14 +35,21 @@ pub fn put(gathering: Gathering, replacing: Gathering? = none) {
   save(next)
 }
 
-pub fn remove(id: Id) {
+pub fn remove(gathering: Gathering) {
   var next = latest()
-  next.remove(id)
+  if next.find(gathering.id) != gathering { fail Outdated {} }
+  next.remove(gathering.id)
+  save(next)
+}
+
+pub fn choose(id: Id, choice: Choice) {
+  var next = copy @plan
+  next.choose(id, choice)
   save(next)
 }
 
 pub fn set_party(class: Class, party: Party) {
-  var next = latest()
+  var next = copy @plan
   next.set_party(class, party)
   save(next)
 }
@@ -55,10 +57,7 @@ pub fn set_party(class: Class, party: Party) {
 pub fn restore_sample() { save(sample.saturday()) }
 
 // The classes keep their numbers.
-pub fn clear_gatherings() {
-  current = latest()
-  save(Plan(Class.all.map(class => current.party(class))))
-}
+pub fn clear_gatherings() { save(Plan(Class.all.map(class => @plan.party(class)))) }
 
 pub fn undo() {
   var next = latest()
@@ -76,7 +75,13 @@ fn latest() -> Plan {
   @plan
 }
 
+// An edit is made to the plan that's shown, so it mustn't replace a newer one.
 fn save(next: Plan) {
+  shown = @plan
+  if latest() != shown {
+    return toasts.show("The plan was changed in another tab. Try that again.", kind: :warning)
+  }
+
   if next == @plan and not @is_unreadable { return }
   @history.record(@plan)
   @saved.set(next)
