@@ -53,6 +53,27 @@ test "a half-filled form is dropped, and doesn't leak into the next" {
   expect tab.value("Name") == "Jazz" and tab.is_checked("Orchard (venue)")
 }
 
+test "a click that misses the form doesn't throw it away" {
+  set_time_limit(2m)
+  tab = open_tab("/")
+  tab.click("Add a gathering")
+  tab.type("Name", "Tacos")
+  tab.point_at(css("dialog"), -50.0, 50.0)
+  tab.pointer_down()
+  tab.pointer_up()
+  expect tab.count(css("dialog")) == 1 and tab.value("Name") == "Tacos"
+}
+
+test "the browser asks before leaving a form that's been changed, and only then" {
+  set_time_limit(2m)
+  (field, entry) = each<(Str, Str)>(("Name", "Tea"), ("Name", "Coffee"), ("Ends", "540"))
+  tab = open_tab("/")
+  tab.click("60th Tea")
+  tab.type(field, entry)
+  tab.reload()
+  expect tab.browser_messages().has("Leave site?") == (entry != "Tea")
+}
+
 test "a double booking shows in fair weather too" {
   tab = open_tab("/")
   tab.click("Fair")
