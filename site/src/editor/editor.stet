@@ -1,4 +1,5 @@
 // The form for one gathering. It does all that dragging does, so it's also the keyboard's way in.
+import router
 import unicode
 import widgets/dialog
 import ../rules/classes { Class }
@@ -13,10 +14,11 @@ const blank = Gathering { id: 0, class: :fifth, title: "", start: 18 * 60, end: 
 
 pub view Editor(subject: Subject) {
   live original: Gathering? = if subject is :existing(gathering) { gathering } else { none }
+  live untouched = @original else blank
 
   // The hours are kept apart from the draft, since they may be out of order as they're being
   // chosen.
-  var draft = @original else blank
+  var draft = @untouched
   var start = @draft.start
   var end = @draft.end
   var problem: Text? = none
@@ -33,6 +35,12 @@ pub view Editor(subject: Subject) {
     none
   }
 
+  task guard_changes {
+    run while @draft != @untouched or @start != @untouched.start or @end != @untouched.end
+
+    await router.ask_before_leaving("Leave without saving this gathering?")
+  }
+
   fn submit() {
     @problem = try_to_save(@entered, @original)
     if @problem is none { editing.close() }
@@ -47,7 +55,8 @@ pub view Editor(subject: Subject) {
     editing.close()
   }
 
-  <dialog.Dialog class="editor" aria-label="Gathering" on.close={editing.close()}>
+  // Unlike a plain dialog, this isn't closed by a click outside it.
+  <dialog.AlertDialog class="editor" aria-label="Gathering" on.close={editing.close()}>
     <form on.submit={submit()} on.input={@problem = none}>
       <h2>{@original?.name() else "A new gathering"}</h2>
       <div class="basics">
@@ -85,7 +94,7 @@ pub view Editor(subject: Subject) {
         <button class="primary">"Save"</button>
       </footer>
     </form>
-  </dialog.Dialog>
+  </dialog.AlertDialog>
 }
 
 // Returns what's wrong, if the gathering couldn't be saved.
