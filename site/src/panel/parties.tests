@@ -42,3 +42,15 @@ test "too many riders are turned down with a reason" {
   expect tab.is_visible("The 60th can't have more riders than people.")
   expect tab.value("Riders in the 60th") == "22"
 }
+
+test "Tab goes from a class's first riders to its carts" {
+  set_time_limit(2m)
+  tab = open_tab("/")
+
+  // Measuring moves the test to Chromium, which picks the next field before the entry is taken.
+  _ = tab.bounding_box(css("#map"))
+  tab.click(css("[role=tab]", text: "Classes"))
+  tab.type("Riders in the 5th", "10")
+  tab.press("tab")
+  expect tab.is_focused("Carts for the 5th")
+}
