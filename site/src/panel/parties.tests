@@ -54,3 +54,20 @@ test "Tab goes from a class's first riders to its carts" {
   tab.press("tab")
   expect tab.is_focused("Carts for the 5th")
 }
+
+test "a row can be typed straight through, whether its class gains, keeps or loses its riders" {
+  set_time_limit(3m)
+  (class, riders) = (each("5th", "60th"), each("0", "10"))
+  tab = open_tab("/")
+  _ = tab.bounding_box(css("#map"))
+  tab.click(css("[role=tab]", text: "Classes"))
+  tab.focus("People in the {class}")
+  entries: List<Text> = ["90", "55", riders, "2"]
+  for entry in entries {
+    tab.type(css("input:focus"), entry)
+    tab.press("tab")
+  }
+
+  fields = ["People in", "Pace of", "Riders in", "Carts for"]
+  expect fields.map(field => tab.value("{field} the {class}")) == entries
+}
