@@ -66,7 +66,6 @@ view PartyField(class: Class, field: Str) {
     "carts" => <input
       inputmode="numeric"
       aria-label="Carts for the {name}"
-      disabled={@party.riders == 0}
       value={@party.carts}
       on.change={planner.set_party(class, Party { ..@party, carts: value })}
     />
