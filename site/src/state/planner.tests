@@ -17,6 +17,13 @@ test "a change outlasts a reload" {
   expect tab.is_visible("Nobody is stranded, wherever you slide the rain.")
 }
 
+// A test can't kill the browser, so this looks in the one area that outlasts that.
+test "a change is kept where a crash can't take it" {
+  tab = open_tab("/")
+  start_over(tab, "With no gatherings")
+  expect tab.stored(:unsent, "plan") == json.encode(reunion_of([]))
+}
+
 test "a change that's made twice is one step, which can be undone and redone" {
   tab = open_tab("/")
   for _ in 0..2 { start_over(tab, "With no gatherings") }
