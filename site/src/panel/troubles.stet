@@ -61,7 +61,8 @@ view Remedy(gathering: Gathering) {
       <Icon name={icons.umbrella}/>"Shelter the {gathering.class.label()} in {wording.place(hall)}"
     </button>
   } else {
-    halls = advice.workable_shelters(planner.plan, gathering.id, weather.rain).map(it => wording.place(it))
+    halls = advice.workable_shelters(planner.plan, gathering.id, weather.rain)
+      .map(it => wording.place(it))
     if halls.is_empty() {
       <p>"No other hall will do as things stand."</p>
     } else {

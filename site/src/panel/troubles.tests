@@ -1,4 +1,4 @@
-import test_tabs { css, open_blank_tab, open_tab }
+import test_tabs { TabStorageArea, css, open_tab }
 
 with test_tabs
 
@@ -49,8 +49,8 @@ test "watching the move runs from just before the first call until the last clas
 }
 
 test "a saved plan that can't be read gives the sample, and says so" {
-  tab = open_blank_tab()
-  tab.store(:local, "plan", `{"parties": []}`)
-  tab.visit("/")
+  tab = open_tab("/")
+  tab.store(each<TabStorageArea>(:local, :unsent), "plan", `{"parties": []}`)
+  tab.reload()
   expect tab.is_visible("The saved plan couldn't be read, so this is the sample.")
 }

@@ -12,11 +12,16 @@ import ./weather
 
 var history = History<Plan>.new(max_steps: 200)
 
-// Undo here mustn't erase what another tab has done.
-live saved = storage.slot("plan", sample.saturday(), on.outside_change: @history.clear())
+// Earlier versions of the page kept the plan here. It's only read, and stands in until the first
+// edit.
+live inherited = storage.slot("plan", sample.saturday())
+
+// This area outlasts a browser that's killed. Undo here mustn't erase what another tab has done.
+live saved =
+  storage.slot("plan", @inherited.value, area: :unsent, on.outside_change: @history.clear())
 
 pub live plan = @saved.value
-pub live is_unreadable = @saved.is_unreadable
+pub live is_unreadable = @saved.is_unreadable or (@saved.found is none and @inherited.is_unreadable)
 pub live can_undo = @history.can_undo()
 pub live can_redo = @history.can_redo()
 pub live day = Day(@plan, weather.forecast)

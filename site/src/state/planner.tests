@@ -24,6 +24,17 @@ test "a change is kept where a crash can't take it" {
   expect tab.stored(:unsent, "plan") == json.encode(reunion_of([]))
 }
 
+test "a plan that an earlier version saved is carried on from, and left as it was" {
+  set_time_limit(2m)
+  tab = test_tabs.open_blank_tab()
+  tab.store(:local, "plan", json.encode(their_plan()))
+  tab.visit("/")
+  tab.click("Shelter the 10th in the Playhouse")
+  tab.reload()
+  expect tab.count(css(".bar", text: "Theirs")) == 17 and tab.is_visible("Nobody is stranded")
+  expect tab.stored(:local, "plan") == json.encode(their_plan())
+}
+
 test "a change that's made twice is one step, which can be undone and redone" {
   tab = open_tab("/")
   for _ in 0..2 { start_over(tab, "With no gatherings") }
@@ -58,7 +69,7 @@ test "no edit loses another tab's work, even if this tab hasn't heard of it" {
   tab = open_tab("/")
   tab.click("Shelter the 60th in the Boathouse")
   if attempt is :save | :delete { tab.click("60th Tea") }
-  tab.store(:local, "plan", theirs, is_heard: false)
+  tab.store(:unsent, "plan", theirs, is_heard: false)
   match attempt {
     :save => tab.click("Save")
     :delete => tab.click("Delete")
@@ -73,7 +84,7 @@ test "no edit loses another tab's work, even if this tab hasn't heard of it" {
     :undo => tab.click("Undo")
   }
 
-  expect tab.stored(:local, "plan") == theirs and tab.count(css(".bar", text: "Theirs")) == 17
+  expect tab.stored(:unsent, "plan") == theirs and tab.count(css(".bar", text: "Theirs")) == 17
   expect attempt == :undo or tab.has_text(css("body"), "changed in another tab")
 }
 
@@ -86,13 +97,13 @@ test "sliding the rain never alters the fair-weather plan" {
   tab.click("Fair")
   tab.type("Map time", "{15 * 60 + 55}")
   expect tab.texts(css("#map, .program")) == before
-  expect tab.stored_keys(:local).is_empty() and tab.is_disabled("Undo")
+  expect tab.stored_keys(:local) + tab.stored_keys(:unsent) == [] and tab.is_disabled("Undo")
 }
 
 test "trying the weather leaves a saved plan as it was, and adds nothing to undo" {
   tab = open_tab("/")
   tab.click("Shelter the 60th in the Boathouse")
-  before = tab.stored(:local, "plan")
+  before = tab.stored(:unsent, "plan")
   for hour in [9, 16, 23] {
     tab.type("Rain starts", "{hour * 60}")
     wait(2s)
@@ -100,7 +111,7 @@ test "trying the weather leaves a saved plan as it was, and adds nothing to undo
 
   tab.type("Radar warning", "10")
   tab.click("Fair")
-  expect before is not none and tab.stored(:local, "plan") == before
+  expect before is not none and tab.stored(:unsent, "plan") == before
   tab.click("Undo")
-  expect tab.is_disabled("Undo") and tab.stored(:local, "plan") != before
+  expect tab.is_disabled("Undo") and tab.stored(:unsent, "plan") != before
 }
