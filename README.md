@@ -5,6 +5,14 @@ A map of Alder College for planning reunion Saturday in fair weather and in wet.
     stet run --watch                                           # serves the page, and prints its address
     stet prove --thorough && stet test --thorough --scripts    # checks it
 
+## Open questions
+
+1. **Should a class that's called early wait at home?** It leaves at its call, so it can reach a shelter before that's free. With the 25th in the Gym until 6:00, and rain at 4:00, the 10th's 6:00 dinner on the Playing Field is called at 5:51. The class reaches the Gym at 5:59, and is stranded for that minute. Waiting would mend it, but a sheltered class would no longer always leave at its call.
+2. **Should a class that went home unwarned be shown the call that it missed?** If it gets home too late for its shelter, no call is listed, though skipping home would have worked with more warning. Other missed calls are listed.
+3. **Should "Works" count what a choice does to others?** While you drag, and in the form, it's only about that gathering, and a venue is judged in fair weather. So a hall works for a supper even if another class is to shelter there, and the trouble only shows after the drop.
+4. **Should a suggested shelter have to be harmless at every hour?** It's judged for the rain that's being tried. Halls that hold up at other hours come first, but if there's none, the suggestion can strand another class in an earlier rain.
+5. **Should Start over ask first?** Undo brings the plan back, but not after a reload or another tab's edit.
+
 ## Using it
 
 - **Slide the rain** along the timeline. Classes take to the paths, rooms fill, and trouble glows amber. The strip under the slider shows how many classes each start would strand. The lower slider and the play button move through the day, and leave the rain where it is.
@@ -21,7 +29,7 @@ The brief leaves these open, so they were decided here.
 
 - The plan is for one day, from 9 AM to 11 PM. Once the rain starts, it doesn't stop. Its start is tried in steps of five minutes.
 - The radar shows the rain 30 minutes ahead, unless you choose otherwise, and no call can come before that. Until its call, a class keeps to the fair-weather plan, and it can't be turned round on a path.
-- A move takes 3 minutes to gather, and then lasts until the walkers and the last cart are in. A class that has riders goes round stairs, and so can't get to the Old Chapel, stay on there or leave it without trouble. Each class has its own carts.
+- A class takes the shortest way in meters, even if its steps make that slower. A move takes 3 minutes to gather, and then lasts until the walkers and the last cart are in. A class that has riders goes round stairs, and so can't get to the Old Chapel, stay on there or leave it without trouble. Each class has its own carts.
 - A class leaves a gathering when it ends, unless a call comes first. It goes home if it would have 15 minutes there, and otherwise straight on. Those ordinary walks go ahead in the rain, and don't count as being stranded.
 - A place holds one gathering at a time, from when its class arrives or is due, whichever is first.
 - A class is due in its shelter once both the rain and its gathering have begun, and any lateness counts from then. It's *stranded* if the rain falls on one of its gatherings, and that has no workable shelter.
@@ -37,7 +45,7 @@ The rules are in site/src/rules/, which has no vars or views. The main promises 
 
 **Every class is in one place or traveling between two, with its headcount intact.** It's proved that a day has one itinerary for each class, that the whole class makes every trip, and that a trip starts where the last one ended, and not before it has. It's proved that the whereabouts at any minute follow those trips, that the roll call adds up to everyone, and that the carts' runs seat every rider with no cart overloaded.
 
-**Sliding the rain never alters the fair-weather plan.** The compiler checks that the rain's slider, the Fair and Rain buttons and the radar's warning can't reach the storage that holds the plan, that only the edits listed in app.stet can write there, and that playing out a day only reads the plan. It's proved that:
+**Sliding the rain never alters the fair-weather plan.** The compiler checks that the rain's slider, the Fair and Rain buttons and the radar's warning can't reach the storage that holds the plan, that only the views and edits listed in app.stet can write there, and that playing out a day only reads the plan. That those views don't write by themselves as the rain slides is only tested. It's proved that:
 
 - In fair weather each class follows its program as described above, whatever its shelters are.
 - At every minute before the radar shows the rain, each class is in the same place or on the same trip as in fair weather.
@@ -65,7 +73,7 @@ It's also proved that no plan expects a class at two gatherings at once.
 
 **Only tested** are:
 
-- The routes. For every pair of places, each follows the paths, adds up their meters and steps, and is the best of all the ways there.
+- The routes. For every pair of places, each follows the paths, adds up their meters and steps, and is the shortest way there, or for riders the shortest with the fewest steps.
 - Which kind of trouble is named, and its figures, such as the minutes late.
 - That a suggested shelter makes no trouble worse, that one is suggested whenever one would do, and which is picked.
 - The strip under the slider, and all that the page draws, saves and prints.

@@ -175,7 +175,9 @@ pub fn Day.calls(self) -> List<Stay> {
   claim is_permutation(result, @stays.filter(it => it.role != :planned))
   claim every later, stay in result {
     every earlier in 0..later {
-      if result[earlier].call_by() is some(first) and stay.call_by() is some(second) { first <= second }
+      if result[earlier].call_by() is some(first) and stay.call_by() is some(second) {
+        first <= second
+      }
     }
   }
 
@@ -192,14 +194,14 @@ pub fn Day.flags(self, lawn: Place, time: Int) -> List<Stay> {
 
   // No call's minute goes by unshown.
   claim every stay in @stays {
-    if stay.gathering.venue is some(venue) and venue == lawn and stay.call_by() == time and time < stay.until {
+    is_here = stay.gathering.venue is some(venue) and venue == lawn
+    if is_here and stay.call_by() == time and time < stay.until {
       any flag in result { flag.call_by() == time }
     }
   }
 
-  open = @calls().filter(
-    it => it.gathering.venue is some(venue) and venue == lawn and time < it.until
-  )
+  open =
+    @calls().filter(it => it.gathering.venue is some(venue) and venue == lawn and time < it.until)
 
   current = open.first() else return []
   next = open.first_where(it => it.call_by() is some(call) and time <= call < current.until)

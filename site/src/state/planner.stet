@@ -30,6 +30,7 @@ pub live day = Day(@plan, weather.forecast)
 live warning = weather.rain.warning
 pub live risks = advice.risks(@plan, @warning)
 
+// The gathering that a form was opened on has since been changed or removed.
 pub data Outdated {}
 
 // `replacing` is the gathering as it was when its editing began, or none for a new one.
