@@ -127,3 +127,16 @@ test "a tent flies its next gathering's call before the one that's on is over" {
   tab.type("Map time", "{at(18, 0)}")
   expect tab.texts(css("#place-green .call")) == ["25th: call by 5:46"]
 }
+
+test "a class that waits at home is there on the map, and its drivers come later" {
+  lunch = timed(:fortieth, "Lunch", at(13, 0), at(15, 0), :playhouse)
+  party = timed(:fiftieth, "Party", at(15, 0), at(17, 0), :green, :playhouse)
+  tab = open_day([lunch, party], each(at(14, 0), at(15, 5)))
+  expect tab.texts(css("aside h2")) == ["Nobody is stranded"]
+  tab.type("Map time", "{at(14, 40)}")
+  expect tab.texts(css("#place-inn .resident")) == ["50th"]
+  tab.click("Print the moves")
+  expect tab.texts(css(".calls .time")) == ["2:35 PM"]
+  expect tab.texts(css("tr:has(.for-rain) :is(b, .cell-start, .cell-runs, .cell-end)"))
+    == ["2:47 PM", "College Inn → Playhouse", "10 at 2:50, 8 at 2:56", "3:00 PM"]
+}

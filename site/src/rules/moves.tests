@@ -232,6 +232,20 @@ test "a gathering anywhere else isn't cut short" {
   expect day.stays[0].until == at(18, 0) and day.stays[1].trip.departs == at(18, 0)
 }
 
+// The 10th takes 9 minutes from home to the Playing Field, and 8 to the Gym.
+test "a class waits at home, so that it needs its shelter no sooner than its gathering begins" {
+  panel = timed(:twenty_fifth, "Panel", at(16, 0), at(18, each(0, 15)), :gym)
+  dinner = timed(:tenth, "Dinner", at(18, 0), at(21, 0), :field, :gym)
+  day = Day(reunion_of([panel, dinner]), rain_at(16, 0))
+  expect calls_of(day) == ["5:51"] and trips_of(day, :tenth)[0] == "5:52–6:00 PM gym"
+  if panel.end == dinner.start {
+    expect day.stranded() == []
+  } else {
+    expect day.stranded() == [:tenth]
+    expect day.troubles(dinner.id) == [:taken(panel, at(18, 0), at(18, 15))]
+  }
+}
+
 fn expect_fair_until_seen(fair: Day, wet: Day, rain: Rain) {
   for i in 0..Class.all.size {
     expect fair.itineraries[i].trips.filter(it => it.departs < rain.seen_at())
