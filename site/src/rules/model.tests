@@ -104,7 +104,8 @@ fn Follower.shelter(edit self, gathering: Gathering, tent: Place, hall: Place, r
   }
 
   if beats_rain is none and seen <= sets_off {
-    leaves = max(seen, call else @ready())
+    var leaves = max(seen, call else @ready())
+    while @place == @class.home and leaves + straight < gathering.start { leaves += 1 }
     for edit earlier in @bookings {
       if earlier.walk.to == tent and earlier.until > leaves { earlier.until = leaves }
     }

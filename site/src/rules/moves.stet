@@ -71,6 +71,18 @@ pub fn attend(
     first.trip.departs >= sets_off + before.crossing_to(before.class.home).minutes() + 15
   }
 
+  // One that's sent from home straight to its shelter is never there before its gathering begins.
+  // If it's late, it didn't wait: it left as soon as it was home and the radar showed the rain.
+  claim if rain is some(wet)
+      and result is [only]
+      and only.role is :shelter(_)
+      and only.trip.crossing.from == before.class.home {
+    gets_home = sets_off + before.crossing_to(before.class.home).minutes()
+    gathering.start <= only.trip.arrives
+      and (only.trip.arrives <= only.due
+        or only.trip.departs == max(gets_home, wet.start - wet.warning))
+  }
+
   // An earlier gathering is only cut short in the same tent, and by no more than the rain demands.
   claim every i in before.trips.size..itinerary.trips.size {
     itinerary.trips[i].departs >= free_at
