@@ -7,7 +7,6 @@ A map of Alder College for planning reunion Saturday in fair weather and in wet.
 
 ## Open questions
 
-1. **Should a class that's called early wait at home?** It leaves at its call, so it can reach a shelter before that's free. With the 25th in the Gym until 6:00, and rain at 4:00, the 10th's 6:00 dinner on the Playing Field is called at 5:51. The class reaches the Gym at 5:59, and is stranded for that minute. Waiting would mend it, but a sheltered class would no longer always leave at its call.
 2. **Should a class that went home unwarned be shown the call that it missed?** If it gets home too late for its shelter, no call is listed, though skipping home would have worked with more warning. Other missed calls are listed.
 3. **Should "Works" count what a choice does to others?** While you drag, and in the form, it's only about that gathering, and a venue is judged in fair weather. So a hall works for a supper even if another class is to shelter there, and the trouble only shows after the drop.
 4. **Should a suggested shelter have to be harmless at every hour?** It's judged for the rain that's being tried. Halls that hold up at other hours come first, but if there's none, the suggestion can strand another class in an earlier rain.
@@ -34,6 +33,7 @@ The brief leaves these open, so they were decided here.
 - A place holds one gathering at a time, from when its class arrives or is due, whichever is first.
 - A class is due in its shelter once both the rain and its gathering have begun, and any lateness counts from then. It's *stranded* if the rain falls on one of its gatherings, and that has no workable shelter.
 - A tent's call is the last minute that gets the class from the tent to its shelter before the rain. If it can't be at the tent by then, it's the last minute that sends it straight to the shelter in time, before it sets off for the tent.
+- A class leaves at its call, unless it's sent from home straight to its shelter, and would arrive before its gathering begins. It then waits at home, and arrives just as the gathering begins. The call is no later for that, since the class has to hear before it would leave for its tent.
 - If the radar is too late for that call, a class that can still get from its tent to its shelter when it's due is on time. Its call is then the last minute at which it can leave the tent and be on time, without waiting there in the rain. Otherwise the call that it missed is listed.
 - If the radar has shown the rain by the minute a class would set off for home, and it would have under 15 minutes there before leaving straight for a shelter, it skips home. It goes on to the shelter at once, or stays if it's there already. That minute is the tent's call, unless even that is too late, when there's none. If the radar shows the rain later, the class has gone home, and only calls from when it gets there count.
 - If a class is still in a tent from an earlier gathering, and leaving when that ends would make it late for the shelter of its next gathering in the same tent, the call cuts the earlier one short. It comes at the last minute that has the class in that shelter when it's due, and the class gives up the tent as it leaves and needs the hall from when it's due there. If the radar shows the rain only after that call, the class leaves when it shows, and is late. If even leaving on first reaching the tent would be late, there's no call, and nothing is cut short. A gathering anywhere else is never cut short.
@@ -60,13 +60,14 @@ The rules are in site/src/rules/, which has no vars or views. The main promises 
 
 **The right classes are listed as stranded.** It's proved that a class is listed exactly when the rain falls on one of its gatherings, and that has no workable shelter. A class that isn't listed spends every wet minute of its outdoor gatherings in the halls that were chosen, with a seat for everyone and no other class there. It's also proved that a suggested shelter is workable in the rain that's being tried, and that in that rain it strands no class that wasn't stranded already, and spoils no other gathering's shelter.
 
-**The listed call is the latest that works.** It's proved for each gathering, wherever the day has left its class, that the listed minute works by the rules above, that no later one does, and that there's no call only if none does. That includes a call that cuts a gathering short, skips home or is a second chance. Those rules don't wait for a second chance if the radar allows the first, and don't keep a class that skips home waiting. Over the whole day, it's proved that a class reaches its shelter on time exactly when it has a call and the radar shows the rain by then, and that it then leaves at that call. It's proved that the calls are in order, and that when one's minute comes, that time is picked for a flag on its tent, unless its gathering is over.
+**The listed call is the latest that works.** It's proved for each gathering, wherever the day has left its class, that the listed minute works by the rules above, that no later one does, and that there's no call only if none does. That includes a call that cuts a gathering short, skips home or is a second chance. Those rules don't wait for a second chance if the radar allows the first, and don't keep a class that skips home waiting. Over the whole day, it's proved that a class reaches its shelter on time exactly when it has a call and the radar shows the rain by then, and that it then leaves at that call, or waits at home as described above. It's proved that the calls are in order, and that when one's minute comes, that time is picked for a flag on its tent, unless its gathering is over.
 
 **A class isn't called late when it could be on time.** These are proved for each gathering, wherever the day has left its class:
 
 - It's due in its shelter exactly when both the rain and the gathering have begun.
 - If the radar has shown the rain by the time it's free, it's on time whenever going straight to the shelter would be. For a class that's already in the tent, that includes leaving before an earlier gathering ends. If it goes home first, it has 15 minutes there.
 - If it goes by way of its tent, it doesn't wait there in the rain, and it's on time exactly when leaving as soon as it's there and warned would be.
+- If it's sent from home straight to its shelter, it's never there before its gathering begins. Waiting never makes it late: if it's late, it left as soon as it was home and the radar showed the rain.
 - An earlier gathering is only cut short in the same tent, and never to reach the shelter early.
 
 It's also proved that no plan expects a class at two gatherings at once.

@@ -30,12 +30,22 @@ pub spec fn is_called_for(stay: Stay, rain: Rain?) -> Bool {
   }
 }
 
-// A class reaches its shelter on time exactly when the radar allows its call, and then it left at
-// that call.
+// A class leaves at its call. At home, it waits if that would get it there before its gathering
+// begins, and then arrives just as it does.
+pub spec fn answers(stay: Stay, call: Int, home: Place) -> Bool {
+  (crossing, start) = (stay.trip.crossing, stay.gathering.start)
+  if crossing.from == home and call + crossing.minutes() < start {
+    stay.trip.arrives == start
+  } else {
+    stay.trip.departs == call
+  }
+}
+
+// A class reaches its shelter on time exactly when the radar allows its call.
 spec fn keeps_its_call(stay: Stay, rain: Rain?) -> Bool {
   if stay.role is :shelter(call_by) and rain is some(wet) {
     if call_by is some(call) and wet.start - wet.warning <= call {
-      stay.trip.departs == call and stay.trip.arrives <= stay.due
+      answers(stay, call, stay.gathering.class.home) and stay.trip.arrives <= stay.due
     } else {
       stay.trip.arrives > stay.due
     }

@@ -150,7 +150,7 @@ pub fn attend(
   if would_go_home and not skips_home { _ = itinerary.go(itinerary.class.home, free_at) }
 
   ready = itinerary.ready_at(free_at)
-  trip = fair_weather_trip(itinerary, ready, venue, gathering.start)
+  trip = trip_to(itinerary, ready, venue, gathering.start)
   var planned = Stay { gathering, trip, due: gathering.start, until: gathering.end }
 
   if rain is some(coming) and coming.falls_on(gathering) {
@@ -182,10 +182,10 @@ fn rain_spoils_rest(itinerary: Itinerary, free_at: Int, gathering: Gathering, ra
 }
 
 // A class leaves home just in time. It leaves anywhere else at once, so as not to tie the place up.
-fn fair_weather_trip(itinerary: Itinerary, ready: Int, venue: Place, due: Int) -> Trip {
-  crossing = itinerary.crossing_to(venue)
+fn trip_to(itinerary: Itinerary, ready: Int, place: Place, start: Int) -> Trip {
+  crossing = itinerary.crossing_to(place)
   is_home = itinerary.place() == itinerary.class.home
-  Trip(crossing, if is_home { max(ready, due - crossing.minutes()) } else { ready })
+  Trip(crossing, if is_home { max(ready, start - crossing.minutes()) } else { ready })
 }
 
 // The class keeps to the fair-weather plan until the call, which comes at the last moment that
@@ -203,12 +203,13 @@ fn take_shelter(
   require itinerary.ready_at(ready) == ready <= planned.trip.departs
 
   // The class ends up in its shelter. It only counts as being on time if it's there when both the
-  // rain and the gathering have begun, having left at a call that the radar allowed.
+  // rain and the gathering have begun, having answered a call that the radar allowed.
   claim result.last() is some(last) and last.place() == shelter and itinerary.place() == shelter
   claim if result.last() is some(last) and last.trip.arrives <= last.due {
     last.trip.arrives <= max(rain.start, planned.gathering.start)
-      and last.role == :shelter(call_by: last.trip.departs)
-      and last.trip.departs >= rain.start - rain.warning
+      and last.role is :shelter(some(call))
+      and call >= rain.start - rain.warning
+      and bookings.answers(last, call, itinerary.class.home)
   }
 
   // The call is the latest that works from where the class is now.
@@ -245,7 +246,9 @@ fn take_shelter(
     return clear_tent(edit itinerary, planned, shelter, rain, call_by)
   }
 
-  trip = itinerary.go(shelter, max(call_by else ready, rain.seen_at()))
+  hears = max(call_by else ready, rain.seen_at())
+  leaves = trip_to(itinerary, hears, shelter, planned.gathering.start).departs
+  trip = itinerary.go(shelter, leaves)
   [Stay { ..planned, trip, due, role: :shelter(call_by) }]
 }
 

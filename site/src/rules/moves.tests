@@ -279,7 +279,7 @@ test "until the radar shows rain, a packed day is the fair one" (packed: Packed,
   }
 }
 
-test "on a packed day, a sheltered class left at its call, and has the hall from when it's due" (
+test "on a packed day, a sheltered class kept its call, and has the hall from when it's due" (
   packed: Packed,
   warning: Warning,
 ) {
@@ -288,7 +288,11 @@ test "on a packed day, a sheltered class left at its call, and has the hall from
     day = Day(plan, Rain { start, warning })
     for stay in day.calls().filter(it => not day.strands(it)) {
       (ours, hall) = (day.itineraries[Int(stay.gathering.class)], stay.place())
-      expect stay.call_by() == stay.trip.departs and stay.trip.departs >= start - warning
+      call = stay.call_by() else panic("it's sheltered without a call")
+      may_have_waited =
+        stay.trip.crossing.from == ours.class.home and stay.trip.arrives == stay.gathering.start
+      expect start - warning <= call <= stay.trip.departs
+      expect call == stay.trip.departs or may_have_waited
       expect ours.trips.has(stay.trip) or ours.whereabouts(stay.trip.departs) == :at(hall)
       expect hall.kind == :hall and hall.seats >= plan.party(stay.gathering.class).headcount
       for time in max(start, stay.gathering.start)..stay.gathering.end {
