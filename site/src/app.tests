@@ -140,3 +140,14 @@ test "a class that waits at home is there on the map, and its drivers come later
   expect tab.texts(css("tr:has(.for-rain) :is(b, .cell-start, .cell-runs, .cell-end)"))
     == ["2:47 PM", "College Inn → Playhouse", "10 at 2:50, 8 at 2:56", "3:00 PM"]
 }
+
+test "the call that a class missed by going home shows as other missed calls do" {
+  luncheon = timed(:sixtieth, "Luncheon", at(12, 0), at(14, 15), :commons)
+  tea = timed(:sixtieth, "Tea", at(15, 0), at(17, 0), :lakeside, :library)
+  tab = open_day([luncheon, tea], at(15, 0))
+  expect tab.texts(css("#place-lakeside .call.hopeless")) == ["60th: call by 2:15"]
+  tab.click("When to call")
+  expect tab.texts(css(".calls .trouble")) == ["2:15 PM", "6 min late"]
+  tab.click("Print the moves")
+  expect tab.texts(css("#crew-sixtieth .cell-start"))[1..3] == ["2:15 PM", "2:30 PM"]
+}

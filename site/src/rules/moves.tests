@@ -132,9 +132,23 @@ test "a class goes home if the radar hasn't shown the rain by then" {
   }
 }
 
-test "there's no call for a class that went home unwarned, and gets there too late" {
+test "a class that went home unwarned, and gets there too late, missed its call as it set off" {
   day = Day(luncheon_and_tea(), rain_at(14, 46))
-  expect calls_of(day) == ["none"] and day.troubles(tea_at(at(15, 0)).id) == [:late(4)]
+  expect calls_of(day) == ["2:15"] and day.troubles(tea_at(at(15, 0)).id) == [:late(4)]
+
+  // With less warning, it has left home for its tent too.
+  by_tent = Day(luncheon_and_tea(), rain_at(15, 0, warning: 10))
+  expect calls_of(by_tent) == ["2:15"] and by_tent.stranded() == [:sixtieth]
+  expect by_tent.calls()[0].trip.crossing.from == :lakeside
+
+  warned = Day(luncheon_and_tea(), rain_at(15, 0, warning: 45))
+  expect calls_of(warned) == ["2:15"] and warned.stranded() == []
+  expect trips_of(warned, :sixtieth)[1] == "2:15–2:45 PM library"
+}
+
+test "a class that went home from its shelter missed the call to stay there" {
+  day = Day(talk_and_tea_at(at(15, 10)), rain_at(15, 0))
+  expect calls_of(day) == ["2:00"] and day.troubles(tea_at(at(15, 10)).id) == [:late(2)]
 }
 
 test "a class that skips home holds its shelter from when it arrives" {
