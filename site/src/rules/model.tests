@@ -91,6 +91,10 @@ fn Follower.shelter(edit self, gathering: Gathering, tent: Place, hall: Place, r
     return
   }
 
+  is_unwarned = would_go_home and @ready() < seen
+  could_skip = @ready() + @minutes(@place, hall) <= due
+  missed: Int? = if is_unwarned and could_skip { @ready() } else { none }
+
   if would_go_home { _ = @walk(@class.home, @ready()) }
   sets_off = @sets_off(tent, gathering.start)
   in_tent = sets_off + @minutes(@place, tent)
@@ -111,7 +115,7 @@ fn Follower.shelter(edit self, gathering: Gathering, tent: Place, hall: Place, r
     }
 
     walk = @walk(hall, leaves)
-    @book(gathering, walk, due, :shelter(call))
+    @book(gathering, walk, due, :shelter(if call is none { missed } else { call }))
     return
   }
 
@@ -135,7 +139,7 @@ fn Follower.shelter(edit self, gathering: Gathering, tent: Place, hall: Place, r
   })
 
   to_hall = @walk(hall, leaves)
-  @book(gathering, to_hall, due, :shelter(call))
+  @book(gathering, to_hall, due, :shelter(if call is none { missed } else { call }))
 }
 
 fn follow(plan: Plan, class: Class, rain: Rain?) -> Follower {
@@ -225,4 +229,14 @@ test "two gatherings play out as the model says, whichever minute the rain start
   plan = reunion_of([talk, timed(:fiftieth, "Party", at(15, 0), at(17, 0), tent, hall)])
   warning = each(10, 23, 30, 90)
   for start in at(13, 30)..at(15, 45) { expect_as_modeled(plan, Rain { start, warning }) }
+}
+
+// Drawn plans seldom send a class home with too little time for its shelter.
+test "a class with just time to go home plays out as the model says, wherever it comes from" {
+  (venue, hall) = (each(campus.venues), each(campus.halls))
+  party = sample.saturday().party(:sixtieth)
+  way = Crossing(party, venue, :lodge).minutes() + Crossing(party, :lodge, :lakeside).minutes()
+  talk = timed(:sixtieth, "Talk", at(12, 0), at(15, 0) - way - 15, venue)
+  plan = reunion_of([talk, timed(:sixtieth, "Tea", at(15, 0), at(17, 0), :lakeside, hall)])
+  for start in at(14, 0)..at(15, 30) { expect_as_modeled(plan, Rain { start, warning: 15 }) }
 }

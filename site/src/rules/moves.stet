@@ -99,6 +99,11 @@ pub fn attend(
     approach.of(before, free_at, gathering.start, tent, last.place(), wet).is_latest(call_by)
   }
 
+  // A class only lacks a call if going straight to its shelter, once it's free, would be late.
+  claim if result.last() is some(last) and last.role == :shelter(none) {
+    sets_off + before.crossing_to(last.place()).minutes() > last.due
+  }
+
   // An officer who can make that call has the class on time, and one who can't has it late.
   claim if rain is some(wet) and result.last() is some(last) and last.role is :shelter(call_by) {
     (last.trip.arrives <= last.due) == (call_by is some(call) and wet.start - wet.warning <= call)
