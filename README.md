@@ -7,7 +7,6 @@ A map of Alder College for planning reunion Saturday in fair weather and in wet.
 
 ## Open questions
 
-2. **Should a class that went home unwarned be shown the call that it missed?** If it gets home too late for its shelter, no call is listed, though skipping home would have worked with more warning. Other missed calls are listed.
 3. **Should "Works" count what a choice does to others?** While you drag, and in the form, it's only about that gathering, and a venue is judged in fair weather. So a hall works for a supper even if another class is to shelter there, and the trouble only shows after the drop.
 4. **Should a suggested shelter have to be harmless at every hour?** It's judged for the rain that's being tried. Halls that hold up at other hours come first, but if there's none, the suggestion can strand another class in an earlier rain.
 5. **Should Start over ask first?** Undo brings the plan back, but not after a reload or another tab's edit.
@@ -35,7 +34,7 @@ The brief leaves these open, so they were decided here.
 - A tent's call is the last minute that gets the class from the tent to its shelter before the rain. If it can't be at the tent by then, it's the last minute that sends it straight to the shelter in time, before it sets off for the tent.
 - A class leaves at its call, unless it's sent from home straight to its shelter, and would arrive before its gathering begins. It then waits at home, and arrives just as the gathering begins. The call is no later for that, since the class has to hear before it would leave for its tent.
 - If the radar is too late for that call, a class that can still get from its tent to its shelter when it's due is on time. Its call is then the last minute at which it can leave the tent and be on time, without waiting there in the rain. Otherwise the call that it missed is listed.
-- If the radar has shown the rain by the minute a class would set off for home, and it would have under 15 minutes there before leaving straight for a shelter, it skips home. It goes on to the shelter at once, or stays if it's there already. That minute is the tent's call, unless even that is too late, when there's none. If the radar shows the rain later, the class has gone home, and only calls from when it gets there count.
+- If the radar has shown the rain by the minute a class would set off for home, and it would have under 15 minutes there before leaving straight for a shelter, it skips home. It goes on to the shelter at once, or stays if it's there already. That minute is the tent's call, unless even that is too late, when there's none. If the radar shows the rain later, the class has gone home. If no call from there would work, the minute that it set off for home is listed as the call that it missed, so long as going straight to the shelter then, or staying there, would have been on time.
 - If a class is still in a tent from an earlier gathering, and leaving when that ends would make it late for the shelter of its next gathering in the same tent, the call cuts the earlier one short. It comes at the last minute that has the class in that shelter when it's due, and the class gives up the tent as it leaves and needs the hall from when it's due there. If the radar shows the rain only after that call, the class leaves when it shows, and is late. If even leaving on first reaching the tent would be late, there's no call, and nothing is cut short. A gathering anywhere else is never cut short.
 - A shelter is suggested only if it's workable, strands no class that wasn't stranded already, and gives no gathering a new trouble or a worse one. If every workable hall fails that, they're named, and the choice is left to you.
 
@@ -60,7 +59,7 @@ The rules are in site/src/rules/, which has no vars or views. The main promises 
 
 **The right classes are listed as stranded.** It's proved that a class is listed exactly when the rain falls on one of its gatherings, and that has no workable shelter. A class that isn't listed spends every wet minute of its outdoor gatherings in the halls that were chosen, with a seat for everyone and no other class there. It's also proved that a suggested shelter is workable in the rain that's being tried, and that in that rain it strands no class that wasn't stranded already, and spoils no other gathering's shelter.
 
-**The listed call is the latest that works.** It's proved for each gathering, wherever the day has left its class, that the listed minute works by the rules above, that no later one does, and that there's no call only if none does. That includes a call that cuts a gathering short, skips home or is a second chance. Those rules don't wait for a second chance if the radar allows the first, and don't keep a class that skips home waiting. Over the whole day, it's proved that a class reaches its shelter on time exactly when it has a call and the radar shows the rain by then, and that it then leaves at that call, or waits at home as described above. It's proved that the calls are in order, and that when one's minute comes, that time is picked for a flag on its tent, unless its gathering is over.
+**The listed call is the latest that works.** It's proved for each gathering, wherever the day has left its class, that the listed minute works by the rules above, that no later one does, and that there's no call only if none does. That includes a call that cuts a gathering short, skips home, was missed by going home or is a second chance. A class that has a shelter only lacks a call if going straight there, once it's free, would be late. Those rules don't wait for a second chance if the radar allows the first, and don't keep a class that skips home waiting. Over the whole day, it's proved that a class reaches its shelter on time exactly when it has a call and the radar shows the rain by then, and that it then leaves at that call, or waits at home as described above. It's proved that the calls are in order, and that when one's minute comes, that time is picked for a flag on its tent, unless its gathering is over.
 
 **A class isn't called late when it could be on time.** These are proved for each gathering, wherever the day has left its class:
 

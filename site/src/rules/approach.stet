@@ -11,10 +11,11 @@ pub spec data Approach {
   seen: Int,  // The radar shows the rain.
   due: Int,   // The class has to be in its shelter.
   skips_home: Bool,
-  ready: Int,      // It's free, and home if it goes there first.
-  can_leave: Int,  // That's when it's ready, or when it got to the tent if it's there already.
-  sets_off: Int,   // With no call, it leaves for the tent.
-  in_tent: Int,    // With no call, it gets there.
+  missed_call: Int?,  // It left for home unwarned, and could have made its shelter instead.
+  ready: Int,         // It's free, and home if it goes there first.
+  can_leave: Int,     // That's when it's ready, or when it got to the tent if it's there already.
+  sets_off: Int,      // With no call, it leaves for the tent.
+  in_tent: Int,       // With no call, it gets there.
   minutes_straight: Int,
   minutes_from_tent: Int,
 }
@@ -37,6 +38,10 @@ pub spec fn of(
     and gets_home + 15 + Crossing(party, home, hall).minutes() > max(rain.start, start)
 
   goes_home = would_go_home and not skips_home
+  could_have_skipped = goes_home
+    and free < rain.start - rain.warning
+    and free + Crossing(party, here, hall).minutes() <= max(rain.start, start)
+
   from = if goes_home { home } else { here }
   ready = if goes_home { gets_home } else { free }
   to_tent = Crossing(party, from, tent).minutes()
@@ -46,6 +51,7 @@ pub spec fn of(
     seen: rain.start - rain.warning,
     due: max(rain.start, start),
     skips_home,
+    missed_call: if could_have_skipped { free } else { none },
     ready,
     can_leave: if from == tent { so_far.trips.last()?.arrives else ready } else { ready },
     sets_off,
@@ -56,10 +62,11 @@ pub spec fn of(
 }
 
 // A call gets the class from its tent to its shelter before the rain, or else it comes before the
-// class sets off for the tent, and sends it straight there in time.
+// class sets off for the tent or for home, and sends it straight there in time.
 spec fn Approach.is_first_chance(self, call: Int) -> Bool {
   (@in_tent <= call and call + @minutes_from_tent <= @rain_starts)
     or (@can_leave <= call <= @sets_off and call + @minutes_straight <= @due)
+    or (@missed_call is some(missed) and call == missed)
 }
 
 // A class that set off unwarned leaves its tent in time, without waiting there in the rain.
@@ -109,15 +116,18 @@ pub proof fn subtracting_finds_latest(way: Approach, listed: Int?) {
 
   claim if way.can_leave <= way.sets_off <= way.in_tent
       and (not way.skips_home or way.seen <= way.ready == way.sets_off)
-      and (if listed is some(call) {
-        way.can_leave <= call == latest
+      and (if way.missed_call is some(missed) {
+        missed < min(way.can_leave, way.seen) and not way.skips_home
+      })
+      and (if way.can_leave <= latest {
+        listed is some(call) and call == latest
       } else {
-        latest < way.can_leave
+        listed == way.missed_call
       }) {
     way.is_latest(listed)
   }
 
-  prove if not way.skips_home and way.can_leave <= way.sets_off <= way.in_tent {
-    way.is_first_chance(first) == (way.can_leave <= first)
+  prove if not way.skips_home and way.can_leave <= min(first, way.sets_off) {
+    way.is_first_chance(first)
   }
 }

@@ -152,7 +152,11 @@ pub fn attend(
   is_out = itinerary.place() != itinerary.class.home
   would_go_home = is_out and has_time_to_rest(itinerary, free_at, venue, gathering.start)
   skips_home = would_go_home and rain_spoils_rest(itinerary, free_at, gathering, rain)
-  if would_go_home and not skips_home { _ = itinerary.go(itinerary.class.home, free_at) }
+  var missed_call: Int? = none
+  if would_go_home and not skips_home {
+    missed_call = call_missed_by_going_home(itinerary, free_at, gathering, rain)
+    _ = itinerary.go(itinerary.class.home, free_at)
+  }
 
   ready = itinerary.ready_at(free_at)
   trip = trip_to(itinerary, ready, venue, gathering.start)
@@ -160,7 +164,7 @@ pub fn attend(
 
   if rain is some(coming) and coming.falls_on(gathering) {
     if gathering.shelter is some(shelter) {
-      return take_shelter(edit itinerary, ready, planned, shelter, coming, skips_home)
+      return take_shelter(edit itinerary, ready, planned, shelter, coming, skips_home, missed_call)
     }
 
     planned.role = :exposed
@@ -186,6 +190,23 @@ fn rain_spoils_rest(itinerary: Itinerary, free_at: Int, gathering: Gathering, ra
     and not has_time_to_rest(itinerary, free_at, shelter, coming.shelter_due(gathering))
 }
 
+// The minute that a class sets off for home unwarned, if it could have made its shelter instead.
+fn call_missed_by_going_home(
+  itinerary: Itinerary,
+  free_at: Int,
+  gathering: Gathering,
+  rain: Rain?,
+) -> Int? {
+  (coming, shelter) = (try rain, try gathering.shelter)
+  sets_off = itinerary.ready_at(free_at)
+  arrives = sets_off + itinerary.crossing_to(shelter).minutes()
+  if sets_off < coming.seen_at() and arrives <= coming.shelter_due(gathering) {
+    sets_off
+  } else {
+    none
+  }
+}
+
 // A class leaves home just in time. It leaves anywhere else at once, so as not to tie the place up.
 fn trip_to(itinerary: Itinerary, ready: Int, place: Place, start: Int) -> Trip {
   crossing = itinerary.crossing_to(place)
@@ -195,7 +216,8 @@ fn trip_to(itinerary: Itinerary, ready: Int, place: Place, start: Int) -> Trip {
 
 // The class keeps to the fair-weather plan until the call, which comes at the last moment that
 // works. If the radar is too late for any call, the class leaves when it shows, and is late. A
-// class that skips home gets its call as soon as it's ready.
+// class that skips home gets its call as soon as it's ready. `missed_call` is listed if no call
+// from here would work.
 fn take_shelter(
   edit itinerary: Itinerary,
   ready: Int,
@@ -203,9 +225,13 @@ fn take_shelter(
   shelter: Place,
   rain: Rain,
   skips_home: Bool,
+  missed_call: Int?,
 ) -> List<Stay> {
   require planned.trip.crossing == itinerary.crossing_to(planned.place())
   require itinerary.ready_at(ready) == ready <= planned.trip.departs
+  require if missed_call is some(call) {
+    call < min(rain.seen_at(), earliest_call(itinerary, ready, planned.place())) and not skips_home
+  }
 
   // The class ends up in its shelter. It only counts as being on time if it's there when both the
   // rain and the gathering have begun, having answered a call that the radar allowed.
@@ -223,6 +249,7 @@ fn take_shelter(
     seen: rain.seen_at(),
     due: rain.shelter_due(planned.gathering),
     skips_home,
+    missed_call,
     ready,
     can_leave: earliest_call(old itinerary, ready, planned.place()),
     sets_off: planned.trip.departs,
@@ -246,7 +273,7 @@ fn take_shelter(
   due = rain.shelter_due(planned.gathering)
   divert_at = min(planned.trip.departs, due - itinerary.crossing_to(shelter).minutes())
   earliest = earliest_call(itinerary, ready, planned.place())
-  call_by: Int? = if divert_at >= earliest { divert_at } else { none }
+  call_by: Int? = if divert_at >= earliest { divert_at } else { missed_call }
   if rain.seen_at() > planned.trip.departs {
     return clear_tent(edit itinerary, planned, shelter, rain, call_by)
   }
