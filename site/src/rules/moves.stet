@@ -227,9 +227,12 @@ fn take_shelter(
   skips_home: Bool,
   missed_call: Int?,
 ) -> List<Stay> {
-  require planned.trip.crossing == itinerary.crossing_to(planned.place())
-  require itinerary.ready_at(ready) == ready <= planned.trip.departs
-  require if missed_call is some(call) {
+  proved require planned.trip.crossing == itinerary.crossing_to(planned.place())
+  proved require itinerary.ready_at(ready) == ready <= planned.trip.departs
+  proved require itinerary.place() == itinerary.class.home or planned.trip.departs == ready
+  proved require planned.place().kind == :lawn and shelter.kind == :hall
+  proved require planned.until == planned.gathering.end
+  proved require if missed_call is some(call) {
     call < min(rain.seen_at(), earliest_call(itinerary, ready, planned.place())) and not skips_home
   }
 
@@ -241,6 +244,61 @@ fn take_shelter(
       and last.role is :shelter(some(call))
       and call >= rain.start - rain.warning
       and bookings.answers(last, call, itinerary.class.home)
+  }
+
+  // It goes straight there, or by way of its tent.
+  spec before = old itinerary
+  claim 1 <= result.size <= 2 and every stay in result { stay.gathering == planned.gathering }
+  claim result.last() is some(last)
+    and last.role is :shelter(call_by)
+    and last.due == rain.shelter_due(planned.gathering)
+    and (last.trip.arrives <= last.due) == (call_by is some(call) and rain.seen_at() <= call)
+
+  claim if result is [hall] {
+    could_leave = max(earliest_call(before, ready, planned.place()), rain.seen_at())
+    hall.trip.crossing == before.crossing_to(shelter)
+      and (before.place() != before.class.home or planned.gathering.start <= hall.trip.arrives)
+      and (hall.trip.arrives <= hall.due
+        or (could_leave + hall.trip.crossing.minutes() > hall.due
+          and (before.place() != before.class.home or hall.trip.departs == could_leave)))
+  }
+
+  claim if result is [tent, hall] {
+    tent == Stay { ..planned, until: hall.trip.departs }
+      and hall.trip.departs <= max(tent.trip.arrives, rain.start)
+      and (hall.trip.arrives <= hall.due)
+        == (max(tent.trip.arrives, rain.seen_at()) + hall.trip.crossing.minutes() <= hall.due)
+      and (hall.trip.arrives <= hall.due or ready < rain.seen_at())
+  }
+
+  // Its stays match its itinerary, and it only leaves before it's ready to give up its tent.
+  spec since = min(ready, result.first()?.trip.departs else ready)
+  claim bookings.carries_on(before, itinerary, since)
+  claim every stay in result { bookings.is_kept(stay, itinerary) }
+  claim every stay in result { bookings.ends_rightly(stay, itinerary, rain) }
+  claim every stay in result { bookings.is_over(stay, itinerary, planned.until) }
+  claim every time: Int {
+    if planned.gathering.class == before.class
+        and since <= time < itinerary.ready_at(planned.until) {
+      bookings.accounts_for(result, itinerary, time)
+    }
+  }
+
+  claim if since < ready and result.first() is some(first) {
+    before.ready_at(since) == since
+      and since <= itinerary.ready_at(0)
+      and itinerary.trips.has(first.trip)
+      and bookings.gives_up(before.place(), first.trip, rain)
+  }
+
+  claim every i, trip in itinerary.trips {
+    if i < before.trips.size {
+      trip == before.trips[i]
+    } else {
+      trip.departs >= ready
+        or (before.place() == planned.place()
+          and trip.arrives >= rain.shelter_due(planned.gathering))
+    }
   }
 
   // The call is the latest that works from where the class is now.
@@ -272,13 +330,13 @@ fn take_shelter(
   // The class isn't to go to the tent first, so the call has to come before it sets off.
   due = rain.shelter_due(planned.gathering)
   divert_at = min(planned.trip.departs, due - itinerary.crossing_to(shelter).minutes())
-  earliest = earliest_call(itinerary, ready, planned.place())
-  call_by: Int? = if divert_at >= earliest { divert_at } else { missed_call }
+  can_divert = divert_at >= earliest_call(itinerary, ready, planned.place())
+  call_by: Int? = if can_divert { divert_at } else { missed_call }
   if rain.seen_at() > planned.trip.departs {
     return clear_tent(edit itinerary, planned, shelter, rain, call_by)
   }
 
-  hears = max(call_by else ready, rain.seen_at())
+  hears = max(if can_divert { divert_at } else { ready }, rain.seen_at())
   leaves = trip_to(itinerary, hears, shelter, planned.gathering.start).departs
   trip = itinerary.go(shelter, leaves)
   [Stay { ..planned, trip, due, role: :shelter(call_by) }]
@@ -302,6 +360,58 @@ fn clear_tent(
   rain: Rain,
   first_call: Int?,
 ) -> List<Stay> {
+  spec before = old itinerary
+  spec onward = Crossing(before.party, planned.place(), shelter)
+
+  proved require planned.trip.crossing == itinerary.crossing_to(planned.place())
+  proved require itinerary.ready_at(planned.trip.departs) == planned.trip.departs
+  proved require planned.place() != shelter
+  proved require planned.trip.departs <= max(rain.seen_at(), first_call else rain.seen_at())
+
+  // It has the tent until it's there, the radar has shown the rain, and its call has come.
+  claim result is [tent, hall]
+    and tent == Stay { ..planned, until: hall.trip.departs }
+    and hall.gathering == planned.gathering
+    and hall.until == planned.until
+    and hall.due == rain.shelter_due(planned.gathering)
+    and hall.trip.crossing == onward
+    and hall.trip.arrives == hall.trip.departs + onward.minutes()
+    and hall.role is :shelter(call_by)
+    and hall.trip.departs
+      == max(planned.trip.arrives, max(rain.seen_at(), call_by else rain.seen_at()))
+
+  // The first call stands, unless the radar is too late for it and there's a second chance.
+  spec second = min(
+    rain.shelter_due(planned.gathering) - onward.minutes(),
+    max(planned.trip.arrives, rain.start),
+  )
+  claim result[1].role is :shelter(call_by)
+    and if (first_call is some(first) and rain.seen_at() <= first)
+        or second < max(planned.trip.arrives, rain.seen_at()) {
+          call_by == first_call
+        } else {
+          call_by is some(call) and call == second
+        }
+
+  // Those two trips are all that's added to its itinerary.
+  claim itinerary.place() == shelter and itinerary.trips.last() == result[1].trip
+  claim bookings.carries_on(before, itinerary, planned.trip.departs)
+  claim every stay in result { bookings.is_kept(stay, itinerary) }
+  claim every i, trip in itinerary.trips {
+    if i < before.trips.size {
+      trip == before.trips[i]
+    } else {
+      trip.departs >= planned.trip.departs
+    }
+  }
+
+  claim every time: Int {
+    if planned.gathering.class == before.class
+        and planned.trip.departs <= time < itinerary.ready_at(planned.until) {
+      bookings.accounts_for(result, itinerary, time)
+    }
+  }
+
   reaches_tent = itinerary.go(planned.place(), planned.trip.departs).arrives
   due = rain.shelter_due(planned.gathering)
   second_call = min(due - itinerary.crossing_to(shelter).minutes(), max(reaches_tent, rain.start))
