@@ -131,3 +131,29 @@ test "a shelter that the rain would miss is judged for rain halfway through" {
   expect tab.texts(css("label:has([aria-label='Playhouse (shelter)']) small"))
     == ["Works, 8 min away"]
 }
+
+test "the form says whom a hall would strand, before and after it's chosen" {
+  set_time_limit(2m)
+  tab = open_tab("/")
+  tab.click("Shelter the 10th in the Playhouse")
+  tab.click(each("Rain", "Fair"))
+  for _ in 0..2 {
+    tab.click("50th Supper")
+    expect tab.texts(css("fieldset small:not(.works)")) == [
+      "Taken by the 10th",
+      "Taken by the 25th",
+      "Strands the 25th",
+      "64 steps",
+      "Strands the 10th",
+      "Taken by the 40th",
+      "Taken by the 60th, 20 seats short",
+    ]
+    tab.click("Playhouse (venue)")
+    tab.click("Save")
+  }
+
+  tab.click("50th Supper")
+  tab.click("Orchard (venue)")
+  expect tab.texts(css("label:has([aria-label='Playhouse (shelter)']) small:not(.works)"))
+    == ["Strands the 10th"]
+}

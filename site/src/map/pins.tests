@@ -91,3 +91,22 @@ test "a click on a pin opens it, even just after a drag" {
   tab.click("Venue of 60th Tea")
   expect tab.value("Name") == "Tea"
 }
+
+test "a hall that's another class's shelter says whom it would strand, and can still be chosen" {
+  set_time_limit(2m)
+  tab = open_tab("/")
+  tab.click("Shelter the 10th in the Playhouse")
+  tab.click(each("Rain", "Fair"))
+  carry(tab, "50th Supper", :playhouse)
+  expect tab.texts(css("[data-kind=hall] .prospect:not(.works) text")) == [
+    "Strands the 25th",
+    "64 steps",
+    "Strands the 10th",
+    "Taken by the 40th",
+    "Taken by the 60th", "20 seats short",
+  ]
+  expect tab.texts(css(":is(#place-orchard, #place-commons) .prospect.works"))
+    == ["Works, 16 min away", "Works, 13 min away"]
+  tab.pointer_up()
+  expect is_at(tab, "Venue of 50th Supper", :playhouse)
+}
