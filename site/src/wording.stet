@@ -24,7 +24,7 @@ pub fn brief(trouble: Trouble) -> Text {
 }
 
 pub fn verdict(found: Verdict) -> List<Text> {
-  if found.troubles.is_empty() {
+  if found.works() {
     return ["Works, {found.stay.trip.crossing.minutes()} min away"]
   }
 

@@ -35,7 +35,7 @@ pub view Choices(legend: Str, choices: [Choice], edit draft: Gathering, entered:
             if place?.kind == :lawn { <Icon name={icons.tent}/> }
           </b>
           if judge(entered, choice) is some(verdict) {
-            <small id="verdict-{group}-{i}" class.works={verdict.troubles.is_empty()}>
+            <small id="verdict-{group}-{i}" class.works={verdict.works()}>
               {wording.verdict(verdict).join(", ")}
             </small>
           }

@@ -86,7 +86,7 @@ pub view Prospect(place: Place) {
 
   (lines, width) = (wording.verdict(verdict), layout.footprint(place).width)
 
-  <g class="prospect" class.works={verdict.troubles.is_empty()}>
+  <g class="prospect" class.works={verdict.works()}>
     <rect x="5" y="30" width={width - 10} height="42" rx="6"/>
     for i in 0..min(lines.size, 2) {
       <text x={width / 2} y={if lines.size == 1 { 56 } else { 47 + i * 18 }}>

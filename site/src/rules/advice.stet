@@ -24,14 +24,35 @@ pub fn risks(plan: Plan, warning: Warning) -> List<Risk> {
 
 pub data Verdict { stay: Stay, troubles: List<Trouble> }
 
+pub fn Verdict.works(self) -> Bool { @troubles.is_empty() }
+
 // How a choice would turn out. A venue is judged in fair weather, and a shelter in the rain.
 // There's no verdict on a shelter that this rain wouldn't send anyone to.
 pub fn verdict(plan: Plan, id: Id, choice: Choice, rain: Rain) -> Verdict? {
+  spec unplaced = Day(changed(plan, id, :venue(none)), rain)
+  spec chosen = Day(changed(plan, id, choice), rain)
+  spec is_hall =
+    choice is :shelter(some(_)) or (choice is :venue(some(venue)) and venue.kind == :hall)
+
+  // A hall that's said to work spoils no other gathering's shelter.
+  claim if result is some(found) and found.works() and is_hall {
+    every stay in chosen.stays { not is_spoiled(stay, unplaced, chosen) }
+  }
+
   is_shelter = choice is :shelter(_)
   day = Day(changed(plan, id, choice), if is_shelter { rain } else { none })
   stay = try day.stays.last_where(it => it.gathering.id == id)
   if is_shelter and stay.role == :planned { return none }
   Verdict { stay, troubles: stay.troubles(day.stays) }
+}
+
+// The stay is in a shelter that was workable before, and isn't after.
+spec fn is_spoiled(stay: Stay, before: Day, after: Day) -> Bool {
+  stay.role is :shelter(_) and not stay.is_workable(after.stays) and any was in before.stays {
+    was.gathering.id == stay.gathering.id
+      and was.role is :shelter(_)
+      and was.is_workable(before.stays)
+  }
 }
 
 // Finds a workable shelter that adds to no other gathering's troubles. Of several, it takes the one
