@@ -7,14 +7,12 @@ A map of Alder College for planning reunion Saturday in fair weather and in wet.
 
 ## Open questions
 
-3. **Should "Works" count what a choice does to others?** While you drag, and in the form, it's only about that gathering, and a venue is judged in fair weather. So a hall works for a supper even if another class is to shelter there, and the trouble only shows after the drop.
-4. **Should a suggested shelter have to be harmless at every hour?** It's judged for the rain that's being tried. Halls that hold up at other hours come first, but if there's none, the suggestion can strand another class in an earlier rain.
 5. **Should Start over ask first?** Undo brings the plan back, but not after a reload or another tab's edit.
 
 ## Using it
 
 - **Slide the rain** along the timeline. Classes take to the paths, rooms fill, and trouble glows amber. The strip under the slider shows how many classes each start would strand. The lower slider and the play button move through the day, and leave the rain where it is.
-- **Drag a solid pin,** or a bar of the timeline, onto a lawn or into a hall. **Drag an umbrella** to a hall to choose a shelter. While you drag, each place says whether it would work. Escape gives up.
+- **Drag a solid pin,** or a bar of the timeline, onto a lawn or into a hall. **Drag an umbrella** to a hall to choose a shelter. While you drag, each place says whether it would work, and a hall says whom it would strand. Escape gives up.
 - **Click a pin or a bar** to do the same in a form, and to change the gathering's name, class or hours. That's the way with a keyboard, and the easier way on a phone. Cancel and Escape drop what you've entered, and the browser asks before a reload would.
 - **Trouble** says what's wrong and suggests shelters. **When to call** has each tent's deadline. **Classes** has the headcounts, paces, riders and carts.
 - **Print the moves** gives a page of calls for you, and a page for each class's drivers.
@@ -36,7 +34,10 @@ The brief leaves these open, so they were decided here.
 - If the radar is too late for that call, a class that can still get from its tent to its shelter when it's due is on time. Its call is then the last minute at which it can leave the tent and be on time, without waiting there in the rain. Otherwise the call that it missed is listed.
 - If the radar has shown the rain by the minute a class would set off for home, and it would have under 15 minutes there before leaving straight for a shelter, it skips home. It goes on to the shelter at once, or stays if it's there already. That minute is the tent's call, unless even that is too late, when there's none. If the radar shows the rain later, the class has gone home. If no call from there would work, the minute that it set off for home is listed as the call that it missed, so long as going straight to the shelter then, or staying there, would have been on time.
 - If a class is still in a tent from an earlier gathering, and leaving when that ends would make it late for the shelter of its next gathering in the same tent, the call cuts the earlier one short. It comes at the last minute that has the class in that shelter when it's due, and the class gives up the tent as it leaves and needs the hall from when it's due there. If the radar shows the rain only after that call, the class leaves when it shows, and is late. If even leaving on first reaching the tent would be late, there's no call, and nothing is cut short. A gathering anywhere else is never cut short.
+- While you drag, and in the form, a venue's own troubles are judged in fair weather. A shelter's are judged in the slider's rain, or if that would miss the gathering, in rain that starts halfway through it. A hall with no troubles of its own says "Strands the 10th" in place of "Works" if it would spoil another gathering's shelter in that rain, even with Fair selected. That's a shelter that would be workable were this gathering left unplaced, and isn't with this choice. Each such class is named once, youngest first, even the gathering's own. You can still choose the hall. A lawn never says this.
 - A shelter is suggested only if it's workable, strands no class that wasn't stranded already, and gives no gathering a new trouble or a worse one. If every workable hall fails that, they're named, and the choice is left to you.
+
+**A limit of suggestions** is that they're judged only for the rain that's being tried. Halls that hold up at other hours come first, but if there's none, a suggestion can strand another class in a different rain.
 
 ## The rules, and how they're checked
 
@@ -58,6 +59,8 @@ The rules are in site/src/rules/, which has no vars or views. The main promises 
 - *The moves are timed rightly.* A move has its route's meters and steps, and after 3 minutes to gather, it lasts just until the walkers and the last cart are in. Each run boards as soon as the carts are back, and is in by the end of the move.
 
 **The right classes are listed as stranded.** It's proved that a class is listed exactly when the rain falls on one of its gatherings, and that has no workable shelter. A class that isn't listed spends every wet minute of its outdoor gatherings in the halls that were chosen, with a seat for everyone and no other class there. It's also proved that a suggested shelter is workable in the rain that's being tried, and that in that rain it strands no class that wasn't stranded already, and spoils no other gathering's shelter.
+
+**A hall that says "Works" spoils no other gathering's shelter** in the rain that it's judged by. That's proved, and so is that a hall with no troubles of its own names exactly the classes whose shelters it would spoil. Picking that rain, and the order and wording of the names, are only tested.
 
 **The listed call is the latest that works.** It's proved for each gathering, wherever the day has left its class, that the listed minute works by the rules above, that no later one does, and that there's no call only if none does. That includes a call that cuts a gathering short, skips home, was missed by going home or is a second chance. A class that has a shelter only lacks a call if going straight there, once it's free, would be late. Those rules don't wait for a second chance if the radar allows the first, and don't keep a class that skips home waiting. Over the whole day, it's proved that a class reaches its shelter on time exactly when it has a call and the radar shows the rain by then, and that it then leaves at that call, or waits at home as described above. It's proved that the calls are in order, and that when one's minute comes, that time is picked for a flag on its tent, unless its gathering is over.
 

@@ -3,6 +3,7 @@ import test_tabs { BrowserTab, css, open_blank_tab, open_tab }
 import ./rules/clock { at }
 import ./rules/examples { reunion_of, timed }
 import ./rules/plan { Gathering }
+import ./rules/classes
 
 with test_tabs
 
@@ -150,4 +151,23 @@ test "the call that a class missed by going home shows as other missed calls do"
   expect tab.texts(css(".calls .trouble")) == ["2:15 PM", "6 min late"]
   tab.click("Print the moves")
   expect tab.texts(css("#crew-sixtieth .cell-start"))[1..3] == ["2:15 PM", "2:30 PM"]
+}
+
+test "a hall names every class that it would strand, and has room for them" {
+  set_time_limit(2m)
+  (count, lines) = each<(Int, List<Text>)>(
+    (2, ["Strands the 5th", "and 10th"]),
+    (5, ["Strands the 5th, 10th,", "25th, 40th and 50th"]),
+  )
+  picnics = List.filled_by(
+    count,
+    i => timed(classes.Class.all[i], "Picnic", at(12 + i, 0), at(13 + i, 0), :green, :commons),
+  )
+  tab = open_day(picnics + [timed(:sixtieth, "Bridge", at(12, 0), at(18, 0), :boathouse)], at(9, 0))
+  tab.hover("60th Bridge")
+  tab.pointer_down()
+  tab.point_at(css("#place-gym"), 60.0, 40.0)
+  expect tab.texts(css("#place-commons .prospect text")) == lines
+  room = tab.bounding_box(css("#place-library .prospect rect")).width
+  expect tab.bounding_boxes(css("#place-commons .prospect text")).all(it => it.width <= room)
 }

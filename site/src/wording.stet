@@ -1,6 +1,7 @@
 // How troubles and places are put into words.
 import ./rules/advice { Verdict }
 import ./rules/campus { Place }
+import ./rules/classes { Class }
 import ./rules/clock
 import ./rules/stay { Stay, Trouble }
 
@@ -28,12 +29,28 @@ pub fn verdict(found: Verdict) -> List<Text> {
     return ["Works, {found.stay.trip.crossing.minutes()} min away"]
   }
 
+  if found.troubles.is_empty() { return ["Strands the {class_list(found.strands)}"] }
+
   var phrases = List<Text>()
   for phrase in found.troubles.map(brief) {
     if not phrases.has(phrase) { phrases.push(phrase) }
   }
 
   phrases
+}
+
+// A place on the map has room for two lines. Further troubles are left out, but no class is.
+pub fn verdict_lines(found: Verdict) -> List<Text> {
+  phrases = verdict(found)
+  if found.strands.size < 2 { return phrases[..min(phrases.size, 2)] }
+  words = phrases[0].words().list()
+  middle = max(3, words.size / 2)
+  [words[..middle].join(" "), words[middle..].join(" ")]
+}
+
+fn class_list(classes: [Class]) -> Text {
+  (labels, last) = (classes.map(it => it.label()), classes.size - 1)
+  if last == 0 { labels[0] } else { "{labels[..last].join(", ")} and {labels[last]}" }
 }
 
 pub fn sentence(trouble: Trouble, stay: Stay) -> Text {

@@ -152,8 +152,15 @@ test "the form says whom a hall would strand, before and after it's chosen" {
     tab.click("Save")
   }
 
+  // As a shelter, it has a trouble of its own.
   tab.click("50th Supper")
   tab.click("Orchard (venue)")
   expect tab.texts(css("label:has([aria-label='Playhouse (shelter)']) small:not(.works)"))
-    == ["Strands the 10th"]
+    == ["Taken by the 10th"]
+}
+
+test "a hall for a gathering that the rain would miss is judged for rain halfway through" {
+  tab = open_tab("/")
+  tab.click("40th Lunch")
+  expect tab.texts(css("label:has([aria-label='Gym (venue)']) small")) == ["Strands the 5th"]
 }

@@ -15,6 +15,7 @@
 .prospect.works { --verdict: var(--fine) }
 .prospect rect { fill: color-mix(in srgb, var(--verdict) 14%, var(--night)) }
 .prospect text { fill: var(--verdict); font-size: 15px; font-weight: 600; text-anchor: middle }
+.prospect.wordy text { font-size: 12px }
 
 .carried {
   position: fixed;

@@ -84,11 +84,11 @@ pub view Prospect(place: Place) {
   pin = dragging.pin else return
   verdict = planner.verdict(pin.id, pin.choice(place) else return) else return
 
-  (lines, width) = (wording.verdict(verdict), layout.footprint(place).width)
+  (lines, width) = (wording.verdict_lines(verdict), layout.footprint(place).width)
 
-  <g class="prospect" class.works={verdict.works()}>
+  <g class="prospect" class.works={verdict.works()} class.wordy={verdict.strands.size > 3}>
     <rect x="5" y="30" width={width - 10} height="42" rx="6"/>
-    for i in 0..min(lines.size, 2) {
+    for i in 0..lines.size {
       <text x={width / 2} y={if lines.size == 1 { 56 } else { 47 + i * 18 }}>
         {lines[i]}
       </text>

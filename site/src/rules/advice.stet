@@ -22,21 +22,44 @@ pub fn risks(plan: Plan, warning: Warning) -> List<Risk> {
   found
 }
 
-pub data Verdict { stay: Stay, troubles: List<Trouble> }
+// `strands` has the classes whose shelters a hall would spoil, if it has no troubles of its own.
+pub data Verdict { stay: Stay, troubles: List<Trouble>, strands: List<Class> = [] }
 
-pub fn Verdict.works(self) -> Bool { @troubles.is_empty() }
+pub fn Verdict.works(self) -> Bool { @troubles.is_empty() and @strands.is_empty() }
 
-// How a choice would turn out. A venue is judged in fair weather, and a shelter in the rain.
-// There's no verdict on a shelter that this rain wouldn't send anyone to.
+// How a choice would turn out, for its gathering and for the others' shelters.
 pub fn verdict(plan: Plan, id: Id, choice: Choice, rain: Rain) -> Verdict? {
   spec unplaced = Day(changed(plan, id, :venue(none)), rain)
   spec chosen = Day(changed(plan, id, choice), rain)
-  spec is_hall =
-    choice is :shelter(some(_)) or (choice is :venue(some(venue)) and venue.kind == :hall)
 
   // A hall that's said to work spoils no other gathering's shelter.
-  claim if result is some(found) and found.works() and is_hall {
+  claim if result is some(found) and found.works() and is_hall(choice) {
     every stay in chosen.stays { not is_spoiled(stay, unplaced, chosen) }
+  }
+
+  // A hall with no troubles of its own names just the classes that it harms. No other place names
+  // any.
+  claim if result is some(found) {
+    every class: Class {
+      found.strands.has(class)
+        == (is_hall(choice) and found.troubles.is_empty() and any stay in chosen.stays {
+          stay.gathering.class == class and is_spoiled(stay, unplaced, chosen)
+        })
+    }
+  }
+
+  own = try own_verdict(plan, id, choice, rain)
+  if not own.troubles.is_empty() or own.stay.place().kind != :hall { return own }
+  (before, after) =
+    (Day(changed(plan, id, :venue(none)), rain), Day(changed(plan, id, choice), rain))
+  Verdict { ..own, strands: harmed_classes(before, after) }
+}
+
+// For its own gathering, a venue is judged in fair weather, and a shelter in the rain. There's no
+// verdict on a shelter that this rain wouldn't send anyone to.
+fn own_verdict(plan: Plan, id: Id, choice: Choice, rain: Rain) -> Verdict? {
+  claim if result is some(found) and found.troubles.is_empty() {
+    (found.stay.place().kind == :hall) == is_hall(choice)
   }
 
   is_shelter = choice is :shelter(_)
@@ -46,13 +69,42 @@ pub fn verdict(plan: Plan, id: Id, choice: Choice, rain: Rain) -> Verdict? {
   Verdict { stay, troubles: stay.troubles(day.stays) }
 }
 
+spec fn is_hall(choice: Choice) -> Bool {
+  choice is :shelter(some(_)) or (choice is :venue(some(venue)) and venue.kind == :hall)
+}
+
 // The stay is in a shelter that was workable before, and isn't after.
 spec fn is_spoiled(stay: Stay, before: Day, after: Day) -> Bool {
+  opaque
   stay.role is :shelter(_) and not stay.is_workable(after.stays) and any was in before.stays {
     was.gathering.id == stay.gathering.id
       and was.role is :shelter(_)
       and was.is_workable(before.stays)
   }
+}
+
+// The classes that have a shelter spoiled, youngest first.
+fn harmed_classes(before: Day, after: Day) -> List<Class> {
+  claim every class: Class {
+    result.has(class) == any stay in after.stays {
+      stay.gathering.class == class and is_spoiled(stay, before, after)
+    }
+  }
+
+  spoiled = after.stays.filter(stay => loses_shelter(stay, before, after))
+  Class.all.filter(class => spoiled.any(it => it.gathering.class == class))
+}
+
+fn loses_shelter(stay: Stay, before: Day, after: Day) -> Bool {
+  claim result == is_spoiled(stay, before, after)
+
+  stay.role is :shelter(_)
+    and after.is_troubled(stay)
+    and before.stays.any(
+      was => was.gathering.id == stay.gathering.id
+        and was.role is :shelter(_)
+        and not before.is_troubled(was)
+    )
 }
 
 // Finds a workable shelter that adds to no other gathering's troubles. Of several, it takes the one
@@ -106,7 +158,7 @@ fn is_workable(plan: Plan, id: Id, hall: Hall, rain: Rain) -> Bool {
     shelters(Day(changed(plan, id, :shelter(hall)), rain), id, hall)
   }
 
-  verdict(plan, id, :shelter(hall), rain) is some(found) and found.troubles.is_empty()
+  own_verdict(plan, id, :shelter(hall), rain) is some(found) and found.troubles.is_empty()
 }
 
 fn is_harmless(plan: Plan, id: Id, hall: Hall, rain: Rain) -> Bool {

@@ -129,3 +129,42 @@ test "a shelter that makes a late class later still isn't suggested" {
   expect Day(plan, four_oclock).troubles(supper.id) == [:late(3)]
   expect better_shelter(plan, tea.id, four_oclock) == :playhouse
 }
+
+fn strands(plan: Plan, ours: Gathering, choice: Choice) -> List<Class>? {
+  verdict(plan, ours.id, choice, four_oclock)?.strands
+}
+
+test "each class that a hall strands is named once, youngest first" {
+  supper = gathering(:fiftieth, 16, 22, none)
+  others = [
+    gathering(:fortieth, 16, 17, :green, :gym),
+    gathering(:tenth, 18, 19, :field, :gym),
+    gathering(:fortieth, 20, 21, :green, :gym),
+  ]
+
+  expect strands(plan_of(others + [supper]), supper, :venue(:gym)) == some([:tenth, :fortieth])
+}
+
+test "a hall strands its own class, if that's then late for its next shelter" {
+  (talk, party) = (gathering(:tenth, 16, 17, none), gathering(:tenth, 17, 19, :green, :gym))
+  plan = plan_of([talk, party])
+  expect strands(plan, talk, :venue(:library)) == some([:tenth])
+  expect strands(plan, talk, :venue(:gym)) == some([])
+}
+
+test "a shelter counts if it would work, whatever becomes of its class's others" {
+  supper = gathering(:fiftieth, 18, 20, none)
+  (picnic, dinner) = (gathering(:tenth, 15, 17, :field), gathering(:tenth, 18, 20, :field, :gym))
+  expect strands(plan_of([picnic, dinner, supper]), supper, :venue(:gym)) == some([:tenth])
+
+  rival = gathering(:fifth, 18, 20, :green, :gym)
+  expect strands(plan_of([dinner, rival, supper]), supper, :venue(:gym)) == some([])
+}
+
+test "a shelter can spoil another, though no lawn is said to" {
+  (tea, supper) = (gathering(:tenth, 16, 17, :green), gathering(:tenth, 17, 19, :field, :gym))
+  plan = plan_of([tea, supper])
+  expect strands(plan, tea, :shelter(:commons)) == some([:tenth])
+  expect strands(plan, tea, :shelter(:gym)) == some([])
+  expect verdict(plan, tea.id, :venue(:orchard), four_oclock)?.works() == true
+}
