@@ -1,3 +1,4 @@
+import widgets/dialog
 import widgets/shortcuts
 import widgets/toasts
 import widgets/tooltips
@@ -25,6 +26,10 @@ claim never uses Storage.set except [
   planner.undo,
   planner.redo,
 ]
+
+// The whole plan is only replaced once the officer has said yes.
+claim before planner.clear_gatherings() { dialog.confirm returned true }
+claim before planner.restore_sample() { dialog.confirm returned true }
 
 type Command = undo | redo | print | give_up
 
