@@ -5,10 +5,6 @@ A map of Alder College for planning reunion Saturday in fair weather and in wet.
     stet run --watch                                           # serves the page, and prints its address
     stet prove --thorough && stet test --thorough --scripts    # checks it
 
-## Open questions
-
-5. **Should Start over ask first?** Undo brings the plan back, but not after a reload or another tab's edit.
-
 ## Using it
 
 - **Slide the rain** along the timeline. Classes take to the paths, rooms fill, and trouble glows amber. The strip under the slider shows how many classes each start would strand. The lower slider and the play button move through the day, and leave the rain where it is.
@@ -16,6 +12,7 @@ A map of Alder College for planning reunion Saturday in fair weather and in wet.
 - **Click a pin or a bar** to do the same in a form, and to change the gathering's name, class or hours. That's the way with a keyboard, and the easier way on a phone. Cancel and Escape drop what you've entered, and the browser asks before a reload would.
 - **Trouble** says what's wrong and suggests shelters. **When to call** has each tent's deadline. **Classes** has the headcounts, paces, riders and carts.
 - **Print the moves** gives a page of calls for you, and a page for each class's drivers.
+- **Start over** empties the day or brings back the sample. It asks first, and says what it will replace.
 
 The plan is saved in the browser, and changes can be undone. The weather isn't saved. An edit is turned down if it would overwrite a change from another tab.
 
@@ -72,7 +69,7 @@ The rules are in site/src/rules/, which has no vars or views. The main promises 
 - If it's sent from home straight to its shelter, it's never there before its gathering begins. Waiting never makes it late: if it's late, it left as soon as it was home and the radar showed the rain.
 - An earlier gathering is only cut short in the same tent, and never to reach the shelter early.
 
-It's also proved that no plan expects a class at two gatherings at once.
+It's also proved that no plan expects a class at two gatherings at once, and that the page only starts over after a yes.
 
 **Only tested** are:
 

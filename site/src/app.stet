@@ -28,12 +28,12 @@ claim never uses Storage.set except [
 ]
 
 // The whole plan is only replaced once the officer has said yes.
-claim before planner.clear_gatherings() { dialog.confirm returned true }
-claim before planner.restore_sample() { dialog.confirm returned true }
+claim before planner.clear_gatherings(_) { dialog.confirm returned true }
+claim before planner.restore_sample(_) { dialog.confirm returned true }
 
 type Command = undo | redo | print | give_up
 
-const commands = [
+live commands = [
   shortcuts.Command { id: Command.undo, label: "Undo", keys: "mod+z" },
   shortcuts.Command { id: Command.redo, label: "Redo", keys: "mod+shift+z" },
   shortcuts.Command { id: Command.print, label: "Print the moves", keys: "mod+p" },
@@ -59,7 +59,7 @@ view Page() {
     class="dark"
     on.pointerup={dragging.release(event)}
     on.pointercancel={dragging.cancel()}
-    on.keydown={if @keys.press(event, commands) is some(command) { run(command) }}
+    on.keydown={if @keys.press(event, @commands) is some(command) { run(command) }}
   >
     <main class="planner" class.covered={@shows_sheets}>
       <Toolbar on.print={@shows_sheets = true}/>
@@ -70,6 +70,7 @@ view Page() {
     if editing.subject is some(subject) { <Editor subject={subject}/> }
     if @shows_sheets { <Sheets on.close={@shows_sheets = false}/> }
     <Carried/>
+    <dialog.ConfirmDialog/>
     <toasts.ToastList/>
     <tooltips.Tooltips/>
   </div>

@@ -1,5 +1,7 @@
 import icons { Icon }
+import widgets/dialog
 import widgets/menus
+import ./rules/plan { Plan }
 import ./rules/rain { Warning }
 import ./state/editing
 import ./state/planner
@@ -32,10 +34,8 @@ pub view Toolbar(on.print) {
       </button>
       <menus.Menu class="ghost">
         view label() { "Start over" }
-        <menus.MenuItem on.click={planner.clear_gatherings()}>"With no gatherings"</menus.MenuItem>
-        <menus.MenuItem on.click={planner.restore_sample()}>
-          "With the sample Saturday"
-        </menus.MenuItem>
+        <menus.MenuItem on.click={ask_to_clear()}>"With no gatherings"</menus.MenuItem>
+        <menus.MenuItem on.click={ask_to_restore()}>"With the sample Saturday"</menus.MenuItem>
       </menus.Menu>
       <button on.click={editing.add()}><Icon name={icons.plus}/>"Add a gathering"</button>
       <button class="primary" on.click={on.print()}>
@@ -44,6 +44,38 @@ pub view Toolbar(on.print) {
     </div>
   </header>
 }
+
+action ask_to_clear() {
+  skip if running
+
+  shown = copy planner.plan
+  detail = "This replaces your {count_of(shown)} with an empty day. The classes keep their numbers."
+  if await dialog.confirm(
+    "Start over with no gatherings?",
+    detail,
+    accept: "Replace the plan",
+    is_destructive: true,
+  ) {
+    planner.clear_gatherings(shown)
+  }
+}
+
+action ask_to_restore() {
+  skip if running
+
+  shown = copy planner.plan
+  detail = "This replaces your {count_of(shown)}, and the classes' numbers, with the sample's."
+  if await dialog.confirm(
+    "Start over with the sample Saturday?",
+    detail,
+    accept: "Replace the plan",
+    is_destructive: true,
+  ) {
+    planner.restore_sample(shown)
+  }
+}
+
+fn count_of(shown: Plan) -> Text { shown.gatherings.size.with_noun("gathering", "gatherings") }
 
 view WeatherControls() {
   // Like the rain's slider, these can't alter the plan.

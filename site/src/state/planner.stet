@@ -60,10 +60,13 @@ pub fn set_party(class: Class, party: Party) {
   save(next)
 }
 
-pub fn restore_sample() { save(sample.saturday()) }
+// `shown` is the plan that the officer agreed to give up.
+pub fn restore_sample(shown: Plan) { save_over(shown, sample.saturday()) }
 
 // The classes keep their numbers.
-pub fn clear_gatherings() { save(Plan(Class.all.map(class => @plan.party(class)))) }
+pub fn clear_gatherings(shown: Plan) {
+  save_over(shown, Plan(Class.all.map(class => shown.party(class))))
+}
 
 pub fn undo() {
   var next = latest()
@@ -81,9 +84,10 @@ fn latest() -> Plan {
   @plan
 }
 
+fn save(next: Plan) { save_over(copy @plan, next) }
+
 // An edit is made to the plan that's shown, so it mustn't replace a newer one.
-fn save(next: Plan) {
-  shown = @plan
+fn save_over(shown: Plan, next: Plan) {
   if latest() != shown {
     return toasts.show("The plan was changed in another tab. Try that again.", kind: :warning)
   }

@@ -7,6 +7,7 @@ with test_tabs
 fn start_over(tab: BrowserTab, how: Str) {
   tab.click("Start over")
   tab.click(how)
+  tab.click("Replace the plan")
 }
 
 test "a change outlasts a reload" {
