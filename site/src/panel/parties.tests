@@ -36,6 +36,13 @@ test "numbers that make no sense are turned down" {
   expect tab.value("People in the 60th") == "45" and tab.is_disabled("Undo")
 }
 
+test "a pace that's out of range is turned down with its range" {
+  tab = open_tab("/")
+  enter(tab, "Pace of the 60th", "10")
+  expect tab.has_text(css(".toasts"), "from 20 to 120")
+  expect tab.value("Pace of the 60th") == "30" and tab.is_disabled("Undo")
+}
+
 test "too many riders are turned down with a reason" {
   tab = open_tab("/")
   enter(tab, "Riders in the 60th", "46")
