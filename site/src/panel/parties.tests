@@ -43,6 +43,21 @@ test "a pace that's out of range is turned down with its range" {
   expect tab.value("Pace of the 60th") == "30" and tab.is_disabled("Undo")
 }
 
+test "each of a class's numbers gives just the range that the plan allows" {
+  set_time_limit(2m)
+  numbers = List.filled_by(1000, i => i)
+  (field, allowed) = each<(Str, List<Int>)>(
+    ("People in the 60th", numbers.filter(it => Headcount.of(it) is not none)),
+    ("Pace of the 60th", numbers.filter(it => classes.Pace.of(it) is not none)),
+    ("Riders in the 60th", numbers.filter(it => Riders.of(it) is not none)),
+    ("Carts for the 60th", numbers.filter(it => classes.Carts.of(it) is not none)),
+  )
+  (least, most) = (allowed[0], allowed[allowed.size - 1])
+  tab = open_tab("/")
+  enter(tab, field, "{each(least - 1, most + 1)}")
+  expect tab.has_text(css(".toasts"), "from {least} to {most} ") and tab.is_disabled("Undo")
+}
+
 test "too many riders are turned down with a reason" {
   tab = open_tab("/")
   enter(tab, "Riders in the 60th", "46")
