@@ -2,7 +2,7 @@
 import fields
 import extra/data_table
 import widgets/toasts
-import ../rules/classes { Class, Headcount, Party, Riders }
+import ../rules/classes { Carts, Class, Headcount, Pace, Party, Riders }
 import ../rules/travel
 import ../state/planner
 
@@ -34,9 +34,30 @@ pub view Parties() {
 view PartyField(class: Class, field: Str) {
   live party = planner.plan.party(class)
 
+  fn set_headcount(entry: Int) {
+    headcount = Headcount.of(entry) else return refuse("A class has from 1 to 500 people.")
+    set_people(headcount, @party.riders)
+  }
+
+  fn set_pace(entry: Int) {
+    pace = Pace.of(entry) else return refuse("A pace is from 20 to 120 meters a minute.")
+    planner.set_party(class, Party { ..@party, pace })
+  }
+
+  fn set_riders(entry: Int) {
+    riders = Riders.of(entry)
+      else return refuse("A class has from 0 to 500 riders, and no more than its people.")
+    set_people(@party.headcount, riders)
+  }
+
+  fn set_carts(entry: Int) {
+    carts = Carts.of(entry) else return refuse("A class has from 1 to 12 carts.")
+    planner.set_party(class, Party { ..@party, carts })
+  }
+
   fn set_people(headcount: Headcount, riders: Riders) {
     if riders > headcount {
-      return toasts.show("The {class.label()} can't have more riders than people.", kind: :warning)
+      return refuse("The {class.label()} can't have more riders than people.")
     }
 
     planner.set_party(class, Party { ..@party, headcount, riders })
@@ -44,31 +65,34 @@ view PartyField(class: Class, field: Str) {
 
   name = class.label()
 
+  // The fields hold plain Ints, since one of a narrower type would only say "This isn't valid".
   match field {
     "headcount" => <input
       inputmode="numeric"
       aria-label="People in the {name}"
-      value={@party.headcount}
-      on.change={set_people(value, @party.riders)}
+      value={Int(@party.headcount)}
+      on.change={set_headcount(value)}
     />
     "pace" => <input
       inputmode="numeric"
       aria-label="Pace of the {name}"
-      value={@party.pace}
-      on.change={planner.set_party(class, Party { ..@party, pace: value })}
+      value={Int(@party.pace)}
+      on.change={set_pace(value)}
     />
     "riders" => <input
       inputmode="numeric"
       aria-label="Riders in the {name}"
-      value={@party.riders}
-      on.change={set_people(@party.headcount, value)}
+      value={Int(@party.riders)}
+      on.change={set_riders(value)}
     />
     "carts" => <input
       inputmode="numeric"
       aria-label="Carts for the {name}"
-      value={@party.carts}
-      on.change={planner.set_party(class, Party { ..@party, carts: value })}
+      value={Int(@party.carts)}
+      on.change={set_carts(value)}
     />
     else => <span class="tag" data-class={class}>{name}</span>
   }
 }
+
+fn refuse(reason: Str) { toasts.show(reason, kind: :warning) }
