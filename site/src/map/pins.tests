@@ -1,4 +1,7 @@
+import json
 import test_tabs { BrowserTab, css, open_blank_tab, open_tab }
+import ../rules/plan { Plan }
+import ../rules/sample
 
 with test_tabs
 
@@ -109,4 +112,36 @@ test "a hall that's another class's shelter says whom it would strand, and can s
     == ["Works, 16 min away", "Works, 13 min away"]
   tab.pointer_up()
   expect is_at(tab, "Venue of 50th Supper", :playhouse)
+}
+
+fn open_plan(plan: Plan) -> BrowserTab {
+  tab = open_blank_tab()
+  tab.store(:local, "plan", json.encode(plan))
+  tab.visit("/")
+  tab
+}
+
+// The sample, with eight pins in the Gym.
+fn crowded_gym() -> Plan {
+  var plan = sample.saturday()
+  for one in sample.saturday().gatherings {
+    if one.title is "Cider social" | "Family picnic" | "Lunch" | "Garden party" {
+      plan.choose(one.id, :shelter(:gym))
+    }
+  }
+
+  plan
+}
+
+fn expect_nothing_covered(tab: BrowserTab) {
+  pins = tab.bounding_boxes(css(".pin, .more"))
+  labels = tab.bounding_boxes(css(".site .name, .site .count"))
+  for i, pin in pins {
+    expect not pins[..i].any(it => it.overlaps(pin)) and not labels.any(it => it.overlaps(pin))
+  }
+}
+
+test "eight pins in the Gym don't cover one another" {
+  set_time_limit(2m)
+  expect_nothing_covered(open_plan(crowded_gym()))
 }
