@@ -1,5 +1,7 @@
 import json
 import test_tabs { BrowserTab, css, open_blank_tab, open_tab }
+import ../rules/classes { Class }
+import ../rules/examples { gathering, plan_of }
 import ../rules/plan { Plan }
 import ../rules/sample
 
@@ -144,4 +146,31 @@ fn expect_nothing_covered(tab: BrowserTab) {
 test "eight pins in the Gym don't cover one another" {
   set_time_limit(2m)
   expect_nothing_covered(open_plan(crowded_gym()))
+}
+
+test "however many pins a place has, they cover nothing, stay inside it, and can all be found" {
+  set_time_limit(3m)
+  count = each(3, 4, 5, 13)
+  var gatherings = List<Gathering>()
+  for i, hall in campus.halls {
+    venue = campus.venues.filter(it => it.kind == :lawn).get(i) else hall
+    for hour in 9..9 + count {
+      gatherings.push(gathering(Class.all[i], hour, hour + 1, venue, hall))
+    }
+  }
+
+  tab = open_plan(plan_of(gatherings))
+  expect_nothing_covered(tab)
+  for place in campus.venues {
+    site = "#place-{place.name}"
+    floor = tab.bounding_box(css("{site} .floor"))
+    expect tab.bounding_boxes(css("{site} :is(.pin, .more)"))
+      .all(it => floor.x <= it.x and it.x + it.width <= floor.x + floor.width)
+
+    rest = count - tab.count(css("{site} .pin"))
+    if rest == 0 { continue }
+    tab.click(css("{site} .more", text: "+{rest}"))
+    expect tab.count(css(".extra-pin")) == rest
+    tab.press("escape")
+  }
 }
