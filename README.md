@@ -10,6 +10,7 @@ A map of Alder College for planning reunion Saturday in fair weather and in wet.
 - **Slide the rain** along the timeline. Classes take to the paths, rooms fill, and trouble glows amber. The strip under the slider shows how many classes each start would strand. The lower slider and the play button move through the day, and leave the rain where it is.
 - **Drag a solid pin,** or a bar of the timeline, onto a lawn or into a hall. **Drag an umbrella** to a hall to choose a shelter. While you drag, each place says whether it would work, and a hall says whom it would strand. Escape gives up.
 - **Click a pin or a bar** to do the same in a form, and to change the gathering's name, class or hours. That's the way with a keyboard, and the easier way on a phone. Cancel and Escape drop what you've entered, and the browser asks before a reload would.
+- **Click "+5"** for the pins that don't fit in a place. It's amber if one of them is in trouble or lacks a shelter. They're listed by name, and work as other pins do. A finger drags one by its pin, and scrolls the list by its words.
 - **Trouble** says what's wrong and suggests shelters. **When to call** has each tent's deadline. **Classes** has the headcounts, paces, riders and carts.
 - **Print the moves** gives a page of calls for you, and a page for each class's drivers.
 - **Start over** empties the day or brings back the sample. It asks first, and says what it will replace.

@@ -11,6 +11,21 @@
 .pin:hover { filter: drop-shadow(0 0 6px var(--class)) }
 .pin:focus-visible rect { stroke: white; stroke-width: 3.5 }
 
+foreignObject, .extra-pin svg { overflow: visible }
+.more { display: block; width: 42px; height: 25px; min-height: 0; padding: 0; border: 1.5px solid var(--mist); border-radius: 12.5px; background: var(--night); color: var(--chalk); font: 700 14px/1 var(--font-sans); text-align: center }
+.more.troubled { border: 3px solid var(--amber) }
+.more:focus-visible { outline: 3px solid white; outline-offset: -1.5px }
+
+div :global(.floating-panel) { padding: .3rem }
+.extra-pin { display: flex; align-items: center; gap: .6rem; width: 100%; padding: .3rem .4rem; border-radius: .4rem; text-align: start; cursor: grab }
+.extra-pin:hover { background: var(--rule) }
+.extra-pin svg { flex: none; width: 42px; height: 25px; touch-action: none }
+.extra-pin span { overflow-wrap: anywhere }
+.extra-pin small { margin-left: auto; color: var(--mist); white-space: nowrap }
+
+/* The list uncovers the map during a drag. It can't close, since its row has the pointer. */
+.dragging :global(.floating-panel) { opacity: 0 }
+
 .prospect { --verdict: var(--amber); pointer-events: none }
 .prospect.works { --verdict: var(--fine) }
 .prospect rect { fill: color-mix(in srgb, var(--verdict) 14%, var(--night)) }

@@ -1,5 +1,6 @@
 // The pins that stand for gatherings and their shelters, and what shows while one is carried.
 import icons { Icon }
+import widgets/menus
 import ../rules/campus { Place }
 import ../rules/clock
 import ../rules/plan { Gathering }
@@ -10,6 +11,10 @@ import ../wording
 import ./layout
 
 const pin_width = 42
+const pin_spacing = pin_width + 3
+
+// The list of a place's extra pins lies over other places, where an unsteady click would drop one.
+const list_slack = 16.0
 
 // A shelter that hasn't been chosen waits on the lawn, beside its gathering.
 fn parts_at(place: Place, gathering: Gathering) -> List<(Gathering, Part)> {
@@ -24,48 +29,111 @@ fn parts_at(place: Place, gathering: Gathering) -> List<(Gathering, Part)> {
 pub view Pins(place: Place) {
   live parts = planner.plan.gatherings.sorted_by(it => it.start).flat_map(it => parts_at(place, it))
 
-  // Pins overlap when there are too many for the row.
-  room = layout.footprint(place).width - 16 - pin_width
-  spacing = min(pin_width + 3, room / max(@parts.size - 1, 1))
+  room = layout.footprint(place).width - pin_width
+  slots = (room - 8) / pin_spacing + 1
+  left = min(8, (room - (slots - 1) * pin_spacing) / 2)
 
-  for i, (gathering, part) in @parts key (gathering.id, part) {
-    <g transform="translate({8 + i * spacing} 76)"><Marker gathering={gathering} part={part}/></g>
+  // If there are too many for the row, its last slot leads to the rest.
+  shown = if @parts.size <= slots { @parts.size } else { slots - 1 }
+
+  for i, (gathering, part) in @parts[..shown] key (gathering.id, part) {
+    <g transform="translate({left + i * pin_spacing} 76)">
+      <Marker gathering={gathering} part={part}/>
+    </g>
+  }
+  if shown < @parts.size {
+    <foreignObject x={left + shown * pin_spacing} y="76" width={pin_width} height="25">
+      <MorePins place={place} parts={@parts[shown..]}/>
+    </foreignObject>
   }
 }
 
 view Marker(gathering: Gathering, part: Part) {
-  live is_troubled = planner.day.stays.any(
-    it => it.gathering.id == gathering.id
-      and (it.role == :planned) == (part == :venue)
-      and planner.day.is_troubled(it)
-  )
-
-  pin = Pin { id: gathering.id, part }
-  is_missing = part == :shelter and gathering.shelter is none
-  name = if part == :venue {
-    "Venue of {gathering.name()}"
-  } else {
-    "Shelter for {gathering.name()}"
-  }
-
+  name = label_of(gathering, part)
   hours = clock.span_text(gathering.start, gathering.end)
 
-  <g
-    class="pin"
-    class.missing={is_missing}
-    class.troubled={@is_troubled}
-    class.lifted={dragging.pin == pin}
-    data-part={part}
-    data-class={gathering.class}
-    data-tip={if is_missing { "{name}: drag it to a hall" } else { "{name}, {hours}" }}
+  <Face
+    gathering={gathering}
+    part={part}
+    data-tip={
+      if is_missing(gathering, part) { "{name}: drag it to a hall" } else { "{name}, {hours}" }
+    }
     role="button"
     tabindex="0"
     aria-label={name}
-    on.pointerdown={dragging.press(pin, event)}
+    on.pointerdown={dragging.press(Pin { id: gathering.id, part }, event)}
     on.pointermove={dragging.move(event)}
     on.click={editing.click(gathering.id, event)}
     on.keydown.enter.prevent={editing.open(gathering.id)}
     on.keydown.space.prevent={editing.open(gathering.id)}
+  />
+}
+
+view MorePins(place: Place, parts: [(Gathering, Part)]) {
+  needs_a_look =
+    parts.any(((gathering, part)) => is_troubled(gathering, part) or is_missing(gathering, part))
+
+  // The map would take a press here as the start of a pan.
+  <div class.dragging={dragging.pin is not none} on.pointerdown={event.stop_propagation()}>
+    <menus.Popover
+      class="plain more"
+      class.troubled={needs_a_look}
+      aria-label="+{parts.size} more at {wording.place(place)}"
+      popup_label="More at {wording.place(place)}"
+    >
+      view label() { "+{parts.size}" }
+      for (gathering, part) in parts key (gathering.id, part) {
+        <ExtraPin gathering={gathering} part={part}/>
+      }
+    </menus.Popover>
+  </div>
+}
+
+view ExtraPin(gathering: Gathering, part: Part) {
+  <button
+    class="plain extra-pin"
+    aria-label={label_of(gathering, part)}
+    on.pointerdown={dragging.press(Pin { id: gathering.id, part }, event, slack: list_slack)}
+    on.pointermove={dragging.move(event)}
+    on.pointerup={if dragging.was_dragged { menus.close_popover() }}
+    on.keydown.escape={dragging.cancel()}
+    on.click={
+      menus.close_popover()
+      editing.click(gathering.id, event)
+    }
+  >
+    <svg width={pin_width} height="25"><Face gathering={gathering} part={part}/></svg>
+    <span>{gathering.name()}</span>
+    <small>{clock.span_text(gathering.start, gathering.end)}</small>
+  </button>
+}
+
+fn label_of(gathering: Gathering, part: Part) -> Text {
+  if part == :venue { "Venue of {gathering.name()}" } else { "Shelter for {gathering.name()}" }
+}
+
+fn is_missing(gathering: Gathering, part: Part) -> Bool {
+  part == :shelter and gathering.shelter is none
+}
+
+fn is_troubled(gathering: Gathering, part: Part) -> Bool {
+  planner.day.stays.any(
+    it => it.gathering.id == gathering.id
+      and (it.role == :planned) == (part == :venue)
+      and planner.day.is_troubled(it)
+  )
+}
+
+// How a pin looks, on the map or in a list.
+view Face(gathering: Gathering, part: Part, ...g) {
+  <g
+    class="pin"
+    class.missing={is_missing(gathering, part)}
+    class.troubled={is_troubled(gathering, part)}
+    class.lifted={dragging.pin == Pin { id: gathering.id, part }}
+    data-part={part}
+    data-class={gathering.class}
+    ...
   >
     <rect width={pin_width} height="25" rx="12.5"/>
     if part == :venue {
@@ -73,7 +141,7 @@ view Marker(gathering: Gathering, part: Part) {
     } else {
       <path d="M6 12.5 a6 6 0 0 1 12 0Z M12 12.5 v5 a1.6 1.6 0 0 1 -3.2 0"/>
       <text x="28.5" y="17.5">
-        if is_missing { "?" } else { "{gathering.class.years}" }
+        if is_missing(gathering, part) { "?" } else { "{gathering.class.years}" }
       </text>
     }
   </g>

@@ -45,10 +45,12 @@ test "each hall says how it would do as a shelter, and a drop mends the trouble"
 test "a gathering that's dragged onto a lawn asks for a shelter, and one in a hall doesn't" {
   tab = open_tab("/")
   drop(tab, "50th Supper", :garden)
-  expect tab.texts("Shelter for 50th Supper") == ["?"]
+  tab.click("+2 more at the Rose Garden")
+  expect tab.texts("Shelter for 50th Supper") == ["? 50th Supper 6:00–8:00 PM"]
   drop(tab, "Shelter for 50th Supper", :playhouse)
   expect is_at(tab, "Shelter for 50th Supper", :playhouse)
   drop(tab, "Venue of 50th Supper", :commons)
+  tab.click("+2 more at the Commons")
   expect is_at(tab, "Venue of 50th Supper", :commons)
     and not tab.is_visible("Shelter for 50th Supper")
 }
@@ -87,6 +89,7 @@ test "a pin can be dragged on a map that's zoomed in" {
   tab.click("Zoom in")
   test_tabs.wait(1s)
   drop(tab, "Venue of 25th Dinner", :commons)
+  tab.click("+2 more at the Commons")
   expect is_at(tab, "Venue of 25th Dinner", :commons)
 }
 
@@ -173,4 +176,70 @@ test "however many pins a place has, they cover nothing, stay inside it, and can
     expect tab.count(css(".extra-pin")) == rest
     tab.press("escape")
   }
+}
+
+const gym_overflow = "+5 more at the Gym"
+
+test "the pins that don't fit are listed, and their button glows if one is in trouble" {
+  tab = open_plan(crowded_gym())
+  expect tab.texts(css("#place-gym :is(.pin, .more.troubled)")) == ["5", "10", "40", "+5"]
+  tab.click(gym_overflow)
+  expect tab.texts(css(".extra-pin span"))
+    == ["25th Class panel", "50th Garden party", "5th Cider social", "10th Dinner", "25th Dinner"]
+  tab.click("Fair")
+  expect tab.count(css(".more.troubled, .extra-pin")) == 0
+}
+
+test "a listed pin can be dragged to another place, or its drag given up" {
+  set_time_limit(3m)
+  tab = open_plan(crowded_gym())
+  tab.click(gym_overflow)
+
+  // The list opens over the Green.
+  carry(tab, "Venue of 25th Class panel", :green)
+  expect tab.is_visible("Hold it at the Green")
+  gives_up = each(false, true)
+  if gives_up { tab.press("escape") }
+  tab.pointer_up()
+  expect is_at(tab, "Venue of 25th Class panel", :green) != gives_up
+  expect tab.count(css(".extra-pin, .carried, dialog")) == 0
+}
+
+test "a listed pin opens its form, by keys or by a click that slips a little" {
+  set_time_limit(2m)
+  tab = open_plan(crowded_gym())
+  _ = tab.bounding_box(css("#map"))
+  if each(true, false) {
+    tab.click(gym_overflow)
+    tab.point_at("Shelter for 50th Garden party", 60.0, 12.0)
+    tab.pointer_down()
+    tab.point_at("Shelter for 50th Garden party", 70.0, 12.0)
+    tab.pointer_up()
+  } else {
+    tab.focus("Shelter for 40th Lunch")
+    for key in ["tab", "enter", "tab", "tab", "enter"] { tab.press(key) }
+  }
+
+  expect tab.value("Name") == "Garden party"
+  tab.press("escape")
+  expect tab.is_focused(gym_overflow)
+}
+
+test "a finger can drag a listed pin on a map that's zoomed in" {
+  set_time_limit(2m)
+  tab = open_blank_tab()
+  tab.add_touch_screen()
+  tab.store(
+    :local,
+    "plan",
+    json.encode(plan_of(List.filled_by(5, i => gathering(Class.all[i], 9 + i, 10 + i, :commons)))),
+  )
+  tab.visit("/")
+  tab.click("Zoom in")
+  test_tabs.wait(1s)
+  tab.tap("+3 more at the Commons")
+  tab.finger_down("Venue of 50th Party", 20.0, 12.0)
+  tab.finger_move(css("#place-green"), 60.0, 40.0)
+  tab.finger_up()
+  expect is_at(tab, "Venue of 50th Party", :green) and tab.count(css(".extra-pin")) == 0
 }

@@ -5,9 +5,6 @@ import ../rules/campus { Hall, Place, Venue }
 import ../rules/plan { Choice, Id }
 import ./planner
 
-// A press that wanders fewer pixels than this is only a click.
-const slack = 5.0
-
 pub type Part = venue | shelter
 pub data Pin { id: Id, part: Part }
 
@@ -19,7 +16,7 @@ pub fn Pin.choice(self, place: Place) -> Choice? {
   }
 }
 
-pub data Hold { pin: Pin, pointer: Int, x: F64, y: F64, over: Place? = none }
+pub data Hold { pin: Pin, pointer: Int, x: F64, y: F64, slack: F64, over: Place? = none }
 
 var hold: Hold? = none
 
@@ -30,19 +27,20 @@ pub live carried: Hold? = if @hold is some(hold) and @was_dragged { hold } else 
 pub live pin = @carried?.pin
 pub live target: Place? = if @carried is some(carried) { carried.over } else { none }
 
-pub fn press(pressed: Pin, event: PointerEvent) {
+// A press that wanders fewer pixels than `slack` is only a click.
+pub fn press(pressed: Pin, event: PointerEvent, slack: F64 = 5.0) {
   if event.button != 0 { return }
 
   // The map would otherwise take this as the start of a pan.
   event.stop_propagation()
   @was_dragged = false
-  @hold = Hold { pin: pressed, pointer: event.id, x: event.client_x, y: event.client_y }
+  @hold = Hold { pin: pressed, pointer: event.id, x: event.client_x, y: event.client_y, slack }
 }
 
 pub fn move(event: PointerEvent) {
   held = held_by(event) else return
   (x, y) = (event.client_x, event.client_y)
-  if not @was_dragged and (x - held.x).hypot(y - held.y) < slack { return }
+  if not @was_dragged and (x - held.x).hypot(y - held.y) < held.slack { return }
   @was_dragged = true
   @hold = Hold { ..held, x, y, over: place_at(x, y) }
 }
