@@ -42,10 +42,26 @@ test "a call that cuts a reception short shows on the map, in the panel and on t
   expect tab.texts(css(".procession .banner")) == ["25th · 250"]
   tab.click("When to call")
   expect tab.texts(css(".calls .time")) == ["5:53 PM"] and tab.is_visible("To the Gym, 7 min")
+  expect tab.is_visible("Cuts short: Reception") and tab.count(css(".calls .trouble")) == 0
   tab.click("Print the moves")
   expect tab.texts(css(".for-rain b")) == ["The Green → Gym"]
   expect tab.texts(css("tr:has(.for-rain) .cell-start")) == ["5:53 PM"]
   expect tab.texts(css("tr:has(.for-rain) .cell-end")) == ["6:00 PM"]
+  tab.set_printing(true)
+  expect tab.texts(css(".cuts")) == ["Cuts short: Reception"]
+}
+
+test "a call names each gathering that it cuts short, and none that has ended" {
+  reception = timed(:twenty_fifth, "Reception", at(17, 0), at(17, 58), :green, :gym)
+  toast = timed(:twenty_fifth, "Toast", at(17, 58), at(18, 0), :green, :gym)
+  dinner = timed(:twenty_fifth, "Dinner", at(18, 0), at(21, 0), :green, :gym)
+  tab = open_day([dinner, toast, reception], at(18, 0))
+  tab.click("When to call")
+  expect tab.texts(css(".cuts")) == ["Cuts short: Reception, Toast"]
+  tab.type("Rain starts", "{at(18, 5)}")
+  expect tab.texts(css(".cuts")) == ["Cuts short: Toast"]
+  tab.type("Rain starts", "{at(18, 10)}")
+  expect tab.texts(css(".cuts")) == []
 }
 
 test "the drivers of a class that skips home go straight to its shelter" {

@@ -9,7 +9,16 @@ import ../state/planner
 import ../state/weather
 import ../wording
 
-pub data CallRow { id: Int, class: Class, time: Text, name: Text, move: Text, trouble: Text }
+pub data CallRow {
+  id: Int,
+  class: Class,
+  time: Text,
+  name: Text,
+  move: Text,
+  cuts_short: Text,
+  trouble: Text,
+}
+
 pub CallRow is fields.Fields
 
 const columns = [
@@ -33,6 +42,7 @@ fn row_for(stay: Stay, day: Day) -> CallRow {
     } else {
       "{way} {wording.place(crossing.to)}, {crossing.minutes()} min"
     },
+    cuts_short: day.cut_short_by(stay).map(it => it.title).join(", "),
     trouble: stay.troubles(day.stays).map(wording.brief).join(", "),
   }
 }
@@ -67,6 +77,9 @@ pub view CallTable() {
       } else {
         <b class="tent" data-class={row.class}>{row.name}</b>
         if not row.move.is_empty() { <small>{row.move}</small> }
+        if not row.cuts_short.is_empty() {
+          <small class="cuts">"Cuts short: {row.cuts_short}"</small>
+        }
         if not row.trouble.is_empty() { <small class="trouble">{row.trouble}</small> }
       }
     }

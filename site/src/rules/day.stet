@@ -184,6 +184,16 @@ pub fn Day.calls(self) -> List<Stay> {
   @stays.filter(it => it.role != :planned).sorted_by(it => it.call_by() else it.trip.departs)
 }
 
+// The earlier gatherings that a class leaves before they end, to make its trip for this call.
+pub fn Day.cut_short_by(self, call: Stay) -> List<Gathering> {
+  @stays
+    .filter(
+      it => it.gathering.class == call.gathering.class
+        and call.trip.departs < it.gathering.end <= call.gathering.start
+    )
+    .map(it => it.gathering)
+}
+
 // On the map, a tent flies its first call until that gathering is over. If another is due by then,
 // it flies that too.
 pub fn Day.flags(self, lawn: Place, time: Int) -> List<Stay> {

@@ -317,6 +317,19 @@ test "on a packed day, a sheltered class kept its call, and has the hall from wh
   }
 }
 
+test "on a packed day, each gathering that ends early is named by one call, and no other is" (
+  packed: Packed,
+  warning: Warning,
+) {
+  plan = packed.plan()
+  for start in clock.opening..=clock.closing by 5 {
+    day = Day(plan, Rain { start, warning })
+    last_stays = Map.of(day.stays, it => (it.gathering.id, it)).values()
+    expect day.calls().flat_map(it => day.cut_short_by(it)).map(it => it.id).sorted()
+      == last_stays.filter(it => it.until < it.gathering.end).map(it => it.gathering.id).sorted()
+  }
+}
+
 type Length = Int where 20 <= it <= 180
 
 // Follows a class that hears the call at this minute, with nothing else on its program.
