@@ -301,6 +301,11 @@ fn take_shelter(
     }
   }
 
+  // Nothing changes until the radar shows the rain.
+  claim every time: Int {
+    if time < rain.seen_at() { keeps_to(planned.trip, before, itinerary, time) }
+  }
+
   // The call is the latest that works from where the class is now.
   spec heading = Approach {
     rain_starts: rain.start,
@@ -340,6 +345,12 @@ fn take_shelter(
   leaves = trip_to(itinerary, hears, shelter, planned.gathering.start).departs
   trip = itinerary.go(shelter, leaves)
   [Stay { ..planned, trip, due, role: :shelter(call_by) }]
+}
+
+// At this time, the class is where it would be if it had only gone on to make this trip.
+spec fn keeps_to(trip: Trip, before: Itinerary, after: Itinerary, time: Int) -> Bool {
+  after.spot(time) == before.spot(time)
+    .after_move(before.place(), trip.crossing.to, trip.departs, trip.arrives, time)
 }
 
 // A call can cut short the gatherings that a class is having in the same tent, but no others.
@@ -410,6 +421,10 @@ fn clear_tent(
         and planned.trip.departs <= time < itinerary.ready_at(planned.until) {
       bookings.accounts_for(result, itinerary, time)
     }
+  }
+
+  claim every time: Int {
+    if time < rain.seen_at() { keeps_to(planned.trip, before, itinerary, time) }
   }
 
   reaches_tent = itinerary.go(planned.place(), planned.trip.departs).arrives
