@@ -16,7 +16,6 @@ foreignObject, .extra-pin svg { overflow: visible }
 .more.troubled { border: 3px solid var(--amber) }
 .more:focus-visible { outline: 3px solid white; outline-offset: -1.5px }
 
-div :global(.floating-panel) { padding: .3rem }
 .extra-pin { display: flex; align-items: center; gap: .6rem; width: 100%; padding: .3rem .4rem; border-radius: .4rem; text-align: start; cursor: grab }
 .extra-pin:hover { background: var(--rule) }
 .extra-pin svg { flex: none; width: 42px; height: 25px; touch-action: none }

@@ -243,3 +243,22 @@ test "a finger can drag a listed pin on a map that's zoomed in" {
   tab.finger_up()
   expect is_at(tab, "Venue of 50th Party", :green) and tab.count(css(".extra-pin")) == 0
 }
+
+test "a list that's too long for the window scrolls, by a wheel or by a finger on its words" {
+  set_time_limit(2m)
+  tab = open_plan(
+    plan_of(List.filled_by(30, i => gathering(Class.all[i % 6], 9 + i / 6, 10 + i / 6, :gym)))
+  )
+  tab.click("+27 more at the Gym")
+  row = css(".extra-pin:nth-of-type(10)")
+  before = tab.bounding_box(row)
+  if each(true, false) {
+    tab.scroll_by(row, 0.0, 200.0)
+  } else {
+    tab.finger_down(row, 100.0, 12.0)
+    tab.finger_move(row, 100.0, -188.0)
+    tab.finger_up()
+  }
+
+  expect tab.bounding_box(row).y < before.y - 100.0 and tab.is_disabled("Undo")
+}
