@@ -28,8 +28,8 @@ The brief leaves these open, so they were decided here.
 - A place holds one gathering at a time, from when its class arrives or is due, whichever is first.
 - A class is due in its shelter once both the rain and its gathering have begun, and any lateness counts from then. It's *stranded* if the rain falls on one of its gatherings, and that has no workable shelter.
 - A tent's call is the last minute that gets the class from the tent to its shelter before the rain. If it can't be at the tent by then, it's the last minute that sends it straight to the shelter in time, before it sets off for the tent.
-- A class leaves at its call, unless it's sent from home straight to its shelter, and would arrive before its gathering begins. It then waits at home, and arrives just as the gathering begins. The call is no later for that, since the class has to hear before it would leave for its tent.
 - If the radar is too late for that call, a class that can still get from its tent to its shelter when it's due is on time. Its call is then the last minute at which it can leave the tent and be on time, without waiting there in the rain. Otherwise the call that it missed is listed.
+- A class leaves at its call, unless it's sent from home straight to its shelter, and would arrive before its gathering begins. It then waits at home, and arrives just as the gathering begins. The call is no later for that, since the class has to hear before it would leave for its tent.
 - If the radar has shown the rain by the minute a class would set off for home, and it would have under 15 minutes there before leaving straight for a shelter, it skips home. It goes on to the shelter at once, or stays if it's there already. That minute is the tent's call, unless even that is too late, when there's none. If the radar shows the rain later, the class has gone home. If no call from there would work, the minute that it set off for home is listed as the call that it missed, so long as going straight to the shelter then, or staying there, would have been on time.
 - If a class is still in a tent from an earlier gathering, and leaving when that ends would make it late for the shelter of its next gathering in the same tent, the call cuts the earlier one short. It comes at the last minute that has the class in that shelter when it's due, and the class gives up the tent as it leaves and needs the hall from when it's due there. If the radar shows the rain only after that call, the class leaves when it shows, and is late. If even leaving on first reaching the tent would be late, there's no call, and nothing is cut short. A gathering anywhere else is never cut short. The call says "Cuts short: Reception", naming each gathering that the class does leave early, and that isn't a trouble.
 - While you drag, and in the form, a venue's own troubles are judged in fair weather. A shelter's are judged in the slider's rain, or if that would miss the gathering, in rain that starts halfway through it. A hall with no troubles of its own says "Strands the 10th" in place of "Works" if it would spoil another gathering's shelter in that rain, even with Fair selected. That's a shelter that would be workable were this gathering left unplaced, and isn't with this choice. Each such class is named once, youngest first, even the gathering's own. You can still choose the hall. A lawn never says this.
@@ -58,7 +58,7 @@ The rules are in site/src/rules/, which has no vars or views. The main promises 
 
 **The right classes are listed as stranded.** It's proved that a class is listed exactly when the rain falls on one of its gatherings, and that has no workable shelter. A class that isn't listed spends every wet minute of its outdoor gatherings in the halls that were chosen, with a seat for everyone and no other class there. It's also proved that a suggested shelter is workable in the rain that's being tried, and that in that rain it strands no class that wasn't stranded already, and spoils no other gathering's shelter.
 
-**A hall that says "Works" spoils no other gathering's shelter** in the rain that it's judged by. That's proved, and so is that a hall with no troubles of its own names exactly the classes whose shelters it would spoil. Picking that rain, and the order and wording of the names, are only tested.
+**A hall that says "Works" spoils no other gathering's shelter** in the rain that it's judged by. That's proved, and so is that a hall with no troubles of its own names exactly the classes whose shelters it would spoil. Picking that rain, that each hall gets a verdict at all, and the order and wording of the names, are only tested.
 
 **The listed call is the latest that works.** It's proved for each gathering, wherever the day has left its class, that the listed minute works by the rules above, that no later one does, and that there's no call only if none does. That includes a call that cuts a gathering short, skips home, was missed by going home or is a second chance. A class that has a shelter only lacks a call if going straight there, once it's free, would be late. Those rules don't wait for a second chance if the radar allows the first, and don't keep a class that skips home waiting. Over the whole day, it's proved that a class reaches its shelter on time exactly when it has a call and the radar shows the rain by then, and that it then leaves at that call, or waits at home as described above. It's proved that the calls are in order, and that when one's minute comes, that time is picked for a flag on its tent, unless its gathering is over.
 
