@@ -12,7 +12,8 @@ A map of Alder College for planning reunion Saturday in fair weather and in wet.
 - **Click a pin or a bar** to do the same in a form, and to change the gathering's name, class or hours. That's the way with a keyboard, and the easier way on a phone. Cancel and Escape drop what you've entered, and the browser asks before a reload would.
 - **Click "+5"** for the pins that don't fit in a place. It's amber if one of them is in trouble or lacks a shelter. They're listed by name, and work as other pins do. A finger drags one by its pin, and scrolls the list by its words.
 - **Trouble** says what's wrong and suggests shelters. **When to call** has each tent's deadline. **Classes** has the headcounts, paces, riders and carts.
-- **Print the moves** gives a page of calls for you, and a page for each class's drivers.
+- **Any rain** checks every start of the rain at once, and offers halls that are safe in all of them. Choose a run or a row to see its first start on the map.
+- **Print the moves** gives the calls for you, and a sheet for each class's drivers, for **This weather** or for **Any rain**. It opens on Any rain if that tab is showing.
 - **Start over** empties the day or brings back the sample. It asks first, and says what it will replace.
 
 The plan is saved in the browser, and changes can be undone. The weather isn't saved. An edit is turned down if it would overwrite a change from another tab.
@@ -35,7 +36,18 @@ The brief leaves these open, so they were decided here.
 - While you drag, and in the form, a venue's own troubles are judged in fair weather. A shelter's are judged in the slider's rain, or if that would miss the gathering, in rain that starts halfway through it. A hall with no troubles of its own says "Strands the 10th" in place of "Works" if it would spoil another gathering's shelter in that rain, even with Fair selected. That's a shelter that would be workable were this gathering left unplaced, and isn't with this choice. Each such class is named once, youngest first, even the gathering's own. You can still choose the hall. A lawn never says this.
 - A shelter is suggested only if it's workable, strands no class that wasn't stranded already, and gives no gathering a new trouble or a worse one. If every workable hall fails that, they're named, and the choice is left to you.
 
-**A limit of suggestions** is that they're judged only for the rain that's being tried. Halls that hold up at other hours come first, but if there's none, a suggestion can strand another class in a different rain.
+**A limit of suggestions** is that they're judged only for the rain that's being tried. Halls that hold up at other hours come first, but if there's none, a suggestion can strand another class in a different rain. The offers under Any rain don't have that limit.
+
+## Any rain
+
+A *start* is each five minutes from 9:00 AM to 11:00 PM, with the radar warning that you've chosen. The sliders and the Fair button make no difference to the tab or its sheets.
+
+- The tab names each class that any start would strand, youngest first, with every unbroken run of such starts. Then comes each outdoor gathering, by start and then youngest class, with a row for each span of the starts that rain on it. A row says what When to call would.
+- Working from 9:00 AM, each *span* is as long as it can be. All its words and figures stay the same, and each of its times is either fixed on the clock or a fixed number of minutes from the rain, as in "Rain − 13". A span of one start uses clock times. Only what's written counts, so two clashes that both read "Taken by the 10th" don't split a span.
+- A gathering with trouble in any row is offered the smallest hall that's workable for every start that rains on it, and that at no start strands a class that wasn't stranded then, or gives any gathering a new or worse trouble. As with suggestions, trouble in a shelter that had none is new, even if its tent had the same kind. Taking an offer changes that one shelter, and nothing else in the tab alters the plan.
+- Your pages have what the tab has, without offers. They also name the gatherings that are unplaced, and those in trouble at any start, indoors or out.
+- Each class with riders and moves starts a new page with its fair-weather moves. It has a *block* for each span in which anything on that list would differ, troubles included. A block runs from the first move that differs to the end of the day. For any other start, the fair moves stand. The sketch shows every rain move.
+- Every sheet gives its radar warning, explains "Rain − 13", and says to round the rain's start down to five minutes. A block, or a gathering's rows, is only split if it wouldn't fit on one page.
 
 ## The rules, and how they're checked
 
