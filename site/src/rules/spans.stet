@@ -1,0 +1,111 @@
+// Sums up what's said for each start of the rain, in spans of starts that read alike.
+import ./advice { rain_step }
+import ./clock { Minute }
+
+pub const start_count = (clock.closing - clock.opening) / rain_step + 1
+
+// The starts are numbered from 0, which is 9:00 AM.
+pub fn start_at(position: Int) -> Minute {
+  require 0 <= position < start_count
+  claim result == 9 * 60 + 5 * position
+
+  clock.opening + rain_step * position
+}
+
+pub type Time = on_clock(Int) | from_rain(Int)
+
+// What the clock shows, if the rain begins at `start`.
+pub fn Time.given(self, start: Int) -> Int {
+  match self {
+    :on_clock(time) => time
+    :from_rain(minutes) => start + minutes
+  }
+}
+
+pub fn Time.text(self) -> Text {
+  match self {
+    :on_clock(time) => clock.text(time)
+    :from_rain(0) => "Rain"
+    :from_rain(minutes) => if minutes < 0 { "Rain − {-minutes}" } else { "Rain + {minutes}" }
+  }
+}
+
+// What's said for one start. `words` has all of it but the times.
+pub data Reading<Words> { words: Words, times: List<Int> = [] }
+
+// What's said for each start from `first` to `last`.
+pub data Span<Words> { key first: Minute, last: Minute, words: Words, times: List<Time> }
+
+pub fn Span.label(self) -> Text {
+  if @first == @last { clock.text(@first) } else { clock.span_text(@first, @last) }
+}
+
+// The spans say just this for that start, or leave the start out if there's nothing to say.
+pub spec fn give<Words: Equal>(spans: [Span<Words>], start: Int, reading: Reading<Words>?) -> Bool {
+  (reading is none or any span in spans { span.first <= start <= span.last })
+    and every span in spans {
+      if span.first <= start <= span.last { reading is some(said) and says(span, start, said) }
+    }
+}
+
+spec fn says<Words: Equal>(span: Span<Words>, start: Int, reading: Reading<Words>) -> Bool {
+  span.words == reading.words
+    and span.times.size == reading.times.size
+    and every i, time in span.times {
+      match time {
+        :on_clock(fixed) => reading.times[i] == fixed
+        :from_rain(minutes) => reading.times[i] - start == minutes
+      }
+    }
+}
+
+// They're in order, and no start is in two of them.
+pub spec fn are_apart<Words>(spans: [Span<Words>]) -> Bool {
+  every later, span in spans {
+    span.first <= span.last and every earlier in 0..later { spans[earlier].last < span.first }
+  }
+}
+
+// `readings` has an entry for each start. Working from the first, each span is as long as it can
+// be.
+pub fn of<Words: Equal + Copy>(readings: [Reading<Words>?]) -> List<Span<Words>> {
+  require readings.size <= start_count
+  claim every i, reading in readings { give(result, start_at(i), reading) }
+  claim are_apart(result)
+
+  var found = List<Span<Words>>()
+  for i, entry in readings {
+    (start, reading) = (start_at(i), entry else continue)
+    if found.last() is some(open) and stretched(open, start, reading) is some(longer) {
+      found[found.size - 1] = longer
+    } else {
+      times = reading.times.map(time => Time.on_clock(time))
+      found.push(Span { first: start, last: start, words: reading.words, times })
+    }
+  }
+
+  found
+}
+
+fn stretched<Words: Equal + Copy>(
+  span: Span<Words>,
+  start: Minute,
+  next: Reading<Words>,
+) -> Span<Words>? {
+  if start != span.last + rain_step
+      or next.words != span.words
+      or next.times.size != span.times.size {
+    return none
+  }
+
+  var times = List<Time>()
+  for i, time in span.times {
+    // A span's second start settles which of its times follow the rain.
+    is_loose = span.first == span.last and time.given(start) != next.times[i]
+    settled: Time = if is_loose { :from_rain(time.given(span.first) - span.first) } else { time }
+    if settled.given(start) != next.times[i] { return none }
+    times.push(settled)
+  }
+
+  Span { ..span, last: start, times }
+}
