@@ -4,6 +4,7 @@ import widgets/tabs
 import ../rules/clock
 import ../state/planner
 import ../state/weather
+import ./any_rain { AnyRain }
 import ./calls { Calls }
 import ./parties { Parties }
 import ./troubles { Troubles }
@@ -11,6 +12,7 @@ import ./troubles { Troubles }
 table Topic | label: Str {
   trouble   | "Trouble"
   calls     | "When to call"
+  any_rain  | "Any rain"
   classes   | "Classes"
 }
 
@@ -38,6 +40,7 @@ pub view Panel() {
       match @topic {
         :trouble => <Troubles/>
         :calls => <Calls/>
+        :any_rain => <AnyRain/>
         :classes => <Parties/>
       }
     </tabs.Panel>

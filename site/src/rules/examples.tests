@@ -54,3 +54,12 @@ pub fn trips_of(day: Day, class: Class) -> List<Text> {
     trip => "{clock.span_text(trip.departs, trip.arrives)} {trip.crossing.to.name}"
   )
 }
+
+// The sample, with new shelters for the 40th's Lunch, the 60th's Tea and the 10th's Dinner.
+pub fn mended_sample() -> Plan {
+  var made = sample.saturday()
+  made.choose(9, :shelter(:library))
+  made.choose(16, :shelter(:boathouse))
+  made.choose(5, :shelter(:playhouse))
+  made
+}

@@ -1,0 +1,14 @@
+.any-rain { outline: none }
+p { margin: 0; color: var(--muted-foreground) }
+.all-clear { color: inherit; font: 600 1.15rem var(--font-heading) }
+
+ul { margin: 0; padding: 0; list-style: none }
+li { display: flex; align-items: baseline; gap: .5rem; margin-top: .4rem; break-inside: avoid }
+li .tag { flex: 0 0 2.9rem; text-align: center }
+li div { display: flex; flex-wrap: wrap; gap: .3rem }
+.run { white-space: nowrap; font-variant-numeric: tabular-nums }
+
+@media screen {
+  .all-clear { color: var(--fine) }
+  .run { color: var(--amber) }
+}
