@@ -2,7 +2,11 @@
 // no vars or views.
 import ./rules/advice { Risk }
 import ./rules/classes { Class }
+import ./rules/day { Day }
+import ./rules/plan { Gathering, Id, Plan }
+import ./rules/rain { Rain, Warning }
 import ./rules/spans { Reading, Span }
+import ./wording { Call }
 
 // A class, and each unbroken run of the starts that would strand it.
 pub data Stranding { key class: Class, runs: List<Span<Class>> }
@@ -16,4 +20,30 @@ pub fn strandings(risks: [Risk]) -> List<Stranding> {
 
 fn stranding_in(risk: Risk, class: Class) -> Reading<Class>? {
   if risk.stranded.has(class) { Reading { words: class } } else { none }
+}
+
+// How the day plays out for each start.
+fn wet_days(plan: Plan, warning: Warning) -> List<Day> {
+  List.filled_by(spans.start_count, i => Day(plan, Rain { start: spans.start_at(i), warning }))
+}
+
+// An outdoor gathering's calls. A row has the time of its call, unless there's none.
+pub data Tent { gathering: Gathering, rows: List<Span<Call>> }
+
+pub fn tents(plan: Plan, warning: Warning) -> List<Tent> {
+  days = wet_days(plan, warning)
+  plan.gatherings
+    .filter(it => it.is_outdoors())
+    .sorted_by(it => (it.start, it.class.years))
+    .map(gathering => Tent {
+      gathering,
+      rows: spans.of(days.map(day => call_in(day, gathering.id))),
+    })
+}
+
+// What When to call says about a gathering, if the day's rain falls on it.
+fn call_in(day: Day, id: Id) -> Reading<Call>? {
+  stay = try day.stays.first_where(it => it.gathering.id == id and it.role != :planned)
+  times: List<Int> = if stay.call_by() is some(time) { [time] } else { [] }
+  Reading { words: wording.call(stay, day), times }
 }

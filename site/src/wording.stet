@@ -1,8 +1,10 @@
-// How troubles and places are put into words.
+// How troubles, places and calls are put into words.
 import ./rules/advice { Verdict }
 import ./rules/campus { Place }
 import ./rules/classes { Class }
 import ./rules/clock
+import ./rules/day { Day }
+import ./rules/plan { Gathering }
 import ./rules/stay { Stay, Trouble }
 
 // A place's name as it's written inside a sentence.
@@ -64,5 +66,25 @@ pub fn sentence(trouble: Trouble, stay: Stay) -> Text {
     :late(minutes) if crossing.from == crossing.to =>
       "An earlier delay makes them {minutes} min late."
     :late(minutes) => "The {crossing.meters} m from {place(crossing.from)} take {crossing.minutes()} min, so they reach {here} {minutes} min late."
+  }
+}
+
+// All that's said about a tent's call but its time.
+pub data Call { move: Text, cuts_short: Text, trouble: Text }
+
+pub fn call(stay: Stay, day: Day) -> Call {
+  crossing = stay.trip.crossing
+  is_from_tent = stay.gathering.venue is some(lawn) and crossing.from == lawn
+  way = if is_from_tent { "To" } else { "From {place(crossing.from)} straight to" }
+  Call {
+    move: if stay.role == :exposed {
+      ""
+    } else if crossing.from == crossing.to {
+      "Stay in {place(crossing.to)}"
+    } else {
+      "{way} {place(crossing.to)}, {crossing.minutes()} min"
+    },
+    cuts_short: day.cut_short_by(stay).map(it => it.title).join(", "),
+    trouble: stay.troubles(day.stays).map(brief).join(", "),
   }
 }

@@ -1,5 +1,6 @@
 .any-rain { outline: none }
 p { margin: 0; color: var(--muted-foreground) }
+.key { margin-top: .8rem; font-size: .82rem }
 .all-clear { color: inherit; font: 600 1.15rem var(--font-heading) }
 
 ul { margin: 0; padding: 0; list-style: none }

@@ -1,12 +1,18 @@
 // Every start of the rain at once. Nothing here depends on where the sliders are.
-import ../rules/clock { Minute }
 import ../state/planner
 import ../state/weather
 import ../survey
+import ./tent_calls { TentCalls }
 
 pub view AnyRain() {
+  live tents = survey.tents(planner.plan, planner.warning)
+
   <div class="any-rain" tabindex="-1">
     <Strandings can_choose={true}/>
+    if not @tents.is_empty() {
+      <p class="key">"“Rain − 13” is 13 minutes before the rain starts."</p>
+    }
+    for tent in @tents key tent.gathering.id { <TentCalls tent={tent} can_choose={true}/> }
   </div>
 }
 
@@ -25,7 +31,9 @@ pub view Strandings(can_choose: Bool = false) {
             <div>
               for run in stranding.runs {
                 if can_choose {
-                  <button class="run small" on.click={try_rain(run.first)}>{run.label()}</button>
+                  <button class="run small" on.click={weather.jump_to(run.first)}>
+                    {run.label()}
+                  </button>
                 } else {
                   <span class="run">{run.label()}</span>
                 }
@@ -36,10 +44,4 @@ pub view Strandings(can_choose: Bool = false) {
       </ul>
     </div>
   }
-}
-
-// This does what sliding the rain there and letting go would.
-fn try_rain(start: Minute) {
-  weather.slide_rain(start)
-  weather.let_rain_fall()
 }

@@ -1,7 +1,7 @@
 import json
 import test_tabs { BrowserTab, css, open_blank_tab, role }
 import ../rules/clock { at }
-import ../rules/examples { mended_sample, reunion_of }
+import ../rules/examples { mended_sample, reunion_of, timed }
 import ../rules/plan { Plan }
 import ../rules/sample
 
@@ -50,4 +50,56 @@ test "a shorter warning opens gaps in a mended plan, and choosing one slides the
   expect tab.attribute(role(:button, "Rain"), "aria-pressed") == "true"
   expect tab.value("Rain starts") == "{at(18, 35)}" and tab.texts(css(".any-rain")) == before
   expect tab.stored_keys(:unsent) == [] and tab.is_disabled("Undo")
+}
+
+fn rows(tab: BrowserTab, id: Int) -> List<Text> { tab.texts(css("#tent-{id} tr:has(.said)")) }
+
+test "each outdoor gathering has a row for each span of the starts that rain on it" {
+  tab = open_any_rain(sample.saturday())
+  expect tab.texts(css(".tent-calls h3 span")) == [
+    "5th Lawn games", "10th Family picnic", "40th Lunch", "50th Garden party", "5th Cider social",
+    "40th Jazz", "60th Tea", "10th Dinner", "25th Dinner",
+  ]
+  expect rows(tab, 9) == ["9:00 AM–1:25 PM — No shelter"]
+  expect rows(tab, 10) == [
+    "9:00 AM–3:00 PM 2:45 PM From the College Inn straight to the Library, 15 min",
+    "3:05–3:10 PM 2:49 PM From the College Inn straight to the Library, 15 min",
+    "3:15–4:55 PM Rain − 11 To the Library, 11 min",
+  ]
+  expect rows(tab, 16) == [
+    "9:00 AM–2:55 PM 2:27 PM From the Alumni Lodge straight to the Old Chapel, 33 min 64 steps",
+    "3:00–3:15 PM Rain − 33 From the Alumni Lodge straight to the Old Chapel, 33 min 64 steps, 3 min late",
+    "3:20 PM 2:46 PM To the Old Chapel, 38 min 64 steps, 18 min late",
+    "3:25 PM 2:46 PM To the Old Chapel, 38 min 64 steps, 13 min late",
+    "3:30–3:35 PM 2:46 PM To the Old Chapel, 38 min 64 steps, 8 min late",
+    "3:40–4:55 PM Rain − 38 To the Old Chapel, 38 min 64 steps, 8 min late",
+  ]
+  expect tab.texts(css(":is(#tent-9, #tent-10) .trouble")) == ["—", "No shelter"]
+}
+
+test "a row ends where its call stops cutting a gathering short" {
+  reception = timed(:twenty_fifth, "Reception", at(17, 0), at(18, 0), :green, :gym)
+  dinner = timed(:twenty_fifth, "Dinner", at(18, 0), at(21, 0), :green, :gym)
+  expect rows(open_any_rain(reunion_of([reception, dinner])), dinner.id) == [
+    "9:00 AM–5:55 PM 6:00 PM Stay in the Gym",
+    "6:00–6:05 PM Rain − 7 To the Gym, 7 min Cuts short: Reception",
+    "6:10–8:55 PM Rain − 7 To the Gym, 7 min",
+  ]
+}
+
+test "choosing a row selects Rain, and slides it to the row's first start" {
+  tab = open_any_rain(sample.saturday())
+  tab.click("Fair")
+  row = css("#tent-16 button", text: "3:30–3:35 PM")
+  if each(false, true) {
+    tab.press_in(row, "space")
+  } else {
+    // Any part of the row will do.
+    tab.point_at(css("#tent-16 tr", showing: "3:30–3:35 PM"), 280.0, 20.0)
+    tab.pointer_down()
+    tab.pointer_up()
+  }
+
+  expect tab.attribute(role(:button, "Rain"), "aria-pressed") == "true"
+  expect tab.value("Rain starts") == "{at(15, 30)}" and tab.is_focused(row)
 }

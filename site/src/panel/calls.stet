@@ -7,17 +7,9 @@ import ../rules/day { Day }
 import ../rules/stay { Stay }
 import ../state/planner
 import ../state/weather
-import ../wording
+import ../wording { Call }
 
-pub data CallRow {
-  id: Int,
-  class: Class,
-  time: Text,
-  name: Text,
-  move: Text,
-  cuts_short: Text,
-  trouble: Text,
-}
+pub data CallRow { id: Int, class: Class, time: Text, name: Text, call: Call }
 
 pub CallRow is fields.Fields
 
@@ -27,23 +19,14 @@ const columns = [
 ]
 
 fn row_for(stay: Stay, day: Day) -> CallRow {
-  (gathering, crossing) = (stay.gathering, stay.trip.crossing)
+  gathering = stay.gathering
   tent = gathering.venue else panic("a gathering has a stay but no venue")
-  way = if crossing.from == tent { "To" } else { "From {wording.place(crossing.from)} straight to" }
   CallRow {
     id: gathering.id,
     class: gathering.class,
     time: stay.call_by().map(clock.text) else "—",
     name: "{tent.label}: {gathering.name()}",
-    move: if stay.role == :exposed {
-      ""
-    } else if crossing.from == crossing.to {
-      "Stay in {wording.place(crossing.to)}"
-    } else {
-      "{way} {wording.place(crossing.to)}, {crossing.minutes()} min"
-    },
-    cuts_short: day.cut_short_by(stay).map(it => it.title).join(", "),
-    trouble: stay.troubles(day.stays).map(wording.brief).join(", "),
+    call: wording.call(stay, day),
   }
 }
 
@@ -73,15 +56,17 @@ pub view CallTable() {
   >
     view cell(row, field) {
       if field == "time" {
-        <b class="time" class.trouble={not row.trouble.is_empty()}>{row.time}</b>
+        <b class="time" class.trouble={not row.call.trouble.is_empty()}>{row.time}</b>
       } else {
         <b class="tent" data-class={row.class}>{row.name}</b>
-        if not row.move.is_empty() { <small>{row.move}</small> }
-        if not row.cuts_short.is_empty() {
-          <small class="cuts">"Cuts short: {row.cuts_short}"</small>
-        }
-        if not row.trouble.is_empty() { <small class="trouble">{row.trouble}</small> }
+        <CallDetails call={row.call}/>
       }
     }
   </data_table.Table>
+}
+
+pub view CallDetails(call: Call) {
+  if not call.move.is_empty() { <small>{call.move}</small> }
+  if not call.cuts_short.is_empty() { <small class="cuts">"Cuts short: {call.cuts_short}"</small> }
+  if not call.trouble.is_empty() { <small class="trouble">{call.trouble}</small> }
 }

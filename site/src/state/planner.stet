@@ -26,8 +26,8 @@ pub live can_undo = @history.can_undo()
 pub live can_redo = @history.can_redo()
 pub live day = Day(@plan, weather.forecast)
 
-// The risks don't depend on the rain's start, so they aren't worked out again as it slides.
-live warning = weather.rain.warning
+// What depends only on the warning isn't worked out again as the rain slides.
+pub live warning = weather.rain.warning
 pub live risks = advice.risks(@plan, @warning)
 
 // The gathering that a form was opened on has since been changed or removed.

@@ -34,6 +34,12 @@ pub fn slide_rain(start: Minute) {
 // Runs on to the first drops, so that the rooms fill.
 pub fn let_rain_fall() { play(@time, @rain.start, move_speed) }
 
+// Does what sliding the rain there and letting go would.
+pub fn jump_to(start: Minute) {
+  slide_rain(start)
+  let_rain_fall()
+}
+
 pub fn watch(from: Int, to: Int) { play(from, to, move_speed) }
 
 pub fn show(minute: Int) {
