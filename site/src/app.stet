@@ -5,6 +5,7 @@ import widgets/tooltips
 import ./editor/editor { Editor }
 import ./map/campus_map { CampusMap }
 import ./map/pins { Carried }
+import ./panel/offer { Offer }
 import ./panel/panel { Panel }
 import ./panel/parties { Parties }
 import ./panel/troubles { Troubles }
@@ -18,6 +19,7 @@ import ./toolbar { Toolbar }
 // The plan lives in storage, and only these can change it.
 claim never uses Storage.set except [
   Editor,
+  Offer,
   Parties,
   Troubles,
   dragging.release,

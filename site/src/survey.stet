@@ -1,6 +1,6 @@
 // What the page would say for every start of the rain, summed up in spans. Like the rules, this has
 // no vars or views.
-import ./rules/advice { Risk }
+import ./rules/advice { Risk, every_rain }
 import ./rules/classes { Class }
 import ./rules/day { Day }
 import ./rules/plan { Gathering, Id, Plan }
@@ -24,11 +24,13 @@ fn stranding_in(risk: Risk, class: Class) -> Reading<Class>? {
 
 // How the day plays out for each start.
 fn wet_days(plan: Plan, warning: Warning) -> List<Day> {
-  List.filled_by(spans.start_count, i => Day(plan, Rain { start: spans.start_at(i), warning }))
+  every_rain(warning).map(rain => Day(plan, rain))
 }
 
 // An outdoor gathering's calls. A row has the time of its call, unless there's none.
 pub data Tent { gathering: Gathering, rows: List<Span<Call>> }
+
+pub fn Tent.has_trouble(self) -> Bool { @rows.any(row => not row.words.trouble.is_empty()) }
 
 pub fn tents(plan: Plan, warning: Warning) -> List<Tent> {
   days = wet_days(plan, warning)

@@ -2,6 +2,7 @@ import ./rules/advice
 import ./rules/clock
 import ./rules/examples { gathering, plan_of }
 import ./rules/generated { Packed }
+import ./rules/rain { Rain }
 
 fn covering<Words: Copy>(all: [Span<Words>], start: Int) -> List<Span<Words>> {
   all.filter(it => it.first <= start <= it.last)

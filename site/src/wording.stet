@@ -4,7 +4,6 @@ import ./rules/campus { Place }
 import ./rules/classes { Class }
 import ./rules/clock
 import ./rules/day { Day }
-import ./rules/plan { Gathering }
 import ./rules/stay { Stay, Trouble }
 
 // A place's name as it's written inside a sentence.

@@ -2,6 +2,7 @@
 import ../state/planner
 import ../state/weather
 import ../survey
+import ./offer { Offer }
 import ./tent_calls { TentCalls }
 
 pub view AnyRain() {
@@ -12,7 +13,10 @@ pub view AnyRain() {
     if not @tents.is_empty() {
       <p class="key">"“Rain − 13” is 13 minutes before the rain starts."</p>
     }
-    for tent in @tents key tent.gathering.id { <TentCalls tent={tent} can_choose={true}/> }
+    for tent in @tents key tent.gathering.id {
+      <TentCalls tent={tent} can_choose={true}/>
+      if tent.has_trouble() { <Offer gathering={tent.gathering}/> }
+    }
   </div>
 }
 

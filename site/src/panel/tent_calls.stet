@@ -22,7 +22,8 @@ fn row_for(span: Span<Call>) -> SpanRow {
 }
 
 pub view TentCalls(tent: Tent, can_choose: Bool = false) {
-  live table = data_table.table(tent.rows.map(row_for), row => "{row.first}", columns, is_paged: false)
+  live table =
+    data_table.table(tent.rows.map(row_for), row => "{row.first}", columns, is_paged: false)
 
   gathering = tent.gathering
   lawn = gathering.venue else panic("an outdoor gathering has no venue")

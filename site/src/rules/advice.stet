@@ -9,6 +9,19 @@ import ./stay { Stay, Trouble }
 
 // The rain's start moves in steps of this many minutes.
 pub const rain_step = 5
+pub const start_count = (clock.closing - clock.opening) / rain_step + 1
+
+// The starts are numbered from 0, which is 9:00 AM.
+pub fn start_at(position: Int) -> Minute {
+  require 0 <= position < start_count
+  claim result == 9 * 60 + 5 * position
+
+  clock.opening + rain_step * position
+}
+
+pub fn every_rain(warning: Warning) -> List<Rain> {
+  List.filled_by(start_count, i => Rain { start: start_at(i), warning })
+}
 
 pub data Risk { key start: Minute, stranded: List<Class> }
 
@@ -133,6 +146,19 @@ pub fn better_shelter(plan: Plan, id: Id, rain: Rain) -> Hall? {
     .min_by(
       hall => (rough_risk(changed(plan, id, :shelter(hall)), gathering, rain.warning), hall.seats)
     )
+}
+
+// Finds the smallest hall that's safe for a gathering, whenever the rain starts.
+pub fn safe_shelter(plan: Plan, gathering: Gathering, warning: Warning) -> Hall? {
+  rains = every_rain(warning)
+  campus.halls
+    .sorted_by(hall => hall.seats)
+    .first_where(hall => is_safe(plan, gathering, hall, rains))
+}
+
+fn is_safe(plan: Plan, gathering: Gathering, hall: Hall, rains: [Rain]) -> Bool {
+  rains.all(rain => not rain.falls_on(gathering) or is_workable(plan, gathering.id, hall, rain))
+    and rains.all(rain => is_harmless(plan, gathering.id, hall, rain))
 }
 
 pub fn workable_shelters(plan: Plan, id: Id, rain: Rain) -> List<Hall> {

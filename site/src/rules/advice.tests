@@ -1,6 +1,6 @@
 import ./clock { at }
 import ./examples { gathering, plan_of, reunion_of, timed }
-import ./generated { Packed }
+import ./generated { Packed, Scattered }
 import ./plan { Gathering }
 import ./sample
 
@@ -167,4 +167,35 @@ test "a shelter can spoil another, though no lawn is said to" {
   expect strands(plan, tea, :shelter(:commons)) == some([:tenth])
   expect strands(plan, tea, :shelter(:gym)) == some([])
   expect verdict(plan, tea.id, :venue(:orchard), four_oclock)?.works() == true
+}
+
+// The two conditions for an offer, tried by brute force.
+fn meets_both_conditions(plan: Plan, ours: Gathering, hall: Hall, warning: Warning) -> Bool {
+  mended = changed(plan, ours.id, :shelter(hall))
+  for start in at(9, 0)..=at(23, 0) by 5 {
+    rain = Rain { start, warning }
+    (before, after) = (Day(plan, rain), Day(mended, rain))
+    (had, has) = (harms(before), harms(after))
+    if has.has((ours.id, "stranded"))
+        or after.stranded().any(class => not before.stranded().has(class))
+        or has.any((harm, size) => size > (had.get(harm) else 0)) {
+      return false
+    }
+  }
+
+  true
+}
+
+test "the offer is the smallest hall that meets both conditions, if any does" (
+  scattered: Scattered,
+  warning: Warning,
+  pick: u8,
+) {
+  set_time_limit(2m)
+  plan = scattered.plan()
+  outdoors = plan.gatherings.filter(it => it.is_outdoors())
+  if outdoors.is_empty() { return }
+  ours = outdoors[pick % outdoors.size]
+  safe = campus.halls.filter(hall => meets_both_conditions(plan, ours, hall, warning))
+  expect safe_shelter(plan, ours, warning) == safe.min_by(hall => hall.seats)
 }

@@ -1,16 +1,6 @@
 // Sums up what's said for each start of the rain, in spans of starts that read alike.
-import ./advice { rain_step }
+import ./advice { rain_step, start_at, start_count }
 import ./clock { Minute }
-
-pub const start_count = (clock.closing - clock.opening) / rain_step + 1
-
-// The starts are numbered from 0, which is 9:00 AM.
-pub fn start_at(position: Int) -> Minute {
-  require 0 <= position < start_count
-  claim result == 9 * 60 + 5 * position
-
-  clock.opening + rain_step * position
-}
 
 pub type Time = on_clock(Int) | from_rain(Int)
 

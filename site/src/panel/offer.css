@@ -1,0 +1,1 @@
+p { display: flex; align-items: center; min-height: 2rem; margin: .4rem 0 0; color: var(--mist) }
