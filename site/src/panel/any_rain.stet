@@ -1,12 +1,25 @@
 // Every start of the rain at once. Nothing here depends on where the sliders are.
+import ../rules/plan { Id }
 import ../state/planner
 import ../state/weather
 import ../survey
-import ./offer { Offer }
+import ./offer { Offer, Search }
 import ./tent_calls { TentCalls }
 
 pub view AnyRain() {
   live tents = survey.tents(planner.plan, planner.warning)
+  var searches = Map<Id, Search>()
+
+  task find_offers {
+    restart on planner.plan, planner.warning
+
+    // An offer only holds for the plan and the warning that it was found for.
+    @searches = Map()
+    for gathering in @tents.filter(it => it.has_trouble()).map(it => it.gathering) {
+      found = await offer.search(copy planner.plan, gathering, planner.warning)
+      @searches[gathering.id] = found
+    }
+  }
 
   <div class="any-rain" tabindex="-1">
     <Strandings can_choose={true}/>
@@ -15,7 +28,9 @@ pub view AnyRain() {
     }
     for tent in @tents key tent.gathering.id {
       <TentCalls tent={tent} can_choose={true}/>
-      if tent.has_trouble() { <Offer gathering={tent.gathering}/> }
+      if tent.has_trouble() {
+        <Offer gathering={tent.gathering} found={@searches.get(tent.gathering.id) else :under_way}/>
+      }
     }
   </div>
 }

@@ -42,6 +42,7 @@ test "a shorter warning opens gaps in a mended plan, and choosing one slides the
       "60th 2:55–4:55 PM",
     ].join(" ")
 
+  test_tabs.wait(1s)  // for the offers
   before = tab.texts(css(".any-rain"))
   tab.click("Fair")
   expect tab.texts(css(".any-rain")) == before

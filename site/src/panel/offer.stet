@@ -1,19 +1,33 @@
 // The hall that would mend a gathering for every start of the rain.
 import icons { Icon }
+import worker
 import ../rules/advice
-import ../rules/plan { Gathering }
+import ../rules/campus { Hall }
+import ../rules/plan { Gathering, Plan }
+import ../rules/rain { Warning }
 import ../state/planner
 import ../wording
 
-pub view Offer(gathering: Gathering) {
-  <p id="offer-{gathering.id}" class="offer">
-    if advice.safe_shelter(planner.plan, gathering, planner.warning) is some(hall) {
-      <button class="small" on.click={planner.choose(gathering.id, :shelter(hall))}>
+pub type Search = under_way | done(Hall?)
+
+// Each hall takes hundreds of days to try, so that's done in a worker if one can be loaded.
+pub fn search(plan: Plan, gathering: Gathering, warning: Warning) -> Search {
+  found = await worker.run(() => Search.done(advice.safe_shelter(plan, gathering, warning)))
+  found else :done(advice.safe_shelter(plan, gathering, warning))
+}
+
+pub view Offer(gathering: Gathering, found: Search) {
+  <p id="offer-{gathering.id}" class="offer" aria-busy={found == :under_way}>
+    match found {
+      :under_way => "Looking for a safe hall…"
+      :done(none) => "No hall is safe in every rain"
+      :done(some(hall)) => <button
+        class="small"
+        on.click={planner.choose(gathering.id, :shelter(hall))}
+      >
         <Icon name={icons.umbrella}/>
         "Shelter the {gathering.class.label()} in {wording.place(hall)}"
       </button>
-    } else {
-      "No hall is safe in every rain"
     }
   </p>
 }

@@ -1,5 +1,5 @@
 import json
-import test_tabs { BrowserTab, css }
+import test_tabs { BrowserTab, becomes_true, css }
 import ../rules/clock { at }
 import ../rules/examples { mended_sample, reunion_of, timed }
 import ../rules/sample
@@ -7,7 +7,10 @@ import ./any_rain { open_any_rain, strandings }
 
 with test_tabs
 
-fn offers(tab: BrowserTab) -> List<Text> { tab.texts(css(".offer")) }
+fn offers(tab: BrowserTab) -> List<Text> {
+  expect becomes_true(10s, () => tab.count(css(".offer[aria-busy=true]")) == 0)
+  tab.texts(css(".offer"))
+}
 
 test "three offers mend the sample, and change only their shelters" {
   tab = open_any_rain(sample.saturday())
@@ -19,7 +22,11 @@ test "three offers mend the sample, and change only their shelters" {
     "No hall is safe in every rain",
   ]
   expect tab.stored_keys(:unsent) == []
-  for offer in offered[..3] { tab.click(offer) }
+  for offer in offered[..3] {
+    expect offers(tab).has(offer)
+    tab.click(offer)
+  }
+
   expect tab.is_visible("Nobody is stranded, whenever it rains") and offers(tab) == []
   expect tab.stored(:unsent, "plan") == json.encode(mended_sample())
 
@@ -55,4 +62,29 @@ test "a smaller hall isn't offered if it would make the class late for what's ne
     timed(:fiftieth, "Talk", at(16, 15), at(17, 0), :commons),
   ]))
   expect offers(tab) == ["Shelter the 50th in the Playhouse"]
+}
+
+type Change = take_offer | warning | other_tab
+
+test "an offer is withdrawn as soon as the plan or the warning changes" {
+  tab = open_any_rain(sample.saturday())
+  expect offers(tab).size == 4 and tab.count(css(".offer button")) == 3
+  var theirs = sample.saturday()
+  theirs.choose(6, :venue(:library))
+  match each(Change.all) {
+    :take_offer => tab.click("Shelter the 60th in the Boathouse")
+    :warning => tab.type("Radar warning", "10")
+    :other_tab => tab.store(:unsent, "plan", json.encode(theirs))
+  }
+
+  expect tab.count(css(".offer button")) == 0
+}
+
+test "the offers aren't looked for again as the sliders move" {
+  tab = open_any_rain(sample.saturday())
+  offered = offers(tab)
+  tab.type("Rain starts", "{at(22, 0)}")
+  tab.type("Map time", "{at(10, 0)}")
+  tab.click("Fair")
+  expect tab.texts(css(".offer")) == offered
 }
