@@ -6,7 +6,7 @@ import ./editor/editor { Editor }
 import ./map/campus_map { CampusMap }
 import ./map/pins { Carried }
 import ./panel/offer { Offer }
-import ./panel/panel { Panel }
+import ./panel/panel { Panel, Topic }
 import ./panel/parties { Parties }
 import ./panel/troubles { Troubles }
 import ./sheets/sheets { Sheets }
@@ -44,6 +44,7 @@ live commands = [
 
 view Page() {
   var keys = shortcuts.Listener()
+  var topic = Topic.trouble
   var shows_sheets = false
 
   fn run(command: Command) {
@@ -67,10 +68,12 @@ view Page() {
       <Toolbar on.print={@shows_sheets = true}/>
       <CampusMap/>
       <Timeline/>
-      <Panel/>
+      <Panel topic={edit @topic}/>
     </main>
     if editing.subject is some(subject) { <Editor subject={subject}/> }
-    if @shows_sheets { <Sheets on.close={@shows_sheets = false}/> }
+    if @shows_sheets {
+      <Sheets opens_on_any_rain={@topic == :any_rain} on.close={@shows_sheets = false}/>
+    }
     <Carried/>
     <dialog.ConfirmDialog/>
     <toasts.ToastList/>

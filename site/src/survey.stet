@@ -49,3 +49,9 @@ fn call_in(day: Day, id: Id) -> Reading<Call>? {
   times: List<Int> = if stay.call_by() is some(time) { [time] } else { [] }
   Reading { words: wording.call(stay, day), times }
 }
+
+// The gatherings that are in trouble for any start, indoors or out.
+pub fn troubled(plan: Plan, warning: Warning) -> List<Gathering> {
+  days = wet_days(plan, warning)
+  plan.gatherings.filter(it => days.any(day => not day.troubles(it.id).is_empty()))
+}

@@ -8,8 +8,14 @@ li { display: flex; align-items: baseline; gap: .5rem; margin-top: .4rem; break-
 li .tag { flex: 0 0 2.9rem; text-align: center }
 li div { display: flex; flex-wrap: wrap; gap: .3rem }
 .run { white-space: nowrap; font-variant-numeric: tabular-nums }
+span.run { padding: 0 .4rem; border: 1px solid; border-radius: .3rem }
 
 @media screen {
   .all-clear { color: var(--fine) }
   .run { color: var(--amber) }
+}
+
+@media print {
+  p { color: inherit; font-weight: 700 }
+  li .tag { padding: 0; background: none; font-size: inherit; text-align: left }
 }

@@ -53,7 +53,9 @@ test "a shorter warning opens gaps in a mended plan, and choosing one slides the
   expect tab.stored_keys(:unsent) == [] and tab.is_disabled("Undo")
 }
 
-fn rows(tab: BrowserTab, id: Int) -> List<Text> { tab.texts(css("#tent-{id} tr:has(.said)")) }
+fn rows(tab: BrowserTab, id: Int) -> List<Text> {
+  tab.texts(css("article[data-id='{id}'] tr:has(.said)"))
+}
 
 test "each outdoor gathering has a row for each span of the starts that rain on it" {
   tab = open_any_rain(sample.saturday())
@@ -75,7 +77,7 @@ test "each outdoor gathering has a row for each span of the starts that rain on 
     "3:30–3:35 PM 2:46 PM To the Old Chapel, 38 min 64 steps, 8 min late",
     "3:40–4:55 PM Rain − 38 To the Old Chapel, 38 min 64 steps, 8 min late",
   ]
-  expect tab.texts(css(":is(#tent-9, #tent-10) .trouble")) == ["—", "No shelter"]
+  expect tab.texts(css("article:is([data-id='9'], [data-id='10']) .trouble")) == ["—", "No shelter"]
 }
 
 test "a row ends where its call stops cutting a gathering short" {
@@ -91,12 +93,12 @@ test "a row ends where its call stops cutting a gathering short" {
 test "choosing a row selects Rain, and slides it to the row's first start" {
   tab = open_any_rain(sample.saturday())
   tab.click("Fair")
-  row = css("#tent-16 button", text: "3:30–3:35 PM")
+  row = css("article[data-id='16'] button", text: "3:30–3:35 PM")
   if each(false, true) {
     tab.press_in(row, "space")
   } else {
     // Any part of the row will do.
-    tab.point_at(css("#tent-16 tr", showing: "3:30–3:35 PM"), 280.0, 20.0)
+    tab.point_at(css("article[data-id='16'] tr", showing: "3:30–3:35 PM"), 280.0, 20.0)
     tab.pointer_down()
     tab.pointer_up()
   }

@@ -9,16 +9,14 @@ import ./calls { Calls }
 import ./parties { Parties }
 import ./troubles { Troubles }
 
-table Topic | label: Str {
-  trouble   | "Trouble"
-  calls     | "When to call"
-  any_rain  | "Any rain"
-  classes   | "Classes"
+pub table Topic | label: Str {
+  trouble       | "Trouble"
+  calls         | "When to call"
+  any_rain      | "Any rain"
+  classes       | "Classes"
 }
 
-pub view Panel() {
-  var topic = Topic.trouble
-
+pub view Panel(edit topic: Topic) {
   <aside>
     if planner.is_unreadable {
       <p class="alert warning" role="alert">
@@ -34,7 +32,7 @@ pub view Panel() {
       selected={@topic}
       on.select={@topic = value}
     >
-      view label(topic) { {topic.label} }
+      view label(item) { {item.label} }
     </tabs.Tabs>
     <tabs.Panel id="topics" class="details">
       match @topic {

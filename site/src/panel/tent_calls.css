@@ -13,3 +13,9 @@ b { font-variant-numeric: tabular-nums }
   h3 span { color: var(--class) }
   .trouble { color: var(--amber) }
 }
+
+/* Paper may have no amber. */
+@media print {
+  .said :global(small.trouble) { font-weight: 700 }
+  .said :global(small.trouble)::before { content: "Trouble: " }
+}

@@ -28,7 +28,7 @@ pub view TentCalls(tent: Tent, can_choose: Bool = false) {
   gathering = tent.gathering
   lawn = gathering.venue else panic("an outdoor gathering has no venue")
 
-  <article id="tent-{gathering.id}" class="tent-calls">
+  <article class="tent-calls" data-id={gathering.id}>
     <h3 data-class={gathering.class}>
       <span>{gathering.name()}</span>
       <small>" {lawn.label}, {clock.span_text(gathering.start, gathering.end)}"</small>

@@ -9,5 +9,5 @@ h2 { margin: 0 auto 0 0; font: 600 1.5rem var(--font-heading) }
 @media print {
   .sheets { display: block }
   p { margin-block: .8rem }
-  button { display: none }
+  button, .segmented { display: none }
 }

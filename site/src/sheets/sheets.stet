@@ -1,16 +1,24 @@
-// What's printed: a page of calls for the officer, and a page for each class's drivers.
+// What's printed: the calls for the officer, and a sheet for each class's drivers.
 import icons { Icon }
 import widgets/dialog
+import ../panel/any_rain { Strandings }
 import ../panel/calls { CallTable }
+import ../panel/tent_calls { TentCalls }
 import ../rules/clock
+import ../rules/day { Day }
+import ../rules/plan { Gathering }
 import ../state/planner
 import ../state/weather
+import ../survey
 import ./crew { CrewSheet }
+import ./legend { Legend }
 
-pub view Sheets(on.close) {
-  live busy = planner.day.itineraries.filter(it => not it.trips.is_empty())
-  live on_foot = @busy.filter(it => it.party.riders == 0).map(it => it.class.label())
-  live heading = if weather.is_wet {
+pub view Sheets(opens_on_any_rain: Bool, on.close) {
+  var is_any_rain = opens_on_any_rain
+
+  live heading = if @is_any_rain {
+    "Any rain"
+  } else if weather.is_wet {
     "Rain at {clock.text(weather.rain.start)}"
   } else {
     "Fair weather"
@@ -19,33 +27,63 @@ pub view Sheets(on.close) {
   <dialog.Dialog class="sheets" aria-label="Drivers' sheets" on.close={on.close()}>
     <header>
       <h2>"Reunion Saturday: {@heading}"</h2>
+      <div class="segmented" role="group" aria-label="Print for">
+        <button aria-pressed={not @is_any_rain} on.click={@is_any_rain = false}>
+          "This weather"
+        </button>
+        <button aria-pressed={@is_any_rain} on.click={@is_any_rain = true}>"Any rain"</button>
+      </div>
       <button on.click={on.close()}>"Close"</button>
       <button class="primary" autofocus on.click={Window.print()}>
         <Icon name={icons.printer}/>"Print"
       </button>
     </header>
-    <LooseEnds/>
-    if weather.is_wet { <CallTable/> }
-    if not @on_foot.is_empty() {
-      <p>"All on foot, with no drivers needed: {@on_foot.join(", ")}."</p>
-    }
-    if @busy.is_empty() { <p>"There are no moves until a gathering is on the map."</p> }
-    for itinerary in @busy.filter(it => it.party.riders > 0) key itinerary.class {
-      <CrewSheet itinerary={itinerary} day={planner.day} heading={@heading}/>
-    }
+    if @is_any_rain { <ForAnyRain/> } else { <ForThisWeather heading={@heading}/> }
   </dialog.Dialog>
 }
 
-view LooseEnds() {
-  gatherings = planner.plan.gatherings
-  troubled =
-    gatherings.filter(it => not planner.day.troubles(it.id).is_empty()).map(it => it.name())
-  unplaced = gatherings.filter(it => it.venue is none).map(it => it.name())
+view ForThisWeather(heading: Str) {
+  live busy = planner.day.itineraries.filter(it => not it.trips.is_empty())
+  live troubled = planner.plan.gatherings.filter(it => not planner.day.troubles(it.id).is_empty())
+
+  <LooseEnds trouble_label="Still in trouble" troubled={@troubled}/>
+  if weather.is_wet { <CallTable/> }
+  <WithoutDrivers day={planner.day}/>
+  for itinerary in @busy.filter(it => it.party.riders > 0) key itinerary.class {
+    <CrewSheet itinerary={itinerary} day={planner.day} heading={heading}/>
+  }
+}
+
+view ForAnyRain() {
+  live troubled = survey.troubled(planner.plan, planner.warning)
+  live tents = survey.tents(planner.plan, planner.warning)
+
+  <Legend warning={planner.warning}/>
+  <LooseEnds trouble_label="In trouble for some start of the rain" troubled={@troubled}/>
+  <div>
+    <Strandings/>
+    for tent in @tents key tent.gathering.id { <TentCalls tent={tent}/> }
+  </div>
+  <WithoutDrivers day={Day(planner.plan)}/>
+}
+
+view LooseEnds(trouble_label: Str, troubled: List<Gathering>) {
+  unplaced = planner.plan.gatherings.filter(it => it.venue is none).map(it => it.name())
 
   if not troubled.is_empty() {
-    <p class="alert warning">"Still in trouble: {troubled.join(", ")}."</p>
+    <p class="alert warning">"{trouble_label}: {troubled.map(it => it.name()).join(", ")}."</p>
   }
   if not unplaced.is_empty() {
     <p class="alert warning">"Not placed, and so left out: {unplaced.join(", ")}."</p>
   }
+}
+
+view WithoutDrivers(day: Day) {
+  busy = day.itineraries.filter(it => not it.trips.is_empty())
+  on_foot = busy.filter(it => it.party.riders == 0).map(it => it.class.label())
+
+  if not on_foot.is_empty() {
+    <p>"All on foot, with no drivers needed: {on_foot.join(", ")}."</p>
+  }
+  if busy.is_empty() { <p>"There are no moves until a gathering is on the map."</p> }
 }

@@ -1,4 +1,8 @@
 import test_tabs { css, open_tab }
+import ../panel/any_rain { open_any_rain }
+import ../rules/clock { at }
+import ../rules/examples { reunion_of, timed }
+import ../rules/sample
 
 with test_tabs
 
@@ -49,4 +53,49 @@ test "only the sheets go on paper" {
   tab.set_printing(true)
   expect tab.count(css("#crew-sixtieth td b")) == 7
   expect not tab.is_visible(css("dialog button.primary")) and not tab.is_visible(css("#map"))
+}
+
+test "the sheets open on Any rain only if that tab is showing, and either kind can be chosen" {
+  tab = open_tab("/")
+  shown = css("dialog :is(h2, [aria-pressed=true])")
+  this_weather: List<Text> = ["Reunion Saturday: Rain at 4:00 PM", "This weather"]
+  any_rain: List<Text> = ["Reunion Saturday: Any rain", "Any rain"]
+  tab.click("Print the moves")
+  expect tab.texts(shown) == this_weather
+  tab.click(css("dialog button", text: "Any rain"))
+  expect tab.texts(shown) == any_rain and tab.count(css("dialog .tent-calls")) == 9
+  tab.click("Close")
+
+  tab.click("Any rain")
+  if each(false, true) { tab.click("Print the moves") } else { tab.press("ctrl+p") }
+  expect tab.texts(shown) == any_rain
+  tab.click("This weather")
+  expect tab.texts(shown) == this_weather and tab.count(css("dialog .tent-calls")) == 0
+}
+
+test "the officer's pages have what the tab has, with loose ends and without offers" {
+  tab = open_any_rain(sample.saturday())
+  tab.click("Fair")
+  contents = ":is(.strandings :is(.tag, .run), .tent-calls :is(h3, tr))"
+  in_tab = tab.texts(css("aside {contents}"))
+  tab.click("Print the moves")
+  tab.set_printing(true)
+  expect in_tab.size > 40 and tab.texts(css("dialog {contents}")) == in_tab
+  expect tab.texts(css("dialog .alert")) == [
+    "In trouble for some start of the rain: 10th Dinner, 25th Dinner, 40th Lunch, 60th Tea.",
+    "Not placed, and so left out: 50th Supper.",
+  ]
+  expect tab.texts(css("button, .offer")) == []
+}
+
+test "the officer's pages name an indoor gathering that a shelter makes late" {
+  tab = open_any_rain(reunion_of([
+    timed(:fiftieth, "Party", at(15, 0), at(16, 0), :garden, :library),
+    timed(:fiftieth, "Talk", at(16, 15), at(17, 0), :commons),
+  ]))
+  tab.click("Print the moves")
+  expect tab.texts(css("dialog :is(.alert, .all-clear)")) == [
+    "In trouble for some start of the rain: 50th Talk.",
+    "Nobody is stranded, whenever it rains",
+  ]
 }
