@@ -1,10 +1,12 @@
-// How troubles, places and calls are put into words.
+// How troubles, places, calls and moves are put into words.
 import ./rules/advice { Verdict }
 import ./rules/campus { Place }
 import ./rules/classes { Class }
 import ./rules/clock
 import ./rules/day { Day }
-import ./rules/stay { Stay, Trouble }
+import ./rules/itinerary { Trip }
+import ./rules/stay { Stay, Trouble, stairs_on }
+import ./rules/travel { Crossing }
 
 // A place's name as it's written inside a sentence.
 pub fn place(named: Place) -> Text {
@@ -86,4 +88,22 @@ pub fn call(stay: Stay, day: Day) -> Call {
     cuts_short: day.cut_short_by(stay).map(it => it.title).join(", "),
     trouble: stay.troubles(day.stays).map(brief).join(", "),
   }
+}
+
+// All that a driver is told about a move but when it begins, from which its other times follow.
+pub data Move { crossing: Crossing, purpose: Text, trouble: Text, is_for_rain: Bool }
+
+pub fn move(class: Class, trip: Trip, day: Day) -> Move {
+  stay = day.stay_after(class, trip)
+  Move {
+    crossing: trip.crossing,
+    purpose: purpose_of(stay),
+    trouble: (stay?.troubles(day.stays) else stairs_on(trip.crossing)).map(brief).join(", "),
+    is_for_rain: stay?.role is some(:shelter(_)),
+  }
+}
+
+fn purpose_of(next: Stay?) -> Text {
+  stay = next else return "Home"
+  if stay.role is :shelter(_) { "Rain move: {stay.gathering.title}" } else { stay.gathering.title }
 }

@@ -12,12 +12,23 @@ pub fn Time.given(self, start: Int) -> Int {
   }
 }
 
+pub fn Time.plus(self, later: Int) -> Time {
+  match self {
+    :on_clock(time) => :on_clock(time + later)
+    :from_rain(minutes) => :from_rain(minutes + later)
+  }
+}
+
 pub fn Time.text(self) -> Text {
   match self {
     :on_clock(time) => clock.text(time)
     :from_rain(0) => "Rain"
     :from_rain(minutes) => if minutes < 0 { "Rain − {-minutes}" } else { "Rain + {minutes}" }
   }
+}
+
+pub fn Time.short_text(self) -> Text {
+  if self is :on_clock(time) { clock.short_text(time) } else { @text() }
 }
 
 // What's said for one start. `words` has all of it but the times.

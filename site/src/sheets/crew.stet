@@ -1,16 +1,16 @@
 // One class's moves, for the students who drive its carts.
 import fields
 import extra/data_table
-import ../rules/clock
+import ../rules/classes { Class, Party }
 import ../rules/day { Day }
-import ../rules/itinerary { Itinerary, Trip }
-import ../rules/stay { Stay, stairs_on }
+import ../rules/itinerary { Itinerary }
+import ../rules/spans { Time }
 import ../rules/travel { Run }
-import ../wording
+import ../wording { Move }
 import ./sketch { Sketch }
 
 pub data MoveRow {
-  departs: Int,
+  position: Int,
   start: Text,
   way: Text,
   purpose: Text,
@@ -30,29 +30,43 @@ const columns = [
 ]
 
 pub view CrewSheet(itinerary: Itinerary, day: Day, heading: Str) {
-  live rows = itinerary.trips.map(trip => row_for(trip, day.stay_after(itinerary.class, trip), day))
-  live table = data_table.table(@rows, row => "{row.departs}", columns, is_paged: false)
+  live moves = itinerary.trips.map(trip => wording.move(itinerary.class, trip, day))
+  live times = itinerary.trips.map(trip => Time.on_clock(trip.departs))
   live rain_moves =
     day.stays.filter(it => it.gathering.class == itinerary.class and it.role is :shelter(_))
 
-  (name, party) = (itinerary.class.label(), itinerary.party)
+  name = itinerary.class.label()
 
-  <section id="crew-{itinerary.class.name}">
-    <h3>"Drivers for the {name}"</h3>
+  <DriversPage class={itinerary.class} party={itinerary.party} heading={heading}>
+    <MoveTable label="Moves of the {name}" moves={@moves} times={@times}/>
+    <Sketch routes={@rain_moves.map(it => it.trip.crossing.route())}/>
+  </DriversPage>
+}
+
+pub view DriversPage(class: Class, party: Party, heading: Str, children: view()) {
+  <section id="crew-{class.name}">
+    <h3>"Drivers for the {class.label()}"</h3>
     <p>
       "{heading}. {party.carts.with_noun("cart", "carts")} for {party.riders.with_noun("rider", "riders")}, and {party.walkers()} on foot."
     </p>
-    <data_table.Table table={@table} label="Moves of the {name}">
-      view cell(row, field) {
-        if field == "way" {
-          <Way row={row}/>
-        } else {
-          <span class="cell-{field}">{@table.cell_text(row, field)}</span>
-        }
-      }
-    </data_table.Table>
-    <Sketch routes={@rain_moves.map(it => it.trip.crossing.route())}/>
+    children()
   </section>
+}
+
+// `times` has when each move begins.
+pub view MoveTable(label: Str, moves: List<Move>, times: List<Time>) {
+  live rows = List.filled_by(moves.size, i => row_for(i, moves[i], times[i]))
+  live table = data_table.table(@rows, row => "{row.position}", columns, is_paged: false)
+
+  <data_table.Table table={@table} label={label}>
+    view cell(row, field) {
+      if field == "way" {
+        <Way row={row}/>
+      } else {
+        <span class="cell-{field}">{@table.cell_text(row, field)}</span>
+      }
+    }
+  </data_table.Table>
 }
 
 view Way(row: MoveRow) {
@@ -63,25 +77,20 @@ view Way(row: MoveRow) {
   </div>
 }
 
-fn row_for(trip: Trip, stay: Stay?, day: Day) -> MoveRow {
+fn row_for(position: Int, move: Move, departs: Time) -> MoveRow {
+  crossing = move.crossing
   MoveRow {
-    departs: trip.departs,
-    start: clock.text(trip.departs),
-    way: "{trip.crossing.from.label} → {trip.crossing.to.label}",
-    purpose: purpose_of(stay),
-    runs: trip.crossing.runs().map(run => pickup(trip, run)).join(", "),
-    end: clock.text(trip.arrives),
-    trouble: (stay?.troubles(day.stays) else stairs_on(trip.crossing)).map(wording.brief)
-      .join(", "),
-    is_for_rain: stay?.role is some(:shelter(_)),
+    position,
+    start: departs.text(),
+    way: "{crossing.from.label} → {crossing.to.label}",
+    purpose: move.purpose,
+    runs: crossing.runs().map(run => pickup(departs, run)).join(", "),
+    end: departs.plus(crossing.minutes()).text(),
+    trouble: move.trouble,
+    is_for_rain: move.is_for_rain,
   }
 }
 
-fn purpose_of(next: Stay?) -> Text {
-  stay = next else return "Home"
-  if stay.role is :shelter(_) { "Rain move: {stay.gathering.title}" } else { stay.gathering.title }
-}
-
-fn pickup(trip: Trip, run: Run) -> Text {
-  "{run.riders} at {clock.short_text(trip.departs + run.boards)}"
+fn pickup(departs: Time, run: Run) -> Text {
+  "{run.riders} at {departs.plus(run.boards).short_text()}"
 }
