@@ -18,6 +18,20 @@ test "the page and its dialogs fit a phone, a tablet and a laptop" {
   }
 }
 
+test "the Any rain tab and its sheets fit a phone, even with a long name" {
+  tab = open_day(
+    [timed(:sixtieth, "W".repeat(40), at(10, 30), at(13, 0), :lakeside, :chapel)],
+    at(16, 0),
+  )
+  tab.resize(each(320, 360, 1280), 720)
+  tab.click("Any rain")
+  test_tabs.wait(1s)
+  expect tab.is_visible("Shelter the 60th in the Boathouse")
+  expect not tab.overflows_horizontally(css("html, .topics, .details, .tent-calls :is(div, td)"))
+  tab.click("Print the moves")
+  expect not tab.overflows_horizontally(css("dialog, dialog :is(p, h4, li, .data-table, td)"))
+}
+
 test "nothing that someone clicks or types breaks the page" {
   set_time_limit(2m)
   tab = open_tab("/")

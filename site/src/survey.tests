@@ -34,3 +34,28 @@ test "every start has the stranded classes and the calls of that rain" (
     }
   }
 }
+
+test "a driver who follows the sheet makes the moves of that rain, from the first that differs" (
+  packed: Packed,
+  warning: Warning,
+) {
+  set_time_limit(2m)
+  plan = packed.plan()
+  all = crews(plan, warning)
+  for start in clock.opening..=clock.closing by 5 {
+    day = Day(plan, Rain { start, warning })
+    for crew in all {
+      fair = List.filled_by(crew.fair.words.size, i => (crew.fair.times[i], crew.fair.words[i]))
+      wet = day.itineraries[Int(crew.class)].trips.map(
+        trip => (trip.departs, wording.move(crew.class, trip, day))
+      )
+      blocks = covering(crew.blocks, start)
+      expect blocks.size == if wet == fair { 0 } else { 1 }
+      for block in blocks {
+        (kept, moves) = (block.words.kept, block.words.moves)
+        rest = List.filled_by(moves.size, i => (block.times[i].given(start), moves[i]))
+        expect fair[..kept] + rest == wet and fair.get(kept) != rest.first()
+      }
+    }
+  }
+}

@@ -10,6 +10,7 @@ import ../rules/plan { Gathering }
 import ../state/planner
 import ../state/weather
 import ../survey
+import ./blocks { BlockSheet }
 import ./crew { CrewSheet }
 import ./legend { Legend }
 
@@ -57,6 +58,7 @@ view ForThisWeather(heading: Str) {
 view ForAnyRain() {
   live troubled = survey.troubled(planner.plan, planner.warning)
   live tents = survey.tents(planner.plan, planner.warning)
+  live crews = survey.crews(planner.plan, planner.warning)
 
   <Legend warning={planner.warning}/>
   <LooseEnds trouble_label="In trouble for some start of the rain" troubled={@troubled}/>
@@ -65,6 +67,7 @@ view ForAnyRain() {
     for tent in @tents key tent.gathering.id { <TentCalls tent={tent}/> }
   </div>
   <WithoutDrivers day={Day(planner.plan)}/>
+  for sheet in @crews { <BlockSheet sheet={sheet} warning={planner.warning}/> }
 }
 
 view LooseEnds(trouble_label: Str, troubled: List<Gathering>) {

@@ -1,0 +1,76 @@
+import test_tabs { BrowserTab, css }
+import ../panel/any_rain { open_any_rain }
+import ../rules/examples { gathering, reunion_of }
+import ../rules/plan { Plan }
+import ../rules/sample
+
+with test_tabs
+
+fn print(plan: Plan) -> BrowserTab {
+  tab = open_any_rain(plan)
+  tab.click("Print the moves")
+  tab.set_printing(true)
+  tab
+}
+
+test "a sheet has its fair moves, and a block from the first move that each span changes" {
+  tab = print(sample.saturday())
+  expect tab.texts(css("#crew-fiftieth .finder li"))
+    == ["9:00 AM–2:40 PM Block 1", "2:45–4:55 PM Block 2"]
+  expect tab.texts(css("#crew-fiftieth :is(h4, .block > p, tr:has(b))")) == [
+    "Fair moves",
+    "9:41 AM College Inn → Library Memorial 10 at 9:44, 8 at 9:54 10:00 AM",
+    "11:30 AM Library → College Inn Home 10 at 11:33, 8 at 11:43 11:49 AM",
+    "2:17 PM College Inn → Rose Garden Garden party 10 at 2:20, 8 at 2:26 2:30 PM",
+    "5:00 PM Rose Garden → College Inn Home 10 at 5:03, 8 at 5:09 5:13 PM",
+    "Rain starts 9:00 AM–2:40 PM Block 1 of 2 for the 50th",
+    "Takes over after the 11:30 AM move, Library → College Inn.",
+    "2:17 PM College Inn → Playhouse Rain move: Garden party 10 at 2:20, 8 at 2:26 2:30 PM",
+    "5:00 PM Playhouse → College Inn Home 10 at 5:03, 8 at 5:09 5:13 PM",
+    "Rain starts 2:45–4:55 PM Block 2 of 2 for the 50th",
+    "Takes over after the 2:17 PM move, College Inn → Rose Garden.",
+    "Rain − 13 Rose Garden → Playhouse Rain move: Garden party 10 at Rain − 10, 8 at Rain − 4 Rain",
+    "5:00 PM Playhouse → College Inn Home 10 at 5:03, 8 at 5:09 5:13 PM",
+  ]
+
+  // The sketch has the ways to the Playhouse from the College Inn and from the Rose Garden.
+  expect tab.count(css("#crew-fiftieth polyline")) == 2
+  for door in ["1030,545", "985,345"] {
+    expect tab.count(css("#crew-fiftieth polyline[points^='{door}'][points$='905,555']")) == 1
+  }
+}
+
+test "a move that differs only in its trouble begins a block" {
+  tab = print(sample.saturday())
+  expect tab.texts(css("#crew-fortieth h4 b"))
+    == ["9:00 AM–1:25 PM", "1:30–3:00 PM", "3:05–3:10 PM", "3:15–4:55 PM"]
+  expect tab.texts(css("#crew-fortieth .block :is(p, tr:has(b))"))[..2] == [
+    "Replaces all 6 fair moves.",
+    "11:52 AM College Inn → Rose Garden Lunch Trouble: No shelter 8 at 11:55 12:00 PM",
+  ]
+}
+
+test "every sheet gives its warning, and says how to read it" {
+  tab = open_any_rain(sample.saturday())
+  tab.type("Radar warning", "45")
+  tab.click("Print the moves")
+  legend = "This sheet assumes a radar warning of 45 minutes. Round the rain's start down to five minutes, so that 4:23 counts as 4:20. “Rain” is that time, “Rain − 13” is 13 minutes before it, and “Rain + 8” is 8 minutes after."
+  expect tab.count(css("dialog .legend", text: legend)) == 5
+  expect tab.count(css(".finder"), showing: "For any other start, keep to the fair moves.") == 4
+}
+
+test "only a class with riders and moves has a sheet, and one that's indoors has no blocks" {
+  tab = print(reunion_of([
+    gathering(:fifth, 15, 17, :green, :gym),
+    gathering(:fortieth, 15, 17, none),
+    gathering(:sixtieth, 15, 17, :library),
+  ]))
+  expect tab.texts(css("dialog section :is(h3, .finder, h4)"))
+    == ["Drivers for the 60th", "Keep to the fair moves, whenever it rains.", "Fair moves"]
+}
+
+test "an empty day has no sheets for drivers" {
+  tab = print(reunion_of([]))
+  expect tab.is_visible("There are no moves until a gathering is on the map.")
+  expect tab.count(css("dialog section")) == 0
+}
