@@ -1,6 +1,6 @@
 // What the page would say for every start of the rain, summed up in spans. Like the rules, this has
 // no vars or views.
-import ./rules/advice { Risk, every_rain }
+import ./rules/advice { Risk, every_rain, start_at, start_count }
 import ./rules/classes { Class, Party }
 import ./rules/day { Day }
 import ./rules/plan { Gathering, Id, Plan }
@@ -14,6 +14,22 @@ pub data Stranding { key class: Class, runs: List<Span<Class>> }
 
 // `risks` has an entry for each start. The youngest class comes first.
 pub fn strandings(risks: [Risk]) -> List<Stranding> {
+  require risks.size == start_count
+
+  // A start is in one of a class's runs exactly when it strands that class.
+  claim every one in result {
+    spans.are_apart(one.runs) and every i, risk in risks {
+      risk.stranded.has(one.class) == any run in one.runs { run.first <= start_at(i) <= run.last }
+    }
+  }
+
+  // No class that any start strands is left out.
+  claim every risk in risks {
+    every class in risk.stranded {
+      any one in result { one.class == class }
+    }
+  }
+
   Class.all
     .map(class => Stranding { class, runs: spans.of(risks.map(risk => stranding_in(risk, class))) })
     .filter(it => not it.runs.is_empty())
@@ -25,6 +41,9 @@ fn stranding_in(risk: Risk, class: Class) -> Reading<Class>? {
 
 // How the day plays out for each start.
 fn wet_days(plan: Plan, warning: Warning) -> List<Day> {
+  claim result.size == start_count
+  claim every i, rain in every_rain(warning) { result[i] == Day(plan, rain) }
+
   every_rain(warning).map(rain => Day(plan, rain))
 }
 
@@ -34,6 +53,17 @@ pub data Tent { gathering: Gathering, rows: List<Span<Call>> }
 pub fn Tent.has_trouble(self) -> Bool { @rows.any(row => not row.words.trouble.is_empty()) }
 
 pub fn tents(plan: Plan, warning: Warning) -> List<Tent> {
+  claim every one in plan.gatherings {
+    one.is_outdoors() == any tent in result { tent.gathering == one }
+  }
+
+  // For every start, the rows say just what When to call does, and no start is in two of them.
+  claim every tent in result {
+    spans.are_apart(tent.rows) and every rain in every_rain(warning) {
+      spans.give(tent.rows, rain.start, call_in(Day(plan, rain), tent.gathering.id))
+    }
+  }
+
   days = wet_days(plan, warning)
   plan.gatherings
     .filter(it => it.is_outdoors())
@@ -53,6 +83,11 @@ fn call_in(day: Day, id: Id) -> Reading<Call>? {
 
 // The gatherings that are in trouble for any start, indoors or out.
 pub fn troubled(plan: Plan, warning: Warning) -> List<Gathering> {
+  claim every one in plan.gatherings {
+    result.has(one)
+      == any rain in every_rain(warning) { not Day(plan, rain).troubles(one.id).is_empty() }
+  }
+
   days = wet_days(plan, warning)
   plan.gatherings.filter(it => days.any(day => not day.troubles(it.id).is_empty()))
 }
@@ -67,6 +102,25 @@ pub data Change { kept: Int, moves: List<Move> }
 pub data Crew { key class: Class, party: Party, fair: Moves, blocks: List<Span<Change>> }
 
 pub fn crews(plan: Plan, warning: Warning) -> List<Crew> {
+  claim every itinerary in Day(plan).itineraries {
+    if itinerary.party.riders > 0 and not itinerary.trips.is_empty() {
+      any crew in result { crew.class == itinerary.class }
+    }
+  }
+
+  // For every start, the blocks say just how that rain changes the moves, and no start is in two.
+  claim every crew in result {
+    crew.fair == moves_in(Day(plan), crew.class)
+      and spans.are_apart(crew.blocks)
+      and every rain in every_rain(warning) {
+        spans.give(
+          crew.blocks,
+          rain.start,
+          change_from(crew.fair, moves_in(Day(plan, rain), crew.class)),
+        )
+      }
+  }
+
   (fair_day, days) = (Day(plan), wet_days(plan, warning))
   fair_day.itineraries
     .filter(it => it.party.riders > 0 and not it.trips.is_empty())
@@ -89,6 +143,20 @@ fn moves_in(day: Day, class: Class) -> Moves {
 
 // The wet moves from the first that differs, or none if they're the fair ones.
 fn change_from(fair: Moves, wet: Moves) -> Reading<Change>? {
+  claim (result is none) == (wet == fair)
+
+  // A driver who leaves the fair moves where the block says makes exactly the wet ones.
+  claim if result is some(block) {
+    fair.words[..block.words.kept] + block.words.moves == wet.words
+      and fair.times[..block.words.kept] + block.times == wet.times
+  }
+
+  // It begins at a move that differs.
+  claim if result is some(block) and block.words.moves.first() is some(first) {
+    fair.words.get(block.words.kept) != first
+      or fair.times.get(block.words.kept) != block.times.first()
+  }
+
   if wet == fair { return none }
   var kept = 0
   while kept < min(fair.words.size, wet.words.size)

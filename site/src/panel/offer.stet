@@ -17,6 +17,9 @@ pub fn search(plan: Plan, gathering: Gathering, warning: Warning) -> Search {
 }
 
 pub view Offer(gathering: Gathering, found: Search) {
+  // Taking an offer can only choose a place, which leaves the rest of the plan alone.
+  claim never uses Storage.set except [planner.choose]
+
   <p id="offer-{gathering.id}" class="offer" aria-busy={found == :under_way}>
     match found {
       :under_way => "Looking for a safe hall…"

@@ -20,6 +20,10 @@ pub fn start_at(position: Int) -> Minute {
 }
 
 pub fn every_rain(warning: Warning) -> List<Rain> {
+  // That's each five minutes from 9:00 AM to 11:00 PM.
+  claim result.size == 14 * 12 + 1
+  claim every i, rain in result { rain.start == 9 * 60 + 5 * i and rain.warning == warning }
+
   List.filled_by(start_count, i => Rain { start: start_at(i), warning })
 }
 
@@ -27,12 +31,12 @@ pub data Risk { key start: Minute, stranded: List<Class> }
 
 // Who would be stranded by rain that began at each time of the day.
 pub fn risks(plan: Plan, warning: Warning) -> List<Risk> {
-  var found = List<Risk>()
-  for start in clock.opening..=clock.closing by rain_step {
-    found.push(Risk { start, stranded: Day(plan, Rain { start, warning }).stranded() })
+  claim result.size == start_count
+  claim every i, rain in every_rain(warning) {
+    result[i].start == rain.start and result[i].stranded == Day(plan, rain).stranded()
   }
 
-  found
+  every_rain(warning).map(rain => Risk { start: rain.start, stranded: Day(plan, rain).stranded() })
 }
 
 // `strands` has the classes whose shelters a hall would spoil, if it has no troubles of its own.
@@ -150,10 +154,32 @@ pub fn better_shelter(plan: Plan, id: Id, rain: Rain) -> Hall? {
 
 // Finds the smallest hall that's safe for a gathering, whenever the rain starts.
 pub fn safe_shelter(plan: Plan, gathering: Gathering, warning: Warning) -> Hall? {
+  // It's workable for every start that rains on the gathering.
+  claim every rain in every_rain(warning) {
+    if result is some(hall) and gathering.is_outdoors() and rain.start < gathering.end {
+      shelters(Day(changed(plan, gathering.id, :shelter(hall)), rain), gathering.id, hall)
+    }
+  }
+
+  claim every rain in every_rain(warning) {
+    if result is some(hall) {
+      does_no_harm(plan, Day(plan, rain), Day(changed(plan, gathering.id, :shelter(hall)), rain))
+    }
+  }
+
   rains = every_rain(warning)
   campus.halls
     .sorted_by(hall => hall.seats)
     .first_where(hall => is_safe(plan, gathering, hall, rains))
+}
+
+// No class is newly stranded, no shelter stops working, and no trouble is new or worse.
+spec fn does_no_harm(plan: Plan, before: Day, after: Day) -> Bool {
+  (every class in after.stranded() { before.stranded().has(class) })
+    and spoils_no_shelter(before, after)
+    and every one in plan.gatherings {
+      is_no_worse(before.troubles(one.id), after.troubles(one.id))
+    }
 }
 
 fn is_safe(plan: Plan, gathering: Gathering, hall: Hall, rains: [Rain]) -> Bool {

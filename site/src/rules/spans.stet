@@ -67,15 +67,20 @@ pub spec fn are_apart<Words>(spans: [Span<Words>]) -> Bool {
   }
 }
 
-// `readings` has an entry for each start. Working from the first, each span is as long as it can
-// be.
+// `readings` has an entry for each start. From the first on, each span is as long as it can be.
 pub fn of<Words: Equal + Copy>(readings: [Reading<Words>?]) -> List<Span<Words>> {
   require readings.size <= start_count
   claim every i, reading in readings { give(result, start_at(i), reading) }
   claim are_apart(result)
+  claim every span in result { span.first % 5 == 0 and span.last % 5 == 0 }
 
   var found = List<Span<Words>>()
   for i, entry in readings {
+    invariant are_apart(found)
+    invariant every span in found { span.last < 9 * 60 + 5 * i }
+    invariant every span in found { span.first % 5 == 0 and span.last % 5 == 0 }
+    invariant every done in 0..i { give(found, start_at(done), readings[done]) }
+
     (start, reading) = (start_at(i), entry else continue)
     if found.last() is some(open) and stretched(open, start, reading) is some(longer) {
       found[found.size - 1] = longer
@@ -93,6 +98,15 @@ fn stretched<Words: Equal + Copy>(
   start: Minute,
   next: Reading<Words>,
 ) -> Span<Words>? {
+  // It says what's next, and all that it said before.
+  claim if result is some(longer) {
+    longer == Span { ..span, last: start, times: longer.times }
+      and start == span.last + 5
+      and says(longer, start, next)
+      and longer.times.size == span.times.size
+      and every i, time in span.times { stands_for(longer.times[i], time, span) }
+  }
+
   if start != span.last + rain_step
       or next.words != span.words
       or next.times.size != span.times.size {
@@ -101,6 +115,11 @@ fn stretched<Words: Equal + Copy>(
 
   var times = List<Time>()
   for i, time in span.times {
+    invariant times.size == i
+    invariant every done, kept in times {
+      stands_for(kept, span.times[done], span) and kept.given(start) == next.times[done]
+    }
+
     // A span's second start settles which of its times follow the rain.
     is_loose = span.first == span.last and time.given(start) != next.times[i]
     settled: Time = if is_loose { :from_rain(time.given(span.first) - span.first) } else { time }
@@ -109,4 +128,13 @@ fn stretched<Words: Equal + Copy>(
   }
 
   Span { ..span, last: start, times }
+}
+
+// The two times are the same for each of the span's starts.
+spec fn stands_for<Words>(settled: Time, time: Time, span: Span<Words>) -> Bool {
+  settled == time
+    or (span.first == span.last
+      and time is :on_clock(fixed)
+      and settled is :from_rain(minutes)
+      and span.first + minutes == fixed)
 }

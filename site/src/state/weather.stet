@@ -36,6 +36,8 @@ pub fn let_rain_fall() { play(@time, @rain.start, move_speed) }
 
 // Does what sliding the rain there and letting go would.
 pub fn jump_to(start: Minute) {
+  claim never uses Storage
+
   slide_rain(start)
   let_rain_fall()
 }
