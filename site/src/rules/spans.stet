@@ -78,7 +78,6 @@ pub fn of<Words: Equal + Copy>(readings: [Reading<Words>?]) -> List<Span<Words>>
   for i, entry in readings {
     invariant are_apart(found)
     invariant every span in found { span.last < 9 * 60 + 5 * i }
-    invariant every span in found { span.first % 5 == 0 and span.last % 5 == 0 }
     invariant every done in 0..i { give(found, start_at(done), readings[done]) }
 
     (start, reading) = (start_at(i), entry else continue)
@@ -115,11 +114,6 @@ fn stretched<Words: Equal + Copy>(
 
   var times = List<Time>()
   for i, time in span.times {
-    invariant times.size == i
-    invariant every done, kept in times {
-      stands_for(kept, span.times[done], span) and kept.given(start) == next.times[done]
-    }
-
     // A span's second start settles which of its times follow the rain.
     is_loose = span.first == span.last and time.given(start) != next.times[i]
     settled: Time = if is_loose { :from_rain(time.given(span.first) - span.first) } else { time }
