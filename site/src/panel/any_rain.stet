@@ -21,16 +21,22 @@ pub view AnyRain() {
     }
   }
 
-  <div class="any-rain" tabindex="-1">
+  <div class="any-rain">
     <Strandings can_choose={true}/>
     if not @tents.is_empty() {
       <p class="key">"“Rain − 13” is 13 minutes before the rain starts."</p>
     }
     for tent in @tents key tent.gathering.id {
-      <TentCalls tent={tent} can_choose={true}/>
-      if tent.has_trouble() {
-        <Offer gathering={tent.gathering} found={@searches.get(tent.gathering.id) else :under_way}/>
-      }
+      // This gets the focus when its offer is taken, so that the keyboard keeps its place.
+      <div tabindex="-1">
+        <TentCalls tent={tent} can_choose={true}/>
+        if tent.has_trouble() {
+          <Offer
+            gathering={tent.gathering}
+            found={@searches.get(tent.gathering.id) else :under_way}
+          />
+        }
+      </div>
     }
   </div>
 }

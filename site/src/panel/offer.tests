@@ -88,3 +88,10 @@ test "the offers aren't looked for again as the sliders move" {
   tab.click("Fair")
   expect tab.texts(css(".offer")) == offered
 }
+
+test "the keyboard keeps its place when an offer is taken" {
+  tab = open_any_rain(sample.saturday())
+  tab.press_in(offers(tab)[1], "enter")
+  tab.press("tab")
+  expect tab.texts(css("article:focus-within h3 span")) == ["60th Tea"]
+}
