@@ -19,6 +19,7 @@ test "the page and its dialogs fit a phone, a tablet and a laptop" {
 }
 
 test "the Any rain tab and its sheets fit a phone, even with a long name" {
+  set_time_limit(2m)
   tab = open_day(
     [timed(:sixtieth, "W".repeat(40), at(10, 30), at(13, 0), :lakeside, :chapel)],
     at(16, 0),

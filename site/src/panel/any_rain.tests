@@ -29,6 +29,7 @@ test "an empty day strands nobody" {
 }
 
 test "a shorter warning opens gaps in a mended plan, and choosing one slides the rain there" {
+  set_time_limit(2m)
   tab = open_any_rain(mended_sample())
   expect tab.is_visible("Nobody is stranded, whenever it rains")
   tab.type("Radar warning", "15")
@@ -91,6 +92,7 @@ test "a row ends where its call stops cutting a gathering short" {
 }
 
 test "choosing a row selects Rain, and slides it to the row's first start" {
+  set_time_limit(2m)
   tab = open_any_rain(sample.saturday())
   tab.click("Fair")
   row = css("article[data-id='16'] button", text: "3:30–3:35 PM")

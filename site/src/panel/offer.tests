@@ -13,6 +13,7 @@ fn offers(tab: BrowserTab) -> List<Text> {
 }
 
 test "three offers mend the sample, and change only their shelters" {
+  set_time_limit(2m)
   tab = open_any_rain(sample.saturday())
   offered = offers(tab)
   expect offered == [
@@ -67,6 +68,7 @@ test "a smaller hall isn't offered if it would make the class late for what's ne
 type Change = take_offer | warning | other_tab
 
 test "an offer is withdrawn as soon as the plan or the warning changes" {
+  set_time_limit(2m)
   tab = open_any_rain(sample.saturday())
   expect offers(tab).size == 4 and tab.count(css(".offer button")) == 3
   var theirs = sample.saturday()

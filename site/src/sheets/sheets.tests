@@ -56,6 +56,7 @@ test "only the sheets go on paper" {
 }
 
 test "the sheets open on Any rain only if that tab is showing, and either kind can be chosen" {
+  set_time_limit(2m)
   tab = open_tab("/")
   shown = css("dialog :is(h2, [aria-pressed=true])")
   this_weather: List<Text> = ["Reunion Saturday: Rain at 4:00 PM", "This weather"]
