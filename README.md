@@ -40,18 +40,19 @@ The brief leaves these open, so they were decided here.
 
 ## Any rain
 
-A *start* is each five minutes from 9:00 AM to 11:00 PM, with the radar warning that you've chosen. The sliders and the Fair button make no difference to the tab or its sheets.
+A *start* is each five minutes from 9:00 AM to 11:00 PM, with the radar warning that you've chosen. The sliders and the Fair button make no difference to the tab or its sheets. If it's raining before 9:00 AM, announce 9:00.
 
 - The tab names each class that any start would strand, youngest first, with every unbroken run of such starts. Then comes each outdoor gathering, by start and then youngest class, with a row for each span of the starts that rain on it. A row says what When to call would.
 - Working from 9:00 AM, each *span* is as long as it can be. All its words and figures stay the same, and each of its times is either fixed on the clock or a fixed number of minutes from the rain, as in "Rain − 13". A span of one start uses clock times. Only what's written counts, so two clashes that both read "Taken by the 10th" don't split a span.
 - A gathering with trouble in any row is offered the smallest hall that's workable for every start that rains on it, and that at no start strands a class that wasn't stranded then, or gives any gathering a new or worse trouble. As with suggestions, trouble in a shelter that had none is new, even if its tent had the same kind. Taking an offer changes that one shelter, and nothing else in the tab alters the plan.
+- Offers are looked for in the background, from the top down. Any change to the plan or the warning withdraws them, and each says "Looking for a safe hall…" until it's found again.
 - Your pages have what the tab has, without offers. They also name the gatherings that are unplaced, and those in trouble at any start, indoors or out.
-- Each class with riders and moves starts a new page with its fair-weather moves. It has a *block* for each span in which anything on that list would differ, troubles included. A block runs from the first move that differs to the end of the day. For any other start, the fair moves stand. The sketch shows every rain move.
+- Each class with riders and moves starts a new page with its fair-weather moves. It has a *block* for each span in which anything on that list would differ, troubles included. A block runs from the first move that differs to the end of the day. For any other start, the fair moves stand. The top of the sheet lists the blocks, and the sketch shows every rain move.
 - Every sheet gives its radar warning, explains "Rain − 13", and says to round the rain's start down to five minutes. A block, or a gathering's rows, is only split if it wouldn't fit on one page.
 
 ## The rules, and how they're checked
 
-The rules are in site/src/rules/, which has no vars or views. The main promises are in promises.stet, and rest on the claims of `Day.new`. Three files are only for proofs, and say what's right: fair_day.stet for the fair day, bookings.stet for the stays, and approach.stet for the calls. A *stay* is a class's use of one place for a gathering. The proofs cover every plan and every rain for which the code gives an answer. That it never panics is only tested.
+The rules are in site/src/rules/, which has no vars or views, and site/src/survey.stet sums them up for any rain. The main promises are in promises.stet, and rest on the claims of `Day.new`. Three files are only for proofs, and say what's right: fair_day.stet for the fair day, bookings.stet for the stays, and approach.stet for the calls. A *stay* is a class's use of one place for a gathering. The proofs cover every plan and every rain for which the code gives an answer. That it never panics is only tested.
 
 **Every class is in one place or traveling between two, with its headcount intact.** It's proved that a day has one itinerary for each class, that the whole class makes every trip, and that a trip starts where the last one ended, and not before it has. It's proved that the whereabouts at any minute follow those trips, that the roll call adds up to everyone, and that the carts' runs seat every rider with no cart overloaded.
 
@@ -82,6 +83,17 @@ The rules are in site/src/rules/, which has no vars or views. The main promises 
 - If it's sent from home straight to its shelter, it's never there before its gathering begins. Waiting never makes it late: if it's late, it left as soon as it was home and the radar showed the rain.
 - An earlier gathering is only cut short in the same tent, and never to reach the shelter early.
 
+**Any rain agrees with each single rain.** These are proved for all 169 starts, up to what's handed to the views:
+
+- A start is in one of a class's runs exactly when it strands that class.
+- Every outdoor gathering has rows. If a start gives it a call, just one row has that start, with that call's time, move, "Cuts short" and troubles. Otherwise none does.
+- Every class with riders and moves has a sheet. If a start changes its moves, just one block has that start, and otherwise none does. The block begins at the first move that differs, and with the fair moves before it, gives exactly that rain's moves.
+- A gathering is named as in trouble exactly when it is for some start.
+
+Picking a gathering's call and a class's moves out of one day is only tested. They're put into words by the same code as for When to call and This weather.
+
+**An offered hall is safe in every rain.** It's proved that it's workable for every start that rains on its gathering, and that at no start does it strand a class that wasn't stranded then, spoil a shelter that worked, or make a gathering's troubles weigh more. The weighing is only tested. The compiler checks that choosing a run or a row can't reach the plan, and that an offer can only write there by choosing a place. That its button chooses just that shelter, and is withdrawn when it's out of date, is only tested.
+
 It's also proved that no plan expects a class at two gatherings at once, and that the page only starts over after a yes.
 
 **Only tested** are:
@@ -90,7 +102,9 @@ It's also proved that no plan expects a class at two gatherings at once, and tha
 - Which kind of trouble is named, and its figures, such as the minutes late.
 - Which gatherings a call is said to cut short.
 - That a suggested shelter makes no trouble worse, that one is suggested whenever one would do, and which is picked.
-- The strip under the slider, and all that the page draws, saves and prints.
+- That an offer is the smallest safe hall, and that there's one whenever a hall would do.
+- That each span is as long as it can be, that one of a single start has clock times, and the order of the tab's classes and gatherings.
+- The strip under the slider, and all that the page draws, saves and prints. Where the pages break was only checked by eye.
 
 Whole days are also compared with a slow model in model.tests, which tries every minute for each call. It runs on the sample, on generated plans in which each class has its own numbers, and on pairs of gatherings with the rain starting at each minute around them.
 
