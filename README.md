@@ -9,7 +9,7 @@ A map of Alder College for planning reunion Saturday in fair weather and in wet.
 
 - **Slide the rain** along the timeline. Classes take to the paths, rooms fill, and trouble glows amber. The strip under the slider shows how many classes each start would strand. The lower slider and the play button move through the day, and leave the rain where it is.
 - **Drag a solid pin,** or a bar of the timeline, onto a lawn or into a hall. **Drag an umbrella** to a hall to choose a shelter. While you drag, each place says whether it would work, and a hall says whom it would strand. Escape gives up.
-- **Click a pin or a bar** to do the same in a form, and to change the gathering's name, class or hours. That's the way with a keyboard, and the easier way on a phone. Cancel and Escape drop what you've entered, and the browser asks before a reload would.
+- **Click a pin or a bar** to do the same in a form, and to change the gathering's name, class or hours, or tick **Can share a hall**. That's the way with a keyboard, and the easier way on a phone. Cancel and Escape drop what you've entered, and the browser asks before a reload would.
 - **Click "+5"** for the pins that don't fit in a place. It's amber if one of them is in trouble or lacks a shelter. They're listed by name, and work as other pins do. A finger drags one by its pin, and scrolls the list by its words.
 - **Trouble** says what's wrong and suggests shelters. **When to call** has each tent's deadline. **Classes** has the headcounts, paces, riders and carts.
 - **Any rain** checks every start of the rain at once, and offers halls that are safe in all of them. Choose a run or a row to see its first start on the map.
@@ -26,7 +26,10 @@ The brief leaves these open, so they were decided here.
 - The radar shows the rain 30 minutes ahead, unless you choose otherwise, and no call can come before that. Until its call, a class keeps to the fair-weather plan, and it can't be turned round on a path.
 - A class takes the shortest way in meters, even if its steps make that slower. A move takes 3 minutes to gather, and then lasts until the walkers and the last cart are in. A class that has riders goes round stairs, and so can't get to the Old Chapel, stay on there or leave it without trouble. Each class has its own carts.
 - A class leaves a gathering when it ends, unless a call comes first. It goes home if it would have 15 minutes there, and otherwise straight on. Those ordinary walks go ahead in the rain, and don't count as being stranded.
-- A place holds one gathering at a time, from when its class arrives or is due, whichever is first.
+- A gathering holds its place from when its class arrives or is due, whichever is first. Two that hold one place at once clash, unless it's a hall and both have **Can share a hall** ticked. Then they *share* it, as their venue or their shelter. A tent is never shared.
+- **Classes that share a hall have to fit in it together.** If at any minute they're more than it seats, each gathering that's sharing it then is short of seats, by the most that it's over during that gathering's own stay. A gathering that clashes isn't counted, since that's a trouble already.
+- A call says "Shared with the 50th and 60th" if its gathering would share its shelter at any time, naming each class once, youngest first. That isn't a trouble, and isn't on the drivers' sheets.
+- The box is unticked until you tick it, and no suggestion or offer does that for you. Ticking it never changes where or when a class moves, or the time of a call.
 - A class is due in its shelter once both the rain and its gathering have begun, and any lateness counts from then. It's *stranded* if the rain falls on one of its gatherings, and that has no workable shelter.
 - A tent's call is the last minute that gets the class from the tent to its shelter before the rain. If it can't be at the tent by then, it's the last minute that sends it straight to the shelter in time, before it sets off for the tent.
 - If the radar is too late for that call, a class that can still get from its tent to its shelter when it's due is on time. Its call is then the last minute at which it can leave the tent and be on time, without waiting there in the rain. Otherwise the call that it missed is listed.
@@ -40,15 +43,15 @@ The brief leaves these open, so they were decided here.
 
 ## Any rain
 
-A *start* is each five minutes from 9:00 AM to 11:00 PM, with the radar warning that you've chosen. The sliders and the Fair button make no difference to the tab or its sheets. If it's raining before 9:00 AM, announce 9:00.
+A *start* is each five minutes from 9:00 AM to 11:00 PM, with the radar warning that you've chosen. The sliders and the Fair button make no difference to the tab or its sheets. Rain before 9:00 AM counts as 9:00.
 
-- The tab names each class that any start would strand, youngest first, with every unbroken run of such starts. Then comes each outdoor gathering, by start and then youngest class, with a row for each span of the starts that rain on it. A row says what When to call would.
+- The tab names each class that any start would strand, youngest first, with every unbroken run of such starts. Then comes each outdoor gathering, by start and then youngest class, with a row for each span of the starts that rain on it. A row says only what When to call would, even if its tent has a clash before the call.
 - Working from 9:00 AM, each *span* is as long as it can be. All its words and figures stay the same, and each of its times is either fixed on the clock or a fixed number of minutes from the rain, as in "Rain − 13". A span of one start uses clock times. Only what's written counts, so two clashes that both read "Taken by the 10th" don't split a span.
 - A gathering with trouble in any row is offered the smallest hall that's workable for every start that rains on it, and that at no start strands a class that wasn't stranded then, or gives any gathering a new or worse trouble. As with suggestions, trouble in a shelter that had none is new, even if its tent had the same kind. Taking an offer changes that one shelter, and nothing else in the tab alters the plan.
 - Offers are looked for in the background, from the top down. Any change to the plan or the warning withdraws them, and each says "Looking for a safe hall…" until it's found again.
 - Your pages have what the tab has, without offers. They also name the gatherings that are unplaced, and those in trouble at any start, indoors or out.
 - Each class with riders and moves starts a new page with its fair-weather moves. It has a *block* for each span in which anything on that list would differ, troubles included. A block runs from the first move that differs to the end of the day. For any other start, the fair moves stand. The top of the sheet lists the blocks, and the sketch shows every rain move.
-- Every sheet gives its radar warning, explains "Rain − 13", and says to round the rain's start down to five minutes. A block, or a gathering's rows, is only split if it wouldn't fit on one page.
+- Every sheet gives its radar warning, explains "Rain − 13", and says to round the rain's start down to five minutes, and that rain before 9:00 AM counts as 9:00. A block, or a gathering's rows, is only split if it wouldn't fit on one page.
 
 ## The rules, and how they're checked
 
