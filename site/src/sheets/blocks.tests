@@ -54,7 +54,7 @@ test "every sheet gives its warning, and says how to read it" {
   tab = open_any_rain(sample.saturday())
   tab.type("Radar warning", "45")
   tab.click("Print the moves")
-  legend = "This sheet assumes a radar warning of 45 minutes. Round the rain's start down to five minutes, so that 4:23 counts as 4:20. “Rain” is that time, “Rain − 13” is 13 minutes before it, and “Rain + 8” is 8 minutes after."
+  legend = "This sheet assumes a radar warning of 45 minutes. Round the rain's start down to five minutes, so that 4:23 counts as 4:20. Rain before 9:00 AM counts as 9:00. “Rain” is that time, “Rain − 13” is 13 minutes before it, and “Rain + 8” is 8 minutes after."
   expect tab.count(css("dialog .legend", text: legend)) == 5
   expect tab.count(css(".finder"), showing: "For any other start, keep to the fair moves.") == 4
 }
