@@ -1,7 +1,7 @@
 import json
 import test_tabs { BrowserTab, css, open_blank_tab, open_tab }
 import ./rules/clock { at }
-import ./rules/examples { reunion_of, timed }
+import ./rules/examples { reunion_of, ticked, timed }
 import ./rules/plan { Gathering }
 import ./rules/classes
 
@@ -201,4 +201,30 @@ test "a hall names every class that it would strand, and has room for them" {
   expect tab.texts(css("#place-commons .prospect text")) == lines
   room = tab.bounding_box(css("#place-library .prospect rect")).width
   expect tab.bounding_boxes(css("#place-commons .prospect text")).all(it => it.width <= room)
+}
+
+test "classes that share a hall are stranded if it can't seat them all, and Trouble says why" {
+  tab = open_day(
+    [
+      ticked(timed(:fiftieth, "Talk", at(15, 0), at(17, 0), :commons)),
+      ticked(timed(:sixtieth, "Bridge", at(15, 0), at(17, 0), :commons)),
+      ticked(timed(:tenth, "Picnic", at(14, 0), at(17, 0), :orchard, :commons)),
+    ],
+    at(16, 0),
+  )
+  expect tab.texts(css("#stranded span")) == ["10th", "170 people"]
+  expect tab.texts(css(".troubles li")) == [
+    "There are 315 people with the 50th and 60th, and the Commons seats 260.",
+    "There are 315 people with the 10th and 60th, and the Commons seats 260.",
+    "There are 315 people with the 10th and 50th, and the Commons seats 260.",
+  ]
+  tab.type("Map time", "{at(16, 0)}")
+  expect tab.texts(css(".site.troubled :is(.name, .count.over)")) == ["Commons", "315/260"]
+  tab.click("Fair")
+  expect tab.is_visible("No trouble in sight")
+}
+
+test "a class that's too big for a hall by itself is the only one counted" {
+  tab = open_day([ticked(timed(:tenth, "Talk", at(15, 0), at(17, 0), :library))], at(16, 0))
+  expect tab.texts(css(".troubles li")) == ["There are 170 people, and the Library seats 120."]
 }

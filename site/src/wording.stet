@@ -56,13 +56,18 @@ fn class_list(classes: [Class]) -> Text {
   if last == 0 { labels[0] } else { "{labels[..last].join(", ")} and {labels[last]}" }
 }
 
-pub fn sentence(trouble: Trouble, stay: Stay) -> Text {
+pub fn sentence(trouble: Trouble, stay: Stay, day: Day) -> Text {
   (crossing, here) = (stay.trip.crossing, place(stay.place()))
   match trouble {
     :no_shelter => "It has no shelter, so {stay.headcount().with_noun("person is", "people are")} left out at {here}."
     :taken(other, from, until) =>
       "The {other.name()} also needs {here}, {clock.span_text(from, until)}."
-    :too_small(_) => "There are {stay.headcount()} people, and {here} seats {stay.place().seats}."
+    :too_small(short) => {
+      (company, seats) = (stay.fullest_company(day.stays), stay.place().seats)
+      classes = Class.all.filter(class => company.any(it => it.gathering.class == class))
+      counting = if classes.is_empty() { "" } else { " with the {class_list(classes)}" }
+      "There are {seats + short} people{counting}, and {here} seats {seats}."
+    }
     :stairs(steps) => "The way to {here} has {steps} steps, and {crossing.party.riders.with_noun("person needs", "people need")} a cart."
     :late(minutes) if crossing.from == crossing.to =>
       "An earlier delay makes them {minutes} min late."

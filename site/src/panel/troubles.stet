@@ -47,7 +47,7 @@ view TroubleCard(gathering: Gathering) {
     <ul>
       for i, stay in @stays key i {
         for j, trouble in stay.troubles(planner.day.stays) key j {
-          <li>{wording.sentence(trouble, stay)}</li>
+          <li>{wording.sentence(trouble, stay, planner.day)}</li>
         }
       }
     </ul>

@@ -1,6 +1,7 @@
 import ./classes { Party }
 import ./clock { at }
-import ./examples { gathering, plan_of, trips_of }
+import ./examples { gathering, plan_of, reunion_of, ticked, timed, trips_of }
+import ./generated
 
 test "a class leaves home just in time, and goes back when there's time to rest" {
   day = Day(plan_of([gathering(:tenth, 12, 13, :gym), gathering(:tenth, 14, 15, :field)]))
@@ -39,4 +40,73 @@ test "stairs only trouble a class that has riders" {
   with_rider = Party { headcount: 80, pace: 50, riders: 1 }
   expect Day(plan_of([service])).troubles(service.id).is_empty()
   expect Day(plan_of([service], with_rider)).troubles(service.id) == [:stairs(64)]
+}
+
+test "two gatherings only share a place if both are ticked, and it's a hall" {
+  (venue, ours, theirs) = (each<campus.Venue>(:gym, :field), each(false, true), each(false, true))
+  first = Gathering { ..gathering(:tenth, 12, 14, venue), can_share: ours }
+  second = Gathering { ..gathering(:fifth, 13, 15, venue), can_share: theirs }
+  day = Day(plan_of([first, second]))
+  if venue == :gym and ours and theirs {
+    expect day.troubles(first.id) == [] and day.troubles(second.id) == []
+  } else {
+    expect day.troubles(first.id) == [:taken(second, at(13, 0), at(14, 0))]
+    expect day.troubles(second.id) == [:taken(first, at(13, 0), at(14, 0))]
+  }
+}
+
+test "a shared hall may be full, but not over" {
+  pair = [gathering(:tenth, 12, 14, :library), gathering(:fifth, 13, 15, :library)].map(ticked)
+  for one in pair {
+    expect Day(plan_of(pair, Party { headcount: 60, pace: 50 })).troubles(one.id) == []
+    expect Day(plan_of(pair, Party { headcount: 61, pace: 50 })).troubles(one.id) == [:too_small(2)]
+  }
+}
+
+test "only those who are in a hall at the same minute have to fit in it" {
+  // The Commons seats 260, which is any two of these classes, but not three.
+  (fair, lunch) = (gathering(:tenth, 12, 18, :commons), gathering(:fifth, 12, 14, :commons))
+  (tea_starts, late) = (at(14, 0) - each(0, 1), gathering(:sixtieth, 17, 18, :commons))
+  all = [fair, lunch, timed(:fortieth, "Tea", tea_starts, at(16, 0), :commons), late].map(ticked)
+  day = Day(plan_of(all))
+  crowded: List<Trouble> = if tea_starts < at(14, 0) { [:too_small(40)] } else { [] }
+  expect all.map(it => day.troubles(it.id)) == [crowded, crowded, crowded, []]
+}
+
+test "a class that comes early to a shared hall needs its seats early" {
+  // With no time to go home, the 25th goes straight on, and finds the 5th's 210 people there.
+  day = Day(reunion_of([
+    timed(:twenty_fifth, "Panel", at(13, 0), at(14, 0), :gym),
+    ticked(timed(:twenty_fifth, "Tea", at(14, 30), at(16, 0), :commons)),
+    ticked(timed(:fifth, "Lunch", at(12, 0), at(14, 30), :commons)),
+  ]))
+  expect day.stays.map(it => it.troubles(day.stays)) == [[:too_small(200)], [], [:too_small(200)]]
+}
+
+test "a gathering that clashes isn't counted among those who share" {
+  (talk, tea) = (gathering(:tenth, 12, 14, :commons), gathering(:fifth, 12, 14, :commons))
+  bridge = gathering(:sixtieth, 12, 14, :commons)
+  day = Day(plan_of([ticked(talk), ticked(tea), bridge]))
+  expect day.troubles(talk.id) == [:taken(bridge, at(12, 0), at(14, 0))]
+  expect day.troubles(bridge.id)
+    == [tea, talk].map(it => Trouble.taken(ticked(it), at(12, 0), at(14, 0)))
+}
+
+test "ticking boxes changes no move, no stay and no call" (
+  crowded: generated.Crowded,
+  packed: generated.Packed,
+  rain: Rain?,
+) {
+  for plan in [crowded.plan(), packed.plan()] {
+    var unticked = copy plan
+    for one in plan.gatherings { unticked.put(Gathering { ..one, can_share: false }) }
+    (before, after) = (Day(unticked, rain), Day(plan, rain))
+    expect after.itineraries == before.itineraries
+    expect after.stays.map(without_box) == before.stays
+    expect after.calls().map(without_box) == before.calls()
+  }
+}
+
+fn without_box(stay: Stay) -> Stay {
+  Stay { ..stay, gathering: Gathering { ..stay.gathering, can_share: false } }
 }

@@ -63,3 +63,5 @@ pub fn mended_sample() -> Plan {
   made.choose(5, :shelter(:playhouse))
   made
 }
+
+pub fn ticked(one: Gathering) -> Gathering { Gathering { ..one, can_share: true } }

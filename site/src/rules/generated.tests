@@ -19,7 +19,15 @@ fn plan_with(parties: Parties, gatherings: [Gathering]) -> Plan {
 
 type Hour = Int where 9 <= it <= 20
 type Length = Int where 20 <= it <= 180
-data Wish { class: Class, hour: Hour, minutes: Length, venue: Venue?, shelter: Hall? }
+
+data Wish {
+  class: Class,
+  hour: Hour,
+  minutes: Length,
+  venue: Venue?,
+  shelter: Hall?,
+  can_share: Bool,
+}
 
 // Gatherings that are scattered over the day, and entered in any order.
 pub type Scattered { parties: Parties, wishes: List<Wish> }
@@ -29,7 +37,8 @@ pub fn Scattered.plan(self) -> Plan {
   var made = plan_with(@parties, [gathering(:tenth, 15, 17, :green, :commons)])
   for wish in @wishes {
     wanted = gathering(wish.class, wish.hour, wish.hour + 1, wish.venue, wish.shelter)
-    made.put(Gathering { ..wanted, end: wanted.start + wish.minutes }) catch _ { continue }
+    end = wanted.start + wish.minutes
+    made.put(Gathering { ..wanted, end, can_share: wish.can_share }) catch _ { continue }
   }
 
   made
@@ -40,7 +49,15 @@ type OddMinutes = Int where 0 <= it < 15
 
 // A gathering that closely follows its class's last one, and may end a few minutes short of a
 // quarter hour. With no venue, it's in the same place.
-data Sequel { gap: Quarters, length: Quarters, short_by: OddMinutes, venue: Venue?, shelter: Hall? }
+data Sequel {
+  gap: Quarters,
+  length: Quarters,
+  short_by: OddMinutes,
+  venue: Venue?,
+  shelter: Hall?,
+  can_share: Bool,
+}
+
 type Sequels = List<Sequel> where it.size <= 8
 
 // Each class begins in a tent, and goes from one gathering to the next with little time to spare.
@@ -64,7 +81,40 @@ pub fn Packed.plan(self) -> Plan {
       end = clock.Minute.of(start + 15 + 15 * next.length - next.short_by) else continue
       venue = if next.venue is none { last.venue } else { next.venue }
       last = Gathering { ..last, id: made.unused_id(), start, end, venue, shelter: next.shelter }
+      last.can_share = next.can_share
       made.put(last) catch _ { panic("a sequel overlaps") }
+    }
+  }
+
+  made
+}
+
+type OneOfFour = Int where 0 <= it < 4
+data Visit { gap: Quarters, length: Quarters, venue: OneOfFour, likes_gym: Bool, box: OneOfFour }
+
+// All the classes want the same two halls in the afternoon, and most are willing to share.
+pub type Crowded { parties: Parties, visits: [[Visit; 2]; 6] }
+
+pub fn Crowded.plan(self) -> Plan {
+  venues: [Venue; 4] = [:gym, :commons, :green, :orchard]
+  var made = plan_with(@parties, [])
+  for i, class in Class.all {
+    var free_at = clock.at(14, 0)
+    for visit in @visits[i] {
+      start = free_at + 15 * visit.gap
+      free_at = start + 15 + 15 * visit.length
+      made.put(Gathering {
+        id: made.unused_id(),
+        class,
+        title: "Party",
+        start,
+        end: free_at,
+        venue: venues[visit.venue],
+        shelter: if visit.likes_gym { :gym } else { :commons },
+        can_share: visit.box > 0,
+      }) catch _ {
+        panic("a visit overlaps")
+      }
     }
   }
 

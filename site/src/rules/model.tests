@@ -4,7 +4,7 @@ import ./campus { Hall, Place, Venue }
 import ./classes { Class, Party }
 import ./day { Day }
 import ./examples { reunion_of, timed }
-import ./generated { Packed, Scattered }
+import ./generated { Crowded, Packed, Scattered }
 import ./plan { Gathering, Id, Plan }
 import ./rain { Rain, Warning }
 import ./sample
@@ -152,17 +152,43 @@ fn follow(plan: Plan, class: Class, rain: Rain?) -> Follower {
   follower
 }
 
-fn is_workable(ours: Booking, bookings: [Booking], party: Party) -> Bool {
+fn Booking.is_willing(self, plan: Plan) -> Bool {
+  campus.halls.any(hall => hall == @walk.to) and plan.find(@id)?.can_share == true
+}
+
+// The classes that share its hall at each minute. Its own is never one of them.
+fn company(ours: Booking, bookings: [Booking], plan: Plan) -> List<List<Class>> {
+  if not ours.is_willing(plan) { return [] }
+  willing = bookings.filter(it => it.walk.to == ours.walk.to and it.is_willing(plan))
+  others = Class.all.filter(class => class != ours.walk.class)
+  List
+    .filled_by(ours.until, minute => minute)
+    .filter(minute => ours.holds(minute))
+    .map(
+      minute => others.filter(
+        class => willing.any(it => it.walk.class == class and it.holds(minute))
+      )
+    )
+}
+
+fn seats_short(ours: Booking, bookings: [Booking], plan: Plan) -> Int {
+  guests = company(ours, bookings, plan).map(all => all.sum(it => Int(plan.party(it).headcount)))
+  max(0, plan.party(ours.walk.class).headcount + (guests.max() else 0) - ours.walk.to.seats)
+}
+
+fn is_workable(ours: Booking, bookings: [Booking], plan: Plan) -> Bool {
   for theirs in bookings {
     if theirs.id == ours.id or theirs.walk.to != ours.walk.to { continue }
+    if ours.is_willing(plan) and theirs.is_willing(plan) { continue }
     for minute in 0..ours.until {
       if ours.holds(minute) and theirs.holds(minute) { return false }
     }
   }
 
+  party = plan.party(ours.walk.class)
   has_stairs = ours.walk.from == :chapel or ours.walk.to == :chapel
   ours.role != :exposed
-    and party.headcount <= ours.walk.to.seats
+    and seats_short(ours, bookings, plan) == 0
     and ours.walk.arrives <= ours.due
     and not (has_stairs and party.riders > 0)
 }
@@ -187,7 +213,10 @@ fn expect_as_modeled(plan: Plan, rain: Rain?) {
     walk = walk_of(class, stay.trip)
     expect Booking { id, walk, due: stay.due, until: stay.until, role: stay.role } == booking
 
-    works = is_workable(booking, bookings, plan.party(class))
+    short = stay.troubles(day.stays).sum(it => if it is :too_small(seats) { seats } else { 0 })
+    expect short == seats_short(booking, bookings, plan)
+
+    works = is_workable(booking, bookings, plan)
     expect day.is_troubled(stay) != works
     if not works and booking.role != :planned and not stranded.has(class) { stranded.push(class) }
   }
@@ -206,6 +235,12 @@ test "the sample plays out as the model says" {
 
 test "a scattered day plays out as the model says" (scattered: Scattered, rain: Rain?) {
   expect_as_modeled(scattered.plan(), rain)
+}
+
+test "a crowded day plays out as the model says" (crowded: Crowded, warning: Warning) {
+  plan = crowded.plan()
+  expect_as_modeled(plan, none)
+  for start in at(14, 0)..=at(17, 0) by 45 { expect_as_modeled(plan, Rain { start, warning }) }
 }
 
 type Offset = Int where -45 <= it <= 45

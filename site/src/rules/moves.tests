@@ -3,7 +3,7 @@ import ./classes { Class, Party }
 import ./clock { at }
 import ./day { Day }
 import ./examples { gathering, plan_of, reunion_of, timed, trips_of }
-import ./generated { Packed, Scattered }
+import ./generated { Crowded, Packed, Scattered }
 import ./plan { Plan }
 import ./rain { Warning }
 
@@ -272,14 +272,34 @@ test "until the radar shows rain, the day is the fair one" (scattered: Scattered
   expect_fair_until_seen(Day(plan), Day(plan, rain), rain)
 }
 
-test "a class with no troubles is dry, seated and alone" (scattered: Scattered, rain: Rain) {
-  plan = scattered.plan()
-  day = Day(plan, rain)
-  for one in plan.gatherings.filter(it => it.venue is not none and day.troubles(it.id).is_empty()) {
-    for time in max(one.start, rain.start)..one.end {
-      :at(place) = day.itineraries[Int(one.class)].whereabouts(time) else panic("it's on a path")
-      expect place.kind == :hall and place.seats >= plan.party(one.class).headcount
-      expect day.itineraries.count(it => it.whereabouts(time) == :at(place)) == 1
+// Everyone in the hall has a seat. The class is alone, unless it and each of the others are there
+// for gatherings that are ticked.
+fn expect_room_for(ours: Gathering, day: Day, hall: Place, time: Int) {
+  present = day.itineraries.filter(it => it.whereabouts(time) == :at(hall))
+  expect present.sum(it => Int(it.party.headcount)) <= hall.seats
+  for other in present.filter(it => it.class != ours.class) {
+    theirs = day.stays.filter(
+      it => it.gathering.class == other.class and it.place() == hall and it.holds(time)
+    )
+    expect ours.can_share and theirs.map(it => it.gathering.can_share) == [true]
+  }
+}
+
+test "a class with no troubles is dry, seated, and alone unless it shares" (
+  scattered: Scattered,
+  crowded: Crowded,
+  rain: Rain,
+) {
+  for plan in [scattered.plan(), crowded.plan()] {
+    day = Day(plan, rain)
+    for one in plan.gatherings.filter(
+      it => it.venue is not none and day.troubles(it.id).is_empty()
+    ) {
+      for time in max(one.start, rain.start)..one.end {
+        :at(place) = day.itineraries[Int(one.class)].whereabouts(time) else panic("it's on a path")
+        expect place.kind == :hall and place.seats >= plan.party(one.class).headcount
+        expect_room_for(one, day, place, time)
+      }
     }
   }
 }
@@ -311,7 +331,7 @@ test "on a packed day, a sheltered class kept its call, and has the hall from wh
       expect hall.kind == :hall and hall.seats >= plan.party(stay.gathering.class).headcount
       for time in max(start, stay.gathering.start)..stay.gathering.end {
         expect ours.whereabouts(time) == :at(hall)
-        expect day.itineraries.count(it => it.whereabouts(time) == :at(hall)) == 1
+        expect_room_for(stay.gathering, day, hall, time)
       }
     }
   }

@@ -7,7 +7,7 @@ import ./clock { Minute }
 pub type Id = Int
 
 // A gathering with no venue has yet to be placed. One that's moved indoors remembers its shelter,
-// in case it's moved back out.
+// in case it's moved back out. Those that `can_share` may be in one hall at the same time.
 pub data Gathering {
   key id: Id,
   class: Class,
@@ -16,6 +16,7 @@ pub data Gathering {
   end: Minute,
   venue: Venue? = none,
   shelter: Hall? = none,
+  can_share: Bool = false,
 } where start < end
 
 pub Gathering is Json

@@ -35,3 +35,12 @@ test "saved text is refused if it breaks a rule" {
   expect json.try_decode<Plan>(saved.replace("fifth", "tenth")) is none
   expect json.try_decode<Plan>(saved.replace("gym", "orchard")) is none
 }
+
+test "a plan that was saved before there were boxes opens whole, with none ticked" {
+  party = `{"headcount":100,"pace":50,"riders":0,"carts":1}`
+  lunch = `{"id":1012,"class":"tenth","title":"Party","start":720,"end":840,"venue":"green","shelter":"gym"}`
+  saved = `{"parties":[` + List.filled(6, party).join(",") + `],"gatherings":[` + lunch + "]}"
+  plan = json.decode<Plan>(saved)
+  expect plan == plan_of([gathering(:tenth, 12, 14, :green, :gym)])
+  expect not plan.gatherings[0].can_share
+}

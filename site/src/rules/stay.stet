@@ -24,6 +24,8 @@ pub fn Stay.from(self) -> Int {
   min(@trip.arrives, @due)
 }
 
+pub fn Stay.holds(self, time: Int) -> Bool { @from() <= time < @until }
+
 pub fn Stay.call_by(self) -> Int? {
   if @role is :shelter(call_by) { call_by } else { none }
 }
@@ -35,15 +37,41 @@ pub type Trouble =
   | stairs(steps: Int)
   | late(minutes: Int)
 
+// The two are for different gatherings in one hall, and both of their boxes are ticked.
+pub spec fn Stay.is_hallmate(self, other: Stay) -> Bool {
+  other.gathering.id != @gathering.id
+    and other.place() == @place()
+    and @place().kind == :hall
+    and @gathering.can_share
+    and other.gathering.can_share
+}
+
+// How many people of other gatherings share its hall at this minute.
+pub spec fn Stay.others_at(self, stays: [Stay], time: Int) -> Int {
+  stays.sum(it => if @is_hallmate(it) and it.from() <= time < it.until {
+    it.headcount()
+  } else {
+    0
+  })
+}
+
+// The place seats the class, and at each minute of the stay, all who share it as well.
+pub spec fn Stay.seats_everyone(self, stays: [Stay]) -> Bool {
+  opaque
+  @headcount() <= @place().seats
+    and every time in @from()..@until { @headcount() + @others_at(stays, time) <= @place().seats }
+}
+
 // `stays` are all of the day's.
 pub spec fn Stay.is_workable(self, stays: [Stay]) -> Bool {
   is_free = every other in stays {
     other.gathering.id == @gathering.id
       or other.place() != @place()
       or min(@until, other.until) <= max(@from(), other.from())
+      or @is_hallmate(other)
   }
 
-  is_big_enough = @trip.crossing.party.headcount <= @trip.crossing.to.seats
+  is_big_enough = @seats_everyone(stays)
   is_level = @trip.crossing.steps == 0 and @place() != :chapel
   is_reachable = @trip.arrives <= @due and (is_level or @trip.crossing.party.riders == 0)
   @role != :exposed and is_free and is_big_enough and is_reachable
@@ -54,7 +82,8 @@ pub fn Stay.troubles(self, stays: [Stay]) -> List<Trouble> {
 
   var found = stays.filter_map(other => @clash_with(other))
   if @role == :exposed { found.push(:no_shelter) }
-  if @headcount() > @place().seats { found.push(:too_small(@headcount() - @place().seats)) }
+  people = @headcount() + @fullest_company(stays).sum(it => it.headcount())
+  if people > @place().seats { found.push(:too_small(people - @place().seats)) }
   found.append(stairs_on(@way_in()))
   if @trip.arrives > @due { found.push(:late(@trip.arrives - @due)) }
   found
@@ -74,7 +103,31 @@ fn Stay.way_in(self) -> Crossing {
 fn Stay.clash_with(self, other: Stay) -> Trouble? {
   if other.gathering.id == @gathering.id or other.place() != @place() { return none }
   (from, until) = (max(@from(), other.from()), min(@until, other.until))
-  if from < until { :taken(other.gathering, from, until) } else { none }
+  if from < until and not @shares_with(other) { :taken(other.gathering, from, until) } else { none }
+}
+
+fn Stay.shares_with(self, other: Stay) -> Bool {
+  @gathering.can_share
+    and other.gathering.can_share
+    and other.gathering.id != @gathering.id
+    and other.place() == @place()
+    and @place().kind == :hall
+    and max(@from(), other.from()) < min(@until, other.until)
+}
+
+// The stays that share its hall at the minute when that's fullest.
+pub fn Stay.fullest_company(self, stays: [Stay]) -> List<Stay> {
+  if not @gathering.can_share { return [] }
+  sharers = stays.filter(it => @shares_with(it))
+
+  // A hall only gets fuller when a stay begins.
+  beginnings = sharers.map(it => max(@from(), it.from()))
+  fullest = beginnings.max_by(time => headcount_at(sharers, time)) else return []
+  sharers.filter(it => it.holds(fullest))
+}
+
+fn headcount_at(stays: [Stay], time: Int) -> Int {
+  stays.sum(it => if it.holds(time) { it.headcount() } else { 0 })
 }
 
 // A class that's been told its room will work never finds another gathering in it.
