@@ -70,6 +70,13 @@ pub view Editor(subject: Subject) {
         <TimeField label="Starts" time={edit @start}/>
         <TimeField label="Ends" time={edit @end}/>
       </div>
+      <div class="sharing">
+        <label>
+          <input type="checkbox" aria-describedby="sharing-hint" checked={edit @draft.can_share}/>
+          "Can share a hall"
+        </label>
+        <small id="sharing-hint">"With others that are ticked, if it seats them all."</small>
+      </div>
       <Choices
         legend="In fair weather"
         choices={venue_choices}

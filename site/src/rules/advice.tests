@@ -1,5 +1,5 @@
 import ./clock { at }
-import ./examples { gathering, plan_of, reunion_of, timed }
+import ./examples { gathering, plan_of, reunion_of, ticked, timed }
 import ./generated { Packed, Scattered }
 import ./plan { Gathering }
 import ./sample
@@ -167,6 +167,28 @@ test "a shelter can spoil another, though no lawn is said to" {
   expect strands(plan, tea, :shelter(:commons)) == some([:tenth])
   expect strands(plan, tea, :shelter(:gym)) == some([])
   expect verdict(plan, tea.id, :venue(:orchard), four_oclock)?.works() == true
+}
+
+test "a hall is only suggested or offered for sharing if it seats everyone" {
+  // The Library is the smallest hall for the 40th's 115, but not with the 60th's 45.
+  jazz = ticked(timed(:fortieth, "Jazz", at(15, 0), at(17, 0), :orchard))
+  bridge = ticked(timed(:sixtieth, "Bridge", at(15, 0), at(17, 0), :library))
+  plan =
+    reunion_of([jazz, bridge, ticked(timed(:fiftieth, "Talk", at(15, 0), at(17, 0), :playhouse))])
+  expect better_shelter(plan, jazz.id, four_oclock) == :commons
+  expect safe_shelter(plan, jazz, 30) == :commons
+
+  // With 60 fewer in the Playhouse, both classes fit.
+  var fewer = plan
+  fewer.set_party(:fiftieth, classes.Party { headcount: 40, pace: 50 })
+  expect safe_shelter(fewer, jazz, 30) == :playhouse
+}
+
+test "a venue strands a class whose shelter it would overfill, but not one that it fits in with" {
+  (talk, picnic) = (gathering(:fiftieth, 16, 18, none), gathering(:tenth, 15, 18, :green, :gym))
+  hall = each<Hall>(:gym, :commons)
+  plan = reunion_of([ticked(talk), ticked(picnic).given(:shelter(hall))])
+  expect strands(plan, talk, :venue(hall)) == some(if hall == :gym { [] } else { [:tenth] })
 }
 
 // The two conditions for an offer, tried by brute force.
