@@ -46,6 +46,16 @@ test "the box is unticked in the sample and in a new gathering" {
   expect not is_ticked(tab, "Add a gathering")
 }
 
+fn calls(tab: BrowserTab) -> List<Text> {
+  tab.click(role(:tab, "When to call"))
+  tab.texts(css(".calls tr:has(.time)"))
+}
+
+fn troubles(tab: BrowserTab) -> List<Text> {
+  tab.click(role(:tab, "Trouble"))
+  tab.texts(css(".troubles :is(h3, li)"))
+}
+
 const jazz = timed(:fortieth, "Jazz", at(15, 0), at(17, 0), :orchard, :commons)
 const party = timed(:fiftieth, "Party", at(14, 30), at(17, 0), :garden, :commons)
 
@@ -60,6 +70,119 @@ test "it takes both boxes to share, and a tick is undone, redone and saved" {
   tab.click("Redo")
   tab.reload()
   expect is_ticked(tab, "40th Jazz") and is_ticked(tab, "50th Party") and stranded(tab) == []
+}
+
+test "two calls are taken by each other until both are ticked, and then say that they share" {
+  set_time_limit(2m)
+  tab = open_day([ticked(jazz), party])
+  expect calls(tab) == [
+    "3:47 PM Orchard: 40th Jazz To the Commons, 13 min Taken by the 50th",
+    "3:47 PM Rose Garden: 50th Party To the Commons, 13 min Taken by the 40th",
+  ]
+  toggle(tab, "50th Party")
+  expect calls(tab) == [
+    "3:47 PM Orchard: 40th Jazz To the Commons, 13 min Shared with the 50th",
+    "3:47 PM Rose Garden: 50th Party To the Commons, 13 min Shared with the 40th",
+  ]
+  expect tab.count(css(".trouble, .troubled, .hopeless")) == 0
+}
+
+test "both kinds of the officer's pages say who shares, and no drivers' sheet does" {
+  set_time_limit(2m)
+  tab = open_day([ticked(jazz), ticked(party)])
+  tab.click("Print the moves")
+  tab.click(css("dialog button", text: each("Any rain", "This weather")))
+  tab.set_printing(true)
+  expect tab.has_text(css("dialog"), "Shared with the 40th")
+  expect tab.has_text(css("dialog"), "Shared with the 50th")
+  expect tab.count(css("dialog section")) == 2
+  expect tab.count(css("dialog section"), showing: "Shared") == 0
+  expect tab.count(css("dialog :is(.trouble, .warning)")) == 0
+}
+
+test "a row ends where its call stops sharing" {
+  set_time_limit(2m)
+  tab = open_day([
+    ticked(timed(:twenty_fifth, "Panel", at(14, 30), at(16, 30), :gym)),
+    ticked(timed(:fiftieth, "Picnic", at(15, 0), at(18, 0), :field, :gym)),
+  ])
+  expect strandings(tab) == "50th 3:10 PM"
+  expect tab.texts(css(".tent-calls tr:has(.said)")) == [
+    "9:00 AM–3:00 PM 2:35 PM From the College Inn straight to the Gym, 25 min Shared with the 25th",
+    "3:05 PM 2:37 PM From the College Inn straight to the Gym, 25 min Shared with the 25th",
+    "3:10 PM 2:37 PM To the Gym, 13 min Shared with the 25th 3 min late",
+    "3:15–4:25 PM Rain − 13 To the Gym, 13 min Shared with the 25th",
+    "4:30–5:55 PM Rain − 13 To the Gym, 13 min",
+  ]
+  expect tab.texts(css(".tent-calls .trouble")) == ["2:37 PM", "3 min late"]
+}
+
+test "a call names each class that it shares with once, youngest first" {
+  tab = open_day(
+    [
+      timed(:sixtieth, "Bridge", at(16, 0), at(16, 15), :gym),
+      timed(:sixtieth, "Tea", at(16, 15), at(17, 0), :gym),
+      timed(:fifth, "Games", at(16, 45), at(18, 0), :gym),
+      timed(:tenth, "Lunch", at(13, 0), at(16, 0), :gym),
+      jazz.given(:shelter(:gym)),
+    ].map(ticked)
+  )
+  expect calls(tab)
+    == ["3:44 PM Orchard: 40th Jazz To the Gym, 16 min Shared with the 5th and 60th"]
+}
+
+test "three share a hall, until one is unticked and clashes with the other two" {
+  set_time_limit(2m)
+  tab = open_day(
+    [
+      timed(:fiftieth, "Talk", at(15, 0), at(17, 0), :gym),
+      timed(:sixtieth, "Bridge", at(15, 0), at(17, 0), :gym),
+      jazz.given(:shelter(:gym)),
+    ].map(ticked)
+  )
+  tab.click("Fair")
+  expect troubles(tab) == []
+  tab.click(role(:button, "Rain"))
+  expect troubles(tab) == []
+  expect calls(tab)
+    == ["3:44 PM Orchard: 40th Jazz To the Gym, 16 min Shared with the 50th and 60th"]
+
+  toggle(tab, "60th Bridge")
+  expect stranded(tab) == ["40th"]
+  expect calls(tab)
+    == ["3:44 PM Orchard: 40th Jazz To the Gym, 16 min Shared with the 50th Taken by the 60th"]
+  expect troubles(tab) == [
+    "50th Talk 3:00–5:00 PM",
+    "The 60th Bridge also needs the Gym, 3:00–5:00 PM.",
+    "60th Bridge 3:00–5:00 PM",
+    "The 40th Jazz also needs the Gym, 4:00–5:00 PM.",
+    "The 50th Talk also needs the Gym, 3:00–5:00 PM.",
+    "40th Jazz 3:00–5:00 PM",
+    "The 60th Bridge also needs the Gym, 4:00–5:00 PM.",
+  ]
+}
+
+test "a tent is never shared, though a row doesn't show its clash" {
+  set_time_limit(2m)
+  tab = open_day([
+    ticked(timed(:fortieth, "Lunch", at(12, 0), at(13, 30), :field, :gym)),
+    ticked(timed(:fiftieth, "Lunch", at(12, 0), at(13, 30), :field, :gym)),
+  ])
+  expect tab.count(css(".tent-calls")) == 2
+  expect tab.count(css(".tent-calls tr"), showing: "Taken by") == 0
+  tab.click("Fair")
+  expect troubles(tab) == [
+    "40th Lunch 12:00–1:30 PM",
+    "The 50th Lunch also needs the Playing Field, 12:00–1:30 PM.",
+    "50th Lunch 12:00–1:30 PM",
+    "The 40th Lunch also needs the Playing Field, 12:00–1:30 PM.",
+  ]
+  tab.type("Rain starts", "{at(9, 0)}")
+  expect troubles(tab) == []
+  expect calls(tab) == [
+    "11:35 AM Playing Field: 50th Lunch From the College Inn straight to the Gym, 25 min Shared with the 40th",
+    "11:40 AM Playing Field: 40th Lunch From the College Inn straight to the Gym, 20 min Shared with the 50th",
+  ]
 }
 
 test "the browser asks before a reload would drop a tick" {

@@ -5,7 +5,7 @@ import ./rules/classes { Class }
 import ./rules/clock
 import ./rules/day { Day }
 import ./rules/itinerary { Trip }
-import ./rules/stay { Stay, Trouble, stairs_on }
+import ./rules/stay { Stay, Trouble, classes_of, stairs_on }
 import ./rules/travel { Crossing }
 
 // A place's name as it's written inside a sentence.
@@ -63,9 +63,8 @@ pub fn sentence(trouble: Trouble, stay: Stay, day: Day) -> Text {
     :taken(other, from, until) =>
       "The {other.name()} also needs {here}, {clock.span_text(from, until)}."
     :too_small(short) => {
-      (company, seats) = (stay.fullest_company(day.stays), stay.place().seats)
-      classes = Class.all.filter(class => company.any(it => it.gathering.class == class))
-      counting = if classes.is_empty() { "" } else { " with the {class_list(classes)}" }
+      (others, seats) = (classes_of(stay.fullest_company(day.stays)), stay.place().seats)
+      counting = if others.is_empty() { "" } else { " with the {class_list(others)}" }
       "There are {seats + short} people{counting}, and {here} seats {seats}."
     }
     :stairs(steps) => "The way to {here} has {steps} steps, and {crossing.party.riders.with_noun("person needs", "people need")} a cart."
@@ -76,12 +75,13 @@ pub fn sentence(trouble: Trouble, stay: Stay, day: Day) -> Text {
 }
 
 // All that's said about a tent's call but its time.
-pub data Call { move: Text, cuts_short: Text, trouble: Text }
+pub data Call { move: Text, cuts_short: Text, shared_with: Text, trouble: Text }
 
 pub fn call(stay: Stay, day: Day) -> Call {
   crossing = stay.trip.crossing
   is_from_tent = stay.gathering.venue is some(lawn) and crossing.from == lawn
   way = if is_from_tent { "To" } else { "From {place(crossing.from)} straight to" }
+  sharers = stay.shared_with(day.stays)
   Call {
     move: if stay.role == :exposed {
       ""
@@ -91,6 +91,7 @@ pub fn call(stay: Stay, day: Day) -> Call {
       "{way} {place(crossing.to)}, {crossing.minutes()} min"
     },
     cuts_short: day.cut_short_by(stay).map(it => it.title).join(", "),
+    shared_with: if sharers.is_empty() { "" } else { class_list(sharers) },
     trouble: stay.troubles(day.stays).map(brief).join(", "),
   }
 }

@@ -68,5 +68,6 @@ pub view CallTable() {
 pub view CallDetails(call: Call) {
   if not call.move.is_empty() { <small>{call.move}</small> }
   if not call.cuts_short.is_empty() { <small class="cuts">"Cuts short: {call.cuts_short}"</small> }
+  if not call.shared_with.is_empty() { <small>"Shared with the {call.shared_with}"</small> }
   if not call.trouble.is_empty() { <small class="trouble">{call.trouble}</small> }
 }

@@ -216,6 +216,9 @@ fn expect_as_modeled(plan: Plan, rain: Rain?) {
     short = stay.troubles(day.stays).sum(it => if it is :too_small(seats) { seats } else { 0 })
     expect short == seats_short(booking, bookings, plan)
 
+    met = company(booking, bookings, plan)
+    expect stay.shared_with(day.stays) == Class.all.filter(other => met.any(it => it.has(other)))
+
     works = is_workable(booking, bookings, plan)
     expect day.is_troubled(stay) != works
     if not works and booking.role != :planned and not stranded.has(class) { stranded.push(class) }

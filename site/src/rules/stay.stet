@@ -1,5 +1,6 @@
 // A class's use of one place for a gathering, and all that can be wrong with it.
 import ./campus { Place }
+import ./classes { Class }
 import ./itinerary { Trip }
 import ./plan { Gathering }
 import ./travel { Crossing }
@@ -113,6 +114,16 @@ fn Stay.shares_with(self, other: Stay) -> Bool {
     and other.place() == @place()
     and @place().kind == :hall
     and max(@from(), other.from()) < min(@until, other.until)
+}
+
+// The classes that share its hall at any time, youngest first.
+pub fn Stay.shared_with(self, stays: [Stay]) -> List<Class> {
+  if not @gathering.can_share { return [] }
+  classes_of(stays.filter(it => @shares_with(it)))
+}
+
+pub fn classes_of(stays: [Stay]) -> List<Class> {
+  Class.all.filter(class => stays.any(it => it.gathering.class == class))
 }
 
 // The stays that share its hall at the minute when that's fullest.
