@@ -1,16 +1,41 @@
 // What the officer can count on, for every plan and every rain.
 part of day
 
-// In any weather, a class whose stay has no troubles is really there, and no other class is.
-pub proof fn workable_stay_is_private(plan: Plan, rain: Rain?, ours: Stay, time: Int) {
+// The class is at this place for a gathering that's ticked.
+spec fn Day.is_willing(self, class: Class, place: Place, time: Int) -> Bool {
+  any stay in @stays {
+    stay.gathering.class == class
+      and stay.gathering.can_share
+      and stay.place() == place
+      and stay.trip.arrives <= time < stay.until
+  }
+}
+
+// The gathering's class is at the place, which seats everyone who's there. Any other class is only
+// there if it's a hall, and both of their gatherings are ticked.
+spec fn Day.has_room_for(self, gathering: Gathering, place: Place, time: Int) -> Bool {
+  @itineraries.sum(it => people_at(it, place, time)) <= place.seats and every one in @itineraries {
+    if one.class == gathering.class {
+      one.whereabouts(time) == :at(place)
+    } else if one.whereabouts(time) == :at(place) {
+      place.kind == :hall and gathering.can_share and @is_willing(one.class, place, time)
+    }
+  }
+}
+
+spec fn people_at(itinerary: Itinerary, place: Place, time: Int) -> Int {
+  opaque
+  if itinerary.whereabouts(time) == :at(place) { itinerary.party.headcount } else { 0 }
+}
+
+// In any weather, a class whose stay has no troubles is really there, and has room.
+pub proof fn workable_stay_has_room(plan: Plan, rain: Rain?, ours: Stay, time: Int) {
   spec day = Day(plan, rain)
 
   require day.stays.has(ours) and ours.is_workable(day.stays)
   require max(0, ours.trip.arrives) <= time < ours.until
 
-  claim every one in day.itineraries {
-    (one.whereabouts(time) == :at(ours.place())) == (one.class == ours.gathering.class)
-  }
+  claim day.has_room_for(ours.gathering, ours.place(), time)
 
   prove bookings.is_right(ours, day.itineraries[Int(ours.gathering.class)], rain)
   prove ours.place().kind != :house
@@ -19,9 +44,79 @@ pub proof fn workable_stay_is_private(plan: Plan, rain: Rain?, ours: Stay, time:
   }
 
   prove every one in day.itineraries { bookings.accounts_for(day.stays, one, time) }
-  prove every one in day.itineraries {
-    if one.spot(time) == Spot.at(ours.place()) { one.class == ours.gathering.class }
+  prove every theirs in day.stays {
+    theirs.headcount() == plan.party(theirs.gathering.class).headcount
   }
+
+  prove every one in day.itineraries {
+    if one.spot(time) == Spot.at(ours.place()) and one.class != ours.gathering.class {
+      any theirs in day.stays {
+        theirs.gathering.class == one.class
+          and ours.is_hallmate(theirs)
+          and theirs.trip.arrives <= time < theirs.until
+      }
+    }
+  }
+
+  prove every one in day.itineraries {
+    people_at(one, ours.place(), time)
+      <= counted(ours, day.stays, one.class, time)
+        + if one.class == ours.gathering.class { ours.headcount() } else { 0 }
+  } by {
+    counts_each_sharer(ours, day.stays, one.class, time)
+  }
+
+  prove ours.headcount() + ours.others_at(day.stays, time) <= ours.place().seats
+  adds_up_by_class(day.itineraries, ours, day.stays, time)
+}
+
+// One class's part in `Stay.others_at`.
+spec fn counted(ours: Stay, stays: [Stay], class: Class, time: Int) -> Int {
+  opaque
+  stays.sum(it => if it.gathering.class == class and ours.is_hallmate(it) and it.holds(time) {
+    it.headcount()
+  } else {
+    0
+  })
+}
+
+proof fn counts_each_sharer(ours: Stay, stays: [Stay], class: Class, time: Int) {
+  claim counted(ours, stays, class, time) >= 0
+  claim every theirs in stays {
+    if theirs.gathering.class == class and ours.is_hallmate(theirs) and theirs.holds(time) {
+      theirs.headcount() <= counted(ours, stays, class, time)
+    }
+  }
+}
+
+proof fn adds_up_by_class(itineraries: [Itinerary], ours: Stay, stays: [Stay], time: Int) {
+  require itineraries.size == Class.all.size
+  require every i, one in itineraries { one.class == Class.all[i] }
+  require every one in itineraries {
+    people_at(one, ours.place(), time)
+      <= counted(ours, stays, one.class, time)
+        + if one.class == ours.gathering.class { ours.headcount() } else { 0 }
+  }
+
+  claim itineraries.sum(it => people_at(it, ours.place(), time))
+    <= ours.headcount() + ours.others_at(stays, time)
+
+  counts_add_up(ours, stays, time)
+  sum_le(
+    itineraries,
+    it => people_at(it, ours.place(), time),
+    it => counted(ours, stays, it.class, time)
+      + if it.class == ours.gathering.class { ours.headcount() } else { 0 },
+  )
+  prove itineraries.map(it => it.class) == Class.all
+  prove itineraries.sum(it => counted(ours, stays, it.class, time))
+    == Class.all.sum(class => counted(ours, stays, class, time))
+  prove itineraries.sum(it => if it.class == ours.gathering.class { ours.headcount() } else { 0 })
+    == ours.headcount()
+}
+
+proof fn counts_add_up(ours: Stay, stays: [Stay], time: Int) {
+  claim Class.all.sum(class => counted(ours, stays, class, time)) == ours.others_at(stays, time)
 }
 
 // No place is said to work for riders unless they could get there from home without stairs.
@@ -32,7 +127,7 @@ pub proof fn workable_stay_is_step_free(stay: Stay, stays: [Stay]) {
 }
 
 // If a class isn't listed as stranded, the rain never falls on its gatherings. It spends each wet
-// minute in the hall that was chosen, which seats it, and no other class is there.
+// minute in the hall that was chosen, and has room there.
 pub proof fn unstranded_class_is_sheltered(
   plan: Plan,
   rain: Rain,
@@ -48,12 +143,10 @@ pub proof fn unstranded_class_is_sheltered(
 
   claim gathering.shelter is some(hall)
     and plan.party(gathering.class).headcount <= hall.seats
-    and every one in day.itineraries {
-      (one.whereabouts(time) == :at(hall)) == (one.class == gathering.class)
-    }
+    and day.has_room_for(gathering, hall, time)
 
   if day.stays.first_where(it => it.gathering == gathering and it.role != :planned) is some(ours) {
-    workable_stay_is_private(plan, rain, ours, time)
+    workable_stay_has_room(plan, rain, ours, time)
   }
 }
 
@@ -80,4 +173,31 @@ pub proof fn day_is_fair_until_seen(plan: Plan, rain: Rain, class: Class, time: 
   claim wet.whereabouts(time) == fair.whereabouts(time)
 
   prove wet.spot(time) == fair.spot(time)
+}
+
+// Wherever the day has left a class, its next gathering's box changes none of its moves or calls.
+pub proof fn box_changes_no_move(
+  before: Itinerary,
+  free_at: Int,
+  gathering: Gathering,
+  rain: Rain?,
+) {
+  spec ticked = attended(before, free_at, Gathering { ..gathering, can_share: true }, rain)
+  spec unticked = attended(before, free_at, Gathering { ..gathering, can_share: false }, rain)
+
+  claim ticked.0 == unticked.0 and ticked.1.size == unticked.1.size
+  claim if ticked.1.last() is some(one) and unticked.1.last() is some(other) {
+    one.trip == other.trip and one.call_by() == other.call_by()
+  }
+}
+
+spec fn attended(
+  before: Itinerary,
+  free_at: Int,
+  gathering: Gathering,
+  rain: Rain?,
+) -> (Itinerary, List<Stay>) {
+  var after = before
+  stays = moves.attend(edit after, free_at, gathering, rain)
+  (after, stays)
 }

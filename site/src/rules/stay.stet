@@ -81,6 +81,21 @@ pub spec fn Stay.is_workable(self, stays: [Stay]) -> Bool {
 pub fn Stay.troubles(self, stays: [Stay]) -> List<Trouble> {
   claim result.is_empty() == @is_workable(stays)
 
+  // It's taken by each gathering that it overlaps and can't share with, and by none that it can.
+  claim every other in stays {
+    (from, until) = (max(@from(), other.from()), min(@until, other.until))
+    is_rival = other.gathering.id != @gathering.id and other.place() == @place() and from < until
+    if is_rival and not @is_hallmate(other) {
+      any trouble in result { trouble is :taken(by, _, _) and by == other.gathering }
+    }
+  }
+
+  claim every trouble in result {
+    if trouble is :taken(other, _, _) {
+      not (@gathering.can_share and other.can_share and @place().kind == :hall)
+    }
+  }
+
   var found = stays.filter_map(other => @clash_with(other))
   if @role == :exposed { found.push(:no_shelter) }
   people = @headcount() + @fullest_company(stays).sum(it => it.headcount())
@@ -118,6 +133,14 @@ fn Stay.shares_with(self, other: Stay) -> Bool {
 
 // The classes that share its hall at any time, youngest first.
 pub fn Stay.shared_with(self, stays: [Stay]) -> List<Class> {
+  claim every class: Class {
+    result.has(class) == any other in stays {
+      other.gathering.class == class
+        and @is_hallmate(other)
+        and max(@from(), other.from()) < min(@until, other.until)
+    }
+  }
+
   if not @gathering.can_share { return [] }
   classes_of(stays.filter(it => @shares_with(it)))
 }
@@ -128,22 +151,81 @@ pub fn classes_of(stays: [Stay]) -> List<Class> {
 
 // The stays that share its hall at the minute when that's fullest.
 pub fn Stay.fullest_company(self, stays: [Stay]) -> List<Stay> {
+  spec company = result.sum(it => it.headcount())
+  claim company >= 0 and every time in @from()..@until { @others_at(stays, time) <= company }
+  claim company == 0 or any time in @from()..@until { @others_at(stays, time) == company }
+
   if not @gathering.can_share { return [] }
   sharers = stays.filter(it => @shares_with(it))
 
   // A hall only gets fuller when a stay begins.
   beginnings = sharers.map(it => max(@from(), it.from()))
+  prove every time in @from()..@until {
+    @others_at(stays, time) == headcount_at(sharers, time)
+  } by {
+    counts_sharers(self, stays, time)
+  }
+
   fullest = beginnings.max_by(time => headcount_at(sharers, time)) else return []
+  prove every it in sharers {
+    headcount_at(sharers, max(@from(), it.from())) <= headcount_at(sharers, fullest)
+  }
+
+  prove every time in @from()..@until {
+    headcount_at(sharers, time) <= headcount_at(sharers, fullest)
+  } by {
+    is_fullest_at_a_beginning(sharers, @from(), time, headcount_at(sharers, fullest))
+  }
+
+  prove @from() <= fullest < @until
+  proof filter_sum(sharers, it => it.holds(fullest), it => it.headcount())
+  prove sharers.filter(it => it.holds(fullest)).sum(it => it.headcount())
+    == @others_at(stays, fullest)
   sharers.filter(it => it.holds(fullest))
+}
+
+proof fn counts_sharers(ours: Stay, stays: [Stay], time: Int) {
+  require ours.holds(time)
+  claim ours.others_at(stays, time) == headcount_at(stays.filter(it => ours.shares_with(it)), time)
+
+  filter_sum(
+    stays,
+    it => ours.shares_with(it),
+    it => if it.holds(time) { it.headcount() } else { 0 },
+  )
+}
+
+// All who are there at `time` were there when the last of them came.
+proof fn is_fullest_at_a_beginning(stays: [Stay], from: Int, time: Int, most: Int) {
+  require from <= time and most >= 0
+  require every stay in stays { headcount_at(stays, max(from, stay.from())) <= most }
+  claim headcount_at(stays, time) <= most
+
+  if stays.filter(it => it.holds(time)).max_by(it => it.from()) is some(last) {
+    sum_le(
+      stays,
+      it => if it.holds(time) { it.headcount() } else { 0 },
+      it => if it.holds(max(from, last.from())) { it.headcount() } else { 0 },
+    )
+  }
 }
 
 fn headcount_at(stays: [Stay], time: Int) -> Int {
   stays.sum(it => if it.holds(time) { it.headcount() } else { 0 })
 }
 
-// A class that's been told its room will work never finds another gathering in it.
-pub proof fn has_the_room_to_itself(ours: Stay, theirs: Stay, stays: [Stay], time: Int) {
+// A class that's been told its room will work never finds another gathering in it, unless that's a
+// hall and both are ticked.
+pub proof fn only_shares_by_consent(ours: Stay, theirs: Stay, stays: [Stay], time: Int) {
   require ours.troubles(stays).is_empty() and stays.has(theirs)
   require ours.trip.arrives <= time < ours.until and theirs.trip.arrives <= time < theirs.until
-  claim ours.gathering.id == theirs.gathering.id or ours.trip.crossing.to != theirs.trip.crossing.to
+  claim ours.gathering.id == theirs.gathering.id
+    or ours.trip.crossing.to != theirs.trip.crossing.to
+    or (ours.gathering.can_share and theirs.gathering.can_share and ours.place().kind == :hall)
+}
+
+// A gathering that isn't ticked needs seats for its own class alone, whoever else is ticked.
+pub proof fn unticked_stay_counts_only_its_class(ours: Stay, stays: [Stay]) {
+  require not ours.gathering.can_share
+  claim ours.seats_everyone(stays) == (ours.headcount() <= ours.place().seats)
 }
