@@ -48,16 +48,7 @@ pub proof fn workable_stay_has_room(plan: Plan, rain: Rain?, ours: Stay, time: I
     theirs.headcount() == plan.party(theirs.gathering.class).headcount
   }
 
-  prove every one in day.itineraries {
-    if one.spot(time) == Spot.at(ours.place()) and one.class != ours.gathering.class {
-      any theirs in day.stays {
-        theirs.gathering.class == one.class
-          and ours.is_hallmate(theirs)
-          and theirs.trip.arrives <= time < theirs.until
-      }
-    }
-  }
-
+  // Each other class that's there has a stay that was counted.
   prove every one in day.itineraries {
     people_at(one, ours.place(), time)
       <= counted(ours, day.stays, one.class, time)
@@ -68,55 +59,6 @@ pub proof fn workable_stay_has_room(plan: Plan, rain: Rain?, ours: Stay, time: I
 
   prove ours.headcount() + ours.others_at(day.stays, time) <= ours.place().seats
   adds_up_by_class(day.itineraries, ours, day.stays, time)
-}
-
-// One class's part in `Stay.others_at`.
-spec fn counted(ours: Stay, stays: [Stay], class: Class, time: Int) -> Int {
-  opaque
-  stays.sum(it => if it.gathering.class == class and ours.is_hallmate(it) and it.holds(time) {
-    it.headcount()
-  } else {
-    0
-  })
-}
-
-proof fn counts_each_sharer(ours: Stay, stays: [Stay], class: Class, time: Int) {
-  claim counted(ours, stays, class, time) >= 0
-  claim every theirs in stays {
-    if theirs.gathering.class == class and ours.is_hallmate(theirs) and theirs.holds(time) {
-      theirs.headcount() <= counted(ours, stays, class, time)
-    }
-  }
-}
-
-proof fn adds_up_by_class(itineraries: [Itinerary], ours: Stay, stays: [Stay], time: Int) {
-  require itineraries.size == Class.all.size
-  require every i, one in itineraries { one.class == Class.all[i] }
-  require every one in itineraries {
-    people_at(one, ours.place(), time)
-      <= counted(ours, stays, one.class, time)
-        + if one.class == ours.gathering.class { ours.headcount() } else { 0 }
-  }
-
-  claim itineraries.sum(it => people_at(it, ours.place(), time))
-    <= ours.headcount() + ours.others_at(stays, time)
-
-  counts_add_up(ours, stays, time)
-  sum_le(
-    itineraries,
-    it => people_at(it, ours.place(), time),
-    it => counted(ours, stays, it.class, time)
-      + if it.class == ours.gathering.class { ours.headcount() } else { 0 },
-  )
-  prove itineraries.map(it => it.class) == Class.all
-  prove itineraries.sum(it => counted(ours, stays, it.class, time))
-    == Class.all.sum(class => counted(ours, stays, class, time))
-  prove itineraries.sum(it => if it.class == ours.gathering.class { ours.headcount() } else { 0 })
-    == ours.headcount()
-}
-
-proof fn counts_add_up(ours: Stay, stays: [Stay], time: Int) {
-  claim Class.all.sum(class => counted(ours, stays, class, time)) == ours.others_at(stays, time)
 }
 
 // No place is said to work for riders unless they could get there from home without stairs.
@@ -200,4 +142,47 @@ spec fn attended(
   var after = before
   stays = moves.attend(edit after, free_at, gathering, rain)
   (after, stays)
+}
+
+// A hall's seats are counted by stays, and its people by classes. The rest of this file shows that
+// the first count covers the second. This is one class's part in `Stay.others_at`.
+spec fn counted(ours: Stay, stays: [Stay], class: Class, time: Int) -> Int {
+  opaque
+  stays.sum(it => if it.gathering.class == class and ours.is_hallmate(it) and it.holds(time) {
+    it.headcount()
+  } else {
+    0
+  })
+}
+
+proof fn counts_each_sharer(ours: Stay, stays: [Stay], class: Class, time: Int) {
+  claim counted(ours, stays, class, time) >= 0
+  claim every theirs in stays {
+    if theirs.gathering.class == class and ours.is_hallmate(theirs) and theirs.holds(time) {
+      theirs.headcount() <= counted(ours, stays, class, time)
+    }
+  }
+}
+
+proof fn adds_up_by_class(itineraries: [Itinerary], ours: Stay, stays: [Stay], time: Int) {
+  require itineraries.size == Class.all.size
+  require every i, one in itineraries { one.class == Class.all[i] }
+  require every one in itineraries {
+    people_at(one, ours.place(), time)
+      <= counted(ours, stays, one.class, time)
+        + if one.class == ours.gathering.class { ours.headcount() } else { 0 }
+  }
+
+  claim itineraries.sum(it => people_at(it, ours.place(), time))
+    <= ours.headcount() + ours.others_at(stays, time)
+
+  counts_add_up(ours, stays, time)
+  prove itineraries.sum(it => counted(ours, stays, it.class, time))
+    == Class.all.sum(class => counted(ours, stays, class, time))
+  prove itineraries.sum(it => if it.class == ours.gathering.class { ours.headcount() } else { 0 })
+    == ours.headcount()
+}
+
+proof fn counts_add_up(ours: Stay, stays: [Stay], time: Int) {
+  claim Class.all.sum(class => counted(ours, stays, class, time)) == ours.others_at(stays, time)
 }

@@ -152,47 +152,37 @@ pub fn classes_of(stays: [Stay]) -> List<Class> {
 // The stays that share its hall at the minute when that's fullest.
 pub fn Stay.fullest_company(self, stays: [Stay]) -> List<Stay> {
   spec company = result.sum(it => it.headcount())
+
+  // No minute of the stay has more people sharing, and some minute has that many.
   claim company >= 0 and every time in @from()..@until { @others_at(stays, time) <= company }
   claim company == 0 or any time in @from()..@until { @others_at(stays, time) == company }
 
   if not @gathering.can_share { return [] }
   sharers = stays.filter(it => @shares_with(it))
-
-  // A hall only gets fuller when a stay begins.
-  beginnings = sharers.map(it => max(@from(), it.from()))
   prove every time in @from()..@until {
     @others_at(stays, time) == headcount_at(sharers, time)
   } by {
     counts_sharers(self, stays, time)
   }
 
+  // A hall only gets fuller when a stay begins.
+  beginnings = sharers.map(it => max(@from(), it.from()))
   fullest = beginnings.max_by(time => headcount_at(sharers, time)) else return []
-  prove every it in sharers {
-    headcount_at(sharers, max(@from(), it.from())) <= headcount_at(sharers, fullest)
-  }
-
   prove every time in @from()..@until {
     headcount_at(sharers, time) <= headcount_at(sharers, fullest)
   } by {
     is_fullest_at_a_beginning(sharers, @from(), time, headcount_at(sharers, fullest))
   }
 
+  present = sharers.filter(it => it.holds(fullest))
   prove @from() <= fullest < @until
-  proof filter_sum(sharers, it => it.holds(fullest), it => it.headcount())
-  prove sharers.filter(it => it.holds(fullest)).sum(it => it.headcount())
-    == @others_at(stays, fullest)
-  sharers.filter(it => it.holds(fullest))
+  prove present.sum(it => it.headcount()) == @others_at(stays, fullest)
+  present
 }
 
 proof fn counts_sharers(ours: Stay, stays: [Stay], time: Int) {
   require ours.holds(time)
   claim ours.others_at(stays, time) == headcount_at(stays.filter(it => ours.shares_with(it)), time)
-
-  filter_sum(
-    stays,
-    it => ours.shares_with(it),
-    it => if it.holds(time) { it.headcount() } else { 0 },
-  )
 }
 
 // All who are there at `time` were there when the last of them came.
