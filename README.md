@@ -27,7 +27,7 @@ The brief leaves these open, so they were decided here.
 - A class takes the shortest way in meters, even if its steps make that slower. A move takes 3 minutes to gather, and then lasts until the walkers and the last cart are in. A class that has riders goes round stairs, and so can't get to the Old Chapel, stay on there or leave it without trouble. Each class has its own carts.
 - A class leaves a gathering when it ends, unless a call comes first. It goes home if it would have 15 minutes there, and otherwise straight on. Those ordinary walks go ahead in the rain, and don't count as being stranded.
 - A gathering holds its place from when its class arrives or is due, whichever is first. Two that hold one place at once clash, unless it's a hall and both have **Can share a hall** ticked. Then they *share* it, as their venue or their shelter. A tent is never shared.
-- **Classes that share a hall have to fit in it together.** If at any minute they're more than it seats, each gathering that's sharing it then is short of seats, by the most that it's over during that gathering's own stay. A gathering that clashes isn't counted, since that's a trouble already.
+- **Classes that share a hall have to fit in it together.** If at any minute they're more than it seats, each gathering that's sharing it then is short of seats, by the most that the hall is over while that gathering is there. So the sample's two Dinners, with 420 people, can't share the Gym's 400 seats. A gathering that clashes isn't counted, since that's a trouble already. To a suggestion or an offer, an overfull hall is only worse if it's more seats short, however long that lasts.
 - A call says "Shared with the 50th and 60th" if its gathering would share its shelter at any time, naming each class once, youngest first. That isn't a trouble, and isn't on the drivers' sheets.
 - The box is unticked until you tick it, and no suggestion or offer does that for you. Ticking it never changes where or when a class moves, or the time of a call.
 - A class is due in its shelter once both the rain and its gathering have begun, and any lateness counts from then. It's *stranded* if the rain falls on one of its gatherings, and that has no workable shelter.
@@ -63,16 +63,24 @@ The rules are in site/src/rules/, which has no vars or views, and site/src/surve
 
 - In fair weather each class follows its program as described above, whatever its shelters are.
 - At every minute before the radar shows the rain, each class is in the same place or on the same trip as in fair weather.
-- Choosing a shelter changes nothing else in the plan, and editing one gathering or one class's numbers leaves the rest alone.
+- Choosing a shelter changes nothing else in the plan, not even a box, and editing one gathering or one class's numbers leaves the rest alone.
 
-**A shelter is workable only when it's free, big enough and reachable in time.** It's proved that a stay in a shelter has no troubles exactly when no other gathering's stay overlaps it there, the hall seats the class, no rider meets stairs, and the class arrives by when it's due. No place works for riders unless they could get there from home without stairs. That's proved too, and so is what those rest on:
+**A shelter is workable only when it's free, big enough and reachable in time.** It's proved that a stay in a shelter has no troubles exactly when no other gathering's stay overlaps it there unless both are ticked, the hall seats the class and at each minute all who share it, no rider meets stairs, and the class arrives by when it's due. No place works for riders unless they could get there from home without stairs. That's proved too, and so is what those rest on:
 
 - *The stays are complete.* Each gathering that's been placed has a stay at its venue, or in its shelter if it has one and the rain falls on it. Whenever an itinerary has a class on a lawn or in a hall, one of its stays holds that place.
 - *They match the itineraries.* Each stay is for one of the plan's gatherings. The whole class makes its trip, and is there from when it arrives until the stay is over.
 - *They last as long as they should.* A stay holds its place from when its class arrives or is due, whichever is first, until its gathering ends. Only a tent's can end at another time, which is when the class leaves it for a hall, once the radar has shown the rain.
 - *The moves are timed rightly.* A move has its route's meters and steps, and after 3 minutes to gather, it lasts just until the walkers and the last cart are in. Each run boards as soon as the carts are back, and is in by the end of the move.
 
-**The right classes are listed as stranded.** It's proved that a class is listed exactly when the rain falls on one of its gatherings, and that has no workable shelter. A class that isn't listed spends every wet minute of its outdoor gatherings in the halls that were chosen, with a seat for everyone and no other class there. It's also proved that a suggested shelter is workable in the rain that's being tried, and that in that rain it strands no class that wasn't stranded already, and spoils no other gathering's shelter.
+**The right classes are listed as stranded.** It's proved that a class is listed exactly when the rain falls on one of its gatherings, and that has no workable shelter. A class that isn't listed spends every wet minute of its outdoor gatherings in the halls that were chosen, with a seat for everyone who's there, and no other class unless both gatherings are ticked. It's also proved that a suggested shelter is workable in the rain that's being tried, and that in that rain it strands no class that wasn't stranded already, and spoils no other gathering's shelter.
+
+**A hall is only shared by consent, and only works if everyone fits.** It's proved that:
+
+- A stay is taken by each other gathering that overlaps it in its place, unless that's a hall and both are ticked, when it never is.
+- While a class is at a stay that has no troubles, the place seats all the classes that are there. Any other class is there for a ticked gathering, and only if this one is ticked too and the place is a hall.
+- A gathering that isn't ticked needs seats for its own class alone.
+- A stay is shared with exactly the classes whose ticked gatherings overlap it in its hall, if it's ticked itself. The order and wording of the names are only tested.
+- Wherever the day has left a class, its next gathering's box changes neither its moves nor that gathering's call. That the same goes for a whole day is only tested.
 
 **A hall that says "Works" spoils no other gathering's shelter** in the rain that it's judged by. That's proved, and so is that a hall with no troubles of its own names exactly the classes whose shelters it would spoil. Picking that rain, that each hall gets a verdict at all, and the order and wording of the names, are only tested.
 
@@ -89,7 +97,7 @@ The rules are in site/src/rules/, which has no vars or views, and site/src/surve
 **Any rain agrees with each single rain.** These are proved for all 169 starts, up to what's handed to the views:
 
 - A start is in one of a class's runs exactly when it strands that class.
-- Every outdoor gathering has rows. If a start gives it a call, just one row has that start, with that call's time, move, "Cuts short" and troubles. Otherwise none does.
+- Every outdoor gathering has rows. If a start gives it a call, just one row has that start, with that call's time, move, "Cuts short", "Shared with" and troubles. Otherwise none does.
 - Every class with riders and moves has a sheet. If a start changes its moves, just one block has that start, and otherwise none does. The block begins at the first move that differs, and with the fair moves before it, gives exactly that rain's moves.
 - A gathering is named as in trouble exactly when it is for some start.
 
@@ -102,14 +110,14 @@ It's also proved that no plan expects a class at two gatherings at once, and tha
 **Only tested** are:
 
 - The routes. For every pair of places, each follows the paths, adds up their meters and steps, and is the shortest way there, or for riders the shortest with the fewest steps.
-- Which kind of trouble is named, and its figures, such as the minutes late.
+- Which kind of trouble is named, and its figures, such as the minutes late or the seats short.
 - Which gatherings a call is said to cut short.
 - That a suggested shelter makes no trouble worse, that one is suggested whenever one would do, and which is picked.
 - That an offer is the smallest safe hall, and that there's one whenever a hall would do.
 - That each span is as long as it can be, that one of a single start has clock times, and the order of the tab's classes and gatherings.
 - The strip under the slider, and all that the page draws, saves and prints. Where the pages break was only checked by eye.
 
-Whole days are also compared with a slow model in model.tests, which tries every minute for each call. It runs on the sample, on generated plans in which each class has its own numbers, and on pairs of gatherings with the rain starting at each minute around them.
+Whole days are also compared with a slow model in model.tests, which tries every minute for each call. It runs on the sample, on generated plans in which each class has its own numbers and some boxes are ticked, and on pairs of gatherings with the rain starting at each minute around them.
 
 ## Stet's parts
 
