@@ -55,67 +55,97 @@ A *start* is each five minutes from 9:00 AM to 11:00 PM, with the radar warning 
 
 ## The rules, and how they're checked
 
-The rules are in site/src/rules/, which has no vars or views, and site/src/survey.stet sums them up for any rain. The main promises are in promises.stet, and rest on the claims of `Day.new`. Three files are only for proofs, and say what's right: fair_day.stet for the fair day, bookings.stet for the stays, and approach.stet for the calls. A *stay* is a class's use of one place for a gathering. The proofs cover every plan and every rain for which the code gives an answer. That it never panics is only tested.
+The rules are in site/src/rules/, which has no vars or views, and site/src/survey.stet sums them up for any rain. The main promises are in promises.stet, and rest on the claims of `Day.new`. Three files are only for proofs, and say what's right: fair_day.stet for the fair day, bookings.stet for the stays, and approach.stet for the calls.
 
-**Every class is in one place or traveling between two, with its headcount intact.** It's proved that a day has one itinerary for each class, that the whole class makes every trip, and that a trip starts where the last one ended, and not before it has. It's proved that the whereabouts at any minute follow those trips, that the roll call adds up to everyone, and that the carts' runs seat every rider with no cart overloaded.
+A *stay* is a class's use of one place for a gathering. It holds that place from when the class arrives or is due, whichever is first. So a late class counts against a hall and its seats before it's there.
 
-**Sliding the rain never alters the fair-weather plan.** The compiler checks that the rain's slider, the Fair and Rain buttons and the radar's warning can't reach the storage that holds the plan, that only the views and edits listed in app.stet can write there, and that playing out a day only reads the plan. That those views don't write by themselves as the rain slides is only tested. It's proved that:
+The proofs cover every plan and every rain, but only the answers that the rules work out. What the page then draws, saves and prints is only tested, as is all that's listed at the end.
+
+**Every class is in one place or traveling between two, with its headcount intact.** It's proved that:
+
+- Each class has one list of trips for the day, and the whole class makes every trip.
+- A trip starts where the last one ended, and not before it has. Where a class is at any minute follows those trips.
+- The people indoors, on lawns and on the move add up to everyone.
+- The carts' runs seat every rider, and no cart is overloaded.
+
+**Sliding the rain never alters the fair-weather plan.** The compiler checks that the rain's slider, the Fair and Rain buttons and the radar's warning can't reach the saved plan, and that playing out a day only reads it. Only the views and edits listed in app.stet can save a plan. That those views don't do so by themselves as the rain slides is only tested. It's proved that:
 
 - In fair weather each class follows its program as described above, whatever its shelters are.
 - At every minute before the radar shows the rain, each class is in the same place or on the same trip as in fair weather.
-- Choosing a shelter changes nothing else in the plan, not even a box, and editing one gathering or one class's numbers leaves the rest alone.
+- Choosing a shelter changes nothing else in the plan, not even a box. Editing one gathering, or one class's numbers, leaves the rest alone.
 
-**A shelter is workable only when it's free, big enough and reachable in time.** It's proved that a stay in a shelter has no troubles exactly when no other gathering's stay overlaps it there unless both are ticked, the hall seats the class and at each minute all who share it, no rider meets stairs, and the class arrives by when it's due. No place works for riders unless they could get there from home without stairs. That's proved too, and so is what those rest on:
+**A shelter is workable only when it's free, big enough and reachable in time.** It's proved that a stay in a shelter has no troubles exactly when all of these hold:
 
-- *The stays are complete.* Each gathering that's been placed has a stay at its venue, or in its shelter if it has one and the rain falls on it. Whenever an itinerary has a class on a lawn or in a hall, one of its stays holds that place.
-- *They match the itineraries.* Each stay is for one of the plan's gatherings. The whole class makes its trip, and is there from when it arrives until the stay is over.
-- *They last as long as they should.* A stay holds its place from when its class arrives or is due, whichever is first, until its gathering ends. Only a tent's can end at another time, which is when the class leaves it for a hall, once the radar has shown the rain.
-- *The moves are timed rightly.* A move has its route's meters and steps, and after 3 minutes to gather, it lasts just until the walkers and the last cart are in. Each run boards as soon as the carts are back, and is in by the end of the move.
+- No other gathering holds the hall at the same time, unless both are ticked.
+- The hall seats the class, and at each minute all who share it.
+- No rider meets stairs. No place works for riders unless they could get there from home without any.
+- The class arrives by when it's due.
 
-**The right classes are listed as stranded.** It's proved that a class is listed exactly when the rain falls on one of its gatherings, and that has no workable shelter. A class that isn't listed spends every wet minute of its outdoor gatherings in the halls that were chosen, with a seat for everyone who's there, and no other class unless both gatherings are ticked. It's also proved that a suggested shelter is workable in the rain that's being tried, and that in that rain it strands no class that wasn't stranded already, and spoils no other gathering's shelter.
+The stays and moves that this is judged by are proved right too:
+
+- *No stay is missing.* Each placed gathering has a stay at its venue, or in its shelter if it has one and the rain falls on it. Whenever a class is on a lawn or in a hall, one of its stays holds that place.
+- *No stay is made up.* Each is for one of the plan's gatherings. The whole class makes its trip, and is there from when it arrives until the stay is over.
+- *A stay lasts until its gathering ends.* The exception is a tent that the class leaves for a hall, once the radar has shown the rain.
+- *A move takes as long as it should.* It has its route's meters and steps. After 3 minutes to gather, it lasts just until the walkers and the last cart are in. Each run boards as soon as the carts are back.
+
+**The right classes are listed as stranded.** It's proved that a class is listed exactly when the rain falls on one of its gatherings, and that has no workable shelter. A class that isn't listed spends every wet minute of its outdoor gatherings in the halls that were chosen, with a seat for everyone who's there. It may still walk in the rain before or after a gathering.
 
 **A hall is only shared by consent, and only works if everyone fits.** It's proved that:
 
-- A stay is taken by each other gathering that overlaps it in its place, unless that's a hall and both are ticked, when it never is.
-- While a class is at a stay that has no troubles, the place seats all the classes that are there. Any other class is there for a ticked gathering, and only if this one is ticked too and the place is a hall.
+- Two gatherings that hold one place at once clash, unless it's a hall and both are ticked. Then they never do.
+- While a class is at a stay that has no troubles, the place seats everyone who's there. Another class is only there if it's a hall, and both of their gatherings are ticked.
 - A gathering that isn't ticked needs seats for its own class alone.
-- A stay is shared with exactly the classes whose ticked gatherings overlap it in its hall, if it's ticked itself. The order and wording of the names are only tested.
-- Wherever the day has left a class, its next gathering's box changes neither its moves nor that gathering's call. That the same goes for a whole day is only tested.
+- A ticked gathering is "Shared with" exactly the classes whose ticked gatherings hold its hall at the same time.
+- A gathering's box changes neither its own moves nor its call. That it changes none later in the day is only tested.
 
-**A hall that says "Works" spoils no other gathering's shelter** in the rain that it's judged by. That's proved, and so is that a hall with no troubles of its own names exactly the classes whose shelters it would spoil. Picking that rain, that each hall gets a verdict at all, and the order and wording of the names, are only tested.
+**A suggested shelter works, and strands nobody new.** It's proved, for the rain that's being tried and no other, that it's workable, strands no class that wasn't stranded already, and spoils no other gathering's shelter.
 
-**The listed call is the latest that works.** It's proved for each gathering, wherever the day has left its class, that the listed minute works by the rules above, that no later one does, and that there's no call only if none does. That includes a call that cuts a gathering short, skips home, was missed by going home or is a second chance. A class that has a shelter only lacks a call if going straight there, once it's free, would be late. Those rules don't wait for a second chance if the radar allows the first, and don't keep a class that skips home waiting. Over the whole day, it's proved that a class reaches its shelter on time exactly when it has a call and the radar shows the rain by then, and that it then leaves at that call, or waits at home as described above. It's proved that the calls are in order, and that when one's minute comes, that time is picked for a flag on its tent, unless its gathering is over.
+**A hall that says "Works" spoils no other gathering's shelter.** That's proved for the one rain that the hall is judged by. So is that "Strands the 10th" names exactly the classes whose shelters it would spoil. That "Works" is only said when the gathering itself would have no trouble there is only tested.
 
-**A class isn't called late when it could be on time.** These are proved for each gathering, wherever the day has left its class:
+**The listed call is the latest that works.** This is proved one gathering at a time, taking the class's earlier moves as given:
+
+- The listed minute works by the rules above, and no later one does. That includes a call that cuts a gathering short, skips home, was missed by going home, or comes after the radar was too late for the first.
+- There's no call only if none would work, and going straight to the shelter once the class is free would be late.
+
+Those rules pass over a later call in two cases: the radar allows the first call, or the class skips home, and so goes on at once.
+
+Over the whole day, it's proved that a class reaches its shelter on time exactly when it has a call, and the radar shows the rain by then. It then leaves at that call, or waits at home as described above. It's also proved that the calls are in order of time, and that when a call's minute comes, its tent has a flag with that time, unless the gathering is over.
+
+**A class isn't called late for its shelter when it could be on time.** These cases are proved, again one gathering at a time:
 
 - It's due in its shelter exactly when both the rain and the gathering have begun.
 - If the radar has shown the rain by the time it's free, it's on time whenever going straight to the shelter would be. For a class that's already in the tent, that includes leaving before an earlier gathering ends. If it goes home first, it has 15 minutes there.
-- If it goes by way of its tent, it doesn't wait there in the rain, and it's on time exactly when leaving as soon as it's there and warned would be.
+- If it goes by way of its tent, it doesn't wait there in the rain. It's on time exactly when it would be by leaving as soon as it's there and warned.
 - If it's sent from home straight to its shelter, it's never there before its gathering begins. Waiting never makes it late: if it's late, it left as soon as it was home and the radar showed the rain.
 - An earlier gathering is only cut short in the same tent, and never to reach the shelter early.
 
-**Any rain agrees with each single rain.** These are proved for all 169 starts, up to what's handed to the views:
+**Any rain agrees with each single rain.** This and the offers are proved for the 169 starts, with the radar warning that you've chosen. The minutes between starts aren't checked: rain at 3:17 can make a class late although 3:15 and 3:20 don't.
 
 - A start is in one of a class's runs exactly when it strands that class.
-- Every outdoor gathering has rows. If a start gives it a call, just one row has that start, with that call's time, move, "Cuts short", "Shared with" and troubles. Otherwise none does.
+- Every outdoor gathering is listed. If a start gives it a call, just one row has that start, with that call's time, move, "Cuts short", "Shared with" and troubles. Otherwise none does.
 - Every class with riders and moves has a sheet. If a start changes its moves, just one block has that start, and otherwise none does. The block begins at the first move that differs, and with the fair moves before it, gives exactly that rain's moves.
 - A gathering is named as in trouble exactly when it is for some start.
 
 Picking a gathering's call and a class's moves out of one day is only tested. They're put into words by the same code as for When to call and This weather.
 
-**An offered hall is safe in every rain.** It's proved that it's workable for every start that rains on its gathering, and that at no start does it strand a class that wasn't stranded then, spoil a shelter that worked, or make a gathering's troubles weigh more. The weighing is only tested. The compiler checks that choosing a run or a row can't reach the plan, and that an offer can only write there by choosing a place. That its button chooses just that shelter, and is withdrawn when it's out of date, is only tested.
+**An offered hall is safe at every start.** It's proved that it's workable for every start that rains on its gathering. At no start does it strand a class that wasn't stranded then, spoil a shelter that worked, or give a gathering a new or worse trouble. Telling whether a trouble is new or worse is only tested.
+
+The compiler checks that choosing a run or a row can't change the plan, and that an offer can only change it by choosing a place. That its button chooses just that shelter, and is withdrawn when it's out of date, is only tested.
 
 It's also proved that no plan expects a class at two gatherings at once, and that the page only starts over after a yes.
 
 **Only tested** are:
 
+- That the rules always give an answer, and never panic.
 - The routes. For every pair of places, each follows the paths, adds up their meters and steps, and is the shortest way there, or for riders the shortest with the fewest steps.
+- When a class sets off on its ordinary walks, once the radar has shown the rain. Those are the walks home, and to gatherings that are indoors, dry or without a shelter.
 - Which kind of trouble is named, and its figures, such as the minutes late or the seats short.
-- Which gatherings a call is said to cut short.
+- The order and wording of the names in "Shared with" and "Strands", and which gatherings a call is said to cut short.
+- That each hall gets a verdict at all, and which rain it's judged by.
 - That a suggested shelter makes no trouble worse, that one is suggested whenever one would do, and which is picked.
 - That an offer is the smallest safe hall, and that there's one whenever a hall would do.
 - That each span is as long as it can be, that one of a single start has clock times, and the order of the tab's classes and gatherings.
-- The strip under the slider, and all that the page draws, saves and prints. Where the pages break was only checked by eye.
+- The strip under the slider. Where the printed pages break was only checked by eye.
 
 Whole days are also compared with a slow model in model.tests, which tries every minute for each call. It runs on the sample, on generated plans in which each class has its own numbers and some boxes are ticked, and on pairs of gatherings with the rain starting at each minute around them.
 
