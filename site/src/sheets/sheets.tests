@@ -1,7 +1,7 @@
 import test_tabs { css, open_tab }
 import ../panel/any_rain { open_any_rain }
 import ../rules/clock { at }
-import ../rules/examples { reunion_of, timed }
+import ../rules/examples { mended_sample, reunion_of, timed }
 import ../rules/sample
 
 with test_tabs
@@ -25,6 +25,19 @@ test "a crew's sheet has every move of the day, with a seat for each rider" {
   expect tab.texts(css("#crew-fiftieth tr:has(.for-rain) .cell-runs")) == ["10 at 3:50, 8 at 3:56"]
   expect tab.attribute(css("#crew-fiftieth figure polyline"), "points")
     == "985,345 925,340 950,450 905,555"
+}
+
+test "every sheet for one rain gives its radar warning, and none for fair weather does" {
+  tab = open_any_rain(mended_sample())
+  tab.type("Radar warning", "15")
+  tab.click("Trouble")
+  is_wet = each(true, false)
+  if not is_wet { tab.click("Fair") }
+  tab.click("Print the moves")
+  warning = "This sheet assumes a radar warning of 15 minutes."
+  expect tab.count(css("dialog section")) == 4
+  expect tab.count(css("dialog > p"), showing: warning) == if is_wet { 1 } else { 0 }
+  expect tab.count(css("dialog section"), showing: warning) == if is_wet { 4 } else { 0 }
 }
 
 test "the sheets own up to what's unfinished" {

@@ -4,7 +4,7 @@ import ../rules/examples { reunion_of }
 
 with test_tabs
 
-fn start_over(tab: BrowserTab, how: Str) {
+pub fn start_over(tab: BrowserTab, how: Str) {
   tab.click("Start over")
   tab.click(how)
   tab.click("Replace the plan")
