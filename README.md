@@ -16,7 +16,9 @@ A map of Alder College for planning reunion Saturday in fair weather and in wet.
 - **Print the moves** gives the calls for you, and a sheet for each class's drivers, for **This weather** or for **Any rain**. It opens on Any rain if that tab is showing.
 - **Start over** empties the day or brings back the sample. It asks first, and says what it will replace.
 
-The plan is saved in the browser, and changes can be undone. The weather isn't saved. An edit is turned down if it would overwrite a change from another tab.
+The plan is saved in the browser, and changes can be undone. An edit is turned down if it would overwrite a change from another tab.
+
+The radar warning is saved too, and is the same in every tab. It's 30 minutes if none of the toolbar's choices can be read. It isn't part of the plan, so Undo and Start over leave it alone. Every sheet gives it, unless that's for fair weather. The rain's start isn't saved.
 
 ## How the day plays out
 
@@ -68,8 +70,9 @@ The proofs cover every plan and every rain, but only the answers that the rules 
 - The people indoors, on lawns and on the move add up to everyone.
 - The carts' runs seat every rider, and no cart is overloaded.
 
-**Sliding the rain never alters the fair-weather plan.** The compiler checks that the rain's slider, the Fair and Rain buttons and the radar's warning can't reach the saved plan, and that playing out a day only reads it. Only the views and edits listed in app.stet can save a plan. That those views don't do so by themselves as the rain slides is only tested. It's proved that:
+**Sliding the rain never alters the fair-weather plan.** The compiler checks that the rain's slider and the Fair and Rain buttons can't reach the saved plan, and that playing out a day only reads it. Only the views and edits listed in app.stet can save a plan. That those views don't do so by themselves as the rain slides is only tested. It's proved that:
 
+- Choosing a radar warning never writes to the saved plan.
 - In fair weather each class follows its program as described above, whatever its shelters are.
 - At every minute before the radar shows the rain, each class is in the same place or on the same trip as in fair weather.
 - Choosing a shelter changes nothing else in the plan, not even a box. Editing one gathering, or one class's numbers, leaves the rest alone.

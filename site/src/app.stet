@@ -13,10 +13,11 @@ import ./sheets/sheets { Sheets }
 import ./state/dragging
 import ./state/editing
 import ./state/planner
+import ./state/weather
 import ./timeline/timeline { Timeline }
 import ./toolbar { Toolbar }
 
-// The plan lives in storage, and only these can change it.
+// The plan lives in storage, and only these can change it. The last saves only the radar's warning.
 claim never uses Storage.set except [
   Editor,
   Offer,
@@ -27,6 +28,7 @@ claim never uses Storage.set except [
   planner.restore_sample,
   planner.undo,
   planner.redo,
+  weather.set_warning,
 ]
 
 // The whole plan is only replaced once the officer has said yes.

@@ -2,12 +2,9 @@ import icons { Icon }
 import widgets/dialog
 import widgets/menus
 import ./rules/plan { Plan }
-import ./rules/rain { Warning }
 import ./state/editing
 import ./state/planner
 import ./state/weather
-
-const warnings: List<Warning> = [10, 15, 20, 30, 45, 60, 90]
 
 pub view Toolbar(on.print) {
   <header>
@@ -79,7 +76,7 @@ fn count_of(shown: Plan) -> Text { shown.gatherings.size.with_noun("gathering", 
 
 view WeatherControls() {
   // Like the rain's slider, these can't alter the plan.
-  claim never uses Storage
+  claim never uses Storage except [weather.set_warning]
 
   <div class="segmented" role="group" aria-label="Weather">
     <button aria-pressed={not weather.is_wet} on.click={weather.set_wet(false)}>
@@ -92,7 +89,7 @@ view WeatherControls() {
   <label>
     "Radar warning"
     <select value={weather.rain.warning} on.change={weather.set_warning(value)}>
-      for minutes in warnings { <option value="{minutes}">"{minutes} min"</option> }
+      for minutes in weather.warnings { <option value="{minutes}">"{minutes} min"</option> }
     </select>
   </label>
 }

@@ -5,6 +5,7 @@ import ./rules/classes { Class }
 import ./rules/clock
 import ./rules/day { Day }
 import ./rules/itinerary { Trip }
+import ./rules/rain { Warning }
 import ./rules/stay { Stay, Trouble, classes_of, stairs_on }
 import ./rules/travel { Crossing }
 
@@ -72,6 +73,10 @@ pub fn sentence(trouble: Trouble, stay: Stay, day: Day) -> Text {
       "An earlier delay makes them {minutes} min late."
     :late(minutes) => "The {crossing.meters} m from {place(crossing.from)} take {crossing.minutes()} min, so they reach {here} {minutes} min late."
   }
+}
+
+pub fn assumption(warning: Warning) -> Text {
+  "This sheet assumes a radar warning of {warning} minutes."
 }
 
 // All that's said about a tent's call but its time.

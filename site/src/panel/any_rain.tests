@@ -51,7 +51,7 @@ test "a shorter warning opens gaps in a mended plan, and choosing one slides the
   if each(false, true) { tab.click(run) } else { tab.press_in(run, "enter") }
   expect tab.attribute(role(:button, "Rain"), "aria-pressed") == "true"
   expect tab.value("Rain starts") == "{at(18, 35)}" and tab.texts(css(".any-rain")) == before
-  expect tab.stored_keys(:unsent) == [] and tab.is_disabled("Undo")
+  expect tab.stored_keys(:unsent) == ["warning"] and tab.is_disabled("Undo")
 }
 
 fn rows(tab: BrowserTab, id: Int) -> List<Text> {

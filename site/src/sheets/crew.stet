@@ -4,9 +4,11 @@ import extra/data_table
 import ../rules/classes { Class, Party }
 import ../rules/day { Day }
 import ../rules/itinerary { Itinerary }
+import ../rules/rain { Rain }
 import ../rules/spans { Time }
 import ../rules/travel { Run }
 import ../wording { Move }
+import ./legend { RadarNote }
 import ./sketch { Sketch }
 
 pub data MoveRow {
@@ -29,7 +31,7 @@ const columns = [
   data_table.column("end", "All in by", sortable: false, width: 88),
 ]
 
-pub view CrewSheet(itinerary: Itinerary, day: Day, heading: Str) {
+pub view CrewSheet(itinerary: Itinerary, day: Day, rain: Rain?, heading: Str) {
   live moves = itinerary.trips.map(trip => wording.move(itinerary.class, trip, day))
   live times = itinerary.trips.map(trip => Time.on_clock(trip.departs))
   live rain_moves =
@@ -38,6 +40,7 @@ pub view CrewSheet(itinerary: Itinerary, day: Day, heading: Str) {
   name = itinerary.class.label()
 
   <DriversPage class={itinerary.class} party={itinerary.party} heading={heading}>
+    <RadarNote rain={rain}/>
     <MoveTable label="Moves of the {name}" moves={@moves} times={@times}/>
     <Sketch routes={@rain_moves.map(it => it.trip.crossing.route())}/>
   </DriversPage>

@@ -12,7 +12,7 @@ import ../state/weather
 import ../survey
 import ./blocks { BlockSheet }
 import ./crew { CrewSheet }
-import ./legend { Legend }
+import ./legend { Legend, RadarNote }
 
 pub view Sheets(opens_on_any_rain: Bool, on.close) {
   var is_any_rain = opens_on_any_rain
@@ -47,11 +47,12 @@ view ForThisWeather(heading: Str) {
   live busy = planner.day.itineraries.filter(it => not it.trips.is_empty())
   live troubled = planner.plan.gatherings.filter(it => not planner.day.troubles(it.id).is_empty())
 
+  <RadarNote rain={weather.forecast}/>
   <LooseEnds trouble_label="Still in trouble" troubled={@troubled}/>
   if weather.is_wet { <CallTable/> }
   <WithoutDrivers day={planner.day}/>
   for itinerary in @busy.filter(it => it.party.riders > 0) key itinerary.class {
-    <CrewSheet itinerary={itinerary} day={planner.day} heading={heading}/>
+    <CrewSheet itinerary={itinerary} day={planner.day} rain={weather.forecast} heading={heading}/>
   }
 }
 

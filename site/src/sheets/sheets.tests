@@ -9,8 +9,10 @@ with test_tabs
 test "a crew's sheet has every move of the day, with a seat for each rider" {
   tab = open_tab("/")
   tab.click("Print the moves")
-  expect tab.texts(css("#crew-fiftieth > p"))
-    == ["Rain at 4:00 PM. 2 carts for 18 riders, and 82 on foot."]
+  expect tab.texts(css("#crew-fiftieth > p")) == [
+    "Rain at 4:00 PM. 2 carts for 18 riders, and 82 on foot.",
+    "This sheet assumes a radar warning of 30 minutes.",
+  ]
   expect tab.texts(css("#crew-fiftieth td b")) == [
     "College Inn → Library",
     "Library → College Inn",

@@ -98,7 +98,8 @@ test "sliding the rain never alters the fair-weather plan" {
   tab.click("Fair")
   tab.type("Map time", "{15 * 60 + 55}")
   expect tab.texts(css("#map, .program")) == before
-  expect tab.stored_keys(:local) + tab.stored_keys(:unsent) == [] and tab.is_disabled("Undo")
+  expect tab.stored_keys(:local) + tab.stored_keys(:unsent) == ["warning"]
+    and tab.is_disabled("Undo")
 }
 
 test "trying the weather leaves a saved plan as it was, and adds nothing to undo" {

@@ -1,5 +1,7 @@
 // The weather that's being tried, and the moment that the map shows. Nothing here can reach the
-// plan, and none of it is saved.
+// plan, and only the radar's warning is saved.
+import storage
+import widgets/toasts
 import ../rules/clock { Minute }
 import ../rules/rain { Rain, Warning }
 
@@ -10,8 +12,17 @@ const move_speed = 4.0
 // While the rain slides, the map stays this many minutes ahead of it, when the paths are busiest.
 const lead = 5
 
+pub const warnings: List<Warning> = [10, 15, 20, 30, 45, 60, 90]
+const usual_warning = 30
+
 pub var is_wet = true
-pub var rain = Rain { start: 16 * 60, warning: 30 }
+var rain_start: Minute = 16 * 60
+var warning = saved_warning()
+
+// Another tab may choose a warning, and the latest comes back a moment after a crash.
+live outside_changes = storage.watch("warning", on.outside_change: @warning = saved_warning())
+
+pub live rain = Rain { start: @rain_start, warning: @warning }
 
 // The map's time has fractions of a minute, so that people move smoothly.
 pub var exact_time = F64(16 * 60 - lead)
@@ -23,11 +34,29 @@ pub live is_playing = play.running
 
 pub fn set_wet(is_wet: Bool) { @is_wet = is_wet }
 
-pub fn set_warning(warning: Warning) { @rain.warning = warning }
+// This doesn't use a storage slot, since no claim can say which key that writes to.
+pub fn set_warning(minutes: Warning) {
+  // It saves nothing else, so choosing a warning never alters the plan.
+  claim never uses Storage except [Storage.set]
+  claim before Storage.set(_, key, _) { key == "warning" }
+
+  @warning = minutes
+
+  // This area outlasts a browser that's killed.
+  if not Storage.set(:unsent, "warning", "{minutes}") {
+    toasts.show("The radar warning couldn't be saved, so check it after a reload.", kind: :warning)
+  }
+}
+
+// A number that the toolbar couldn't show counts as unreadable.
+fn saved_warning() -> Warning {
+  saved = Storage.get(:unsent, "warning")
+  warnings.first_where(it => saved == "{it}") else usual_warning
+}
 
 pub fn slide_rain(start: Minute) {
   @is_wet = true
-  @rain.start = start
+  @rain_start = start
   show(start - lead)
 }
 

@@ -1,4 +1,4 @@
-import test_tabs { css, open_tab }
+import test_tabs { BrowserTab, css, open_tab }
 import ../panel/any_rain { open_any_rain }
 import ../rules/examples { mended_sample }
 import ./planner { start_over }
@@ -22,40 +22,69 @@ test "the radar's warning outlasts a reload, Start over and Undo, though the rai
   expect tab.value("Radar warning") == "15"
 }
 
-type Offered = Int where it is 10 | 15 | 20 | 30 | 45 | 60 | 90
-type Step = choose(Offered) | reload | new_tab | slide | fair | clear | restore | undo | redo
-type Steps = List<Step> where it.size <= 6
+type Step = reload | new_tab | slide | fair | clear | restore | undo | redo
 
-test "the page goes by the warning that was last chosen, and choosing one leaves the plan alone" (
-  first: Offered,
-  steps: Steps,
-) {
-  set_time_limit(2m)
-  var tab = open_tab("/"), chosen = 30
-  for step in [Step.choose(first)] + steps {
-    match step {
-      :choose(minutes) => {
-        before = (tab.stored(:unsent, "plan"), tab.is_enabled("Undo"), tab.is_enabled("Redo"))
-        tab.type("Radar warning", "{minutes}")
-        chosen = minutes
-        expect (tab.stored(:unsent, "plan"), tab.is_enabled("Undo"), tab.is_enabled("Redo"))
-          == before
-      }
-      :reload => tab.reload()
-      :new_tab => tab = open_tab("/")
-      :slide => tab.type("Rain starts", "{clock.at(11, 0)}")
-      :fair => tab.click("Fair")
-      :clear => start_over(tab, "With no gatherings")
-      :restore => start_over(tab, "With the sample Saturday")
-      :undo => tab.press("ctrl+z")
-      :redo => tab.press("ctrl+shift+z")
-    }
-
-    expect tab.value("Radar warning") == "{chosen}"
+fn take_step(tab: BrowserTab, step: Step) -> BrowserTab {
+  match step {
+    :reload => tab.reload()
+    :new_tab => return open_tab("/")
+    :slide => tab.type("Rain starts", "{clock.at(11, 0)}")
+    :fair => tab.click("Fair")
+    :clear => start_over(tab, "With no gatherings")
+    :restore => start_over(tab, "With the sample Saturday")
+    :undo => tab.press("ctrl+z")
+    :redo => tab.press("ctrl+shift+z")
   }
 
-  // The rules go by it too.
-  tab.type("Rain starts", "{clock.at(23, 0)}")
-  tab.click("When to call")
-  expect tab.texts(css("#seen-at")) == [clock.text(clock.at(23, 0) - chosen)]
+  tab
+}
+
+fn plan_and_history(tab: BrowserTab) -> (Text?, Bool, Bool) {
+  (tab.stored(:unsent, "plan"), tab.is_enabled("Undo"), tab.is_enabled("Redo"))
+}
+
+test "the page goes by the warning that was last chosen, and choosing one leaves the plan alone" {
+  set_time_limit(2m)
+  first = each(Step.all)
+  var tab = open_tab("/"), chosen = 30
+  for i, second in Step.all {
+    chosen = warnings[(Int(first) + i) % warnings.size]
+    before = plan_and_history(tab)
+    tab.type("Radar warning", "{chosen}")
+    expect plan_and_history(tab) == before
+    for step in [first, second] {
+      tab = take_step(tab, step)
+      expect tab.value("Radar warning") == "{chosen}"
+    }
+  }
+
+  // The rules go by it too. The 60th needs 38 minutes to reach the Old Chapel.
+  start_over(tab, "With the sample Saturday")
+  tab.type("Rain starts", "{clock.at(16, 0)}")
+  expect tab.has_text(css(".troubles"), "Old Chapel {38 - chosen} min late") == (chosen < 38)
+}
+
+test "a saved warning that can't be read gives 30 minutes, and another can be chosen" {
+  tab = open_tab("/")
+  tab.store(:unsent, "warning", each("", "soon", "null", "15.5", "-15", "7", "121"))
+  tab.reload()
+  expect tab.value("Radar warning") == "30" and tab.is_visible("3 classes are stranded")
+  tab.type("Radar warning", "45")
+  tab.reload()
+  expect tab.value("Radar warning") == "45"
+}
+
+test "a warning can be tried even if it can't be saved" {
+  tab = open_tab("/")
+  tab.set_storage_full(true)
+  tab.type("Radar warning", "45")
+  expect tab.value("Radar warning") == "45" and not tab.has_text(css(".troubles"), "min late")
+  expect tab.has_text(css("body"), "The radar warning couldn't be saved")
+}
+
+test "two tabs share the warning, and choosing it in one leaves the other's Undo alone" {
+  (first, second) = (open_tab("/"), open_tab("/"))
+  first.click("Shelter the 60th in the Boathouse")
+  second.type("Radar warning", "15")
+  expect first.value("Radar warning") == "15" and first.is_enabled("Undo")
 }
