@@ -1,7 +1,7 @@
 import json
 import test_tabs { BrowserTab, css, open_blank_tab, role }
 import ../rules/clock { at }
-import ../rules/examples { mended_sample, reunion_of, timed }
+import ../rules/examples { mended_sample, reunion_of, tea_and_talk, timed }
 import ../rules/plan { Plan }
 import ../rules/sample
 
@@ -107,4 +107,55 @@ test "choosing a row selects Rain, and slides it to the row's first start" {
 
   expect tab.attribute(role(:button, "Rain"), "aria-pressed") == "true"
   expect tab.value("Rain starts") == "{at(15, 30)}" and tab.is_focused(row)
+}
+
+pub fn other_trouble(tab: BrowserTab, within: Str = "aside") -> Text {
+  tab.texts(css("{within} .other-trouble :is(b, .run)")).join(" ")
+}
+
+test "two classes in one hall are other trouble, until both can share it" {
+  set_time_limit(2m)
+  tab = open_any_rain(reunion_of([
+    timed(:tenth, "Talk", at(15, 0), at(17, 0), :gym),
+    timed(:fifth, "Games", at(14, 0), at(16, 0), :gym),
+  ]))
+  expect tab.is_visible("Nobody is stranded, whenever it rains") and tab.is_visible("Other trouble")
+  expect other_trouble(tab) == "5th Games 9:00 AM–11:00 PM 10th Talk 9:00 AM–11:00 PM"
+  for button in ["5th Games", "Can share a hall", "Save", "10th Talk", "Can share a hall", "Save"] {
+    tab.click(button)
+  }
+
+  expect not tab.is_visible("Other trouble")
+}
+
+test "a clash in a tent is other trouble, and choosing its run slides the rain there" {
+  set_time_limit(2m)
+  tab = open_any_rain(reunion_of([
+    timed(:fiftieth, "Lunch", at(12, 0), at(13, 30), :field, :gym),
+    timed(:fortieth, "Lunch", at(12, 0), at(13, 30), :field, :library),
+  ]))
+  expect strandings(tab) == "50th 12:10 PM"
+  expect other_trouble(tab) == "40th Lunch 12:15–11:00 PM 50th Lunch 12:15–11:00 PM"
+  tab.click("Fair")
+  tab.click(css(".other-trouble li:first-child .run"))
+  expect tab.has_text(css("aside header"), "If it rains at 12:15 PM")
+  expect tab.value("Rain starts") == "{at(12, 15)}" and tab.is_disabled("Undo")
+}
+
+test "a shelter that makes its class late indoors is other trouble, in the tab and in print" {
+  set_time_limit(2m)
+  tab = open_any_rain(tea_and_talk())
+  expect other_trouble(tab) == "60th Talk 9:00 AM–3:55 PM"
+  tab.click("Print the moves")
+  tab.set_printing(true)
+  expect other_trouble(tab, within: "dialog") == "60th Talk 9:00 AM–3:55 PM"
+  expect tab.is_visible("Other trouble") and tab.count(css("dialog .other-trouble button")) == 0
+  tab.set_printing(false)
+  for button in ["Close", "60th Tea", "Commons (shelter)", "Save"] { tab.click(button) }
+  expect not tab.is_visible("Other trouble")
+}
+
+test "the sample has no other trouble, whether or not it's mended" {
+  tab = open_any_rain(each(sample.saturday(), mended_sample()))
+  expect tab.count(css(".tent-calls")) == 9 and not tab.is_visible("Other trouble")
 }

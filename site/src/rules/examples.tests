@@ -64,4 +64,12 @@ pub fn mended_sample() -> Plan {
   made
 }
 
+// From its shelter, the 60th can't quite reach its Talk in time.
+pub fn tea_and_talk() -> Plan {
+  reunion_of([
+    timed(:sixtieth, "Tea", at(15, 0), at(16, 0), :lakeside, :boathouse),
+    timed(:sixtieth, "Talk", at(16, 30), at(17, 30), :playhouse),
+  ])
+}
+
 pub fn ticked(one: Gathering) -> Gathering { Gathering { ..one, can_share: true } }
