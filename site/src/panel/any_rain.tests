@@ -1,7 +1,11 @@
 import json
 import test_tabs { BrowserTab, css, open_blank_tab, role }
+import ../rules/advice
+import ../rules/classes { Class }
 import ../rules/clock { at }
+import ../rules/day { Day }
 import ../rules/examples { mended_sample, reunion_of, tea_and_talk, timed }
+import ../rules/generated { seeded_plan }
 import ../rules/plan { Plan }
 import ../rules/sample
 
@@ -158,4 +162,48 @@ test "a shelter that makes its class late indoors is other trouble, in the tab a
 test "the sample has no other trouble, whether or not it's mended" {
   tab = open_any_rain(each(sample.saturday(), mended_sample()))
   expect tab.count(css(".tent-calls")) == 9 and not tab.is_visible("Other trouble")
+}
+
+// The unbroken runs of the starts that pass a test, as the tab writes them.
+fn runs_where(passes: fn(Int) -> Bool) -> List<Text> {
+  var runs = List<Text>(), first = at(9, 0)
+  for start in at(9, 0)..=at(23, 0) by 5 {
+    if not passes(start) {
+      first = start + 5
+    } else if start == at(23, 0) or not passes(start + 5) {
+      runs.push(if first == start { clock.text(start) } else { clock.span_text(first, start) })
+    }
+  }
+
+  runs
+}
+
+// Only the lack of a shelter, or a trouble in one, strands a class.
+fn has_other_trouble(day: Day, id: Id) -> Bool {
+  in_shelter = day.stays
+    .filter(it => it.gathering.id == id and it.role is :shelter(_))
+    .sum(it => it.troubles(day.stays).size)
+  day.troubles(id).count(it => it != :no_shelter) > in_shelter
+}
+
+test "the tab shows every trouble of every start, as a stranding or as other trouble" {
+  set_time_limit(2m)
+  (tab, batch) = (open_any_rain(reunion_of([])), each(0..3))
+  for seed in batch * 8..batch * 8 + 8 {
+    plan = seeded_plan(seed)
+    tab.store(:unsent, "plan", json.encode(plan))
+    days = Map.of(advice.every_rain(30), rain => (Int(rain.start), Day(plan, rain)))
+    var stranded = List<Text>(), others = List<Text>()
+    for class in Class.all {
+      runs = runs_where(start => days[start].stranded().has(class))
+      if not runs.is_empty() { stranded += [class.label()] + runs }
+    }
+
+    for one in plan.gatherings.sorted_by(it => (it.start, Int(it.class))) {
+      runs = runs_where(start => has_other_trouble(days[start], one.id))
+      if not runs.is_empty() { others += [one.name()] + runs }
+    }
+
+    expect strandings(tab) == stranded.join(" ") and other_trouble(tab) == others.join(" ")
+  }
 }

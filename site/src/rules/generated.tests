@@ -1,4 +1,5 @@
 // Plans for the tests that draw their inputs. Each class has numbers of its own.
+import random
 import ./campus { Hall, Venue }
 import ./classes { Class, Party }
 import ./examples { gathering, reunion_of }
@@ -42,6 +43,23 @@ pub fn Scattered.plan(self) -> Plan {
   }
 
   made
+}
+
+// A page is too slow to open for each of 200 inputs, so its tests go through a few of these.
+pub fn seeded_plan(seed: Int) -> Plan {
+  var rng = random.new(seed), wishes = List<Wish>()
+  for _ in 0..8 {
+    wishes.push(Wish {
+      class: Class.all[rng.below(Class.all.size)],
+      hour: 12 + rng.below(6),
+      minutes: 30 + 15 * rng.below(8),
+      venue: campus.venues.get(rng.below(campus.venues.size + 1)),
+      shelter: campus.halls.get(rng.below(campus.halls.size + 2)),
+      can_share: rng.below(3) == 0,
+    })
+  }
+
+  Scattered { parties: [none; 6], wishes }.plan()
 }
 
 type Quarters = Int where 0 <= it <= 5
