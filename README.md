@@ -47,7 +47,9 @@ The brief leaves these open, so they were decided here.
 
 A *start* is each five minutes from 9:00 AM to 11:00 PM, with the radar warning that you've chosen. The sliders and the Fair button make no difference to the tab or its sheets. Rain before 9:00 AM counts as 9:00.
 
-- The tab names each class that any start would strand, youngest first, with every unbroken run of such starts. Then comes each outdoor gathering, by start and then youngest class, with a row for each span of the starts that rain on it. A row says only what When to call would, even if its tent has a clash before the call.
+- The tab names each class that any start would strand, youngest first, with every unbroken run of such starts.
+- Under that, *Other trouble* has the runs for each gathering with a trouble that doesn't itself strand its class. That's any trouble at its venue but the lack of a shelter, such as being late indoors or a clash in its tent, even at a start that also strands the class. The list is by start and then youngest class, and is left out if it's empty.
+- Then comes each outdoor gathering, in that order too, with a row for each span of the starts that rain on it. A row says only what When to call would, even if its tent has a clash before the call.
 - Working from 9:00 AM, each *span* is as long as it can be. All its words and figures stay the same, and each of its times is either fixed on the clock or a fixed number of minutes from the rain, as in "Rain − 13". A span of one start uses clock times. Only what's written counts, so two clashes that both read "Taken by the 10th" don't split a span.
 - A gathering with trouble in any row is offered the smallest hall that's workable for every start that rains on it, and that at no start strands a class that wasn't stranded then, or gives any gathering a new or worse trouble. As with suggestions, trouble in a shelter that had none is new, even if its tent had the same kind. Taking an offer changes that one shelter, and nothing else in the tab alters the plan.
 - Offers are looked for in the background, from the top down. Any change to the plan or the warning withdraws them, and each says "Looking for a safe hall…" until it's found again.
@@ -125,6 +127,7 @@ Over the whole day, it's proved that a class reaches its shelter on time exactly
 **Any rain agrees with each single rain.** This and the offers are proved for the 169 starts, with the radar warning that you've chosen. The minutes between starts aren't checked: rain at 3:17 can make a class late although 3:15 and 3:20 don't.
 
 - A start is in one of a class's runs exactly when it strands that class.
+- A start is in one of a gathering's runs under Other trouble exactly when it gives it such a trouble. No trouble is hidden: if a start gives a gathering any, it strands that class or is in one of those runs.
 - Every outdoor gathering is listed. If a start gives it a call, just one row has that start, with that call's time, move, "Cuts short", "Shared with" and troubles. Otherwise none does.
 - Every class with riders and moves has a sheet. If a start changes its moves, just one block has that start, and otherwise none does. The block begins at the first move that differs, and with the fair moves before it, gives exactly that rain's moves.
 - A gathering is named as in trouble exactly when it is for some start.

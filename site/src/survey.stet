@@ -47,6 +47,54 @@ fn wet_days(plan: Plan, warning: Warning) -> List<Day> {
   every_rain(warning).map(rain => Day(plan, rain))
 }
 
+// A gathering, and each unbroken run of the starts that give it a trouble that doesn't strand it.
+pub data OtherTrouble { gathering: Gathering, runs: List<Span<Id>> }
+
+// They're in order of start, and then the youngest class comes first.
+pub fn other_troubles(plan: Plan, warning: Warning) -> List<OtherTrouble> {
+  // A start is in one of a gathering's runs exactly when it gives it such a trouble.
+  claim every one in result {
+    spans.are_apart(one.runs) and every rain in every_rain(warning) {
+      Day(plan, rain).has_other_trouble(one.gathering.id)
+        == any run in one.runs { run.first <= rain.start <= run.last }
+    }
+  }
+
+  // No gathering that has one is left out.
+  claim every gathering in plan.gatherings {
+    every rain in every_rain(warning) {
+      if Day(plan, rain).has_other_trouble(gathering.id) {
+        any one in result { one.gathering == gathering }
+      }
+    }
+  }
+
+  // The tab never hides a trouble. At that start, its class is stranded or its gathering is here.
+  claim every rain in every_rain(warning) {
+    every stay in Day(plan, rain).stays {
+      stay.is_workable(Day(plan, rain).stays)
+        or Day(plan, rain).stranded().has(stay.gathering.class)
+        or any one in result {
+          one.gathering == stay.gathering
+            and any run in one.runs { run.first <= rain.start <= run.last }
+        }
+    }
+  }
+
+  days = wet_days(plan, warning)
+  plan.gatherings
+    .sorted_by(it => (it.start, it.class.years))
+    .map(gathering => OtherTrouble {
+      gathering,
+      runs: spans.of(days.map(day => other_trouble_in(day, gathering.id))),
+    })
+    .filter(it => not it.runs.is_empty())
+}
+
+fn other_trouble_in(day: Day, id: Id) -> Reading<Id>? {
+  if day.has_other_trouble(id) { Reading { words: id } } else { none }
+}
+
 // An outdoor gathering's calls. A row has the time of its call, unless there's none.
 pub data Tent { gathering: Gathering, rows: List<Span<Call>> }
 

@@ -1,5 +1,6 @@
 // Every start of the rain at once. Nothing here depends on where the sliders are.
 import ../rules/plan { Id }
+import ../rules/spans { Span }
 import ../state/planner
 import ../state/weather
 import ../survey
@@ -23,6 +24,7 @@ pub view AnyRain() {
 
   <div class="any-rain">
     <Strandings can_choose={true}/>
+    <OtherTroubles can_choose={true}/>
     if not @tents.is_empty() {
       <p class="key">"“Rain − 13” is 13 minutes before the rain starts."</p>
     }
@@ -53,20 +55,39 @@ pub view Strandings(can_choose: Bool = false) {
         for stranding in @strandings {
           <li>
             <b class="tag" data-class={stranding.class}>{stranding.class.label()}</b>
-            <div>
-              for run in stranding.runs {
-                if can_choose {
-                  <button class="run small" on.click={weather.jump_to(run.first)}>
-                    {run.label()}
-                  </button>
-                } else {
-                  <span class="run">{run.label()}</span>
-                }
-              }
-            </div>
+            <Runs runs={stranding.runs} can_choose={can_choose}/>
           </li>
         }
       </ul>
     </div>
   }
+}
+
+pub view OtherTroubles(can_choose: Bool = false) {
+  live troubled = survey.other_troubles(planner.plan, planner.warning)
+
+  if @troubled.is_empty() { return }
+  <div class="other-trouble">
+    <p>"Other trouble"</p>
+    <ul>
+      for one in @troubled key one.gathering.id {
+        <li>
+          <b>{one.gathering.name()}</b>
+          <Runs runs={one.runs} can_choose={can_choose}/>
+        </li>
+      }
+    </ul>
+  </div>
+}
+
+view Runs<Words: Copy>(runs: List<Span<Words>>, can_choose: Bool) {
+  <div class="runs">
+    for run in runs {
+      if can_choose {
+        <button class="run small" on.click={weather.jump_to(run.first)}>{run.label()}</button>
+      } else {
+        <span class="run">{run.label()}</span>
+      }
+    }
+  </div>
 }

@@ -207,3 +207,13 @@ test "the tab shows every trouble of every start, as a stranding or as other tro
     expect strandings(tab) == stranded.join(" ") and other_trouble(tab) == others.join(" ")
   }
 }
+
+test "a tent's clash is other trouble even at the starts that strand it for lack of a shelter" {
+  tab = open_any_rain(reunion_of([
+    timed(:fiftieth, "Lunch", at(12, 0), at(13, 30), :field),
+    timed(:fortieth, "Lunch", at(12, 0), at(13, 30), :field),
+    timed(:fifth, "Games", at(12, 0), at(13, 0), :green),
+  ]))
+  expect strandings(tab) == "5th 9:00 AM–12:55 PM 40th 9:00 AM–1:25 PM 50th 9:00 AM–1:25 PM"
+  expect other_trouble(tab) == "40th Lunch 9:00 AM–11:00 PM 50th Lunch 9:00 AM–11:00 PM"
+}

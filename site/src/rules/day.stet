@@ -170,6 +170,25 @@ pub fn Day.stranded(self) -> List<Class> {
   Class.all.filter(class => @stays.any(it => it.gathering.class == class and @strands(it)))
 }
 
+// Whether a gathering has a trouble that doesn't itself strand its class. That's any at its venue
+// but the lack of a shelter.
+pub fn Day.has_other_trouble(self, id: Id) -> Bool {
+  claim result == any stay in @stays {
+    stay.gathering.id == id
+      and stay.role is not :shelter(_)
+      and not Stay { ..stay, role: :planned }.is_workable(@stays)
+  }
+
+  // No trouble is of a third kind.
+  claim every stay in @stays {
+    if stay.gathering.id == id and not stay.is_workable(@stays) { result or stay.role != :planned }
+  }
+
+  @stays
+    .filter(it => it.gathering.id == id and it.role is not :shelter(_))
+    .any(it => @is_troubled(Stay { ..it, role: :planned }))
+}
+
 // A stay for each tent that the rain falls on, with the most urgent call first.
 pub fn Day.calls(self) -> List<Stay> {
   claim is_permutation(result, @stays.filter(it => it.role != :planned))

@@ -1,7 +1,7 @@
 // What's printed: the calls for the officer, and a sheet for each class's drivers.
 import icons { Icon }
 import widgets/dialog
-import ../panel/any_rain { Strandings }
+import ../panel/any_rain { OtherTroubles, Strandings }
 import ../panel/calls { CallTable }
 import ../panel/tent_calls { TentCalls }
 import ../rules/clock
@@ -65,6 +65,7 @@ view ForAnyRain() {
   <LooseEnds trouble_label="In trouble for some start of the rain" troubled={@troubled}/>
   <div>
     <Strandings/>
+    <OtherTroubles/>
     for tent in @tents key tent.gathering.id { <TentCalls tent={tent}/> }
   </div>
   <WithoutDrivers day={Day(planner.plan)}/>
