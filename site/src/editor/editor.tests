@@ -1,4 +1,6 @@
-import test_tabs { css, open_tab }
+import test_tabs { BrowserTab, css, open_tab }
+import ../map/pins { open_plan }
+import ../rules/examples { lunch_and_talk, tea_and_talk }
 
 with test_tabs
 
@@ -163,4 +165,41 @@ test "a hall for a gathering that the rain would miss is judged for rain halfway
   tab = open_tab("/")
   tab.click("40th Lunch")
   expect tab.texts(css("label:has([aria-label='Gym (venue)']) small")) == ["Strands the 5th"]
+}
+
+fn verdicts(tab: BrowserTab, group: Str, places: [Str]) -> List<Text> {
+  places.flat_map(it => tab.texts(css("label:has([aria-label='{it} ({group})']) small")))
+}
+
+test "a shelter says if it would make the class late for its next gathering" {
+  tab = open_plan(tea_and_talk())
+  tab.type("Rain starts", "{clock.at(15, 30)}")
+  tab.click("60th Tea")
+  expect verdicts(tab, "shelter", ["Boathouse", "Gym", "Commons"])
+    == ["3 min late for Talk", "7 min late for Talk", "Works, 18 min away"]
+}
+
+test "so does a venue, unless it has a trouble of its own, and it can still be chosen" {
+  tab = open_plan(lunch_and_talk(:gym))
+  tab.type("Rain starts", "{clock.at(14, 0)}")
+  tab.click("60th Lunch")
+  expect verdicts(tab, "venue", ["Playhouse", "Rose Garden", "Commons", "Old Chapel", "Library"])
+    == [
+      "7 min late for Talk",
+      "2 min late for Talk",
+      "1 min late for Talk",
+      "64 steps",
+      "Works, 36 min away",
+    ]
+  tab.click("Playhouse (venue)")
+  tab.click("Save")
+  expect tab.has_text(css(".troubles"), "they reach the Gym 7 min late")
+}
+
+test "a venue gives the larger of its figures for the rain and fair weather, unless it strands" {
+  tab = open_plan(lunch_and_talk(:green))
+  tab.type("Rain starts", "{clock.at(14, 0)}")
+  tab.click("60th Lunch")
+  expect verdicts(tab, "venue", ["Commons", "Playhouse", "Rose Garden"])
+    == ["Strands the 60th", "Strands the 60th", "6 min late for Talk"]
 }

@@ -1,7 +1,7 @@
 import json
 import test_tabs { BrowserTab, css, open_blank_tab, open_tab }
 import ../rules/classes { Class }
-import ../rules/examples { gathering, plan_of }
+import ../rules/examples { gathering, lunch_and_talk, plan_of }
 import ../rules/plan { Plan }
 import ../rules/sample
 
@@ -119,7 +119,7 @@ test "a hall that's another class's shelter says whom it would strand, and can s
   expect is_at(tab, "Venue of 50th Supper", :playhouse)
 }
 
-fn open_plan(plan: Plan) -> BrowserTab {
+pub fn open_plan(plan: Plan) -> BrowserTab {
   tab = open_blank_tab()
   tab.store(:local, "plan", json.encode(plan))
   tab.visit("/")
@@ -261,4 +261,17 @@ test "a list that's too long for the window scrolls, by a wheel or by a finger o
   }
 
   expect tab.bounding_box(row).y < before.y - 100.0 and tab.is_disabled("Undo")
+}
+
+test "a place says if it would make the class late for what's next, and can still be chosen" {
+  set_time_limit(2m)
+  tab = open_plan(lunch_and_talk(:gym))
+  tab.type("Rain starts", "{clock.at(14, 0)}")
+  carry(tab, "Venue of 60th Lunch", :playhouse)
+  expect tab.texts(
+    css(":is(#place-garden, #place-commons, #place-playhouse) .prospect:not(.works)")
+  ) == ["2 min late for Talk", "1 min late for Talk", "7 min late for Talk"]
+  expect tab.texts(css("#place-library .prospect.works")) == ["Works, 36 min away"]
+  tab.pointer_up()
+  expect is_at(tab, "Venue of 60th Lunch", :playhouse)
 }

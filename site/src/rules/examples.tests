@@ -72,4 +72,12 @@ pub fn tea_and_talk() -> Plan {
   ])
 }
 
+// The 60th has half an hour between its Lunch and its Talk, whose shelter is the Gym.
+pub fn lunch_and_talk(venue: Venue) -> Plan {
+  reunion_of([
+    timed(:sixtieth, "Lunch", at(12, 0), at(13, 30), :boathouse),
+    timed(:sixtieth, "Talk", at(14, 0), at(15, 0), venue, :gym),
+  ])
+}
+
 pub fn ticked(one: Gathering) -> Gathering { Gathering { ..one, can_share: true } }
