@@ -47,11 +47,26 @@ pub fn Verdict.works(self) -> Bool { @troubles.is_empty() and @strands.is_empty(
 // How a choice would turn out, for its gathering and for the others' shelters.
 pub fn verdict(plan: Plan, id: Id, choice: Choice, rain: Rain) -> Verdict? {
   spec unplaced = Day(changed(plan, id, :venue(none)), rain)
-  spec chosen = Day(changed(plan, id, choice), rain)
+  spec trial = changed(plan, id, choice)
+  spec chosen = Day(trial, rain)
 
   // A hall that's said to work spoils no other gathering's shelter.
   claim if result is some(found) and found.works() and is_hall(choice) {
     every stay in chosen.stays { not is_spoiled(stay, unplaced, chosen) }
+  }
+
+  // A place that's said to work doesn't leave the class late for its next gathering in that rain,
+  // and a venue doesn't in fair weather either.
+  claim if result is some(found) and found.works() {
+    every stay in chosen.stays {
+      if trial.follows(id, stay.gathering) { stay.trip.arrives <= stay.due }
+    }
+  }
+
+  claim if result is some(found) and found.works() and choice is :venue(_) {
+    every stay in Day(trial).stays {
+      if trial.follows(id, stay.gathering) { stay.trip.arrives <= stay.due }
+    }
   }
 
   // A hall with no troubles of its own names just the classes that it harms. No other place names

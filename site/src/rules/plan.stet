@@ -83,6 +83,19 @@ pub fn Plan.program(self, class: Class) -> List<Gathering> {
   @gatherings.filter(it => it.class == class).sorted_by(it => it.start)
 }
 
+// Of the placed gatherings that its class has after the one with this id, `next` is the first.
+pub spec fn Plan.follows(self, id: Id, next: Gathering) -> Bool {
+  @gatherings.has(next) and any ours in @gatherings {
+    ours.id == id and is_placed_after(next, ours) and every other in @gatherings {
+      if is_placed_after(other, ours) { next.start <= other.start }
+    }
+  }
+}
+
+spec fn is_placed_after(later: Gathering, earlier: Gathering) -> Bool {
+  later.class == earlier.class and later.venue is not none and earlier.end <= later.start
+}
+
 // The two plans have the same numbers, and the same gatherings but for the one with this id.
 spec fn Plan.differs_only_at(self, id: Id, other: Plan) -> Bool {
   @parties == other.parties
