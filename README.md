@@ -8,7 +8,7 @@ A map of Alder College for planning reunion Saturday in fair weather and in wet.
 ## Using it
 
 - **Slide the rain** along the timeline. Classes take to the paths, rooms fill, and trouble glows amber. The strip under the slider shows how many classes each start would strand. The lower slider and the play button move through the day, and leave the rain where it is.
-- **Drag a solid pin,** or a bar of the timeline, onto a lawn or into a hall. **Drag an umbrella** to a hall to choose a shelter. While you drag, each place says whether it would work, and a hall says whom it would strand. Escape gives up.
+- **Drag a solid pin,** or a bar of the timeline, onto a lawn or into a hall. **Drag an umbrella** to a hall to choose a shelter. While you drag, each place says whether it would work or make the class late for what's next, and a hall says whom it would strand. Escape gives up.
 - **Click a pin or a bar** to do the same in a form, and to change the gathering's name, class or hours, or tick **Can share a hall**. That's the way with a keyboard, and the easier way on a phone. Cancel and Escape drop what you've entered, and the browser asks before a reload would.
 - **Click "+5"** for the pins that don't fit in a place. It's amber if one of them is in trouble or lacks a shelter. They're listed by name, and work as other pins do. A finger drags one by its pin, and scrolls the list by its words.
 - **Trouble** says what's wrong and suggests shelters. **When to call** has each tent's deadline. **Classes** has the headcounts, paces, riders and carts.
@@ -39,6 +39,7 @@ The brief leaves these open, so they were decided here.
 - If the radar has shown the rain by the minute a class would set off for home, and it would have under 15 minutes there before leaving straight for a shelter, it skips home. It goes on to the shelter at once, or stays if it's there already. That minute is the tent's call, unless even that is too late, when there's none. If the radar shows the rain later, the class has gone home. If no call from there would work, the minute that it set off for home is listed as the call that it missed, so long as going straight to the shelter then, or staying there, would have been on time.
 - If a class is still in a tent from an earlier gathering, and leaving when that ends would make it late for the shelter of its next gathering in the same tent, the call cuts the earlier one short. It comes at the last minute that has the class in that shelter when it's due, and the class gives up the tent as it leaves and needs the hall from when it's due there. If the radar shows the rain only after that call, the class leaves when it shows, and is late. If even leaving on first reaching the tent would be late, there's no call, and nothing is cut short. A gathering anywhere else is never cut short. The call says "Cuts short: Reception", naming each gathering that the class does leave early, and that isn't a trouble.
 - While you drag, and in the form, a venue's own troubles are judged in fair weather. A shelter's are judged in the slider's rain, or if that would miss the gathering, in rain that starts halfway through it. A hall with no troubles of its own says "Strands the 10th" in place of "Works" if it would spoil another gathering's shelter in that rain, even with Fair selected. That's a shelter that would be workable were this gathering left unplaced, and isn't with this choice. Each such class is named once, youngest first, even the gathering's own. You can still choose the hall. A lawn never says this.
+- A hall or a lawn with no other fault says "7 min late for Talk" in place of "Works" if the class would then be late for its next placed gathering, at its venue or in its shelter. That's so even if it would be late with any choice. A shelter is judged in that same rain. A venue is judged both in that rain and in fair weather, and gives the larger figure. You can still choose the place. The map cuts a long name short, and the form has all of it.
 - A shelter is suggested only if it's workable, strands no class that wasn't stranded already, and gives no gathering a new trouble or a worse one. If every workable hall fails that, they're named, and the choice is left to you.
 
 **A limit of suggestions** is that they're judged only for the rain that's being tried. Halls that hold up at other hours come first, but if there's none, a suggestion can strand another class in a different rain. The offers under Any rain don't have that limit.
@@ -107,6 +108,8 @@ The stays and moves that this is judged by are proved right too:
 
 **A hall that says "Works" spoils no other gathering's shelter.** That's proved for the one rain that the hall is judged by. So is that "Strands the 10th" names exactly the classes whose shelters it would spoil. That "Works" is only said when the gathering itself would have no trouble there is only tested.
 
+**A place that says "Works" doesn't leave the class late for its next gathering.** That's proved for the one rain that it's judged by, and for a venue in fair weather too. So is that "7 min late for Talk" names the class's next placed gathering, with the larger figure. Other rains and later gatherings aren't judged.
+
 **The listed call is the latest that works.** This is proved one gathering at a time, taking the class's earlier moves as given:
 
 - The listed minute works by the rules above, and no later one does. That includes a call that cuts a gathering short, skips home, was missed by going home, or comes after the radar was too late for the first.
@@ -147,7 +150,7 @@ It's also proved that no plan expects a class at two gatherings at once, and tha
 - When a class sets off on its ordinary walks, once the radar has shown the rain. Those are the walks home, and to gatherings that are indoors, dry or without a shelter.
 - Which kind of trouble is named, and its figures, such as the minutes late or the seats short.
 - The order and wording of the names in "Shared with" and "Strands", and which gatherings a call is said to cut short.
-- That each hall gets a verdict at all, and which rain it's judged by.
+- That each place gets a verdict at all, and which rain it's judged by.
 - That a suggested shelter makes no trouble worse, that one is suggested whenever one would do, and which is picked.
 - That an offer is the smallest safe hall, and that there's one whenever a hall would do.
 - That each span is as long as it can be, that one of a single start has clock times, and the order of the tab's classes and gatherings.

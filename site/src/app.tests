@@ -139,7 +139,7 @@ test "a hall that works is named, even if it would make the next gathering late"
   ]
 }
 
-test "the panel says that no hall will do exactly when the form finds none that works" {
+test "the panel says that no hall will do exactly when the form finds each one at fault" {
   set_time_limit(2m)
   tea = timed(:sixtieth, "Tea", at(15, 0), at(17, 0), :lakeside)
   supper = timed(:sixtieth, "Supper", at(17, each(0, 45)), at(19, 0), :lakeside)
@@ -147,7 +147,9 @@ test "the panel says that no hall will do exactly when the form finds none that 
   tab.type("Radar warning", each("10", "30"))
   is_denied = tab.has_text(css(".troubles article:first-child"), "No other hall will do")
   tab.click("60th Tea")
-  expect is_denied == (tab.count(css("fieldset + fieldset .works")) == 0)
+  verdicts = tab.texts(css("fieldset + fieldset small"))
+  expect is_denied
+    == not verdicts.any(it => it.starts_with("Works") or it.ends_with("late for Supper"))
 }
 
 test "a tent flies its next gathering's call before the one that's on is over" {
@@ -227,4 +229,25 @@ test "classes that share a hall are stranded if it can't seat them all, and Trou
 test "a class that's too big for a hall by itself is the only one counted" {
   tab = open_day([ticked(timed(:tenth, "Talk", at(15, 0), at(17, 0), :library))], at(16, 0))
   expect tab.texts(css(".troubles li")) == ["There are 170 people, and the Library seats 120."]
+}
+
+test "a place's verdict has room for a next gathering with a long name" {
+  set_time_limit(2m)
+  name = each<Text>("W".repeat(40), "Welcome talk and questions with the Dean")
+  lunch = timed(:sixtieth, "Lunch", at(12, 0), at(13, 30), :boathouse)
+  tab = open_day([lunch, timed(:sixtieth, name, at(14, 0), at(15, 0), :gym)], at(14, 0))
+  tab.hover("60th Lunch")
+  tab.pointer_down()
+  tab.point_at(css("#place-gym"), 60.0, 40.0)
+  expect tab.texts(css("#place-playhouse .prospect")) == ["7 min late for {name}"]
+  (room, words) = (
+    tab.bounding_box(css("#place-playhouse .prospect rect")),
+    tab.bounding_box(css("#place-playhouse .prospect p")),
+  )
+  expect words.width <= room.width and words.height <= room.height
+  tab.press("escape")
+  tab.pointer_up()
+  tab.resize(360, 720)
+  tab.press_in("60th Lunch", "enter")
+  expect not tab.overflows_horizontally(css("dialog, dialog fieldset label"))
 }

@@ -33,6 +33,7 @@ pub fn verdict(found: Verdict) -> List<Text> {
     return ["Works, {found.stay.trip.crossing.minutes()} min away"]
   }
 
+  if found.delay is some(delay) { return ["{delay.minutes} min late for {delay.next.title}"] }
   if found.troubles.is_empty() { return ["Strands the {class_list(found.strands)}"] }
 
   var phrases = List<Text>()

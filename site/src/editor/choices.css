@@ -4,5 +4,5 @@ label { display: flex; align-items: center; gap: .5rem; margin: 0; padding: .35r
 label:has(:checked) { border-color: var(--rain); background: #8cc4ff18 }
 input { flex: none; margin: 0 }
 b { display: flex; align-items: center; gap: .35rem; font-weight: 500 }
-small { display: block; color: var(--amber); font-size: .75rem; line-height: 1.25 }
+small { display: block; color: var(--amber); font-size: .75rem; line-height: 1.25; overflow-wrap: anywhere }
 small.works { color: var(--fine) }

@@ -156,10 +156,17 @@ pub view Prospect(place: Place) {
 
   <g class="prospect" class.works={verdict.works()} class.wordy={verdict.strands.size > 3}>
     <rect x="5" y="30" width={width - 10} height="42" rx="6"/>
-    for i in 0..lines.size {
-      <text x={width / 2} y={if lines.size == 1 { 56 } else { 47 + i * 18 }}>
-        {lines[i]}
-      </text>
+    if verdict.delay is none {
+      for i in 0..lines.size {
+        <text x={width / 2} y={if lines.size == 1 { 56 } else { 47 + i * 18 }}>
+          {lines[i]}
+        </text>
+      }
+    } else {
+      // This has a gathering's name, of any width, so the browser has to wrap it.
+      <foreignObject x="8" y="30" width={width - 16} height="42">
+        <div><p>{lines[0]}</p></div>
+      </foreignObject>
     }
   </g>
 }

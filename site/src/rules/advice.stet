@@ -39,12 +39,23 @@ pub fn risks(plan: Plan, warning: Warning) -> List<Risk> {
   every_rain(warning).map(rain => Risk { start: rain.start, stranded: Day(plan, rain).stranded() })
 }
 
+// How late a class would be for its next gathering.
+pub data Delay { next: Gathering, minutes: Int }
+
 // `strands` has the classes whose shelters a hall would spoil, if it has no troubles of its own.
-pub data Verdict { stay: Stay, troubles: List<Trouble>, strands: List<Class> = [] }
+// There's only a `delay` if nothing else is wrong.
+pub data Verdict {
+  stay: Stay,
+  troubles: List<Trouble>,
+  strands: List<Class> = [],
+  delay: Delay? = none,
+}
 
-pub fn Verdict.works(self) -> Bool { @troubles.is_empty() and @strands.is_empty() }
+pub fn Verdict.works(self) -> Bool {
+  @troubles.is_empty() and @strands.is_empty() and @delay is none
+}
 
-// How a choice would turn out, for its gathering and for the others' shelters.
+// How a choice would turn out, for its gathering, the others' shelters and its class's next one.
 pub fn verdict(plan: Plan, id: Id, choice: Choice, rain: Rain) -> Verdict? {
   spec unplaced = Day(changed(plan, id, :venue(none)), rain)
   spec trial = changed(plan, id, choice)
@@ -69,6 +80,13 @@ pub fn verdict(plan: Plan, id: Id, choice: Choice, rain: Rain) -> Verdict? {
     }
   }
 
+  // A delay is for the class's next gathering, and gives the larger of the two figures.
+  claim if result is some(found) and found.delay is some(delay) {
+    if_fair = if choice is :venue(_) { Day(trial).minutes_late(delay.next) } else { 0 }
+    trial.follows(id, delay.next)
+      and 0 < delay.minutes == max(chosen.minutes_late(delay.next), if_fair)
+  }
+
   // A hall with no troubles of its own names just the classes that it harms. No other place names
   // any.
   claim if result is some(found) {
@@ -81,10 +99,18 @@ pub fn verdict(plan: Plan, id: Id, choice: Choice, rain: Rain) -> Verdict? {
   }
 
   own = try own_verdict(plan, id, choice, rain)
-  if not own.troubles.is_empty() or own.stay.place().kind != :hall { return own }
-  (before, after) =
-    (Day(changed(plan, id, :venue(none)), rain), Day(changed(plan, id, choice), rain))
-  Verdict { ..own, strands: harmed_classes(before, after) }
+  if not own.troubles.is_empty() { return own }
+  tried = changed(plan, id, choice)
+  wet = Day(tried, rain)
+  if own.stay.place().kind == :hall {
+    strands = harmed_classes(Day(changed(plan, id, :venue(none)), rain), wet)
+    if not strands.is_empty() { return Verdict { ..own, strands } }
+  }
+
+  next = tried.next_after(id) else return own
+  if_fair = if choice is :venue(_) { Day(tried).minutes_late(next) } else { 0 }
+  minutes = max(wet.minutes_late(next), if_fair)
+  if minutes > 0 { Verdict { ..own, delay: Delay { next, minutes } } } else { own }
 }
 
 // For its own gathering, a venue is judged in fair weather, and a shelter in the rain. There's no

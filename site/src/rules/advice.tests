@@ -166,7 +166,8 @@ test "a shelter can spoil another, though no lawn is said to" {
   plan = plan_of([tea, supper])
   expect strands(plan, tea, :shelter(:commons)) == some([:tenth])
   expect strands(plan, tea, :shelter(:gym)) == some([])
-  expect verdict(plan, tea.id, :venue(:orchard), four_oclock)?.works() == true
+  expect strands(plan, tea, :venue(:orchard)) == some([])
+  expect delay(plan, tea, :venue(:orchard), four_oclock) == some((supper.id, 21))
 }
 
 test "a hall is only suggested or offered for sharing if it seats everyone" {
@@ -220,4 +221,55 @@ test "the offer is the smallest hall that meets both conditions, if any does" (
   ours = outdoors[pick % outdoors.size]
   safe = campus.halls.filter(hall => meets_both_conditions(plan, ours, hall, warning))
   expect safe_shelter(plan, ours, warning) == safe.min_by(hall => hall.seats)
+}
+
+fn delay(plan: Plan, ours: Gathering, choice: Choice, rain: Rain) -> (Id, Int)? {
+  verdict(plan, ours.id, choice, rain)?.delay.map(it => (it.next.id, it.minutes))
+}
+
+test "a delay is for the class's own next gathering that's placed, and for no later one" {
+  lunch = timed(:sixtieth, "Lunch", at(12, 0), at(13, 30), :boathouse)
+  toast = timed(:sixtieth, "Toast", at(13, 30), at(13, 45), :playhouse)
+  talk = timed(:sixtieth, "Talk", at(14, 0), at(15, 0), :gym)
+  games = timed(:fifth, "Games", at(13, 30), at(14, 0), :library)
+  rain = Rain { start: at(12, 45), warning: 30 }
+  unplaced = reunion_of([talk, games, toast.given(:venue(none)), lunch])
+  expect delay(unplaced, lunch, :venue(:playhouse), rain) == some((talk.id, 7))
+  expect delay(reunion_of([talk, toast, lunch]), lunch, :venue(:playhouse), rain) is none
+}
+
+test "a lawn is judged in the rain by way of its shelter, and a shelter only in the rain" {
+  (plan, rain) = (examples.tea_and_talk(), Rain { start: at(15, 30), warning: 30 })
+  (tea, talk) = (plan.gatherings[0], plan.gatherings[1])
+  expect delay(plan, tea, :venue(:lakeside), rain) == some((talk.id, 3))
+
+  // From the Green, the 60th is late for its Talk in fair weather.
+  on_green = changed(plan, tea.id, :venue(:green))
+  expect Day(on_green).troubles(talk.id) == [:late(7)]
+  expect verdict(on_green, tea.id, :shelter(:commons), rain)?.works() == true
+}
+
+test "a place that has no other fault gives the lateness that Trouble would, or else works" (
+  packed: Packed,
+  rain: Rain,
+  pick: u8,
+  venue: campus.Venue,
+  hall: Hall,
+) {
+  plan = packed.plan()
+  ours = plan.gatherings[pick % plan.gatherings.size]
+  next = plan.gatherings
+      .filter(it => it.class == ours.class and it.start > ours.start)
+      .min_by(it => it.start)
+    else return
+  for choice in [Choice.venue(venue), :shelter(hall)] {
+    found = verdict(plan, ours.id, choice, rain) else continue
+    if not found.troubles.is_empty() or not found.strands.is_empty() { continue }
+    saved = changed(plan, ours.id, choice)
+    var troubles = Day(saved, rain).troubles(next.id)
+    if choice is :venue(_) { troubles += Day(saved).troubles(next.id) }
+    latest = troubles.filter_map(it => if it is :late(minutes) { minutes } else { none }).max()
+    expect found.delay == latest.map(minutes => Delay { next, minutes })
+    expect found.works() == (latest is none)
+  }
 }

@@ -157,6 +157,20 @@ pub fn Day.troubles(self, id: Id) -> List<Trouble> {
 
 pub fn Day.is_troubled(self, stay: Stay) -> Bool { not stay.troubles(@stays).is_empty() }
 
+// How late its class is for a gathering, at its venue or in its shelter, or 0 if it's on time.
+pub fn Day.minutes_late(self, gathering: Gathering) -> Int {
+  claim result >= 0 and every stay in @stays {
+    if stay.gathering == gathering { stay.trip.arrives - stay.due <= result }
+  }
+
+  claim result == 0 or any stay in @stays {
+    stay.gathering == gathering and stay.trip.arrives - stay.due == result
+  }
+
+  late = @stays.filter(it => it.gathering == gathering and it.trip.arrives > it.due)
+  late.map(it => it.trip.arrives - it.due).max() else 0
+}
+
 // A class is stranded if the rain falls on one of its gatherings, and that has no workable shelter.
 pub fn Day.strands(self, stay: Stay) -> Bool { stay.role != :planned and @is_troubled(stay) }
 

@@ -83,6 +83,17 @@ pub fn Plan.program(self, class: Class) -> List<Gathering> {
   @gatherings.filter(it => it.class == class).sorted_by(it => it.start)
 }
 
+// The placed gathering that its class has next, after the one with this id.
+pub fn Plan.next_after(self, id: Id) -> Gathering? {
+  claim if result is some(next) { @follows(id, next) }
+  claim every one in @gatherings {
+    if @follows(id, one) { result == one }
+  }
+
+  ours = try @find(id)
+  @program(ours.class).first_where(it => it.venue is not none and ours.end <= it.start)
+}
+
 // Of the placed gatherings that its class has after the one with this id, `next` is the first.
 pub spec fn Plan.follows(self, id: Id, next: Gathering) -> Bool {
   @gatherings.has(next) and any ours in @gatherings {
