@@ -1,4 +1,7 @@
-import test_tabs { TabStorageArea, css, open_tab }
+import test_tabs { BrowserTab, TabStorageArea, becomes_true, css, open_tab }
+import ../map/pins { open_plan }
+import ../rules/clock { at }
+import ../rules/examples { picnic_and_lunch }
 
 with test_tabs
 
@@ -53,4 +56,30 @@ test "a saved plan that can't be read gives the sample, and says so" {
   tab.store(each<TabStorageArea>(:local, :unsent), "plan", `{"parties": []}`)
   tab.reload()
   expect tab.is_visible("The saved plan couldn't be read, so this is the sample.")
+}
+
+// Each suggestion, and then anything that's said beside it.
+fn suggestions(tab: BrowserTab) -> List<Text> {
+  expect becomes_true(10s, () => not tab.is_visible("Checking other rains…"))
+  tab.texts(css(".troubles article :is(button, .other-rains)")).filter(it => not it.is_empty())
+}
+
+test "a suggestion says whom it would strand in another rain, for as long as it would" {
+  tab = open_plan(picnic_and_lunch())
+  tab.type("Rain starts", "{at(17, 0)}")
+  expect suggestions(tab) == ["Shelter the 25th in the Commons", "Strands the 10th in another rain"]
+  for button in ["10th Lunch", "Playhouse (shelter)", "Save"] { tab.click(button) }
+  expect suggestions(tab) == ["Shelter the 25th in the Commons"]
+
+  // It can be taken all the same.
+  tab.click("Undo")
+  expect suggestions(tab).size == 2
+  tab.click("Shelter the 25th in the Commons")
+  expect tab.attribute(css(".risks i:last-of-type"), "data-tip")
+    == "Rain at 3:25 PM strands 10th, 25th"
+}
+
+test "neither of the sample's suggestions strands anyone in another rain" {
+  expect suggestions(open_tab("/"))
+    == ["Shelter the 60th in the Boathouse", "Shelter the 10th in the Playhouse"]
 }

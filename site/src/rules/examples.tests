@@ -80,4 +80,13 @@ pub fn lunch_and_talk(venue: Venue) -> Plan {
   ])
 }
 
+// The 25th's Picnic has no shelter, and the Commons is only free for it if the rain comes late.
+pub fn picnic_and_lunch() -> Plan {
+  reunion_of([
+    timed(:twenty_fifth, "Picnic", at(15, 0), at(18, 0), :green),
+    timed(:fifth, "Games", at(14, 0), at(18, 0), :gym),
+    timed(:tenth, "Lunch", at(13, 0), at(15, 30), :orchard, :commons),
+  ])
+}
+
 pub fn ticked(one: Gathering) -> Gathering { Gathering { ..one, can_share: true } }
