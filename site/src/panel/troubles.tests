@@ -1,7 +1,13 @@
+import json
 import test_tabs { BrowserTab, TabStorageArea, becomes_true, css, open_tab }
 import ../map/pins { open_plan }
+import ../rules/classes { Class }
 import ../rules/clock { at }
-import ../rules/examples { picnic_and_lunch }
+import ../rules/day { Day }
+import ../rules/examples { picnic_and_lunch, reunion_of, timed }
+import ../rules/generated { seeded_plan }
+import ../rules/plan { Plan }
+import ../rules/rain { Rain }
 
 with test_tabs
 
@@ -82,4 +88,52 @@ test "a suggestion says whom it would strand in another rain, for as long as it 
 test "neither of the sample's suggestions strands anyone in another rain" {
   expect suggestions(open_tab("/"))
     == ["Shelter the 60th in the Boathouse", "Shelter the 10th in the Playhouse"]
+}
+
+// Few halls seat the 25th, and one that's free for its evening is often wanted in the afternoon.
+fn with_long_picnic(plan: Plan) -> Plan {
+  picnic = timed(:twenty_fifth, "Picnic", at(12, 0), at(22, 0), :lakeside)
+  reunion_of(plan.gatherings.filter(it => it.class != picnic.class) + [picnic])
+}
+
+// What has to be said of a change to the plan, found by playing every rain before and after it.
+fn cautions(before: Plan, after: Plan) -> List<Text> {
+  var harmed = Set<Class>()
+  for start in at(9, 0)..=at(23, 0) by 5 {
+    rain = Rain { start, warning: 30 }
+    for class in Day(after, rain).stranded() {
+      if not Day(before, rain).stranded().has(class) { harmed.add(class) }
+    }
+  }
+
+  var names = Class.all.filter(it => harmed.has(it)).map(it => it.label())
+  last = names.pop() else return []
+  others = if names.is_empty() { "" } else { "{names.join(", ")} and " }
+  ["Strands the {others}{last} in another rain"]
+}
+
+test "every suggestion names just the classes that it would strand at a start that doesn't now" {
+  set_time_limit(2m)
+  (tab, rain) = (open_tab("/"), Rain { start: at(each(17, 21), 0), warning: 30 })
+  tab.type("Rain starts", "{rain.start}")
+  var cautioned = 0
+  for seed in 0..24 {
+    plan = with_long_picnic(seeded_plan(seed))
+    tab.store(:unsent, "plan", json.encode(plan))
+    (day, shown) = (Day(plan, rain), suggestions(tab))
+    var expected = List<Text>()
+    for one in plan.gatherings.sorted_by(it => it.start) {
+      if not day.stays.any(it => it.gathering == one and day.strands(it)) { continue }
+      hall = advice.better_shelter(plan, one.id, rain) else continue
+      var advised = copy plan
+      advised.choose(one.id, :shelter(hall))
+      expected.push("Shelter the {one.class.label()} in {wording.place(hall)}")
+      expected += cautions(plan, advised)
+    }
+
+    expect shown == expected
+    cautioned += shown.count(it => it.starts_with("Strands"))
+  }
+
+  expect cautioned > 0
 }
