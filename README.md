@@ -41,8 +41,7 @@ The brief leaves these open, so they were decided here.
 - While you drag, and in the form, a venue's own troubles are judged in fair weather. A shelter's are judged in the slider's rain, or if that would miss the gathering, in rain that starts halfway through it. A hall with no troubles of its own says "Strands the 10th" in place of "Works" if it would spoil another gathering's shelter in that rain, even with Fair selected. That's a shelter that would be workable were this gathering left unplaced, and isn't with this choice. Each such class is named once, youngest first, even the gathering's own. You can still choose the hall. A lawn never says this.
 - A hall or a lawn with no other fault says "7 min late for Talk" in place of "Works" if the class would then be late for its next placed gathering, at its venue or in its shelter. That's so even if it would be late with any choice. A shelter is judged in that same rain. A venue is judged both in that rain and in fair weather, and gives the larger figure. You can still choose the place. The map cuts a long name short, and the form has all of it.
 - A shelter is suggested only if it's workable, strands no class that wasn't stranded already, and gives no gathering a new trouble or a worse one. If every workable hall fails that, they're named, and the choice is left to you.
-
-**A limit of suggestions** is that they're judged only for the rain that's being tried. Halls that hold up at other hours come first, but if there's none, a suggestion can strand another class in a different rain. The offers under Any rain don't have that limit.
+- A suggestion is picked for the rain that's being tried, though halls that hold up at other hours come first. If it would strand a class at any start that doesn't strand it now, it says "Strands the 10th in another rain". Each such class is named once, youngest first, even the gathering's own, and you can still take it. That's checked in the background once the slider rests. Until then, and again after any change to the plan, the warning or the hall, it says "Checking other rains…". It doesn't mention other trouble in other rains, which the offers under Any rain never bring.
 
 ## Any rain
 
@@ -104,7 +103,7 @@ The stays and moves that this is judged by are proved right too:
 - A ticked gathering is "Shared with" exactly the classes whose ticked gatherings hold its hall at the same time.
 - A gathering's box changes neither its own moves nor its call. That it changes none later in the day is only tested.
 
-**A suggested shelter works, and strands nobody new.** It's proved, for the rain that's being tried and no other, that it's workable, strands no class that wasn't stranded already, and spoils no other gathering's shelter.
+**A suggested shelter works, and strands nobody new.** It's proved, for the rain that's being tried and no other, that it's workable, strands no class that wasn't stranded already, and spoils no other gathering's shelter. It's also proved that "Strands the 10th in another rain" names exactly the classes that it would newly strand at any of the 169 starts. That those words are never out of date is only tested.
 
 **A hall that says "Works" spoils no other gathering's shelter.** That's proved for the one rain that the hall is judged by. So is that "Strands the 10th" names exactly the classes whose shelters it would spoil. That "Works" is only said when the gathering itself would have no trouble there is only tested.
 

@@ -53,7 +53,7 @@ pub fn verdict_lines(found: Verdict) -> List<Text> {
   [words[..middle].join(" "), words[middle..].join(" ")]
 }
 
-fn class_list(classes: [Class]) -> Text {
+pub fn class_list(classes: [Class]) -> Text {
   (labels, last) = (classes.map(it => it.label()), classes.size - 1)
   if last == 0 { labels[0] } else { "{labels[..last].join(", ")} and {labels[last]}" }
 }

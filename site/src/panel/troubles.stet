@@ -8,6 +8,7 @@ import ../state/editing
 import ../state/planner
 import ../state/weather
 import ../wording
+import ./other_rains { OtherRains }
 
 pub view Troubles() {
   live gatherings = planner.plan.gatherings.sorted_by(it => it.start)
@@ -57,9 +58,14 @@ view TroubleCard(gathering: Gathering) {
 
 view Remedy(gathering: Gathering) {
   if advice.better_shelter(planner.plan, gathering.id, weather.rain) is some(hall) {
-    <button class="small" on.click={planner.choose(gathering.id, :shelter(hall))}>
+    <button
+      class="small"
+      aria-describedby="other-rains-{gathering.id}"
+      on.click={planner.choose(gathering.id, :shelter(hall))}
+    >
       <Icon name={icons.umbrella}/>"Shelter the {gathering.class.label()} in {wording.place(hall)}"
     </button>
+    <OtherRains id={gathering.id} hall={hall}/>
   } else {
     halls = advice.workable_shelters(planner.plan, gathering.id, weather.rain)
       .map(it => wording.place(it))

@@ -137,3 +137,48 @@ test "every suggestion names just the classes that it would strand at a start th
 
   expect cautioned > 0
 }
+
+// With 10 minutes' warning, the Commons is too far for a late rain, and the Gym is wanted earlier.
+fn far_shelter() -> Plan {
+  reunion_of([
+    timed(:twenty_fifth, "Picnic", at(15, 0), at(18, 0), :green, :commons),
+    timed(:fifth, "Games", at(13, 0), at(16, 0), :field, :gym),
+  ])
+}
+
+test "a suggestion names the gathering's own class too, online or off" {
+  tab = open_plan(far_shelter())
+  if each(false, true) { tab.set_network(:offline) }
+  tab.type("Radar warning", "10")
+  tab.type("Rain starts", "{at(17, 0)}")
+  expect suggestions(tab)
+    == ["Shelter the 25th in the Gym", "Strands the 5th and 25th in another rain"]
+}
+
+type Change = warning | other_tab | hall
+
+test "what's said of other rains is withdrawn as soon as it may be out of date, and only then" {
+  set_time_limit(2m)
+  var plan = picnic_and_lunch()
+  plan.put(timed(:fifth, "Games", at(14, 0), at(17, 0), :gym))
+  tab = open_plan(plan)
+  tab.type("Rain starts", "{at(16, 0)}")
+  expect suggestions(tab) == ["Shelter the 25th in the Commons", "Strands the 10th in another rain"]
+  tab.type("Rain starts", "{at(16, 5)}")
+  expect tab.texts(css(".other-rains")) == ["Strands the 10th in another rain"]
+
+  plan.choose(plan.gatherings[2].id, :shelter(:playhouse))
+  change = each(Change.all)
+  match change {
+    :warning => tab.type("Radar warning", "45")
+    :other_tab => tab.store(:unsent, "plan", json.encode(plan))
+    :hall => tab.type("Rain starts", "{at(17, 30)}")
+  }
+
+  expect tab.texts(css(".other-rains")) == ["Checking other rains…"]
+  expect suggestions(tab) == match change {
+    :warning => ["Shelter the 25th in the Commons", "Strands the 10th in another rain"]
+    :other_tab => ["Shelter the 25th in the Commons"]
+    :hall => ["Shelter the 25th in the Gym"]
+  }
+}

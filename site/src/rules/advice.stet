@@ -193,6 +193,37 @@ pub fn better_shelter(plan: Plan, id: Id, rain: Rain) -> Hall? {
     )
 }
 
+// The classes that a shelter would strand at a start that doesn't strand them now, youngest first.
+pub fn newly_stranded(plan: Plan, id: Id, hall: Hall, warning: Warning) -> List<Class> {
+  claim every class: Class {
+    result.has(class) == any rain in every_rain(warning) {
+      Day(changed(plan, id, :shelter(hall)), rain).stranded().has(class)
+        and not Day(plan, rain).stranded().has(class)
+    }
+  }
+
+  advised = changed(plan, id, :shelter(hall))
+  found = every_rain(warning).map(rain => only_stranded_after(plan, advised, rain))
+  prove every i, rain in every_rain(warning) {
+    every class: Class {
+      found[i].has(class)
+        == (Day(advised, rain).stranded().has(class) and not Day(plan, rain).stranded().has(class))
+    }
+  }
+
+  Class.all.filter(class => found.any(it => it.has(class)))
+}
+
+fn only_stranded_after(before: Plan, after: Plan, rain: Rain) -> List<Class> {
+  claim every class: Class {
+    result.has(class)
+      == (Day(after, rain).stranded().has(class) and not Day(before, rain).stranded().has(class))
+  }
+
+  already = Day(before, rain).stranded()
+  Day(after, rain).stranded().filter(class => not already.has(class))
+}
+
 // Finds the smallest hall that's safe for a gathering, whenever the rain starts.
 pub fn safe_shelter(plan: Plan, gathering: Gathering, warning: Warning) -> Hall? {
   // It's workable for every start that rains on the gathering.
