@@ -1,6 +1,6 @@
 import test_tabs { BrowserTab, css }
 import ../panel/any_rain { open_any_rain }
-import ../rules/examples { gathering, reunion_of }
+import ../rules/examples { gathering, mended_sample, reunion_of }
 import ../rules/plan { Plan }
 import ../rules/sample
 
@@ -73,4 +73,14 @@ test "an empty day has no sheets for drivers" {
   tab = print(reunion_of([]))
   expect tab.is_visible("There are no moves until a gathering is on the map.")
   expect tab.count(css("dialog section")) == 0
+}
+
+const next_start_rule = "If a class's call would then come before the radar showed the rain, that class and its drivers use the next start. It may get up to 4 more minutes of rain."
+
+test "every sheet says what to do if rounding down is too early, and the tab says how it checks" {
+  tab = open_any_rain(mended_sample())
+  expect tab.has_text(css(".any-rain"), "Starts are checked every five minutes.")
+  tab.click("Print the moves")
+  tab.set_printing(true)
+  expect tab.count(css("dialog .legend"), showing: "4:23 counts as 4:20. {next_start_rule}") == 5
 }
