@@ -1,8 +1,12 @@
 import test_tabs { BrowserTab, css }
 import ../panel/any_rain { open_any_rain }
+import ../rules/classes { Class }
 import ../rules/examples { gathering, mended_sample, reunion_of }
+import ../rules/generated { seeded_plan }
 import ../rules/plan { Plan }
 import ../rules/sample
+import ../state/weather
+import ../survey { Tent }
 
 with test_tabs
 
@@ -83,4 +87,33 @@ test "every sheet says what to do if rounding down is too early, and the tab say
   tab.click("Print the moves")
   tab.set_printing(true)
   expect tab.count(css("dialog .legend"), showing: "4:23 counts as 4:20. {next_start_rule}") == 5
+}
+
+// A class's calls for one start, as the officer's pages give them, if they have no trouble.
+fn calls_for(tents: [Tent], class: Class, start: Int) -> List<Int> {
+  tents
+    .filter(it => it.gathering.class == class)
+    .flat_map(it => it.rows.filter(row => row.first <= start <= row.last))
+    .filter(row => row.words.trouble.is_empty())
+    .flat_map(row => row.times.map(time => time.given(start)))
+}
+
+test "an officer who does as the sheets say never has to call before the radar shows the rain" {
+  set_time_limit(2m)
+  legend = print(reunion_of([])).texts(css(".legend"))[0]
+  for plan in [mended_sample()] + List.filled_by(12, seeded_plan) {
+    for warning in weather.warnings {
+      tents = survey.tents(plan, warning)
+      for minute in clock.opening..=clock.closing {
+        for class in Class.all {
+          seen = minute - warning
+          var start = minute - minute % 5
+          is_too_early = calls_for(tents, class, start).any(call => call < seen)
+          if is_too_early and legend.contains(next_start_rule) { start += 5 }
+          expect calls_for(tents, class, start).filter(call => call < seen) == []
+          expect start <= minute + 4
+        }
+      }
+    }
+  }
 }
