@@ -45,7 +45,7 @@ The brief leaves these open, so they were decided here.
 
 ## Any rain
 
-A *start* is each five minutes from 9:00 AM to 11:00 PM, with the radar warning that you've chosen. The sliders and the Fair button make no difference to the tab or its sheets. Rain before 9:00 AM counts as 9:00.
+A *start* is each five minutes from 9:00 AM to 11:00 PM, with the radar warning that you've chosen. The tab says that starts are checked every five minutes. The sliders and the Fair button make no difference to the tab or its sheets. Rain before 9:00 AM counts as 9:00.
 
 - The tab names each class that any start would strand, youngest first, with every unbroken run of such starts.
 - Under that, *Other trouble* has the runs for each gathering with a trouble that doesn't itself strand its class. That's any trouble at its venue but the lack of a shelter, such as being late indoors or a clash in its tent, even at a start that also strands the class. The list is by start and then youngest class, and is left out if it's empty.
@@ -55,7 +55,8 @@ A *start* is each five minutes from 9:00 AM to 11:00 PM, with the radar warning 
 - Offers are looked for in the background, from the top down. Any change to the plan or the warning withdraws them, and each says "Looking for a safe hall…" until it's found again.
 - Your pages have what the tab has, without offers. They also name the gatherings that are unplaced, and those in trouble at any start, indoors or out.
 - Each class with riders and moves starts a new page with its fair-weather moves. It has a *block* for each span in which anything on that list would differ, troubles included. A block runs from the first move that differs to the end of the day. For any other start, the fair moves stand. The top of the sheet lists the blocks, and the sketch shows every rain move.
-- Every sheet gives its radar warning, explains "Rain − 13", and says to round the rain's start down to five minutes, and that rain before 9:00 AM counts as 9:00. A block, or a gathering's rows, is only split if it wouldn't fit on one page.
+- Every sheet gives its radar warning, explains "Rain − 13", and says to round the rain's start down to five minutes, and that rain before 9:00 AM counts as 9:00. If a class's call would then come before the radar showed the rain, it has that class and its drivers use the next start, which may mean up to 4 more minutes of rain.
+- A block, or a gathering's rows, is only split if it wouldn't fit on one page.
 
 ## The rules, and how they're checked
 
@@ -133,6 +134,8 @@ Over the whole day, it's proved that a class reaches its shelter on time exactly
 - Every outdoor gathering is listed. If a start gives it a call, just one row has that start, with that call's time, move, "Cuts short", "Shared with" and troubles. Otherwise none does.
 - Every class with riders and moves has a sheet. If a start changes its moves, just one block has that start, and otherwise none does. The block begins at the first move that differs, and with the fair moves before it, gives exactly that rain's moves.
 - A gathering is named as in trouble exactly when it is for some start.
+
+For rain between two starts, it's proved that if a shelter works at the next start, the radar shows the rain before that call, and the class is in at most 4 minutes after it's due. That's for a day in which every class uses that start.
 
 Picking a gathering's call and a class's moves out of one day is only tested. They're put into words by the same code as for When to call and This weather.
 

@@ -25,9 +25,10 @@ pub view AnyRain() {
   <div class="any-rain">
     <Strandings can_choose={true}/>
     <OtherTroubles can_choose={true}/>
-    if not @tents.is_empty() {
-      <p class="key">"“Rain − 13” is 13 minutes before the rain starts."</p>
-    }
+    <p class="key">
+      "Starts are checked every five minutes."
+      if not @tents.is_empty() { " “Rain − 13” is 13 minutes before the rain starts." }
+    </p>
     for tent in @tents key tent.gathering.id {
       // This gets the focus when its offer is taken, so that the keyboard keeps its place.
       <div tabindex="-1">

@@ -117,6 +117,21 @@ pub proof fn day_is_fair_until_seen(plan: Plan, rain: Rain, class: Class, time: 
   prove wet.spot(time) == fair.spot(time)
 }
 
+// The sheets' rule for rain between two starts. If a shelter works at the next start, the radar
+// shows the real rain before its call, and the class is in at most 4 minutes after it's due.
+pub proof fn next_start_is_in_reach(plan: Plan, real: Rain, next: Rain, stay: Stay) {
+  require real.start < next.start < real.start + 5 and next.warning == real.warning
+
+  spec day = Day(plan, next)
+
+  require day.stays.has(stay) and stay.role is :shelter(_) and stay.is_workable(day.stays)
+
+  claim stay.call_by() is some(call) and real.start - real.warning < call
+  claim stay.trip.arrives <= max(real.start, stay.gathering.start) + 4
+
+  prove bookings.is_right(stay, day.itineraries[Int(stay.gathering.class)], next)
+}
+
 // Wherever the day has left a class, its next gathering's box changes none of its moves or calls.
 pub proof fn box_changes_no_move(
   before: Itinerary,

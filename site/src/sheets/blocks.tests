@@ -10,6 +10,8 @@ import ../survey { Tent }
 
 with test_tabs
 
+const next_start_rule = "If a class's call would then come before the radar showed the rain, that class and its drivers use the next start. It may get up to 4 more minutes of rain."
+
 fn print(plan: Plan) -> BrowserTab {
   tab = open_any_rain(plan)
   tab.click("Print the moves")
@@ -58,7 +60,7 @@ test "every sheet gives its warning, and says how to read it" {
   tab = open_any_rain(sample.saturday())
   tab.type("Radar warning", "45")
   tab.click("Print the moves")
-  legend = "This sheet assumes a radar warning of 45 minutes. Round the rain's start down to five minutes, so that 4:23 counts as 4:20. Rain before 9:00 AM counts as 9:00. “Rain” is that time, “Rain − 13” is 13 minutes before it, and “Rain + 8” is 8 minutes after."
+  legend = "This sheet assumes a radar warning of 45 minutes. Round the rain's start down to five minutes, so that 4:23 counts as 4:20. {next_start_rule} Rain before 9:00 AM counts as 9:00. “Rain” is that time, “Rain − 13” is 13 minutes before it, and “Rain + 8” is 8 minutes after."
   expect tab.count(css("dialog .legend", text: legend)) == 5
   expect tab.count(css(".finder"), showing: "For any other start, keep to the fair moves.") == 4
 }
@@ -78,8 +80,6 @@ test "an empty day has no sheets for drivers" {
   expect tab.is_visible("There are no moves until a gathering is on the map.")
   expect tab.count(css("dialog section")) == 0
 }
-
-const next_start_rule = "If a class's call would then come before the radar showed the rain, that class and its drivers use the next start. It may get up to 4 more minutes of rain."
 
 test "every sheet says what to do if rounding down is too early, and the tab says how it checks" {
   tab = open_any_rain(mended_sample())
