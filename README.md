@@ -12,7 +12,7 @@ A map of Alder College for planning reunion Saturday in fair weather and in wet.
 - **Click a pin or a bar** to do the same in a form, and to change the gathering's name, class or hours, or tick **Can share a hall**. That's the way with a keyboard, and the easier way on a phone. Cancel and Escape drop what you've entered, and the browser asks before a reload would.
 - **Click "+5"** for the pins that don't fit in a place. It's amber if one of them is in trouble or lacks a shelter. They're listed by name, and work as other pins do. A finger drags one by its pin, and scrolls the list by its words.
 - **Trouble** says what's wrong and suggests shelters. **When to call** has each tent's deadline. **Classes** has the headcounts, paces, riders and carts.
-- **Any rain** checks every start of the rain at once, and offers halls that are safe in all of them. Choose a run or a row to see its first start on the map.
+- **Any rain** checks every start of the rain at once, lists who's stranded and any other trouble, and offers halls that are safe in all of them. Choose a run or a row to see its first start on the map.
 - **Print the moves** gives the calls for you, and a sheet for each class's drivers, for **This weather** or for **Any rain**. It opens on Any rain if that tab is showing.
 - **Start over** empties the day or brings back the sample. It asks first, and says what it will replace.
 
@@ -57,6 +57,22 @@ A *start* is each five minutes from 9:00 AM to 11:00 PM, with the radar warning 
 - Each class with riders and moves starts a new page with its fair-weather moves. It has a *block* for each span in which anything on that list would differ, troubles included. A block runs from the first move that differs to the end of the day. For any other start, the fair moves stand. The top of the sheet lists the blocks, and the sketch shows every rain move.
 - Every sheet gives its radar warning, explains "Rain − 13", and says to round the rain's start down to five minutes, and that rain before 9:00 AM counts as 9:00. If a class's call would then come before the radar showed the rain, it has that class and its drivers use the next start, which may mean up to 4 more minutes of rain.
 - A block, or a gathering's rows, is only split if it wouldn't fit on one page.
+
+## Limits
+
+These follow from the rules above, and the owner has settled that they stay. REVIEWS.md has a plan that shows each.
+
+- **The minutes between starts aren't checked.** Rain at 3:17 can make a class late although 3:15 and 3:20 don't, which is why the sheets may send it to the next start.
+- **A late class counts against a shared hall's seats before it's there.** So another class can be stranded in a hall that the map never shows as overfull.
+- **A suggestion or an offer can keep a hall overfull for longer,** so long as it's no more seats short.
+- **A longer radar warning can strand a class that a shorter one doesn't.** The first call that the radar allows is used, even if it has the class in its hall while that's taken and a later one wouldn't.
+- **The listed call can be well before the last that would do,** if it has the class skip home, or the radar allows the first of two. The later call isn't shown.
+- **A class that can't quite be on time may get no call,** and then be far later than it need be. The least late call isn't listed.
+- **Drivers only hear of a trouble that comes with a move.** If a class stays on in its tent for a gathering with no shelter, only your pages say that it's stranded.
+- **Nothing printed says "Shared with" for gatherings that share their venue,** since they have no call.
+- **A tab that's been open since before Can share a hall was added drops every tick** when it saves, with no message. Reload it first.
+
+The page also plays one start for all the classes. It doesn't check a day on which the sheets send some to the next start and not others.
 
 ## The rules, and how they're checked
 
@@ -127,7 +143,7 @@ Over the whole day, it's proved that a class reaches its shelter on time exactly
 - If it's sent from home straight to its shelter, it's never there before its gathering begins. Waiting never makes it late: if it's late, it left as soon as it was home and the radar showed the rain.
 - An earlier gathering is only cut short in the same tent, and never to reach the shelter early.
 
-**Any rain agrees with each single rain.** This and the offers are proved for the 169 starts, with the radar warning that you've chosen. The minutes between starts aren't checked: rain at 3:17 can make a class late although 3:15 and 3:20 don't.
+**Any rain agrees with each single rain.** This and the offers are proved for the 169 starts, with the radar warning that you've chosen.
 
 - A start is in one of a class's runs exactly when it strands that class.
 - A start is in one of a gathering's runs under Other trouble exactly when it gives it such a trouble. No trouble is hidden: if a start gives a gathering any, it strands that class or is in one of those runs.
@@ -151,6 +167,7 @@ It's also proved that no plan expects a class at two gatherings at once, and tha
 - The routes. For every pair of places, each follows the paths, adds up their meters and steps, and is the shortest way there, or for riders the shortest with the fewest steps.
 - When a class sets off on its ordinary walks, once the radar has shown the rain. Those are the walks home, and to gatherings that are indoors, dry or without a shelter.
 - Which kind of trouble is named, and its figures, such as the minutes late or the seats short.
+- That the radar warning outlasts a reload, and that Undo and Start over leave it alone.
 - The order and wording of the names in "Shared with" and "Strands", and which gatherings a call is said to cut short.
 - That each place gets a verdict at all, and which rain it's judged by.
 - That a suggested shelter makes no trouble worse, that one is suggested whenever one would do, and which is picked.

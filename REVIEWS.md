@@ -1,5 +1,7 @@
 # Reviews
 
+The owner has settled all twelve questions below, in the ticket "Five false all-clears". The first three of the first review and the first two of the second were mended. The rest stay as they are, and README.md gives them under Limits.
+
 ## 2027-01-08, of e91f637
 
 **No bug was found.** Seven things are left for the owner to decide, below.
