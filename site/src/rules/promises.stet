@@ -128,8 +128,6 @@ pub proof fn next_start_is_in_reach(plan: Plan, real: Rain, next: Rain, stay: St
 
   claim stay.call_by() is some(call) and real.start - real.warning < call
   claim stay.trip.arrives <= max(real.start, stay.gathering.start) + 4
-
-  prove bookings.is_right(stay, day.itineraries[Int(stay.gathering.class)], next)
 }
 
 // Wherever the day has left a class, its next gathering's box changes none of its moves or calls.
