@@ -189,7 +189,10 @@ test "the call that a class missed by going home shows as other missed calls do"
 test "a hall names every class that it would strand, and has room for them" {
   set_time_limit(2m)
   (count, lines) = each<(Int, List<Text>)>(
+    (1, ["Strands the 5th"]),
     (2, ["Strands the 5th", "and 10th"]),
+    (3, ["Strands the 5th,", "10th and 25th"]),
+    (4, ["Strands the 5th,", "10th, 25th and 40th"]),
     (5, ["Strands the 5th, 10th,", "25th, 40th and 50th"]),
   )
   picnics = List.filled_by(

@@ -42,6 +42,16 @@ test "each hall says how it would do as a shelter, and a drop mends the trouble"
   expect tab.count(css(".prospect, .carried, dialog")) == 0
 }
 
+test "an umbrella with no hall asks for one, and says which rain it's judged for as it's carried" {
+  tab = open_tab("/")
+  expect tab.attribute("Shelter for 40th Lunch", "data-tip")
+    == "Shelter for 40th Lunch: drag it to a hall"
+  carry(tab, "Shelter for 40th Lunch", :library)
+  expect tab.texts(css(".carried small"))
+    == ["Shelter in the Library", "Judged for rain at 12:45 PM"]
+  expect tab.texts(css("#place-library .prospect.works")) == ["Works, 12 min away"]
+}
+
 test "a gathering that's dragged onto a lawn asks for a shelter, and one in a hall doesn't" {
   tab = open_tab("/")
   drop(tab, "50th Supper", :garden)

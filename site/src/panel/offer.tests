@@ -36,6 +36,25 @@ test "three offers mend the sample, and change only their shelters" {
     and strandings(tab) == "10th 9:00 AM–8:55 PM 25th 9:00 AM–8:55 PM"
 }
 
+test "a first visit goes from three stranded classes to the drivers' sheets, as README.md shows" {
+  set_time_limit(2m)
+  tab = test_tabs.open_tab("/")
+  expect tab.is_visible("3 classes are stranded")
+  expect tab.texts(css(".timeline .caption b"))[0] == "4:00 PM"
+  expect tab.texts(css("#stranded span")) == ["10th", "25th", "60th", "465 people"]
+  tab.click("Any rain")
+  for hall in ["40th in the Library", "60th in the Boathouse", "10th in the Playhouse"] {
+    top = offers(tab)[0]
+    expect top == "Shelter the {hall}"
+    tab.click(top)
+  }
+
+  expect tab.is_visible("Nobody is stranded, whenever it rains") and offers(tab) == []
+  tab.click("Print the moves")
+  expect tab.texts(css("dialog section h3"))
+    == ["25th", "40th", "50th", "60th"].map(it => "Drivers for the {it}")
+}
+
 test "the offers follow the radar's warning" {
   tab = open_any_rain(mended_sample())
   tab.type("Radar warning", "15")

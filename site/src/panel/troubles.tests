@@ -1,7 +1,7 @@
 import json
 import test_tabs { BrowserTab, TabStorageArea, becomes_true, css, open_tab }
 import ../map/pins { open_plan }
-import ../rules/classes { Class }
+import ../rules/classes { Class, Party }
 import ../rules/clock { at }
 import ../rules/day { Day }
 import ../rules/examples { picnic_and_lunch, reunion_of, timed }
@@ -29,6 +29,37 @@ test "more warning cures the long walk, but not the stairs" {
   tab.type("Radar warning", "45")
   expect tab.texts(css(".troubles article:first-child li"))
     == ["The way to the Old Chapel has 64 steps, and 22 people need a cart."]
+}
+
+test "an empty day says how to begin" {
+  expect open_plan(reunion_of([])).texts(css(".troubles p"))
+    == ["The day is empty. Add a gathering, and then drag it onto the map."]
+}
+
+test "a class that stays on in a hall is late from an earlier delay, and not from a walk" {
+  tab = open_plan(reunion_of([
+    timed(:sixtieth, "Lunch", at(12, 0), at(13, 0), :boathouse),
+    timed(:sixtieth, "Toast", at(13, 0), at(13, 15), :library),
+    timed(:sixtieth, "Talk", at(13, 15), at(15, 0), :library),
+  ]))
+  tab.click("Fair")
+  expect tab.texts(css(".troubles :is(h3, li)")) == [
+    "60th Toast 1:00–1:15 PM",
+    "The 680 m from the Boathouse take 26 min, so they reach the Library 26 min late.",
+    "60th Talk 1:15–3:00 PM",
+    "An earlier delay makes them 11 min late.",
+  ]
+}
+
+test "a class of one is written of in the singular" {
+  var plan = reunion_of([timed(:sixtieth, "Tea", at(15, 0), at(17, 0), :lakeside)])
+  plan.set_party(:sixtieth, Party { ..plan.party(:sixtieth), headcount: 1, riders: 1 })
+  tab = open_plan(plan)
+  expect tab.texts(css(".troubles li"))
+    == ["It has no shelter, so 1 person is left out at Lakeside."]
+  for button in ["60th Tea", "Old Chapel (shelter)", "Save"] { tab.click(button) }
+  expect tab.texts(css(".troubles li"))
+    == ["The way to the Old Chapel has 64 steps, and 1 person needs a cart."]
 }
 
 test "the suggested shelters clear the afternoon, and then the morning" {

@@ -1,5 +1,7 @@
 import test_tabs { css, open_tab }
+import ../map/pins { open_plan }
 import ../panel/any_rain { open_any_rain }
+import ../rules/classes { Party }
 import ../rules/clock { at }
 import ../rules/examples { mended_sample, reunion_of, timed }
 import ../rules/sample
@@ -27,6 +29,33 @@ test "a crew's sheet has every move of the day, with a seat for each rider" {
   expect tab.texts(css("#crew-fiftieth tr:has(.for-rain) .cell-runs")) == ["10 at 3:50, 8 at 3:56"]
   expect tab.attribute(css("#crew-fiftieth figure polyline"), "points")
     == "985,345 925,340 950,450 905,555"
+}
+
+test "one cart makes a run for each five riders, even past midnight" {
+  var plan = reunion_of([timed(:sixtieth, "Dinner", at(21, 0), at(23, 0), :library)])
+  plan.set_party(:sixtieth, Party { ..plan.party(:sixtieth), riders: 45, carts: 1 })
+  tab = open_plan(plan)
+  tab.click("Fair")
+  tab.click("Print the moves")
+  expect tab.texts(css("#crew-sixtieth > p"))
+    == ["Fair weather. 1 cart for 45 riders, and 0 on foot."]
+  runs = ["11:03", "11:15", "11:27", "11:39", "11:51", "12:03", "12:15", "12:27", "12:39"]
+  expect tab.texts(css("#crew-sixtieth :is(.cell-start, .cell-runs, .cell-end)"))[3..]
+    == ["11:00 PM", runs.map(it => "5 at {it}").join(", "), "12:46 AM"]
+}
+
+test "the sketch only has a thick line, and explains it, if there's a rain move" {
+  tea = timed(:sixtieth, "Tea", at(15, 0), at(17, 0), :lakeside, :boathouse)
+  tab = open_plan(reunion_of([tea]))
+  hour = each<Int?>(16, 17, none)
+  if hour is some(wet) { tab.type("Rain starts", "{at(wet, 0)}") } else { tab.click("Fair") }
+  tab.click("Print the moves")
+  sketch = (tab.count(css("figure polyline")), tab.texts(css("figcaption")))
+  if hour == 16 {
+    expect sketch == (1, ["Thick lines are your rain moves. Striped paths have stairs."])
+  } else {
+    expect sketch == (0, ["Striped paths have stairs."])
+  }
 }
 
 test "every sheet for one rain gives its radar warning, and none for fair weather does" {
