@@ -1,4 +1,4 @@
-// Which calls would work for a tent, as README.md gives them. This is only for proofs: moves.stet
+// Which calls would work for a tent, as README.md gives them. This is only for proofs: calls.stet
 // works a call out by subtracting, and is proved to find the last minute that works here.
 import ./campus { Place }
 import ./itinerary { Itinerary }

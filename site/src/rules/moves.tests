@@ -1,4 +1,4 @@
-import ./campus { Hall, Venue }
+import ./campus { Hall, Place, Venue }
 import ./classes { Class, Party }
 import ./clock { at }
 import ./day { Day }
@@ -6,6 +6,7 @@ import ./examples { gathering, plan_of, reunion_of, timed, trips_of }
 import ./generated { Crowded, Packed, Scattered }
 import ./plan { Plan }
 import ./rain { Warning }
+import ./travel { Crossing }
 
 // For these walkers, the dorms are 13 minutes from the Green, and 24 from the Commons by way of the
 // library's steps. It's 19 from the Green to the Commons.

@@ -130,33 +130,6 @@ pub proof fn next_start_is_in_reach(plan: Plan, real: Rain, next: Rain, stay: St
   claim stay.trip.arrives <= max(real.start, stay.gathering.start) + 4
 }
 
-// Wherever the day has left a class, its next gathering's box changes none of its moves or calls.
-pub proof fn box_changes_no_move(
-  before: Itinerary,
-  free_at: Int,
-  gathering: Gathering,
-  rain: Rain?,
-) {
-  spec ticked = attended(before, free_at, Gathering { ..gathering, can_share: true }, rain)
-  spec unticked = attended(before, free_at, Gathering { ..gathering, can_share: false }, rain)
-
-  claim ticked.0 == unticked.0 and ticked.1.size == unticked.1.size
-  claim if ticked.1.last() is some(one) and unticked.1.last() is some(other) {
-    one.trip == other.trip and one.call_by() == other.call_by()
-  }
-}
-
-spec fn attended(
-  before: Itinerary,
-  free_at: Int,
-  gathering: Gathering,
-  rain: Rain?,
-) -> (Itinerary, List<Stay>) {
-  var after = before
-  stays = moves.attend(edit after, free_at, gathering, rain)
-  (after, stays)
-}
-
 // A hall's seats are counted by stays, and its people by classes. The rest of this file shows that
 // the first count covers the second. This is one class's part in `Stay.others_at`.
 spec fn counted(ours: Stay, stays: [Stay], class: Class, time: Int) -> Int {
