@@ -1,13 +1,26 @@
 // What the page would say for every start of the rain, summed up in spans. Like the rules, this has
 // no vars or views.
-import ./rules/advice { Risk, every_rain, start_at, start_count }
 import ./rules/classes { Class, Party }
+import ./rules/clock { Minute }
 import ./rules/day { Day }
 import ./rules/plan { Gathering, Id, Plan }
 import ./rules/rain { Rain, Warning }
 import ./rules/spans { Reading, Span }
+import ./rules/starts { every_rain, start_at, start_count }
 import ./rules/travel { Crossing }
 import ./wording { Call, Move }
+
+pub data Risk { key start: Minute, stranded: List<Class> }
+
+// Who would be stranded by rain that began at each time of the day.
+pub fn risks(plan: Plan, warning: Warning) -> List<Risk> {
+  claim result.size == start_count
+  claim every i, rain in every_rain(warning) {
+    result[i].start == rain.start and result[i].stranded == Day(plan, rain).stranded()
+  }
+
+  every_rain(warning).map(rain => Risk { start: rain.start, stranded: Day(plan, rain).stranded() })
+}
 
 // A class, and each unbroken run of the starts that would strand it.
 pub data Stranding { key class: Class, runs: List<Span<Class>> }

@@ -1,4 +1,3 @@
-import ./rules/advice
 import ./rules/clock
 import ./rules/examples { gathering, plan_of }
 import ./rules/generated { Packed }
@@ -6,6 +5,12 @@ import ./rules/rain { Rain }
 
 fn covering<Words: Copy>(all: [Span<Words>], start: Int) -> List<Span<Words>> {
   all.filter(it => it.first <= start <= it.last)
+}
+
+test "a tent with no shelter is a risk from the morning until it's over" {
+  risky =
+    risks(plan_of([gathering(:tenth, 15, 17, :green)]), 30).filter(it => it.stranded == [:tenth])
+  expect (risky.size, risky.last()?.start) == (8 * 12, some(clock.at(16, 55)))
 }
 
 test "gatherings that start together go youngest first, whichever was entered first" {
@@ -23,7 +28,7 @@ test "every start has the stranded classes and the calls of that rain" (
   warning: Warning,
 ) {
   plan = packed.plan()
-  (stranded, all) = (strandings(advice.risks(plan, warning)), tents(plan, warning))
+  (stranded, all) = (strandings(risks(plan, warning)), tents(plan, warning))
   for start in clock.opening..=clock.closing by 5 {
     day = Day(plan, Rain { start, warning })
     expect stranded.flat_map(it => covering(it.runs, start).map(_ => it.class)) == day.stranded()

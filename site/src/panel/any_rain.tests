@@ -1,6 +1,5 @@
 import json
 import test_tabs { BrowserTab, css, open_blank_tab, role }
-import ../rules/advice
 import ../rules/classes { Class }
 import ../rules/clock { at }
 import ../rules/day { Day }
@@ -8,6 +7,7 @@ import ../rules/examples { mended_sample, reunion_of, tea_and_talk, timed }
 import ../rules/generated { seeded_plan }
 import ../rules/plan { Plan }
 import ../rules/sample
+import ../rules/starts
 
 with test_tabs
 
@@ -192,7 +192,7 @@ test "the tab shows every trouble of every start, as a stranding or as other tro
   for seed in batch * 8..batch * 8 + 8 {
     plan = seeded_plan(seed)
     tab.store(:unsent, "plan", json.encode(plan))
-    days = Map.of(advice.every_rain(30), rain => (Int(rain.start), Day(plan, rain)))
+    days = Map.of(starts.every_rain(30), rain => (Int(rain.start), Day(plan, rain)))
     var stranded = List<Text>(), others = List<Text>()
     for class in Class.all {
       runs = runs_where(start => days[start].stranded().has(class))

@@ -5,39 +5,8 @@ import ./clock { Minute }
 import ./day { Day }
 import ./plan { Choice, Gathering, Id, Plan }
 import ./rain { Rain, Warning }
+import ./starts { every_rain }
 import ./stay { Stay, Trouble }
-
-// The rain's start moves in steps of this many minutes.
-pub const rain_step = 5
-pub const start_count = (clock.closing - clock.opening) / rain_step + 1
-
-// The starts are numbered from 0, which is 9:00 AM.
-pub fn start_at(position: Int) -> Minute {
-  require 0 <= position < start_count
-  claim result == 9 * 60 + 5 * position
-
-  clock.opening + rain_step * position
-}
-
-pub fn every_rain(warning: Warning) -> List<Rain> {
-  // That's each five minutes from 9:00 AM to 11:00 PM.
-  claim result.size == 14 * 12 + 1
-  claim every i, rain in result { rain.start == 9 * 60 + 5 * i and rain.warning == warning }
-
-  List.filled_by(start_count, i => Rain { start: start_at(i), warning })
-}
-
-pub data Risk { key start: Minute, stranded: List<Class> }
-
-// Who would be stranded by rain that began at each time of the day.
-pub fn risks(plan: Plan, warning: Warning) -> List<Risk> {
-  claim result.size == start_count
-  claim every i, rain in every_rain(warning) {
-    result[i].start == rain.start and result[i].stranded == Day(plan, rain).stranded()
-  }
-
-  every_rain(warning).map(rain => Risk { start: rain.start, stranded: Day(plan, rain).stranded() })
-}
 
 // How late a class would be for its next gathering.
 pub data Delay { next: Gathering, minutes: Int }

@@ -1,3 +1,4 @@
+import ../survey
 import ./clock { at }
 import ./examples { gathering, plan_of, reunion_of, ticked, timed }
 import ./generated { Packed, Scattered }
@@ -21,13 +22,7 @@ test "following the advice makes the sample safe at every hour" {
     }
   }
 
-  expect risks(plan, 30).filter(it => not it.stranded.is_empty()) == []
-}
-
-test "a tent with no shelter is a risk from the morning until it's over" {
-  risky =
-    risks(plan_of([gathering(:tenth, 15, 17, :green)]), 30).filter(it => it.stranded == [:tenth])
-  expect (risky.size, risky.last()?.start) == (8 * 12, some(at(16, 55)))
+  expect survey.risks(plan, 30).filter(it => not it.stranded.is_empty()) == []
 }
 
 test "a shelter that makes the class late for its next gathering isn't suggested" {

@@ -1,6 +1,6 @@
 // Sums up what's said for each start of the rain, in spans of starts that read alike.
-import ./advice { rain_step, start_at, start_count }
 import ./clock { Minute }
+import ./starts { rain_step, start_at, start_count }
 
 pub type Time = on_clock(Int) | from_rain(Int)
 

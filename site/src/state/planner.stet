@@ -8,6 +8,7 @@ import ../rules/day { Day }
 import ../rules/plan { Choice, Gathering, Id, Plan }
 import ../rules/rain { Rain }
 import ../rules/sample
+import ../survey
 import ./weather
 
 var history = History<Plan>.new(max_steps: 200)
@@ -28,7 +29,7 @@ pub live day = Day(@plan, weather.forecast)
 
 // What depends only on the warning isn't worked out again as the rain slides.
 pub live warning = weather.rain.warning
-pub live risks = advice.risks(@plan, @warning)
+pub live risks = survey.risks(@plan, @warning)
 
 // The gathering that a form was opened on has since been changed or removed.
 pub data Outdated {}

@@ -1,7 +1,7 @@
 // The day from left to right, with one slider for the rain and one for the map's time.
 import icons { Icon }
-import ../rules/advice
 import ../rules/clock
+import ../rules/starts
 import ../state/planner
 import ../state/weather
 import ./programs { Programs }
@@ -38,7 +38,7 @@ view RainSlider() {
       aria-valuetext={clock.text(start)}
       min={clock.opening}
       max={clock.closing}
-      step={advice.rain_step}
+      step={starts.rain_step}
       value={start}
       on.input={weather.slide_rain(value)}
       on.change={weather.let_rain_fall()}
