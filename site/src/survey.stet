@@ -137,7 +137,7 @@ pub fn tents(plan: Plan, warning: Warning) -> List<Tent> {
 
 // What When to call says about a gathering, if the day's rain falls on it.
 fn call_in(day: Day, id: Id) -> Reading<Call>? {
-  stay = try day.stays.first_where(it => it.gathering.id == id and it.role != :planned)
+  stay = try day.stays.first_where(it => it.gathering.id == id and it.meets_rain())
   times: List<Int> = if stay.call_by() is some(time) { [time] } else { [] }
   Reading { words: wording.call(stay, day), times }
 }
@@ -145,12 +145,11 @@ fn call_in(day: Day, id: Id) -> Reading<Call>? {
 // The gatherings that are in trouble for any start, indoors or out.
 pub fn troubled(plan: Plan, warning: Warning) -> List<Gathering> {
   claim every one in plan.gatherings {
-    result.has(one)
-      == any rain in every_rain(warning) { not Day(plan, rain).troubles(one.id).is_empty() }
+    result.has(one) == any rain in every_rain(warning) { Day(plan, rain).has_trouble(one.id) }
   }
 
   days = wet_days(plan, warning)
-  plan.gatherings.filter(it => days.any(day => not day.troubles(it.id).is_empty()))
+  plan.gatherings.filter(it => days.any(day => day.has_trouble(it.id)))
 }
 
 // A class's moves in order, with the time at which each begins.

@@ -108,7 +108,7 @@ pub view Trails() {
 
     // A class that goes to its tent first is racing the rain, even if it isn't due until later.
     is_via_tent =
-      planner.day.stays.any(it => it.gathering.id == stay.gathering.id and it.role == :planned)
+      planner.day.stays.any(it => it.gathering.id == stay.gathering.id and not it.meets_rain())
     deadline = if is_via_tent { weather.rain.start } else { stay.due }
     <polyline
       class="trail"

@@ -119,7 +119,7 @@ fn is_missing(gathering: Gathering, part: Part) -> Bool {
 fn is_troubled(gathering: Gathering, part: Part) -> Bool {
   planner.day.stays.any(
     it => it.gathering.id == gathering.id
-      and (it.role == :planned) == (part == :venue)
+      and it.meets_rain() == (part == :shelter)
       and planner.day.is_troubled(it)
   )
 }

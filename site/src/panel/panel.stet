@@ -87,7 +87,7 @@ view WetOutlook() {
 }
 
 view FairOutlook() {
-  troubled = planner.plan.gatherings.count(it => not planner.day.troubles(it.id).is_empty())
+  troubled = planner.plan.gatherings.count(it => planner.day.has_trouble(it.id))
   outdoors = planner.plan.gatherings.count(it => it.is_outdoors())
 
   <header class.troubled={troubled > 0}>

@@ -12,7 +12,7 @@ import ./other_rains { OtherRains }
 
 pub view Troubles() {
   live gatherings = planner.plan.gatherings.sorted_by(it => it.start)
-  live troubled = @gatherings.filter(it => not planner.day.troubles(it.id).is_empty())
+  live troubled = @gatherings.filter(it => planner.day.has_trouble(it.id))
 
   <div class="troubles" tabindex="-1">
     for gathering in @troubled { <TroubleCard gathering={gathering}/> }

@@ -92,7 +92,7 @@ fn own_verdict(plan: Plan, id: Id, choice: Choice, rain: Rain) -> Verdict? {
   is_shelter = choice is :shelter(_)
   day = Day(changed(plan, id, choice), if is_shelter { rain } else { none })
   stay = try day.stays.last_where(it => it.gathering.id == id)
-  if is_shelter and stay.role == :planned { return none }
+  if is_shelter and not stay.meets_rain() { return none }
   Verdict { stay, troubles: stay.troubles(day.stays) }
 }
 
@@ -240,8 +240,8 @@ spec fn shelters(day: Day, id: Id, hall: Hall) -> Bool {
 
 spec fn spoils_no_shelter(before: Day, after: Day) -> Bool {
   every stay in after.stays {
-    stay.role == :planned or stay.is_workable(after.stays) or any was in before.stays {
-      was.gathering == stay.gathering and was.role != :planned and not was.is_workable(before.stays)
+    not stay.meets_rain() or stay.is_workable(after.stays) or any was in before.stays {
+      was.gathering == stay.gathering and was.meets_rain() and not was.is_workable(before.stays)
     }
   }
 }

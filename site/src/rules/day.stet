@@ -155,6 +155,13 @@ pub fn Day.troubles(self, id: Id) -> List<Trouble> {
   @stays.filter(it => it.gathering.id == id).flat_map(it => it.troubles(@stays))
 }
 
+// Whether anything is wrong with a gathering, at its venue or in its shelter.
+pub fn Day.has_trouble(self, id: Id) -> Bool {
+  claim result == any stay in @stays { stay.gathering.id == id and not stay.is_workable(@stays) }
+
+  not @troubles(id).is_empty()
+}
+
 pub fn Day.is_troubled(self, stay: Stay) -> Bool { not stay.troubles(@stays).is_empty() }
 
 // How late its class is for a gathering, at its venue or in its shelter, or 0 if it's on time.
@@ -172,12 +179,12 @@ pub fn Day.minutes_late(self, gathering: Gathering) -> Int {
 }
 
 // A class is stranded if the rain falls on one of its gatherings, and that has no workable shelter.
-pub fn Day.strands(self, stay: Stay) -> Bool { stay.role != :planned and @is_troubled(stay) }
+pub fn Day.strands(self, stay: Stay) -> Bool { stay.meets_rain() and @is_troubled(stay) }
 
 pub fn Day.stranded(self) -> List<Class> {
   claim every class: Class {
     result.has(class) == any stay in @stays {
-      stay.gathering.class == class and stay.role != :planned and not stay.is_workable(@stays)
+      stay.gathering.class == class and stay.meets_rain() and not stay.is_workable(@stays)
     }
   }
 
@@ -188,24 +195,22 @@ pub fn Day.stranded(self) -> List<Class> {
 // but the lack of a shelter.
 pub fn Day.has_other_trouble(self, id: Id) -> Bool {
   claim result == any stay in @stays {
-    stay.gathering.id == id
-      and stay.role is not :shelter(_)
-      and not Stay { ..stay, role: :planned }.is_workable(@stays)
+    stay.gathering.id == id and stay.role is not :shelter(_) and not stay.has_sound_place(@stays)
   }
 
   // No trouble is of a third kind.
   claim every stay in @stays {
-    if stay.gathering.id == id and not stay.is_workable(@stays) { result or stay.role != :planned }
+    if stay.gathering.id == id and not stay.is_workable(@stays) { result or stay.meets_rain() }
   }
 
   @stays
     .filter(it => it.gathering.id == id and it.role is not :shelter(_))
-    .any(it => @is_troubled(Stay { ..it, role: :planned }))
+    .any(it => it.troubles(@stays).any(trouble => trouble != :no_shelter))
 }
 
 // A stay for each tent that the rain falls on, with the most urgent call first.
 pub fn Day.calls(self) -> List<Stay> {
-  claim is_permutation(result, @stays.filter(it => it.role != :planned))
+  claim is_permutation(result, @stays.filter(it => it.meets_rain()))
   claim every later, stay in result {
     every earlier in 0..later {
       if result[earlier].call_by() is some(first) and stay.call_by() is some(second) {
@@ -214,7 +219,7 @@ pub fn Day.calls(self) -> List<Stay> {
     }
   }
 
-  @stays.filter(it => it.role != :planned).sorted_by(it => it.call_by() else it.trip.departs)
+  @stays.filter(it => it.meets_rain()).sorted_by(it => it.call_by() else it.trip.departs)
 }
 
 // The earlier gatherings that a class leaves before they end, to make its trip for this call.

@@ -87,7 +87,7 @@ pub proof fn unstranded_class_is_sheltered(
     and plan.party(gathering.class).headcount <= hall.seats
     and day.has_room_for(gathering, hall, time)
 
-  if day.stays.first_where(it => it.gathering == gathering and it.role != :planned) is some(ours) {
+  if day.stays.first_where(it => it.gathering == gathering and it.meets_rain()) is some(ours) {
     workable_stay_has_room(plan, rain, ours, time)
   }
 }

@@ -27,6 +27,14 @@ pub fn Stay.from(self) -> Int {
 
 pub fn Stay.holds(self, time: Int) -> Bool { @from() <= time < @until }
 
+// Whether the rain falls on this stay: the class is left out on its lawn, or has had to shelter. An
+// indoor gathering doesn't count, and nor does a tent that the class gives up for its shelter.
+pub fn Stay.meets_rain(self) -> Bool {
+  claim result == (@role == :exposed or @role is :shelter(_))
+
+  @role != :planned
+}
+
 pub fn Stay.call_by(self) -> Int? {
   if @role is :shelter(call_by) { call_by } else { none }
 }
@@ -65,6 +73,11 @@ pub spec fn Stay.seats_everyone(self, stays: [Stay]) -> Bool {
 
 // `stays` are all of the day's.
 pub spec fn Stay.is_workable(self, stays: [Stay]) -> Bool {
+  @role != :exposed and @has_sound_place(stays)
+}
+
+// Its place is free, big enough and reachable in time, whether or not it keeps the rain off.
+pub spec fn Stay.has_sound_place(self, stays: [Stay]) -> Bool {
   is_free = every other in stays {
     other.gathering.id == @gathering.id
       or other.place() != @place()
@@ -75,11 +88,12 @@ pub spec fn Stay.is_workable(self, stays: [Stay]) -> Bool {
   is_big_enough = @seats_everyone(stays)
   is_level = @trip.crossing.steps == 0 and @place() != :chapel
   is_reachable = @trip.arrives <= @due and (is_level or @trip.crossing.party.riders == 0)
-  @role != :exposed and is_free and is_big_enough and is_reachable
+  is_free and is_big_enough and is_reachable
 }
 
 pub fn Stay.troubles(self, stays: [Stay]) -> List<Trouble> {
   claim result.is_empty() == @is_workable(stays)
+  claim result.all(it => it == :no_shelter) == @has_sound_place(stays)
 
   // It's taken by each gathering that it overlaps and can't share with, and by none that it can.
   claim every other in stays {

@@ -45,7 +45,7 @@ pub view Sheets(opens_on_any_rain: Bool, on.close) {
 
 view ForThisWeather(heading: Str) {
   live busy = planner.day.itineraries.filter(it => not it.trips.is_empty())
-  live troubled = planner.plan.gatherings.filter(it => not planner.day.troubles(it.id).is_empty())
+  live troubled = planner.plan.gatherings.filter(it => planner.day.has_trouble(it.id))
 
   <RadarNote rain={weather.forecast}/>
   <LooseEnds trouble_label="Still in trouble" troubled={@troubled}/>

@@ -23,7 +23,7 @@ view Bar(gathering: Gathering) {
   <button
     class="plain bar"
     class.unplaced={gathering.venue is none}
-    class.troubled={not planner.day.troubles(gathering.id).is_empty()}
+    class.troubled={planner.day.has_trouble(gathering.id)}
     aria-label={gathering.name()}
     style.left="{scale.position(gathering.start)}%"
     style.width="{scale.length(gathering.end - gathering.start)}%"
