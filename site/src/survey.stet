@@ -5,7 +5,7 @@ import ./rules/clock { Minute }
 import ./rules/day { Day }
 import ./rules/plan { Gathering, Id, Plan }
 import ./rules/rain { Rain, Warning }
-import ./rules/spans { Reading, Span }
+import ./rules/spans { Reading, Run, Span }
 import ./rules/starts { every_rain, start_at, start_count }
 import ./rules/travel { Crossing }
 import ./wording { Call, Move }
@@ -22,34 +22,33 @@ pub fn risks(plan: Plan, warning: Warning) -> List<Risk> {
   every_rain(warning).map(rain => Risk { start: rain.start, stranded: Day(plan, rain).stranded() })
 }
 
-// A class, and each unbroken run of the starts that would strand it.
-pub data Stranding { key class: Class, runs: List<Span<Class>> }
+// A class or a gathering, and each unbroken run of the starts that would harm it.
+pub data AtRisk<Subject> { subject: Subject, runs: List<Run> }
 
-// `risks` has an entry for each start. The youngest class comes first.
-pub fn strandings(risks: [Risk]) -> List<Stranding> {
+// The classes that any start would strand, youngest first. `risks` has an entry for each start.
+pub fn strandings(risks: [Risk]) -> List<AtRisk<Class>> {
   require risks.size == start_count
 
   // A start is in one of a class's runs exactly when it strands that class.
   claim every one in result {
     spans.are_apart(one.runs) and every i, risk in risks {
-      risk.stranded.has(one.class) == any run in one.runs { run.first <= start_at(i) <= run.last }
+      risk.stranded.has(one.subject) == spans.include(one.runs, start_at(i))
     }
   }
 
   // No class that any start strands is left out.
   claim every risk in risks {
     every class in risk.stranded {
-      any one in result { one.class == class }
+      any one in result { one.subject == class }
     }
   }
 
   Class.all
-    .map(class => Stranding { class, runs: spans.of(risks.map(risk => stranding_in(risk, class))) })
+    .map(class => AtRisk {
+      subject: class,
+      runs: spans.runs_where(risks.map(risk => risk.stranded.has(class))),
+    })
     .filter(it => not it.runs.is_empty())
-}
-
-fn stranding_in(risk: Risk, class: Class) -> Reading<Class>? {
-  if risk.stranded.has(class) { Reading { words: class } } else { none }
 }
 
 // How the day plays out for each start.
@@ -60,16 +59,13 @@ fn wet_days(plan: Plan, warning: Warning) -> List<Day> {
   every_rain(warning).map(rain => Day(plan, rain))
 }
 
-// A gathering, and each unbroken run of the starts that give it a trouble that doesn't strand it.
-pub data OtherTrouble { gathering: Gathering, runs: List<Span<Id>> }
-
-// They're in order of start, and then the youngest class comes first.
-pub fn other_troubles(plan: Plan, warning: Warning) -> List<OtherTrouble> {
+// What's listed under "Other trouble": the gatherings that any start gives a trouble that doesn't
+// strand their class. They're in order of start, and then the youngest class comes first.
+pub fn other_troubles(plan: Plan, warning: Warning) -> List<AtRisk<Gathering>> {
   // A start is in one of a gathering's runs exactly when it gives it such a trouble.
   claim every one in result {
     spans.are_apart(one.runs) and every rain in every_rain(warning) {
-      Day(plan, rain).has_other_trouble(one.gathering.id)
-        == any run in one.runs { run.first <= rain.start <= run.last }
+      Day(plan, rain).has_other_trouble(one.subject.id) == spans.include(one.runs, rain.start)
     }
   }
 
@@ -77,7 +73,7 @@ pub fn other_troubles(plan: Plan, warning: Warning) -> List<OtherTrouble> {
   claim every gathering in plan.gatherings {
     every rain in every_rain(warning) {
       if Day(plan, rain).has_other_trouble(gathering.id) {
-        any one in result { one.gathering == gathering }
+        any one in result { one.subject == gathering }
       }
     }
   }
@@ -88,8 +84,7 @@ pub fn other_troubles(plan: Plan, warning: Warning) -> List<OtherTrouble> {
       stay.is_workable(Day(plan, rain).stays)
         or Day(plan, rain).stranded().has(stay.gathering.class)
         or any one in result {
-          one.gathering == stay.gathering
-            and any run in one.runs { run.first <= rain.start <= run.last }
+          one.subject == stay.gathering and spans.include(one.runs, rain.start)
         }
     }
   }
@@ -97,15 +92,11 @@ pub fn other_troubles(plan: Plan, warning: Warning) -> List<OtherTrouble> {
   days = wet_days(plan, warning)
   plan.gatherings
     .sorted_by(it => (it.start, it.class.years))
-    .map(gathering => OtherTrouble {
-      gathering,
-      runs: spans.of(days.map(day => other_trouble_in(day, gathering.id))),
+    .map(gathering => AtRisk {
+      subject: gathering,
+      runs: spans.runs_where(days.map(day => day.has_other_trouble(gathering.id))),
     })
     .filter(it => not it.runs.is_empty())
-}
-
-fn other_trouble_in(day: Day, id: Id) -> Reading<Id>? {
-  if day.has_other_trouble(id) { Reading { words: id } } else { none }
 }
 
 // An outdoor gathering's calls. A row has the time of its call, unless there's none.
@@ -142,8 +133,8 @@ fn call_in(day: Day, id: Id) -> Reading<Call>? {
   Reading { words: wording.call(stay, day), times }
 }
 
-// The gatherings that are in trouble for any start, indoors or out.
-pub fn troubled(plan: Plan, warning: Warning) -> List<Gathering> {
+// The gatherings that have a trouble of any kind at any start, whether or not it strands them.
+pub fn ever_in_trouble(plan: Plan, warning: Warning) -> List<Gathering> {
   claim every one in plan.gatherings {
     result.has(one) == any rain in every_rain(warning) { Day(plan, rain).has_trouble(one.id) }
   }

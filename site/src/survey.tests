@@ -31,7 +31,7 @@ test "every start has the stranded classes and the calls of that rain" (
   (stranded, all) = (strandings(risks(plan, warning)), tents(plan, warning))
   for start in clock.opening..=clock.closing by 5 {
     day = Day(plan, Rain { start, warning })
-    expect stranded.flat_map(it => covering(it.runs, start).map(_ => it.class)) == day.stranded()
+    expect stranded.flat_map(it => covering(it.runs, start).map(_ => it.subject)) == day.stranded()
     for tent in all {
       listed = covering(tent.rows, start).map(it => (it.words, it.times.first()?.given(start)))
       calls = day.calls().filter(it => it.gathering == tent.gathering)

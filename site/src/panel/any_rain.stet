@@ -1,6 +1,6 @@
 // Every start of the rain at once. Nothing here depends on where the sliders are.
 import ../rules/plan { Id }
-import ../rules/spans { Span }
+import ../rules/spans { Run }
 import ../state/planner
 import ../state/weather
 import ../survey
@@ -53,9 +53,9 @@ pub view Strandings(can_choose: Bool = false) {
     <div class="strandings">
       <p>"Stranded, if the rain starts at these times"</p>
       <ul>
-        for stranding in @strandings {
+        for stranding in @strandings key stranding.subject {
           <li>
-            <b class="tag" data-class={stranding.class}>{stranding.class.label()}</b>
+            <b class="tag" data-class={stranding.subject}>{stranding.subject.label()}</b>
             <Runs runs={stranding.runs} can_choose={can_choose}/>
           </li>
         }
@@ -65,15 +65,15 @@ pub view Strandings(can_choose: Bool = false) {
 }
 
 pub view OtherTroubles(can_choose: Bool = false) {
-  live troubled = survey.other_troubles(planner.plan, planner.warning)
+  live others = survey.other_troubles(planner.plan, planner.warning)
 
-  if @troubled.is_empty() { return }
+  if @others.is_empty() { return }
   <div class="other-trouble">
     <p>"Other trouble"</p>
     <ul>
-      for one in @troubled key one.gathering.id {
+      for one in @others key one.subject.id {
         <li>
-          <b>{one.gathering.name()}</b>
+          <b>{one.subject.name()}</b>
           <Runs runs={one.runs} can_choose={can_choose}/>
         </li>
       }
@@ -81,7 +81,7 @@ pub view OtherTroubles(can_choose: Bool = false) {
   </div>
 }
 
-view Runs<Words: Copy>(runs: List<Span<Words>>, can_choose: Bool) {
+view Runs(runs: List<Run>, can_choose: Bool) {
   <div class="runs">
     for run in runs {
       if can_choose {

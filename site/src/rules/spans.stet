@@ -92,6 +92,26 @@ pub fn of<Words: Equal + Copy>(readings: [Reading<Words>?]) -> List<Span<Words>>
   found
 }
 
+// Unbroken starts, of which there's nothing more to say.
+pub type Run = Span<()>
+
+pub spec fn include(runs: [Run], start: Int) -> Bool {
+  any run in runs { run.first <= start <= run.last }
+}
+
+// `is_in` has an entry for each start.
+pub fn runs_where(is_in: [Bool]) -> List<Run> {
+  require is_in.size <= start_count
+  claim are_apart(result)
+  claim every i, wanted in is_in { include(result, start_at(i)) == wanted }
+
+  of(is_in.map(blank_if))
+}
+
+fn blank_if(is_in: Bool) -> Reading<()>? {
+  if is_in { Reading { words: () } } else { none }
+}
+
 fn stretched<Words: Equal + Copy>(
   span: Span<Words>,
   start: Minute,

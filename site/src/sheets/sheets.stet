@@ -57,7 +57,7 @@ view ForThisWeather(heading: Str) {
 }
 
 view ForAnyRain() {
-  live troubled = survey.troubled(planner.plan, planner.warning)
+  live troubled = survey.ever_in_trouble(planner.plan, planner.warning)
   live tents = survey.tents(planner.plan, planner.warning)
   live crews = survey.crews(planner.plan, planner.warning)
 
