@@ -12,8 +12,8 @@ pub type Search = under_way | done(Hall?)
 
 // Each hall takes hundreds of days to try, so that's done in a worker if one can be loaded.
 pub fn search(plan: Plan, gathering: Gathering, warning: Warning) -> Search {
-  found = await worker.run(() => Search.done(advice.safe_shelter(plan, gathering, warning)))
-  found else :done(advice.safe_shelter(plan, gathering, warning))
+  found = await worker.run(() => Search.done(advice.offer(plan, gathering, warning)))
+  found else :done(advice.offer(plan, gathering, warning))
 }
 
 pub view Offer(gathering: Gathering, found: Search) {

@@ -14,7 +14,8 @@ data Question { plan: Plan, id: Id, hall: Hall, warning: Warning }
 data Answer { question: Question, stranded: List<Class> }
 
 fn answer(question: Question) -> Answer {
-  stranded = advice.newly_stranded(question.plan, question.id, question.hall, question.warning)
+  stranded =
+    advice.stranded_in_other_rains(question.plan, question.id, question.hall, question.warning)
   Answer { question, stranded }
 }
 

@@ -57,7 +57,7 @@ view TroubleCard(gathering: Gathering) {
 }
 
 view Remedy(gathering: Gathering) {
-  if advice.better_shelter(planner.plan, gathering.id, weather.rain) is some(hall) {
+  if advice.suggestion(planner.plan, gathering.id, weather.rain) is some(hall) {
     <button
       class="small"
       aria-describedby="other-rains-{gathering.id}"

@@ -155,7 +155,7 @@ test "every suggestion names just the classes that it would strand at a start th
     var expected = List<Text>()
     for one in plan.gatherings.sorted_by(it => it.start) {
       if not day.stays.any(it => it.gathering == one and day.strands(it)) { continue }
-      hall = advice.better_shelter(plan, one.id, rain) else continue
+      hall = advice.suggestion(plan, one.id, rain) else continue
       var advised = copy plan
       advised.choose(one.id, :shelter(hall))
       expected.push("Shelter the {one.class.label()} in {wording.place(hall)}")

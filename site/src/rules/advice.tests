@@ -18,7 +18,7 @@ test "following the advice makes the sample safe at every hour" {
   for rain in [four_oclock, Rain { start: at(9, 0), warning: 30 }] {
     for one in sample.saturday().gatherings {
       if Day(plan, rain).troubles(one.id).is_empty() { continue }
-      plan.choose(one.id, :shelter(better_shelter(plan, one.id, rain) else continue))
+      plan.choose(one.id, :shelter(suggestion(plan, one.id, rain) else continue))
     }
   }
 
@@ -29,15 +29,15 @@ test "a shelter that makes the class late for its next gathering isn't suggested
   // The Boathouse is the smallest hall, but only the Gym leaves time for the talk.
   (picnic, talk) = (gathering(:tenth, 15, 17, :green), gathering(:tenth, 17, 18, :gym))
   few = classes.Party { headcount: 50, pace: 120 }
-  expect better_shelter(plan_of([picnic], few), picnic.id, four_oclock) == :boathouse
+  expect suggestion(plan_of([picnic], few), picnic.id, four_oclock) == :boathouse
   busy = plan_of([picnic, Gathering { ..talk, start: at(17, 6) }], few)
-  expect better_shelter(busy, picnic.id, four_oclock) == :gym
+  expect suggestion(busy, picnic.id, four_oclock) == :gym
 }
 
 test "there's no advice when no hall is big enough, or no shelter is needed" {
   (lunch, picnic) = (gathering(:tenth, 11, 12, :field), gathering(:tenth, 15, 17, :field))
   crowded = plan_of([lunch, picnic], classes.Party { headcount: 401, pace: 80 })
-  expect better_shelter(crowded, picnic.id, four_oclock) is none
+  expect suggestion(crowded, picnic.id, four_oclock) is none
   expect verdict(crowded, lunch.id, :shelter(:gym), four_oclock) is none
 }
 
@@ -49,7 +49,7 @@ test "taking a suggestion strands no class that wasn't stranded already" (
   before = Day(plan, rain)
   for stay in before.stays.filter(it => before.strands(it)) {
     id = stay.gathering.id
-    hall = better_shelter(plan, id, rain) else continue
+    hall = suggestion(plan, id, rain) else continue
     var advised = copy plan
     advised.choose(id, :shelter(hall))
     expect Day(advised, rain).stranded().all(class => before.stranded().has(class))
@@ -87,8 +87,8 @@ test "taking a suggestion brings no new trouble, and makes none worse" (
   before = harms(day)
   for stay in day.stays.filter(it => day.strands(it)) {
     id = stay.gathering.id
-    hall = better_shelter(plan, id, rain) else continue
-    after = harms(Day(changed(plan, id, :shelter(hall)), rain))
+    hall = suggestion(plan, id, rain) else continue
+    after = harms(Day(plan.given(id, :shelter(hall)), rain))
     expect after.keys().filter(harm => (after.get(harm) else 0) > (before.get(harm) else 0)) == []
   }
 }
@@ -103,17 +103,17 @@ test "a shelter isn't suggested if it moves another class's clash from its tent 
   plan = plan_of([picnic, games, dinner] + others)
   rain = Rain { start: at(16, 20), warning: 45 }
   expect Day(plan, rain).stranded() == [:fifth]
-  expect Day(changed(plan, games.id, :shelter(:playhouse)), rain).stranded() == [:tenth]
-  expect better_shelter(plan, games.id, rain) == none
+  expect Day(plan.given(games.id, :shelter(:playhouse)), rain).stranded() == [:tenth]
+  expect suggestion(plan, games.id, rain) == none
 }
 
 test "the chapel is no shelter for riders, even if their last gathering was put there" {
   service = timed(:sixtieth, "Service", at(14, 0), at(15, 0), :chapel)
   tea = timed(:sixtieth, "Tea", at(15, 30), at(17, 0), :orchard)
   (plan, rain) = (reunion_of([service, tea]), Rain { start: at(12, 0), warning: 30 })
-  day = Day(changed(plan, tea.id, :shelter(:chapel)), rain)
+  day = Day(plan.given(tea.id, :shelter(:chapel)), rain)
   expect day.troubles(tea.id) == [:stairs(64)] and day.stranded() == [:sixtieth]
-  expect better_shelter(plan, tea.id, rain) == none
+  expect suggestion(plan, tea.id, rain) == none
 }
 
 test "a shelter that makes a late class later still isn't suggested" {
@@ -122,7 +122,7 @@ test "a shelter that makes a late class later still isn't suggested" {
   supper = timed(:sixtieth, "Supper", at(17, 15), at(19, 0), :commons)
   plan = reunion_of([tea, supper])
   expect Day(plan, four_oclock).troubles(supper.id) == [:late(3)]
-  expect better_shelter(plan, tea.id, four_oclock) == :playhouse
+  expect suggestion(plan, tea.id, four_oclock) == :playhouse
 }
 
 fn strands(plan: Plan, ours: Gathering, choice: Choice) -> List<Class>? {
@@ -171,13 +171,13 @@ test "a hall is only suggested or offered for sharing if it seats everyone" {
   bridge = ticked(timed(:sixtieth, "Bridge", at(15, 0), at(17, 0), :library))
   plan =
     reunion_of([jazz, bridge, ticked(timed(:fiftieth, "Talk", at(15, 0), at(17, 0), :playhouse))])
-  expect better_shelter(plan, jazz.id, four_oclock) == :commons
-  expect safe_shelter(plan, jazz, 30) == :commons
+  expect suggestion(plan, jazz.id, four_oclock) == :commons
+  expect offer(plan, jazz, 30) == :commons
 
   // With 60 fewer in the Playhouse, both classes fit.
   var fewer = plan
   fewer.set_party(:fiftieth, classes.Party { headcount: 40, pace: 50 })
-  expect safe_shelter(fewer, jazz, 30) == :playhouse
+  expect offer(fewer, jazz, 30) == :playhouse
 }
 
 test "a venue strands a class whose shelter it would overfill, but not one that it fits in with" {
@@ -189,7 +189,7 @@ test "a venue strands a class whose shelter it would overfill, but not one that 
 
 // The two conditions for an offer, tried by brute force.
 fn meets_both_conditions(plan: Plan, ours: Gathering, hall: Hall, warning: Warning) -> Bool {
-  mended = changed(plan, ours.id, :shelter(hall))
+  mended = plan.given(ours.id, :shelter(hall))
   for start in at(9, 0)..=at(23, 0) by 5 {
     rain = Rain { start, warning }
     (before, after) = (Day(plan, rain), Day(mended, rain))
@@ -215,7 +215,7 @@ test "the offer is the smallest hall that meets both conditions, if any does" (
   if outdoors.is_empty() { return }
   ours = outdoors[pick % outdoors.size]
   safe = campus.halls.filter(hall => meets_both_conditions(plan, ours, hall, warning))
-  expect safe_shelter(plan, ours, warning) == safe.min_by(hall => hall.seats)
+  expect offer(plan, ours, warning) == safe.min_by(hall => hall.seats)
 }
 
 fn delay(plan: Plan, ours: Gathering, choice: Choice, rain: Rain) -> (Id, Int)? {
@@ -239,7 +239,7 @@ test "a lawn is judged in the rain by way of its shelter, and a shelter only in 
   expect delay(plan, tea, :venue(:lakeside), rain) == some((talk.id, 3))
 
   // From the Green, the 60th is late for its Talk in fair weather.
-  on_green = changed(plan, tea.id, :venue(:green))
+  on_green = plan.given(tea.id, :venue(:green))
   expect Day(on_green).troubles(talk.id) == [:late(7)]
   expect verdict(on_green, tea.id, :shelter(:commons), rain)?.works() == true
 }
@@ -260,7 +260,7 @@ test "a place that has no other fault gives the lateness that Trouble would, or 
   for choice in [Choice.venue(venue), :shelter(hall)] {
     found = verdict(plan, ours.id, choice, rain) else continue
     if not found.troubles.is_empty() or not found.strands.is_empty() { continue }
-    saved = changed(plan, ours.id, choice)
+    saved = plan.given(ours.id, choice)
     var troubles = Day(saved, rain).troubles(next.id)
     if choice is :venue(_) { troubles += Day(saved).troubles(next.id) }
     latest = troubles.filter_map(it => if it is :late(minutes) { minutes } else { none }).max()

@@ -188,7 +188,11 @@ pub fn Day.stranded(self) -> List<Class> {
     }
   }
 
-  Class.all.filter(class => @stays.any(it => it.gathering.class == class and @strands(it)))
+  Class.all.filter(class => @is_stranded(class))
+}
+
+pub fn Day.is_stranded(self, class: Class) -> Bool {
+  @stays.any(it => it.gathering.class == class and @strands(it))
 }
 
 // Whether a gathering has a trouble that doesn't itself strand its class. That's any at its venue

@@ -145,6 +145,13 @@ pub fn Plan.remove(edit self, id: Id) {
   _ = @gatherings.remove(position)
 }
 
+// The plan as it would be after a choice.
+pub fn Plan.given(self, id: Id, choice: Choice) -> Plan {
+  var trial = self
+  trial.choose(id, choice)
+  trial
+}
+
 pub fn Plan.choose(edit self, id: Id, choice: Choice) {
   claim @parties == old @parties
   claim @gatherings.size == old @gatherings.size
