@@ -1,5 +1,4 @@
 // How troubles, places, calls and moves are put into words.
-import ./rules/advice { Verdict }
 import ./rules/campus { Place }
 import ./rules/classes { Class }
 import ./rules/clock
@@ -8,6 +7,7 @@ import ./rules/itinerary { Trip }
 import ./rules/rain { Warning }
 import ./rules/stay { Stay, Trouble, classes_of, stairs_on }
 import ./rules/travel { Crossing }
+import ./rules/verdicts { Verdict }
 
 // A place's name as it's written inside a sentence.
 pub fn place(named: Place) -> Text {
@@ -29,29 +29,28 @@ pub fn brief(trouble: Trouble) -> Text {
 }
 
 pub fn verdict(found: Verdict) -> List<Text> {
-  if found.works() {
-    return ["Works, {found.stay.trip.crossing.minutes()} min away"]
+  match found {
+    :troubled(troubles) => Set.of(troubles.map(brief)).keys()  // No phrase is said twice.
+    :strands(classes) => ["Strands the {class_list(classes)}"]
+    :delays(next, minutes) => ["{minutes} min late for {next.title}"]
+    :works(minutes) => ["Works, {minutes} min away"]
   }
-
-  if found.delay is some(delay) { return ["{delay.minutes} min late for {delay.next.title}"] }
-  if found.troubles.is_empty() { return ["Strands the {class_list(found.strands)}"] }
-
-  var phrases = List<Text>()
-  for phrase in found.troubles.map(brief) {
-    if not phrases.has(phrase) { phrases.push(phrase) }
-  }
-
-  phrases
 }
 
-// A place on the map has room for two lines. Further troubles are left out, but no class is.
-pub fn verdict_lines(found: Verdict) -> List<Text> {
-  phrases = verdict(found)
-  if found.strands.size < 2 { return phrases[..min(phrases.size, 2)] }
-  words = phrases[0].words().list()
-  middle = max(3, words.size / 2)
-  [words[..middle].join(" "), words[middle..].join(" ")]
+// The same words as a verdict that strands these classes, in the two lines that a place on the map
+// has room for. "Strands the" fills most of the first, so that only takes a second class when four
+// would otherwise be left for the next.
+pub fn strands_lines(classes: [Class]) -> List<Text> {
+  first = "Strands the {classes[0].label()}"
+  match classes.size {
+    1 => [first]
+    2 => [first, "and {classes[1].label()}"]
+    3 | 4 => ["{first},", class_list(classes[1..])]
+    else => ["{first}, {classes[1].label()},", class_list(classes[2..])]
+  }
 }
+
+expect strands_lines(Class.all) == ["Strands the 5th, 10th,", "25th, 40th, 50th and 60th"]
 
 pub fn class_list(classes: [Class]) -> Text {
   (labels, last) = (classes.map(it => it.label()), classes.size - 1)

@@ -1,8 +1,8 @@
 // A set of places to choose from, each with how it would turn out.
 import icons { Icon }
-import ../rules/advice { Verdict }
 import ../rules/campus { Place }
 import ../rules/plan { Choice, Gathering }
+import ../rules/verdicts { Verdict }
 import ../state/planner
 import ../wording
 
@@ -35,7 +35,7 @@ pub view Choices(legend: Str, choices: [Choice], edit draft: Gathering, entered:
             if place?.kind == :lawn { <Icon name={icons.tent}/> }
           </b>
           if judge(entered, choice) is some(verdict) {
-            <small id="verdict-{group}-{i}" class.works={verdict.works()}>
+            <small id="verdict-{group}-{i}" class.works={verdict is :works(_)}>
               {wording.verdict(verdict).join(", ")}
             </small>
           }
@@ -57,5 +57,5 @@ fn judge(entered: Gathering?, choice: Choice) -> Verdict? {
   gathering = try entered
   var trial = copy planner.plan
   trial.put(gathering) catch _ { return none }
-  advice.verdict(trial, gathering.id, choice, planner.trial_rain(gathering))
+  verdicts.judge(trial, gathering.id, choice, planner.trial_rain(gathering))
 }

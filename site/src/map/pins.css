@@ -31,7 +31,7 @@ foreignObject, .extra-pin svg { overflow: visible }
 .prospect text { fill: var(--verdict); font-size: 15px; font-weight: 600; text-anchor: middle }
 .prospect div { display: grid; align-items: center; height: 100% }
 .prospect p { display: -webkit-box; -webkit-box-orient: vertical; -webkit-line-clamp: 2; overflow: hidden; overflow-wrap: anywhere; margin: 0; color: var(--verdict); font: 600 15px/18px var(--font-sans); text-align: center }
-.prospect.wordy text { font-size: 12px }
+.prospect text.wordy { font-size: 12px }
 
 .carried {
   position: fixed;

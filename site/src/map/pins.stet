@@ -152,23 +152,32 @@ pub view Prospect(place: Place) {
   pin = dragging.pin else return
   verdict = planner.verdict(pin.id, pin.choice(place) else return) else return
 
-  (lines, width) = (wording.verdict_lines(verdict), layout.footprint(place).width)
+  width = layout.footprint(place).width
 
-  <g class="prospect" class.works={verdict.works()} class.wordy={verdict.strands.size > 3}>
+  <g class="prospect" class.works={verdict is :works(_)}>
     <rect x="5" y="30" width={width - 10} height="42" rx="6"/>
-    if verdict.delay is none {
-      for i in 0..lines.size {
-        <text x={width / 2} y={if lines.size == 1 { 56 } else { 47 + i * 18 }}>
-          {lines[i]}
-        </text>
-      }
-    } else {
+    match verdict {
+      :works(_) | :troubled(_) => <Lines lines={wording.verdict(verdict)} width={width}/>
+      :strands(classes) => <Lines
+        lines={wording.strands_lines(classes)}
+        width={width}
+        is_wordy={classes.size > 3}
+      />
       // This has a gathering's name, of any width, so the browser has to wrap it.
-      <foreignObject x="8" y="30" width={width - 16} height="42">
-        <div><p>{lines[0]}</p></div>
+      :delays(_, _) => <foreignObject x="8" y="30" width={width - 16} height="42">
+        <div><p>{wording.verdict(verdict)[0]}</p></div>
       </foreignObject>
     }
   </g>
+}
+
+// A place has room for two lines, so any further troubles are left out.
+view Lines(lines: List<Text>, width: Int, is_wordy: Bool = false) {
+  for i in 0..min(lines.size, 2) {
+    <text class.wordy={is_wordy} x={width / 2} y={if lines.size == 1 { 56 } else { 47 + i * 18 }}>
+      {lines[i]}
+    </text>
+  }
 }
 
 // Follows the pointer, and says what letting go would do.

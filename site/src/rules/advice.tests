@@ -4,6 +4,7 @@ import ./examples { gathering, plan_of, reunion_of, ticked, timed }
 import ./generated { Packed, Scattered }
 import ./plan { Gathering }
 import ./sample
+import ./verdicts
 
 const four_oclock = Rain { start: at(16, 0), warning: 30 }
 
@@ -38,7 +39,7 @@ test "there's no advice when no hall is big enough, or no shelter is needed" {
   (lunch, picnic) = (gathering(:tenth, 11, 12, :field), gathering(:tenth, 15, 17, :field))
   crowded = plan_of([lunch, picnic], classes.Party { headcount: 401, pace: 80 })
   expect suggestion(crowded, picnic.id, four_oclock) is none
-  expect verdict(crowded, lunch.id, :shelter(:gym), four_oclock) is none
+  expect verdicts.judge(crowded, lunch.id, :shelter(:gym), four_oclock) is none
 }
 
 test "taking a suggestion strands no class that wasn't stranded already" (
@@ -125,46 +126,6 @@ test "a shelter that makes a late class later still isn't suggested" {
   expect suggestion(plan, tea.id, four_oclock) == :playhouse
 }
 
-fn strands(plan: Plan, ours: Gathering, choice: Choice) -> List<Class>? {
-  verdict(plan, ours.id, choice, four_oclock)?.strands
-}
-
-test "each class that a hall strands is named once, youngest first" {
-  supper = gathering(:fiftieth, 16, 22, none)
-  others = [
-    gathering(:fortieth, 16, 17, :green, :gym),
-    gathering(:tenth, 18, 19, :field, :gym),
-    gathering(:fortieth, 20, 21, :green, :gym),
-  ]
-
-  expect strands(plan_of(others + [supper]), supper, :venue(:gym)) == some([:tenth, :fortieth])
-}
-
-test "a hall strands its own class, if that's then late for its next shelter" {
-  (talk, party) = (gathering(:tenth, 16, 17, none), gathering(:tenth, 17, 19, :green, :gym))
-  plan = plan_of([talk, party])
-  expect strands(plan, talk, :venue(:library)) == some([:tenth])
-  expect strands(plan, talk, :venue(:gym)) == some([])
-}
-
-test "a shelter counts if it would work, whatever becomes of its class's others" {
-  supper = gathering(:fiftieth, 18, 20, none)
-  (picnic, dinner) = (gathering(:tenth, 15, 17, :field), gathering(:tenth, 18, 20, :field, :gym))
-  expect strands(plan_of([picnic, dinner, supper]), supper, :venue(:gym)) == some([:tenth])
-
-  rival = gathering(:fifth, 18, 20, :green, :gym)
-  expect strands(plan_of([dinner, rival, supper]), supper, :venue(:gym)) == some([])
-}
-
-test "a shelter can spoil another, though no lawn is said to" {
-  (tea, supper) = (gathering(:tenth, 16, 17, :green), gathering(:tenth, 17, 19, :field, :gym))
-  plan = plan_of([tea, supper])
-  expect strands(plan, tea, :shelter(:commons)) == some([:tenth])
-  expect strands(plan, tea, :shelter(:gym)) == some([])
-  expect strands(plan, tea, :venue(:orchard)) == some([])
-  expect delay(plan, tea, :venue(:orchard), four_oclock) == some((supper.id, 21))
-}
-
 test "a hall is only suggested or offered for sharing if it seats everyone" {
   // The Library is the smallest hall for the 40th's 115, but not with the 60th's 45.
   jazz = ticked(timed(:fortieth, "Jazz", at(15, 0), at(17, 0), :orchard))
@@ -178,13 +139,6 @@ test "a hall is only suggested or offered for sharing if it seats everyone" {
   var fewer = plan
   fewer.set_party(:fiftieth, classes.Party { headcount: 40, pace: 50 })
   expect offer(fewer, jazz, 30) == :playhouse
-}
-
-test "a venue strands a class whose shelter it would overfill, but not one that it fits in with" {
-  (talk, picnic) = (gathering(:fiftieth, 16, 18, none), gathering(:tenth, 15, 18, :green, :gym))
-  hall = each<Hall>(:gym, :commons)
-  plan = reunion_of([ticked(talk), ticked(picnic).given(:shelter(hall))])
-  expect strands(plan, talk, :venue(hall)) == some(if hall == :gym { [] } else { [:tenth] })
 }
 
 // The two conditions for an offer, tried by brute force.
@@ -216,55 +170,4 @@ test "the offer is the smallest hall that meets both conditions, if any does" (
   ours = outdoors[pick % outdoors.size]
   safe = campus.halls.filter(hall => meets_both_conditions(plan, ours, hall, warning))
   expect offer(plan, ours, warning) == safe.min_by(hall => hall.seats)
-}
-
-fn delay(plan: Plan, ours: Gathering, choice: Choice, rain: Rain) -> (Id, Int)? {
-  verdict(plan, ours.id, choice, rain)?.delay.map(it => (it.next.id, it.minutes))
-}
-
-test "a delay is for the class's own next gathering that's placed, and for no later one" {
-  lunch = timed(:sixtieth, "Lunch", at(12, 0), at(13, 30), :boathouse)
-  toast = timed(:sixtieth, "Toast", at(13, 30), at(13, 45), :playhouse)
-  talk = timed(:sixtieth, "Talk", at(14, 0), at(15, 0), :gym)
-  games = timed(:fifth, "Games", at(13, 30), at(14, 0), :library)
-  rain = Rain { start: at(12, 45), warning: 30 }
-  unplaced = reunion_of([talk, games, toast.given(:venue(none)), lunch])
-  expect delay(unplaced, lunch, :venue(:playhouse), rain) == some((talk.id, 7))
-  expect delay(reunion_of([talk, toast, lunch]), lunch, :venue(:playhouse), rain) is none
-}
-
-test "a lawn is judged in the rain by way of its shelter, and a shelter only in the rain" {
-  (plan, rain) = (examples.tea_and_talk(), Rain { start: at(15, 30), warning: 30 })
-  (tea, talk) = (plan.gatherings[0], plan.gatherings[1])
-  expect delay(plan, tea, :venue(:lakeside), rain) == some((talk.id, 3))
-
-  // From the Green, the 60th is late for its Talk in fair weather.
-  on_green = plan.given(tea.id, :venue(:green))
-  expect Day(on_green).troubles(talk.id) == [:late(7)]
-  expect verdict(on_green, tea.id, :shelter(:commons), rain)?.works() == true
-}
-
-test "a place that has no other fault gives the lateness that Trouble would, or else works" (
-  packed: Packed,
-  rain: Rain,
-  pick: u8,
-  venue: campus.Venue,
-  hall: Hall,
-) {
-  plan = packed.plan()
-  ours = plan.gatherings[pick % plan.gatherings.size]
-  next = plan.gatherings
-      .filter(it => it.class == ours.class and it.start > ours.start)
-      .min_by(it => it.start)
-    else return
-  for choice in [Choice.venue(venue), :shelter(hall)] {
-    found = verdict(plan, ours.id, choice, rain) else continue
-    if not found.troubles.is_empty() or not found.strands.is_empty() { continue }
-    saved = plan.given(ours.id, choice)
-    var troubles = Day(saved, rain).troubles(next.id)
-    if choice is :venue(_) { troubles += Day(saved).troubles(next.id) }
-    latest = troubles.filter_map(it => if it is :late(minutes) { minutes } else { none }).max()
-    expect found.delay == latest.map(minutes => Delay { next, minutes })
-    expect found.works() == (latest is none)
-  }
 }

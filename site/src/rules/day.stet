@@ -147,6 +147,9 @@ fn cut_short(edit stays: List<Stay>, leaves: Int) {
   for edit stay in stays { stay.until = min(stay.until, leaves) }
 }
 
+// The stay in which a gathering finishes, unless it hasn't been placed.
+pub fn Day.last_stay(self, id: Id) -> Stay? { @stays.last_where(it => it.gathering.id == id) }
+
 pub fn Day.troubles(self, id: Id) -> List<Trouble> {
   claim result.is_empty() == every stay in @stays {
     if stay.gathering.id == id { stay.is_workable(@stays) }

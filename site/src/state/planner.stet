@@ -2,12 +2,12 @@
 import storage
 import extra/undo { History }
 import widgets/toasts
-import ../rules/advice { Verdict }
 import ../rules/classes { Class, Party }
 import ../rules/day { Day }
 import ../rules/plan { Choice, Gathering, Id, Plan }
 import ../rules/rain { Rain }
 import ../rules/sample
+import ../rules/verdicts { Verdict }
 import ../survey
 import ./weather
 
@@ -106,5 +106,5 @@ pub fn trial_rain(gathering: Gathering) -> Rain {
 }
 
 pub fn verdict(id: Id, choice: Choice) -> Verdict? {
-  advice.verdict(@plan, id, choice, trial_rain(try @plan.find(id)))
+  verdicts.judge(@plan, id, choice, trial_rain(try @plan.find(id)))
 }
