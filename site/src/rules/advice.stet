@@ -106,6 +106,10 @@ fn can_shelter_in(plan: Plan, id: Id, hall: Hall, rain: Rain) -> Bool {
 }
 
 fn harms_nobody(plan: Plan, id: Id, hall: Hall, rain: Rain) -> Bool {
+  claim if result {
+    harm.does_no_harm(plan, Day(plan, rain), Day(plan.given(id, :shelter(hall)), rain))
+  }
+
   harm.is_harmless(plan, Day(plan, rain), Day(plan.given(id, :shelter(hall)), rain))
 }
 

@@ -148,7 +148,11 @@ fn cut_short(edit stays: List<Stay>, leaves: Int) {
 }
 
 // The stay in which a gathering finishes, unless it hasn't been placed.
-pub fn Day.last_stay(self, id: Id) -> Stay? { @stays.last_where(it => it.gathering.id == id) }
+pub fn Day.last_stay(self, id: Id) -> Stay? {
+  claim if result is some(stay) { @stays.has(stay) and stay.gathering.id == id }
+
+  @stays.last_where(it => it.gathering.id == id)
+}
 
 pub fn Day.troubles(self, id: Id) -> List<Trouble> {
   claim result.is_empty() == every stay in @stays {
@@ -191,11 +195,7 @@ pub fn Day.stranded(self) -> List<Class> {
     }
   }
 
-  Class.all.filter(class => @is_stranded(class))
-}
-
-pub fn Day.is_stranded(self, class: Class) -> Bool {
-  @stays.any(it => it.gathering.class == class and @strands(it))
+  Class.all.filter(class => @stays.any(it => it.gathering.class == class and @strands(it)))
 }
 
 // Whether a gathering has a trouble that doesn't itself strand its class. That's any at its venue

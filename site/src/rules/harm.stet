@@ -10,7 +10,10 @@ pub fn newly_stranded(before: Day, after: Day) -> List<Class> {
     result.has(class) == (after.stranded().has(class) and not before.stranded().has(class))
   }
 
-  Class.all.filter(class => after.is_stranded(class) and not before.is_stranded(class))
+  stranded = after.stranded()
+  if stranded.is_empty() { return [] }
+  already = before.stranded()
+  stranded.filter(class => not already.has(class))
 }
 
 // The stay is in a shelter that was workable before, and isn't after. A gathering with no shelter
