@@ -88,7 +88,7 @@ view WeatherControls() {
   </div>
   <label>
     "Radar warning"
-    <select value={weather.rain.warning} on.change={weather.set_warning(value)}>
+    <select value={weather.warning} on.change={weather.set_warning(value)}>
       for minutes in weather.warnings { <option value="{minutes}">"{minutes} min"</option> }
     </select>
   </label>

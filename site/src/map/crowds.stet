@@ -113,7 +113,7 @@ pub view Trails() {
     <polyline
       class="trail"
       class.lit={
-        min(stay.trip.departs, deadline - weather.rain.warning)
+        min(stay.trip.departs, deadline - weather.warning)
           <= weather.time
           <= max(stay.trip.arrives, deadline)
       }

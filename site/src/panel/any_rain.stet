@@ -8,16 +8,16 @@ import ./offer { Offer, Search }
 import ./tent_calls { TentCalls }
 
 pub view AnyRain() {
-  live tents = survey.tents(planner.plan, planner.warning)
+  live tents = survey.tents(planner.plan, weather.warning)
   var searches = Map<Id, Search>()
 
   task find_offers {
-    restart on planner.plan, planner.warning
+    restart on planner.plan, weather.warning
 
     // An offer only holds for the plan and the warning that it was found for.
     @searches = Map()
     for gathering in @tents.filter(it => it.has_trouble()).map(it => it.gathering) {
-      found = await offer.search(copy planner.plan, gathering, planner.warning)
+      found = await offer.search(copy planner.plan, gathering, weather.warning)
       @searches[gathering.id] = found
     }
   }
@@ -65,7 +65,7 @@ pub view Strandings(can_choose: Bool = false) {
 }
 
 pub view OtherTroubles(can_choose: Bool = false) {
-  live others = survey.other_troubles(planner.plan, planner.warning)
+  live others = survey.other_troubles(planner.plan, weather.warning)
 
   if @others.is_empty() { return }
   <div class="other-trouble">

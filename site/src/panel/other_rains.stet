@@ -22,7 +22,7 @@ fn answer(question: Question) -> Answer {
 pub view OtherRains(id: Id, hall: Hall) {
   var latest: Answer? = none
 
-  live question = Question { plan: planner.plan, id, hall, warning: planner.warning }
+  live question = Question { plan: planner.plan, id, hall, warning: weather.warning }
   live stranded: List<Class>? = if @latest is some(found) and found.question == @question {
     found.stranded
   } else {

@@ -57,11 +57,11 @@ view ForThisWeather(heading: Str) {
 }
 
 view ForAnyRain() {
-  live troubled = survey.ever_in_trouble(planner.plan, planner.warning)
-  live tents = survey.tents(planner.plan, planner.warning)
-  live crews = survey.crews(planner.plan, planner.warning)
+  live troubled = survey.ever_in_trouble(planner.plan, weather.warning)
+  live tents = survey.tents(planner.plan, weather.warning)
+  live crews = survey.crews(planner.plan, weather.warning)
 
-  <Legend warning={planner.warning}/>
+  <Legend warning={weather.warning}/>
   <LooseEnds trouble_label="In trouble for some start of the rain" troubled={@troubled}/>
   <div>
     <Strandings/>
@@ -69,7 +69,7 @@ view ForAnyRain() {
     for tent in @tents key tent.gathering.id { <TentCalls tent={tent}/> }
   </div>
   <WithoutDrivers day={Day(planner.plan)}/>
-  for sheet in @crews { <BlockSheet sheet={sheet} warning={planner.warning}/> }
+  for sheet in @crews { <BlockSheet sheet={sheet} warning={weather.warning}/> }
 }
 
 view LooseEnds(trouble_label: Str, troubled: List<Gathering>) {

@@ -26,10 +26,7 @@ pub live is_unreadable = @saved.is_unreadable or (@saved.found is none and @inhe
 pub live can_undo = @history.can_undo()
 pub live can_redo = @history.can_redo()
 pub live day = Day(@plan, weather.forecast)
-
-// What depends only on the warning isn't worked out again as the rain slides.
-pub live warning = weather.rain.warning
-pub live risks = survey.risks(@plan, @warning)
+pub live risks = survey.risks(@plan, weather.warning)
 
 // The gathering that a form was opened on has since been changed or removed.
 pub data Outdated {}

@@ -17,7 +17,9 @@ const usual_warning = 30
 
 pub var is_wet = true
 var rain_start: Minute = 16 * 60
-var warning = saved_warning()
+
+// What reads this, and not `rain`, isn't worked out again as the rain slides.
+pub var warning = saved_warning()
 
 // Another tab may choose a warning, and the latest comes back a moment after a crash.
 live outside_changes = storage.watch("warning", on.outside_change: @warning = saved_warning())
