@@ -5,10 +5,9 @@ import widgets/tooltips
 import ./editor/editor { Editor }
 import ./map/campus_map { CampusMap }
 import ./map/pins { Carried }
-import ./panel/offer { Offer }
 import ./panel/panel { Panel, Topic }
 import ./panel/parties { Parties }
-import ./panel/troubles { Troubles }
+import ./panel/shelter_button { ShelterButton }
 import ./sheets/sheets { Sheets }
 import ./state/dragging
 import ./state/editing
@@ -20,9 +19,8 @@ import ./toolbar { Toolbar }
 // The plan lives in storage, and only these can change it. The last saves only the radar's warning.
 claim never uses Storage.set except [
   Editor,
-  Offer,
   Parties,
-  Troubles,
+  ShelterButton,
   dragging.release,
   planner.clear_gatherings,
   planner.restore_sample,

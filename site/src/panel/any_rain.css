@@ -1,4 +1,3 @@
-.any-rain > div { outline: none }
 p { margin: 0; color: var(--muted-foreground) }
 .key { margin-top: .8rem; font-size: .82rem }
 .all-clear { color: inherit; font: 600 1.15rem var(--font-heading) }

@@ -1,46 +1,21 @@
 // Every start of the rain at once. Nothing here depends on where the sliders are.
-import ../rules/plan { Id }
 import ../rules/spans { Run }
 import ../state/planner
 import ../state/weather
 import ../survey
-import ./offer { Offer, Search }
-import ./tent_calls { TentCalls }
+import ./offer { TentsWithOffers }
 
 pub view AnyRain() {
-  live tents = survey.tents(planner.plan, weather.warning)
-  var searches = Map<Id, Search>()
-
-  task find_offers {
-    restart on planner.plan, weather.warning
-
-    // An offer only holds for the plan and the warning that it was found for.
-    @searches = Map()
-    for gathering in @tents.filter(it => it.has_trouble()).map(it => it.gathering) {
-      found = await offer.search(copy planner.plan, gathering, weather.warning)
-      @searches[gathering.id] = found
-    }
-  }
+  has_tents = planner.plan.gatherings.any(it => it.is_outdoors())
 
   <div class="any-rain">
     <Strandings can_choose={true}/>
     <OtherTroubles can_choose={true}/>
     <p class="key">
       "Starts are checked every five minutes."
-      if not @tents.is_empty() { " “Rain − 13” is 13 minutes before the rain starts." }
+      if has_tents { " “Rain − 13” is 13 minutes before the rain starts." }
     </p>
-    for tent in @tents key tent.gathering.id {
-      // This gets the focus when its offer is taken, so that the keyboard keeps its place.
-      <div tabindex="-1">
-        <TentCalls tent={tent} can_choose={true}/>
-        if tent.has_trouble() {
-          <Offer
-            gathering={tent.gathering}
-            found={@searches.get(tent.gathering.id) else :under_way}
-          />
-        }
-      </div>
-    }
+    <TentsWithOffers/>
   </div>
 }
 

@@ -5,7 +5,7 @@ import ../rules/clock { at }
 import ../rules/day { Day }
 import ../rules/examples { mended_sample, reunion_of, tea_and_talk, timed }
 import ../rules/generated { seeded_plan }
-import ../rules/plan { Plan }
+import ../rules/plan { Id, Plan }
 import ../rules/sample
 import ../rules/starts
 

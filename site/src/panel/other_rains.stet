@@ -1,5 +1,4 @@
 // What a suggested shelter would do if the rain came at another time.
-import worker
 import ../rules/advice
 import ../rules/campus { Hall }
 import ../rules/classes { Class }
@@ -8,6 +7,7 @@ import ../rules/rain { Warning }
 import ../state/planner
 import ../state/weather
 import ../wording
+import ./background
 
 // All that an answer depends on. The rain's start isn't among it.
 data Question { plan: Plan, id: Id, hall: Hall, warning: Warning }
@@ -29,16 +29,14 @@ pub view OtherRains(id: Id, hall: Hall) {
     none
   }
 
-  // This takes hundreds of days, so it waits for the slider to rest, and is done in a worker if one
-  // can be loaded.
+  // This takes hundreds of days, so it waits for the slider to rest.
   task find_answer {
     run while @stranded is none
     restart on @question, weather.rain.start
 
     await sleep(200ms)
     asked = copy @question
-    found = await worker.run(() => answer(asked))
-    @latest = found else answer(asked)
+    @latest = await background.run(() => answer(asked))
   }
 
   <small id="other-rains-{id}" class="other-rains" aria-busy={@stranded is none}>

@@ -6,7 +6,7 @@ h3 span + span { overflow-wrap: anywhere }
 h3 small { margin-left: auto; color: var(--mist); font: .78rem var(--font-sans); white-space: nowrap }
 ul { display: grid; gap: .25rem; margin: .4rem 0 0; padding: 0; list-style: none; line-height: 1.35; text-wrap: pretty; overflow-wrap: anywhere }
 p { margin: .35rem 0 0; color: var(--mist); font-size: .82rem }
-article button { margin-top: .55rem }
+article :global(button) { margin-top: .55rem }
 
 .tray { display: flex; flex-wrap: wrap; align-items: center; gap: .35rem }
 h4 { margin: 0 auto 0 0; color: var(--mist); font: .85rem var(--font-sans) }

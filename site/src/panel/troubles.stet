@@ -9,6 +9,7 @@ import ../state/planner
 import ../state/weather
 import ../wording
 import ./other_rains { OtherRains }
+import ./shelter_button { ShelterButton }
 
 pub view Troubles() {
   live gatherings = planner.plan.gatherings.sorted_by(it => it.start)
@@ -52,19 +53,13 @@ view TroubleCard(gathering: Gathering) {
         }
       }
     </ul>
-    if @stays.any(it => planner.day.strands(it)) { <Remedy gathering={gathering}/> }
+    if @stays.any(it => planner.day.strands(it)) { <Suggestion gathering={gathering}/> }
   </article>
 }
 
-view Remedy(gathering: Gathering) {
+view Suggestion(gathering: Gathering) {
   if advice.suggestion(planner.plan, gathering.id, weather.rain) is some(hall) {
-    <button
-      class="small"
-      aria-describedby="other-rains-{gathering.id}"
-      on.click={planner.choose(gathering.id, :shelter(hall))}
-    >
-      <Icon name={icons.umbrella}/>"Shelter the {gathering.class.label()} in {wording.place(hall)}"
-    </button>
+    <ShelterButton gathering={gathering} hall={hall} described_by="other-rains-{gathering.id}"/>
     <OtherRains id={gathering.id} hall={hall}/>
   } else {
     halls = advice.workable_shelters(planner.plan, gathering.id, weather.rain)
