@@ -1,9 +1,8 @@
-import json
-import test_tabs { BrowserTab, css, open_blank_tab, open_tab }
+import test_tabs { css, open_tab }
+import ./page_helpers { open_plan }
+import ./rules/classes
 import ./rules/clock { at }
 import ./rules/examples { reunion_of, ticked, timed }
-import ./rules/plan { Gathering }
-import ./rules/classes
 
 with test_tabs
 
@@ -20,9 +19,9 @@ test "the page and its dialogs fit a phone, a tablet and a laptop" {
 
 test "the Any rain tab and its sheets fit a phone, even with a long name" {
   set_time_limit(2m)
-  tab = open_day(
-    [timed(:sixtieth, "W".repeat(40), at(10, 30), at(13, 0), :lakeside, :chapel)],
-    at(16, 0),
+  tab = open_plan(
+    reunion_of([timed(:sixtieth, "W".repeat(40), at(10, 30), at(13, 0), :lakeside, :chapel)]),
+    rain_starts: at(16, 0),
   )
   tab.resize(each(320, 360, 1280), 720)
   tab.click("Any rain")
@@ -40,18 +39,10 @@ test "nothing that someone clicks or types breaks the page" {
   tab.run_random_steps(80)
 }
 
-fn open_day(gatherings: [Gathering], rain_starts: Int) -> BrowserTab {
-  tab = open_blank_tab()
-  tab.store(:local, "plan", json.encode(reunion_of(gatherings)))
-  tab.visit("/")
-  tab.type("Rain starts", "{rain_starts}")
-  tab
-}
-
 test "a call that cuts a reception short shows on the map, in the panel and on the sheets" {
   reception = timed(:twenty_fifth, "Reception", at(17, 0), at(18, 0), :green, :gym)
   dinner = timed(:twenty_fifth, "Dinner", at(18, 0), at(21, 0), :green, :gym)
-  tab = open_day([reception, dinner], at(18, 0))
+  tab = open_plan(reunion_of([reception, dinner]), rain_starts: at(18, 0))
   expect tab.is_visible("Nobody is stranded, wherever you slide the rain.")
   expect tab.texts(css("#place-green .call")) == ["25th: call by 5:53"]
   expect tab.texts(css(".procession .banner")) == ["25th · 250"]
@@ -70,7 +61,7 @@ test "a call names each gathering that it cuts short, and none that has ended" {
   reception = timed(:twenty_fifth, "Reception", at(17, 0), at(17, 58), :green, :gym)
   toast = timed(:twenty_fifth, "Toast", at(17, 58), at(18, 0), :green, :gym)
   dinner = timed(:twenty_fifth, "Dinner", at(18, 0), at(21, 0), :green, :gym)
-  tab = open_day([dinner, toast, reception], at(18, 0))
+  tab = open_plan(reunion_of([dinner, toast, reception]), rain_starts: at(18, 0))
   tab.click("When to call")
   expect tab.texts(css(".cuts")) == ["Cuts short: Reception, Toast"]
   tab.type("Rain starts", "{at(18, 5)}")
@@ -82,7 +73,7 @@ test "a call names each gathering that it cuts short, and none that has ended" {
 test "the drivers of a class that skips home go straight to its shelter" {
   luncheon = timed(:sixtieth, "Luncheon", at(12, 0), at(14, 15), :commons)
   tea = timed(:sixtieth, "Tea", at(15, 0), at(17, 0), :lakeside, :library)
-  tab = open_day([luncheon, tea], at(9, 0))
+  tab = open_plan(reunion_of([luncheon, tea]), rain_starts: at(9, 0))
   expect tab.texts(css("aside h2")) == ["Nobody is stranded"]
   tab.click("Print the moves")
   expect tab.texts(css(".calls .time")) == ["2:15 PM"]
@@ -94,7 +85,7 @@ test "the drivers of a class that skips home go straight to its shelter" {
 test "the call for a class that's in its shelter already is to stay there" {
   talk = timed(:sixtieth, "Talk", at(13, 0), at(14, 0), :library)
   tea = timed(:sixtieth, "Tea", at(15, 15), at(17, 0), :lakeside, :library)
-  tab = open_day([talk, tea], at(9, 0))
+  tab = open_plan(reunion_of([talk, tea]), rain_starts: at(9, 0))
   tab.click("When to call")
   expect tab.texts(css(".calls .time, .calls small")) == ["2:00 PM", "Stay in the Library"]
 }
@@ -108,7 +99,7 @@ test "a shelter is suggested if the class can be there by the time its gathering
     timed(:fortieth, "Reading", at(14, 15), at(17, 0), :library),
   ]
 
-  tab = open_day(others + [lecture, party], at(14, 50))
+  tab = open_plan(reunion_of(others + [lecture, party]), rain_starts: at(14, 50))
   tab.click("Shelter the 50th in the Playhouse")
   expect tab.texts(css("aside h2")) == ["Nobody is stranded"]
   expect tab.texts(css("#place-green .call")) == ["50th: call by 2:37"]
@@ -122,7 +113,7 @@ test "a shelter is suggested if the class can be there by the time its gathering
 test "the trail from a tent is bright from the warning until the class is in, even if that's early" {
   lecture = timed(:fiftieth, "Lecture", at(13, 0), at(14, 0), :gym)
   party = timed(:fiftieth, "Party", at(15, 0), at(17, 0), :green, :playhouse)
-  tab = open_day([lecture, party], at(14, 35))
+  tab = open_plan(reunion_of([lecture, party]), rain_starts: at(14, 35))
   for (minute, lit) in [(4, 0), (5, 1), (58, 1), (59, 0)] {
     tab.type("Map time", "{at(14, minute)}")
     expect tab.count(css(".trail.lit")) == lit
@@ -132,7 +123,7 @@ test "the trail from a tent is bright from the warning until the class is in, ev
 test "a hall that works is named, even if it would make the next gathering late" {
   reception = timed(:twenty_fifth, "Reception", at(17, 0), at(18, 0), :green, :boathouse)
   dinner = timed(:twenty_fifth, "Dinner", at(18, 0), at(21, 0), :green, :boathouse)
-  tab = open_day([reception, dinner], at(16, 0))
+  tab = open_plan(reunion_of([reception, dinner]), rain_starts: at(16, 0))
   expect tab.texts(css(".troubles article p")) == [
     "It could shelter in the Gym or the Commons, but that would add to other trouble.",
     "No other hall will do as things stand.",
@@ -143,19 +134,18 @@ test "the panel says that no hall will do exactly when the form finds each one a
   set_time_limit(2m)
   tea = timed(:sixtieth, "Tea", at(15, 0), at(17, 0), :lakeside)
   supper = timed(:sixtieth, "Supper", at(17, each(0, 45)), at(19, 0), :lakeside)
-  tab = open_day([tea, supper], at(16, 0))
+  tab = open_plan(reunion_of([tea, supper]), rain_starts: at(16, 0))
   tab.type("Radar warning", each("10", "30"))
   is_denied = tab.has_text(css(".troubles article:first-child"), "No other hall will do")
   tab.click("60th Tea")
-  verdicts = tab.texts(css("fieldset + fieldset small"))
-  expect is_denied
-    == not verdicts.any(it => it.starts_with("Works") or it.ends_with("late for Supper"))
+  said = tab.texts(css("fieldset + fieldset small"))
+  expect is_denied == not said.any(it => it.starts_with("Works") or it.ends_with("late for Supper"))
 }
 
 test "a tent flies its next gathering's call before the one that's on is over" {
   games = timed(:fifth, "Games", at(15, 0), at(18, 0), :green, :commons)
   dinner = timed(:twenty_fifth, "Dinner", at(18, 0), at(21, 0), :green, :gym)
-  tab = open_day([games, dinner], at(16, 0))
+  tab = open_plan(reunion_of([games, dinner]), rain_starts: at(16, 0))
   tab.type("Map time", "{at(17, 45)}")
   expect tab.texts(css("#place-green .call")) == ["5th: call by 3:48", "25th: call by 5:46"]
   tab.type("Map time", "{at(18, 0)}")
@@ -165,7 +155,7 @@ test "a tent flies its next gathering's call before the one that's on is over" {
 test "a class that waits at home is there on the map, and its drivers come later" {
   lunch = timed(:fortieth, "Lunch", at(13, 0), at(15, 0), :playhouse)
   party = timed(:fiftieth, "Party", at(15, 0), at(17, 0), :green, :playhouse)
-  tab = open_day([lunch, party], each(at(14, 0), at(15, 5)))
+  tab = open_plan(reunion_of([lunch, party]), rain_starts: each(at(14, 0), at(15, 5)))
   expect tab.texts(css("aside h2")) == ["Nobody is stranded"]
   tab.type("Map time", "{at(14, 40)}")
   expect tab.texts(css("#place-inn .resident")) == ["50th"]
@@ -178,7 +168,7 @@ test "a class that waits at home is there on the map, and its drivers come later
 test "the call that a class missed by going home shows as other missed calls do" {
   luncheon = timed(:sixtieth, "Luncheon", at(12, 0), at(14, 15), :commons)
   tea = timed(:sixtieth, "Tea", at(15, 0), at(17, 0), :lakeside, :library)
-  tab = open_day([luncheon, tea], at(15, 0))
+  tab = open_plan(reunion_of([luncheon, tea]), rain_starts: at(15, 0))
   expect tab.texts(css("#place-lakeside .call.hopeless")) == ["60th: call by 2:15"]
   tab.click("When to call")
   expect tab.texts(css(".calls .trouble")) == ["2:15 PM", "6 min late"]
@@ -199,7 +189,10 @@ test "a hall names every class that it would strand, and has room for them" {
     count,
     i => timed(classes.Class.all[i], "Picnic", at(12 + i, 0), at(13 + i, 0), :green, :commons),
   )
-  tab = open_day(picnics + [timed(:sixtieth, "Bridge", at(12, 0), at(18, 0), :boathouse)], at(9, 0))
+  tab = open_plan(
+    reunion_of(picnics + [timed(:sixtieth, "Bridge", at(12, 0), at(18, 0), :boathouse)]),
+    rain_starts: at(9, 0),
+  )
   tab.hover("60th Bridge")
   tab.pointer_down()
   tab.point_at(css("#place-gym"), 60.0, 40.0)
@@ -209,13 +202,13 @@ test "a hall names every class that it would strand, and has room for them" {
 }
 
 test "classes that share a hall are stranded if it can't seat them all, and Trouble says why" {
-  tab = open_day(
-    [
+  tab = open_plan(
+    reunion_of([
       ticked(timed(:fiftieth, "Talk", at(15, 0), at(17, 0), :commons)),
       ticked(timed(:sixtieth, "Bridge", at(15, 0), at(17, 0), :commons)),
       ticked(timed(:tenth, "Picnic", at(14, 0), at(17, 0), :orchard, :commons)),
-    ],
-    at(16, 0),
+    ]),
+    rain_starts: at(16, 0),
   )
   expect tab.texts(css("#stranded span")) == ["10th", "170 people"]
   expect tab.texts(css(".troubles li")) == [
@@ -230,7 +223,10 @@ test "classes that share a hall are stranded if it can't seat them all, and Trou
 }
 
 test "a class that's too big for a hall by itself is the only one counted" {
-  tab = open_day([ticked(timed(:tenth, "Talk", at(15, 0), at(17, 0), :library))], at(16, 0))
+  tab = open_plan(
+    reunion_of([ticked(timed(:tenth, "Talk", at(15, 0), at(17, 0), :library))]),
+    rain_starts: at(16, 0),
+  )
   expect tab.texts(css(".troubles li")) == ["There are 170 people, and the Library seats 120."]
 }
 
@@ -238,7 +234,10 @@ test "a place's verdict has room for a next gathering with a long name" {
   set_time_limit(2m)
   name = each<Text>("W".repeat(40), "Welcome talk and questions with the Dean")
   lunch = timed(:sixtieth, "Lunch", at(12, 0), at(13, 30), :boathouse)
-  tab = open_day([lunch, timed(:sixtieth, name, at(14, 0), at(15, 0), :gym)], at(14, 0))
+  tab = open_plan(
+    reunion_of([lunch, timed(:sixtieth, name, at(14, 0), at(15, 0), :gym)]),
+    rain_starts: at(14, 0),
+  )
   tab.hover("60th Lunch")
   tab.pointer_down()
   tab.point_at(css("#place-gym"), 60.0, 40.0)

@@ -1,18 +1,15 @@
 // Sharing a hall, from the box in the form to all that follows it.
 import json
-import test_tabs { BrowserTab, becomes_true, css, open_tab, role }
-import ./panel/any_rain { open_any_rain, strandings }
+import test_tabs { BrowserTab, css, open_tab, role }
+import ./page_helpers { offers, open_any_rain, strandings, verdicts }
 import ./rules/clock { at }
 import ./rules/examples { reunion_of, ticked, timed }
-import ./rules/plan { Gathering }
 import ./rules/sample
 
 with test_tabs
 
 const box = "Can share a hall"
 const all_clear = "Nobody is stranded, whenever it rains"
-
-fn open_day(gatherings: [Gathering]) -> BrowserTab { open_any_rain(reunion_of(gatherings)) }
 
 fn toggle(tab: BrowserTab, name: Str) {
   tab.click(name)
@@ -28,15 +25,6 @@ fn is_ticked(tab: BrowserTab, name: Str) -> Bool {
 }
 
 fn stranded(tab: BrowserTab) -> List<Text> { tab.texts(css("#stranded .tag")) }
-
-fn verdict_on(tab: BrowserTab, choice: Str) -> List<Text> {
-  tab.texts(css("label:has([aria-label='{choice}']) small"))
-}
-
-fn offers(tab: BrowserTab) -> List<Text> {
-  expect becomes_true(10s, () => tab.count(css(".offer[aria-busy=true]")) == 0)
-  tab.texts(css(".offer"))
-}
 
 test "the box is unticked in the sample and in a new gathering" {
   expect not sample.saturday().gatherings.any(it => it.can_share)
@@ -61,7 +49,7 @@ const party = timed(:fiftieth, "Party", at(14, 30), at(17, 0), :garden, :commons
 
 test "it takes both boxes to share, and a tick is undone, redone and saved" {
   set_time_limit(2m)
-  tab = open_day([ticked(jazz), party])
+  tab = open_any_rain(reunion_of([ticked(jazz), party]))
   expect stranded(tab) == ["40th", "50th"]
   toggle(tab, "50th Party")
   expect tab.is_visible(all_clear) and stranded(tab) == []
@@ -74,7 +62,7 @@ test "it takes both boxes to share, and a tick is undone, redone and saved" {
 
 test "two calls are taken by each other until both are ticked, and then say that they share" {
   set_time_limit(2m)
-  tab = open_day([ticked(jazz), party])
+  tab = open_any_rain(reunion_of([ticked(jazz), party]))
   expect calls(tab) == [
     "3:47 PM Orchard: 40th Jazz To the Commons, 13 min Taken by the 50th",
     "3:47 PM Rose Garden: 50th Party To the Commons, 13 min Taken by the 40th",
@@ -89,7 +77,7 @@ test "two calls are taken by each other until both are ticked, and then say that
 
 test "both kinds of the officer's pages say who shares, and no drivers' sheet does" {
   set_time_limit(2m)
-  tab = open_day([ticked(jazz), ticked(party)])
+  tab = open_any_rain(reunion_of([ticked(jazz), ticked(party)]))
   tab.click("Print the moves")
   tab.click(css("dialog button", text: each("Any rain", "This weather")))
   tab.set_printing(true)
@@ -102,10 +90,10 @@ test "both kinds of the officer's pages say who shares, and no drivers' sheet do
 
 test "a row ends where its call stops sharing" {
   set_time_limit(2m)
-  tab = open_day([
+  tab = open_any_rain(reunion_of([
     ticked(timed(:twenty_fifth, "Panel", at(14, 30), at(16, 30), :gym)),
     ticked(timed(:fiftieth, "Picnic", at(15, 0), at(18, 0), :field, :gym)),
-  ])
+  ]))
   expect strandings(tab) == "50th 3:10 PM"
   expect tab.texts(css(".tent-calls tr:has(.said)")) == [
     "9:00 AM–3:00 PM 2:35 PM From the College Inn straight to the Gym, 25 min Shared with the 25th",
@@ -118,28 +106,28 @@ test "a row ends where its call stops sharing" {
 }
 
 test "a call names each class that it shares with once, youngest first" {
-  tab = open_day(
-    [
-      timed(:sixtieth, "Bridge", at(16, 0), at(16, 15), :gym),
-      timed(:sixtieth, "Tea", at(16, 15), at(17, 0), :gym),
-      timed(:fifth, "Games", at(16, 45), at(18, 0), :gym),
-      timed(:tenth, "Lunch", at(13, 0), at(16, 0), :gym),
-      jazz.given(:shelter(:gym)),
-    ].map(ticked)
-  )
+  in_gym = [
+    timed(:sixtieth, "Bridge", at(16, 0), at(16, 15), :gym),
+    timed(:sixtieth, "Tea", at(16, 15), at(17, 0), :gym),
+    timed(:fifth, "Games", at(16, 45), at(18, 0), :gym),
+    timed(:tenth, "Lunch", at(13, 0), at(16, 0), :gym),
+    jazz.given(:shelter(:gym)),
+  ]
+
+  tab = open_any_rain(reunion_of(in_gym.map(ticked)))
   expect calls(tab)
     == ["3:44 PM Orchard: 40th Jazz To the Gym, 16 min Shared with the 5th and 60th"]
 }
 
 test "three share a hall, until one is unticked and clashes with the other two" {
   set_time_limit(2m)
-  tab = open_day(
-    [
-      timed(:fiftieth, "Talk", at(15, 0), at(17, 0), :gym),
-      timed(:sixtieth, "Bridge", at(15, 0), at(17, 0), :gym),
-      jazz.given(:shelter(:gym)),
-    ].map(ticked)
-  )
+  in_gym = [
+    timed(:fiftieth, "Talk", at(15, 0), at(17, 0), :gym),
+    timed(:sixtieth, "Bridge", at(15, 0), at(17, 0), :gym),
+    jazz.given(:shelter(:gym)),
+  ]
+
+  tab = open_any_rain(reunion_of(in_gym.map(ticked)))
   tab.click("Fair")
   expect troubles(tab) == []
   tab.click(role(:button, "Rain"))
@@ -164,10 +152,10 @@ test "three share a hall, until one is unticked and clashes with the other two" 
 
 test "a tent is never shared, though a row doesn't show its clash" {
   set_time_limit(2m)
-  tab = open_day([
+  tab = open_any_rain(reunion_of([
     ticked(timed(:fortieth, "Lunch", at(12, 0), at(13, 30), :field, :gym)),
     ticked(timed(:fiftieth, "Lunch", at(12, 0), at(13, 30), :field, :gym)),
-  ])
+  ]))
   expect tab.count(css(".tent-calls")) == 2
   expect tab.count(css(".tent-calls tr"), showing: "Taken by") == 0
   tab.click("Fair")
@@ -196,12 +184,12 @@ test "the browser asks before a reload would drop a tick" {
 
 test "a drag follows the boxes, and the box stays with its gathering" {
   set_time_limit(2m)
-  tab = open_day([
+  tab = open_any_rain(reunion_of([
     ticked(jazz.given(:shelter(:chapel))),
     ticked(party),
     timed(:fifth, "Games", at(15, 0), at(17, 0), :gym),
     ticked(timed(:sixtieth, "Bridge", at(15, 0), at(17, 0), :library)),
-  ])
+  ]))
   tab.hover("Shelter for 40th Jazz")
   tab.pointer_down()
   tab.point_at(css("#place-commons"), 60.0, 40.0)
@@ -217,12 +205,12 @@ const lunch = timed(:tenth, "Lunch", at(13, 0), at(15, 30), :commons)
 
 test "the halls in the form follow its box at once, and Cancel drops the tick" {
   set_time_limit(2m)
-  tab = open_day([picnic, bridge, lunch])
+  tab = open_any_rain(reunion_of([picnic, bridge, lunch]))
   tab.type("Rain starts", "{at(15, 30)}")
   tab.click("25th Picnic")
-  expect verdict_on(tab, "Gym (shelter)") == ["Taken by the 60th"]
+  expect verdicts(tab, "shelter", ["Gym"]) == ["Taken by the 60th"]
   tab.click(box)
-  expect verdict_on(tab, "Gym (shelter)") == ["Works, 7 min away"]
+  expect verdicts(tab, "shelter", ["Gym"]) == ["Works, 7 min away"]
   tab.click("Cancel")
   expect offers(tab) == ["No hall is safe in every rain"]
   expect tab.is_disabled("Undo") and not is_ticked(tab, "25th Picnic")
@@ -230,7 +218,7 @@ test "the halls in the form follow its box at once, and Cancel drops the tick" {
 
 test "a ticked gathering is offered a hall to share, and the offer ticks no box" {
   set_time_limit(2m)
-  tab = open_day([picnic, bridge, lunch])
+  tab = open_any_rain(reunion_of([picnic, bridge, lunch]))
   toggle(tab, "25th Picnic")
   expect offers(tab) == ["Shelter the 25th in the Gym"]
   tab.click("Shelter the 25th in the Gym")

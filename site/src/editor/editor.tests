@@ -1,5 +1,5 @@
-import test_tabs { BrowserTab, css, open_tab }
-import ../map/pins { open_plan }
+import test_tabs { css, open_tab }
+import ../page_helpers { open_plan, verdicts }
 import ../rules/examples { lunch_and_talk, tea_and_talk }
 
 with test_tabs
@@ -130,8 +130,7 @@ test "a shelter that the rain would miss is judged for rain halfway through" {
   expect tab.is_visible("Its shelter, judged for rain at 12:45 PM")
 
   // The Playhouse is 280 m from the Rose Garden.
-  expect tab.texts(css("label:has([aria-label='Playhouse (shelter)']) small"))
-    == ["Works, 8 min away"]
+  expect verdicts(tab, "shelter", ["Playhouse"]) == ["Works, 8 min away"]
 }
 
 test "the form says whom a hall would strand, before and after it's chosen" {
@@ -164,24 +163,18 @@ test "the form says whom a hall would strand, before and after it's chosen" {
 test "a hall for a gathering that the rain would miss is judged for rain halfway through" {
   tab = open_tab("/")
   tab.click("40th Lunch")
-  expect tab.texts(css("label:has([aria-label='Gym (venue)']) small")) == ["Strands the 5th"]
-}
-
-fn verdicts(tab: BrowserTab, group: Str, places: [Str]) -> List<Text> {
-  places.flat_map(it => tab.texts(css("label:has([aria-label='{it} ({group})']) small")))
+  expect verdicts(tab, "venue", ["Gym"]) == ["Strands the 5th"]
 }
 
 test "a shelter says if it would make the class late for its next gathering" {
-  tab = open_plan(tea_and_talk())
-  tab.type("Rain starts", "{clock.at(15, 30)}")
+  tab = open_plan(tea_and_talk(), rain_starts: clock.at(15, 30))
   tab.click("60th Tea")
   expect verdicts(tab, "shelter", ["Boathouse", "Gym", "Commons"])
     == ["3 min late for Talk", "7 min late for Talk", "Works, 18 min away"]
 }
 
 test "so does a venue, unless it has a trouble of its own, and it can still be chosen" {
-  tab = open_plan(lunch_and_talk(:gym))
-  tab.type("Rain starts", "{clock.at(14, 0)}")
+  tab = open_plan(lunch_and_talk(:gym), rain_starts: clock.at(14, 0))
   tab.click("60th Lunch")
   expect verdicts(tab, "venue", ["Playhouse", "Rose Garden", "Commons", "Old Chapel", "Library"])
     == [
@@ -197,8 +190,7 @@ test "so does a venue, unless it has a trouble of its own, and it can still be c
 }
 
 test "a venue gives the larger of its figures for the rain and fair weather, unless it strands" {
-  tab = open_plan(lunch_and_talk(:green))
-  tab.type("Rain starts", "{clock.at(14, 0)}")
+  tab = open_plan(lunch_and_talk(:green), rain_starts: clock.at(14, 0))
   tab.click("60th Lunch")
   expect verdicts(tab, "venue", ["Commons", "Playhouse", "Rose Garden"])
     == ["Strands the 60th", "Strands the 60th", "6 min late for Talk"]

@@ -1,5 +1,6 @@
 import json
 import test_tabs { BrowserTab, css, open_blank_tab, open_tab }
+import ../page_helpers { open_plan }
 import ../rules/classes { Class }
 import ../rules/examples { gathering, lunch_and_talk, plan_of }
 import ../rules/plan { Plan }
@@ -127,13 +128,6 @@ test "a hall that's another class's shelter says whom it would strand, and can s
     == ["Works, 16 min away", "Works, 13 min away"]
   tab.pointer_up()
   expect is_at(tab, "Venue of 50th Supper", :playhouse)
-}
-
-pub fn open_plan(plan: Plan) -> BrowserTab {
-  tab = open_blank_tab()
-  tab.store(:local, "plan", json.encode(plan))
-  tab.visit("/")
-  tab
 }
 
 // The sample, with eight pins in the Gym.
@@ -275,8 +269,7 @@ test "a list that's too long for the window scrolls, by a wheel or by a finger o
 
 test "a place says if it would make the class late for what's next, and can still be chosen" {
   set_time_limit(2m)
-  tab = open_plan(lunch_and_talk(:gym))
-  tab.type("Rain starts", "{clock.at(14, 0)}")
+  tab = open_plan(lunch_and_talk(:gym), rain_starts: clock.at(14, 0))
   carry(tab, "Venue of 60th Lunch", :playhouse)
   expect tab.texts(
     css(":is(#place-garden, #place-commons, #place-playhouse) .prospect:not(.works)")

@@ -1,27 +1,16 @@
 import json
-import test_tabs { BrowserTab, css, open_blank_tab, role }
+import test_tabs { BrowserTab, css, role }
+import ../page_helpers { open_any_rain, strandings }
 import ../rules/classes { Class }
 import ../rules/clock { at }
 import ../rules/day { Day }
 import ../rules/examples { mended_sample, reunion_of, tea_and_talk, timed }
 import ../rules/generated { seeded_plan }
-import ../rules/plan { Id, Plan }
+import ../rules/plan { Id }
 import ../rules/sample
 import ../rules/starts
 
 with test_tabs
-
-pub fn open_any_rain(plan: Plan) -> BrowserTab {
-  tab = open_blank_tab()
-  tab.store(:local, "plan", json.encode(plan))
-  tab.visit("/")
-  tab.click(role(:tab, "Any rain"))
-  tab
-}
-
-pub fn strandings(tab: BrowserTab) -> Text {
-  tab.texts(css(".strandings :is(.tag, .run)")).join(" ")
-}
 
 test "the tab names each class that any start would strand" {
   expect strandings(open_any_rain(sample.saturday()))
@@ -113,7 +102,7 @@ test "choosing a row selects Rain, and slides it to the row's first start" {
   expect tab.value("Rain starts") == "{at(15, 30)}" and tab.is_focused(row)
 }
 
-pub fn other_trouble(tab: BrowserTab, within: Str = "aside") -> Text {
+fn other_trouble(tab: BrowserTab, within: Str = "aside") -> Text {
   tab.texts(css("{within} .other-trouble :is(b, .run)")).join(" ")
 }
 

@@ -1,16 +1,11 @@
 import json
-import test_tabs { BrowserTab, becomes_true, css }
+import test_tabs { css }
+import ../page_helpers { offers, open_any_rain, strandings }
 import ../rules/clock { at }
 import ../rules/examples { mended_sample, reunion_of, timed }
 import ../rules/sample
-import ./any_rain { open_any_rain, strandings }
 
 with test_tabs
-
-fn offers(tab: BrowserTab) -> List<Text> {
-  expect becomes_true(10s, () => tab.count(css(".offer[aria-busy=true]")) == 0)
-  tab.texts(css(".offer"))
-}
 
 test "three offers mend the sample, and change only their shelters" {
   set_time_limit(2m)

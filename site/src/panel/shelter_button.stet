@@ -9,7 +9,11 @@ pub view ShelterButton(gathering: Gathering, hall: Hall, described_by: HtmlName?
   // It can only choose a place, which leaves the rest of the plan alone.
   claim never uses Storage.set except [planner.choose]
 
-  <button class="small" aria-describedby={described_by} on.click={planner.choose(gathering.id, :shelter(hall))}>
+  <button
+    class="small"
+    aria-describedby={described_by}
+    on.click={planner.choose(gathering.id, :shelter(hall))}
+  >
     <Icon name={icons.umbrella}/>"Shelter the {gathering.class.label()} in {wording.place(hall)}"
   </button>
 }

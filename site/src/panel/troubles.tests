@@ -1,6 +1,6 @@
 import json
 import test_tabs { BrowserTab, TabStorageArea, becomes_true, css, open_tab }
-import ../map/pins { open_plan }
+import ../page_helpers { open_plan }
 import ../rules/classes { Class, Party }
 import ../rules/clock { at }
 import ../rules/day { Day }
@@ -102,8 +102,7 @@ fn suggestions(tab: BrowserTab) -> List<Text> {
 }
 
 test "a suggestion says whom it would strand in another rain, for as long as it would" {
-  tab = open_plan(picnic_and_lunch())
-  tab.type("Rain starts", "{at(17, 0)}")
+  tab = open_plan(picnic_and_lunch(), rain_starts: at(17, 0))
   expect suggestions(tab) == ["Shelter the 25th in the Commons", "Strands the 10th in another rain"]
   for button in ["10th Lunch", "Playhouse (shelter)", "Save"] { tab.click(button) }
   expect suggestions(tab) == ["Shelter the 25th in the Commons"]
@@ -192,8 +191,7 @@ test "what's said of other rains is withdrawn as soon as it may be out of date, 
   set_time_limit(2m)
   var plan = picnic_and_lunch()
   plan.put(timed(:fifth, "Games", at(14, 0), at(17, 0), :gym))
-  tab = open_plan(plan)
-  tab.type("Rain starts", "{at(16, 0)}")
+  tab = open_plan(plan, rain_starts: at(16, 0))
   expect suggestions(tab) == ["Shelter the 25th in the Commons", "Strands the 10th in another rain"]
   tab.type("Rain starts", "{at(16, 5)}")
   expect tab.texts(css(".other-rains")) == ["Strands the 10th in another rain"]

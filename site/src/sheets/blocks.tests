@@ -1,5 +1,5 @@
 import test_tabs { BrowserTab, css }
-import ../panel/any_rain { open_any_rain }
+import ../page_helpers { open_any_rain }
 import ../rules/classes { Class }
 import ../rules/examples { gathering, mended_sample, reunion_of }
 import ../rules/generated { seeded_plan }

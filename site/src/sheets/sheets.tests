@@ -1,6 +1,5 @@
 import test_tabs { css, open_tab }
-import ../map/pins { open_plan }
-import ../panel/any_rain { open_any_rain }
+import ../page_helpers { open_any_rain, open_plan }
 import ../rules/classes { Party }
 import ../rules/clock { at }
 import ../rules/examples { mended_sample, reunion_of, timed }

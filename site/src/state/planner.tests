@@ -1,14 +1,9 @@
 import json
-import test_tabs { BrowserTab, css, open_tab, wait }
+import test_tabs { css, open_tab, wait }
+import ../page_helpers { start_over }
 import ../rules/examples { reunion_of }
 
 with test_tabs
-
-pub fn start_over(tab: BrowserTab, how: Str) {
-  tab.click("Start over")
-  tab.click(how)
-  tab.click("Replace the plan")
-}
 
 test "a change outlasts a reload" {
   tab = open_tab("/")

@@ -1,7 +1,6 @@
 import test_tabs { BrowserTab, css, open_tab }
-import ../panel/any_rain { open_any_rain }
+import ../page_helpers { open_any_rain, start_over }
 import ../rules/examples { mended_sample }
-import ./planner { start_over }
 
 with test_tabs
 
