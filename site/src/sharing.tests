@@ -1,7 +1,7 @@
 // Sharing a hall, from the box in the form to all that follows it.
 import json
 import test_tabs { BrowserTab, css, open_tab, role }
-import ./page_helpers { offers, open_any_rain, strandings, verdicts }
+import ./page_helpers { offers, open_any_rain, open_plan, strandings, verdicts }
 import ./rules/clock { at }
 import ./rules/examples { reunion_of, ticked, timed }
 import ./rules/sample
@@ -225,4 +225,33 @@ test "a ticked gathering is offered a hall to share, and the offer ticks no box"
   expect tab.is_visible(all_clear) and not is_ticked(tab, "10th Lunch")
   expect tab.stored(:unsent, "plan")
     == json.encode(reunion_of([ticked(picnic).given(:shelter(:gym)), bridge, lunch]))
+}
+
+test "classes that share a hall are stranded if it can't seat them all, and Trouble says why" {
+  tab = open_plan(
+    reunion_of([
+      ticked(timed(:fiftieth, "Talk", at(15, 0), at(17, 0), :commons)),
+      ticked(timed(:sixtieth, "Bridge", at(15, 0), at(17, 0), :commons)),
+      ticked(timed(:tenth, "Picnic", at(14, 0), at(17, 0), :orchard, :commons)),
+    ]),
+    rain_starts: at(16, 0),
+  )
+  expect tab.texts(css("#stranded span")) == ["10th", "170 people"]
+  expect tab.texts(css(".troubles li")) == [
+    "There are 315 people with the 50th and 60th, and the Commons seats 260.",
+    "There are 315 people with the 10th and 60th, and the Commons seats 260.",
+    "There are 315 people with the 10th and 50th, and the Commons seats 260.",
+  ]
+  tab.type("Map time", "{at(16, 0)}")
+  expect tab.texts(css(".site.troubled :is(.name, .count.over)")) == ["Commons", "315/260"]
+  tab.click("Fair")
+  expect tab.is_visible("No trouble in sight")
+}
+
+test "a class that's too big for a hall by itself is the only one counted" {
+  tab = open_plan(
+    reunion_of([ticked(timed(:tenth, "Talk", at(15, 0), at(17, 0), :library))]),
+    rain_starts: at(16, 0),
+  )
+  expect tab.texts(css(".troubles li")) == ["There are 170 people, and the Library seats 120."]
 }

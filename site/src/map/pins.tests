@@ -2,7 +2,8 @@ import json
 import test_tabs { BrowserTab, css, open_blank_tab, open_tab }
 import ../page_helpers { open_plan }
 import ../rules/classes { Class }
-import ../rules/examples { gathering, lunch_and_talk, plan_of }
+import ../rules/clock { at }
+import ../rules/examples { gathering, lunch_and_talk, plan_of, reunion_of, timed }
 import ../rules/plan { Plan }
 import ../rules/sample
 
@@ -269,7 +270,7 @@ test "a list that's too long for the window scrolls, by a wheel or by a finger o
 
 test "a place says if it would make the class late for what's next, and can still be chosen" {
   set_time_limit(2m)
-  tab = open_plan(lunch_and_talk(:gym), rain_starts: clock.at(14, 0))
+  tab = open_plan(lunch_and_talk(:gym), rain_starts: at(14, 0))
   carry(tab, "Venue of 60th Lunch", :playhouse)
   expect tab.texts(
     css(":is(#place-garden, #place-commons, #place-playhouse) .prospect:not(.works)")
@@ -277,4 +278,49 @@ test "a place says if it would make the class late for what's next, and can stil
   expect tab.texts(css("#place-library .prospect.works")) == ["Works, 36 min away"]
   tab.pointer_up()
   expect is_at(tab, "Venue of 60th Lunch", :playhouse)
+}
+
+test "a hall names every class that it would strand, and has room for them" {
+  set_time_limit(2m)
+  (count, lines) = each<(Int, List<Text>)>(
+    (1, ["Strands the 5th"]),
+    (2, ["Strands the 5th", "and 10th"]),
+    (3, ["Strands the 5th,", "10th and 25th"]),
+    (4, ["Strands the 5th,", "10th, 25th and 40th"]),
+    (5, ["Strands the 5th, 10th,", "25th, 40th and 50th"]),
+  )
+  picnics = List.filled_by(
+    count,
+    i => timed(Class.all[i], "Picnic", at(12 + i, 0), at(13 + i, 0), :green, :commons),
+  )
+  tab = open_plan(
+    reunion_of(picnics + [timed(:sixtieth, "Bridge", at(12, 0), at(18, 0), :boathouse)]),
+    rain_starts: at(9, 0),
+  )
+  carry(tab, "60th Bridge", :gym)
+  expect tab.texts(css("#place-commons .prospect text")) == lines
+  room = tab.bounding_box(css("#place-library .prospect rect")).width
+  expect tab.bounding_boxes(css("#place-commons .prospect text")).all(it => it.width <= room)
+}
+
+test "a place's verdict has room for a next gathering with a long name" {
+  set_time_limit(2m)
+  name = each<Text>("W".repeat(40), "Welcome talk and questions with the Dean")
+  lunch = timed(:sixtieth, "Lunch", at(12, 0), at(13, 30), :boathouse)
+  tab = open_plan(
+    reunion_of([lunch, timed(:sixtieth, name, at(14, 0), at(15, 0), :gym)]),
+    rain_starts: at(14, 0),
+  )
+  carry(tab, "60th Lunch", :gym)
+  expect tab.texts(css("#place-playhouse .prospect")) == ["7 min late for {name}"]
+  (room, words) = (
+    tab.bounding_box(css("#place-playhouse .prospect rect")),
+    tab.bounding_box(css("#place-playhouse .prospect p")),
+  )
+  expect words.width <= room.width and words.height <= room.height
+  tab.press("escape")
+  tab.pointer_up()
+  tab.resize(360, 720)
+  tab.press_in("60th Lunch", "enter")
+  expect not tab.overflows_horizontally(css("dialog, dialog fieldset label"))
 }

@@ -68,7 +68,7 @@ test "the suggested shelters clear the afternoon, and then the morning" {
   tab.click("Shelter the 10th in the Playhouse")
   expect tab.texts(css("aside h2")) == ["Nobody is stranded"]
 
-  tab.type("Rain starts", "{clock.at(12, 30)}")
+  tab.type("Rain starts", "{at(12, 30)}")
   expect tab.texts(css("aside h2")) == ["1 class is stranded"]
   expect tab.texts(css(".troubles li"))
     == ["It has no shelter, so 115 people are left out at the Rose Garden."]
@@ -210,4 +210,46 @@ test "what's said of other rains is withdrawn as soon as it may be out of date, 
     :other_tab => ["Shelter the 25th in the Commons"]
     :hall => ["Shelter the 25th in the Gym"]
   }
+}
+
+test "a shelter is suggested if the class can be there by the time its gathering begins" {
+  lecture = timed(:fiftieth, "Lecture", at(13, 0), at(14, 15), :gym)
+  party = timed(:fiftieth, "Party", at(15, 0), at(17, 0), :green)
+  others = [
+    timed(:fifth, "Games", at(14, 15), at(17, 0), :gym),
+    timed(:tenth, "Tasting", at(14, 15), at(17, 0), :commons),
+    timed(:fortieth, "Reading", at(14, 15), at(17, 0), :library),
+  ]
+
+  tab = open_plan(reunion_of(others + [lecture, party]), rain_starts: at(14, 50))
+  tab.click("Shelter the 50th in the Playhouse")
+  expect tab.texts(css("aside h2")) == ["Nobody is stranded"]
+  expect tab.texts(css("#place-green .call")) == ["50th: call by 2:37"]
+
+  // The class now leaves at 2:40, and is in at 3:03.
+  tab.type("Radar warning", "10")
+  expect tab.texts(css(".troubles li"))
+    == ["The 1000 m from the Green take 23 min, so they reach the Playhouse 3 min late."]
+}
+
+test "a hall that works is named, even if it would make the next gathering late" {
+  reception = timed(:twenty_fifth, "Reception", at(17, 0), at(18, 0), :green, :boathouse)
+  dinner = timed(:twenty_fifth, "Dinner", at(18, 0), at(21, 0), :green, :boathouse)
+  tab = open_plan(reunion_of([reception, dinner]), rain_starts: at(16, 0))
+  expect tab.texts(css(".troubles article p")) == [
+    "It could shelter in the Gym or the Commons, but that would add to other trouble.",
+    "No other hall will do as things stand.",
+  ]
+}
+
+test "the panel says that no hall will do exactly when the form finds each one at fault" {
+  set_time_limit(2m)
+  tea = timed(:sixtieth, "Tea", at(15, 0), at(17, 0), :lakeside)
+  supper = timed(:sixtieth, "Supper", at(17, each(0, 45)), at(19, 0), :lakeside)
+  tab = open_plan(reunion_of([tea, supper]), rain_starts: at(16, 0))
+  tab.type("Radar warning", each("10", "30"))
+  is_denied = tab.has_text(css(".troubles article:first-child"), "No other hall will do")
+  tab.click("60th Tea")
+  said = tab.texts(css("fieldset + fieldset small"))
+  expect is_denied == not said.any(it => it.starts_with("Works") or it.ends_with("late for Supper"))
 }

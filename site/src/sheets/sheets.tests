@@ -143,3 +143,28 @@ test "the officer's pages name an indoor gathering that a shelter makes late" {
     "Nobody is stranded, whenever it rains",
   ]
 }
+
+test "the drivers of a class that skips home go straight to its shelter" {
+  luncheon = timed(:sixtieth, "Luncheon", at(12, 0), at(14, 15), :commons)
+  tea = timed(:sixtieth, "Tea", at(15, 0), at(17, 0), :lakeside, :library)
+  tab = open_plan(reunion_of([luncheon, tea]), rain_starts: at(9, 0))
+  expect tab.texts(css("aside h2")) == ["Nobody is stranded"]
+  tab.click("Print the moves")
+  expect tab.texts(css(".calls .time")) == ["2:15 PM"]
+  expect tab.texts(css("#crew-sixtieth td b"))
+    == ["Alumni Lodge → Commons", "Commons → Library", "Library → Alumni Lodge"]
+  expect tab.texts(css("tr:has(.for-rain) .cell-end")) == ["2:45 PM"]
+}
+
+test "a class that waits at home is there on the map, and its drivers come later" {
+  lunch = timed(:fortieth, "Lunch", at(13, 0), at(15, 0), :playhouse)
+  party = timed(:fiftieth, "Party", at(15, 0), at(17, 0), :green, :playhouse)
+  tab = open_plan(reunion_of([lunch, party]), rain_starts: each(at(14, 0), at(15, 5)))
+  expect tab.texts(css("aside h2")) == ["Nobody is stranded"]
+  tab.type("Map time", "{at(14, 40)}")
+  expect tab.texts(css("#place-inn .resident")) == ["50th"]
+  tab.click("Print the moves")
+  expect tab.texts(css(".calls .time")) == ["2:35 PM"]
+  expect tab.texts(css("tr:has(.for-rain) :is(b, .cell-start, .cell-runs, .cell-end)"))
+    == ["2:47 PM", "College Inn → Playhouse", "10 at 2:50, 8 at 2:56", "3:00 PM"]
+}
