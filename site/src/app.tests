@@ -2,7 +2,7 @@
 import test_tabs { css, open_tab }
 import ./page_helpers { open_plan }
 import ./rules/clock { at }
-import ./rules/examples { reunion_of, timed }
+import ./rules/examples { to_the_minute, with_sample_numbers }
 
 with test_tabs
 
@@ -20,7 +20,9 @@ test "the page and its dialogs fit a phone, a tablet and a laptop" {
 test "the Any rain tab and its sheets fit a phone, even with a long name" {
   set_time_limit(2m)
   tab = open_plan(
-    reunion_of([timed(:sixtieth, "W".repeat(40), at(10, 30), at(13, 0), :lakeside, :chapel)]),
+    with_sample_numbers([
+      to_the_minute(:sixtieth, "W".repeat(40), at(10, 30), at(13, 0), :lakeside, :chapel),
+    ]),
     rain_starts: at(16, 0),
   )
   tab.resize(each(320, 360, 1280), 720)

@@ -3,7 +3,7 @@ import json
 import test_tabs { BrowserTab, css, open_tab, role }
 import ./page_helpers { offers, open_any_rain, open_plan, strandings, verdicts }
 import ./rules/clock { at }
-import ./rules/examples { reunion_of, ticked, timed }
+import ./rules/examples { ticked, to_the_minute, with_sample_numbers }
 import ./rules/sample
 
 with test_tabs
@@ -44,12 +44,12 @@ fn troubles(tab: BrowserTab) -> List<Text> {
   tab.texts(css(".troubles :is(h3, li)"))
 }
 
-const jazz = timed(:fortieth, "Jazz", at(15, 0), at(17, 0), :orchard, :commons)
-const party = timed(:fiftieth, "Party", at(14, 30), at(17, 0), :garden, :commons)
+const jazz = to_the_minute(:fortieth, "Jazz", at(15, 0), at(17, 0), :orchard, :commons)
+const party = to_the_minute(:fiftieth, "Party", at(14, 30), at(17, 0), :garden, :commons)
 
 test "it takes both boxes to share, and a tick is undone, redone and saved" {
   set_time_limit(2m)
-  tab = open_any_rain(reunion_of([ticked(jazz), party]))
+  tab = open_any_rain(with_sample_numbers([ticked(jazz), party]))
   expect stranded(tab) == ["40th", "50th"]
   toggle(tab, "50th Party")
   expect tab.is_visible(all_clear) and stranded(tab) == []
@@ -62,7 +62,7 @@ test "it takes both boxes to share, and a tick is undone, redone and saved" {
 
 test "two calls are taken by each other until both are ticked, and then say that they share" {
   set_time_limit(2m)
-  tab = open_any_rain(reunion_of([ticked(jazz), party]))
+  tab = open_any_rain(with_sample_numbers([ticked(jazz), party]))
   expect calls(tab) == [
     "3:47 PM Orchard: 40th Jazz To the Commons, 13 min Taken by the 50th",
     "3:47 PM Rose Garden: 50th Party To the Commons, 13 min Taken by the 40th",
@@ -77,7 +77,7 @@ test "two calls are taken by each other until both are ticked, and then say that
 
 test "both kinds of the officer's pages say who shares, and no drivers' sheet does" {
   set_time_limit(2m)
-  tab = open_any_rain(reunion_of([ticked(jazz), ticked(party)]))
+  tab = open_any_rain(with_sample_numbers([ticked(jazz), ticked(party)]))
   tab.click("Print the moves")
   tab.click(css("dialog button", text: each("Any rain", "This weather")))
   tab.set_printing(true)
@@ -90,9 +90,9 @@ test "both kinds of the officer's pages say who shares, and no drivers' sheet do
 
 test "a row ends where its call stops sharing" {
   set_time_limit(2m)
-  tab = open_any_rain(reunion_of([
-    ticked(timed(:twenty_fifth, "Panel", at(14, 30), at(16, 30), :gym)),
-    ticked(timed(:fiftieth, "Picnic", at(15, 0), at(18, 0), :field, :gym)),
+  tab = open_any_rain(with_sample_numbers([
+    ticked(to_the_minute(:twenty_fifth, "Panel", at(14, 30), at(16, 30), :gym)),
+    ticked(to_the_minute(:fiftieth, "Picnic", at(15, 0), at(18, 0), :field, :gym)),
   ]))
   expect strandings(tab) == "50th 3:10 PM"
   expect tab.texts(css(".tent-calls tr:has(.said)")) == [
@@ -107,14 +107,14 @@ test "a row ends where its call stops sharing" {
 
 test "a call names each class that it shares with once, youngest first" {
   in_gym = [
-    timed(:sixtieth, "Bridge", at(16, 0), at(16, 15), :gym),
-    timed(:sixtieth, "Tea", at(16, 15), at(17, 0), :gym),
-    timed(:fifth, "Games", at(16, 45), at(18, 0), :gym),
-    timed(:tenth, "Lunch", at(13, 0), at(16, 0), :gym),
+    to_the_minute(:sixtieth, "Bridge", at(16, 0), at(16, 15), :gym),
+    to_the_minute(:sixtieth, "Tea", at(16, 15), at(17, 0), :gym),
+    to_the_minute(:fifth, "Games", at(16, 45), at(18, 0), :gym),
+    to_the_minute(:tenth, "Lunch", at(13, 0), at(16, 0), :gym),
     jazz.given(:shelter(:gym)),
   ]
 
-  tab = open_any_rain(reunion_of(in_gym.map(ticked)))
+  tab = open_any_rain(with_sample_numbers(in_gym.map(ticked)))
   expect calls(tab)
     == ["3:44 PM Orchard: 40th Jazz To the Gym, 16 min Shared with the 5th and 60th"]
 }
@@ -122,12 +122,12 @@ test "a call names each class that it shares with once, youngest first" {
 test "three share a hall, until one is unticked and clashes with the other two" {
   set_time_limit(2m)
   in_gym = [
-    timed(:fiftieth, "Talk", at(15, 0), at(17, 0), :gym),
-    timed(:sixtieth, "Bridge", at(15, 0), at(17, 0), :gym),
+    to_the_minute(:fiftieth, "Talk", at(15, 0), at(17, 0), :gym),
+    to_the_minute(:sixtieth, "Bridge", at(15, 0), at(17, 0), :gym),
     jazz.given(:shelter(:gym)),
   ]
 
-  tab = open_any_rain(reunion_of(in_gym.map(ticked)))
+  tab = open_any_rain(with_sample_numbers(in_gym.map(ticked)))
   tab.click("Fair")
   expect troubles(tab) == []
   tab.click(role(:button, "Rain"))
@@ -152,9 +152,9 @@ test "three share a hall, until one is unticked and clashes with the other two" 
 
 test "a tent is never shared, though a row doesn't show its clash" {
   set_time_limit(2m)
-  tab = open_any_rain(reunion_of([
-    ticked(timed(:fortieth, "Lunch", at(12, 0), at(13, 30), :field, :gym)),
-    ticked(timed(:fiftieth, "Lunch", at(12, 0), at(13, 30), :field, :gym)),
+  tab = open_any_rain(with_sample_numbers([
+    ticked(to_the_minute(:fortieth, "Lunch", at(12, 0), at(13, 30), :field, :gym)),
+    ticked(to_the_minute(:fiftieth, "Lunch", at(12, 0), at(13, 30), :field, :gym)),
   ]))
   expect tab.count(css(".tent-calls")) == 2
   expect tab.count(css(".tent-calls tr"), showing: "Taken by") == 0
@@ -184,11 +184,11 @@ test "the browser asks before a reload would drop a tick" {
 
 test "a drag follows the boxes, and the box stays with its gathering" {
   set_time_limit(2m)
-  tab = open_any_rain(reunion_of([
+  tab = open_any_rain(with_sample_numbers([
     ticked(jazz.given(:shelter(:chapel))),
     ticked(party),
-    timed(:fifth, "Games", at(15, 0), at(17, 0), :gym),
-    ticked(timed(:sixtieth, "Bridge", at(15, 0), at(17, 0), :library)),
+    to_the_minute(:fifth, "Games", at(15, 0), at(17, 0), :gym),
+    ticked(to_the_minute(:sixtieth, "Bridge", at(15, 0), at(17, 0), :library)),
   ]))
   tab.hover("Shelter for 40th Jazz")
   tab.pointer_down()
@@ -199,13 +199,13 @@ test "a drag follows the boxes, and the box stays with its gathering" {
   expect tab.is_visible(all_clear) and is_ticked(tab, "40th Jazz")
 }
 
-const picnic = timed(:twenty_fifth, "Picnic", at(15, 0), at(18, 0), :green)
-const bridge = ticked(timed(:sixtieth, "Bridge", at(14, 0), at(16, 0), :gym))
-const lunch = timed(:tenth, "Lunch", at(13, 0), at(15, 30), :commons)
+const picnic = to_the_minute(:twenty_fifth, "Picnic", at(15, 0), at(18, 0), :green)
+const bridge = ticked(to_the_minute(:sixtieth, "Bridge", at(14, 0), at(16, 0), :gym))
+const lunch = to_the_minute(:tenth, "Lunch", at(13, 0), at(15, 30), :commons)
 
 test "the halls in the form follow its box at once, and Cancel drops the tick" {
   set_time_limit(2m)
-  tab = open_any_rain(reunion_of([picnic, bridge, lunch]))
+  tab = open_any_rain(with_sample_numbers([picnic, bridge, lunch]))
   tab.type("Rain starts", "{at(15, 30)}")
   tab.click("25th Picnic")
   expect verdicts(tab, "shelter", ["Gym"]) == ["Taken by the 60th"]
@@ -218,21 +218,21 @@ test "the halls in the form follow its box at once, and Cancel drops the tick" {
 
 test "a ticked gathering is offered a hall to share, and the offer ticks no box" {
   set_time_limit(2m)
-  tab = open_any_rain(reunion_of([picnic, bridge, lunch]))
+  tab = open_any_rain(with_sample_numbers([picnic, bridge, lunch]))
   toggle(tab, "25th Picnic")
   expect offers(tab) == ["Shelter the 25th in the Gym"]
   tab.click("Shelter the 25th in the Gym")
   expect tab.is_visible(all_clear) and not is_ticked(tab, "10th Lunch")
   expect tab.stored(:unsent, "plan")
-    == json.encode(reunion_of([ticked(picnic).given(:shelter(:gym)), bridge, lunch]))
+    == json.encode(with_sample_numbers([ticked(picnic).given(:shelter(:gym)), bridge, lunch]))
 }
 
 test "classes that share a hall are stranded if it can't seat them all, and Trouble says why" {
   tab = open_plan(
-    reunion_of([
-      ticked(timed(:fiftieth, "Talk", at(15, 0), at(17, 0), :commons)),
-      ticked(timed(:sixtieth, "Bridge", at(15, 0), at(17, 0), :commons)),
-      ticked(timed(:tenth, "Picnic", at(14, 0), at(17, 0), :orchard, :commons)),
+    with_sample_numbers([
+      ticked(to_the_minute(:fiftieth, "Talk", at(15, 0), at(17, 0), :commons)),
+      ticked(to_the_minute(:sixtieth, "Bridge", at(15, 0), at(17, 0), :commons)),
+      ticked(to_the_minute(:tenth, "Picnic", at(14, 0), at(17, 0), :orchard, :commons)),
     ]),
     rain_starts: at(16, 0),
   )
@@ -250,7 +250,7 @@ test "classes that share a hall are stranded if it can't seat them all, and Trou
 
 test "a class that's too big for a hall by itself is the only one counted" {
   tab = open_plan(
-    reunion_of([ticked(timed(:tenth, "Talk", at(15, 0), at(17, 0), :library))]),
+    with_sample_numbers([ticked(to_the_minute(:tenth, "Talk", at(15, 0), at(17, 0), :library))]),
     rain_starts: at(16, 0),
   )
   expect tab.texts(css(".troubles li")) == ["There are 170 people, and the Library seats 120."]

@@ -1,5 +1,5 @@
 import ./rules/clock
-import ./rules/examples { gathering, plan_of }
+import ./rules/examples { on_the_hour, with_equal_numbers }
 import ./rules/generated { Packed }
 import ./rules/rain { Rain }
 
@@ -8,17 +8,17 @@ fn covering<Words: Copy>(all: [Span<Words>], start: Int) -> List<Span<Words>> {
 }
 
 test "a tent with no shelter is a risk from the morning until it's over" {
-  risky =
-    risks(plan_of([gathering(:tenth, 15, 17, :green)]), 30).filter(it => it.stranded == [:tenth])
+  risky = risks(with_equal_numbers([on_the_hour(:tenth, 15, 17, :green)]), 30)
+    .filter(it => it.stranded == [:tenth])
   expect (risky.size, risky.last()?.start) == (8 * 12, some(clock.at(16, 55)))
 }
 
 test "gatherings that start together go youngest first, whichever was entered first" {
-  plan = plan_of([
-    gathering(:sixtieth, 15, 16, :green),
-    gathering(:fifth, 15, 17, :field),
-    gathering(:fortieth, 9, 10, :gym),
-    gathering(:tenth, 14, 18, :orchard),
+  plan = with_equal_numbers([
+    on_the_hour(:sixtieth, 15, 16, :green),
+    on_the_hour(:fifth, 15, 17, :field),
+    on_the_hour(:fortieth, 9, 10, :gym),
+    on_the_hour(:tenth, 14, 18, :orchard),
   ])
   expect tents(plan, 30).map(it => it.gathering.class) == [:tenth, :fifth, :sixtieth]
 }

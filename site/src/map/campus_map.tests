@@ -2,7 +2,7 @@ import test_tabs { css, open_tab }
 import ../page_helpers { open_plan }
 import ../rules/classes
 import ../rules/clock { at }
-import ../rules/examples { reunion_of, timed }
+import ../rules/examples { to_the_minute, with_sample_numbers }
 
 with test_tabs
 
@@ -70,9 +70,9 @@ test "only those on foot are dots on the path, and only a class with riders has 
 }
 
 test "the trail from a tent is bright from the warning until the class is in, even if that's early" {
-  lecture = timed(:fiftieth, "Lecture", at(13, 0), at(14, 0), :gym)
-  party = timed(:fiftieth, "Party", at(15, 0), at(17, 0), :green, :playhouse)
-  tab = open_plan(reunion_of([lecture, party]), rain_starts: at(14, 35))
+  lecture = to_the_minute(:fiftieth, "Lecture", at(13, 0), at(14, 0), :gym)
+  party = to_the_minute(:fiftieth, "Party", at(15, 0), at(17, 0), :green, :playhouse)
+  tab = open_plan(with_sample_numbers([lecture, party]), rain_starts: at(14, 35))
   for (minute, lit) in [(4, 0), (5, 1), (58, 1), (59, 0)] {
     tab.type("Map time", "{at(14, minute)}")
     expect tab.count(css(".trail.lit")) == lit

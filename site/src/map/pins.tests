@@ -3,7 +3,9 @@ import test_tabs { BrowserTab, css, open_blank_tab, open_tab }
 import ../page_helpers { open_plan }
 import ../rules/classes { Class }
 import ../rules/clock { at }
-import ../rules/examples { gathering, lunch_and_talk, plan_of, reunion_of, timed }
+import ../rules/examples {
+  lunch_and_talk, on_the_hour, to_the_minute, with_equal_numbers, with_sample_numbers,
+}
 import ../rules/plan { Plan }
 import ../rules/sample
 
@@ -163,11 +165,11 @@ test "however many pins a place has, they cover nothing, stay inside it, and can
   for i, hall in campus.halls {
     venue = campus.venues.filter(it => it.kind == :lawn).get(i) else hall
     for hour in 9..9 + count {
-      gatherings.push(gathering(Class.all[i], hour, hour + 1, venue, hall))
+      gatherings.push(on_the_hour(Class.all[i], hour, hour + 1, venue, hall))
     }
   }
 
-  tab = open_plan(plan_of(gatherings))
+  tab = open_plan(with_equal_numbers(gatherings))
   expect_nothing_covered(tab)
   for place in campus.venues {
     site = "#place-{place.name}"
@@ -237,7 +239,9 @@ test "a finger can drag a listed pin on a map that's zoomed in" {
   tab.store(
     :local,
     "plan",
-    json.encode(plan_of(List.filled_by(5, i => gathering(Class.all[i], 9 + i, 10 + i, :commons)))),
+    json.encode(
+      with_equal_numbers(List.filled_by(5, i => on_the_hour(Class.all[i], 9 + i, 10 + i, :commons)))
+    ),
   )
   tab.visit("/")
   tab.click("Zoom in")
@@ -252,7 +256,9 @@ test "a finger can drag a listed pin on a map that's zoomed in" {
 test "a list that's too long for the window scrolls, by a wheel or by a finger on its words" {
   set_time_limit(2m)
   tab = open_plan(
-    plan_of(List.filled_by(30, i => gathering(Class.all[i % 6], 9 + i / 6, 10 + i / 6, :gym)))
+    with_equal_numbers(
+      List.filled_by(30, i => on_the_hour(Class.all[i % 6], 9 + i / 6, 10 + i / 6, :gym))
+    )
   )
   tab.click("+27 more at the Gym")
   row = css(".extra-pin:nth-of-type(10)")
@@ -291,10 +297,12 @@ test "a hall names every class that it would strand, and has room for them" {
   )
   picnics = List.filled_by(
     count,
-    i => timed(Class.all[i], "Picnic", at(12 + i, 0), at(13 + i, 0), :green, :commons),
+    i => to_the_minute(Class.all[i], "Picnic", at(12 + i, 0), at(13 + i, 0), :green, :commons),
   )
   tab = open_plan(
-    reunion_of(picnics + [timed(:sixtieth, "Bridge", at(12, 0), at(18, 0), :boathouse)]),
+    with_sample_numbers(
+      picnics + [to_the_minute(:sixtieth, "Bridge", at(12, 0), at(18, 0), :boathouse)]
+    ),
     rain_starts: at(9, 0),
   )
   carry(tab, "60th Bridge", :gym)
@@ -306,9 +314,9 @@ test "a hall names every class that it would strand, and has room for them" {
 test "a place's verdict has room for a next gathering with a long name" {
   set_time_limit(2m)
   name = each<Text>("W".repeat(40), "Welcome talk and questions with the Dean")
-  lunch = timed(:sixtieth, "Lunch", at(12, 0), at(13, 30), :boathouse)
+  lunch = to_the_minute(:sixtieth, "Lunch", at(12, 0), at(13, 30), :boathouse)
   tab = open_plan(
-    reunion_of([lunch, timed(:sixtieth, name, at(14, 0), at(15, 0), :gym)]),
+    with_sample_numbers([lunch, to_the_minute(:sixtieth, name, at(14, 0), at(15, 0), :gym)]),
     rain_starts: at(14, 0),
   )
   carry(tab, "60th Lunch", :gym)

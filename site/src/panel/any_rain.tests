@@ -4,7 +4,7 @@ import ../page_helpers { open_any_rain, strandings }
 import ../rules/classes { Class }
 import ../rules/clock { at }
 import ../rules/day { Day }
-import ../rules/examples { mended_sample, reunion_of, tea_and_talk, timed }
+import ../rules/examples { mended_sample, tea_and_talk, to_the_minute, with_sample_numbers }
 import ../rules/generated { seeded_plan }
 import ../rules/plan { Id }
 import ../rules/sample
@@ -18,7 +18,7 @@ test "the tab names each class that any start would strand" {
 }
 
 test "an empty day strands nobody" {
-  expect open_any_rain(reunion_of([])).is_visible("Nobody is stranded, whenever it rains")
+  expect open_any_rain(with_sample_numbers([])).is_visible("Nobody is stranded, whenever it rains")
 }
 
 test "a shorter warning opens gaps in a mended plan, and choosing one slides the rain there" {
@@ -75,9 +75,9 @@ test "each outdoor gathering has a row for each span of the starts that rain on 
 }
 
 test "a row ends where its call stops cutting a gathering short" {
-  reception = timed(:twenty_fifth, "Reception", at(17, 0), at(18, 0), :green, :gym)
-  dinner = timed(:twenty_fifth, "Dinner", at(18, 0), at(21, 0), :green, :gym)
-  expect rows(open_any_rain(reunion_of([reception, dinner])), dinner.id) == [
+  reception = to_the_minute(:twenty_fifth, "Reception", at(17, 0), at(18, 0), :green, :gym)
+  dinner = to_the_minute(:twenty_fifth, "Dinner", at(18, 0), at(21, 0), :green, :gym)
+  expect rows(open_any_rain(with_sample_numbers([reception, dinner])), dinner.id) == [
     "9:00 AM–5:55 PM 6:00 PM Stay in the Gym",
     "6:00–6:05 PM Rain − 7 To the Gym, 7 min Cuts short: Reception",
     "6:10–8:55 PM Rain − 7 To the Gym, 7 min",
@@ -108,9 +108,9 @@ fn other_trouble(tab: BrowserTab, within: Str = "aside") -> Text {
 
 test "two classes in one hall are other trouble, until both can share it" {
   set_time_limit(2m)
-  tab = open_any_rain(reunion_of([
-    timed(:tenth, "Talk", at(15, 0), at(17, 0), :gym),
-    timed(:fifth, "Games", at(14, 0), at(16, 0), :gym),
+  tab = open_any_rain(with_sample_numbers([
+    to_the_minute(:tenth, "Talk", at(15, 0), at(17, 0), :gym),
+    to_the_minute(:fifth, "Games", at(14, 0), at(16, 0), :gym),
   ]))
   expect tab.is_visible("Nobody is stranded, whenever it rains") and tab.is_visible("Other trouble")
   expect other_trouble(tab) == "5th Games 9:00 AM–11:00 PM 10th Talk 9:00 AM–11:00 PM"
@@ -123,9 +123,9 @@ test "two classes in one hall are other trouble, until both can share it" {
 
 test "a clash in a tent is other trouble, and choosing its run slides the rain there" {
   set_time_limit(2m)
-  tab = open_any_rain(reunion_of([
-    timed(:fiftieth, "Lunch", at(12, 0), at(13, 30), :field, :gym),
-    timed(:fortieth, "Lunch", at(12, 0), at(13, 30), :field, :library),
+  tab = open_any_rain(with_sample_numbers([
+    to_the_minute(:fiftieth, "Lunch", at(12, 0), at(13, 30), :field, :gym),
+    to_the_minute(:fortieth, "Lunch", at(12, 0), at(13, 30), :field, :library),
   ]))
   expect strandings(tab) == "50th 12:10 PM"
   expect other_trouble(tab) == "40th Lunch 12:15–11:00 PM 50th Lunch 12:15–11:00 PM"
@@ -177,7 +177,7 @@ fn has_other_trouble(day: Day, id: Id) -> Bool {
 
 test "the tab shows every trouble of every start, as a stranding or as other trouble" {
   set_time_limit(2m)
-  (tab, batch) = (open_any_rain(reunion_of([])), each(0..3))
+  (tab, batch) = (open_any_rain(with_sample_numbers([])), each(0..3))
   for seed in batch * 8..batch * 8 + 8 {
     plan = seeded_plan(seed)
     tab.store(:unsent, "plan", json.encode(plan))
@@ -198,10 +198,10 @@ test "the tab shows every trouble of every start, as a stranding or as other tro
 }
 
 test "a tent's clash is other trouble even at the starts that strand it for lack of a shelter" {
-  tab = open_any_rain(reunion_of([
-    timed(:fiftieth, "Lunch", at(12, 0), at(13, 30), :field),
-    timed(:fortieth, "Lunch", at(12, 0), at(13, 30), :field),
-    timed(:fifth, "Games", at(12, 0), at(13, 0), :green),
+  tab = open_any_rain(with_sample_numbers([
+    to_the_minute(:fiftieth, "Lunch", at(12, 0), at(13, 30), :field),
+    to_the_minute(:fortieth, "Lunch", at(12, 0), at(13, 30), :field),
+    to_the_minute(:fifth, "Games", at(12, 0), at(13, 0), :green),
   ]))
   expect strandings(tab) == "5th 9:00 AM–12:55 PM 40th 9:00 AM–1:25 PM 50th 9:00 AM–1:25 PM"
   expect other_trouble(tab) == "40th Lunch 9:00 AM–11:00 PM 50th Lunch 9:00 AM–11:00 PM"

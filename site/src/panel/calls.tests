@@ -1,7 +1,7 @@
 import test_tabs { css, open_tab }
 import ../page_helpers { open_plan }
 import ../rules/clock { at }
-import ../rules/examples { reunion_of, timed }
+import ../rules/examples { to_the_minute, with_sample_numbers }
 
 with test_tabs
 
@@ -38,9 +38,9 @@ test "there are no calls for late rain, or in fair weather" {
 }
 
 test "a call that cuts a reception short shows on the map, in the panel and on the sheets" {
-  reception = timed(:twenty_fifth, "Reception", at(17, 0), at(18, 0), :green, :gym)
-  dinner = timed(:twenty_fifth, "Dinner", at(18, 0), at(21, 0), :green, :gym)
-  tab = open_plan(reunion_of([reception, dinner]), rain_starts: at(18, 0))
+  reception = to_the_minute(:twenty_fifth, "Reception", at(17, 0), at(18, 0), :green, :gym)
+  dinner = to_the_minute(:twenty_fifth, "Dinner", at(18, 0), at(21, 0), :green, :gym)
+  tab = open_plan(with_sample_numbers([reception, dinner]), rain_starts: at(18, 0))
   expect tab.is_visible("Nobody is stranded, wherever you slide the rain.")
   expect tab.texts(css("#place-green .call")) == ["25th: call by 5:53"]
   expect tab.texts(css(".procession .banner")) == ["25th · 250"]
@@ -56,10 +56,10 @@ test "a call that cuts a reception short shows on the map, in the panel and on t
 }
 
 test "a call names each gathering that it cuts short, and none that has ended" {
-  reception = timed(:twenty_fifth, "Reception", at(17, 0), at(17, 58), :green, :gym)
-  toast = timed(:twenty_fifth, "Toast", at(17, 58), at(18, 0), :green, :gym)
-  dinner = timed(:twenty_fifth, "Dinner", at(18, 0), at(21, 0), :green, :gym)
-  tab = open_plan(reunion_of([dinner, toast, reception]), rain_starts: at(18, 0))
+  reception = to_the_minute(:twenty_fifth, "Reception", at(17, 0), at(17, 58), :green, :gym)
+  toast = to_the_minute(:twenty_fifth, "Toast", at(17, 58), at(18, 0), :green, :gym)
+  dinner = to_the_minute(:twenty_fifth, "Dinner", at(18, 0), at(21, 0), :green, :gym)
+  tab = open_plan(with_sample_numbers([dinner, toast, reception]), rain_starts: at(18, 0))
   tab.click("When to call")
   expect tab.texts(css(".cuts")) == ["Cuts short: Reception, Toast"]
   tab.type("Rain starts", "{at(18, 5)}")
@@ -69,17 +69,17 @@ test "a call names each gathering that it cuts short, and none that has ended" {
 }
 
 test "the call for a class that's in its shelter already is to stay there" {
-  talk = timed(:sixtieth, "Talk", at(13, 0), at(14, 0), :library)
-  tea = timed(:sixtieth, "Tea", at(15, 15), at(17, 0), :lakeside, :library)
-  tab = open_plan(reunion_of([talk, tea]), rain_starts: at(9, 0))
+  talk = to_the_minute(:sixtieth, "Talk", at(13, 0), at(14, 0), :library)
+  tea = to_the_minute(:sixtieth, "Tea", at(15, 15), at(17, 0), :lakeside, :library)
+  tab = open_plan(with_sample_numbers([talk, tea]), rain_starts: at(9, 0))
   tab.click("When to call")
   expect tab.texts(css(".calls .time, .calls small")) == ["2:00 PM", "Stay in the Library"]
 }
 
 test "a tent flies its next gathering's call before the one that's on is over" {
-  games = timed(:fifth, "Games", at(15, 0), at(18, 0), :green, :commons)
-  dinner = timed(:twenty_fifth, "Dinner", at(18, 0), at(21, 0), :green, :gym)
-  tab = open_plan(reunion_of([games, dinner]), rain_starts: at(16, 0))
+  games = to_the_minute(:fifth, "Games", at(15, 0), at(18, 0), :green, :commons)
+  dinner = to_the_minute(:twenty_fifth, "Dinner", at(18, 0), at(21, 0), :green, :gym)
+  tab = open_plan(with_sample_numbers([games, dinner]), rain_starts: at(16, 0))
   tab.type("Map time", "{at(17, 45)}")
   expect tab.texts(css("#place-green .call")) == ["5th: call by 3:48", "25th: call by 5:46"]
   tab.type("Map time", "{at(18, 0)}")
@@ -87,9 +87,9 @@ test "a tent flies its next gathering's call before the one that's on is over" {
 }
 
 test "the call that a class missed by going home shows as other missed calls do" {
-  luncheon = timed(:sixtieth, "Luncheon", at(12, 0), at(14, 15), :commons)
-  tea = timed(:sixtieth, "Tea", at(15, 0), at(17, 0), :lakeside, :library)
-  tab = open_plan(reunion_of([luncheon, tea]), rain_starts: at(15, 0))
+  luncheon = to_the_minute(:sixtieth, "Luncheon", at(12, 0), at(14, 15), :commons)
+  tea = to_the_minute(:sixtieth, "Tea", at(15, 0), at(17, 0), :lakeside, :library)
+  tab = open_plan(with_sample_numbers([luncheon, tea]), rain_starts: at(15, 0))
   expect tab.texts(css("#place-lakeside .call.hopeless")) == ["60th: call by 2:15"]
   tab.click("When to call")
   expect tab.texts(css(".calls .trouble")) == ["2:15 PM", "6 min late"]

@@ -2,7 +2,7 @@ import json
 import test_tabs { css }
 import ../page_helpers { offers, open_any_rain, strandings }
 import ../rules/clock { at }
-import ../rules/examples { mended_sample, reunion_of, timed }
+import ../rules/examples { mended_sample, to_the_minute, with_sample_numbers }
 import ../rules/sample
 
 with test_tabs
@@ -58,10 +58,10 @@ test "the offers follow the radar's warning" {
 }
 
 test "a hall that's suggested for late rain isn't offered if it's taken earlier" {
-  tab = open_any_rain(reunion_of([
-    timed(:twenty_fifth, "Picnic", at(15, 0), at(18, 0), :green),
-    timed(:fifth, "Games", at(14, 0), at(16, 0), :gym),
-    timed(:tenth, "Lunch", at(13, 0), at(15, 30), :commons),
+  tab = open_any_rain(with_sample_numbers([
+    to_the_minute(:twenty_fifth, "Picnic", at(15, 0), at(18, 0), :green),
+    to_the_minute(:fifth, "Games", at(14, 0), at(16, 0), :gym),
+    to_the_minute(:tenth, "Lunch", at(13, 0), at(15, 30), :commons),
   ]))
   tab.type("Rain starts", "{at(17, 0)}")
   expect offers(tab) == ["No hall is safe in every rain"]
@@ -72,9 +72,9 @@ test "a hall that's suggested for late rain isn't offered if it's taken earlier"
 }
 
 test "a smaller hall isn't offered if it would make the class late for what's next" {
-  tab = open_any_rain(reunion_of([
-    timed(:fiftieth, "Party", at(15, 0), at(16, 0), :garden),
-    timed(:fiftieth, "Talk", at(16, 15), at(17, 0), :commons),
+  tab = open_any_rain(with_sample_numbers([
+    to_the_minute(:fiftieth, "Party", at(15, 0), at(16, 0), :garden),
+    to_the_minute(:fiftieth, "Talk", at(16, 15), at(17, 0), :commons),
   ]))
   expect offers(tab) == ["Shelter the 50th in the Playhouse"]
 }

@@ -4,7 +4,7 @@ import ../page_helpers { open_plan }
 import ../rules/classes { Class, Party }
 import ../rules/clock { at }
 import ../rules/day { Day }
-import ../rules/examples { picnic_and_lunch, reunion_of, timed }
+import ../rules/examples { picnic_and_lunch, to_the_minute, with_sample_numbers }
 import ../rules/generated { seeded_plan }
 import ../rules/plan { Plan }
 import ../rules/rain { Rain }
@@ -32,15 +32,15 @@ test "more warning cures the long walk, but not the stairs" {
 }
 
 test "an empty day says how to begin" {
-  expect open_plan(reunion_of([])).texts(css(".troubles p"))
+  expect open_plan(with_sample_numbers([])).texts(css(".troubles p"))
     == ["The day is empty. Add a gathering, and then drag it onto the map."]
 }
 
 test "a class that stays on in a hall is late from an earlier delay, and not from a walk" {
-  tab = open_plan(reunion_of([
-    timed(:sixtieth, "Lunch", at(12, 0), at(13, 0), :boathouse),
-    timed(:sixtieth, "Toast", at(13, 0), at(13, 15), :library),
-    timed(:sixtieth, "Talk", at(13, 15), at(15, 0), :library),
+  tab = open_plan(with_sample_numbers([
+    to_the_minute(:sixtieth, "Lunch", at(12, 0), at(13, 0), :boathouse),
+    to_the_minute(:sixtieth, "Toast", at(13, 0), at(13, 15), :library),
+    to_the_minute(:sixtieth, "Talk", at(13, 15), at(15, 0), :library),
   ]))
   tab.click("Fair")
   expect tab.texts(css(".troubles :is(h3, li)")) == [
@@ -52,7 +52,7 @@ test "a class that stays on in a hall is late from an earlier delay, and not fro
 }
 
 test "a class of one is written of in the singular" {
-  var plan = reunion_of([timed(:sixtieth, "Tea", at(15, 0), at(17, 0), :lakeside)])
+  var plan = with_sample_numbers([to_the_minute(:sixtieth, "Tea", at(15, 0), at(17, 0), :lakeside)])
   plan.set_party(:sixtieth, Party { ..plan.party(:sixtieth), headcount: 1, riders: 1 })
   tab = open_plan(plan)
   expect tab.texts(css(".troubles li"))
@@ -122,8 +122,8 @@ test "neither of the sample's suggestions strands anyone in another rain" {
 
 // Few halls seat the 25th, and one that's free for its evening is often wanted in the afternoon.
 fn with_long_picnic(plan: Plan) -> Plan {
-  picnic = timed(:twenty_fifth, "Picnic", at(12, 0), at(22, 0), :lakeside)
-  reunion_of(plan.gatherings.filter(it => it.class != picnic.class) + [picnic])
+  picnic = to_the_minute(:twenty_fifth, "Picnic", at(12, 0), at(22, 0), :lakeside)
+  with_sample_numbers(plan.gatherings.filter(it => it.class != picnic.class) + [picnic])
 }
 
 // What has to be said of a change to the plan, found by playing every rain before and after it.
@@ -170,9 +170,9 @@ test "every suggestion names just the classes that it would strand at a start th
 
 // With 10 minutes' warning, the Commons is too far for a late rain, and the Gym is wanted earlier.
 fn far_shelter() -> Plan {
-  reunion_of([
-    timed(:twenty_fifth, "Picnic", at(15, 0), at(18, 0), :green, :commons),
-    timed(:fifth, "Games", at(13, 0), at(16, 0), :field, :gym),
+  with_sample_numbers([
+    to_the_minute(:twenty_fifth, "Picnic", at(15, 0), at(18, 0), :green, :commons),
+    to_the_minute(:fifth, "Games", at(13, 0), at(16, 0), :field, :gym),
   ])
 }
 
@@ -190,7 +190,7 @@ type Change = warning | other_tab | hall
 test "what's said of other rains is withdrawn as soon as it may be out of date, and only then" {
   set_time_limit(2m)
   var plan = picnic_and_lunch()
-  plan.put(timed(:fifth, "Games", at(14, 0), at(17, 0), :gym))
+  plan.put(to_the_minute(:fifth, "Games", at(14, 0), at(17, 0), :gym))
   tab = open_plan(plan, rain_starts: at(16, 0))
   expect suggestions(tab) == ["Shelter the 25th in the Commons", "Strands the 10th in another rain"]
   tab.type("Rain starts", "{at(16, 5)}")
@@ -213,15 +213,15 @@ test "what's said of other rains is withdrawn as soon as it may be out of date, 
 }
 
 test "a shelter is suggested if the class can be there by the time its gathering begins" {
-  lecture = timed(:fiftieth, "Lecture", at(13, 0), at(14, 15), :gym)
-  party = timed(:fiftieth, "Party", at(15, 0), at(17, 0), :green)
+  lecture = to_the_minute(:fiftieth, "Lecture", at(13, 0), at(14, 15), :gym)
+  party = to_the_minute(:fiftieth, "Party", at(15, 0), at(17, 0), :green)
   others = [
-    timed(:fifth, "Games", at(14, 15), at(17, 0), :gym),
-    timed(:tenth, "Tasting", at(14, 15), at(17, 0), :commons),
-    timed(:fortieth, "Reading", at(14, 15), at(17, 0), :library),
+    to_the_minute(:fifth, "Games", at(14, 15), at(17, 0), :gym),
+    to_the_minute(:tenth, "Tasting", at(14, 15), at(17, 0), :commons),
+    to_the_minute(:fortieth, "Reading", at(14, 15), at(17, 0), :library),
   ]
 
-  tab = open_plan(reunion_of(others + [lecture, party]), rain_starts: at(14, 50))
+  tab = open_plan(with_sample_numbers(others + [lecture, party]), rain_starts: at(14, 50))
   tab.click("Shelter the 50th in the Playhouse")
   expect tab.texts(css("aside h2")) == ["Nobody is stranded"]
   expect tab.texts(css("#place-green .call")) == ["50th: call by 2:37"]
@@ -233,9 +233,9 @@ test "a shelter is suggested if the class can be there by the time its gathering
 }
 
 test "a hall that works is named, even if it would make the next gathering late" {
-  reception = timed(:twenty_fifth, "Reception", at(17, 0), at(18, 0), :green, :boathouse)
-  dinner = timed(:twenty_fifth, "Dinner", at(18, 0), at(21, 0), :green, :boathouse)
-  tab = open_plan(reunion_of([reception, dinner]), rain_starts: at(16, 0))
+  reception = to_the_minute(:twenty_fifth, "Reception", at(17, 0), at(18, 0), :green, :boathouse)
+  dinner = to_the_minute(:twenty_fifth, "Dinner", at(18, 0), at(21, 0), :green, :boathouse)
+  tab = open_plan(with_sample_numbers([reception, dinner]), rain_starts: at(16, 0))
   expect tab.texts(css(".troubles article p")) == [
     "It could shelter in the Gym or the Commons, but that would add to other trouble.",
     "No other hall will do as things stand.",
@@ -244,9 +244,9 @@ test "a hall that works is named, even if it would make the next gathering late"
 
 test "the panel says that no hall will do exactly when the form finds each one at fault" {
   set_time_limit(2m)
-  tea = timed(:sixtieth, "Tea", at(15, 0), at(17, 0), :lakeside)
-  supper = timed(:sixtieth, "Supper", at(17, each(0, 45)), at(19, 0), :lakeside)
-  tab = open_plan(reunion_of([tea, supper]), rain_starts: at(16, 0))
+  tea = to_the_minute(:sixtieth, "Tea", at(15, 0), at(17, 0), :lakeside)
+  supper = to_the_minute(:sixtieth, "Supper", at(17, each(0, 45)), at(19, 0), :lakeside)
+  tab = open_plan(with_sample_numbers([tea, supper]), rain_starts: at(16, 0))
   tab.type("Radar warning", each("10", "30"))
   is_denied = tab.has_text(css(".troubles article:first-child"), "No other hall will do")
   tab.click("60th Tea")

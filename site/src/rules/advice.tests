@@ -1,6 +1,6 @@
 import ../survey
 import ./clock { at }
-import ./examples { gathering, plan_of, reunion_of, ticked, timed }
+import ./examples { on_the_hour, ticked, to_the_minute, with_equal_numbers, with_sample_numbers }
 import ./generated { Packed, Scattered }
 import ./plan { Gathering }
 import ./sample
@@ -28,16 +28,16 @@ test "following the advice makes the sample safe at every hour" {
 
 test "a shelter that makes the class late for its next gathering isn't suggested" {
   // The Boathouse is the smallest hall, but only the Gym leaves time for the talk.
-  (picnic, talk) = (gathering(:tenth, 15, 17, :green), gathering(:tenth, 17, 18, :gym))
+  (picnic, talk) = (on_the_hour(:tenth, 15, 17, :green), on_the_hour(:tenth, 17, 18, :gym))
   few = classes.Party { headcount: 50, pace: 120 }
-  expect suggestion(plan_of([picnic], few), picnic.id, four_oclock) == :boathouse
-  busy = plan_of([picnic, Gathering { ..talk, start: at(17, 6) }], few)
+  expect suggestion(with_equal_numbers([picnic], few), picnic.id, four_oclock) == :boathouse
+  busy = with_equal_numbers([picnic, Gathering { ..talk, start: at(17, 6) }], few)
   expect suggestion(busy, picnic.id, four_oclock) == :gym
 }
 
 test "there's no advice when no hall is big enough, or no shelter is needed" {
-  (lunch, picnic) = (gathering(:tenth, 11, 12, :field), gathering(:tenth, 15, 17, :field))
-  crowded = plan_of([lunch, picnic], classes.Party { headcount: 401, pace: 80 })
+  (lunch, picnic) = (on_the_hour(:tenth, 11, 12, :field), on_the_hour(:tenth, 15, 17, :field))
+  crowded = with_equal_numbers([lunch, picnic], classes.Party { headcount: 401, pace: 80 })
   expect suggestion(crowded, picnic.id, four_oclock) is none
   expect verdicts.judge(crowded, lunch.id, :shelter(:gym), four_oclock) is none
 }
@@ -97,11 +97,11 @@ test "taking a suggestion brings no new trouble, and makes none worse" (
 test "a shelter isn't suggested if it moves another class's clash from its tent to its shelter" {
   // From the Library or the Playhouse, the 5th would reach its dinner while the 10th is still
   // there.
-  picnic = timed(:tenth, "Picnic", at(15, 0), at(17, 15), :green, :commons)
-  games = timed(:fifth, "Games", at(16, 0), at(17, 0), :green)
-  dinner = timed(:fifth, "Dinner", at(17, 15), at(19, 0), :commons)
-  others = [gathering(:fortieth, 15, 18, :gym), gathering(:fiftieth, 15, 18, :chapel)]
-  plan = plan_of([picnic, games, dinner] + others)
+  picnic = to_the_minute(:tenth, "Picnic", at(15, 0), at(17, 15), :green, :commons)
+  games = to_the_minute(:fifth, "Games", at(16, 0), at(17, 0), :green)
+  dinner = to_the_minute(:fifth, "Dinner", at(17, 15), at(19, 0), :commons)
+  others = [on_the_hour(:fortieth, 15, 18, :gym), on_the_hour(:fiftieth, 15, 18, :chapel)]
+  plan = with_equal_numbers([picnic, games, dinner] + others)
   rain = Rain { start: at(16, 20), warning: 45 }
   expect Day(plan, rain).stranded() == [:fifth]
   expect Day(plan.given(games.id, :shelter(:playhouse)), rain).stranded() == [:tenth]
@@ -109,9 +109,9 @@ test "a shelter isn't suggested if it moves another class's clash from its tent 
 }
 
 test "the chapel is no shelter for riders, even if their last gathering was put there" {
-  service = timed(:sixtieth, "Service", at(14, 0), at(15, 0), :chapel)
-  tea = timed(:sixtieth, "Tea", at(15, 30), at(17, 0), :orchard)
-  (plan, rain) = (reunion_of([service, tea]), Rain { start: at(12, 0), warning: 30 })
+  service = to_the_minute(:sixtieth, "Service", at(14, 0), at(15, 0), :chapel)
+  tea = to_the_minute(:sixtieth, "Tea", at(15, 30), at(17, 0), :orchard)
+  (plan, rain) = (with_sample_numbers([service, tea]), Rain { start: at(12, 0), warning: 30 })
   day = Day(plan.given(tea.id, :shelter(:chapel)), rain)
   expect day.troubles(tea.id) == [:stairs(64)] and day.stranded() == [:sixtieth]
   expect suggestion(plan, tea.id, rain) == none
@@ -119,19 +119,22 @@ test "the chapel is no shelter for riders, even if their last gathering was put 
 
 test "a shelter that makes a late class later still isn't suggested" {
   // The Commons is 18 minutes from Lakeside, and 25 from the Boathouse, which is the smallest hall.
-  tea = timed(:sixtieth, "Tea", at(15, 0), at(17, 0), :lakeside)
-  supper = timed(:sixtieth, "Supper", at(17, 15), at(19, 0), :commons)
-  plan = reunion_of([tea, supper])
+  tea = to_the_minute(:sixtieth, "Tea", at(15, 0), at(17, 0), :lakeside)
+  supper = to_the_minute(:sixtieth, "Supper", at(17, 15), at(19, 0), :commons)
+  plan = with_sample_numbers([tea, supper])
   expect Day(plan, four_oclock).troubles(supper.id) == [:late(3)]
   expect suggestion(plan, tea.id, four_oclock) == :playhouse
 }
 
 test "a hall is only suggested or offered for sharing if it seats everyone" {
   // The Library is the smallest hall for the 40th's 115, but not with the 60th's 45.
-  jazz = ticked(timed(:fortieth, "Jazz", at(15, 0), at(17, 0), :orchard))
-  bridge = ticked(timed(:sixtieth, "Bridge", at(15, 0), at(17, 0), :library))
-  plan =
-    reunion_of([jazz, bridge, ticked(timed(:fiftieth, "Talk", at(15, 0), at(17, 0), :playhouse))])
+  jazz = ticked(to_the_minute(:fortieth, "Jazz", at(15, 0), at(17, 0), :orchard))
+  bridge = ticked(to_the_minute(:sixtieth, "Bridge", at(15, 0), at(17, 0), :library))
+  plan = with_sample_numbers([
+    jazz,
+    bridge,
+    ticked(to_the_minute(:fiftieth, "Talk", at(15, 0), at(17, 0), :playhouse)),
+  ])
   expect suggestion(plan, jazz.id, four_oclock) == :commons
   expect offer(plan, jazz, 30) == :commons
 

@@ -1,4 +1,4 @@
-// Small plans for the rules' tests.
+// Small plans for the tests of the rules and of the page.
 import ./campus { Hall, Venue }
 import ./classes { Class, Party }
 import ./clock { at }
@@ -8,8 +8,9 @@ import ./sample
 
 pub const hundred_walkers = Party { headcount: 100, pace: 50 }
 
-// A gathering from one o'clock to another. Its id comes from its class and its start.
-pub fn gathering(
+// A gathering called "Party", from one o'clock to another. Its id comes from its class and its
+// start.
+pub fn on_the_hour(
   class: Class,
   from: Int,
   to: Int,
@@ -20,17 +21,8 @@ pub fn gathering(
   Gathering { id, class, title: "Party", start: at(from, 0), end: at(to, 0), venue, shelter }
 }
 
-pub fn plan_of(gatherings: [Gathering], party: Party = hundred_walkers) -> Plan {
-  var made = Plan(Class.all.map(_ => party))
-  for one in gatherings {
-    made.put(one) catch _ { panic("the example overlaps") }
-  }
-
-  made
-}
-
-// A gathering whose hours are given to the minute.
-pub fn timed(
+// A gathering with a title of its own, whose hours are given to the minute.
+pub fn to_the_minute(
   class: Class,
   title: Str,
   start: Int,
@@ -41,9 +33,19 @@ pub fn timed(
   Gathering { id: class.years * 10000 + start, class, title, start, end, venue, shelter }
 }
 
+// A plan whose classes all have the same numbers.
+pub fn with_equal_numbers(gatherings: [Gathering], party: Party = hundred_walkers) -> Plan {
+  var made = Plan(Class.all.map(_ => party))
+  for one in gatherings {
+    made.put(one) catch _ { panic("the example overlaps") }
+  }
+
+  made
+}
+
 // A plan whose classes have the sample's numbers.
-pub fn reunion_of(gatherings: [Gathering]) -> Plan {
-  var made = plan_of(gatherings)
+pub fn with_sample_numbers(gatherings: [Gathering]) -> Plan {
+  var made = with_equal_numbers(gatherings)
   saturday = sample.saturday()
   for class in Class.all { made.set_party(class, saturday.party(class)) }
   made
@@ -66,26 +68,26 @@ pub fn mended_sample() -> Plan {
 
 // From its shelter, the 60th can't quite reach its Talk in time.
 pub fn tea_and_talk() -> Plan {
-  reunion_of([
-    timed(:sixtieth, "Tea", at(15, 0), at(16, 0), :lakeside, :boathouse),
-    timed(:sixtieth, "Talk", at(16, 30), at(17, 30), :playhouse),
+  with_sample_numbers([
+    to_the_minute(:sixtieth, "Tea", at(15, 0), at(16, 0), :lakeside, :boathouse),
+    to_the_minute(:sixtieth, "Talk", at(16, 30), at(17, 30), :playhouse),
   ])
 }
 
 // The 60th has half an hour between its Lunch and its Talk, whose shelter is the Gym.
 pub fn lunch_and_talk(venue: Venue) -> Plan {
-  reunion_of([
-    timed(:sixtieth, "Lunch", at(12, 0), at(13, 30), :boathouse),
-    timed(:sixtieth, "Talk", at(14, 0), at(15, 0), venue, :gym),
+  with_sample_numbers([
+    to_the_minute(:sixtieth, "Lunch", at(12, 0), at(13, 30), :boathouse),
+    to_the_minute(:sixtieth, "Talk", at(14, 0), at(15, 0), venue, :gym),
   ])
 }
 
 // The 25th's Picnic has no shelter, and the Commons is only free for it if the rain comes late.
 pub fn picnic_and_lunch() -> Plan {
-  reunion_of([
-    timed(:twenty_fifth, "Picnic", at(15, 0), at(18, 0), :green),
-    timed(:fifth, "Games", at(14, 0), at(18, 0), :gym),
-    timed(:tenth, "Lunch", at(13, 0), at(15, 30), :orchard, :commons),
+  with_sample_numbers([
+    to_the_minute(:twenty_fifth, "Picnic", at(15, 0), at(18, 0), :green),
+    to_the_minute(:fifth, "Games", at(14, 0), at(18, 0), :gym),
+    to_the_minute(:tenth, "Lunch", at(13, 0), at(15, 30), :orchard, :commons),
   ])
 }
 

@@ -2,15 +2,15 @@
 import random
 import ./campus { Hall, Venue }
 import ./classes { Class, Party }
-import ./examples { gathering, reunion_of }
-import ./plan { Gathering, Plan }
 import ./clock
+import ./examples { on_the_hour, with_sample_numbers }
+import ./plan { Gathering, Plan }
 
 // A party for each class. One that has none keeps the sample's, whose moves take realistic times.
 pub type Parties = [Party?; 6]
 
 fn plan_with(parties: Parties, gatherings: [Gathering]) -> Plan {
-  var plan = reunion_of(gatherings)
+  var plan = with_sample_numbers(gatherings)
   for i, drawn in parties {
     if drawn is some(party) { plan.set_party(Class.all[i], party) }
   }
@@ -35,9 +35,9 @@ pub type Scattered { parties: Parties, wishes: List<Wish> }
 
 // Each plan has a picnic, so that there's always a tent for the rain to fall on.
 pub fn Scattered.plan(self) -> Plan {
-  var made = plan_with(@parties, [gathering(:tenth, 15, 17, :green, :commons)])
+  var made = plan_with(@parties, [on_the_hour(:tenth, 15, 17, :green, :commons)])
   for wish in @wishes {
-    wanted = gathering(wish.class, wish.hour, wish.hour + 1, wish.venue, wish.shelter)
+    wanted = on_the_hour(wish.class, wish.hour, wish.hour + 1, wish.venue, wish.shelter)
     end = wanted.start + wish.minutes
     made.put(Gathering { ..wanted, end, can_share: wish.can_share }) catch _ { continue }
   }
@@ -82,12 +82,12 @@ type Sequels = List<Sequel> where it.size <= 8
 pub type Packed { parties: Parties, sequels: [Sequels; 6] }
 
 const openers = [
-  gathering(:fifth, 9, 10, :field, :gym),
-  gathering(:tenth, 11, 12, :orchard, :chapel),
-  gathering(:twenty_fifth, 15, 16, :green, :gym),
-  gathering(:fortieth, 17, 18, :garden, :commons),
-  gathering(:fiftieth, 9, 10, :green, :playhouse),
-  gathering(:sixtieth, 9, 10, :lakeside, :boathouse),
+  on_the_hour(:fifth, 9, 10, :field, :gym),
+  on_the_hour(:tenth, 11, 12, :orchard, :chapel),
+  on_the_hour(:twenty_fifth, 15, 16, :green, :gym),
+  on_the_hour(:fortieth, 17, 18, :garden, :commons),
+  on_the_hour(:fiftieth, 9, 10, :green, :playhouse),
+  on_the_hour(:sixtieth, 9, 10, :lakeside, :boathouse),
 ]
 
 pub fn Packed.plan(self) -> Plan {

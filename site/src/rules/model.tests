@@ -2,16 +2,16 @@
 // every minute. It shares only the travel times with them, so keep it that way.
 import ./campus { Hall, Place, Venue }
 import ./classes { Class, Party }
+import ./clock { at }
 import ./day { Day }
-import ./examples { reunion_of, timed }
+import ./examples { to_the_minute, with_sample_numbers }
 import ./generated { Crowded, Packed, Scattered }
+import ./itinerary { Trip }
 import ./plan { Gathering, Id, Plan }
 import ./rain { Rain, Warning }
 import ./sample
 import ./stay { Role }
 import ./travel { Crossing }
-import ./itinerary { Trip }
-import ./clock { at }
 
 data Walk { class: Class, from: Place, to: Place, departs: Int, arrives: Int }
 data Booking { id: Id, walk: Walk, due: Int, until: Int, role: Role }
@@ -262,9 +262,10 @@ test "a packed day plays out as the model says" (packed: Packed, offset: Offset,
 test "two gatherings play out as the model says, whichever minute the rain starts" {
   talk_ends = at(15, 0) - each(0, 5, 20, 45, 60, 75)
   venue = each<Venue>(:green, :field, :gym, :playhouse)
-  talk = timed(:fiftieth, "Talk", talk_ends - each(23, 60), talk_ends, venue, :gym)
+  talk = to_the_minute(:fiftieth, "Talk", talk_ends - each(23, 60), talk_ends, venue, :gym)
   (tent, hall) = each<(Venue, Hall)>((:green, :playhouse), (:garden, :gym))
-  plan = reunion_of([talk, timed(:fiftieth, "Party", at(15, 0), at(17, 0), tent, hall)])
+  plan =
+    with_sample_numbers([talk, to_the_minute(:fiftieth, "Party", at(15, 0), at(17, 0), tent, hall)])
   warning = each(10, 23, 30, 90)
   for start in at(13, 30)..at(15, 45) { expect_as_modeled(plan, Rain { start, warning }) }
 }
@@ -274,7 +275,10 @@ test "a class with just time to go home plays out as the model says, wherever it
   (venue, hall) = (each(campus.venues), each(campus.halls))
   party = sample.saturday().party(:sixtieth)
   way = Crossing(party, venue, :lodge).minutes() + Crossing(party, :lodge, :lakeside).minutes()
-  talk = timed(:sixtieth, "Talk", at(12, 0), at(15, 0) - way - 15, venue)
-  plan = reunion_of([talk, timed(:sixtieth, "Tea", at(15, 0), at(17, 0), :lakeside, hall)])
+  talk = to_the_minute(:sixtieth, "Talk", at(12, 0), at(15, 0) - way - 15, venue)
+  plan = with_sample_numbers([
+    talk,
+    to_the_minute(:sixtieth, "Tea", at(15, 0), at(17, 0), :lakeside, hall),
+  ])
   for start in at(14, 0)..at(15, 30) { expect_as_modeled(plan, Rain { start, warning: 15 }) }
 }

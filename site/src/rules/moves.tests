@@ -2,7 +2,7 @@ import ./campus { Hall, Place, Venue }
 import ./classes { Class, Party }
 import ./clock { at }
 import ./day { Day }
-import ./examples { gathering, plan_of, reunion_of, timed, trips_of }
+import ./examples { on_the_hour, to_the_minute, trips_of, with_equal_numbers, with_sample_numbers }
 import ./generated { Crowded, Packed, Scattered }
 import ./plan { Plan }
 import ./rain { Warning }
@@ -10,14 +10,14 @@ import ./travel { Crossing }
 
 // For these walkers, the dorms are 13 minutes from the Green, and 24 from the Commons by way of the
 // library's steps. It's 19 from the Green to the Commons.
-const picnic = gathering(:tenth, 15, 17, :green, :commons)
+const picnic = on_the_hour(:tenth, 15, 17, :green, :commons)
 
 fn rain_at(hour: Int, minute: Int, warning: Int = 30) -> Rain {
   Rain { start: at(hour, minute), warning }
 }
 
 test "a tent is cleared at the last moment that beats the rain" {
-  day = Day(plan_of([picnic]), rain_at(16, 0))
+  day = Day(with_equal_numbers([picnic]), rain_at(16, 0))
   expect day.stays.map(it => (it.place(), it.from(), it.until))
     == [(Place.green, at(15, 0), at(15, 41)), (Place.commons, at(16, 0), at(17, 0))]
   expect day.stays[1].role == :shelter(at(15, 41))
@@ -25,42 +25,42 @@ test "a tent is cleared at the last moment that beats the rain" {
 }
 
 test "a move may take all of the warning, but no more" {
-  expect Day(plan_of([picnic]), rain_at(16, 0, warning: 19)).stranded().is_empty()
-  day = Day(plan_of([picnic]), rain_at(16, 0, warning: 18))
+  expect Day(with_equal_numbers([picnic]), rain_at(16, 0, warning: 19)).stranded().is_empty()
+  day = Day(with_equal_numbers([picnic]), rain_at(16, 0, warning: 18))
   expect day.troubles(picnic.id) == [:late(1)] and day.stranded() == [:tenth]
 }
 
 test "earlier rain sends a class straight to its shelter" {
-  day = Day(plan_of([picnic]), rain_at(12, 0))
+  day = Day(with_equal_numbers([picnic]), rain_at(12, 0))
   expect day.stays.map(it => (it.trip.crossing.from, it.place())) == [(Place.dorms, Place.commons)]
   expect day.stays[0].role == :shelter(at(14, 36))
 }
 
 test "a nearer shelter still has to be called before the class sets off for the tent" {
-  day = Day(plan_of([picnic.given(:shelter(:gym))]), rain_at(12, 0))
+  day = Day(with_equal_numbers([picnic.given(:shelter(:gym))]), rain_at(12, 0))
   expect day.stays[0].role == :shelter(at(14, 47))
 }
 
 test "a class that has already set off reaches the tent before it can be turned round" {
-  day = Day(plan_of([picnic]), rain_at(15, 0, warning: 10))
+  day = Day(with_equal_numbers([picnic]), rain_at(15, 0, warning: 10))
   expect day.troubles(picnic.id) == [:late(19)]
 }
 
 test "no call helps a class that's busy until it's too late" {
-  talk = Gathering { ..gathering(:tenth, 14, 15, :gym), end: at(14, 50) }
-  day = Day(plan_of([talk, picnic]), rain_at(12, 0))
+  talk = Gathering { ..on_the_hour(:tenth, 14, 15, :gym), end: at(14, 50) }
+  day = Day(with_equal_numbers([talk, picnic]), rain_at(12, 0))
   expect day.stays[1].role == :shelter(none) and day.stranded() == [:tenth]
 }
 
 test "a tent with no shelter strands its class, unless it's over when the rain starts" {
-  plan = plan_of([picnic.given(:shelter(none))])
+  plan = with_equal_numbers([picnic.given(:shelter(none))])
   expect Day(plan, rain_at(16, 59)).troubles(picnic.id) == [:no_shelter]
   expect Day(plan, rain_at(17, 0)) == Day(plan)
 }
 
 test "a shelter isn't free if another class has it before the gathering ends" {
-  dinner = gathering(:fifth, 16, 18, :commons)
-  expect Day(plan_of([picnic, dinner]), rain_at(15, 30)).stranded() == [:tenth]
+  dinner = on_the_hour(:fifth, 16, 18, :commons)
+  expect Day(with_equal_numbers([picnic, dinner]), rain_at(15, 30)).stranded() == [:tenth]
 }
 
 fn calls_of(day: Day) -> List<Text> {
@@ -68,10 +68,10 @@ fn calls_of(day: Day) -> List<Text> {
 }
 
 // The 50th takes 13 minutes from the Gym to the Green, and 23 from there to the Playhouse.
-const lawn_party = timed(:fiftieth, "Party", at(15, 0), at(17, 0), :green, :playhouse)
+const lawn_party = to_the_minute(:fiftieth, "Party", at(15, 0), at(17, 0), :green, :playhouse)
 
 fn lecture_until(end: Int) -> Plan {
-  reunion_of([timed(:fiftieth, "Lecture", at(13, 0), end, :gym), lawn_party])
+  with_sample_numbers([to_the_minute(:fiftieth, "Lecture", at(13, 0), end, :gym), lawn_party])
 }
 
 test "a class that's early at its tent isn't due in its shelter until the gathering begins" {
@@ -109,15 +109,21 @@ test "lateness counts from when a class is due" {
 
 // The 60th takes 36 minutes between its home and the Library, and 30 from the Commons.
 fn tea_at(start: Int) -> Gathering {
-  timed(:sixtieth, "Tea", start, at(17, 0), :lakeside, :library)
+  to_the_minute(:sixtieth, "Tea", start, at(17, 0), :lakeside, :library)
 }
 
 fn luncheon_and_tea() -> Plan {
-  reunion_of([timed(:sixtieth, "Luncheon", at(12, 0), at(14, 15), :commons), tea_at(at(15, 0))])
+  with_sample_numbers([
+    to_the_minute(:sixtieth, "Luncheon", at(12, 0), at(14, 15), :commons),
+    tea_at(at(15, 0)),
+  ])
 }
 
 fn talk_and_tea_at(start: Int) -> Plan {
-  reunion_of([timed(:sixtieth, "Talk", at(13, 0), at(14, 0), :library), tea_at(start)])
+  with_sample_numbers([
+    to_the_minute(:sixtieth, "Talk", at(13, 0), at(14, 0), :library),
+    tea_at(start),
+  ])
 }
 
 test "a class doesn't go home only to turn straight round for its shelter" {
@@ -154,7 +160,7 @@ test "a class that went home from its shelter missed the call to stay there" {
 
 test "a class that skips home holds its shelter from when it arrives" {
   var plan = luncheon_and_tea()
-  reading = timed(:fortieth, "Reading", at(14, 0), at(15, 0), :library)
+  reading = to_the_minute(:fortieth, "Reading", at(14, 0), at(15, 0), :library)
   plan.put(reading)
   day = Day(plan, rain_at(9, 0))
   expect day.calls()[0].troubles(day.stays) == [:taken(reading, at(14, 45), at(15, 0))]
@@ -184,18 +190,18 @@ test "a class that skips home doesn't go to its tent, even if it has time to" {
 test "there's no call if skipping home is still too late" {
   // At this pace, the Playhouse is 15 minutes from home and 54 from the Gym. The tent is 18 from
   // home.
-  play = gathering(:fortieth, 13, 14, :playhouse)
-  tea = timed(:fortieth, "Tea", at(14, 50), at(17, 0), :garden, :gym)
-  day = Day(plan_of([play, tea], Party { headcount: 100, pace: 20 }), rain_at(9, 0))
+  play = on_the_hour(:fortieth, 13, 14, :playhouse)
+  tea = to_the_minute(:fortieth, "Tea", at(14, 50), at(17, 0), :garden, :gym)
+  day = Day(with_equal_numbers([play, tea], Party { headcount: 100, pace: 20 }), rain_at(9, 0))
   expect calls_of(day) == ["none"] and day.troubles(tea.id) == [:late(4)]
 }
 
 // The 25th takes 7 minutes from the Green to the Gym.
-const reception = timed(:twenty_fifth, "Reception", at(17, 0), at(18, 0), :green, :gym)
-const banquet = timed(:twenty_fifth, "Dinner", at(18, 0), at(21, 0), :green, :gym)
+const reception = to_the_minute(:twenty_fifth, "Reception", at(17, 0), at(18, 0), :green, :gym)
+const banquet = to_the_minute(:twenty_fifth, "Dinner", at(18, 0), at(21, 0), :green, :gym)
 
 test "a call cuts short an earlier gathering in the same tent" {
-  plan = reunion_of([reception.given(:shelter(each<Hall>(:gym, :commons))), banquet])
+  plan = with_sample_numbers([reception.given(:shelter(each<Hall>(:gym, :commons))), banquet])
   day = Day(plan, rain_at(18, 0))
   expect day.stranded() == [] and calls_of(day) == ["5:53"]
   expect trips_of(day, :twenty_fifth)[1] == "5:53–6:00 PM gym"
@@ -206,15 +212,15 @@ test "a call cuts short an earlier gathering in the same tent" {
 }
 
 test "a class whose gathering is cut short still needs a free hall" {
-  games = timed(:fifth, "Games", at(16, 0), at(18, 15), :gym)
-  day = Day(reunion_of([reception, banquet, games]), rain_at(18, 0))
+  games = to_the_minute(:fifth, "Games", at(16, 0), at(18, 15), :gym)
+  day = Day(with_sample_numbers([reception, banquet, games]), rain_at(18, 0))
   expect calls_of(day) == ["5:53"] and day.stranded() == [:twenty_fifth]
   expect day.troubles(banquet.id) == [:taken(games, at(18, 0), at(18, 15))]
 }
 
 test "a gathering isn't cut short until the radar shows the rain" {
-  songs = gathering(:sixtieth, 16, 18, :lakeside, :boathouse)
-  plan = reunion_of([gathering(:sixtieth, 15, 16, :lakeside, :boathouse), songs])
+  songs = on_the_hour(:sixtieth, 16, 18, :lakeside, :boathouse)
+  plan = with_sample_numbers([on_the_hour(:sixtieth, 15, 16, :lakeside, :boathouse), songs])
   day = Day(plan, rain_at(16, 0))
   expect calls_of(day) == ["3:42"] and day.stranded().is_empty()
 
@@ -224,34 +230,34 @@ test "a gathering isn't cut short until the radar shows the rain" {
 }
 
 test "a call can come as early as the class reached the tent, whichever gathering that was for" {
-  toast = timed(:twenty_fifth, "Toast", at(17, 57), at(18, 0), :green, :gym)
+  toast = to_the_minute(:twenty_fifth, "Toast", at(17, 57), at(18, 0), :green, :gym)
   just_in_time = Gathering { ..reception, start: at(17, 53), end: toast.start }
-  day = Day(reunion_of([just_in_time, toast, banquet]), rain_at(18, 0))
+  day = Day(with_sample_numbers([just_in_time, toast, banquet]), rain_at(18, 0))
   expect calls_of(day) == ["5:53"] and day.stranded().is_empty()
   expect day.stays.map(it => it.until) == [at(17, 53), at(17, 53), at(21, 0)]
 
   too_late = Gathering { ..just_in_time, start: at(17, 54) }
-  late = Day(reunion_of([too_late, toast, banquet]), rain_at(18, 0))
+  late = Day(with_sample_numbers([too_late, toast, banquet]), rain_at(18, 0))
   expect calls_of(late) == ["none"] and late.troubles(banquet.id) == [:late(7)]
 }
 
 test "a gathering with no shelter of its own is still rained on if it's cut short" {
-  day = Day(reunion_of([reception.given(:shelter(none)), banquet]), rain_at(17, 30))
+  day = Day(with_sample_numbers([reception.given(:shelter(none)), banquet]), rain_at(17, 30))
   expect day.troubles(reception.id) == [:no_shelter] and day.troubles(banquet.id) == []
 }
 
 test "a gathering anywhere else isn't cut short" {
   elsewhere = reception.given(:venue(each<Venue>(:field, :commons)))
-  day = Day(reunion_of([elsewhere, banquet]), rain_at(18, 0))
+  day = Day(with_sample_numbers([elsewhere, banquet]), rain_at(18, 0))
   expect calls_of(day) == ["none"] and day.stranded() == [:twenty_fifth]
   expect day.stays[0].until == at(18, 0) and day.stays[1].trip.departs == at(18, 0)
 }
 
 // The 10th takes 9 minutes from home to the Playing Field, and 8 to the Gym.
 test "a class waits at home, so that it needs its shelter no sooner than its gathering begins" {
-  panel = timed(:twenty_fifth, "Panel", at(16, 0), at(18, each(0, 15)), :gym)
-  dinner = timed(:tenth, "Dinner", at(18, 0), at(21, 0), :field, :gym)
-  day = Day(reunion_of([panel, dinner]), rain_at(16, 0))
+  panel = to_the_minute(:twenty_fifth, "Panel", at(16, 0), at(18, each(0, 15)), :gym)
+  dinner = to_the_minute(:tenth, "Dinner", at(18, 0), at(21, 0), :field, :gym)
+  day = Day(with_sample_numbers([panel, dinner]), rain_at(16, 0))
   expect calls_of(day) == ["5:51"] and trips_of(day, :tenth)[0] == "5:52–6:00 PM gym"
   if panel.end == dinner.start {
     expect day.stranded() == []
@@ -368,7 +374,7 @@ test "the call is the last minute of the day that works" (
   after_two: Length,
 ) {
   rain = Rain { start: at(14, 0) + after_two - 1, warning: 30 }
-  day = Day(plan_of([picnic.given(:shelter(shelter))], party), rain)
+  day = Day(with_equal_numbers([picnic.given(:shelter(shelter))], party), rain)
   var latest: Int? = none
   for call in 0..24 * 60 {
     if call_works(call, party, shelter, rain.start) { latest = call }

@@ -1,6 +1,6 @@
 import ./campus { Hall }
 import ./clock { at }
-import ./examples { gathering, plan_of, reunion_of, ticked, timed }
+import ./examples { on_the_hour, ticked, to_the_minute, with_equal_numbers, with_sample_numbers }
 import ./generated { Packed }
 
 const four_oclock = Rain { start: at(16, 0), warning: 30 }
@@ -10,35 +10,38 @@ fn strands(plan: Plan, ours: Gathering, choice: Choice) -> List<Class>? {
 }
 
 test "each class that a hall strands is named once, youngest first" {
-  supper = gathering(:fiftieth, 16, 22, none)
+  supper = on_the_hour(:fiftieth, 16, 22, none)
   others = [
-    gathering(:fortieth, 16, 17, :green, :gym),
-    gathering(:tenth, 18, 19, :field, :gym),
-    gathering(:fortieth, 20, 21, :green, :gym),
+    on_the_hour(:fortieth, 16, 17, :green, :gym),
+    on_the_hour(:tenth, 18, 19, :field, :gym),
+    on_the_hour(:fortieth, 20, 21, :green, :gym),
   ]
 
-  expect strands(plan_of(others + [supper]), supper, :venue(:gym)) == some([:tenth, :fortieth])
+  expect strands(with_equal_numbers(others + [supper]), supper, :venue(:gym))
+    == some([:tenth, :fortieth])
 }
 
 test "a hall strands its own class, if that's then late for its next shelter" {
-  (talk, party) = (gathering(:tenth, 16, 17, none), gathering(:tenth, 17, 19, :green, :gym))
-  plan = plan_of([talk, party])
+  (talk, party) = (on_the_hour(:tenth, 16, 17, none), on_the_hour(:tenth, 17, 19, :green, :gym))
+  plan = with_equal_numbers([talk, party])
   expect strands(plan, talk, :venue(:library)) == some([:tenth])
   expect strands(plan, talk, :venue(:gym)) == some([])
 }
 
 test "a shelter counts if it would work, whatever becomes of its class's others" {
-  supper = gathering(:fiftieth, 18, 20, none)
-  (picnic, dinner) = (gathering(:tenth, 15, 17, :field), gathering(:tenth, 18, 20, :field, :gym))
-  expect strands(plan_of([picnic, dinner, supper]), supper, :venue(:gym)) == some([:tenth])
+  supper = on_the_hour(:fiftieth, 18, 20, none)
+  (picnic, dinner) =
+    (on_the_hour(:tenth, 15, 17, :field), on_the_hour(:tenth, 18, 20, :field, :gym))
+  expect strands(with_equal_numbers([picnic, dinner, supper]), supper, :venue(:gym))
+    == some([:tenth])
 
-  rival = gathering(:fifth, 18, 20, :green, :gym)
-  expect strands(plan_of([dinner, rival, supper]), supper, :venue(:gym)) == some([])
+  rival = on_the_hour(:fifth, 18, 20, :green, :gym)
+  expect strands(with_equal_numbers([dinner, rival, supper]), supper, :venue(:gym)) == some([])
 }
 
 test "a shelter can spoil another, though no lawn is said to" {
-  (tea, supper) = (gathering(:tenth, 16, 17, :green), gathering(:tenth, 17, 19, :field, :gym))
-  plan = plan_of([tea, supper])
+  (tea, supper) = (on_the_hour(:tenth, 16, 17, :green), on_the_hour(:tenth, 17, 19, :field, :gym))
+  plan = with_equal_numbers([tea, supper])
   expect strands(plan, tea, :shelter(:commons)) == some([:tenth])
   expect strands(plan, tea, :shelter(:gym)) == some([])
   expect strands(plan, tea, :venue(:orchard)) == some([])
@@ -46,9 +49,9 @@ test "a shelter can spoil another, though no lawn is said to" {
 }
 
 test "a venue strands a class whose shelter it would overfill, but not one that it fits in with" {
-  (talk, picnic) = (gathering(:fiftieth, 16, 18, none), gathering(:tenth, 15, 18, :green, :gym))
+  (talk, picnic) = (on_the_hour(:fiftieth, 16, 18, none), on_the_hour(:tenth, 15, 18, :green, :gym))
   hall = each<Hall>(:gym, :commons)
-  plan = reunion_of([ticked(talk), ticked(picnic).given(:shelter(hall))])
+  plan = with_sample_numbers([ticked(talk), ticked(picnic).given(:shelter(hall))])
   expect strands(plan, talk, :venue(hall)) == some(if hall == :gym { [] } else { [:tenth] })
 }
 
@@ -58,14 +61,14 @@ fn delay(plan: Plan, ours: Gathering, choice: Choice, rain: Rain) -> (Id, Int)? 
 }
 
 test "a delay is for the class's own next gathering that's placed, and for no later one" {
-  lunch = timed(:sixtieth, "Lunch", at(12, 0), at(13, 30), :boathouse)
-  toast = timed(:sixtieth, "Toast", at(13, 30), at(13, 45), :playhouse)
-  talk = timed(:sixtieth, "Talk", at(14, 0), at(15, 0), :gym)
-  games = timed(:fifth, "Games", at(13, 30), at(14, 0), :library)
+  lunch = to_the_minute(:sixtieth, "Lunch", at(12, 0), at(13, 30), :boathouse)
+  toast = to_the_minute(:sixtieth, "Toast", at(13, 30), at(13, 45), :playhouse)
+  talk = to_the_minute(:sixtieth, "Talk", at(14, 0), at(15, 0), :gym)
+  games = to_the_minute(:fifth, "Games", at(13, 30), at(14, 0), :library)
   rain = Rain { start: at(12, 45), warning: 30 }
-  unplaced = reunion_of([talk, games, toast.given(:venue(none)), lunch])
+  unplaced = with_sample_numbers([talk, games, toast.given(:venue(none)), lunch])
   expect delay(unplaced, lunch, :venue(:playhouse), rain) == some((talk.id, 7))
-  expect delay(reunion_of([talk, toast, lunch]), lunch, :venue(:playhouse), rain) is none
+  expect delay(with_sample_numbers([talk, toast, lunch]), lunch, :venue(:playhouse), rain) is none
 }
 
 test "a lawn is judged in the rain by way of its shelter, and a shelter only in the rain" {

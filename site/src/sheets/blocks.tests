@@ -1,7 +1,7 @@
 import test_tabs { BrowserTab, css }
 import ../page_helpers { open_any_rain }
 import ../rules/classes { Class }
-import ../rules/examples { gathering, mended_sample, reunion_of }
+import ../rules/examples { mended_sample, on_the_hour, with_sample_numbers }
 import ../rules/generated { seeded_plan }
 import ../rules/plan { Plan }
 import ../rules/sample
@@ -66,17 +66,17 @@ test "every sheet gives its warning, and says how to read it" {
 }
 
 test "only a class with riders and moves has a sheet, and one that's indoors has no blocks" {
-  tab = print(reunion_of([
-    gathering(:fifth, 15, 17, :green, :gym),
-    gathering(:fortieth, 15, 17, none),
-    gathering(:sixtieth, 15, 17, :library),
+  tab = print(with_sample_numbers([
+    on_the_hour(:fifth, 15, 17, :green, :gym),
+    on_the_hour(:fortieth, 15, 17, none),
+    on_the_hour(:sixtieth, 15, 17, :library),
   ]))
   expect tab.texts(css("dialog section :is(h3, .finder, h4)"))
     == ["Drivers for the 60th", "Keep to the fair moves, whenever it rains.", "Fair moves"]
 }
 
 test "an empty day has no sheets for drivers" {
-  tab = print(reunion_of([]))
+  tab = print(with_sample_numbers([]))
   expect tab.is_visible("There are no moves until a gathering is on the map.")
   expect tab.count(css("dialog section")) == 0
 }
@@ -100,7 +100,7 @@ fn calls_for(tents: [Tent], class: Class, start: Int) -> List<Int> {
 
 test "an officer who does as the sheets say never has to call before the radar shows the rain" {
   set_time_limit(2m)
-  legend = print(reunion_of([])).texts(css(".legend"))[0]
+  legend = print(with_sample_numbers([])).texts(css(".legend"))[0]
   for plan in [mended_sample()] + List.filled_by(12, seeded_plan) {
     for warning in weather.warnings {
       tents = survey.tents(plan, warning)

@@ -2,7 +2,7 @@ import test_tabs { css, open_tab }
 import ../page_helpers { open_any_rain, open_plan }
 import ../rules/classes { Party }
 import ../rules/clock { at }
-import ../rules/examples { mended_sample, reunion_of, timed }
+import ../rules/examples { mended_sample, to_the_minute, with_sample_numbers }
 import ../rules/sample
 
 with test_tabs
@@ -31,7 +31,8 @@ test "a crew's sheet has every move of the day, with a seat for each rider" {
 }
 
 test "one cart makes a run for each five riders, even past midnight" {
-  var plan = reunion_of([timed(:sixtieth, "Dinner", at(21, 0), at(23, 0), :library)])
+  var plan =
+    with_sample_numbers([to_the_minute(:sixtieth, "Dinner", at(21, 0), at(23, 0), :library)])
   plan.set_party(:sixtieth, Party { ..plan.party(:sixtieth), riders: 45, carts: 1 })
   tab = open_plan(plan)
   tab.click("Fair")
@@ -44,8 +45,8 @@ test "one cart makes a run for each five riders, even past midnight" {
 }
 
 test "the sketch only has a thick line, and explains it, if there's a rain move" {
-  tea = timed(:sixtieth, "Tea", at(15, 0), at(17, 0), :lakeside, :boathouse)
-  tab = open_plan(reunion_of([tea]))
+  tea = to_the_minute(:sixtieth, "Tea", at(15, 0), at(17, 0), :lakeside, :boathouse)
+  tab = open_plan(with_sample_numbers([tea]))
   hour = each<Int?>(16, 17, none)
   if hour is some(wet) { tab.type("Rain starts", "{at(wet, 0)}") } else { tab.click("Fair") }
   tab.click("Print the moves")
@@ -133,9 +134,9 @@ test "the officer's pages have what the tab has, with loose ends and without off
 }
 
 test "the officer's pages name an indoor gathering that a shelter makes late" {
-  tab = open_any_rain(reunion_of([
-    timed(:fiftieth, "Party", at(15, 0), at(16, 0), :garden, :library),
-    timed(:fiftieth, "Talk", at(16, 15), at(17, 0), :commons),
+  tab = open_any_rain(with_sample_numbers([
+    to_the_minute(:fiftieth, "Party", at(15, 0), at(16, 0), :garden, :library),
+    to_the_minute(:fiftieth, "Talk", at(16, 15), at(17, 0), :commons),
   ]))
   tab.click("Print the moves")
   expect tab.texts(css("dialog :is(.alert, .all-clear)")) == [
@@ -145,9 +146,9 @@ test "the officer's pages name an indoor gathering that a shelter makes late" {
 }
 
 test "the drivers of a class that skips home go straight to its shelter" {
-  luncheon = timed(:sixtieth, "Luncheon", at(12, 0), at(14, 15), :commons)
-  tea = timed(:sixtieth, "Tea", at(15, 0), at(17, 0), :lakeside, :library)
-  tab = open_plan(reunion_of([luncheon, tea]), rain_starts: at(9, 0))
+  luncheon = to_the_minute(:sixtieth, "Luncheon", at(12, 0), at(14, 15), :commons)
+  tea = to_the_minute(:sixtieth, "Tea", at(15, 0), at(17, 0), :lakeside, :library)
+  tab = open_plan(with_sample_numbers([luncheon, tea]), rain_starts: at(9, 0))
   expect tab.texts(css("aside h2")) == ["Nobody is stranded"]
   tab.click("Print the moves")
   expect tab.texts(css(".calls .time")) == ["2:15 PM"]
@@ -157,9 +158,9 @@ test "the drivers of a class that skips home go straight to its shelter" {
 }
 
 test "a class that waits at home is there on the map, and its drivers come later" {
-  lunch = timed(:fortieth, "Lunch", at(13, 0), at(15, 0), :playhouse)
-  party = timed(:fiftieth, "Party", at(15, 0), at(17, 0), :green, :playhouse)
-  tab = open_plan(reunion_of([lunch, party]), rain_starts: each(at(14, 0), at(15, 5)))
+  lunch = to_the_minute(:fortieth, "Lunch", at(13, 0), at(15, 0), :playhouse)
+  party = to_the_minute(:fiftieth, "Party", at(15, 0), at(17, 0), :green, :playhouse)
+  tab = open_plan(with_sample_numbers([lunch, party]), rain_starts: each(at(14, 0), at(15, 5)))
   expect tab.texts(css("aside h2")) == ["Nobody is stranded"]
   tab.type("Map time", "{at(14, 40)}")
   expect tab.texts(css("#place-inn .resident")) == ["50th"]

@@ -1,7 +1,7 @@
 import json
 import test_tabs { css, open_tab, wait }
 import ../page_helpers { start_over }
-import ../rules/examples { reunion_of }
+import ../rules/examples { with_sample_numbers }
 
 with test_tabs
 
@@ -17,7 +17,7 @@ test "a change outlasts a reload" {
 test "a change is kept where a crash can't take it" {
   tab = open_tab("/")
   start_over(tab, "With no gatherings")
-  expect tab.stored(:unsent, "plan") == json.encode(reunion_of([]))
+  expect tab.stored(:unsent, "plan") == json.encode(with_sample_numbers([]))
 }
 
 test "a plan that an earlier version saved is carried on from, and left as it was" {
@@ -53,7 +53,7 @@ type Edit = save | delete | suggestion | pace | clear | restore | undo
 // Another tab has put a different gathering under each id, and changed a class's numbers.
 fn their_plan() -> Plan {
   var theirs =
-    reunion_of(sample.saturday().gatherings.map(it => Gathering { ..it, title: "Theirs" }))
+    with_sample_numbers(sample.saturday().gatherings.map(it => Gathering { ..it, title: "Theirs" }))
   theirs.set_party(:sixtieth, Party { headcount: 77, pace: 40 })
   theirs
 }
