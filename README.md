@@ -1,181 +1,212 @@
 # Reunion Rain Plan
 
-A map of Alder College for planning reunion Saturday in fair weather and in wet. It shows which classes are stranded if the rain arrives at a given hour, and how long you can wait before giving up each tent. It's written in Stet, whose pages are experimental, and has only been tried in Chromium.
+This web page is for the alumni officer who runs reunion Saturday at Alder College. You place each class's gatherings on a campus map, and give the outdoor ones a hall to shelter in. The page shows which classes are stranded if the rain arrives at a given hour, and how long you can wait before you make the call to give up each tent. It also prints the moves for the students who drive the carts.
 
-    stet run --watch                                           # serves the page, and prints its address
-    stet prove --thorough && stet test --thorough --scripts    # checks it
+It runs in the browser, with no server. It's written in Stet, whose pages are experimental, and has only been tried in Chromium.
 
-## Using it
+## Try it
 
+Run this in the project's folder, and open the address that it prints.
+
+    stet run --watch
+
+A first visit opens on a sample Saturday, which you can make safe for any rain:
+
+1. The rain starts at 4:00 PM, and the page says "3 classes are stranded". They're the 10th, 25th and 60th, with 465 people.
+2. Open **Any rain**, and scroll down to the top offer, which is "Shelter the 40th in the Library". Take it.
+3. Take the top offer twice more. Those are the Boathouse for the 60th, and then the Playhouse for the 10th.
+4. The page now says "Nobody is stranded, whenever it rains", and has no offers left.
+5. Press **Print the moves**. You get your calls, and sheets for the drivers of the 25th, 40th, 50th and 60th.
+
+To plan a day of your own, use these:
+
+- **Start over** empties the day or brings back the sample, and **Add a gathering** opens a blank form.
+- **Drag a solid pin,** or a bar of the timeline, onto a lawn or into a hall. **Drag an umbrella** to a hall to choose a shelter. Each place says how it would do, and Escape gives up.
+- **Click a pin or a bar** to do the same in a form, which also has the gathering's name, class and hours, and **Can share a hall**. That's the way with a keyboard, and the easier way on a phone.
 - **Slide the rain** along the timeline. Classes take to the paths, rooms fill, and trouble glows amber. The strip under the slider shows how many classes each start would strand. The lower slider and the play button move through the day, and leave the rain where it is.
-- **Drag a solid pin,** or a bar of the timeline, onto a lawn or into a hall. **Drag an umbrella** to a hall to choose a shelter. While you drag, each place says whether it would work or make the class late for what's next, and a hall says whom it would strand. Escape gives up.
-- **Click a pin or a bar** to do the same in a form, and to change the gathering's name, class or hours, or tick **Can share a hall**. That's the way with a keyboard, and the easier way on a phone. Cancel and Escape drop what you've entered, and the browser asks before a reload would.
-- **Click "+5"** for the pins that don't fit in a place. It's amber if one of them is in trouble or lacks a shelter. They're listed by name, and work as other pins do. A finger drags one by its pin, and scrolls the list by its words.
-- **Trouble** says what's wrong and suggests shelters. **When to call** has each tent's deadline. **Classes** has the headcounts, paces, riders and carts.
-- **Any rain** checks every start of the rain at once, lists who's stranded and any other trouble, and offers halls that are safe in all of them. Choose a run or a row to see its first start on the map.
-- **Print the moves** gives the calls for you, and a sheet for each class's drivers, for **This weather** or for **Any rain**. It opens on Any rain if that tab is showing.
-- **Start over** empties the day or brings back the sample. It asks first, and says what it will replace.
+- **Trouble** says what's wrong in that rain, and suggests shelters. **When to call** has each tent's deadline. **Classes** has each class's headcount, pace, carts and riders, who are the people that need a cart.
+- **Any rain** checks every start of the rain at once, and offers halls that are safe in all of them. Choose one of its runs or rows to see the first start on the map.
+- **Print the moves** prints for **This weather** or for **Any rain**. It opens on Any rain if that tab is showing.
 
-The plan is saved in the browser, and changes can be undone. An edit is turned down if it would overwrite a change from another tab.
+## What's proved, and what's only tested
 
-The radar warning is saved too, and is the same in every tab. It's 30 minutes if none of the toolbar's choices can be read. It isn't part of the plan, so Undo and Start over leave it alone. Every sheet gives it, unless that's for fair weather. The rain's start isn't saved.
+The answers that the rules work out are proved, for every plan and every rain. What the page then draws, saves and prints is only tested. This runs both kinds of check:
 
-## How the day plays out
+    stet prove --thorough && stet test --thorough --scripts
 
-The brief leaves these open, so they were decided here.
+### Proved
 
-- The plan is for one day, from 9 AM to 11 PM. Once the rain starts, it doesn't stop. Its start is tried in steps of five minutes.
-- The radar shows the rain 30 minutes ahead, unless you choose otherwise, and no call can come before that. Until its call, a class keeps to the fair-weather plan, and it can't be turned round on a path.
-- A class takes the shortest way in meters, even if its steps make that slower. A move takes 3 minutes to gather, and then lasts until the walkers and the last cart are in. A class that has riders goes round stairs, and so can't get to the Old Chapel, stay on there or leave it without trouble. Each class has its own carts.
-- A class leaves a gathering when it ends, unless a call comes first. It goes home if it would have 15 minutes there, and otherwise straight on. Those ordinary walks go ahead in the rain, and don't count as being stranded.
-- A gathering holds its place from when its class arrives or is due, whichever is first. Two that hold one place at once clash, unless it's a hall and both have **Can share a hall** ticked. Then they *share* it, as their venue or their shelter. A tent is never shared.
-- **Classes that share a hall have to fit in it together.** If at any minute they're more than it seats, each gathering that's sharing it then is short of seats, by the most that the hall is over while that gathering is there. So the sample's two Dinners, with 420 people, can't share the Gym's 400 seats. A gathering that clashes isn't counted, since that's a trouble already. To a suggestion or an offer, an overfull hall is only worse if it's more seats short, however long that lasts.
-- A call says "Shared with the 50th and 60th" if its gathering would share its shelter at any time, naming each class once, youngest first. That isn't a trouble, and isn't on the drivers' sheets.
-- The box is unticked until you tick it, and no suggestion or offer does that for you. Ticking it never changes where or when a class moves, or the time of a call.
-- A class is due in its shelter once both the rain and its gathering have begun, and any lateness counts from then. It's *stranded* if the rain falls on one of its gatherings, and that has no workable shelter.
-- A tent's call is the last minute that gets the class from the tent to its shelter before the rain. If it can't be at the tent by then, it's the last minute that sends it straight to the shelter in time, before it sets off for the tent.
-- If the radar is too late for that call, a class that can still get from its tent to its shelter when it's due is on time. Its call is then the last minute at which it can leave the tent and be on time, without waiting there in the rain. Otherwise the call that it missed is listed.
-- A class leaves at its call, unless it's sent from home straight to its shelter, and would arrive before its gathering begins. It then waits at home, and arrives just as the gathering begins. The call is no later for that, since the class has to hear before it would leave for its tent.
-- If the radar has shown the rain by the minute a class would set off for home, and it would have under 15 minutes there before leaving straight for a shelter, it skips home. It goes on to the shelter at once, or stays if it's there already. That minute is the tent's call, unless even that is too late, when there's none. If the radar shows the rain later, the class has gone home. If no call from there would work, the minute that it set off for home is listed as the call that it missed, so long as going straight to the shelter then, or staying there, would have been on time.
-- If a class is still in a tent from an earlier gathering, and leaving when that ends would make it late for the shelter of its next gathering in the same tent, the call cuts the earlier one short. It comes at the last minute that has the class in that shelter when it's due, and the class gives up the tent as it leaves and needs the hall from when it's due there. If the radar shows the rain only after that call, the class leaves when it shows, and is late. If even leaving on first reaching the tent would be late, there's no call, and nothing is cut short. A gathering anywhere else is never cut short. The call says "Cuts short: Reception", naming each gathering that the class does leave early, and that isn't a trouble.
-- While you drag, and in the form, a venue's own troubles are judged in fair weather. A shelter's are judged in the slider's rain, or if that would miss the gathering, in rain that starts halfway through it. A hall with no troubles of its own says "Strands the 10th" in place of "Works" if it would spoil another gathering's shelter in that rain, even with Fair selected. That's a shelter that would be workable were this gathering left unplaced, and isn't with this choice. Each such class is named once, youngest first, even the gathering's own. You can still choose the hall. A lawn never says this.
-- A hall or a lawn with no other fault says "7 min late for Talk" in place of "Works" if the class would then be late for its next placed gathering, at its venue or in its shelter. That's so even if it would be late with any choice. A shelter is judged in that same rain. A venue is judged both in that rain and in fair weather, and gives the larger figure. You can still choose the place. The map cuts a long name short, and the form has all of it.
-- A shelter is suggested only if it's workable, strands no class that wasn't stranded already, and gives no gathering a new trouble or a worse one. If every workable hall fails that, they're named, and the choice is left to you.
-- A suggestion is picked for the rain that's being tried, though halls that hold up at other hours come first. If it would strand a class at any start that doesn't strand it now, it says "Strands the 10th in another rain". Each such class is named once, youngest first, even the gathering's own, and you can still take it. That's checked in the background once the slider rests. Until then, and again after any change to the plan, the warning or the hall, it says "Checking other rains…". It doesn't mention other trouble in other rains, which the offers under Any rain never bring.
+The [rules](#the-rules) below explain the terms.
 
-## Any rain
+- **Every class is in one place or traveling between two, with its headcount intact.** The whole class makes each trip, from where the last one ended. The people indoors, on lawns and on the move add up to everyone.
+- **A move takes as long as its route demands.** The carts seat every rider, none is overloaded, and each run boards as soon as they're back.
+- **Sliding the rain never alters the fair-weather plan.** The rain's slider and the Fair and Rain buttons can't reach the saved plan, and choosing a warning never writes to it. A fair day ignores the shelters, and a wet day is the same until the radar shows the rain.
+- **A shelter is workable exactly when it's free, big enough and reachable in time.** No place works for riders unless they could get there from home without stairs.
+- **No use of a place is missed or made up.** A class holds each lawn or hall that it's in until its gathering ends, or until it gives up a tent for a hall.
+- **Exactly the right classes are listed as stranded.** Any other class spends each wet minute of its outdoor gatherings in the halls that you chose, with a seat for everyone.
+- **A hall is only shared by consent, and only works if everyone fits.** A gathering that isn't ticked needs seats for its own class alone. "Shared with" names exactly the classes that share it. A gathering's box changes neither its own moves nor its call.
+- **The listed call is the latest that works by the rules,** and there's none only if none would work. This is proved one gathering at a time, taking the class's earlier moves as given.
+- **A class is on time for its shelter exactly when it has a call, and the radar shows the rain by then.** It leaves at that call, or waits at home as the rules say. The calls are listed in order, and each flies on its tent when its minute comes, unless the gathering is over.
+- **A class isn't made late when it could be on time.** This too is for one gathering at a time. It covers a class that's warned by the time it's free, one that goes by way of its tent, and one that's sent from home. An earlier gathering is only cut short in the same tent, and never to reach the shelter early.
+- **A place that says "Works" doesn't make the class late for its next gathering, and such a hall spoils no other shelter.** "7 min late for Talk" and "Strands the 10th" name the right gathering, figure and classes. All that is for the weather that the place is judged by.
+- **A suggestion is workable, strands no new class and spoils no shelter,** in the rain that's being tried. "Strands the 10th in another rain" names exactly the classes that it would newly strand at any start.
+- **An offer is safe at every start.** It's workable whenever the rain falls on its gathering. It never strands a new class, spoils a shelter, or brings a new or worse trouble.
+- **Any rain agrees with each of the 169 starts,** for the warning that you've chosen. Its runs, rows and blocks say just what that rain gives, and leave out no tent, no trouble and no class that has riders and moves.
+- **The next start is in reach of rain that falls between two.** If a shelter works at that start, the radar shows the real rain before its call, and the class is in at most 4 minutes after it's due. That's for a day on which every class uses that start.
+- **An edit changes only what it's about,** which is one place, one gathering or one class's numbers. No plan expects a class at two gatherings at once.
+- **Only the views and edits listed in app.stet can save a plan.** Choosing a run or a row can't, and a suggestion or an offer can only choose a place. The page only starts over after a yes.
 
-A *start* is each five minutes from 9:00 AM to 11:00 PM, with the radar warning that you've chosen. The tab says that starts are checked every five minutes. The sliders and the Fair button make no difference to the tab or its sheets. Rain before 9:00 AM counts as 9:00.
+### Only tested
 
-- The tab names each class that any start would strand, youngest first, with every unbroken run of such starts.
-- Under that, *Other trouble* has the runs for each gathering with a trouble that doesn't itself strand its class. That's any trouble at its venue but the lack of a shelter, such as being late indoors or a clash in its tent, even at a start that also strands the class. The list is by start and then youngest class, and is left out if it's empty.
-- Then comes each outdoor gathering, in that order too, with a row for each span of the starts that rain on it. A row says only what When to call would, even if its tent has a clash before the call.
-- Working from 9:00 AM, each *span* is as long as it can be. All its words and figures stay the same, and each of its times is either fixed on the clock or a fixed number of minutes from the rain, as in "Rain − 13". A span of one start uses clock times. Only what's written counts, so two clashes that both read "Taken by the 10th" don't split a span.
-- A gathering with trouble in any row is offered the smallest hall that's workable for every start that rains on it, and that at no start strands a class that wasn't stranded then, or gives any gathering a new or worse trouble. As with suggestions, trouble in a shelter that had none is new, even if its tent had the same kind. Taking an offer changes that one shelter, and nothing else in the tab alters the plan.
+- **The page.** That covers its words, its order, the strip under the slider, and what outlasts a reload, Undo or Start over. It also covers that no view saves a plan by itself as the rain slides.
+- **That the rules always give an answer,** and never panic.
+- **The routes.** For every pair of places, each follows the paths, adds up their meters and steps, and is the shortest way, or for riders the shortest with the fewest steps.
+- **When a class sets off on its ordinary walks, once the radar has shown the rain.** Those are the walks home, and to gatherings that are indoors, dry or without a shelter.
+- **Which kind of trouble is named, and its figures,** and whether it counts as new or worse.
+- **Which gatherings a call is said to cut short,** and that a box changes no move later in the day.
+- **That each place gets a verdict,** which rain it's judged by, and that "Works" means no trouble for the gathering itself.
+- **Which hall is suggested or offered,** and that there's one whenever a hall would do. That a suggestion makes no trouble worse is also only tested.
+- **That an offer, or what's said of other rains, is withdrawn when it's out of date,** and that a button chooses just the shelter that it names.
+- **That each span is as long as it can be,** and has clock times if it's a single start. Picking one gathering's call, or one class's moves, out of a day is also only tested.
+
+The tests also compare whole days with a slow model, which tries every minute for each call. It runs on the sample, on generated plans, and on pairs of gatherings with the rain starting at each minute around them. Where the printed pages break was only checked by eye.
+
+## The rules
+
+### The day and the rain
+
+- The plan is for one day, from 9 AM to 11 PM.
+- A *start* of the rain is any five-minute mark in those hours. Once it starts, the rain doesn't stop.
+- The radar shows the rain 30 minutes ahead, unless you choose another *warning*. No call can come before that.
+
+### Moving about
+
+- A class takes the shortest way in meters, even if its steps make that slower.
+- A class that has riders goes round stairs. So it can't get to the Old Chapel, stay on there or leave it without trouble.
+- A move takes 3 minutes to gather, and then lasts until the walkers and the last cart are in. Each class has its own carts.
+- A class leaves a gathering when it ends, unless a call comes first. It goes home if it would have 15 minutes there, and otherwise straight on.
+- Those ordinary walks go ahead in the rain, and don't count as being stranded.
+
+### Places and trouble
+
+- A gathering holds its place from when its class arrives or is due, whichever is first.
+- Two gatherings that hold one place at once *clash*, unless they share it.
+- A class is *due* in its shelter once both the rain and its gathering have begun, and any lateness counts from then.
+- A shelter is *workable* if it has no clash and enough seats, no rider meets stairs, and the class is there when it's due.
+- A class is *stranded* if the rain falls on one of its gatherings, and that has no workable shelter.
+
+### Sharing a hall
+
+- Two gatherings *share* a hall, as their venue or their shelter, if both have **Can share a hall** ticked. A tent is never shared.
+- The box is unticked until you tick it, and no suggestion or offer does that for you.
+- Ticking it never changes where or when a class moves, or the time of a call.
+- Classes that share a hall have to fit in it together at every minute. So the sample's two Dinners, with 420 people, can't share the Gym's 400 seats.
+- Each gathering in an overfull hall is short of seats by the most that the hall is over while it's there. A gathering that clashes isn't counted, since that's a trouble already.
+- A call says "Shared with the 50th and 60th" if its gathering would share its shelter at any time. That isn't a trouble, and isn't on the drivers' sheets.
+
+### Calls
+
+Until its call, a class keeps to the fair-weather plan, and it can't be turned round on a path. A tent's call is found in one of these ways:
+
+- **From the tent.** It's the last minute that gets the class from its tent to its shelter before the rain.
+- **Straight there.** If the class can't be at the tent by then, it's the last minute that sends it straight to the shelter in time, before it sets off for the tent.
+- **A second chance.** If the radar is too late for either of those, the class may still get from its tent to its shelter when it's due. The call is then the last minute at which it can leave and be on time, without waiting in the tent in the rain.
+- **A missed call.** With no second chance, the call that the class missed is listed.
+- **Skipping home.** A class skips home if the radar has shown the rain by the minute that it would set off there, and it would have under 15 minutes there before leaving straight for its shelter. It goes on to the shelter at once, or stays if it's there already. That minute is the call, unless even that is too late, when there's none.
+- **Missed by going home.** If the radar hasn't shown the rain by that minute, the class goes home. If no call from there would work, the minute that it set off for home is its missed call, so long as skipping home would have been on time.
+- **Cutting a gathering short.** A class may still be in the same tent for an earlier gathering, and be late for its shelter if it waits for that to end. The call is then the last minute that has it in the shelter when it's due. If even leaving on first reaching the tent would be late, there's no call, and nothing is cut short.
+
+The class then moves like this:
+
+- It leaves at its call. If the radar only shows the rain after that, it leaves as soon as it then can, and is late.
+- If it's sent from home straight to its shelter and would be early, it waits at home, and arrives just as its gathering begins. The call is no later for that, since the class has to hear before it would leave for its tent.
+- If it cuts a gathering short, it gives up the tent as it leaves, and needs the hall from when it's due there. A gathering anywhere else is never cut short.
+- The call says "Cuts short: Reception", naming each gathering that the class does leave early. That isn't a trouble.
+
+### What a place says
+
+While you drag, and in the form, each place gives the first of these that applies. You can choose it whatever it says.
+
+1. It names the troubles that the gathering itself would have there. A venue is judged for those in fair weather, and a shelter in the rain.
+2. A hall says "Strands the 10th" if it would spoil another gathering's shelter in the rain. That's a shelter that would be workable were this gathering left unplaced, and isn't with this choice. A lawn never says this.
+3. It says "7 min late for Talk" if the class would be late for its next placed gathering, at its venue or in its shelter, even if every choice would make it late. A shelter is judged in the rain. A venue is judged in fair weather too, and gives the larger figure.
+4. It says "Works".
+
+The rain is the slider's, even with Fair selected. If that would miss the gathering, it's rain that starts halfway through it. The map cuts a long name short, and the form has all of it.
+
+Wherever "Strands" or "Shared with" names classes, each comes once, youngest first. "Strands" may name the gathering's own class.
+
+### Suggestions and offers
+
+Trouble makes *suggestions* for the rain that's being tried, and Any rain makes *offers* for every start.
+
+- A hall is *harmless* in a rain if it strands no class that wasn't stranded already, and gives no gathering a new trouble or a worse one.
+- Trouble in a shelter that had none is new, even if its tent had the same kind. An overfull hall is only worse if it's more seats short.
+- A suggestion is workable and harmless in that rain, and halls that hold up at other hours come first. If no workable hall is harmless, they're named, and the choice is left to you.
+- If a suggestion would strand a class at a start that doesn't strand it now, it says "Strands the 10th in another rain", and you can still take it. It doesn't mention other trouble in other rains.
+- That's checked in the background once the slider rests. Until then, and again after any change to the plan, the warning or the hall, it says "Checking other rains…".
+- A gathering with trouble in any of its rows gets an offer. It's the smallest hall that's workable for every start that rains on the gathering, and harmless at every start.
 - Offers are looked for in the background, from the top down. Any change to the plan or the warning withdraws them, and each says "Looking for a safe hall…" until it's found again.
+- Taking an offer changes that one shelter. Nothing else under Any rain alters the plan.
+
+### Any rain
+
+The tab checks every start with the warning that you've chosen, and says that it checks every five minutes. The sliders and the Fair button make no difference to it or its sheets.
+
+- It names each class that any start would strand, youngest first, with every unbroken *run* of such starts.
+- Under that, *Other trouble* has the runs for each gathering with a trouble that doesn't itself strand its class. The list is left out if it's empty.
+- Other trouble is any trouble at a gathering's venue but the lack of a shelter, such as being late indoors or a clash in its tent. It's listed even at a start that also strands the class.
+- Then comes each outdoor gathering, with a *row* for each span of the starts that rain on it. A row says only what When to call would, even if its tent has a clash before the call.
+- Gatherings are listed by when they begin, and then youngest class first.
+- Within a *span*, all the words and figures stay the same. Each time is either fixed on the clock or a fixed number of minutes from the rain, as in "Rain − 13". A span of one start uses clock times.
+- Working from 9:00 AM, each span is as long as it can be. Only what's written counts, so two clashes that both read "Taken by the 10th" don't split one.
+
+### Printing
+
+Every sheet gives its radar warning, unless it's for fair weather. The rest of these are for the Any rain sheets.
+
 - Your pages have what the tab has, without offers. They also name the gatherings that are unplaced, and those in trouble at any start, indoors or out.
-- Each class with riders and moves starts a new page with its fair-weather moves. It has a *block* for each span in which anything on that list would differ, troubles included. A block runs from the first move that differs to the end of the day. For any other start, the fair moves stand. The top of the sheet lists the blocks, and the sketch shows every rain move.
-- Every sheet gives its radar warning, explains "Rain − 13", and says to round the rain's start down to five minutes, and that rain before 9:00 AM counts as 9:00. If a class's call would then come before the radar showed the rain, it has that class and its drivers use the next start, which may mean up to 4 more minutes of rain.
+- Each class with riders and moves starts a new page with its fair-weather moves. The top of the sheet lists its blocks, and the sketch shows every rain move.
+- It has a *block* for each span in which anything on that list would differ, troubles included. A block runs from the first move that differs to the end of the day. For any other start, the fair moves stand.
+- Every sheet explains "Rain − 13". It says to round the rain's start down to five minutes, and that rain before 9:00 AM counts as 9:00.
+- If a class's call would then come before the radar showed the rain, the sheet has that class and its drivers use the next start. That may mean up to 4 more minutes of rain.
 - A block, or a gathering's rows, is only split if it wouldn't fit on one page.
+
+### Editing and saving
+
+- The plan is saved in the browser, and changes can be undone. An edit is turned down if it would overwrite a change from another tab.
+- Start over asks first, and says what it will replace.
+- In the form, Cancel and Escape drop what you've entered, and the browser asks before a reload would.
+- The pins that don't fit in a place are listed by name under a button such as "+5". It's amber if one of them is in trouble or lacks a shelter.
+- Those pins work as others do. A finger drags one by its pin, and scrolls the list by its words.
+- The radar warning is saved too, and is the same in every tab. It's 30 minutes if none of the toolbar's choices can be read.
+- The warning isn't part of the plan, so Undo and Start over leave it alone. The rain's start isn't saved.
 
 ## Limits
 
-These follow from the rules above, and the owner has settled that they stay. REVIEWS.md has a plan that shows each.
+The examples use the sample's numbers for each class, and 30 minutes' warning unless they say otherwise.
 
-- **The minutes between starts aren't checked.** Rain at 3:17 can make a class late although 3:15 and 3:20 don't, which is why the sheets may send it to the next start.
-- **A late class counts against a shared hall's seats before it's there.** So another class can be stranded in a hall that the map never shows as overfull.
-- **A suggestion or an offer can keep a hall overfull for longer,** so long as it's no more seats short.
-- **A longer radar warning can strand a class that a shorter one doesn't.** The first call that the radar allows is used, even if it has the class in its hall while that's taken and a later one wouldn't.
-- **The listed call can be well before the last that would do,** if it has the class skip home, or the radar allows the first of two. The later call isn't shown.
-- **A class that can't quite be on time may get no call,** and then be far later than it need be. The least late call isn't listed.
+- **The minutes between starts aren't checked.** The 40th at Lakeside from 3:00 to 5:00, sheltered in the Library, is on time for rain at 3:15 or 3:20, but 3 minutes late for 3:16. That's why the sheets may send a class to the next start.
+- **The page plays one start for all the classes.** It doesn't check a day on which the sheets send some to the next start and not others.
+- **A late class counts against a shared hall's seats before it's there.** Say that the 5th shelters in the Gym until 3:15, and shares it with the 25th, which is due at 3:00 but arrives at 3:15. The 5th is stranded, 60 seats short, though the map never shows the Gym overfull.
+- **A suggestion or an offer can keep a hall overfull for longer,** so long as it's no more seats short. A hall that's 10 seats over from 4:18 may become 10 over from 4:11.
+- **A longer radar warning can strand a class that a shorter one doesn't.** The first call that the radar allows is used, even if a later one would avoid a clash. With 30 minutes' warning, a class may be sent straight to the Gym while another class has it. With 20, it goes by way of its tent, and finds the Gym free.
+- **The listed call can be well before the last that would do,** if it has the class skip home, or the radar allows the first of two. The later call isn't shown. Say that the 60th is at Lakeside until 1:00, and back for Tea at 1:45, sheltered in the Boathouse. For rain at 1:15 its call is 1:00, though leaving home at 1:24 would do.
+- **A class that can't quite be on time may get no call,** and then be far later than it need be. Say that the 60th is in the Rose Garden from 4:00, and stays for Tea at 4:30, sheltered in the Gym. With rain at 4:30 and 45 minutes' warning, it's 32 minutes late. Leaving at 4:00 would make that 2, but the least late call isn't listed.
 - **Drivers only hear of a trouble that comes with a move.** If a class stays on in its tent for a gathering with no shelter, only your pages say that it's stranded.
 - **Nothing printed says "Shared with" for gatherings that share their venue,** since they have no call.
-- **A tab that's been open since before Can share a hall was added drops every tick** when it saves, with no message. Reload it first.
+- **A tab that still runs a version of the page without Can share a hall drops every tick** when it saves, with no message. Reload it first.
 
-The page also plays one start for all the classes. It doesn't check a day on which the sheets send some to the next start and not others.
+## The code
 
-## The rules, and how they're checked
+The rules are in site/src/rules/, which has no vars or views, and site/src/survey.stet sums them up for any rain. The page's state is in site/src/state/, and the other folders hold its views.
 
-The rules are in site/src/rules/, which has no vars or views, and site/src/survey.stet sums them up for any rain. The main promises are in promises.stet, and rest on the claims of `Day.new`. Three files are only for proofs, and say what's right: fair_day.stet for the fair day, bookings.stet for the stays, and approach.stet for the calls.
-
-A *stay* is a class's use of one place for a gathering. It holds that place from when the class arrives or is due, whichever is first. So a late class counts against a hall and its seats before it's there.
-
-The proofs cover every plan and every rain, but only the answers that the rules work out. What the page then draws, saves and prints is only tested, as is all that's listed at the end.
-
-**Every class is in one place or traveling between two, with its headcount intact.** It's proved that:
-
-- Each class has one list of trips for the day, and the whole class makes every trip.
-- A trip starts where the last one ended, and not before it has. Where a class is at any minute follows those trips.
-- The people indoors, on lawns and on the move add up to everyone.
-- The carts' runs seat every rider, and no cart is overloaded.
-
-**Sliding the rain never alters the fair-weather plan.** The compiler checks that the rain's slider and the Fair and Rain buttons can't reach the saved plan, and that playing out a day only reads it. Only the views and edits listed in app.stet can save a plan. That those views don't do so by themselves as the rain slides is only tested. It's proved that:
-
-- Choosing a radar warning never writes to the saved plan.
-- In fair weather each class follows its program as described above, whatever its shelters are.
-- At every minute before the radar shows the rain, each class is in the same place or on the same trip as in fair weather.
-- Choosing a shelter changes nothing else in the plan, not even a box. Editing one gathering, or one class's numbers, leaves the rest alone.
-
-**A shelter is workable only when it's free, big enough and reachable in time.** It's proved that a stay in a shelter has no troubles exactly when all of these hold:
-
-- No other gathering holds the hall at the same time, unless both are ticked.
-- The hall seats the class, and at each minute all who share it.
-- No rider meets stairs. No place works for riders unless they could get there from home without any.
-- The class arrives by when it's due.
-
-The stays and moves that this is judged by are proved right too:
-
-- *No stay is missing.* Each placed gathering has a stay at its venue, or in its shelter if it has one and the rain falls on it. Whenever a class is on a lawn or in a hall, one of its stays holds that place.
-- *No stay is made up.* Each is for one of the plan's gatherings. The whole class makes its trip, and is there from when it arrives until the stay is over.
-- *A stay lasts until its gathering ends.* The exception is a tent that the class leaves for a hall, once the radar has shown the rain.
-- *A move takes as long as it should.* It has its route's meters and steps. After 3 minutes to gather, it lasts just until the walkers and the last cart are in. Each run boards as soon as the carts are back.
-
-**The right classes are listed as stranded.** It's proved that a class is listed exactly when the rain falls on one of its gatherings, and that has no workable shelter. A class that isn't listed spends every wet minute of its outdoor gatherings in the halls that were chosen, with a seat for everyone who's there. It may still walk in the rain before or after a gathering.
-
-**A hall is only shared by consent, and only works if everyone fits.** It's proved that:
-
-- Two gatherings that hold one place at once clash, unless it's a hall and both are ticked. Then they never do.
-- While a class is at a stay that has no troubles, the place seats everyone who's there. Another class is only there if it's a hall, and both of their gatherings are ticked.
-- A gathering that isn't ticked needs seats for its own class alone.
-- A ticked gathering is "Shared with" exactly the classes whose ticked gatherings hold its hall at the same time.
-- A gathering's box changes neither its own moves nor its call. That it changes none later in the day is only tested.
-
-**A suggested shelter works, and strands nobody new.** It's proved, for the rain that's being tried and no other, that it's workable, strands no class that wasn't stranded already, and spoils no other gathering's shelter. It's also proved that "Strands the 10th in another rain" names exactly the classes that it would newly strand at any of the 169 starts. That those words are never out of date is only tested.
-
-**A hall that says "Works" spoils no other gathering's shelter.** That's proved for the one rain that the hall is judged by. So is that "Strands the 10th" names exactly the classes whose shelters it would spoil. That "Works" is only said when the gathering itself would have no trouble there is only tested.
-
-**A place that says "Works" doesn't leave the class late for its next gathering.** That's proved for the one rain that it's judged by, and for a venue in fair weather too. So is that "7 min late for Talk" names the class's next placed gathering, with the larger figure. Other rains and later gatherings aren't judged.
-
-**The listed call is the latest that works.** This is proved one gathering at a time, taking the class's earlier moves as given:
-
-- The listed minute works by the rules above, and no later one does. That includes a call that cuts a gathering short, skips home, was missed by going home, or comes after the radar was too late for the first.
-- There's no call only if none would work, and going straight to the shelter once the class is free would be late.
-
-Those rules pass over a later call in two cases: the radar allows the first call, or the class skips home, and so goes on at once.
-
-Over the whole day, it's proved that a class reaches its shelter on time exactly when it has a call, and the radar shows the rain by then. It then leaves at that call, or waits at home as described above. It's also proved that the calls are in order of time, and that when a call's minute comes, its tent has a flag with that time, unless the gathering is over.
-
-**A class isn't called late for its shelter when it could be on time.** These cases are proved, again one gathering at a time:
-
-- It's due in its shelter exactly when both the rain and the gathering have begun.
-- If the radar has shown the rain by the time it's free, it's on time whenever going straight to the shelter would be. For a class that's already in the tent, that includes leaving before an earlier gathering ends. If it goes home first, it has 15 minutes there.
-- If it goes by way of its tent, it doesn't wait there in the rain. It's on time exactly when it would be by leaving as soon as it's there and warned.
-- If it's sent from home straight to its shelter, it's never there before its gathering begins. Waiting never makes it late: if it's late, it left as soon as it was home and the radar showed the rain.
-- An earlier gathering is only cut short in the same tent, and never to reach the shelter early.
-
-**Any rain agrees with each single rain.** This and the offers are proved for the 169 starts, with the radar warning that you've chosen.
-
-- A start is in one of a class's runs exactly when it strands that class.
-- A start is in one of a gathering's runs under Other trouble exactly when it gives it such a trouble. No trouble is hidden: if a start gives a gathering any, it strands that class or is in one of those runs.
-- Every outdoor gathering is listed. If a start gives it a call, just one row has that start, with that call's time, move, "Cuts short", "Shared with" and troubles. Otherwise none does.
-- Every class with riders and moves has a sheet. If a start changes its moves, just one block has that start, and otherwise none does. The block begins at the first move that differs, and with the fair moves before it, gives exactly that rain's moves.
-- A gathering is named as in trouble exactly when it is for some start.
-
-For rain between two starts, it's proved that if a shelter works at the next start, the radar shows the rain before that call, and the class is in at most 4 minutes after it's due. That's for a day in which every class uses that start.
-
-Picking a gathering's call and a class's moves out of one day is only tested. They're put into words by the same code as for When to call and This weather.
-
-**An offered hall is safe at every start.** It's proved that it's workable for every start that rains on its gathering. At no start does it strand a class that wasn't stranded then, spoil a shelter that worked, or give a gathering a new or worse trouble. Telling whether a trouble is new or worse is only tested.
-
-The compiler checks that choosing a run or a row can't change the plan, and that an offer can only change it by choosing a place. That its button chooses just that shelter, and is withdrawn when it's out of date, is only tested.
-
-It's also proved that no plan expects a class at two gatherings at once, and that the page only starts over after a yes.
-
-**Only tested** are:
-
-- That the rules always give an answer, and never panic.
-- The routes. For every pair of places, each follows the paths, adds up their meters and steps, and is the shortest way there, or for riders the shortest with the fewest steps.
-- When a class sets off on its ordinary walks, once the radar has shown the rain. Those are the walks home, and to gatherings that are indoors, dry or without a shelter.
-- Which kind of trouble is named, and its figures, such as the minutes late or the seats short.
-- That the radar warning outlasts a reload, and that Undo and Start over leave it alone.
-- The order and wording of the names in "Shared with" and "Strands", and which gatherings a call is said to cut short.
-- That each place gets a verdict at all, and which rain it's judged by.
-- That a suggested shelter makes no trouble worse, that one is suggested whenever one would do, and which is picked.
-- That an offer is the smallest safe hall, and that there's one whenever a hall would do.
-- That each span is as long as it can be, that one of a single start has clock times, and the order of the tab's classes and gatherings.
-- The strip under the slider. Where the printed pages break was only checked by eye.
-
-Whole days are also compared with a slow model in model.tests, which tries every minute for each call. It runs on the sample, on generated plans in which each class has its own numbers and some boxes are ticked, and on pairs of gatherings with the rain starting at each minute around them.
+- day.stet plays a plan out in one weather. For each gathering, moves.stet makes the trips that walks.stet or calls.stet chooses.
+- stay.stet finds the troubles of a *stay*, which is a class's use of one place for a gathering.
+- verdicts.stet has what a place says, and advice.stet has the suggestions and offers. Both use harm.stet to compare two days.
+- The main promises are in promises.stet and call_promises.stet.
+- fair_day.stet, bookings.stet and approach.stet say what's right for the proofs, and model.tests is the slow model. They look like the code that they check, and have to be kept apart from it.
+- Tests share the plans in rules/examples.tests and rules/generated.tests, and the steps in page_helpers.tests.
 
 ## Stet's parts
 

@@ -1,5 +1,5 @@
-// A slow model of README.md's "How the day plays out". Where the real rules subtract, it tries
-// every minute. It shares only the travel times with them, so keep it that way.
+// A slow model of README.md's rules for moves, places and calls. Where the real rules subtract, it
+// tries every minute. It shares only the travel times with them, so keep it that way.
 import ./campus { Hall, Place, Venue }
 import ./classes { Class, Party }
 import ./clock { at }
