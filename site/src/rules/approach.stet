@@ -1,8 +1,11 @@
-// Which calls would work for a tent, as README.md gives them. This is only for proofs: calls.stet
-// works a call out by subtracting, and is proved to find the last minute that works here.
+// Which calls would work for a tent, and how its class then moves, as README.md gives them. This is
+// only for proofs: calls.stet works a call out by subtracting, and is proved to find the last
+// minute that works here.
+import ./bookings
 import ./campus { Place }
 import ./itinerary { Itinerary }
 import ./rain { Rain }
+import ./stay { Stay }
 import ./travel { Crossing }
 
 // How a class stands as it heads for a tent that the rain will fall on.
@@ -99,6 +102,39 @@ pub spec fn Approach.is_latest(self, listed: Int?) -> Bool {
   (if listed is some(call) { @works(call) }) and every other: Int {
     if @works(other) { listed is some(call) and other <= call }
   }
+}
+
+// The class is on time in the hall exactly when the radar allows its call, which it then answers.
+pub spec fn Approach.is_answered_by(self, hall: Stay, home: Place) -> Bool {
+  hall.due == @due
+    and hall.role is :shelter(call_by)
+    and if call_by is some(call) and @seen <= call {
+      hall.trip.arrives <= @due and bookings.answers(hall, call, home)
+    } else {
+      hall.trip.arrives > @due
+    }
+}
+
+// It's only late if leaving as soon as it could would be. From home, it isn't there before `start`.
+pub spec fn Approach.goes_straight(self, hall: Stay, start: Int, home: Place) -> Bool {
+  (could_leave, is_from_home) = (max(@can_leave, @seen), hall.trip.crossing.from == home)
+  hall.trip.crossing.minutes() == @minutes_straight
+    and (not is_from_home or start <= hall.trip.arrives)
+    and (hall.trip.arrives <= @due
+      or (could_leave + @minutes_straight > @due
+        and (not is_from_home or hall.trip.departs == could_leave)))
+}
+
+// It leaves its tent once it's there, the radar has shown the rain, and its call has come. It's
+// only late if it was warned too late to do otherwise.
+pub spec fn Approach.goes_by_tent(self, tent: Stay, hall: Stay, lawn: Place) -> Bool {
+  is_on_time = hall.trip.arrives <= @due
+  (tent.trip.departs, tent.trip.arrives) == (@sets_off, @in_tent)
+    and hall.trip.crossing.from == lawn
+    and tent.until == hall.trip.departs == max(@in_tent, max(@seen, hall.call_by() else @seen))
+    and hall.trip.departs <= max(@in_tent, @rain_starts)
+    and is_on_time == (max(@in_tent, @seen) + hall.trip.crossing.minutes() <= @due)
+    and (is_on_time or @ready < @seen)
 }
 
 // The latest call can be found without trying every minute.

@@ -131,6 +131,25 @@ pub spec fn are_right_since(
     }
 }
 
+// One gathering's stays match the itinerary, from when the class is free or leaves for the first.
+pub spec fn match_itinerary(
+  stays: [Stay],
+  free: Int,
+  itinerary: Itinerary,
+  gathering: Gathering,
+  rain: Rain,
+) -> Bool {
+  since = min(free, stays.first()?.trip.departs else free)
+  (every stay in stays { is_kept(stay, itinerary) })
+    and (every stay in stays { ends_rightly(stay, itinerary, rain) })
+    and (every stay in stays { is_over(stay, itinerary, gathering.end) })
+    and every time: Int {
+      if gathering.class == itinerary.class and since <= time < itinerary.ready_at(gathering.end) {
+        accounts_for(stays, itinerary, time)
+      }
+    }
+}
+
 // Nothing has changed before `time`, and any trips that were added end no sooner than that.
 pub spec fn carries_on(before: Itinerary, after: Itinerary, time: Int) -> Bool {
   after.class == before.class

@@ -1,7 +1,7 @@
 // Chooses a class's way to its shelter, and the call that sends it there. moves.stet then makes the
 // trips.
 import ./approach
-import ./campus { Place }
+import ./campus { Hall, Place }
 import ./classes { Party }
 import ./itinerary { Itinerary }
 import ./plan { Gathering }
@@ -10,7 +10,7 @@ import ./travel { Crossing }
 import ./walks { Walk }
 
 // A gathering whose tent the rain will fall on, and that has a shelter.
-pub data Washout { gathering: Gathering, tent: Place, shelter: Place, party: Party, rain: Rain }
+pub data Washout { gathering: Gathering, tent: Place, shelter: Hall, party: Party, rain: Rain }
 
 pub fn Washout.due(self) -> Int { @rain.shelter_due(@gathering) }
 

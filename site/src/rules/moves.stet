@@ -84,38 +84,20 @@ fn take_shelter(edit itinerary: Itinerary, free_at: Int, washout: Washout) -> Li
   proved require washout.party == itinerary.party and washout.tent.kind == :lawn
 
   spec before = old itinerary
+  spec home = before.class.home
+  spec gathering = washout.gathering
   spec rain = washout.rain
-  spec heading =
-    approach.of(before, free_at, washout.gathering.start, washout.tent, washout.shelter, rain)
+  spec heading = approach.of(before, free_at, gathering.start, washout.tent, washout.shelter, rain)
 
-  // The class ends up in its shelter, and is on time exactly when the radar allows its call.
+  // The class ends up in its shelter, straight or by way of its tent, and its stays say so.
+  claim 1 <= result.size <= 2 and itinerary.place() == washout.shelter
   claim result.last() is some(last)
     and last.place() == washout.shelter
-    and last.role is :shelter(call_by)
-    and last.due == heading.due
-    and (last.trip.arrives <= last.due) == (call_by is some(call) and heading.seen <= call)
+    and heading.is_answered_by(last, home)
 
-  // If it goes straight there, it's only late if leaving as soon as it could would be. From home,
-  // it isn't early either.
-  claim if result is [hall] {
-    could_leave = max(heading.can_leave, heading.seen)
-    is_from_home = hall.trip.crossing.from == before.class.home
-    hall.trip.crossing.minutes() == heading.minutes_straight
-      and (not is_from_home or washout.gathering.start <= hall.trip.arrives)
-      and (hall.trip.arrives <= hall.due
-        or (could_leave + heading.minutes_straight > hall.due
-          and (not is_from_home or hall.trip.departs == could_leave)))
-  }
-
-  // If it goes by way of its tent, it's only late if it was warned too late to do otherwise.
-  claim if result is [tent, hall] {
-    hall.trip.departs <= max(tent.trip.arrives, rain.start)
-      and (hall.trip.arrives <= hall.due)
-        == (max(tent.trip.arrives, heading.seen) + hall.trip.crossing.minutes() <= hall.due)
-      and (hall.trip.arrives <= hall.due or heading.ready < heading.seen)
-  }
-
-  claim every stay in result { bookings.is_kept(stay, itinerary) }
+  claim if result is [hall] { heading.goes_straight(hall, gathering.start, home) }
+  claim if result is [tent, hall] { heading.goes_by_tent(tent, hall, washout.tent) }
+  claim bookings.match_itinerary(result, before.ready_at(free_at), itinerary, gathering, rain)
 
   // It only leaves before it's free if it's in the tent already, and then isn't early.
   claim every i, trip in itinerary.trips {
@@ -136,8 +118,8 @@ fn take_shelter(edit itinerary: Itinerary, free_at: Int, washout: Washout) -> Li
     :by_tent(walk) => {
       follow(edit itinerary, free_at, walk)
       hall = answer_call(edit itinerary, free_at, decision.call_by, washout)
-      gathering = washout.gathering
-      [Stay { gathering, trip: walk.trip, due: gathering.start, until: hall.trip.departs }, hall]
+      (due, until) = (washout.gathering.start, hall.trip.departs)
+      [Stay { gathering: washout.gathering, trip: walk.trip, due, until }, hall]
     }
   }
 }
