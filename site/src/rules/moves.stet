@@ -36,16 +36,6 @@ pub fn attend(
   claim bookings.carries_on(before, itinerary, leaves)
   claim if gathering.venue is not none and gathering.class == before.class {
     bookings.are_right_since(leaves, result, itinerary, gathering.end, rain)
-  } by {
-    // Each part is much quicker to prove alone.
-    prove every stay in result { bookings.is_kept(stay, itinerary) }
-    prove every stay in result { bookings.ends_rightly(stay, itinerary, rain) }
-    prove every stay in result { bookings.is_over(stay, itinerary, gathering.end) }
-    prove every time: Int {
-      if leaves <= time < itinerary.ready_at(gathering.end) {
-        bookings.accounts_for(result, itinerary, time)
-      }
-    }
   }
 
   // If it leaves early, that's to give up the tent that it's in.
